@@ -1,0 +1,38 @@
+# Notes
+
+## Open questions
+The brief is silent on these. Each says what the app does today.
+
+- **May a trainee repeat a step?** No. A trainee is eligible only for their next step at that kind of job, and one who has led it is finished. A place that no volunteer is ready for stays empty.
+- **When does a wait begin?** It's counted for each kind of job: from the day of the trainee's last completed turn at it, or else from the day that they started training.
+- **May one trainee hold places on two jobs of one kind?** No, since the second would be a repeat. It goes to the next in line, until the first job is recorded or called off, or they give that place up.
+- **May a senior overrule the proposal?** No. But a senior may release someone from a confirmed crew, as when they phone in sick, and may correct a logbook or a start date. Those could be used to favor someone, so everyone can see who did them.
+- **Is the admin a senior?** Yes: a senior who also gives out roles.
+
+## Rules that must always hold
+Who may see and do what:
+
+- **A visitor** sees only the sign-in form.
+- **A newcomer** has made an account, and sees nothing but that account until a senior lets them in.
+- **A trainee** sees the jobs, the lines and everyone's turns. They answer for themselves, and change nothing else.
+- **A senior** also keeps the kinds of job, posts jobs, confirms crews, records turns, corrects logbooks, and lets trainees in or disables them. Seniors take no turns.
+- **An admin** is a senior who also gives out roles.
+
+Whatever anyone does:
+
+1. Nobody helps before watching, or leads before helping, on that kind of job.
+2. Each place goes to the eligible volunteer who has waited longest.
+3. Missing a chance costs no seniority. Not answering, saying no, being passed over, dropping out, not completing a part and a job being called off all leave a wait as it was.
+4. Only a senior can record a completed turn, and nobody records their own.
+5. Only a senior can post or change a job, or confirm its crew.
+6. Nobody puts another person's name down.
+7. Nobody holds two places on one kind of job at once.
+8. A job that's been recorded or called off never changes, and the history is never rewritten.
+9. A senior's remark on a turn is seen only by that trainee and the seniors.
+
+## Other rules
+- Of two trainees who have waited since the same day, the one who started training first is ahead, and then the one who was let in first. Answering early gains nothing.
+- A confirmed place is kept, even if someone who has waited longer puts their name down afterward. They stand by, and are proposed if it comes free.
+- Names go down and crews are confirmed up to the end of the job's day. A job is recorded on its day or later, and a turn counts from the job's day, however late it's recorded.
+- A job can't be posted for, or moved to, a day that has passed or that's over a year away. Moving it keeps its names and its crew.
+- Days are those of the server's time zone.
