@@ -2,14 +2,15 @@
 import calls
 import unicode
 import server/backend { Staff, Tx, User }
+import ./access
 import ./model/kind { Kind, KindName, Notes }
 import ./state { State }
 
 pub data KindDetails { name: KindName, about: Notes = "" }
 pub data ListedKind { key id: Text, details: KindDetails }
 
-export query list(_user: User, db: State) -> List<ListedKind> {
-  db.kinds.all_by(it => it.name).map(row => listed(row.key(), row.value()))
+export query list(user: User, db: State) -> List<ListedKind> {
+  access.kinds(db, access.viewer(user)).map(((id, kind)) => listed(id, kind))
 }
 
 fn listed(id: Str, kind: Kind) -> ListedKind {

@@ -1,7 +1,8 @@
 import test_tabs { css }
 import server/scenarios
-import ./account { joined, signed_in }
+import ./account { signed_in }
 import ./main { play }
+import ./people { invited }
 
 test "a senior adds kinds of job, which are listed by name" with scenarios, test_tabs {
   play(() => {
@@ -19,6 +20,6 @@ test "a senior adds kinds of job, which are listed by name" with scenarios, test
 test "only a senior adds a kind of job" with scenarios {
   play(() => {
     adding = Server.kinds.add(KindDetails { name: "Pigging" })
-    expect joined("ann").send(adding) fails e and e.kind is :forbidden
+    expect invited("ann").0.send(adding) fails e and e.kind is :forbidden
   })
 }

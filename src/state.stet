@@ -4,6 +4,7 @@ import server/members
 import server/saved_state
 import server/store
 import ./model/kind { Kind, KindIndexes }
+import ./model/trainee { Trainee }
 import ./roles { Role }
 
 // A form shows the message that follows each `where`.
@@ -13,6 +14,7 @@ pub type UserName = Text
 pub type State {
   // By user id. Show these to others, and not email addresses.
   pub names: store.Table<Text, UserName> = store.Table(),
+  pub trainees: store.Table<Text, Trainee> = store.Table(),                         // by user id
   pub kinds: store.Table<Text, Kind, store.InMemory, KindIndexes> = store.Table(),  // by id
 }
 
@@ -26,7 +28,7 @@ pub const store_options: saved_state.Options = saved_state.Options {
     token_transport: :cookie,
     names: :confirmed_emails,
     // So that an admin who leaves can be removed by another. Any admin can then demote or disable
-    // the rest, so say that in your README.
+    // the rest.
     top_role: Role.admin.rank(),
   },
 }
@@ -34,16 +36,19 @@ pub const store_options: saved_state.Options = saved_state.Options {
 pub State is saved_state.Stored {
   keeps_members = true
   keeps_jobs = true
-  staff_role = Role.staff.rank()  // The lowest rank for an export that takes `Staff`.
+  staff_role = Role.senior.rank()  // The lowest rank for an export that takes `Staff`.
 
   // This runs after every change, whichever mutation, job or sign-up made it. If a rule is broken,
   // nothing is saved.
   fn rules(before: State, after: State, edit tx: saved_state.Tx) {
-    State { names, kinds } = after
-    is_senior = tx.role >= Role.staff.rank()
+    State { names, trainees, kinds } = after
+    is_senior = tx.role >= Role.senior.rank()
 
     only_own_name = names.all_changes(before.names, (member_id, _, _) => member_id == tx.user_id)
     tx.guard_rule("only a senior can set someone else's name", is_senior or only_own_name)
+
+    same_trainees = trainees.all_changes(before.trainees, (_, _, _) => false)
+    tx.guard_rule("only a senior can change who is in training", is_senior or same_trainees)
 
     same_kinds = kinds.all_changes(before.kinds, (_, _, _) => false)
     tx.guard_rule("only a senior can change the kinds of job", is_senior or same_kinds)

@@ -1,3 +1,5 @@
+import time
+
 // These tests break each rule in `State.rules` on purpose. The mutations never do, so nothing else
 // would notice if a rule were weakened or removed.
 
@@ -12,11 +14,17 @@ fn is_allowed(user_id: Str, role: Int = 0, make_edit: fn(edit State)) -> Bool {
 test "only a senior can set someone else's name" {
   expect is_allowed("ann", current => current.names.put("ann", "Ann"))
   expect not is_allowed("bo", current => current.names.put("ann", "Ann"))
-  expect is_allowed("bo", Role.staff.rank(), current => current.names.put("ann", "Ann"))
+  expect is_allowed("bo", Role.senior.rank(), current => current.names.put("ann", "Ann"))
 }
 
 test "only a senior can change the kinds of job" {
   pigging = Kind { name: "Pigging" }
-  expect is_allowed("sam", Role.staff.rank(), current => current.kinds.put("pig", pigging))
+  expect is_allowed("sam", Role.senior.rank(), current => current.kinds.put("pig", pigging))
   expect not is_allowed("ann", current => current.kinds.put("pig", pigging))
+}
+
+test "only a senior can change who is in training" {
+  ann = Trainee { started: time.date(Moment.epoch()), number: 0 }
+  expect is_allowed("sam", Role.senior.rank(), current => current.trainees.put("ann", ann))
+  expect not is_allowed("ann", current => current.trainees.put("ann", ann))
 }

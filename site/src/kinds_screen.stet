@@ -1,15 +1,11 @@
 // The kinds of job.
 import ../../src/kinds
-import ./layout { Field, Layout }
+import ./layout { Field, Shell }
 
-view KindsScreen() at "/" in Layout {
+view KindsScreen() at "/" in Shell {
   live all_kinds = await Server.kinds.list()
 
-  <header>
-    <h1>"Kinds of job"</h1>
-    <a href="/account">"Your account"</a>
-    <button on.click={Server.sign_out("/")}>"Sign out"</button>
-  </header>
+  <h1>"Kinds of job"</h1>
   <ul class="list">
     for kind in @all_kinds { <li>{kind.details.name}</li> }
   </ul>
