@@ -4,6 +4,7 @@ import server/members
 import server/saved_state
 import server/store
 import ./model/kind { Kind, KindIndexes }
+import ./model/progress { Progress }
 import ./model/trainee { Trainee }
 import ./roles { Role }
 
@@ -16,6 +17,8 @@ pub type State {
   pub names: store.Table<Text, UserName> = store.Table(),
   pub trainees: store.Table<Text, Trainee> = store.Table(),                         // by user id
   pub kinds: store.Table<Text, Kind, store.InMemory, KindIndexes> = store.Table(),  // by id
+  // By trainee and kind. There's no row until their first turn.
+  pub progress: store.Table<(Text, Text), Progress> = store.Table(),
 }
 
 pub State is store.Tables
@@ -41,7 +44,7 @@ pub State is saved_state.Stored {
   // This runs after every change, whichever mutation, job or sign-up made it. If a rule is broken,
   // nothing is saved.
   fn rules(before: State, after: State, edit tx: saved_state.Tx) {
-    State { names, trainees, kinds } = after
+    State { names, trainees, kinds, progress } = after
     is_senior = tx.role >= Role.senior.rank()
 
     only_own_name = names.all_changes(before.names, (member_id, _, _) => member_id == tx.user_id)
@@ -52,5 +55,11 @@ pub State is saved_state.Stored {
 
     same_kinds = kinds.all_changes(before.kinds, (_, _, _) => false)
     tx.guard_rule("only a senior can change the kinds of job", is_senior or same_kinds)
+
+    by_another_senior = progress.all_changes(before.progress, ((trainee_id, _), _, _) => {
+      is_senior and trainee_id != tx.user_id
+    })
+
+    tx.guard_rule("only a senior can record a turn, and never their own", by_another_senior)
   }
 }

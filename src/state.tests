@@ -1,4 +1,5 @@
 import time
+import ./model/progress { turn_on }
 
 // These tests break each rule in `State.rules` on purpose. The mutations never do, so nothing else
 // would notice if a rule were weakened or removed.
@@ -27,4 +28,12 @@ test "only a senior can change who is in training" {
   ann = Trainee { started: time.date(Moment.epoch()), number: 0 }
   expect is_allowed("sam", Role.senior.rank(), current => current.trainees.put("ann", ann))
   expect not is_allowed("ann", current => current.trainees.put("ann", ann))
+}
+
+test "only a senior can record a turn, and never their own" {
+  key: (Text, Text) = ("ann", "pig")
+  watched = Progress { watched: turn_on("2026-03-01") }
+  expect is_allowed("sam", Role.senior.rank(), current => current.progress.put(key, watched))
+  expect not is_allowed("bo", Role.trainee.rank(), current => current.progress.put(key, watched))
+  expect not is_allowed("ann", Role.senior.rank(), current => current.progress.put(key, watched))
 }
