@@ -3,10 +3,12 @@
 import server/members
 import server/saved_state
 import server/store
+import ./model/job { Job, JobIndexes }
 import ./model/kind { Kind, KindIndexes }
 import ./model/progress { Progress }
 import ./model/trainee { Trainee }
 import ./roles { Role }
+import ./rules
 
 // A form shows the message that follows each `where`.
 pub type UserName = Text
@@ -19,6 +21,7 @@ pub type State {
   pub kinds: store.Table<Text, Kind, store.InMemory, KindIndexes> = store.Table(),  // by id
   // By trainee and kind. There's no row until their first turn.
   pub progress: store.Table<(Text, Text), Progress> = store.Table(),
+  pub jobs: store.Table<Text, Job, store.InMemory, JobIndexes> = store.Table(),  // by id
 }
 
 pub State is store.Tables
@@ -44,7 +47,7 @@ pub State is saved_state.Stored {
   // This runs after every change, whichever mutation, job or sign-up made it. If a rule is broken,
   // nothing is saved.
   fn rules(before: State, after: State, edit tx: saved_state.Tx) {
-    State { names, trainees, kinds, progress } = after
+    State { names, trainees, kinds, progress, jobs: _ } = after
     is_senior = tx.role >= Role.senior.rank()
 
     only_own_name = names.all_changes(before.names, (member_id, _, _) => member_id == tx.user_id)
@@ -61,5 +64,31 @@ pub State is saved_state.Stored {
     })
 
     tx.guard_rule("only a senior can record a turn, and never their own", by_another_senior)
+
+    tx.guard_rule(
+      "nobody puts another person's name down",
+      rules.only_own_name_goes_down(before, after, tx.user_id),
+    )
+    tx.guard_rule(
+      "only a senior can post or change a job, or confirm its crew",
+      is_senior or rules.only_answers(before, after, tx.user_id),
+    )
+    tx.guard_rule("a closed job never changes", rules.closed_jobs_stay(before, after))
+    tx.guard_rule(
+      "nobody helps before watching or leads before helping",
+      rules.places_follow_steps(before, after),
+    )
+    tx.guard_rule(
+      "nobody's turns change while they hold a place",
+      rules.crews_keep_their_turns(before, after),
+    )
+    tx.guard_rule(
+      "each place goes to the eligible volunteer who has waited longest",
+      rules.places_go_to_longest_wait(before, after),
+    )
+    tx.guard_rule(
+      "missing a chance costs no seniority",
+      rules.jobs_cost_no_seniority(before, after),
+    )
   }
 }

@@ -1,39 +1,140 @@
-import time
-import ./model/progress { turn_on }
-
 // These tests break each rule in `State.rules` on purpose. The mutations never do, so nothing else
 // would notice if a rule were weakened or removed.
+import time { TimeOfDay }
+import ./model/job { Crew, Plan }
+import ./model/progress { day, turn_on, Turn }
+import ./standings
 
-fn is_allowed(user_id: Str, role: Int = 0, make_edit: fn(edit State)) -> Bool {
-  before = State {}
-  var after = copy before, tx = saved_state.fake_tx(user_id, Moment.epoch(), role)
+// Sam is the senior. Ann and Bo are waiting to watch a pig run, Ann for longer, and Cy to help.
+// Di has waited longest of all to watch, but hasn't volunteered.
+fn sample_state() -> State {
+  var sample = State {}
+  for number, id in ["di", "ann", "bo", "cy"] {
+    sample.trainees.put(id, Trainee { started: day("2026-0{number + 1}-01"), number })
+  }
+
+  sample.kinds.put("pig", Kind { name: "Pigging" })
+  sample.progress.put(("cy", "pig"), Progress { watched: turn_on("2026-06-01") })
+  sample.jobs.put("1", Job { ..new_job(), volunteers: ["bo", "cy", "ann"] })
+  sample
+}
+
+fn new_job() -> Job {
+  plan = Plan { day: day("2027-03-01"), time: TimeOfDay.of(7, 0, 0) else never, site: "Well 7" }
+  Job { kind_id: "pig", senior_id: "sam", plan }
+}
+
+fn with_crew(crew: Crew) -> State {
+  var sample = sample_state()
+  change_job(edit sample, job => { job.crew = crew })
+  sample
+}
+
+fn change_job(edit db: State, change: fn(edit Job)) { _ = db.jobs.update("1", change) }
+
+// The name of the first rule that this edit breaks, or "" if it's allowed.
+fn broken(user_id: Str, before: State = sample_state(), make_edit: fn(edit State)) -> Text {
+  role: Role = if user_id == "sam" { :senior } else { :trainee }
+  var after = copy before, tx = saved_state.fake_tx(user_id, Moment.epoch(), role.rank())
   make_edit(edit after)
   saved_state.run_rules(before, after, edit tx)
-  tx.broken_rule is none
+  if tx.broken_rule is some(rule) { "{rule.text()}" } else { "" }
 }
 
-test "only a senior can set someone else's name" {
-  expect is_allowed("ann", current => current.names.put("ann", "Ann"))
-  expect not is_allowed("bo", current => current.names.put("ann", "Ann"))
-  expect is_allowed("bo", Role.senior.rank(), current => current.names.put("ann", "Ann"))
+fn confirming(user_id: Str, crew: Crew) -> Text {
+  broken(user_id, db => change_job(edit db, job => { job.crew = crew }))
 }
 
-test "only a senior can change the kinds of job" {
-  pigging = Kind { name: "Pigging" }
-  expect is_allowed("sam", Role.senior.rank(), current => current.kinds.put("pig", pigging))
-  expect not is_allowed("ann", current => current.kinds.put("pig", pigging))
-}
-
-test "only a senior can change who is in training" {
-  ann = Trainee { started: time.date(Moment.epoch()), number: 0 }
-  expect is_allowed("sam", Role.senior.rank(), current => current.trainees.put("ann", ann))
-  expect not is_allowed("ann", current => current.trainees.put("ann", ann))
+test "only a senior can set someone else's name, or change the trainees or the kinds" {
+  expect broken(each("ann", "sam"), db => db.names.put("ann", "Ann")) == ""
+  expect broken("bo", db => db.names.put("ann", "Ann")).contains("someone else's name")
+  expect broken("sam", db => db.trainees.remove("di")) == ""
+  expect broken("ann", db => db.trainees.remove("di")).contains("who is in training")
+  expect broken("sam", db => db.kinds.put("oil", Kind { name: "Hot oiling" })) == ""
+  expect broken("ann", db => db.kinds.put("oil", Kind { name: "Hot oiling" })).contains("kinds")
 }
 
 test "only a senior can record a turn, and never their own" {
-  key: (Text, Text) = ("ann", "pig")
   watched = Progress { watched: turn_on("2026-03-01") }
-  expect is_allowed("sam", Role.senior.rank(), current => current.progress.put(key, watched))
-  expect not is_allowed("bo", Role.trainee.rank(), current => current.progress.put(key, watched))
-  expect not is_allowed("ann", Role.senior.rank(), current => current.progress.put(key, watched))
+  expect broken("sam", db => db.progress.put(("ann", "pig"), watched)) == ""
+  expect broken(each("ann", "bo"), db => db.progress.put(("ann", "pig"), watched))
+    .contains("record")
+  expect broken("sam", db => db.progress.put(("sam", "pig"), watched)).contains("their own")
+}
+
+test "nobody helps before watching or leads before helping" {
+  expect confirming("sam", each(Crew { help: "ann" }, Crew { lead: "cy" }))
+    .contains("before watching")
+
+  cy_helps = with_crew(Crew { help: "cy" })
+  expect broken("sam", before: cy_helps, db => db.progress.remove(("cy", "pig")))
+    .contains("a place")
+}
+
+test "each place goes to the eligible volunteer who has waited longest" {
+  expect confirming("sam", Crew { watch: "ann", help: "cy" }) == ""
+  expect confirming("sam", Crew { watch: each("bo", "cy", "di", "sam") }).contains("waited longest")
+
+  second_job = Job { ..new_job(), volunteers: ["ann"] }
+  var ann_watches = with_crew(Crew { watch: "ann" })
+  ann_watches.jobs.put("2", second_job)
+  twice = Job { ..second_job, crew: Crew { watch: "ann" } }
+  expect broken("sam", before: ann_watches, db => db.jobs.put("2", twice))
+    .contains("waited longest")
+}
+
+fn closing(status: job.Status, trainee_id: Str, turn_day: Str = "2027-03-01") -> Text {
+  turn = Turn { ..turn_on(turn_day), job_id: "1" }
+  broken("sam", before: with_crew(Crew { watch: "ann" }), db => {
+    change_job(edit db, job => { job.status = status })
+    db.progress.put((trainee_id, "pig"), Progress { watched: turn })
+  })
+}
+
+test "missing a chance costs no seniority" {
+  expect closing(:recorded, "ann") == ""
+  expect closing(:recorded, each("bo", "cy", "di")).contains("no seniority")
+  expect closing(:called_off, "ann").contains("no seniority")
+  expect closing(:recorded, "ann", turn_day: "2027-03-09").contains("no seniority")
+
+  sent_to_back = broken("sam", db => {
+    change_job(edit db, job => { job = job.without("ann") })
+    db.trainees.put("ann", Trainee { started: day("2027-03-01"), number: 1 })
+  })
+
+  expect sent_to_back.contains("no seniority")
+}
+
+test "a trainee can answer for themselves, and do nothing else to a job" {
+  expect broken("di", db => change_job(edit db, job => job.volunteers.push("di"))) == ""
+  expect broken(each("ann", "sam"), db => change_job(edit db, job => job.volunteers.push("di")))
+    .contains("another person's name")
+
+  ann_watches = with_crew(Crew { watch: "ann" })
+  dropped = (ann_watches.jobs.get("1") else never).without("ann")
+  expect broken(each("ann", "sam"), before: ann_watches, db => db.jobs.put("1", dropped)) == ""
+  expect broken("bo", before: ann_watches, db => db.jobs.put("1", dropped))
+    .contains("post or change")
+
+  expect confirming("ann", Crew { watch: "ann" }).contains("post or change")
+  expect broken("ann", db => db.jobs.put("2", new_job())).contains("post or change")
+  expect broken("ann", db => change_job(edit db, job => { job.status = :recorded }))
+    .contains("post or change")
+}
+
+test "a closed job never changes, and no job is removed or changes its kind" {
+  var closed = sample_state()
+  change_job(edit closed, job => { job.status = each(:recorded, :called_off) })
+  expect broken("sam", before: closed, db => change_job(edit db, job => { job.status = :open }))
+    .contains("closed job")
+  expect broken("sam", db => db.jobs.remove("1")).contains("closed job")
+  expect broken("sam", db => change_job(edit db, job => { job.kind_id = "oil" }))
+    .contains("closed job")
+}
+
+test "a confirmed place is kept, and its holder isn't proposed for another of that kind" {
+  bo_watches = with_crew(Crew { watch: "bo" })
+  first_job = bo_watches.jobs.get("1") else never
+  expect standings.proposed_crew(bo_watches, first_job) == Crew { watch: "bo", help: "cy" }
+  expect standings.proposed_crew(bo_watches, Job { ..new_job(), volunteers: ["bo"] }) == Crew {}
 }

@@ -1,0 +1,93 @@
+// The longer rules of `State.rules`, which says what each is for. They judge a change from the
+// State `before` and `after` it, and don't use the code that proposes a crew or records one.
+import /share/places { Place }
+import ./model/job { Job }
+import ./standings { holds_place, progress_of, standing }
+import ./state { State }
+
+// Whether `rule` is true of each place that the change gives to someone.
+fn all_new_places(before: State, after: State, rule: fn(Job, Place, Str) -> Bool) -> Bool {
+  after.jobs.all_changes(before.jobs, (_, old_job, new_job) => {
+    job = new_job else return true
+    Place.all.all(place => {
+      holder = job.crew.holder(place) else return true
+      old_job?.crew.holder(place) == holder or rule(job, place, holder)
+    })
+  })
+}
+
+pub fn places_follow_steps(before: State, after: State) -> Bool {
+  all_new_places(before, after, (job, place, holder) => {
+    progress = progress_of(after, holder, job.kind_id)
+    match place {
+      :watch => true
+      :help => progress.watched is not none
+      :lead => progress.helped is not none
+    }
+  })
+}
+
+pub fn crews_keep_their_turns(before: State, after: State) -> Bool {
+  after.progress.all_changes(before.progress, ((trainee_id, kind_id), _, _) => {
+    not holds_place(after, trainee_id, kind_id)
+  })
+}
+
+pub fn places_go_to_longest_wait(before: State, after: State) -> Bool {
+  all_new_places(before, after, (job, place, holder) => {
+    chosen = standing(before, holder, job.kind_id) else return false
+    job.volunteers.has(holder) and chosen.is_eligible(place) and job.volunteers.all(id => {
+      other = standing(before, id, job.kind_id) else return true
+      not other.is_eligible(place) or chosen.rank() <= other.rank()
+    })
+  })
+}
+
+// A wait depends only on a trainee's start and their turns. So when a job changes, no start may
+// move, and only its crew may gain a turn, as it's recorded.
+pub fn jobs_cost_no_seniority(before: State, after: State) -> Bool {
+  if after.jobs.all_changes(before.jobs, (_, _, _) => false) { return true }
+
+  same_starts = after.trainees.all_changes(before.trainees, (_, old_trainee, new_trainee) => {
+    was = old_trainee else return true
+    new_trainee is some(now) and now.started == was.started and now.number == was.number
+  })
+
+  same_starts and after.progress.all_changes(before.progress, ((trainee_id, kind_id), _, _) => {
+    has_completed_part(before, after, trainee_id, kind_id)
+  })
+}
+
+fn has_completed_part(before: State, after: State, trainee_id: Str, kind_id: Str) -> Bool {
+  (was, now) = (progress_of(before, trainee_id, kind_id), progress_of(after, trainee_id, kind_id))
+  place = was.next_place() else return false
+  turn = now.turn(place) else return false
+  job = after.jobs.get(turn.job_id else return false) else return false
+  was.with_turn(place, turn) == now
+    and job.status is :recorded
+    and job.kind_id == kind_id
+    and job.crew.holder(place) == trainee_id
+    and job.plan.day == turn.day
+}
+
+pub fn only_own_name_goes_down(before: State, after: State, user_id: Str) -> Bool {
+  after.jobs.all_changes(before.jobs, (_, old_job, new_job) => {
+    job = new_job else return true
+    job.volunteers.all(id => id == user_id or (old_job is some(was) and was.volunteers.has(id)))
+  })
+}
+
+// Whether all that the change does to jobs is to give this user's answer, or give up their place.
+pub fn only_answers(before: State, after: State, user_id: Str) -> Bool {
+  all_new_places(before, after, (_, _, _) => false)
+    and after.jobs.all_changes(before.jobs, (_, old_job, new_job) => {
+      old_job?.without(user_id) == new_job?.without(user_id)
+    })
+}
+
+pub fn closed_jobs_stay(before: State, after: State) -> Bool {
+  after.jobs.all_changes(before.jobs, (_, old_job, new_job) => {
+    was = old_job else return true
+    was.status is :open and new_job?.kind_id == was.kind_id
+  })
+}
