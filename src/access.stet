@@ -2,6 +2,8 @@
 // its rows from here, and doesn't test the user itself.
 import calls
 import server/backend { Staff, User }
+import ./model/event { Event }
+import ./model/job { Job }
 import ./model/kind { Kind }
 import ./roles { Role }
 import ./state { State }
@@ -32,4 +34,28 @@ pub fn check_is_admin(staff: Staff) {
 // Every kind of job with its id, in the order of their names.
 pub fn kinds(db: State, _viewer: Viewer) -> List<(Text, Kind)> {
   db.kinds.all_by(it => it.name).map(row => (row.key(), row.value()))
+}
+
+pub fn job(db: State, _viewer: Viewer, id: Str) -> Job {
+  db.jobs.get(id) else fail calls.not_found("There's no such job.")
+}
+
+// Every open job with its id, soonest first.
+pub fn open_jobs(db: State, _viewer: Viewer) -> List<(Text, Job)> {
+  db.jobs.all_by(it => it.open).map(row => (row.key(), row.value()))
+}
+
+// A job for a mutation to change.
+pub fn open_job(db: State, id: Str) -> Job {
+  saved = db.jobs.get(id) else fail calls.not_found("There's no such job.")
+  match saved.status {
+    :open => saved
+    :recorded => fail calls.invalid("That job has already been recorded.")
+    :called_off => fail calls.invalid("That job has been called off.")
+  }
+}
+
+// A job's events or a trainee's, with their ids, newest first.
+pub fn events(db: State, _viewer: Viewer, subject_id: Str) -> List<(Text, Event)> {
+  db.history.all().under(subject_id).reversed().map(row => (row.key().1, row.value()))
 }

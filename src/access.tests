@@ -2,8 +2,11 @@ import server/access_test { Customer }
 import server/scenarios { anonymous }
 import server/two_worlds
 import ./account { joined, signed_in }
+import ./field { details_on }
+import ./kinds { KindDetails }
 import ./main { play }
 import ./people { invited }
+import ./jobs
 
 // This fails if a user can see or change what's another's, or use what's only for staff. It finds
 // each export by itself.
@@ -13,6 +16,7 @@ test "each route keeps users apart" with scenarios {
     :shared("/_calls/account/join"),
     :shared("/_calls/reset/*"),
     :shared("/_calls/kinds/list"),
+    :shared("/_calls/board/*"),
   ])
 }
 
@@ -48,10 +52,12 @@ fn set_up_users(name: Str) -> Customer {
   expect signed_out.post("/_calls/sign_out", "").status() == 204
   ((senior, _), (leaver, leaver_id)) =
     (invited("senior-{name}", :senior), invited("left-{name}", :senior))
+  kind_id = senior.send(Server.kinds.add(KindDetails { name: "Pigging for {name}" }))
+  _ = senior.send(Server.jobs.post(kind_id, details_on("2027-03-01")))
   Customer {
     people: [user],
     staff: [copy admin, copy senior],  // They may see every user's data.
-    staff_only: ["/_calls/people/*", "/_calls/kinds/add"],
+    staff_only: ["/_calls/people/*", "/_calls/kinds/add", "/_calls/jobs/*"],
     refused: [
       (signed_out, "/_calls/account/me"),
       (senior, only_for_admins),

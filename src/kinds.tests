@@ -6,7 +6,7 @@ import ./people { invited }
 
 test "a senior adds kinds of job, which are listed by name" with scenarios, test_tabs {
   play(() => {
-    tab = signed_in("admin").open_tab("/")
+    tab = signed_in("admin").open_tab("/lines")
     for name in ["Pigging", "hot oiling", "PIGGING"] {
       tab.type("Name", name)
       tab.click("Add")

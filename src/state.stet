@@ -3,6 +3,7 @@
 import server/members
 import server/saved_state
 import server/store
+import ./model/event { Event }
 import ./model/job { Job, JobIndexes }
 import ./model/kind { Kind, KindIndexes }
 import ./model/progress { Progress }
@@ -22,9 +23,15 @@ pub type State {
   // By trainee and kind. There's no row until their first turn.
   pub progress: store.Table<(Text, Text), Progress> = store.Table(),
   pub jobs: store.Table<Text, Job, store.InMemory, JobIndexes> = store.Table(),  // by id
+  // By the id of the job or the trainee that it's about, and then in order.
+  pub history: store.Table<(Text, Text), Event> = store.Table(),
 }
 
 pub State is store.Tables
+
+pub fn State.kind_of(self, job: Job) -> Kind {
+  @kinds.get(job.kind_id) else panic("a kind that has jobs is never removed")
+}
 
 pub const database = saved_state.Database<State>.new()
 
@@ -47,7 +54,7 @@ pub State is saved_state.Stored {
   // This runs after every change, whichever mutation, job or sign-up made it. If a rule is broken,
   // nothing is saved.
   fn rules(before: State, after: State, edit tx: saved_state.Tx) {
-    State { names, trainees, kinds, progress, jobs: _ } = after
+    State { names, trainees, kinds, progress, jobs: _, history } = after
     is_senior = tx.role >= Role.senior.rank()
 
     only_own_name = names.all_changes(before.names, (member_id, _, _) => member_id == tx.user_id)
@@ -74,6 +81,10 @@ pub State is saved_state.Stored {
       is_senior or rules.only_answers(before, after, tx.user_id),
     )
     tx.guard_rule("a closed job never changes", rules.closed_jobs_stay(before, after))
+    tx.guard_rule(
+      "the history is never rewritten",
+      history.all_old_rows(before.history, _ => false),
+    )
     tx.guard_rule(
       "nobody helps before watching or leads before helping",
       rules.places_follow_steps(before, after),

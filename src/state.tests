@@ -138,3 +138,9 @@ test "a confirmed place is kept, and its holder isn't proposed for another of th
   expect standings.proposed_crew(bo_watches, first_job) == Crew { watch: "bo", help: "cy" }
   expect standings.proposed_crew(bo_watches, Job { ..new_job(), volunteers: ["bo"] }) == Crew {}
 }
+
+test "the history is never rewritten" {
+  var posted = sample_state()
+  posted.history.put(("1", "a"), Event { at: Moment.epoch(), by_id: "sam", what: :posted })
+  expect broken("sam", before: posted, db => db.history.remove(("1", "a"))).contains("history")
+}

@@ -3,6 +3,8 @@ import calls { CallError }
 import site
 import ./layout { Layout }
 import ./account_screen
+import ./job_screen
+import ./jobs_screen
 import ./kinds_screen
 import ./people_screen
 import ./reset_screens

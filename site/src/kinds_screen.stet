@@ -2,7 +2,7 @@
 import ../../src/kinds
 import ./layout { Field, Shell }
 
-view KindsScreen() at "/" in Shell {
+view KindsScreen() at "/lines" in Shell {
   live all_kinds = await Server.kinds.list()
 
   <h1>"Kinds of job"</h1>

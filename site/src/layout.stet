@@ -35,6 +35,7 @@ pub view Shell(children: view()) in Layout {
       <a class="brand" href="/"><img src="/pumpjack.svg" alt=""/>"Next Turn"</a>
       <nav>
         <NavLink to="/" section="jobs" icon={icons.calendar_days} label="Jobs"/>
+        <NavLink to="/lines" section="lines" icon={icons.list_ordered} label="Lines"/>
         if @me.is_senior {
           <NavLink to="/people" section="people" icon={icons.users} label="People"/>
         }

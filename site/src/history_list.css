@@ -1,0 +1,2 @@
+.history { list-style: none; padding: 0; display: grid; gap: 0.625rem }
+li { display: flex; flex-wrap: wrap; justify-content: space-between; gap: 0 1rem; margin: 0 }

@@ -1,0 +1,69 @@
+// One job, with all that can be done about it.
+import calls
+import icons { Icon }
+import widgets/dialog
+import ../../src/account
+import ../../src/board { JobCard }
+import ./history_list { HistoryList }
+import ./job_forms { ChangeJobDialog }
+import ./job_parts { DayTile, JobFacts, StageBadge }
+import ./layout { Shell }
+import ../../src/jobs
+
+view JobScreen(id: Text) at "/jobs/{id}" in Shell {
+  live me = await Server.account.me()
+  live shown = await Server.board.one(id)
+  live card = @shown.card
+  live details = @card.posting.details
+  live is_open = @card.stage is :upcoming | :overdue
+
+  <title>"{@card.kind} · Next Turn"</title>
+  <header>
+    <div class="job-heading">
+      <DayTile day={@details.day}/>
+      <div>
+        <div class="row"><h1>{@card.kind}</h1><StageBadge card={@card}/></div>
+        <JobFacts card={@card}/>
+      </div>
+    </div>
+    if @me.is_senior and @is_open { <SeniorTools card={@card}/> }
+  </header>
+  if not @details.notes.is_blank() { <p class="notes">{@details.notes}</p> }
+  <div class="columns">
+    <section class="wide"><h2>"History"</h2><HistoryList entries={@shown.history}/></section>
+    if not @shown.about.is_blank() {
+      <section><h2>"What there is to learn"</h2><p class="notes">{@shown.about}</p></section>
+    }
+  </div>
+}
+
+view SeniorTools(card: JobCard) {
+  live decision = calls.deciding_on(card.posting)
+  var is_changing = false
+
+  fn ask_to_call_off() -> Bool {
+    await dialog.confirm(
+      "Call off {card.kind}?",
+      detail: "Everyone keeps their place in line. To put it off to another day, change it instead.",
+      accept: "Call it off",
+      decline: "Keep it",
+      is_destructive: true,
+    )
+  }
+
+  <div class="row">
+    <button class="ghost" on.click={@is_changing = true}>
+      <Icon name={icons.pencil}/>"Change"
+    </button>
+    <button
+      class="ghost"
+      on.click={if await ask_to_call_off() { await Server.jobs.call_off(@decision.seen) }}
+    >
+      <Icon name={icons.ban}/>
+      "Call off"
+    </button>
+  </div>
+  if @is_changing {
+    <ChangeJobDialog posting={card.posting} on.close={@is_changing = false}/>
+  }
+}

@@ -1,0 +1,63 @@
+// The first screen, which has every open job.
+import icons { Icon }
+import ../../src/account
+import ../../src/board { JobCard }
+import ./job_forms { PostJobDialog }
+import ./job_parts { DayTile, JobFacts, StageBadge }
+import ./layout { Shell }
+
+view JobsScreen() at "/" in Shell {
+  live me = await Server.account.me()
+  live cards = await Server.board.open_jobs()
+  live upcoming = @cards.filter(card => card.stage is :upcoming)
+  live overdue = @cards.filter(card => card.stage is :overdue)
+  var is_posting = false
+
+  <title>"Jobs · Next Turn"</title>
+  <header>
+    <hgroup>
+      <h1>"Jobs"</h1>
+      <p>"Each place goes to the volunteer who is ready for it and has waited longest."</p>
+    </hgroup>
+    if @me.is_senior {
+      <button class="primary" on.click={@is_posting = true}>
+        <Icon name={icons.plus}/>
+        "Post a job"
+      </button>
+    }
+  </header>
+
+  // What's overdue is a senior's to deal with, so they see it first.
+  if @me.is_senior { <Overdue cards={@overdue}/> }
+  <section>
+    <h2>"Coming up"</h2>
+    if @upcoming.is_empty() {
+      <p class="empty">"Nothing is coming up. When a senior posts a job, it shows here."</p>
+    }
+    for card in @upcoming key card.posting.id { <Card card={card}/> }
+  </section>
+  if not @me.is_senior { <Overdue cards={@overdue}/> }
+  if @is_posting { <PostJobDialog on.close={@is_posting = false}/> }
+}
+
+view Overdue(cards: List<JobCard>) {
+  if not cards.is_empty() {
+    <section>
+      <h2>"Waiting to be recorded"</h2>
+      for card in cards key card.posting.id { <Card card={card}/> }
+    </section>
+  }
+}
+
+view Card(card: JobCard) {
+  <article class="card stack">
+    <div class="job-heading">
+      <DayTile day={card.posting.details.day}/>
+      <div>
+        <h3><a href="/jobs/{card.posting.id}">{card.kind}</a></h3>
+        <JobFacts card={card}/>
+      </div>
+      <StageBadge card={card}/>
+    </div>
+  </article>
+}

@@ -1,0 +1,32 @@
+// Who did what, and when. Everyone can read it, so that nobody has to take a crew on trust.
+import server/backend { Tx }
+import ./access { Viewer }
+import ./account { name_of }
+import ./calendar { written }
+import ./model/event { Event, Happening }
+import ./state { State }
+
+pub data Entry { key id: Text, at: Moment, text: Text }
+
+// `subject_id` is a job's id or a trainee's.
+pub fn add(edit db: State, edit tx: Tx, subject_id: Str, what: Happening) {
+  db.history.insert((subject_id, tx.new_id()), Event { at: tx.now, by_id: tx.user_id, what })
+}
+
+// The newest comes first.
+pub fn entries(db: State, viewer: Viewer, subject_id: Str) -> List<Entry> {
+  access.events(db, viewer, subject_id).map(((id, event)) => Entry {
+    id,
+    at: event.at,
+    text: "{name_of(db, event.by_id)} {describe(event.what)}.",
+  })
+}
+
+fn describe(what: Happening) -> Text {
+  match what {
+    :posted => "posted the job"
+    :moved(from, to) => "moved the job from {written(from)} to {written(to)}"
+    :edited => "changed the job's details"
+    :called_off => "called the job off"
+  }
+}

@@ -1,0 +1,86 @@
+// Posting a job, changing it and calling it off, which only seniors do.
+import calls { Edit, Seen }
+import time { Date, TimeOfDay }
+import server/backend { ServerZone, Staff, Tx }
+import ./access
+import ./calendar
+import ./history
+import ./model/job { Job, Plan, Site }
+import ./model/kind { Notes }
+import ./state { State }
+
+pub data JobDetails { day: Date, time: TimeOfDay, site: Site, notes: Notes = "" }
+
+// A job as someone saw it when they decided something about it.
+pub data Posting { id: Text, details: JobDetails }
+
+pub fn Posting.new(id: Str, job: Job) -> Posting { Posting { id, details: JobDetails(job.plan) } }
+
+fn JobDetails.new(plan: Plan) -> JobDetails {
+  JobDetails { day: plan.day, time: plan.time, site: plan.site, notes: plan.notes }
+}
+
+fn JobDetails.plan(self) -> Plan { Plan { day: @day, time: @time, site: @site, notes: @notes } }
+
+export mutation post(
+  staff: Staff,
+  edit db: State,
+  edit tx: Tx,
+  zone: ServerZone,
+  kind_id: Text,
+  details: JobDetails,
+) -> Text {
+  if not db.kinds.has(kind_id) {
+    fail calls.invalid("Choose a kind of job.", field: "kind_id")
+  }
+
+  check_day(details.day, calendar.today(zone, tx.now))
+
+  id = tx.new_id()
+  db.jobs.insert(id, Job { kind_id, senior_id: staff.id, plan: details.plan() })
+  history.add(edit db, edit tx, id, :posted)
+  id
+}
+
+export mutation change(
+  _: Staff,
+  edit db: State,
+  edit tx: Tx,
+  zone: ServerZone,
+  id: Text,
+  details: Edit<JobDetails>,
+) -> JobDetails {
+  saved = access.open_job(db, id)
+  plan = details.over(JobDetails(saved.plan)).plan()
+  if plan == saved.plan { return JobDetails(plan) }
+
+  is_moved = plan.day != saved.plan.day
+  if is_moved { check_day(plan.day, calendar.today(zone, tx.now)) }
+  db.jobs.put(id, Job { ..saved, plan })
+  history.add(
+    edit db,
+    edit tx,
+    id,
+    if is_moved { :moved(saved.plan.day, plan.day) } else { :edited },
+  )
+  JobDetails(plan)
+}
+
+export mutation call_off(_: Staff, edit db: State, edit tx: Tx, seen: Seen<Posting>) {
+  id = seen.value.id
+  saved = access.open_job(db, id)
+  seen.check_unchanged(Posting(id, saved))
+  db.jobs.put(id, Job { ..saved, status: :called_off })
+  history.add(edit db, edit tx, id, :called_off)
+}
+
+// A day far ahead is most likely a slip, and would keep its crew from other jobs until then.
+fn check_day(day: Date, today: Date) {
+  if day < today {
+    fail calls.invalid("That day has already passed.", field: "day")
+  }
+
+  if time.days_between(today, day) > 366 {
+    fail calls.invalid("That's over a year away. Check the year.", field: "day")
+  }
+}
