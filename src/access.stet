@@ -1,11 +1,14 @@
 // Who may see and do what. An export that's only for seniors takes `Staff`. Every other one gets
 // its rows from here, and doesn't test the user itself.
 import calls
+import time { Date }
 import server/backend { Staff, User }
 import ./model/event { Event }
 import ./model/job { Job }
 import ./model/kind { Kind }
+import ./model/line { Standing }
 import ./roles { Role }
+import ./standings { standing }
 import ./state { State }
 
 // Someone who has been let in. Only this module can make one, so a query can't skip the check.
@@ -21,6 +24,10 @@ pub fn viewer(user: User) -> Viewer {
   }
 
   Viewer { id: user.id, is_senior: user.role >= Role.senior.rank() }
+}
+
+pub fn check_is_trainee(user: User) {
+  if viewer(user).is_senior { fail calls.forbidden("Only trainees take turns.") }
 }
 
 pub fn check_may_give(staff: Staff, role: Role) {
@@ -53,6 +60,23 @@ pub fn open_job(db: State, id: Str) -> Job {
     :recorded => fail calls.invalid("That job has already been recorded.")
     :called_off => fail calls.invalid("That job has been called off.")
   }
+}
+
+// A job whose names and crew can still change.
+pub fn upcoming_job(db: State, id: Str, today: Date) -> Job {
+  saved = open_job(db, id)
+  if saved.plan.day < today { fail calls.invalid("That job's day has passed.") }
+  saved
+}
+
+// The ids of everyone who is in training.
+pub fn trainee_ids(db: State, _viewer: Viewer) -> List<Text> {
+  db.trainees.all().keys().filter(id => db.trainees.get(id)?.is_active == true)
+}
+
+// Where each of them stands at one kind of job.
+pub fn all_standings(db: State, looking: Viewer, kind_id: Str) -> List<Standing> {
+  trainee_ids(db, looking).filter_map(id => standing(db, id, kind_id))
 }
 
 // A job's events or a trainee's, with their ids, newest first.

@@ -1,5 +1,5 @@
 // The people and jobs that scenes start from. A scene begins on Monday, March 1, 2027.
-import calls { Seen }
+import calls { Edit, Seen }
 import time { TimeOfDay }
 import server/scenarios { TestClient }
 import ./board { JobCard }
@@ -7,6 +7,7 @@ import ./jobs { JobDetails, Posting }
 import ./kinds { KindDetails }
 import ./model/progress { day }
 import ./people { invited }
+import ./answers
 
 // Sam is a senior, and pigging is the one kind of job.
 pub data Field { sam: TestClient, pigging: Text }
@@ -26,3 +27,16 @@ pub fn Field.post(self, on_day: Str) -> Text {
 
 pub fn Field.card(self, job_id: Str) -> JobCard { @sam.send(Server.board.one(job_id)).card }
 pub fn Field.posting(self, job_id: Str) -> Seen<Posting> { Seen.of(@card(job_id).posting) }
+
+pub fn Field.move(self, job_id: Str, to_day: Str) {
+  moving = Edit.of(@card(job_id).posting.details, details_on(to_day))
+  _ = @sam.send(Server.jobs.change(job_id, moving))
+}
+
+pub fn Field.volunteer(self, trainee: TestClient, job_id: Str) {
+  trainee.send(Server.answers.volunteer(@posting(job_id)))
+}
+
+pub fn Field.decline(self, trainee: TestClient, job_id: Str) {
+  trainee.send(Server.answers.decline(@posting(job_id)))
+}

@@ -28,5 +28,8 @@ fn describe(what: Happening) -> Text {
     :moved(from, to) => "moved the job from {written(from)} to {written(to)}"
     :edited => "changed the job's details"
     :called_off => "called the job off"
+    :volunteered => "put their name down"
+    :declined => "can't come"
+    :gave_up(place) => "can't come, and gave up the place to {place.name}"
   }
 }

@@ -21,16 +21,20 @@ pub fn standing(db: State, trainee_id: Str, kind_id: Str) -> Standing? {
   Standing(trainee_id, trainee, progress, holds_place(db, trainee_id, kind_id))
 }
 
+pub fn volunteers(db: State, job: Job) -> List<Standing> {
+  job.volunteers.filter_map(id => standing(db, id, job.kind_id))
+}
+
 // The job's crew, with each empty place given to the volunteer who is first in line for it.
 pub fn proposed_crew(db: State, job: Job) -> Crew {
-  volunteers = job.volunteers.filter_map(id => standing(db, id, job.kind_id))
+  available = volunteers(db, job)
   Crew {
-    watch: job.crew.watch else first_id(volunteers, :watch),
-    help: job.crew.help else first_id(volunteers, :help),
-    lead: job.crew.lead else first_id(volunteers, :lead),
+    watch: job.crew.watch else first_id(available, :watch),
+    help: job.crew.help else first_id(available, :help),
+    lead: job.crew.lead else first_id(available, :lead),
   }
 }
 
-fn first_id(volunteers: [Standing], place: Place) -> Text? {
-  line.first_in_line(volunteers, place)?.trainee_id
+fn first_id(available: [Standing], place: Place) -> Text? {
+  line.first_in_line(available, place)?.trainee_id
 }

@@ -4,10 +4,12 @@ import icons { Icon }
 import widgets/dialog
 import ../../src/account
 import ../../src/board { JobCard }
+import ./answer_bar { AnswerBar }
 import ./history_list { HistoryList }
 import ./job_forms { ChangeJobDialog }
 import ./job_parts { DayTile, JobFacts, StageBadge }
 import ./layout { Shell }
+import ./slots { FullSlots }
 import ../../src/jobs
 
 view JobScreen(id: Text) at "/jobs/{id}" in Shell {
@@ -29,6 +31,10 @@ view JobScreen(id: Text) at "/jobs/{id}" in Shell {
     if @me.is_senior and @is_open { <SeniorTools card={@card}/> }
   </header>
   if not @details.notes.is_blank() { <p class="notes">{@details.notes}</p> }
+  if @card.mine is some(mine) { <AnswerBar card={@card} mine={mine}/> }
+  if @card.stage is not :called_off {
+    <FullSlots slots={@card.slots} has_lines={@card.stage is :upcoming}/>
+  }
   <div class="columns">
     <section class="wide"><h2>"History"</h2><HistoryList entries={@shown.history}/></section>
     if not @shown.about.is_blank() {

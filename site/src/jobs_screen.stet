@@ -2,9 +2,11 @@
 import icons { Icon }
 import ../../src/account
 import ../../src/board { JobCard }
+import ./answer_bar { AnswerBar }
 import ./job_forms { PostJobDialog }
 import ./job_parts { DayTile, JobFacts, StageBadge }
 import ./layout { Shell }
+import ./slots { BriefSlots }
 
 view JobsScreen() at "/" in Shell {
   live me = await Server.account.me()
@@ -59,5 +61,7 @@ view Card(card: JobCard) {
       </div>
       <StageBadge card={card}/>
     </div>
+    <BriefSlots slots={card.slots}/>
+    if card.mine is some(mine) { <AnswerBar card={card} mine={mine}/> }
   </article>
 }

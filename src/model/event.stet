@@ -1,6 +1,14 @@
 // One line of a job's history, or of a trainee's.
 import time { Date }
+import /share/places { Place }
 
-pub type Happening = posted | moved(from: Date, to: Date) | edited | called_off
+pub type Happening =
+  | posted
+  | moved(from: Date, to: Date)
+  | edited
+  | called_off
+  | volunteered
+  | declined
+  | gave_up(Place)
 
 pub data Event { at: Moment, by_id: Text, what: Happening }

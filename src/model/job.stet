@@ -64,6 +64,18 @@ pub fn Job.without(self, trainee_id: Str) -> Job {
   }
 }
 
+pub fn Job.with_volunteer(self, trainee_id: Str) -> Job {
+  var job = @without(trainee_id)
+  job.volunteers.push(trainee_id)
+  job
+}
+
+pub fn Job.with_declined(self, trainee_id: Str) -> Job {
+  var job = @without(trainee_id)
+  job.declined.push(trainee_id)
+  job
+}
+
 pub data JobIndexes {
   open: store.Index<(Date, Int)>,  // by when it starts
   kind: store.Index<Text>,

@@ -1,0 +1,71 @@
+// A job's three places, side by side.
+import avatar { Avatar }
+import ../../src/slots { InLine, Seat, SeatStatus, Slot }
+import ./place_parts { PlaceLabel, wait_text }
+
+// For a card in the list of jobs.
+pub view BriefSlots(slots: List<Slot>) {
+  <div class="places">
+    for slot in slots {
+      <div class="slot brief place-{slot.place.name}">
+        <PlaceLabel place={slot.place}/>
+        <SeatView seat={slot.seat}/>
+      </div>
+    }
+  </div>
+}
+
+// With the line for each, which shows why a place goes where it does.
+pub view FullSlots(slots: List<Slot>, has_lines: Bool) {
+  <div class="places">
+    for slot in slots {
+      <div class="slot full place-{slot.place.name}">
+        <h2><PlaceLabel place={slot.place}/></h2>
+        <SeatView seat={slot.seat}/>
+        if has_lines { <LineView slot={slot}/> }
+      </div>
+    }
+  </div>
+}
+
+view SeatView(seat: Seat?) {
+  if seat is some(taken) {
+    <div class="seat {taken.status.name}">
+      <Avatar name={taken.name}/>
+      <div><strong>{taken.name}</strong><small>{status_text(taken.status)}</small></div>
+    </div>
+  } else {
+    <div class="seat vacant">"Nobody"</div>
+  }
+}
+
+table status_text(status: SeatStatus) -> Str {
+  :proposed      => "Proposed"
+  :confirmed     => "Confirmed"
+  :completed     => "Completed"
+  :not_completed => "Not completed"
+}
+
+view LineView(slot: Slot) {
+  if slot.line.is_empty() {
+    <p class="muted">"No trainee's next step is to {slot.place.name}."</p>
+  } else {
+    <ol class="line" aria-label="The line to {slot.place.name}">
+      for waiting in slot.line {
+        <li class.passed={waiting.answer is not :can_come or waiting.has_other_job}>
+          <div><span>{waiting.name}</span><small>{answer_text(waiting)}</small></div>
+          <span class="number">{wait_text(waiting.days_waited)}</span>
+        </li>
+      }
+    </ol>
+  }
+}
+
+fn answer_text(waiting: InLine) -> Str {
+  if waiting.has_other_job { return "Has a place on another job" }
+  match waiting.answer {
+    :can_come => "Can come"
+    :cannot_come => "Can't come"
+    :not_given => "Hasn't answered"
+  }
+}

@@ -1,0 +1,55 @@
+// A trainee says whether they can come to a job.
+import calls { Seen }
+import server/backend { ServerZone, Tx, User }
+import ./access
+import ./calendar
+import ./history
+import ./jobs { Posting }
+import ./model/event { Happening }
+import ./standings
+import ./state { State }
+
+// `seen` keeps them from promising to come on a day that they haven't been shown.
+export mutation volunteer(
+  user: User,
+  edit db: State,
+  edit tx: Tx,
+  zone: ServerZone,
+  seen: Seen<Posting>,
+) {
+  access.check_is_trainee(user)
+  id = seen.value.id
+  saved = access.upcoming_job(db, id, calendar.today(zone, tx.now))
+  seen.check_unchanged(Posting(id, saved))
+  if saved.volunteers.has(tx.user_id) { return }
+  if standings.progress_of(db, tx.user_id, saved.kind_id).next_place() is none {
+    fail calls.invalid("You've led this kind of job, so its places are for others now.")
+  }
+
+  db.jobs.put(id, saved.with_volunteer(tx.user_id))
+  history.add(edit db, edit tx, id, :volunteered)
+}
+
+// This also gives up any place that they hold on the job.
+export mutation decline(
+  user: User,
+  edit db: State,
+  edit tx: Tx,
+  zone: ServerZone,
+  seen: Seen<Posting>,
+) {
+  access.check_is_trainee(user)
+  id = seen.value.id
+  saved = access.upcoming_job(db, id, calendar.today(zone, tx.now))
+  seen.check_unchanged(Posting(id, saved))
+  if saved.declined.has(tx.user_id) { return }
+
+  db.jobs.put(id, saved.with_declined(tx.user_id))
+  what: Happening = if saved.crew.place_of(tx.user_id) is some(place) {
+    :gave_up(place)
+  } else {
+    :declined
+  }
+
+  history.add(edit db, edit tx, id, what)
+}

@@ -1,0 +1,72 @@
+import test_tabs { css }
+import server/scenarios { wait }
+import ./field { details_on, set_up }
+import ./main { play }
+import ./people { invited }
+
+test "the longest wait is proposed, whoever answers first" with scenarios, test_tabs {
+  play(() => {
+    field = set_up()
+    (ann, _) = invited("Ann")
+    wait(48h)
+    ((bo, _), _) = (invited("Bo"), invited("Cy"))
+    wait(24h)
+    id = field.post("2027-03-10")
+    (anns, bos) = (ann.open_tab("/jobs/{id}"), bo.open_tab("/"))
+
+    expect bos.is_visible("So far, you'd be first in line to watch.")
+    bos.click("Put my name down")
+    expect bos.is_visible("You're proposed to watch. A senior still has to confirm it.")
+
+    anns.click("Put my name down")
+    wait(5s)
+    expect bos.is_visible("Your name is down to watch, behind 1 other volunteer.")
+    expect bos.texts(css(".seat strong")) == ["Ann"]
+    expect anns.texts(css(".line span")) == ["Ann", "3 days", "Bo", "1 day", "Cy", "1 day"]
+    expect anns.texts(css(".line small")) == ["Can come", "Can come", "Hasn't answered"]
+
+    anns.click("I can't come")
+    expect anns.is_visible("You can't come to this one. You keep your place in line.")
+    expect anns.texts(css(".seat strong")) == ["Bo"]
+    expect anns.texts(css(".line span")) == ["Ann", "3 days", "Bo", "1 day", "Cy", "1 day"]
+  })
+}
+
+test "a name goes down once, whatever the network does" with scenarios, test_tabs {
+  play(() => {
+    (field, (ann, _)) = (set_up(), invited("Ann"))
+    id = field.post("2027-03-10")
+    tab = ann.open_tab("/jobs/{id}")
+    tab.set_network(each(:lost_request(1), :lost_reply(1), :repeat(5s)))
+    tab.click("Put my name down")
+    wait(45s)
+    field.volunteer(ann, id)
+    expect tab.texts(css(".history span")) == ["Ann put their name down.", "Sam posted the job."]
+  })
+}
+
+test "nobody answers for a day that they weren't shown, or one that has passed" with scenarios {
+  play(() => {
+    (field, (ann, _)) = (set_up(), invited("Ann"))
+    id = field.post("2027-03-10")
+    before_move = field.posting(id)
+    field.move(id, "2027-03-01")
+    expect ann.send(Server.answers.volunteer(before_move)) fails e and e.code == "changed_elsewhere"
+    expect ann.send(Server.answers.decline(before_move)) fails e and e.code == "changed_elsewhere"
+
+    wait(14h)
+    field.volunteer(ann, id)
+    wait(1h)
+    expect field.decline(ann, id) fails e and e.message == "That job's day has passed."
+    expect field.volunteer(ann, id) fails e and e.message == "That job's day has passed."
+  })
+}
+
+test "only a trainee can answer" with scenarios {
+  play(() => {
+    field = set_up()
+    id = field.post("2027-03-10")
+    expect field.volunteer(field.sam, id) fails e and e.message == "Only trainees take turns."
+    expect field.decline(field.sam, id) fails e and e.kind is :forbidden
+  })
+}

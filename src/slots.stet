@@ -1,0 +1,90 @@
+// What the page shows of a job's three places: who has each, who is in line for it, and where that
+// leaves the person who is looking.
+import time { Date }
+import /share/places { Place }
+import ./access { Viewer }
+import ./account { name_of }
+import ./model/job { Job }
+import ./model/line { Standing }
+import ./standings
+import ./state { State }
+
+pub type Answer = can_come | cannot_come | not_given
+pub type SeatStatus = proposed | confirmed | completed | not_completed
+
+pub data Seat { trainee_id: Text, name: Text, status: SeatStatus }
+
+pub data InLine {
+  key trainee_id: Text,
+  name: Text,
+  days_waited: Int,
+  answer: Answer,
+  has_other_job: Bool,
+}
+
+// Once the job's day has passed, nobody is proposed and the line is empty.
+pub data Slot { key place: Place, seat: Seat?, line: List<InLine> }
+
+// `behind` counts the eligible volunteers who have waited longer, which may be none.
+pub type Outlook = finished | has_other_job | confirmed(Place) | taken(Place) | behind(Place, Int)
+
+pub data MyPart { answer: Answer, outlook: Outlook }
+
+pub fn upcoming(db: State, viewer: Viewer, job: Job, today: Date) -> List<Slot> {
+  everyone = access.all_standings(db, viewer, job.kind_id)
+  proposed = standings.proposed_crew(db, job)
+  Place.all.map(place => {
+    status: SeatStatus = if job.crew.holder(place) is none { :proposed } else { :confirmed }
+    Slot {
+      place,
+      seat: proposed.holder(place).map(id => seat(db, id, status)),
+      line: line.line_for(everyone, place).map(standing => in_line(db, job, standing, today)),
+    }
+  })
+}
+
+pub fn past(db: State, job: Job) -> List<Slot> {
+  Place.all.map(place => Slot {
+    place,
+    seat: job.crew.holder(place).map(id => seat(db, id, :confirmed)),
+    line: [],
+  })
+}
+
+fn seat(db: State, trainee_id: Str, status: SeatStatus) -> Seat {
+  Seat { trainee_id, name: name_of(db, trainee_id), status }
+}
+
+fn in_line(db: State, job: Job, standing: Standing, today: Date) -> InLine {
+  id = standing.trainee_id
+  InLine {
+    trainee_id: id,
+    name: name_of(db, id),
+    days_waited: time.days_between(standing.since, today),
+    answer: answer_of(job, id),
+    has_other_job: not standing.is_free and job.crew.place_of(id) is none,
+  }
+}
+
+fn answer_of(job: Job, trainee_id: Str) -> Answer {
+  if job.volunteers.has(trainee_id) { return :can_come }
+  if job.declined.has(trainee_id) { :cannot_come } else { :not_given }
+}
+
+// Returns none for a senior.
+pub fn my_part(db: State, viewer: Viewer, job: Job) -> MyPart? {
+  if viewer.is_senior { return none }
+  mine = try standings.standing(db, viewer.id, job.kind_id)
+  MyPart { answer: answer_of(job, viewer.id), outlook: outlook(db, job, mine) }
+}
+
+fn outlook(db: State, job: Job, mine: Standing) -> Outlook {
+  place = mine.next_place else return :finished
+  if job.crew.holder(place) == mine.trainee_id { return :confirmed(place) }
+  if not mine.is_free { return :has_other_job }
+  if job.crew.holder(place) is not none { return :taken(place) }
+
+  ahead = standings.volunteers(db, job)
+    .count(other => other.is_eligible(place) and other.rank() < mine.rank())
+  :behind(place, ahead)
+}
