@@ -35,4 +35,5 @@ Whatever anyone does:
 - A confirmed place is kept, even if someone who has waited longer puts their name down afterward. They stand by, and are proposed if it comes free.
 - Names go down and crews are confirmed up to the end of the job's day. A job is recorded on its day or later, and a turn counts from the job's day, however late it's recorded.
 - A job can't be posted for, or moved to, a day that has passed or that's over a year away. Moving it keeps its names and its crew.
+- A trainee who is disabled or given another role leaves the lines, and gives up their places on later days. If they come back, their waits are as they were.
 - Days are those of the server's time zone.

@@ -58,7 +58,7 @@ fn set_up_users(name: Str) -> Customer {
   Customer {
     people: [user],
     staff: [copy admin, copy senior],  // They may see every user's data.
-    staff_only: ["/_calls/people/*", "/_calls/kinds/add", "/_calls/jobs/*"],
+    staff_only: ["/_calls/people/*", "/_calls/kinds/add", "/_calls/jobs/*", "/_calls/crews/*"],
     refused: [
       (signed_out, "/_calls/account/me"),
       (senior, only_for_admins),

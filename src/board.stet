@@ -4,6 +4,7 @@ import server/backend { Now, ServerZone, User }
 import ./access { Viewer }
 import ./account { name_of }
 import ./calendar
+import ./crews { Lineup }
 import ./history { Entry }
 import ./jobs { Posting }
 import ./model/job { Job }
@@ -15,6 +16,7 @@ pub type Stage = upcoming | overdue | recorded | called_off
 
 pub data JobCard {
   posting: Posting,
+  lineup: Lineup,
   kind: Text,
   senior: Text,
   stage: Stage,
@@ -50,6 +52,7 @@ fn card(db: State, viewer: Viewer, id: Str, job: Job, today: Date) -> JobCard {
 
   JobCard {
     posting: Posting(id, job),
+    lineup: Lineup(db, id, job),
     kind: db.kind_of(job).name,
     senior: name_of(db, job.senior_id),
     stage,

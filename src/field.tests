@@ -3,6 +3,7 @@ import calls { Edit, Seen }
 import time { TimeOfDay }
 import server/scenarios { TestClient }
 import ./board { JobCard }
+import ./crews { Lineup }
 import ./jobs { JobDetails, Posting }
 import ./kinds { KindDetails }
 import ./model/progress { day }
@@ -39,4 +40,15 @@ pub fn Field.volunteer(self, trainee: TestClient, job_id: Str) {
 
 pub fn Field.decline(self, trainee: TestClient, job_id: Str) {
   trainee.send(Server.answers.decline(@posting(job_id)))
+}
+
+pub fn Field.lineup(self, job_id: Str) -> Seen<Lineup> { Seen.of(@card(job_id).lineup) }
+pub fn Field.confirm(self, job_id: Str) { @sam.send(Server.crews.confirm(@lineup(job_id))) }
+
+// As in ["Ann proposed to watch"].
+pub fn Field.crew(self, job_id: Str) -> List<Text> {
+  @card(job_id).slots.filter_map(slot => {
+    seat = try slot.seat
+    "{seat.name} {seat.status.name} to {slot.place.name}"
+  })
 }

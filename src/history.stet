@@ -18,11 +18,11 @@ pub fn entries(db: State, viewer: Viewer, subject_id: Str) -> List<Entry> {
   access.events(db, viewer, subject_id).map(((id, event)) => Entry {
     id,
     at: event.at,
-    text: "{name_of(db, event.by_id)} {describe(event.what)}.",
+    text: "{name_of(db, event.by_id)} {describe(db, event.what)}.",
   })
 }
 
-fn describe(what: Happening) -> Text {
+fn describe(db: State, what: Happening) -> Text {
   match what {
     :posted => "posted the job"
     :moved(from, to) => "moved the job from {written(from)} to {written(to)}"
@@ -31,5 +31,7 @@ fn describe(what: Happening) -> Text {
     :volunteered => "put their name down"
     :declined => "can't come"
     :gave_up(place) => "can't come, and gave up the place to {place.name}"
+    :confirmed(place, id) => "confirmed {name_of(db, id)} to {place.name}"
+    :released(place, id) => "released {name_of(db, id)} from the place to {place.name}"
   }
 }

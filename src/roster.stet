@@ -1,20 +1,32 @@
 // Keeps the table of trainees in step with the accounts.
+import time { Date }
 import server/backend { ServerZone, Tx }
 import ./calendar
+import ./crews
 import ./model/trainee { Trainee }
 import ./roles { Role }
 import ./state { State }
 
 // Call this after any change to an account's role, or to whether it can sign in.
 pub fn follow_account(edit db: State, edit tx: Tx, id: Str, zone: ServerZone) {
+  today = calendar.today(zone, tx.now)
   is_active = tx.members.get(id) is some(member)
     and member.role == Role.trainee.rank()
     and not member.disabled
 
   if db.trainees.get(id) is some(trainee) {
     db.trainees.put(id, Trainee { ..trainee, is_active })
+    if not is_active { free_places(edit db, edit tx, id, today) }
   } else if is_active {
-    started = calendar.today(zone, tx.now)
-    db.trainees.insert(id, Trainee { started, number: db.trainees.size() })
+    db.trainees.insert(id, Trainee { started: today, number: db.trainees.size() })
+  }
+}
+
+// A place on today's job or an earlier one is kept, since they may have done their part.
+fn free_places(edit db: State, edit tx: Tx, trainee_id: Str, today: Date) {
+  for job_id in db.jobs.all_by(it => it.open).keys() {
+    if db.jobs.get(job_id) is some(job) and job.plan.day > today {
+      crews.take_off_crew(edit db, edit tx, job_id, trainee_id)
+    }
   }
 }

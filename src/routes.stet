@@ -5,6 +5,7 @@ import ./account
 import ./account_mail
 import ./answers
 import ./board
+import ./crews
 import ./jobs
 import ./kinds
 import ./people
@@ -23,6 +24,7 @@ pub fn add(edit router: backend.Router) {
   account.add_routes(edit router)
   answers.add_routes(edit router)
   board.add_routes(edit router)
+  crews.add_routes(edit router)
   jobs.add_routes(edit router)
   kinds.add_routes(edit router)
   people.add_routes(edit router)

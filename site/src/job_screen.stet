@@ -5,6 +5,7 @@ import widgets/dialog
 import ../../src/account
 import ../../src/board { JobCard }
 import ./answer_bar { AnswerBar }
+import ./crew_bar { ConfirmBar, ReleaseButton }
 import ./history_list { HistoryList }
 import ./job_forms { ChangeJobDialog }
 import ./job_parts { DayTile, JobFacts, StageBadge }
@@ -18,6 +19,7 @@ view JobScreen(id: Text) at "/jobs/{id}" in Shell {
   live card = @shown.card
   live details = @card.posting.details
   live is_open = @card.stage is :upcoming | :overdue
+  live may_change_crew = @me.is_senior and @card.stage is :upcoming
 
   <title>"{@card.kind} · Next Turn"</title>
   <header>
@@ -32,8 +34,15 @@ view JobScreen(id: Text) at "/jobs/{id}" in Shell {
   </header>
   if not @details.notes.is_blank() { <p class="notes">{@details.notes}</p> }
   if @card.mine is some(mine) { <AnswerBar card={@card} mine={mine}/> }
+  if @may_change_crew { <ConfirmBar card={@card}/> }
   if @card.stage is not :called_off {
-    <FullSlots slots={@card.slots} has_lines={@card.stage is :upcoming}/>
+    <FullSlots slots={@card.slots} has_lines={@card.stage is :upcoming}>
+      view buttons(place, seat) {
+        if @may_change_crew and seat.status is :confirmed {
+          <ReleaseButton job_id={id} place={place} seat={seat}/>
+        }
+      }
+    </FullSlots>
   }
   <div class="columns">
     <section class="wide"><h2>"History"</h2><HistoryList entries={@shown.history}/></section>

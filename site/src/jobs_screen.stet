@@ -3,6 +3,7 @@ import icons { Icon }
 import ../../src/account
 import ../../src/board { JobCard }
 import ./answer_bar { AnswerBar }
+import ./crew_bar { ConfirmBar }
 import ./job_forms { PostJobDialog }
 import ./job_parts { DayTile, JobFacts, StageBadge }
 import ./layout { Shell }
@@ -30,28 +31,28 @@ view JobsScreen() at "/" in Shell {
   </header>
 
   // What's overdue is a senior's to deal with, so they see it first.
-  if @me.is_senior { <Overdue cards={@overdue}/> }
+  if @me.is_senior { <Overdue cards={@overdue} is_senior={@me.is_senior}/> }
   <section>
     <h2>"Coming up"</h2>
     if @upcoming.is_empty() {
       <p class="empty">"Nothing is coming up. When a senior posts a job, it shows here."</p>
     }
-    for card in @upcoming key card.posting.id { <Card card={card}/> }
+    for card in @upcoming key card.posting.id { <Card card={card} is_senior={@me.is_senior}/> }
   </section>
-  if not @me.is_senior { <Overdue cards={@overdue}/> }
+  if not @me.is_senior { <Overdue cards={@overdue} is_senior={@me.is_senior}/> }
   if @is_posting { <PostJobDialog on.close={@is_posting = false}/> }
 }
 
-view Overdue(cards: List<JobCard>) {
+view Overdue(cards: List<JobCard>, is_senior: Bool) {
   if not cards.is_empty() {
     <section>
       <h2>"Waiting to be recorded"</h2>
-      for card in cards key card.posting.id { <Card card={card}/> }
+      for card in cards key card.posting.id { <Card card={card} is_senior={is_senior}/> }
     </section>
   }
 }
 
-view Card(card: JobCard) {
+view Card(card: JobCard, is_senior: Bool) {
   <article class="card stack">
     <div class="job-heading">
       <DayTile day={card.posting.details.day}/>
@@ -63,5 +64,6 @@ view Card(card: JobCard) {
     </div>
     <BriefSlots slots={card.slots}/>
     if card.mine is some(mine) { <AnswerBar card={card} mine={mine}/> }
+    if is_senior and card.stage is :upcoming { <ConfirmBar card={card}/> }
   </article>
 }

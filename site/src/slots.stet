@@ -1,5 +1,6 @@
 // A job's three places, side by side.
 import avatar { Avatar }
+import /share/places { Place }
 import ../../src/slots { InLine, Seat, SeatStatus, Slot }
 import ./place_parts { PlaceLabel, wait_text }
 
@@ -16,23 +17,26 @@ pub view BriefSlots(slots: List<Slot>) {
 }
 
 // With the line for each, which shows why a place goes where it does.
-pub view FullSlots(slots: List<Slot>, has_lines: Bool) {
+pub view FullSlots(slots: List<Slot>, has_lines: Bool, buttons: view(Place, Seat)) {
   <div class="places">
     for slot in slots {
       <div class="slot full place-{slot.place.name}">
         <h2><PlaceLabel place={slot.place}/></h2>
-        <SeatView seat={slot.seat}/>
+        <SeatView seat={slot.seat}>
+          if slot.seat is some(seat) { buttons(slot.place, seat) }
+        </SeatView>
         if has_lines { <LineView slot={slot}/> }
       </div>
     }
   </div>
 }
 
-view SeatView(seat: Seat?) {
+view SeatView(seat: Seat?, children: view()) {
   if seat is some(taken) {
     <div class="seat {taken.status.name}">
       <Avatar name={taken.name}/>
       <div><strong>{taken.name}</strong><small>{status_text(taken.status)}</small></div>
+      children()
     </div>
   } else {
     <div class="seat vacant">"Nobody"</div>

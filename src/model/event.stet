@@ -10,5 +10,7 @@ pub type Happening =
   | volunteered
   | declined
   | gave_up(Place)
+  | confirmed(place: Place, trainee_id: Text)
+  | released(place: Place, trainee_id: Text)
 
 pub data Event { at: Moment, by_id: Text, what: Happening }

@@ -1,0 +1,66 @@
+// What a senior has to do next about a job's crew.
+import calls
+import locale
+import widgets/dialog
+import /share/places { Place }
+import ../../src/board { JobCard }
+import ../../src/crews
+import ../../src/slots { Seat, Slot }
+
+pub view ConfirmBar(card: JobCard) {
+  live decision = calls.deciding_on(card.lineup)
+  live has_proposal = not card.lineup.proposed.is_empty()
+  live has_crew = not card.lineup.confirmed.is_empty()
+  live unheard = card.slots.flat_map(unheard_ahead)
+
+  <div class="action-bar" class.settled={@has_crew and not @has_proposal}>
+    if @has_proposal {
+      <p>
+        if @unheard.is_empty() {
+          "Everyone further up these lines has answered, or has another job."
+        } else {
+          "Further up the line, and yet to answer: {locale.list(@unheard)}."
+        }
+      </p>
+      <button class="primary" on.click={await Server.crews.confirm(@decision.seen)}>
+        "Confirm crew"
+      </button>
+    } else if @has_crew {
+      <p>"The crew is confirmed."</p>
+    } else {
+      <p>"Waiting for names."</p>
+    }
+  </div>
+}
+
+// Those who would take a proposed place if they put their names down, so that a senior can ask
+// them before confirming.
+fn unheard_ahead(slot: Slot) -> List<Text> {
+  seat = slot.seat else return []
+  if seat.status is not :proposed { return [] }
+  position = slot.line.find_where(it => it.trainee_id == seat.trainee_id) else return []
+  slot.line[..position]
+    .filter(it => it.answer is :not_given and not it.has_other_job)
+    .map(it => it.name)
+}
+
+pub view ReleaseButton(job_id: Text, place: Place, seat: Seat) {
+  fn ask() -> Bool {
+    await dialog.confirm(
+      "Release {seat.name} from the place to {place.name}?",
+      detail: "Do this if they can't come. They keep their place in line, and everyone can see who released them.",
+      accept: "Release",
+    )
+  }
+
+  <button
+    class="ghost small end"
+    aria-label="Release {seat.name}"
+    on.click={
+      trainee_id = copy seat.trainee_id
+      if await ask() { await Server.crews.release(job_id, trainee_id) }
+    }
+  >
+    "Release"
+  </button>
+}

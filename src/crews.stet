@@ -1,0 +1,66 @@
+// A senior confirms the crew that the app proposes, or releases someone who can't come.
+import calls { Seen }
+import server/backend { ServerZone, Staff, Tx }
+import /share/places { Place }
+import ./access
+import ./calendar
+import ./history
+import ./jobs { Posting }
+import ./model/job { Job }
+import ./standings
+import ./state { State }
+
+// A job and the people in its places, as a senior saw them. It's only compared with what's saved,
+// so sending other names can't get them a place.
+pub data Lineup { posting: Posting, confirmed: List<(Place, Text)>, proposed: List<(Place, Text)> }
+
+pub fn Lineup.new(db: State, id: Str, job: Job) -> Lineup {
+  all_members = standings.proposed_crew(db, job).members()
+  Lineup {
+    posting: Posting(id, job),
+    confirmed: job.crew.members(),
+    proposed: all_members.filter(((place, _)) => job.crew.holder(place) is none),
+  }
+}
+
+export mutation confirm(
+  _: Staff,
+  edit db: State,
+  edit tx: Tx,
+  zone: ServerZone,
+  seen: Seen<Lineup>,
+) {
+  id = seen.value.posting.id
+  saved = access.upcoming_job(db, id, calendar.today(zone, tx.now))
+  lineup = Lineup(db, id, saved)
+  seen.check_unchanged(lineup, message: "The crew has changed since you saw it. Look again.")
+  if lineup.proposed.is_empty() {
+    fail calls.invalid("No volunteer is ready for an empty place.")
+  }
+
+  db.jobs.put(id, Job { ..saved, crew: standings.proposed_crew(db, saved) })
+  for (place, trainee_id) in lineup.proposed {
+    history.add(edit db, edit tx, id, :confirmed(place, trainee_id))
+  }
+}
+
+// For someone who has told the senior that they can't come. They may put their name down again.
+export mutation release(
+  _: Staff,
+  edit db: State,
+  edit tx: Tx,
+  zone: ServerZone,
+  job_id: Text,
+  trainee_id: Text,
+) {
+  saved = access.upcoming_job(db, job_id, calendar.today(zone, tx.now))
+  if saved.crew.place_of(trainee_id) is none { fail calls.invalid("They aren't on this crew.") }
+  take_off_crew(edit db, edit tx, job_id, trainee_id)
+}
+
+pub fn take_off_crew(edit db: State, edit tx: Tx, job_id: Str, trainee_id: Str) {
+  saved = access.open_job(db, job_id)
+  place = saved.crew.place_of(trainee_id) else return
+  db.jobs.put(job_id, saved.with_declined(trainee_id))
+  history.add(edit db, edit tx, job_id, :released(place, trainee_id))
+}

@@ -1,0 +1,116 @@
+import tasks
+import test_tabs { css }
+import server/scenarios { wait }
+import ./field { set_up }
+import ./main { play }
+import ./people { invited }
+
+test "a senior is told who hasn't answered, confirms, and refills a place that's given up"
+    with scenarios, test_tabs {
+  play(() => {
+    field = set_up()
+    ((ann, _), (bo, _), (cy, _)) = (invited("Ann"), invited("Bo"), invited("Cy"))
+    id = field.post("2027-03-10")
+    expect field.sam.open_tab("/").is_visible("Waiting for names.")
+    field.volunteer(cy, id)
+    field.volunteer(bo, id)
+    office = field.sam.open_tab("/jobs/{id}")
+    expect office.is_visible("Further up the line, and yet to answer: Ann.")
+    office.click("Confirm crew")
+    expect office.texts(css(".seat small")) == ["Confirmed"]
+
+    // Ann has waited longer, but Bo's place is settled.
+    anns = ann.open_tab("/")
+    anns.click("Put my name down")
+    expect anns.is_visible("You're standing by, in case the place to watch comes free.")
+
+    bos = bo.open_tab("/")
+    expect bos.is_visible("You're confirmed to watch.") and not bos.is_visible("Confirm crew")
+    bos.click("I can't come")
+    bos.click("Give it up")
+    expect field.crew(id) == ["Ann proposed to watch"]
+
+    field.confirm(id)
+    wait(5s)
+    office.click("Release Ann")
+    office.click("Release")
+    expect field.crew(id) == ["Cy proposed to watch"]
+    expect office.texts(css(".history span"))[..3] == [
+      "Sam released Ann from the place to watch.",
+      "Sam confirmed Ann to watch.",
+      "Bo can't come, and gave up the place to watch.",
+    ]
+  })
+}
+
+test "a crew that's out of date, or made up, isn't confirmed" with scenarios {
+  play(() => {
+    (field, (ann, _), (bo, bo_id)) = (set_up(), invited("Ann"), invited("Bo"))
+    id = field.post("2027-03-10")
+    expect field.confirm(id) fails e and e.message == "No volunteer is ready for an empty place."
+    field.volunteer(bo, id)
+    with_bo = field.card(id).lineup
+    field.volunteer(ann, id)
+    made_up = Lineup { ..field.card(id).lineup, proposed: [(:lead, bo_id)] }
+    expect field.sam.send(Server.crews.confirm(Seen.of(each(with_bo, made_up)))) fails e
+      and e.message == "The crew has changed since you saw it. Look again."
+    expect field.crew(id) == ["Ann proposed to watch"]
+  })
+}
+
+test "a trainee can't confirm or release, and nor can a senior once the day has passed"
+    with scenarios {
+  play(() => {
+    (field, (ann, ann_id)) = (set_up(), invited("Ann"))
+    id = field.post("2027-03-01")
+    field.volunteer(ann, id)
+    (confirming, releasing) =
+      (Server.crews.confirm(field.lineup(id)), Server.crews.release(id, ann_id))
+    expect ann.send(confirming) fails e and e.kind is :forbidden
+    expect ann.send(releasing) fails e and e.kind is :forbidden
+    expect field.sam.send(releasing) fails e and e.message == "They aren't on this crew."
+    wait(24h)
+    expect field.sam.send(confirming) fails e and e.message == "That job's day has passed."
+    expect field.sam.send(releasing) fails e and e.message == "That job's day has passed."
+  })
+}
+
+test "two seniors confirm two pig runs at once, and nobody gets both" with scenarios {
+  play(() => {
+    simulate(only: [], () => {
+      (field, (ann, _), (bo, _)) = (set_up(), invited("Ann"), invited("Bo"))
+      seniors = [copy field.sam, invited("Tom", :senior).0]
+      ids = [field.post("2027-03-10"), field.post("2027-03-11")]
+      for id in ids {
+        field.volunteer(ann, id)
+        field.volunteer(bo, id)
+      }
+
+      seen = ids.map(id => field.lineup(id))
+      replies = tasks.map_index(2, i => seniors[i].post_call(Server.crews.confirm(seen[i])))
+      expect replies.count(reply => reply.status() < 300) == 1
+      expect ids.flat_map(id => field.crew(id)).sorted()
+        == ["Ann confirmed to watch", "Bo proposed to watch"]
+    })
+  })
+}
+
+test "a trainee who leaves gives up their place, and has the same wait if they come back"
+    with scenarios {
+  play(() => {
+    (field, (ann, ann_id), (bo, _)) = (set_up(), invited("Ann"), invited("Bo"))
+    (id, later_id) = (field.post("2027-03-10"), field.post("2027-04-10"))
+    for job_id in [copy id, copy later_id] {
+      field.volunteer(ann, job_id)
+      field.volunteer(bo, job_id)
+    }
+
+    field.confirm(id)
+    field.sam.send(Server.people.set_disabled(ann_id, true))
+    expect field.crew(id) == ["Bo proposed to watch"]
+    expect field.crew(later_id) == ["Bo proposed to watch"]
+    wait(48h)
+    field.sam.send(Server.people.set_disabled(ann_id, false))
+    expect field.crew(later_id) == ["Ann proposed to watch"]
+  })
+}
