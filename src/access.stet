@@ -2,14 +2,15 @@
 // its rows from here, and doesn't test the user itself.
 import calls
 import time { Date }
-import server/backend { Staff, User }
+import server/backend { Staff, Tx, User }
+import server/private_rows { Private }
 import ./model/event { Event }
 import ./model/job { Job }
 import ./model/kind { Kind }
 import ./model/line { Standing }
 import ./roles { Role }
 import ./standings { standing }
-import ./state { State }
+import ./state { Remark, State }
 
 // Someone who has been let in. Only this module can make one, so a query can't skip the check.
 pub check Viewer { pub readonly id: Text, pub readonly is_senior: Bool }
@@ -28,6 +29,13 @@ pub fn viewer(user: User) -> Viewer {
 
 pub fn check_is_trainee(user: User) {
   if viewer(user).is_senior { fail calls.forbidden("Only trainees take turns.") }
+}
+
+// This matters for a senior who used to be a trainee.
+pub fn check_not_own_record(tx: Tx, trainee_id: Str) {
+  if trainee_id == tx.user_id {
+    fail calls.forbidden("That's your own record, so another senior has to do it.")
+  }
 }
 
 pub fn check_may_give(staff: Staff, role: Role) {
@@ -82,4 +90,17 @@ pub fn all_standings(db: State, looking: Viewer, kind_id: Str) -> List<Standing>
 // A job's events or a trainee's, with their ids, newest first.
 pub fn events(db: State, _viewer: Viewer, subject_id: Str) -> List<(Text, Event)> {
   db.history.all().under(subject_id).reversed().map(row => (row.key().1, row.value()))
+}
+
+// The remark on a trainee's part in a job, if there is one and the viewer may see it.
+pub fn remark(db: State, looking: Viewer, trainee_id: Str, job_id: Str) -> Remark? {
+  open_remark(looking, try db.remarks.get((trainee_id, job_id)))
+}
+
+// This is the only function that can look inside a remark, as main.stet claims.
+pub fn open_remark(looking: Viewer, stored: Private<Remark>) -> Remark? {
+  claim (result is not none) == (looking.is_senior or looking.id == stored.owner)
+
+  if not looking.is_senior and looking.id != stored.owner { return none }
+  copy (try stored.read(private_rows.read_as(stored.owner)))
 }

@@ -2,11 +2,12 @@ import server/access_test { Customer }
 import server/scenarios { anonymous }
 import server/two_worlds
 import ./account { joined, signed_in }
-import ./field { details_on }
+import ./field { details_on, set_up }
 import ./kinds { KindDetails }
 import ./main { play }
 import ./people { invited }
 import ./jobs
+import ./answers
 
 // This fails if a user can see or change what's another's, or use what's only for staff. It finds
 // each export by itself.
@@ -36,6 +37,26 @@ test "only a senior can tell what a member's email address is" with scenarios {
   })
 }
 
+test "a trainee can't tell that a senior remarked on another's turn" with scenarios {
+  set_time_limit(5m)
+  two_worlds.run(play, worlds => {
+    (field, (ann, _), (bo, _)) = (set_up(), invited("Ann"), invited("Bo"))
+    id = field.post("2027-03-01")
+    field.volunteer(ann, id)
+    field.confirm(id)
+    (with_remark, without) =
+      (field.recording(id, remark: "Forgot the bleed valve"), field.recording(id))
+    _ = worlds.secretly_either(
+      owner: field.sam,
+      outsiders: [copy bo, anonymous()],
+      () => field.sam.post_call(with_remark),
+      () => field.sam.post_call(without),
+    )
+    _ = bo.post_call(Server.answers.volunteer(field.posting(id)))
+    _ = bo.post_call(Server.answers.decline(field.posting(id)))
+  })
+}
+
 // List what a lower role may use after `except`, so that a route that's added later is refused too.
 const only_for_admins = """
   /_calls/people/* except /_calls/people/list /_calls/people/invite /_calls/people/withdraw
@@ -58,7 +79,10 @@ fn set_up_users(name: Str) -> Customer {
   Customer {
     people: [user],
     staff: [copy admin, copy senior],  // They may see every user's data.
-    staff_only: ["/_calls/people/*", "/_calls/kinds/add", "/_calls/jobs/*", "/_calls/crews/*"],
+    staff_only: [
+      "/_calls/people/*", "/_calls/kinds/add", "/_calls/jobs/*", "/_calls/crews/*",
+      "/_calls/recording/*",
+    ],
     refused: [
       (signed_out, "/_calls/account/me"),
       (senior, only_for_admins),

@@ -1,6 +1,7 @@
 // What the page shows of jobs.
 import time { Date }
 import server/backend { Now, ServerZone, User }
+import /share/places { Place }
 import ./access { Viewer }
 import ./account { name_of }
 import ./calendar
@@ -25,7 +26,8 @@ pub data JobCard {
   mine: MyPart?,  // only for a trainee, while the job is upcoming
 }
 
-pub data JobPage { card: JobCard, about: Text, history: List<Entry> }
+pub data ShownRemark { key place: Place, trainee: Text, senior: Text, text: Text }
+pub data JobPage { card: JobCard, about: Text, remarks: List<ShownRemark>, history: List<Entry> }
 
 // The open jobs, soonest first.
 export query open_jobs(user: User, db: State, now: Now, zone: ServerZone) -> List<JobCard> {
@@ -39,6 +41,11 @@ export query one(user: User, db: State, now: Now, zone: ServerZone, id: Text) ->
   JobPage {
     card: card(db, viewer, id, job, calendar.today(zone, now)),
     about: db.kind_of(job).about,
+    remarks: job.crew.members().filter_map(((place, trainee_id)) => {
+      remark = try access.remark(db, viewer, trainee_id, id)
+      (trainee, senior) = (name_of(db, trainee_id), name_of(db, remark.senior_id))
+      ShownRemark { place, trainee, senior, text: remark.text }
+    }),
     history: history.entries(db, viewer, id),
   }
 }
@@ -60,7 +67,7 @@ fn card(db: State, viewer: Viewer, id: Str, job: Job, today: Date) -> JobCard {
     slots: if stage is :upcoming {
       slots.upcoming(db, viewer, job, today)
     } else {
-      slots.past(db, job)
+      slots.past(db, id, job)
     },
     mine: if stage is :upcoming { slots.my_part(db, viewer, job) } else { none },
   }

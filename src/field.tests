@@ -1,13 +1,15 @@
 // The people and jobs that scenes start from. A scene begins on Monday, March 1, 2027.
-import calls { Edit, Seen }
+import calls { Edit, ExportCall, Seen }
 import time { TimeOfDay }
 import server/scenarios { TestClient }
 import ./board { JobCard }
 import ./crews { Lineup }
 import ./jobs { JobDetails, Posting }
 import ./kinds { KindDetails }
+import ./model/kind { Notes }
 import ./model/progress { day }
 import ./people { invited }
+import ./recording { Part, Report }
 import ./answers
 
 // Sam is a senior, and pigging is the one kind of job.
@@ -51,4 +53,21 @@ pub fn Field.crew(self, job_id: Str) -> List<Text> {
     seat = try slot.seat
     "{seat.name} {seat.status.name} to {slot.place.name}"
   })
+}
+
+// The call that records every part as completed.
+pub fn Field.recording(self, job_id: Str, remark: Notes = "") -> ExportCall<()> {
+  done = Part { outcome: :completed, remark }
+  Server.recording.record(@lineup(job_id), Report { watch: done, help: done, lead: done })
+}
+
+pub fn Field.record(self, job_id: Str) { @sam.send(@recording(job_id)) }
+
+// Takes a job from its posting to its record, and returns its crew.
+pub fn Field.run_job(self, today: Str, volunteers: [TestClient]) -> List<Text> {
+  id = @post(today)
+  for trainee in volunteers { @volunteer(trainee, id) }
+  @confirm(id)
+  @record(id)
+  @crew(id)
 }

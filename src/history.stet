@@ -33,5 +33,7 @@ fn describe(db: State, what: Happening) -> Text {
     :gave_up(place) => "can't come, and gave up the place to {place.name}"
     :confirmed(place, id) => "confirmed {name_of(db, id)} to {place.name}"
     :released(place, id) => "released {name_of(db, id)} from the place to {place.name}"
+    :recorded(place, id, true) => "recorded that {name_of(db, id)} {place.done}"
+    :recorded(place, id, false) => "recorded that {name_of(db, id)} didn't complete {place.doing}"
   }
 }

@@ -9,6 +9,7 @@ import ./crews
 import ./jobs
 import ./kinds
 import ./people
+import ./recording
 import ./reset
 import ./state { database }
 
@@ -28,6 +29,7 @@ pub fn add(edit router: backend.Router) {
   jobs.add_routes(edit router)
   kinds.add_routes(edit router)
   people.add_routes(edit router)
+  recording.add_routes(edit router)
   reset.add_routes(edit router)
   backend.add_sign_out(edit router, database)
   router.background(() => account_mail.send_codes(database))

@@ -43,12 +43,19 @@ pub fn upcoming(db: State, viewer: Viewer, job: Job, today: Date) -> List<Slot> 
   })
 }
 
-pub fn past(db: State, job: Job) -> List<Slot> {
+pub fn past(db: State, job_id: Str, job: Job) -> List<Slot> {
   Place.all.map(place => Slot {
     place,
-    seat: job.crew.holder(place).map(id => seat(db, id, :confirmed)),
+    seat: job.crew.holder(place).map(id => seat(db, id, outcome(db, job_id, job, place, id))),
     line: [],
   })
+}
+
+// This goes by the trainee's logbook, so it follows a senior's correction there.
+fn outcome(db: State, job_id: Str, job: Job, place: Place, trainee_id: Str) -> SeatStatus {
+  if job.status is not :recorded { return :confirmed }
+  turn = standings.progress_of(db, trainee_id, job.kind_id).turn(place)
+  if turn?.job_id == job_id { :completed } else { :not_completed }
 }
 
 fn seat(db: State, trainee_id: Str, status: SeatStatus) -> Seat {

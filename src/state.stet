@@ -1,11 +1,12 @@
 // What the server saves, and the rules that it follows. Rows are held in memory, and each change is
 // synced to a log on disk before the reply is sent.
 import server/members
+import server/private_rows { Private }
 import server/saved_state
 import server/store
 import ./model/event { Event }
 import ./model/job { Job, JobIndexes }
-import ./model/kind { Kind, KindIndexes }
+import ./model/kind { Kind, KindIndexes, Notes }
 import ./model/progress { Progress }
 import ./model/trainee { Trainee }
 import ./roles { Role }
@@ -15,6 +16,9 @@ import ./rules
 pub type UserName = Text
   where not it.is_blank() and it.char_count() <= 100, "Enter a name of up to 100 characters."
 
+// What a senior had to say about someone's part in a job.
+pub data Remark { text: Notes, senior_id: Text }
+
 pub type State {
   // By user id. Show these to others, and not email addresses.
   pub names: store.Table<Text, UserName> = store.Table(),
@@ -23,6 +27,8 @@ pub type State {
   // By trainee and kind. There's no row until their first turn.
   pub progress: store.Table<(Text, Text), Progress> = store.Table(),
   pub jobs: store.Table<Text, Job, store.InMemory, JobIndexes> = store.Table(),  // by id
+  // By trainee and job, and owned by that trainee.
+  pub remarks: store.Table<(Text, Text), Private<Remark>> = store.Table(),
   // By the id of the job or the trainee that it's about, and then in order.
   pub history: store.Table<(Text, Text), Event> = store.Table(),
 }
@@ -54,7 +60,7 @@ pub State is saved_state.Stored {
   // This runs after every change, whichever mutation, job or sign-up made it. If a rule is broken,
   // nothing is saved.
   fn rules(before: State, after: State, edit tx: saved_state.Tx) {
-    State { names, trainees, kinds, progress, jobs: _, history } = after
+    State { names, trainees, kinds, progress, jobs: _, remarks, history } = after
     is_senior = tx.role >= Role.senior.rank()
 
     only_own_name = names.all_changes(before.names, (member_id, _, _) => member_id == tx.user_id)
@@ -65,6 +71,9 @@ pub State is saved_state.Stored {
 
     same_kinds = kinds.all_changes(before.kinds, (_, _, _) => false)
     tx.guard_rule("only a senior can change the kinds of job", is_senior or same_kinds)
+
+    same_remarks = remarks.all_changes(before.remarks, (_, _, _) => false)
+    tx.guard_rule("only a senior can write a remark", is_senior or same_remarks)
 
     by_another_senior = progress.all_changes(before.progress, ((trainee_id, _), _, _) => {
       is_senior and trainee_id != tx.user_id

@@ -144,3 +144,9 @@ test "the history is never rewritten" {
   posted.history.put(("1", "a"), Event { at: Moment.epoch(), by_id: "sam", what: :posted })
   expect broken("sam", before: posted, db => db.history.remove(("1", "a"))).contains("history")
 }
+
+test "only a senior can write a remark" {
+  praise = Private("ann", Remark { text: "Flawless", senior_id: "sam" })
+  expect broken("sam", db => db.remarks.put(("ann", "1"), praise)) == ""
+  expect broken("ann", db => db.remarks.put(("ann", "1"), praise)).contains("remark")
+}

@@ -6,8 +6,20 @@ import /share/places { Place }
 import ../../src/board { JobCard }
 import ../../src/crews
 import ../../src/slots { Seat, Slot }
+import ./record_form { RecordBar }
 
-pub view ConfirmBar(card: JobCard) {
+pub view CrewBar(card: JobCard) {
+  live is_ready_today =
+    card.days_away == 0 and card.lineup.proposed.is_empty() and not card.lineup.confirmed.is_empty()
+
+  if card.stage is :overdue or (card.stage is :upcoming and @is_ready_today) {
+    <RecordBar card={card}/>
+  } else if card.stage is :upcoming {
+    <ConfirmBar card={card}/>
+  }
+}
+
+view ConfirmBar(card: JobCard) {
   live decision = calls.deciding_on(card.lineup)
   live has_proposal = not card.lineup.proposed.is_empty()
   live has_crew = not card.lineup.confirmed.is_empty()

@@ -5,7 +5,7 @@ import widgets/dialog
 import ../../src/account
 import ../../src/board { JobCard }
 import ./answer_bar { AnswerBar }
-import ./crew_bar { ConfirmBar, ReleaseButton }
+import ./crew_bar { CrewBar, ReleaseButton }
 import ./history_list { HistoryList }
 import ./job_forms { ChangeJobDialog }
 import ./job_parts { DayTile, JobFacts, StageBadge }
@@ -34,7 +34,7 @@ view JobScreen(id: Text) at "/jobs/{id}" in Shell {
   </header>
   if not @details.notes.is_blank() { <p class="notes">{@details.notes}</p> }
   if @card.mine is some(mine) { <AnswerBar card={@card} mine={mine}/> }
-  if @may_change_crew { <ConfirmBar card={@card}/> }
+  if @me.is_senior { <CrewBar card={@card}/> }
   if @card.stage is not :called_off {
     <FullSlots slots={@card.slots} has_lines={@card.stage is :upcoming}>
       view buttons(place, seat) {
@@ -43,6 +43,14 @@ view JobScreen(id: Text) at "/jobs/{id}" in Shell {
         }
       }
     </FullSlots>
+  }
+  for remark in @shown.remarks {
+    <blockquote class="remark">
+      <p class="notes">{remark.text}</p>
+      <small class="muted">
+        "{remark.senior}, on {remark.trainee}'s {remark.place.doing}. Other trainees can't see this."
+      </small>
+    </blockquote>
   }
   <div class="columns">
     <section class="wide"><h2>"History"</h2><HistoryList entries={@shown.history}/></section>

@@ -3,7 +3,7 @@ import icons { Icon }
 import ../../src/account
 import ../../src/board { JobCard }
 import ./answer_bar { AnswerBar }
-import ./crew_bar { ConfirmBar }
+import ./crew_bar { CrewBar }
 import ./job_forms { PostJobDialog }
 import ./job_parts { DayTile, JobFacts, StageBadge }
 import ./layout { Shell }
@@ -64,6 +64,6 @@ view Card(card: JobCard, is_senior: Bool) {
     </div>
     <BriefSlots slots={card.slots}/>
     if card.mine is some(mine) { <AnswerBar card={card} mine={mine}/> }
-    if is_senior and card.stage is :upcoming { <ConfirmBar card={card}/> }
+    if is_senior { <CrewBar card={card}/> }
   </article>
 }

@@ -12,5 +12,6 @@ pub type Happening =
   | gave_up(Place)
   | confirmed(place: Place, trainee_id: Text)
   | released(place: Place, trainee_id: Text)
+  | recorded(place: Place, trainee_id: Text, is_completed: Bool)
 
 pub data Event { at: Moment, by_id: Text, what: Happening }

@@ -1,0 +1,77 @@
+// A senior closes a job by saying who completed their part.
+import calls { Seen }
+import server/backend { ServerZone, Staff, Tx }
+import server/private_rows { Private }
+import /share/places { Place }
+import ./access
+import ./account { name_of }
+import ./calendar
+import ./crews { Lineup }
+import ./history
+import ./model/job { Job }
+import ./model/kind { Notes }
+import ./model/progress { Turn }
+import ./standings
+import ./state { Remark, State }
+
+pub type Outcome = completed | not_completed
+
+// Each place that's held needs an outcome. There's no default, so that none is recorded by mistake.
+pub data Part { outcome: Outcome? = none, remark: Notes = "" }
+pub data Report { watch: Part = Part {}, help: Part = Part {}, lead: Part = Part {} }
+
+fn Report.part(self, place: Place) -> Part {
+  match place {
+    :watch => @watch
+    :help => @help
+    :lead => @lead
+  }
+}
+
+export mutation record(
+  _: Staff,
+  edit db: State,
+  edit tx: Tx,
+  zone: ServerZone,
+  seen: Seen<Lineup>,
+  report: Report,
+) {
+  id = seen.value.posting.id
+  saved = access.open_job(db, id)
+  seen.check_unchanged(Lineup(db, id, saved))
+  if calendar.today(zone, tx.now) < saved.plan.day {
+    fail calls.invalid("A job can't be recorded before its day.")
+  }
+
+  if saved.crew.members().is_empty() {
+    fail calls.invalid("No crew was confirmed. Move the job to another day, or call it off.")
+  }
+
+  db.jobs.put(id, Job { ..saved, status: :recorded })
+  for place in Place.all {
+    record_part(edit db, edit tx, id, saved, place, report.part(place))
+  }
+}
+
+fn record_part(edit db: State, edit tx: Tx, job_id: Str, job: Job, place: Place, part: Part) {
+  trainee_id = job.crew.holder(place) else return
+  access.check_not_own_record(tx, trainee_id)
+  outcome = part.outcome
+    else fail calls.invalid("Say whether {name_of(db, trainee_id)} completed their part.")
+
+  if outcome is :completed {
+    turn = Turn { day: job.plan.day, senior_id: tx.user_id, job_id }
+    advanced = standings.progress_of(db, trainee_id, job.kind_id).with_turn(place, turn)
+      else fail calls.invalid(
+        "{name_of(db, trainee_id)}'s logbook has a turn after this job's day."
+      )
+    db.progress.put((trainee_id, job.kind_id), advanced)
+  }
+
+  if not part.remark.is_blank() {
+    remark = Remark { text: part.remark, senior_id: tx.user_id }
+    db.remarks.put((trainee_id, job_id), Private(trainee_id, remark))
+  }
+
+  history.add(edit db, edit tx, job_id, :recorded(place, trainee_id, outcome is :completed))
+}

@@ -1,0 +1,115 @@
+import tasks
+import test_tabs { css }
+import server/scenarios { wait }
+import ./account { signed_in }
+import ./field { set_up }
+import ./main { play }
+import ./people { invited }
+import ./answers
+
+test "over three jobs, three trainees come to make a whole crew" with scenarios {
+  play(() => {
+    field = set_up()
+    trainees = ["Ann", "Bo", "Cy"].map(name => invited(name).0)
+    expect field.run_job("2027-03-01", trainees) == ["Ann completed to watch"]
+    expect field.run_job("2027-03-01", trainees)
+      == ["Bo completed to watch", "Ann completed to help"]
+    expect field.run_job("2027-03-01", trainees)
+      == ["Cy completed to watch", "Bo completed to help", "Ann completed to lead"]
+
+    expect field.volunteer(trainees[0], field.post("2027-03-02")) fails e
+      and e.message == "You've led this kind of job, so its places are for others now."
+  })
+}
+
+test "a senior records one part as completed and one as not, with a private remark"
+    with scenarios, test_tabs {
+  play(() => {
+    (field, (ann, _), (bo, _), _) = (set_up(), invited("Ann"), invited("Bo"), invited("Cy"))
+    _ = field.run_job("2027-03-01", [copy ann])
+    id = field.post("2027-03-03")
+    field.volunteer(ann, id)
+    field.volunteer(bo, id)
+    field.confirm(id)
+    early = field.sam.open_tab("/")
+    expect early.is_visible("The crew is confirmed.") and not early.is_visible("Record the turns")
+    early.close()
+    wait(120h)
+
+    expect not ann.open_tab("/").is_visible("Record the turns")
+    office = field.sam.open_tab("/jobs/{id}")
+    office.click("Record the turns")
+    office.click("Completed: Ann")
+    office.click("Record")
+    expect office.is_visible("Say whether Bo completed their part.")
+    office.click("Not completed: Bo")
+    office.type("Remark for Bo", "Called away before the launch.")
+    office.click("Record")
+    expect office.texts(css(".seat small")) == ["Not completed", "Completed"]
+    expect office.texts(css(".remark p")) == ["Called away before the launch."]
+    expect bo.open_tab("/jobs/{id}").count(css(".remark")) == 1
+    expect ann.open_tab("/jobs/{id}").count(css(".remark")) == 0
+
+    // Bo is still first to watch, and Ann's new wait runs from the job's day.
+    office.visit("/jobs/{field.post("2027-04-01")}")
+    expect office.texts(css(".line span")) == ["Bo", "5 days", "Cy", "5 days", "Ann", "3 days"]
+  })
+}
+
+test "a job isn't recorded by a trainee, before its day, or with no crew" with scenarios {
+  play(() => {
+    (field, (ann, _)) = (set_up(), invited("Ann"))
+    (id, empty_id) = (field.post("2027-03-02"), field.post("2027-03-01"))
+    field.volunteer(ann, id)
+    field.confirm(id)
+    expect field.record(id) fails e and e.message == "A job can't be recorded before its day."
+    expect field.record(empty_id) fails e and e.message.contains("No crew was confirmed")
+    wait(24h)
+    expect ann.send(field.recording(id)) fails e and e.kind is :forbidden
+    expect field.crew(id) == ["Ann confirmed to watch"]
+  })
+}
+
+test "a trainee who is made a senior can't record their own last turn" with scenarios {
+  play(() => {
+    (field, (ann, ann_id)) = (set_up(), invited("Ann"))
+    id = field.post("2027-03-01")
+    field.volunteer(ann, id)
+    field.confirm(id)
+    signed_in("admin").send(Server.people.set_role(ann_id, :senior))
+    expect ann.send(field.recording(id)) fails e and e.message.contains("another senior")
+    field.record(id)
+  })
+}
+
+test "of a record and a drop-out at the same moment, just one takes effect" with scenarios {
+  play(() => {
+    simulate(only: [], () => {
+      (field, (ann, _)) = (set_up(), invited("Ann"))
+      id = field.post("2027-03-01")
+      field.volunteer(ann, id)
+      field.confirm(id)
+      racers = [
+        (copy field.sam, field.recording(id)),
+        (ann, Server.answers.decline(field.posting(id))),
+      ]
+      is_saved = tasks.map_index(2, i => racers[i].0.post_call(racers[i].1).status() < 300)
+      expect is_saved[0] != is_saved[1]
+      expect (field.crew(id) == ["Ann completed to watch"]) == is_saved[0]
+    })
+  })
+}
+
+test "a turn is recorded once, even if the server crashes or its disk fails" with scenarios {
+  play(() => {
+    (field, (ann, _)) = (set_up(), invited("Ann"))
+    id = field.post("2027-03-01")
+    field.volunteer(ann, id)
+    field.confirm(id)
+    (same_call, recording) = (field.sam.with_header("idempotency-key", "k1"), field.recording(id))
+    _ = simulate(() => same_call.post_call(recording))
+    same_call.send(recording)
+    expect field.sam.send(recording) fails e and e.message == "That job has already been recorded."
+    expect field.run_job("2027-03-01", [ann]) == ["Ann completed to help"]
+  })
+}
