@@ -36,4 +36,5 @@ Whatever anyone does:
 - Names go down and crews are confirmed up to the end of the job's day. A job is recorded on its day or later, and a turn counts from the job's day, however late it's recorded.
 - A job can't be posted for, or moved to, a day that has passed or that's over a year away. Moving it keeps its names and its crew.
 - A trainee who is disabled or given another role leaves the lines, and gives up their places on later days. If they come back, their waits are as they were.
+- A kind of job can be removed only while it has no jobs and no turns.
 - Days are those of the server's time zone.

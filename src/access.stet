@@ -51,6 +51,10 @@ pub fn kinds(db: State, _viewer: Viewer) -> List<(Text, Kind)> {
   db.kinds.all_by(it => it.name).map(row => (row.key(), row.value()))
 }
 
+pub fn kind(db: State, id: Str) -> Kind {
+  db.kinds.get(id) else fail calls.not_found("That kind of job has been removed.")
+}
+
 pub fn job(db: State, _viewer: Viewer, id: Str) -> Job {
   db.jobs.get(id) else fail calls.not_found("There's no such job.")
 }

@@ -18,6 +18,7 @@ test "each route keeps users apart" with scenarios {
     :shared("/_calls/reset/*"),
     :shared("/_calls/kinds/list"),
     :shared("/_calls/board/*"),
+    :shared("/_calls/lines/all"),
     :shared("/_calls/answers/*"),
   ])
 }
@@ -80,8 +81,8 @@ fn set_up_users(name: Str) -> Customer {
     people: [user],
     staff: [copy admin, copy senior],  // They may see every user's data.
     staff_only: [
-      "/_calls/people/*", "/_calls/kinds/add", "/_calls/jobs/*", "/_calls/crews/*",
-      "/_calls/recording/*",
+      "/_calls/people/*", "/_calls/kinds/add", "/_calls/kinds/add_usual", "/_calls/kinds/change",
+      "/_calls/kinds/remove", "/_calls/jobs/*", "/_calls/crews/*", "/_calls/recording/*",
     ],
     refused: [
       (signed_out, "/_calls/account/me"),

@@ -8,6 +8,7 @@ import ./board
 import ./crews
 import ./jobs
 import ./kinds
+import ./lines
 import ./people
 import ./recording
 import ./reset
@@ -28,6 +29,7 @@ pub fn add(edit router: backend.Router) {
   crews.add_routes(edit router)
   jobs.add_routes(edit router)
   kinds.add_routes(edit router)
+  lines.add_routes(edit router)
   people.add_routes(edit router)
   recording.add_routes(edit router)
   reset.add_routes(edit router)

@@ -4,6 +4,7 @@ import time { Date }
 import /share/places { Place }
 import ./access { Viewer }
 import ./account { name_of }
+import ./lines { Waiting }
 import ./model/job { Job }
 import ./model/line { Standing }
 import ./standings
@@ -14,13 +15,7 @@ pub type SeatStatus = proposed | confirmed | completed | not_completed
 
 pub data Seat { trainee_id: Text, name: Text, status: SeatStatus }
 
-pub data InLine {
-  key trainee_id: Text,
-  name: Text,
-  days_waited: Int,
-  answer: Answer,
-  has_other_job: Bool,
-}
+pub data InLine { waiting: Waiting, answer: Answer, has_other_job: Bool }
 
 // Once the job's day has passed, nobody is proposed and the line is empty.
 pub data Slot { key place: Place, seat: Seat?, line: List<InLine> }
@@ -65,9 +60,7 @@ fn seat(db: State, trainee_id: Str, status: SeatStatus) -> Seat {
 fn in_line(db: State, job: Job, standing: Standing, today: Date) -> InLine {
   id = standing.trainee_id
   InLine {
-    trainee_id: id,
-    name: name_of(db, id),
-    days_waited: time.days_between(standing.since, today),
+    waiting: lines.waiting(db, standing, today),
     answer: answer_of(job, id),
     has_other_job: not standing.is_free and job.crew.place_of(id) is none,
   }

@@ -111,4 +111,17 @@ pub State is saved_state.Stored {
       rules.jobs_cost_no_seniority(before, after),
     )
   }
+
+  // These are tested on all the rows when a new release starts, too.
+  fn invariants(before: State, after: State, edit checks: saved_state.Checks) {
+    State { kinds, jobs, .. } = after
+    kind_exists = jobs.all_new_values(before.jobs, job => job.kind_id, id => kinds.has(id))
+    checks.guard_rule("a job's kind exists", kind_exists)
+
+    has_no_jobs_left = kinds.all_changes(before.kinds, (id, _, _) => {
+      kinds.has(id) or jobs.count_by(it => it.kind, id) == 0
+    })
+
+    checks.guard_rule("a kind that has jobs isn't removed", has_no_jobs_left)
+  }
 }

@@ -150,3 +150,9 @@ test "only a senior can write a remark" {
   expect broken("sam", db => db.remarks.put(("ann", "1"), praise)) == ""
   expect broken("ann", db => db.remarks.put(("ann", "1"), praise)).contains("remark")
 }
+
+test "every job has a kind" {
+  expect broken("sam", db => db.kinds.remove("pig")).contains("a kind that has jobs")
+  expect broken("sam", db => db.jobs.put("2", Job { ..new_job(), kind_id: "oil" }))
+    .contains("kind exists")
+}

@@ -5,7 +5,7 @@ import ./layout { Layout }
 import ./account_screen
 import ./job_screen
 import ./jobs_screen
-import ./kinds_screen
+import ./lines_screen
 import ./people_screen
 import ./reset_screens
 import ./welcome { WaitingRoom, Welcome }

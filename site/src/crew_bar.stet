@@ -50,10 +50,10 @@ view ConfirmBar(card: JobCard) {
 fn unheard_ahead(slot: Slot) -> List<Text> {
   seat = slot.seat else return []
   if seat.status is not :proposed { return [] }
-  position = slot.line.find_where(it => it.trainee_id == seat.trainee_id) else return []
+  position = slot.line.find_where(it => it.waiting.trainee_id == seat.trainee_id) else return []
   slot.line[..position]
     .filter(it => it.answer is :not_given and not it.has_other_job)
-    .map(it => it.name)
+    .map(it => it.waiting.name)
 }
 
 pub view ReleaseButton(job_id: Text, place: Place, seat: Seat) {

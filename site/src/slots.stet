@@ -55,19 +55,19 @@ view LineView(slot: Slot) {
     <p class="muted">"No trainee's next step is to {slot.place.name}."</p>
   } else {
     <ol class="line" aria-label="The line to {slot.place.name}">
-      for waiting in slot.line {
-        <li class.passed={waiting.answer is not :can_come or waiting.has_other_job}>
-          <div><span>{waiting.name}</span><small>{answer_text(waiting)}</small></div>
-          <span class="number">{wait_text(waiting.days_waited)}</span>
+      for entry in slot.line key entry.waiting.trainee_id {
+        <li class.passed={entry.answer is not :can_come or entry.has_other_job}>
+          <div><span>{entry.waiting.name}</span><small>{answer_text(entry)}</small></div>
+          <span class="number">{wait_text(entry.waiting.days_waited)}</span>
         </li>
       }
     </ol>
   }
 }
 
-fn answer_text(waiting: InLine) -> Str {
-  if waiting.has_other_job { return "Has a place on another job" }
-  match waiting.answer {
+fn answer_text(entry: InLine) -> Str {
+  if entry.has_other_job { return "Has a place on another job" }
+  match entry.answer {
     :can_come => "Can come"
     :cannot_come => "Can't come"
     :not_given => "Hasn't answered"
