@@ -26,6 +26,8 @@
 .line li + li { border-top: 1px solid var(--border) }
 .line li::before { content: counter(line); min-width: 1.25ch; color: var(--muted-foreground) }
 .line li > :first-child { flex: 1; min-width: 0; overflow-wrap: anywhere }
+.line a { color: inherit; text-decoration: none }
+.line a:hover { text-decoration: underline }
 .line small { display: block; color: var(--muted-foreground) }
 .line .number { white-space: nowrap }
 

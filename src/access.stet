@@ -8,6 +8,7 @@ import ./model/event { Event }
 import ./model/job { Job }
 import ./model/kind { Kind }
 import ./model/line { Standing }
+import ./model/trainee { Trainee }
 import ./roles { Role }
 import ./standings { standing }
 import ./state { Remark, State }
@@ -79,6 +80,10 @@ pub fn upcoming_job(db: State, id: Str, today: Date) -> Job {
   saved = open_job(db, id)
   if saved.plan.day < today { fail calls.invalid("That job's day has passed.") }
   saved
+}
+
+pub fn trainee(db: State, id: Str) -> Trainee {
+  db.trainees.get(id) else fail calls.not_found("There's no such trainee.")
 }
 
 // The ids of everyone who is in training.

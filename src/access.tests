@@ -18,6 +18,7 @@ test "each route keeps users apart" with scenarios {
     :shared("/_calls/reset/*"),
     :shared("/_calls/kinds/list"),
     :shared("/_calls/board/*"),
+    :shared("/_calls/logbooks/*"),
     :shared("/_calls/lines/all"),
     :shared("/_calls/answers/*"),
   ])

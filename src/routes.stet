@@ -9,6 +9,7 @@ import ./crews
 import ./jobs
 import ./kinds
 import ./lines
+import ./logbooks
 import ./people
 import ./recording
 import ./reset
@@ -30,6 +31,7 @@ pub fn add(edit router: backend.Router) {
   jobs.add_routes(edit router)
   kinds.add_routes(edit router)
   lines.add_routes(edit router)
+  logbooks.add_routes(edit router)
   people.add_routes(edit router)
   recording.add_routes(edit router)
   reset.add_routes(edit router)

@@ -6,6 +6,7 @@ import ./account_screen
 import ./job_screen
 import ./jobs_screen
 import ./lines_screen
+import ./logbook_screen
 import ./people_screen
 import ./reset_screens
 import ./welcome { WaitingRoom, Welcome }

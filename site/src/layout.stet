@@ -36,6 +36,9 @@ pub view Shell(children: view()) in Layout {
       <nav>
         <NavLink to="/" section="jobs" icon={icons.calendar_days} label="Jobs"/>
         <NavLink to="/lines" section="lines" icon={icons.list_ordered} label="Lines"/>
+        if @me.is_trainee {
+          <NavLink to="/logbook" section="logbook" icon={icons.notebook_pen} label="My logbook"/>
+        }
         if @me.is_senior {
           <NavLink to="/people" section="people" icon={icons.users} label="People"/>
         }

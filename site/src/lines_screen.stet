@@ -69,7 +69,7 @@ view LineView(line: Line, my_id: Str) {
       for waiting in line.waiting {
         <li class.mine={waiting.trainee_id == my_id}>
           <div>
-            <span>{waiting.name}</span>
+            <span><a href="/trainees/{waiting.trainee_id}">{waiting.name}</a></span>
             if waiting.has_place { <small>"Has a place"</small> }
           </div>
           <span class="number">{wait_text(waiting.days_waited)}</span>

@@ -1,0 +1,89 @@
+// What each trainee has done, and what they're waiting for.
+import time { Date }
+import server/backend { Now, ServerZone, User }
+import /share/places { Place }
+import ./access { Viewer }
+import ./account { name_of }
+import ./calendar
+import ./history { Entry }
+import ./model/line
+import ./standings
+import ./state { State }
+
+pub data Done { day: Date, senior: Text, job_id: Text? }
+
+// `position` counts from 1, and is none for someone who is no longer in training.
+pub data Wait { days: Int, position: Int?, has_place: Bool }
+
+pub type StepState = done(Done) | next(Wait) | later
+pub data Step { key place: Place, state: StepState }
+pub data LoggedRemark { key job_id: Text, day: Date, senior: Text, text: Text }
+
+pub data KindRecord {
+  key kind_id: Text,
+  kind: Text,
+  steps: List<Step>,
+  remarks: List<LoggedRemark>,
+}
+
+pub data Logbook {
+  name: Text,
+  started: Date,
+  is_active: Bool,
+  kinds: List<KindRecord>,
+  history: List<Entry>,
+}
+
+export query mine(user: User, db: State, now: Now, zone: ServerZone) -> Logbook {
+  one(user, db, now, zone, user.id)
+}
+
+export query one(user: User, db: State, now: Now, zone: ServerZone, id: Text) -> Logbook {
+  (viewer, today) = (access.viewer(user), calendar.today(zone, now))
+  trainee = access.trainee(db, id)
+  Logbook {
+    name: name_of(db, id),
+    started: trainee.started,
+    is_active: trainee.is_active,
+    kinds: access.kinds(db, viewer).map(((kind_id, kind)) => KindRecord {
+      kind_id,
+      kind: kind.name,
+      steps: steps(db, id, kind_id, wait_for(db, viewer, id, kind_id, today)),
+      remarks: remarks(db, viewer, id, kind_id),
+    }),
+    history: history.entries(db, viewer, id),
+  }
+}
+
+fn steps(db: State, trainee_id: Str, kind_id: Str, wait: Wait?) -> List<Step> {
+  progress = standings.progress_of(db, trainee_id, kind_id)
+  Place.all.map(place => {
+    state: StepState = if progress.turn(place) is some(turn) {
+      :done(Done { day: turn.day, senior: name_of(db, turn.senior_id), job_id: turn.job_id })
+    } else if progress.next_place() == place and wait is some(next) {
+      :next(next)
+    } else {
+      :later
+    }
+
+    Step { place, state }
+  })
+}
+
+fn wait_for(db: State, viewer: Viewer, trainee_id: Str, kind_id: Str, today: Date) -> Wait? {
+  standing = try standings.standing(db, trainee_id, kind_id)
+  in_line = line.line_for(access.all_standings(db, viewer, kind_id), try standing.next_place)
+  Wait {
+    days: time.days_between(standing.since, today),
+    position: in_line.find_where(it => it.trainee_id == trainee_id).map(index => index + 1),
+    has_place: standings.holds_place(db, trainee_id, kind_id),
+  }
+}
+
+fn remarks(db: State, viewer: Viewer, trainee_id: Str, kind_id: Str) -> List<LoggedRemark> {
+  db.jobs.all_with_key(it => it.kind, kind_id).keys().filter_map(job_id => {
+    remark = try access.remark(db, viewer, trainee_id, job_id)
+    day = access.job(db, viewer, job_id).plan.day
+    LoggedRemark { job_id, day, senior: name_of(db, remark.senior_id), text: remark.text }
+  })
+}
