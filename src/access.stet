@@ -32,6 +32,8 @@ pub fn check_is_trainee(user: User) {
   if viewer(user).is_senior { fail calls.forbidden("Only trainees take turns.") }
 }
 
+pub fn Viewer.may_correct(self, trainee_id: Str) -> Bool { @is_senior and @id != trainee_id }
+
 // This matters for a senior who used to be a trainee.
 pub fn check_not_own_record(tx: Tx, trainee_id: Str) {
   if trainee_id == tx.user_id {

@@ -83,7 +83,8 @@ fn set_up_users(name: Str) -> Customer {
     staff: [copy admin, copy senior],  // They may see every user's data.
     staff_only: [
       "/_calls/people/*", "/_calls/kinds/add", "/_calls/kinds/add_usual", "/_calls/kinds/change",
-      "/_calls/kinds/remove", "/_calls/jobs/*", "/_calls/crews/*", "/_calls/recording/*",
+      "/_calls/kinds/remove", "/_calls/jobs/*", "/_calls/crews/*", "/_calls/corrections/*",
+      "/_calls/recording/*",
     ],
     refused: [
       (signed_out, "/_calls/account/me"),

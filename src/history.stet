@@ -35,5 +35,8 @@ fn describe(db: State, what: Happening) -> Text {
     :released(place, id) => "released {name_of(db, id)} from the place to {place.name}"
     :recorded(place, id, true) => "recorded that {name_of(db, id)} {place.done}"
     :recorded(place, id, false) => "recorded that {name_of(db, id)} didn't complete {place.doing}"
+    :turn_entered(kind, place, day) => "entered a turn {place.doing} on {written(day)} ({kind})"
+    :turn_struck(kind, place, day) => "struck the turn {place.doing} on {written(day)} ({kind})"
+    :start_moved(from, to) => "moved the start date from {written(from)} to {written(to)}"
   }
 }

@@ -27,6 +27,8 @@ pub data KindRecord {
 }
 
 pub data Logbook {
+  trainee_id: Text,
+  may_correct: Bool,
   name: Text,
   started: Date,
   is_active: Bool,
@@ -42,6 +44,8 @@ export query one(user: User, db: State, now: Now, zone: ServerZone, id: Text) ->
   (viewer, today) = (access.viewer(user), calendar.today(zone, now))
   trainee = access.trainee(db, id)
   Logbook {
+    trainee_id: id,
+    may_correct: viewer.may_correct(id),
     name: name_of(db, id),
     started: trainee.started,
     is_active: trainee.is_active,

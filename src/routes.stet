@@ -5,6 +5,7 @@ import ./account
 import ./account_mail
 import ./answers
 import ./board
+import ./corrections
 import ./crews
 import ./jobs
 import ./kinds
@@ -27,6 +28,7 @@ pub fn add(edit router: backend.Router) {
   account.add_routes(edit router)
   answers.add_routes(edit router)
   board.add_routes(edit router)
+  corrections.add_routes(edit router)
   crews.add_routes(edit router)
   jobs.add_routes(edit router)
   kinds.add_routes(edit router)

@@ -2,7 +2,9 @@
 import avatar { Avatar }
 import icons { Icon }
 import locale
+import ../../src/corrections { StepId }
 import ../../src/logbooks { Done, KindRecord, Logbook, Step, Wait }
+import ./correction_forms { EnterTurnButton, StartButton, StrikeTurnButton }
 import ./history_list { HistoryList }
 import ./layout { Shell }
 import ./place_parts { PlaceLabel, wait_text }
@@ -36,6 +38,9 @@ view LogbookView(book: Logbook) {
         </p>
       </hgroup>
     </div>
+    if book.may_correct {
+      <StartButton trainee_id={book.trainee_id} started={book.started}/>
+    }
   </header>
   <dl class="stats">
     <div><dt>"Turns completed"</dt><dd>"{@done.size} of {@all_steps.size}"</dd></div>
@@ -46,17 +51,33 @@ view LogbookView(book: Logbook) {
     <div><dt>"First in line for"</dt><dd>"{@first_in_line}"</dd></div>
   </dl>
   if book.kinds.is_empty() { <p class="empty">"There are no kinds of job yet."</p> }
-  for record in book.kinds { <KindView record={record}/> }
+  for record in book.kinds {
+    <KindView record={record} trainee_id={book.trainee_id} may_correct={book.may_correct}/>
+  }
   if not book.history.is_empty() {
     <section><h2>"Corrections"</h2><HistoryList entries={book.history}/></section>
   }
 }
 
-view KindView(record: KindRecord) {
+view KindView(record: KindRecord, trainee_id: Text, may_correct: Bool) {
+  live last_done = record.steps.last_where(step => step.state is :done(_))?.place
+  live has_place = record.steps.any(step => step.state is :next(wait) and wait.has_place)
+
   <article class="stack">
     <h2>{record.kind}</h2>
     <div class="places">
-      for step in record.steps { <StepView step={step}/> }
+      for step in record.steps {
+        step_id = StepId { trainee_id, kind_id: record.kind_id, place: step.place }
+        <StepView step={step}>
+          if may_correct and not @has_place {
+            if step.state is :next(_) {
+              <EnterTurnButton step={step_id} kind={record.kind}/>
+            } else if step.state is :done(turn) and @last_done == step.place {
+              <StrikeTurnButton step={step_id} kind={record.kind} day={turn.day}/>
+            }
+          }
+        </StepView>
+      }
     </div>
     for remark in record.remarks {
       <blockquote class="remark">

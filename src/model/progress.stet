@@ -59,3 +59,17 @@ pub fn Progress.with_turn(self, place: Place, turn: Turn) -> Progress? {
     :lead => Progress { watched: @watched, helped: @helped, led: turn }
   }
 }
+
+// Returns none unless `place` is the last one that they completed.
+pub fn Progress.without_turn(self, place: Place) -> Progress? {
+  claim if result is some(earlier) {
+    @turn(place) is some(turn) and earlier.with_turn(place, turn) == self
+  }
+
+  match place {
+    :watch if @watched is not none and @helped is none => Progress {}
+    :help if @helped is not none and @led is none => Progress { watched: @watched }
+    :lead if @led is not none => Progress { watched: @watched, helped: @helped }
+    else => none
+  }
+}

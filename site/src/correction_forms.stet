@@ -1,0 +1,93 @@
+// A senior's buttons in a trainee's logbook.
+import calls
+import editing { Draft }
+import icons { Icon }
+import locale
+import time { Date }
+import widgets/dialog
+import ../../src/corrections { StepId }
+import ./layout { Field }
+
+pub view EnterTurnButton(step: StepId, kind: Str) {
+  var is_open = false
+
+  <button
+    class="ghost small"
+    aria-label="Enter a turn {step.place.doing} {kind}"
+    on.click={@is_open = true}
+  >
+    "Enter"
+  </button>
+  if @is_open {
+    <dialog.Dialog aria-label="Enter a past turn" on.close={@is_open = false}>
+      <h2>"Enter a past turn"</h2>
+      <p class="muted">
+        "{kind}: for a turn from a paper logbook, or from a job that was never posted here."
+      </p>
+      <form on.submit={await Server.corrections.enter_turn(step, form)}>
+        <Field label="The day that they {step.place.done}" name="day" type="date" required/>
+        <footer>
+          <button class="primary">"Enter the turn"</button>
+          <button type="button" on.click={@is_open = false}>"Cancel"</button>
+        </footer>
+      </form>
+    </dialog.Dialog>
+  }
+}
+
+pub view StrikeTurnButton(step: StepId, kind: Str, day: Date) {
+  live decision = calls.deciding_on(day)
+
+  fn ask() -> Bool {
+    await dialog.confirm(
+      "Strike the turn on {locale.date(day)}?",
+      detail: "They go back in line to {step.place.name}, with the wait that they had before.",
+      accept: "Strike it",
+      is_destructive: true,
+    )
+  }
+
+  <button
+    class="ghost small"
+    aria-label="Strike the turn {step.place.doing} {kind}"
+    on.click={if await ask() { await Server.corrections.strike_turn(step, @decision.seen) }}
+  >
+    "Strike"
+  </button>
+}
+
+pub view StartButton(trainee_id: Text, started: Date) {
+  var is_open = false
+
+  <button class="ghost" on.click={@is_open = true}>
+    <Icon name={icons.pencil}/>"Correct the start date"
+  </button>
+  if @is_open {
+    <StartDialog trainee_id={trainee_id} started={started} on.close={@is_open = false}/>
+  }
+}
+
+view StartDialog(trainee_id: Text, started: Date, on.close) {
+  var draft = Draft.of(started)
+
+  <dialog.Dialog aria-label="Start date" on.close={on.close()}>
+    <h2>"Start date"</h2>
+    <p class="muted">
+      "Their wait to watch each kind of job runs from this day. Everyone can see the change."
+    </p>
+    <form
+      edits={edit @draft}
+      key={trainee_id}
+      on.submit={
+        await Server.corrections.set_start(trainee_id, form)
+        on.close()
+      }
+    >
+      <Field label="Started training on" type="date" value={edit @draft} required/>
+      <footer>
+        <button class="primary">"Save"</button>
+        <button type="button" on.click={on.close()}>"Cancel"</button>
+      </footer>
+    </form>
+  </dialog.Dialog>
+}

@@ -1,0 +1,110 @@
+// A senior brings a logbook into line with what really happened. Each correction is put in the
+// trainee's history, where everyone can see it.
+import calls { Edit, Seen }
+import time { Date }
+import server/backend { ServerZone, Staff, Tx }
+import /share/places { Place }
+import ./access
+import ./calendar { written }
+import ./history
+import ./model/progress { Progress, Turn }
+import ./model/trainee { Trainee }
+import ./standings
+import ./state { State }
+
+// One step in one trainee's logbook.
+pub data StepId { trainee_id: Text, kind_id: Text, place: Place }
+
+// For a turn that was taken before this app was in use, or on a job that was never posted.
+export mutation enter_turn(
+  _: Staff,
+  edit db: State,
+  edit tx: Tx,
+  zone: ServerZone,
+  step: StepId,
+  day: Date,
+) {
+  progress = progress_to_correct(db, tx, step)
+  check_is_past(day, calendar.today(zone, tx.now), field: "day")
+  if progress.turn(step.place) is not none { fail calls.invalid("That turn is already on record.") }
+  if progress.next_place() != step.place {
+    fail calls.invalid("Nobody helps before watching, or leads before helping.")
+  }
+
+  advanced = progress.with_turn(step.place, Turn { day, senior_id: tx.user_id })
+    else fail calls.invalid(
+      "That's before their last turn, on {written(progress.waiting_since(day))}.",
+      field: "day",
+    )
+
+  db.progress.put((step.trainee_id, step.kind_id), advanced)
+  kind = access.kind(db, step.kind_id).name
+  history.add(edit db, edit tx, step.trainee_id, :turn_entered(kind, step.place, day))
+}
+
+// Takes back a turn that was recorded by mistake, which gives the trainee their old wait again.
+export mutation strike_turn(
+  _: Staff,
+  edit db: State,
+  edit tx: Tx,
+  step: StepId,
+  seen_day: Seen<Date>,
+) {
+  progress = progress_to_correct(db, tx, step)
+  turn = progress.turn(step.place) else fail calls.invalid("That turn isn't on record any more.")
+  seen_day.check_unchanged(turn.day)
+  earlier =
+    progress.without_turn(step.place) else fail calls.invalid("Strike their later turn first.")
+
+  if earlier.watched is none {
+    db.progress.remove((step.trainee_id, step.kind_id))
+  } else {
+    db.progress.put((step.trainee_id, step.kind_id), earlier)
+  }
+
+  kind = access.kind(db, step.kind_id).name
+  history.add(edit db, edit tx, step.trainee_id, :turn_struck(kind, step.place, turn.day))
+}
+
+export mutation set_start(
+  _: Staff,
+  edit db: State,
+  edit tx: Tx,
+  zone: ServerZone,
+  id: Text,
+  started: Edit<Date>,
+) -> Date {
+  access.check_not_own_record(tx, id)
+  trainee = access.trainee(db, id)
+  day = started.over(trainee.started)
+  if day == trainee.started { return day }
+
+  check_is_past(day, calendar.today(zone, tx.now))
+  db.trainees.put(id, Trainee { ..trainee, started: day })
+  history.add(edit db, edit tx, id, :start_moved(trainee.started, day))
+  day
+}
+
+fn progress_to_correct(db: State, tx: Tx, step: StepId) -> Progress {
+  access.check_not_own_record(tx, step.trainee_id)
+  _ = access.trainee(db, step.trainee_id)
+  _ = access.kind(db, step.kind_id)
+  if standings.holds_place(db, step.trainee_id, step.kind_id) {
+    fail calls.invalid(
+      "They have a place on a job of this kind. Record that job, or release them, first."
+    )
+  }
+
+  standings.progress_of(db, step.trainee_id, step.kind_id)
+}
+
+// A slip in the year would otherwise put someone at the front of the line for good.
+fn check_is_past(day: Date, today: Date, field: Str? = none) {
+  if day > today {
+    fail calls.invalid("That day hasn't come yet.", field: field)
+  }
+
+  if day.months_until(today) >= 20 * 12 {
+    fail calls.invalid("That's twenty years ago or more. Check the year.", field: field)
+  }
+}

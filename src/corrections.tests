@@ -1,0 +1,104 @@
+import calls { ExportCall }
+import test_tabs { css }
+import server/scenarios
+import ./field { set_up }
+import ./main { play }
+import ./model/progress { day }
+import ./people { invited }
+import ./kinds
+
+pub fn entering(trainee_id: Str, kind_id: Str, place: Place, on_day: Str) -> ExportCall<()> {
+  Server.corrections.enter_turn(StepId { trainee_id, kind_id, place }, day(on_day))
+}
+
+fn striking(trainee_id: Str, kind_id: Str, place: Place, on_day: Str) -> ExportCall<()> {
+  Server.corrections.strike_turn(StepId { trainee_id, kind_id, place }, Seen.of(day(on_day)))
+}
+
+test "a senior copies in a paper logbook, and strikes a mistake" with scenarios, test_tabs {
+  play(() => {
+    (field, (ann, ann_id)) = (set_up(), invited("Ann"))
+    tab = field.sam.open_tab("/trainees/{ann_id}")
+    tab.click("Correct the start date")
+    tab.type("Started training on", "2027-01-01")
+    tab.click("Save")
+    expect tab.texts(css(".step p"))[0] == "No. 1 in line, waiting 59 days"
+
+    tab.click("Enter a turn watching Pigging")
+    tab.type("The day that they watched", "2027-02-01")
+    tab.click("Enter the turn")
+    tab.click("Enter a turn helping Pigging")
+    tab.type("The day that they helped", "2027-01-31")
+    tab.click("Enter the turn")
+    expect tab.is_visible("That's before their last turn, on Feb 1, 2027.")
+    tab.type("The day that they helped", "2027-02-20")
+    tab.click("Enter the turn")
+    expect not tab.is_visible("Strike the turn watching Pigging")
+
+    tab.click("Strike the turn helping Pigging")
+    tab.click("Strike it")
+    anns = ann.open_tab("/logbook")
+    expect anns.texts(css(".step p"))
+      == ["Feb 1, 2027, entered by Sam", "No. 1 in line, waiting 28 days", "Not yet"]
+    expect anns.count(css("main button")) == 0
+    expect anns.texts(css(".history span")) == [
+      "Sam struck the turn helping on Feb 20, 2027 (Pigging).",
+      "Sam entered a turn helping on Feb 20, 2027 (Pigging).",
+      "Sam entered a turn watching on Feb 1, 2027 (Pigging).",
+      "Sam moved the start date from Mar 1, 2027 to Jan 1, 2027.",
+    ]
+  })
+}
+
+test "a correction can't skip a step, repeat one, or have an unlikely day" with scenarios {
+  play(() => {
+    (field, (_, ann)) = (set_up(), invited("Ann"))
+    (sam, pigging) = (field.sam, field.pigging)
+    expect sam.send(entering(ann, pigging, each(:help, :lead), "2027-01-01")) fails e
+      and e.message == "Nobody helps before watching, or leads before helping."
+    expect sam.send(entering(ann, pigging, :watch, "2027-03-02")) fails e
+      and e.message == "That day hasn't come yet."
+    expect sam.send(entering(ann, pigging, :watch, "0027-03-01")) fails e
+      and e.message.contains("Check the year")
+    expect sam.send(
+      Server.corrections.set_start(ann, Edit.of(day("2027-03-01"), day("2027-03-02")))
+    ) fails e and e.message == "That day hasn't come yet."
+
+    for place in [Place.watch, Place.help] { sam.send(entering(ann, pigging, place, "2027-01-01")) }
+    expect sam.send(entering(ann, pigging, :help, "2027-01-01")) fails e
+      and e.message == "That turn is already on record."
+    expect sam.send(striking(ann, pigging, :watch, "2027-01-01")) fails e
+      and e.message == "Strike their later turn first."
+    expect sam.send(striking(ann, pigging, :help, "2027-01-02")) fails e
+      and e.code == "changed_elsewhere"
+    expect sam.send(Server.kinds.remove(Seen.of(sam.send(Server.kinds.list())[0]))) fails e
+      and e.message.contains("can't be removed")
+  })
+}
+
+test "a turn can't be struck from under a place, and only a senior corrects anything"
+    with scenarios {
+  play(() => {
+    (field, (ann, ann_id)) = (set_up(), invited("Ann"))
+    first_id = field.post("2027-03-01")
+    field.volunteer(ann, first_id)
+    field.confirm(first_id)
+    field.record(first_id)
+    id = field.post("2027-03-09")
+    field.volunteer(ann, id)
+    field.confirm(id)
+    strike = striking(ann_id, field.pigging, :watch, "2027-03-01")
+    expect field.sam.send(strike) fails e and e.message.contains("They have a place")
+
+    field.decline(ann, id)
+    expect ann.send(strike) fails e and e.kind is :forbidden
+    expect ann.send(entering(ann_id, field.pigging, :help, "2027-03-01")) fails e
+      and e.kind is :forbidden
+    backdating = Edit.of(day("2027-03-01"), day("2020-01-01"))
+    expect ann.send(Server.corrections.set_start(ann_id, backdating)) fails e
+      and e.kind is :forbidden
+
+    field.sam.send(strike)
+    expect field.crew(first_id) == ["Ann not_completed to watch"]
+  })
+}
