@@ -67,6 +67,10 @@ pub fn open_jobs(db: State, _viewer: Viewer) -> List<(Text, Job)> {
   db.jobs.all_by(it => it.open).map(row => (row.key(), row.value()))
 }
 
+pub fn closed_jobs(db: State, _viewer: Viewer) -> List<(Text, Job)> {
+  db.jobs.all().to_list().filter(((_, saved)) => saved.status is not :open)
+}
+
 // A job for a mutation to change.
 pub fn open_job(db: State, id: Str) -> Job {
   saved = db.jobs.get(id) else fail calls.not_found("There's no such job.")

@@ -1,11 +1,13 @@
 import server/access_test { Customer }
 import server/scenarios { anonymous }
 import server/two_worlds
+import /share/places { Place }
 import ./account { joined, signed_in }
+import ./corrections { entering }
 import ./field { details_on, set_up }
 import ./kinds { KindDetails }
 import ./main { play }
-import ./people { invited }
+import ./people { id_of, invited }
 import ./jobs
 import ./answers
 
@@ -18,6 +20,7 @@ test "each route keeps users apart" with scenarios {
     :shared("/_calls/reset/*"),
     :shared("/_calls/kinds/list"),
     :shared("/_calls/board/*"),
+    :shared("/_calls/overview/*"),
     :shared("/_calls/logbooks/*"),
     :shared("/_calls/lines/all"),
     :shared("/_calls/answers/*"),
@@ -72,12 +75,19 @@ const closed_to_newcomers = """
 // This is called for each of two users, on one server. If the test can't make an export work, it
 // prints a line to add here, and a release waits for that.
 fn set_up_users(name: Str) -> Customer {
-  ((user, _), signed_out, admin) = (invited(name), joined("old-{name}"), signed_in("admin"))
+  ((user, user_id), signed_out, admin) = (invited(name), joined("old-{name}"), signed_in("admin"))
   expect signed_out.post("/_calls/sign_out", "").status() == 204
   ((senior, _), (leaver, leaver_id)) =
     (invited("senior-{name}", :senior), invited("left-{name}", :senior))
   kind_id = senior.send(Server.kinds.add(KindDetails { name: "Pigging for {name}" }))
   _ = senior.send(Server.jobs.post(kind_id, details_on("2027-03-01")))
+  oiling_id = senior.send(Server.kinds.add(KindDetails { name: "Hot oiling for {name}" }))
+  for place in Place.all {
+    senior.send(entering(user_id, oiling_id, place, "2027-01-01"))
+  }
+
+  senior.send(Server.people.invite("unsure-{name}", "unsure-{name}@example.com", :trainee))
+  senior.send(Server.people.withdraw(id_of(senior, "unsure-{name}")))
   Customer {
     people: [user],
     staff: [copy admin, copy senior],  // They may see every user's data.

@@ -11,6 +11,7 @@ import ./jobs
 import ./kinds
 import ./lines
 import ./logbooks
+import ./overview
 import ./people
 import ./recording
 import ./reset
@@ -34,6 +35,7 @@ pub fn add(edit router: backend.Router) {
   kinds.add_routes(edit router)
   lines.add_routes(edit router)
   logbooks.add_routes(edit router)
+  overview.add_routes(edit router)
   people.add_routes(edit router)
   recording.add_routes(edit router)
   reset.add_routes(edit router)

@@ -47,7 +47,7 @@ pub fn past(db: State, job_id: Str, job: Job) -> List<Slot> {
 }
 
 // This goes by the trainee's logbook, so it follows a senior's correction there.
-fn outcome(db: State, job_id: Str, job: Job, place: Place, trainee_id: Str) -> SeatStatus {
+pub fn outcome(db: State, job_id: Str, job: Job, place: Place, trainee_id: Str) -> SeatStatus {
   if job.status is not :recorded { return :confirmed }
   turn = standings.progress_of(db, trainee_id, job.kind_id).turn(place)
   if turn?.job_id == job_id { :completed } else { :not_completed }

@@ -7,8 +7,10 @@ import ./job_screen
 import ./jobs_screen
 import ./lines_screen
 import ./logbook_screen
+import ./past_screen
 import ./people_screen
 import ./reset_screens
+import ./trainees_screen
 import ./welcome { WaitingRoom, Welcome }
 
 const config = site.Config {}

@@ -39,6 +39,8 @@ pub view Shell(children: view()) in Layout {
         if @me.is_trainee {
           <NavLink to="/logbook" section="logbook" icon={icons.notebook_pen} label="My logbook"/>
         }
+        <NavLink to="/trainees" section="trainees" icon={icons.hard_hat} label="Trainees"/>
+        <NavLink to="/past" section="past" icon={icons.archive} label="Past jobs"/>
         if @me.is_senior {
           <NavLink to="/people" section="people" icon={icons.users} label="People"/>
         }
