@@ -3,12 +3,19 @@
 /* The rust and amber of a pumpjack, on the warm grays of a lease road. */
 @palette { color: #b45309; gray: warm }
 
+/* This is often read on a phone, in a truck. */
+:root { --font-size: 0.9375rem }
+
 .brand img { width: 2rem; height: 2rem }
 
-.job-heading { display: flex; align-items: center; gap: 1rem }
+.job-heading { display: flex; flex: 1 1 auto; align-items: center; gap: 1rem }
 .job-heading > div:nth-child(2) { flex: 1; min-width: 0 }
 .job-heading h3 { font-size: 1.2rem }
+.job-heading h3 a { color: inherit }
+.job-heading :is(h1, h3) { overflow-wrap: anywhere }
 .notes { max-width: 70ch; white-space: pre-line; overflow-wrap: anywhere }
+.remark { padding: 0.25rem 1rem; border-inline-start: 3px solid var(--border); color: inherit }
+.remark p { margin: 0 }
 .pair { display: grid; grid-template-columns: 1fr 1fr; gap: 1rem }
 
 /* Each place has one color, wherever it's shown. */
@@ -43,7 +50,7 @@
   border-radius: var(--radius);
   background: var(--muted);
 }
-.action-bar p { flex: 1 1 16rem; font-weight: 500 }
+.action-bar p { flex: 1 1 16rem; margin: 0; font-weight: 500 }
 .action-bar button:not(.primary) { border: 1px solid var(--border); background: var(--card) }
 .action-bar.settled { background: light-dark(#e3f3e6, #14301f) }
 

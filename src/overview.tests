@@ -16,11 +16,11 @@ test "the table of trainees marks each one's turns under the right kind" with sc
     for _ in 0..2 { _ = field.run_job("2027-03-01", [copy ann]) }
 
     tab = ann.open_tab("/trainees")
-    expect tab.texts(css("th")) == ["Trainee", "Started", "Turns", "Hot oiling", "Pigging"]
-    expect tab.texts(css("td")) == ["Ann", "Mar 1, 2027", "3", "", ""]
-    expect tab.attribute(css("td:nth-child(4) .marks"), "aria-label") == "watched"
-    expect tab.attribute(css("td:nth-child(5) .marks"), "aria-label") == "helped"
-    expect tab.count(css("td:nth-child(5) .filled")) == 2
+    expect tab.texts(css("th")) == ["Trainee", "Started", "Hot oiling", "Pigging", "Turns"]
+    expect tab.texts(css("td")) == ["Ann", "Mar 1, 2027", "", "", "3"]
+    expect tab.attribute(css("td:nth-child(3) .marks"), "aria-label") == "watched"
+    expect tab.attribute(css("td:nth-child(4) .marks"), "aria-label") == "helped"
+    expect tab.count(css("td:nth-child(4) .filled")) == 2
   })
 }
 

@@ -16,7 +16,7 @@ pub view EnterTurnButton(step: StepId, kind: Str) {
     aria-label="Enter a turn {step.place.doing} {kind}"
     on.click={@is_open = true}
   >
-    "Enter"
+    "Enter turn"
   </button>
   if @is_open {
     <dialog.Dialog aria-label="Enter a past turn" on.close={@is_open = false}>

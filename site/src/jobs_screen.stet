@@ -57,10 +57,12 @@ view Card(card: JobCard, is_senior: Bool) {
     <div class="job-heading">
       <DayTile day={card.posting.details.day}/>
       <div>
-        <h3><a href="/jobs/{card.posting.id}">{card.kind}</a></h3>
+        <div class="row">
+          <h3><a href="/jobs/{card.posting.id}">{card.kind}</a></h3>
+          <StageBadge card={card}/>
+        </div>
         <JobFacts card={card}/>
       </div>
-      <StageBadge card={card}/>
     </div>
     <BriefSlots slots={card.slots}/>
     if card.mine is some(mine) { <AnswerBar card={card} mine={mine}/> }

@@ -1,4 +1,4 @@
-article { --gap: 0.5rem }
+article { gap: 0.5rem; margin-top: 1.75rem }
 article h2 { font-size: 1.05rem }
 .step {
   display: flex;

@@ -63,7 +63,7 @@ view PartFields(slot: Slot, edit part: Draft<Part>) {
   if slot.seat is some(seat) and seat.status is :confirmed {
     <fieldset>
       <legend><span class="row"><PlaceLabel place={slot.place}/>{seat.name}</span></legend>
-      <div class="row">
+      <div class="row" style.gap="1.5rem">
         for outcome in Outcome.all {
           words = if outcome is :completed { "Completed" } else { "Not completed" }
           <label>

@@ -11,14 +11,12 @@ view TraineesScreen() at "/trainees" in Shell {
   live columns = [
     data_table.column("name", "Trainee"),
     data_table.column("started", "Started"),
-    data_table.column("turns", "Turns"),
-  ] + kind_columns(@shown.kinds)
+  ] + kind_columns(@shown.kinds) + [data_table.column("turns", "Turns")]
   live table = data_table.table(
     @shown.trainees,
     row => row.id,
     @columns,
     default_sort: "started",
-    is_paged: false,
   )
 
   <title>"Trainees · Next Turn"</title>
@@ -27,7 +25,7 @@ view TraineesScreen() at "/trainees" in Shell {
       <h1>"Trainees"</h1>
       <p>"A filled mark is a completed turn. Open a name for the logbook."</p>
     </hgroup>
-    <div class="row">
+    <div class="row" style.gap="1rem">
       for place in Place.all { <PlaceLabel place={place}/> }
     </div>
   </header>
@@ -49,6 +47,7 @@ view TraineesScreen() at "/trainees" in Shell {
       }
     }
   </data_table.Table>
+  <data_table.Footer table={@table}/>
 }
 
 // Each is named by its position, which is where a row has that kind's steps.
