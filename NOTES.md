@@ -38,4 +38,5 @@ Whatever anyone does:
 - A trainee who is disabled or given another role leaves the lines, and gives up their places on later days. If they come back, their waits are as they were.
 - A kind of job can be removed only while it has no jobs and no turns.
 - A senior may enter a trainee's next turn by hand, or strike their last one, unless the trainee holds a place on that kind of job. A turn or a start date that's entered by hand has to be in the last twenty years.
+- A trainee may be on crews of two kinds on one day. Both jobs show a warning.
 - Days are those of the server's time zone.

@@ -65,7 +65,7 @@ fn card(db: State, viewer: Viewer, id: Str, job: Job, today: Date) -> JobCard {
     stage,
     days_away: time.days_between(today, job.plan.day),
     slots: if stage is :upcoming {
-      slots.upcoming(db, viewer, job, today)
+      slots.upcoming(db, viewer, id, job, today)
     } else {
       slots.past(db, id, job)
     },

@@ -53,7 +53,7 @@ test "a senior copies in a paper logbook, and strikes a mistake" with scenarios,
 test "a correction can't skip a step, repeat one, or have an unlikely day" with scenarios {
   play(() => {
     (field, (_, ann)) = (set_up(), invited("Ann"))
-    (sam, pigging) = (field.sam, field.pigging)
+    (sam, pigging) = (field.sam, field.kind_id)
     expect sam.send(entering(ann, pigging, each(:help, :lead), "2027-01-01")) fails e
       and e.message == "Nobody helps before watching, or leads before helping."
     expect sam.send(entering(ann, pigging, :watch, "2027-03-02")) fails e
@@ -87,12 +87,12 @@ test "a turn can't be struck from under a place, and only a senior corrects anyt
     id = field.post("2027-03-09")
     field.volunteer(ann, id)
     field.confirm(id)
-    strike = striking(ann_id, field.pigging, :watch, "2027-03-01")
+    strike = striking(ann_id, field.kind_id, :watch, "2027-03-01")
     expect field.sam.send(strike) fails e and e.message.contains("They have a place")
 
     field.decline(ann, id)
     expect ann.send(strike) fails e and e.kind is :forbidden
-    expect ann.send(entering(ann_id, field.pigging, :help, "2027-03-01")) fails e
+    expect ann.send(entering(ann_id, field.kind_id, :help, "2027-03-01")) fails e
       and e.kind is :forbidden
     backdating = Edit.of(day("2027-03-01"), day("2020-01-01"))
     expect ann.send(Server.corrections.set_start(ann_id, backdating)) fails e

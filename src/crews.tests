@@ -1,7 +1,8 @@
 import tasks
 import test_tabs { css }
 import server/scenarios { wait }
-import ./field { set_up }
+import ./field { Field, set_up }
+import ./kinds { KindDetails }
 import ./main { play }
 import ./people { invited }
 
@@ -112,5 +113,22 @@ test "a trainee who leaves gives up their place, and has the same wait if they c
     wait(48h)
     field.sam.send(Server.people.set_disabled(ann_id, false))
     expect field.crew(later_id) == ["Ann proposed to watch"]
+  })
+}
+
+test "a senior is warned of someone who is on another crew that day" with scenarios, test_tabs {
+  play(() => {
+    (field, (ann, _)) = (set_up(), invited("Ann"))
+    oiling = Field {
+      ..field,
+      kind_id: field.sam.send(Server.kinds.add(KindDetails { name: "Oiling" })),
+    }
+
+    ids = [field.post("2027-03-10"), oiling.post("2027-03-10"), oiling.post("2027-03-11")]
+    for id in ids { field.volunteer(ann, id) }
+    field.confirm(ids[0])
+    warnings =
+      ids.map(id => field.sam.open_tab("/jobs/{id}").is_visible("On another crew that day"))
+    expect warnings == [false, true, false]
   })
 }

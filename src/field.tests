@@ -12,12 +12,12 @@ import ./people { invited }
 import ./recording { Part, Report }
 import ./answers
 
-// Sam is a senior, and pigging is the one kind of job.
-pub data Field { sam: TestClient, pigging: Text }
+// Sam is a senior, and `kind_id` is the kind of job that Sam posts, which starts as pigging.
+pub data Field { sam: TestClient, kind_id: Text }
 
 pub fn set_up() -> Field {
   (sam, _) = invited("Sam", :senior)
-  Field { sam, pigging: sam.send(Server.kinds.add(KindDetails { name: "Pigging" })) }
+  Field { sam, kind_id: sam.send(Server.kinds.add(KindDetails { name: "Pigging" })) }
 }
 
 pub fn details_on(text: Str) -> JobDetails {
@@ -25,7 +25,7 @@ pub fn details_on(text: Str) -> JobDetails {
 }
 
 pub fn Field.post(self, on_day: Str) -> Text {
-  @sam.send(Server.jobs.post(@pigging, details_on(on_day)))
+  @sam.send(Server.jobs.post(@kind_id, details_on(on_day)))
 }
 
 pub fn Field.card(self, job_id: Str) -> JobCard { @sam.send(Server.board.one(job_id)).card }

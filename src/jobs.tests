@@ -86,7 +86,7 @@ test "a job is posted once, even if it's sent again after a restart" with scenar
   play(() => {
     field = set_up()
     same_call = field.sam.with_header("idempotency-key", "k1")
-    posting = Server.jobs.post(field.pigging, details_on("2027-03-04"))
+    posting = Server.jobs.post(field.kind_id, details_on("2027-03-04"))
     id = same_call.send(posting)
     kill()
     start([])

@@ -113,3 +113,21 @@ test "a turn is recorded once, even if the server crashes or its disk fails" wit
     expect field.run_job("2027-03-01", [ann]) == ["Ann completed to help"]
   })
 }
+
+test "a late name doesn't keep today's job from being recorded" with scenarios, test_tabs {
+  play(() => {
+    (field, (ann, _), (bo, _)) = (set_up(), invited("Ann"), invited("Bo"))
+    _ = field.run_job("2027-03-01", [copy ann])
+    id = field.post("2027-03-01")
+    field.volunteer(ann, id)
+    field.confirm(id)
+    field.volunteer(bo, id)
+
+    office = field.sam.open_tab("/")
+    expect office.is_visible("Confirm crew")
+    office.click("Record the turns")
+    office.click("Completed: Ann")
+    office.click("Record")
+    expect field.crew(id) == ["Ann completed to help"]
+  })
+}

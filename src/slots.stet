@@ -13,7 +13,8 @@ import ./state { State }
 pub type Answer = can_come | cannot_come | not_given
 pub type SeatStatus = proposed | confirmed | completed | not_completed
 
-pub data Seat { trainee_id: Text, name: Text, status: SeatStatus }
+// `has_clash` says that they're also on the crew of another job that day.
+pub data Seat { trainee_id: Text, name: Text, status: SeatStatus, has_clash: Bool = false }
 
 pub data InLine { waiting: Waiting, answer: Answer, has_other_job: Bool }
 
@@ -25,14 +26,17 @@ pub type Outlook = finished | has_other_job | confirmed(Place) | taken(Place) | 
 
 pub data MyPart { answer: Answer, outlook: Outlook }
 
-pub fn upcoming(db: State, viewer: Viewer, job: Job, today: Date) -> List<Slot> {
+pub fn upcoming(db: State, viewer: Viewer, job_id: Str, job: Job, today: Date) -> List<Slot> {
+  that_day = access.open_jobs(db, viewer).filter_map(((id, other)) => {
+    if id != job_id and other.plan.day == job.plan.day { other } else { none }
+  })
   everyone = access.all_standings(db, viewer, job.kind_id)
   proposed = standings.proposed_crew(db, job)
   Place.all.map(place => {
     status: SeatStatus = if job.crew.holder(place) is none { :proposed } else { :confirmed }
     Slot {
       place,
-      seat: proposed.holder(place).map(id => seat(db, id, status)),
+      seat: proposed.holder(place).map(id => Seat { ..seat(db, id, status), has_clash: that_day.any(other => other.crew.place_of(id) is not none) }),
       line: line.line_for(everyone, place).map(standing => in_line(db, job, standing, today)),
     }
   })

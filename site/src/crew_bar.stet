@@ -9,14 +9,15 @@ import ../../src/slots { Seat, Slot }
 import ./record_form { RecordBar }
 
 pub view CrewBar(card: JobCard) {
-  live is_ready_today =
-    card.days_away == 0 and card.lineup.proposed.is_empty() and not card.lineup.confirmed.is_empty()
+  live is_upcoming = card.stage is :upcoming
+  live may_record = card.stage is :overdue
+    or (@is_upcoming and card.days_away == 0 and not card.lineup.confirmed.is_empty())
 
-  if card.stage is :overdue or (card.stage is :upcoming and @is_ready_today) {
-    <RecordBar card={card}/>
-  } else if card.stage is :upcoming {
+  // On the job's own day, a late name can be waiting to be confirmed as well.
+  if @is_upcoming and (not @may_record or not card.lineup.proposed.is_empty()) {
     <ConfirmBar card={card}/>
   }
+  if @may_record { <RecordBar card={card}/> }
 }
 
 view ConfirmBar(card: JobCard) {

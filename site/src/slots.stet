@@ -35,7 +35,11 @@ view SeatView(seat: Seat?, children: view()) {
   if seat is some(taken) {
     <div class="seat {taken.status.name}">
       <Avatar name={taken.name}/>
-      <div><strong>{taken.name}</strong><small>{status_text(taken.status)}</small></div>
+      <div>
+        <strong>{taken.name}</strong>
+        <small>{status_text(taken.status)}</small>
+        if taken.has_clash { <span class="badge warning">"On another crew that day"</span> }
+      </div>
       children()
     </div>
   } else {
