@@ -5,7 +5,7 @@ import ./access
 import ./calendar
 import ./history
 import ./jobs { Posting }
-import ./model/event { Happening }
+import ./notices
 import ./standings
 import ./state { State }
 
@@ -45,11 +45,10 @@ export mutation decline(
   if saved.declined.has(tx.user_id) { return }
 
   db.jobs.put(id, saved.with_declined(tx.user_id))
-  what: Happening = if saved.crew.place_of(tx.user_id) is some(place) {
-    :gave_up(place)
+  if saved.crew.place_of(tx.user_id) is some(place) {
+    history.add(edit db, edit tx, id, :gave_up(place))
+    notices.tell(db, edit tx, saved.senior_id, id, saved, :place_given_up(place))
   } else {
-    :declined
+    history.add(edit db, edit tx, id, :declined)
   }
-
-  history.add(edit db, edit tx, id, what)
 }

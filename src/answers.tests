@@ -70,3 +70,14 @@ test "only a trainee can answer" with scenarios {
     expect field.decline(field.sam, id) fails e and e.kind is :forbidden
   })
 }
+
+test "moving a job keeps its names, and asks those who couldn't come again" with scenarios {
+  play(() => {
+    (field, (ann, _), (bo, _)) = (set_up(), invited("Ann"), invited("Bo"))
+    id = field.post("2027-03-10")
+    field.decline(ann, id)
+    field.volunteer(bo, id)
+    field.move(id, "2027-03-12")
+    expect field.card(id).slots[0].line.map(it => it.answer) == [:not_given, :can_come]
+  })
+}

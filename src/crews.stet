@@ -7,6 +7,7 @@ import ./calendar
 import ./history
 import ./jobs { Posting }
 import ./model/job { Job }
+import ./notices
 import ./standings
 import ./state { State }
 
@@ -41,6 +42,7 @@ export mutation confirm(
   db.jobs.put(id, Job { ..saved, crew: standings.proposed_crew(db, saved) })
   for (place, trainee_id) in lineup.proposed {
     history.add(edit db, edit tx, id, :confirmed(place, trainee_id))
+    notices.tell(db, edit tx, trainee_id, id, saved, :confirmed(place))
   }
 }
 
@@ -63,4 +65,5 @@ pub fn take_off_crew(edit db: State, edit tx: Tx, job_id: Str, trainee_id: Str) 
   place = saved.crew.place_of(trainee_id) else return
   db.jobs.put(job_id, saved.with_declined(trainee_id))
   history.add(edit db, edit tx, job_id, :released(place, trainee_id))
+  notices.tell(db, edit tx, trainee_id, job_id, saved, :released)
 }

@@ -7,6 +7,7 @@ import ./calendar
 import ./history
 import ./model/job { Job, Plan, Site }
 import ./model/kind { Notes }
+import ./notices
 import ./state { State }
 
 pub data JobDetails { day: Date, time: TimeOfDay, site: Site, notes: Notes = "" }
@@ -37,8 +38,10 @@ export mutation post(
   check_day(details.day, calendar.today(zone, tx.now))
 
   id = tx.new_id()
-  db.jobs.insert(id, Job { kind_id, senior_id: staff.id, plan: details.plan() })
+  job = Job { kind_id, senior_id: staff.id, plan: details.plan() }
+  db.jobs.insert(id, job)
   history.add(edit db, edit tx, id, :posted)
+  notices.tell_learners(db, edit tx, id, job, :posted)
   id
 }
 
@@ -54,15 +57,18 @@ export mutation change(
   plan = details.over(JobDetails(saved.plan)).plan()
   if plan == saved.plan { return JobDetails(plan) }
 
-  is_moved = plan.day != saved.plan.day
-  if is_moved { check_day(plan.day, calendar.today(zone, tx.now)) }
-  db.jobs.put(id, Job { ..saved, plan })
-  history.add(
-    edit db,
-    edit tx,
-    id,
-    if is_moved { :moved(saved.plan.day, plan.day) } else { :edited },
-  )
+  var changed = Job { ..saved, plan }
+  if plan.day == saved.plan.day {
+    history.add(edit db, edit tx, id, :edited)
+  } else {
+    check_day(plan.day, calendar.today(zone, tx.now))
+    changed.declined = []  // Those who couldn't come on the old day are asked again.
+    history.add(edit db, edit tx, id, :moved(saved.plan.day, plan.day))
+  }
+
+  db.jobs.put(id, changed)
+  is_only_notes = plan == Plan { ..saved.plan, notes: plan.notes }
+  if not is_only_notes { notices.tell_learners(db, edit tx, id, changed, :changed) }
   JobDetails(plan)
 }
 
@@ -72,6 +78,9 @@ export mutation call_off(_: Staff, edit db: State, edit tx: Tx, seen: Seen<Posti
   seen.check_unchanged(Posting(id, saved))
   db.jobs.put(id, Job { ..saved, status: :called_off })
   history.add(edit db, edit tx, id, :called_off)
+  for trainee_id in saved.volunteers {
+    notices.tell(db, edit tx, trainee_id, id, saved, :called_off)
+  }
 }
 
 // A day far ahead is most likely a slip, and would keep its crew from other jobs until then.

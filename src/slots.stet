@@ -30,13 +30,17 @@ pub fn upcoming(db: State, viewer: Viewer, job_id: Str, job: Job, today: Date) -
   that_day = access.open_jobs(db, viewer).filter_map(((id, other)) => {
     if id != job_id and other.plan.day == job.plan.day { other } else { none }
   })
+
   everyone = access.all_standings(db, viewer, job.kind_id)
   proposed = standings.proposed_crew(db, job)
   Place.all.map(place => {
     status: SeatStatus = if job.crew.holder(place) is none { :proposed } else { :confirmed }
     Slot {
       place,
-      seat: proposed.holder(place).map(id => Seat { ..seat(db, id, status), has_clash: that_day.any(other => other.crew.place_of(id) is not none) }),
+      seat: proposed.holder(place).map(id => Seat {
+        ..seat(db, id, status),
+        has_clash: that_day.any(other => other.crew.place_of(id) is not none),
+      }),
       line: line.line_for(everyone, place).map(standing => in_line(db, job, standing, today)),
     }
   })

@@ -24,7 +24,9 @@ view LogbookScreen(id: Text) at "/trainees/{id}" in Shell {
 view LogbookView(book: Logbook) {
   live all_steps = book.kinds.flat_map(record => record.steps)
   live done = @all_steps.filter(step => step.state is :done(_))
-  live first_in_line = @all_steps.count(step => step.state is :next(wait) and wait.position == 1 and not wait.has_place)
+  live first_in_line = @all_steps.count(
+    step => step.state is :next(wait) and wait.position == 1 and not wait.has_place
+  )
 
   <title>"{book.name} · Next Turn"</title>
   <header>

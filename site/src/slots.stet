@@ -38,7 +38,9 @@ view SeatView(seat: Seat?, children: view()) {
       <div>
         <strong>{taken.name}</strong>
         <small>{status_text(taken.status)}</small>
-        if taken.has_clash { <span class="badge warning">"On another crew that day"</span> }
+        if taken.has_clash {
+          <span class="badge warning">"On another crew that day"</span>
+        }
       </div>
       children()
     </div>

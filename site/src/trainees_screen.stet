@@ -11,13 +11,10 @@ view TraineesScreen() at "/trainees" in Shell {
   live columns = [
     data_table.column("name", "Trainee"),
     data_table.column("started", "Started"),
-  ] + kind_columns(@shown.kinds) + [data_table.column("turns", "Turns")]
-  live table = data_table.table(
-    @shown.trainees,
-    row => row.id,
-    @columns,
-    default_sort: "started",
-  )
+  ]
+    + kind_columns(@shown.kinds)
+    + [data_table.column("turns", "Turns")]
+  live table = data_table.table(@shown.trainees, row => row.id, @columns, default_sort: "started")
 
   <title>"Trainees · Next Turn"</title>
   <header>
