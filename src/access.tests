@@ -1,10 +1,11 @@
 import server/access_test { Customer }
+import server/request_search
 import server/scenarios { TestClient, anonymous }
 import server/two_worlds
 import /share/places { Place }
 import ./account { joined, signed_in }
-import ./corrections { entering }
-import ./field { details_on, set_up }
+import ./corrections { entering, striking }
+import ./field { Field, set_up }
 import ./kinds { KindDetails }
 import ./main { play }
 import ./people { id_of, invited }
@@ -16,6 +17,11 @@ import ./answers
 test "each route refuses the roles that it isn't for" with scenarios {
   set_time_limit(5m)
   access_test.run(play, set_up_users, [:shared("/*")])
+}
+
+test "no request breaks a rule or gets a 500" (seed: request_search.Seed) with scenarios {
+  set_time_limit(5m)
+  request_search.run(play, seed, set_up_users)
 }
 
 // This plays a scene twice, changing only a secret, and fails if any route then sends an outsider
@@ -76,7 +82,7 @@ fn set_up_users(customer: Str) -> Customer {
   (admin, (senior, _)) = (signed_in("admin"), invited("senior-{name}", :senior))
   ((trainee, trainee_id), (leaver, leaver_id)) = (invited(name), invited("left-{name}", :senior))
   admin.send(Server.people.set_disabled(leaver_id, true))
-  use_rare_routes(senior, name, trainee_id)
+  use_rare_routes(senior, trainee, name, trainee_id)
   Customer {
     people: [copy admin, copy senior, copy trainee],
     refused: [
@@ -88,15 +94,22 @@ fn set_up_users(customer: Str) -> Customer {
   }
 }
 
-// Sends the requests that the test can't make up by itself.
-fn use_rare_routes(senior: TestClient, name: Str, trainee_id: Str) {
-  pigging = senior.send(Server.kinds.add(KindDetails { name: "Pigging for {name}" }))
-  _ = senior.send(Server.jobs.post(pigging, details_on("2027-03-01")))
-
-  oiling = senior.send(Server.kinds.add(KindDetails { name: "Hot oiling for {name}" }))
+// Sends the requests that the tests can't make up by themselves, and leaves a crew confirmed.
+fn use_rare_routes(senior: TestClient, trainee: TestClient, name: Str, trainee_id: Str) {
+  kind_id = senior.send(Server.kinds.add(KindDetails { name: "Pigging for {name}" }))
   for place in Place.all {
-    senior.send(entering(trainee_id, oiling, place, "2027-01-01"))
+    senior.send(entering(trainee_id, kind_id, place, "2027-01-01"))
   }
+
+  for place in Place.all.reversed() {
+    senior.send(striking(trainee_id, kind_id, place, "2027-01-01"))
+  }
+
+  field = Field { sam: copy senior, kind_id }
+  _ = field.run_job("2027-03-01", [copy trainee])
+  id = field.post("2027-03-01")
+  field.volunteer(trainee, id)
+  field.confirm(id)
 
   senior.send(Server.people.invite("unsure-{name}", "unsure-{name}@example.com", :trainee))
   senior.send(Server.people.withdraw(id_of(senior, "unsure-{name}")))

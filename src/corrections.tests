@@ -11,7 +11,7 @@ pub fn entering(trainee_id: Str, kind_id: Str, place: Place, on_day: Str) -> Exp
   Server.corrections.enter_turn(StepId { trainee_id, kind_id, place }, day(on_day))
 }
 
-fn striking(trainee_id: Str, kind_id: Str, place: Place, on_day: Str) -> ExportCall<()> {
+pub fn striking(trainee_id: Str, kind_id: Str, place: Place, on_day: Str) -> ExportCall<()> {
   Server.corrections.strike_turn(StepId { trainee_id, kind_id, place }, Seen.of(day(on_day)))
 }
 
