@@ -9,7 +9,6 @@ import ./field { Field, set_up }
 import ./kinds { KindDetails }
 import ./main { play }
 import ./people { id_of, invited }
-import ./jobs
 import ./answers
 
 // Everyone who has been let in works on the same jobs, so this is about roles. It finds each export

@@ -20,14 +20,6 @@ pub type Outcome = completed | not_completed
 pub data Part { outcome: Outcome? = none, remark: Notes = "" }
 pub data Report { watch: Part = Part {}, help: Part = Part {}, lead: Part = Part {} }
 
-fn Report.part(self, place: Place) -> Part {
-  match place {
-    :watch => @watch
-    :help => @help
-    :lead => @lead
-  }
-}
-
 export mutation record(
   _: Staff,
   edit db: State,
@@ -48,12 +40,15 @@ export mutation record(
   }
 
   db.jobs.put(id, Job { ..saved, status: :recorded })
-  for place in Place.all {
-    record_part(edit db, edit tx, id, saved, place, report.part(place))
-  }
+  record_part(edit db, edit tx, id, saved, :watch, report.watch)
+  record_part(edit db, edit tx, id, saved, :help, report.help)
+  record_part(edit db, edit tx, id, saved, :lead, report.lead)
 }
 
 fn record_part(edit db: State, edit tx: Tx, job_id: Str, job: Job, place: Place, part: Part) {
+  // Whoever didn't complete their part has just the turns, and so the wait, that they had before.
+  claim if part.outcome != :completed { db.progress.contents() == (old db).progress.contents() }
+
   trainee_id = job.crew.holder(place) else return
   access.check_not_own_record(tx, trainee_id)
   outcome = part.outcome

@@ -25,6 +25,14 @@ pub fn follow_account(edit db: State, edit tx: Tx, id: Str, zone: ServerZone) {
 // A place on today's job or an earlier one is kept, since they may have done their part.
 fn free_places(edit db: State, edit tx: Tx, trainee_id: Str, today: Date) {
   for job_id in db.jobs.all_by(it => it.open).keys() {
+    // Nobody gains a place.
+    invariant every id: Text {
+      if db.jobs.row(id) is some(now) {
+        (old db).jobs.row(id) is some(was)
+          and (now.crew == was.crew or now.crew == was.crew.without(trainee_id))
+      }
+    }
+
     if db.jobs.get(job_id) is some(job) and job.plan.day > today {
       crews.take_off_crew(edit db, edit tx, job_id, trainee_id)
     }

@@ -34,12 +34,18 @@ pub fn crews_keep_their_turns(before: State, after: State) -> Bool {
 }
 
 pub fn places_go_to_longest_wait(before: State, after: State) -> Bool {
-  all_new_places(before, after, (job, place, holder) => {
-    chosen = standing(before, holder, job.kind_id) else return false
-    job.volunteers.has(holder) and chosen.is_eligible(place) and job.volunteers.all(id => {
-      other = standing(before, id, job.kind_id) else return true
-      not other.is_eligible(place) or chosen.rank() <= other.rank()
-    })
+  all_new_places(
+    before,
+    after,
+    (job, place, holder) => has_waited_longest(before, job, place, holder),
+  )
+}
+
+pub fn has_waited_longest(db: State, job: Job, place: Place, holder: Str) -> Bool {
+  chosen = standing(db, holder, job.kind_id) else return false
+  job.volunteers.has(holder) and chosen.is_eligible(place) and job.volunteers.all(id => {
+    other = standing(db, id, job.kind_id) else return true
+    not other.is_eligible(place) or chosen.rank() <= other.rank()
   })
 }
 

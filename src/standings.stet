@@ -3,6 +3,7 @@ import /share/places { Place }
 import ./model/job { Crew, Job }
 import ./model/line { Standing }
 import ./model/progress { Progress }
+import ./rules
 import ./state { State }
 
 pub fn progress_of(db: State, trainee_id: Str, kind_id: Str) -> Progress {
@@ -27,14 +28,22 @@ pub fn volunteers(db: State, job: Job) -> List<Standing> {
 
 // The job's crew, with each empty place given to the volunteer who is first in line for it.
 pub fn proposed_crew(db: State, job: Job) -> Crew {
-  available = volunteers(db, job)
+  if job.status is not :open { return job.crew }
+
   Crew {
-    watch: job.crew.watch else first_id(available, :watch),
-    help: job.crew.help else first_id(available, :help),
-    lead: job.crew.lead else first_id(available, :lead),
+    watch: job.crew.watch else next_for(db, job, :watch),
+    help: job.crew.help else next_for(db, job, :help),
+    lead: job.crew.lead else next_for(db, job, :lead),
   }
 }
 
-fn first_id(available: [Standing], place: Place) -> Text? {
-  line.first_in_line(available, place)?.trainee_id
+fn next_for(db: State, job: Job, place: Place) -> Text? {
+  claim if result is some(id) { rules.has_waited_longest(db, job, place, id) }
+
+  // A place isn't left empty while a volunteer is eligible for it.
+  claim if result is none {
+    every id in job.volunteers { standing(db, id, job.kind_id)?.is_eligible(place) != true }
+  }
+
+  line.first_in_line(volunteers(db, job), place)?.trainee_id
 }

@@ -58,70 +58,83 @@ pub State is saved_state.Stored {
   staff_role = Role.senior.rank()  // The lowest rank for an export that takes `Staff`.
 
   // This runs after every change, whichever mutation, job or sign-up made it. If a rule is broken,
-  // nothing is saved.
+  // nothing is saved. `proved require` says that no change can break it in the first place.
   fn rules(before: State, after: State, edit tx: saved_state.Tx) {
     State { names, trainees, kinds, progress, jobs: _, remarks, history } = after
     is_senior = tx.role >= Role.senior.rank()
 
-    only_own_name = names.all_changes(before.names, (member_id, _, _) => member_id == tx.user_id)
-    tx.guard_rule("only a senior can set someone else's name", is_senior or only_own_name)
+    // ## Who may change what
 
-    same_trainees = trainees.all_changes(before.trainees, (_, _, _) => false)
-    tx.guard_rule("only a senior can change who is in training", is_senior or same_trainees)
-
-    same_kinds = kinds.all_changes(before.kinds, (_, _, _) => false)
-    tx.guard_rule("only a senior can change the kinds of job", is_senior or same_kinds)
-
-    same_remarks = remarks.all_changes(before.remarks, (_, _, _) => false)
-    tx.guard_rule("only a senior can write a remark", is_senior or same_remarks)
+    is_allowed = is_senior
+      or (names.all_changes(before.names, (member_id, _, _) => member_id == tx.user_id)
+        and trainees.all_changes(before.trainees, (_, _, _) => false)
+        and kinds.all_changes(before.kinds, (_, _, _) => false)
+        and remarks.all_changes(before.remarks, (_, _, _) => false))
+    kept_roles = tx.keeps_rule(
+      "only a senior can change who is in training, the kinds, a remark or someone else's name",
+      is_allowed,
+    )
+    proved require kept_roles
 
     by_another_senior = progress.all_changes(before.progress, ((trainee_id, _), _, _) => {
       is_senior and trainee_id != tx.user_id
     })
 
-    tx.guard_rule("only a senior can record a turn, and never their own", by_another_senior)
+    kept_recorders =
+      tx.keeps_rule("only a senior can record a turn, and never their own", by_another_senior)
+    proved require kept_recorders
 
-    tx.guard_rule(
-      "nobody puts another person's name down",
-      rules.only_own_name_goes_down(before, after, tx.user_id),
-    )
-    tx.guard_rule(
-      "only a senior can post or change a job, or confirm its crew",
-      is_senior or rules.only_answers(before, after, tx.user_id),
-    )
-    tx.guard_rule("a closed job never changes", rules.closed_jobs_stay(before, after))
-    tx.guard_rule(
-      "the history is never rewritten",
-      history.all_old_rows(before.history, _ => false),
-    )
-    tx.guard_rule(
-      "nobody helps before watching or leads before helping",
-      rules.places_follow_steps(before, after),
-    )
-    tx.guard_rule(
-      "nobody's turns change while they hold a place",
-      rules.crews_keep_their_turns(before, after),
-    )
-    tx.guard_rule(
-      "each place goes to the eligible volunteer who has waited longest",
-      rules.places_go_to_longest_wait(before, after),
-    )
-    tx.guard_rule(
-      "missing a chance costs no seniority",
-      rules.jobs_cost_no_seniority(before, after),
-    )
+    own_name = rules.only_own_name_goes_down(before, after, tx.user_id)
+    kept_volunteers = tx.keeps_rule("nobody puts another person's name down", own_name)
+    proved require kept_volunteers
+
+    may_change_jobs = is_senior or rules.only_answers(before, after, tx.user_id)
+    kept_posters =
+      tx.keeps_rule("only a senior can post or change a job, or confirm its crew", may_change_jobs)
+    proved require kept_posters
+
+    // ## What nobody may change
+
+    kept_closed = tx.keeps_rule("a closed job never changes", rules.closed_jobs_stay(before, after))
+    proved require kept_closed
+
+    history_is_fixed = history.all_old_rows(before.history, _ => false)
+    kept_history = tx.keeps_rule("the history is never rewritten", history_is_fixed)
+    proved require kept_history
+
+    // ## Taking turns
+
+    in_order = rules.places_follow_steps(before, after)
+    kept_order = tx.keeps_rule("nobody helps before watching or leads before helping", in_order)
+    proved require kept_order
+
+    // Otherwise a strike could leave someone with a place that they aren't ready for.
+    turns_are_fixed = rules.crews_keep_their_turns(before, after)
+    tx.guard_rule("nobody's turns change while they hold a place", turns_are_fixed)
+
+    is_fair = rules.places_go_to_longest_wait(before, after)
+    kept_fairness =
+      tx.keeps_rule("each place goes to the eligible volunteer who has waited longest", is_fair)
+    proved require kept_fairness
+
+    waits_are_kept = rules.jobs_cost_no_seniority(before, after)
+    kept_seniority = tx.keeps_rule("missing a chance costs no seniority", waits_are_kept)
+    proved require kept_seniority
   }
 
   // These are tested on all the rows when a new release starts, too.
   fn invariants(before: State, after: State, edit checks: saved_state.Checks) {
     State { kinds, jobs, .. } = after
     kind_exists = jobs.all_new_values(before.jobs, job => job.kind_id, id => kinds.has(id))
-    checks.guard_rule("a job's kind exists", kind_exists)
+    kept_kind_exists = checks.keeps_rule("a job's kind exists", kind_exists)
+    proved require kept_kind_exists
 
     has_no_jobs_left = kinds.all_changes(before.kinds, (id, _, _) => {
       kinds.has(id) or jobs.count_by(it => it.kind, id) == 0
     })
 
-    checks.guard_rule("a kind that has jobs isn't removed", has_no_jobs_left)
+    kept_has_no_jobs_left =
+      checks.keeps_rule("a kind that has jobs isn't removed", has_no_jobs_left)
+    proved require kept_has_no_jobs_left
   }
 }

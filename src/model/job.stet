@@ -10,8 +10,10 @@ pub type Site = Text
 
 pub data Plan { day: Date, time: TimeOfDay, site: Site, notes: Notes = "" }
 
-// The id of the trainee who has been confirmed for each place.
+// The id of the trainee who has been confirmed for each place. Nobody has two.
 pub data Crew { watch: Text? = none, help: Text? = none, lead: Text? = none }
+  where (@watch is none or (@watch != @help and @watch != @lead))
+    and (@help is none or @help != @lead)
 
 pub fn Crew.holder(self, place: Place) -> Text? {
   match place {
