@@ -78,21 +78,22 @@ test "a trainee can't confirm or release, and nor can a senior once the day has 
 
 test "two seniors confirm two pig runs at once, and nobody gets both" with scenarios {
   play(() => {
-    simulate(only: [], () => {
-      (field, (ann, _), (bo, _)) = (set_up(), invited("Ann"), invited("Bo"))
-      seniors = [copy field.sam, invited("Tom", :senior).0]
-      ids = [field.post("2027-03-10"), field.post("2027-03-11")]
-      for id in ids {
-        field.volunteer(ann, id)
-        field.volunteer(bo, id)
-      }
+    (field, (ann, _), (bo, _)) = (set_up(), invited("Ann"), invited("Bo"))
+    seniors = [copy field.sam, invited("Tom", :senior).0]
+    ids = [field.post("2027-03-10"), field.post("2027-03-11")]
+    for id in ids {
+      field.volunteer(ann, id)
+      field.volunteer(bo, id)
+    }
 
-      seen = ids.map(id => field.lineup(id))
+    seen = ids.map(id => field.lineup(id))
+    simulate(only: [], () => {
       replies = tasks.map_index(2, i => seniors[i].post_call(Server.crews.confirm(seen[i])))
       expect replies.count(reply => reply.status() < 300) == 1
-      expect ids.flat_map(id => field.crew(id)).sorted()
-        == ["Ann confirmed to watch", "Bo proposed to watch"]
     })
+
+    expect ids.flat_map(id => field.crew(id)).sorted()
+      == ["Ann confirmed to watch", "Bo proposed to watch"]
   })
 }
 

@@ -84,16 +84,14 @@ test "a trainee who is made a senior can't record their own last turn" with scen
 
 test "of a record and a drop-out at the same moment, just one takes effect" with scenarios {
   play(() => {
+    (field, (ann, _)) = (set_up(), invited("Ann"))
+    id = field.post("2027-03-01")
+    field.volunteer(ann, id)
+    field.confirm(id)
+    clients = [copy field.sam, ann]
+    racing = [field.recording(id), Server.answers.decline(field.posting(id))]
     simulate(only: [], () => {
-      (field, (ann, _)) = (set_up(), invited("Ann"))
-      id = field.post("2027-03-01")
-      field.volunteer(ann, id)
-      field.confirm(id)
-      racers = [
-        (copy field.sam, field.recording(id)),
-        (ann, Server.answers.decline(field.posting(id))),
-      ]
-      is_saved = tasks.map_index(2, i => racers[i].0.post_call(racers[i].1).status() < 300)
+      is_saved = tasks.map_index(2, i => clients[i].post_call(racing[i]).status() < 300)
       expect is_saved[0] != is_saved[1]
       expect (field.crew(id) == ["Ann completed to watch"]) == is_saved[0]
     })
