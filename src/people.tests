@@ -38,6 +38,7 @@ test "an admin invites someone as a senior, demotes them, and disables them"
     expect ann.send(Server.people.list()) fails e and e.kind is :forbidden
     office.click("Change ann@example.com")
     office.click("Disable")
+    office.click("Take them out")
     expect ann.send(Server.people.list()) fails e and e.kind is :signed_out
   })
 }

@@ -90,14 +90,36 @@ view RoleBadges(person: Person) {
 }
 
 view PersonMenu(person: Person, is_admin: Bool) {
+  // A place that's given up may go to someone else at once, so this can't always be undone.
+  fn may_end_training() -> Bool {
+    if person.role is not :trainee or person.is_disabled { return true }
+    await dialog.confirm(
+      "Take {person.name} out of training?",
+      detail: "They leave the lines, and give up any places on coming jobs. Their logbook is kept.",
+      accept: "Take them out",
+    )
+  }
+
+  action give(id: Text, role: Role) {
+    skip if running
+
+    if await may_end_training() { await Server.people.set_role(id, role) }
+  }
+
+  action set_disabled(id: Text, is_disabled: Bool) {
+    skip if running
+
+    if await may_end_training() { await Server.people.set_disabled(id, is_disabled) }
+  }
+
   <menus.Menu class="ghost icon small" aria-label="Change {person.email}">
     view label() { <Icon name={icons.ellipsis}/> }
     for role in roles_to_give.filter(it => is_admin and it != person.role) key role {
-      <menus.MenuItem on.click={await Server.people.set_role(person.id, role)}>
+      <menus.MenuItem on.click={give(person.id, role)}>
         "Make {role.name}"
       </menus.MenuItem>
     }
-    <menus.MenuItem on.click={await Server.people.set_disabled(person.id, not person.is_disabled)}>
+    <menus.MenuItem on.click={set_disabled(person.id, not person.is_disabled)}>
       if person.is_disabled { "Enable" } else { "Disable" }
     </menus.MenuItem>
     if person.is_invited {
