@@ -6,7 +6,7 @@ The brief is silent on these. Each says what the app does today.
 - **May a trainee repeat a step?** No. A trainee is eligible only for their next step at that kind of job, and one who has led it is finished. A place that no volunteer is ready for stays empty.
 - **When does a wait begin?** It's counted for each kind of job: from the day of the trainee's last completed turn at it, or else from the day that they started training.
 - **May one trainee hold places on two jobs of one kind?** No, since the second would be a repeat. It goes to the next in line, until the first job is recorded or called off, or they give that place up.
-- **May a senior overrule the proposal?** No. But a senior may release someone from a confirmed crew, as when they phone in sick, and may correct a logbook or a start date. Those could be used to favor someone, so everyone can see who did them.
+- **May a senior overrule the proposal?** No. But a senior may release someone from a confirmed crew, as when they phone in sick. They may also correct a logbook or a start date, or take someone out of training. Those could be used to favor someone, so everyone can see who did them.
 - **Is the admin a senior?** Yes: a senior who also gives out roles.
 
 ## Rules that must always hold

@@ -5,6 +5,7 @@ import ./field { Field, set_up }
 import ./kinds { KindDetails }
 import ./main { play }
 import ./people { invited }
+import ./logbooks
 
 test "a senior is told who hasn't answered, confirms, and refills a place that's given up"
     with scenarios, test_tabs {
@@ -114,6 +115,8 @@ test "a trainee who leaves gives up their place, and has the same wait if they c
     wait(48h)
     field.sam.send(Server.people.set_disabled(ann_id, false))
     expect field.crew(later_id) == ["Ann proposed to watch"]
+    expect bo.send(Server.logbooks.one(ann_id)).history.map(entry => entry.text)
+      == ["Sam put them back in training.", "Sam took them out of training."]
   })
 }
 

@@ -38,5 +38,7 @@ fn describe(db: State, what: Happening) -> Text {
     :turn_entered(kind, place, day) => "entered a turn {place.doing} on {written(day)} ({kind})"
     :turn_struck(kind, place, day) => "struck the turn {place.doing} on {written(day)} ({kind})"
     :start_moved(from, to) => "moved the start date from {written(from)} to {written(to)}"
+    :left_lines => "took them out of training"
+    :rejoined_lines => "put them back in training"
   }
 }

@@ -3,6 +3,7 @@ import time { Date }
 import server/backend { ServerZone, Tx }
 import ./calendar
 import ./crews
+import ./history
 import ./model/trainee { Trainee }
 import ./roles { Role }
 import ./state { State }
@@ -15,6 +16,8 @@ pub fn follow_account(edit db: State, edit tx: Tx, id: Str, zone: ServerZone) {
     and not member.disabled
 
   if db.trainees.get(id) is some(trainee) {
+    if trainee.is_active == is_active { return }
+    history.add(edit db, edit tx, id, if is_active { :rejoined_lines } else { :left_lines })
     db.trainees.put(id, Trainee { ..trainee, is_active })
     if not is_active { free_places(edit db, edit tx, id, today) }
   } else if is_active {

@@ -57,7 +57,7 @@ view LogbookView(book: Logbook) {
     <KindView record={record} trainee_id={book.trainee_id} may_correct={book.may_correct}/>
   }
   if not book.history.is_empty() {
-    <section><h2>"Corrections"</h2><HistoryList entries={book.history}/></section>
+    <section><h2>"Changes by seniors"</h2><HistoryList entries={book.history}/></section>
   }
 }
 

@@ -17,5 +17,7 @@ pub type Happening =
   | turn_entered(kind: Text, place: Place, day: Date)
   | turn_struck(kind: Text, place: Place, day: Date)
   | start_moved(from: Date, to: Date)
+  | left_lines
+  | rejoined_lines
 
 pub data Event { at: Moment, by_id: Text, what: Happening }
