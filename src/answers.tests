@@ -81,3 +81,26 @@ test "moving a job keeps its names, and asks those who couldn't come again" with
     expect field.card(id).slots[0].line.map(it => it.answer) == [:not_given, :can_come]
   })
 }
+
+test "a trainee is told why a place isn't theirs to have" with scenarios, test_tabs {
+  play(() => {
+    (field, (ann, _), (bo, _), (cy, _)) = (set_up(), invited("Ann"), invited("Bo"), invited("Cy"))
+    for _ in 0..3 { _ = field.run_job("2027-03-01", [copy cy]) }
+    (first_id, second_id) = (field.post("2027-03-10"), field.post("2027-03-20"))
+    for id in [copy first_id, copy second_id] { field.volunteer(ann, id) }
+    bos = bo.open_tab("/jobs/{first_id}")
+    expect bos.is_visible("You'd be in line to watch, behind 1 other volunteer.")
+
+    field.confirm(first_id)
+    bos.reload()
+    expect bos.is_visible("The place to watch is taken, but you can stand by for it.")
+    expect bos.texts(css(".line small")) == ["Can come", "Hasn't answered"]
+    bos.visit("/jobs/{second_id}")
+    expect bos.is_visible("So far, you'd be first in line to watch.")
+    expect bos.texts(css(".line small")) == ["Has a place on another job", "Hasn't answered"]
+
+    expect ann.open_tab("/jobs/{second_id}").has_text(css(".action-bar"), "your other job")
+    cys = cy.open_tab("/jobs/{second_id}")
+    expect cys.has_text(css(".action-bar"), "You've led") and cys.count(css("main button")) == 0
+  })
+}

@@ -5,13 +5,15 @@ import ./model/job { Job }
 import ./standings { holds_place, progress_of, standing }
 import ./state { State }
 
-// Whether `rule` is true of each place that the change gives to someone.
+// Whether `rule` is true of each place that the change gives to someone. It's given the job as it
+// was before, so a change can't make room for someone by dropping the names that are ahead of them.
 fn all_new_places(before: State, after: State, rule: fn(Job, Place, Str) -> Bool) -> Bool {
   after.jobs.all_changes(before.jobs, (_, old_job, new_job) => {
     job = new_job else return true
     Place.all.all(place => {
       holder = job.crew.holder(place) else return true
-      old_job?.crew.holder(place) == holder or rule(job, place, holder)
+      was = old_job else return false
+      was.crew.holder(place) == holder or rule(was, place, holder)
     })
   })
 }

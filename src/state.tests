@@ -75,6 +75,9 @@ test "each place goes to the eligible volunteer who has waited longest" {
   expect confirming("sam", Crew { watch: "ann", help: "cy" }) == ""
   expect confirming("sam", Crew { watch: each("bo", "cy", "di", "sam") }).contains("waited longest")
 
+  without_ann = Job { ..new_job(), volunteers: ["bo"], crew: Crew { watch: "bo" } }
+  expect broken("sam", db => db.jobs.put("1", without_ann)).contains("waited longest")
+
   second_job = Job { ..new_job(), volunteers: ["ann"] }
   var ann_watches = with_crew(Crew { watch: "ann" })
   ann_watches.jobs.put("2", second_job)
