@@ -128,17 +128,25 @@ fn Round.all_moves(self) -> List<Move> {
   moves
 }
 
+// They start on different days, so that the oldest hand isn't always the one who has waited
+// longest.
+fn invited_a_day_later(name: Str) -> TestClient {
+  wait(24h)
+  invited(name).0
+}
+
 test "over a season, every crew and every wait is the model's" (rounds: [Round; 6]) with scenarios {
   set_time_limit(2m)
   play(() => {
     field = set_up()
     var season = Season {
       field: copy field,
-      trainees: names.map(name => invited(name).0),
+      trainees: names.map(name => invited_a_day_later(name)),
       job_ids: [field.post(far_off), field.post(far_off)],
     }
 
-    var model = Model { learners: names.map(_ => Learner {}), chances: [Chance {}, Chance {}] }
+    learners = List.filled_by(names.size, who => Learner { since: who + 1 })
+    var model = Model { today: names.size, learners, chances: [Chance {}, Chance {}] }
 
     for round in rounds {
       for move in round.all_moves() {
