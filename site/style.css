@@ -22,14 +22,29 @@
 .place-watch { --place: light-dark(#1d5fa8, #7db5f0) }
 .place-help { --place: light-dark(#0f766e, #5eccbe) }
 .place-lead { --place: light-dark(#a84a08, #f5b04c) }
-.place-watch, .place-help, .place-lead { --place-tint: color-mix(in srgb, var(--place) 9%, transparent) }
-.place-label { display: inline-flex; align-items: center; gap: 0.375rem; color: var(--place); font-weight: 600 }
+.place-watch, .place-help, .place-lead {
+  --place-tint: color-mix(in srgb, var(--place) 9%, transparent);
+}
+.place-label {
+  display: inline-flex;
+  align-items: center;
+  gap: 0.375rem;
+  color: var(--place);
+  font-weight: 600;
+}
 .places { display: grid; gap: 0.5rem 1rem }
 @media (width >= 48rem) { .places { grid-template-columns: repeat(3, minmax(0, 1fr)) } }
 
 /* A numbered line of trainees. */
 .line { padding: 0; list-style: none; counter-reset: line }
-.line li { display: flex; align-items: baseline; gap: 0.625rem; margin: 0; padding-block: 0.375rem; counter-increment: line }
+.line li {
+  display: flex;
+  align-items: baseline;
+  gap: 0.625rem;
+  margin: 0;
+  padding-block: 0.375rem;
+  counter-increment: line;
+}
 .line li + li { border-top: 1px solid var(--border) }
 .line li::before { content: counter(line); min-width: 1.25ch; color: var(--muted-foreground) }
 .line li > :first-child { flex: 1; min-width: 0; overflow-wrap: anywhere }

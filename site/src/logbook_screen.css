@@ -12,5 +12,10 @@ article h2 { font-size: 1.05rem }
 .step > div:first-child { flex: 1; min-width: 0 }
 .step p { font-size: 0.875rem }
 .done { border-style: solid; background: var(--place-tint) }
-.later { --place: var(--muted-foreground); border-color: var(--border); background: none; color: var(--place) }
+.later {
+  --place: var(--muted-foreground);
+  border-color: var(--border);
+  background: none;
+  color: var(--place);
+}
 .tick { flex: none; width: 1.25rem; height: 1.25rem; color: var(--place) }
