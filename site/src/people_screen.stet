@@ -115,9 +115,7 @@ view PersonMenu(person: Person, is_admin: Bool) {
   <menus.Menu class="ghost icon small" aria-label="Change {person.email}">
     view label() { <Icon name={icons.ellipsis}/> }
     for role in roles_to_give.filter(it => is_admin and it != person.role) key role {
-      <menus.MenuItem on.click={give(person.id, role)}>
-        "Make {role.name}"
-      </menus.MenuItem>
+      <menus.MenuItem on.click={give(person.id, role)}>"Make {role.name}"</menus.MenuItem>
     }
     <menus.MenuItem on.click={set_disabled(person.id, not person.is_disabled)}>
       if person.is_disabled { "Enable" } else { "Disable" }
