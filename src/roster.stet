@@ -7,6 +7,7 @@ import ./history
 import ./model/trainee { Trainee }
 import ./roles { Role }
 import ./state { State }
+import ./validity
 
 // Call this after any change to an account's role, or to whether it can sign in.
 pub fn follow_account(edit db: State, edit tx: Tx, id: Str, zone: ServerZone) {
@@ -28,11 +29,12 @@ pub fn follow_account(edit db: State, edit tx: Tx, id: Str, zone: ServerZone) {
 // A place on today's job or an earlier one is kept, since they may have done their part.
 fn free_places(edit db: State, edit tx: Tx, trainee_id: Str, today: Date) {
   for job_id in db.jobs.all_by(it => it.open).keys() {
-    // Nobody gains a place.
+    // Nothing happens to any job but that they come off it.
     invariant every id: Text {
       if db.jobs.row(id) is some(now) {
         (old db).jobs.row(id) is some(was)
           and (now.crew == was.crew or now.crew == was.crew.without(trainee_id))
+          and (validity.crew_has_volunteered(now) or not validity.crew_has_volunteered(was))
       }
     }
 

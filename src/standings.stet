@@ -38,7 +38,9 @@ pub fn proposed_crew(db: State, job: Job) -> Crew {
 }
 
 fn next_for(db: State, job: Job, place: Place) -> Text? {
-  claim if result is some(id) { rules.has_waited_longest(db, job, place, id) }
+  claim if result is some(id) {
+    job.volunteers.has(id) and rules.has_waited_longest(db, job, place, id)
+  }
 
   // A place isn't left empty while a volunteer is eligible for it.
   claim if result is none {

@@ -11,6 +11,7 @@ import ./model/progress { Progress }
 import ./model/trainee { Trainee }
 import ./roles { Role }
 import ./rules
+import ./validity { is_valid }
 
 // A form shows the message that follows each `where`.
 pub type UserName = Text
@@ -120,11 +121,15 @@ pub State is saved_state.Stored {
     waits_are_kept = rules.jobs_cost_no_seniority(before, after)
     kept_seniority = tx.keeps_rule("missing a chance costs no seniority", waits_are_kept)
     proved require kept_seniority
+
+    if not tx.skips_proof {
+      proved require if is_valid(before) { is_valid(after) }
+    }
   }
 
   // These are tested on all the rows when a new release starts, too.
   fn invariants(before: State, after: State, edit checks: saved_state.Checks) {
-    State { kinds, jobs, .. } = after
+    State { trainees, kinds, jobs, .. } = after
     kind_exists = jobs.all_new_values(before.jobs, job => job.kind_id, id => kinds.has(id))
     kept_kind_exists = checks.keeps_rule("a job's kind exists", kind_exists)
     proved require kept_kind_exists
@@ -136,5 +141,25 @@ pub State is saved_state.Stored {
     kept_has_no_jobs_left =
       checks.keeps_rule("a kind that has jobs isn't removed", has_no_jobs_left)
     proved require kept_has_no_jobs_left
+
+    crews_volunteered = jobs.all_changes(before.jobs, (_, _, new_job) => {
+      validity.crew_has_volunteered(new_job else return true)
+    })
+
+    checks.guard_rule("a job's crew are among its volunteers", crews_volunteered)
+
+    // Otherwise the next one to be let in would get a number that's taken.
+    trainees_stay = trainees.all_changes(before.trainees, (id, _, _) => trainees.has(id))
+    kept_trainees = checks.keeps_rule("a trainee is never removed", trainees_stay)
+    proved require kept_trainees
+
+    numbers_differ = trainees.size() >= before.trainees.size()
+      and trainees.all_changes(before.trainees, (id, _, _) => validity.has_own_number(after, id))
+    checks.guard_rule("no two trainees have the same number", numbers_differ)
+
+    // The proof for a start can't get from those guards to every row, so this walks the tables.
+    is_start = before.trainees.size() == 0 and before.jobs.size() == 0
+    checks.guard_rule("the rows are valid", not is_start or validity.all_rows_are_valid(after))
+    proved require if is_valid(before) and checks.have_passed() { is_valid(after) }
   }
 }

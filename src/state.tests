@@ -32,6 +32,10 @@ fn with_crew(crew: Crew) -> State {
 
 fn change_job(edit db: State, change: fn(edit Job)) { _ = db.jobs.update("1", change) }
 
+fn let_in(edit db: State, id: Str, number: Int = 0) {
+  db.trainees.put(id, Trainee { started: day("2027-03-01"), number })
+}
+
 // The name of the first rule that this edit breaks, or "" if it's allowed.
 fn broken(user_id: Str, before: State = sample_state(), make_edit: fn(edit State)) -> Text {
   role: Role = if user_id == "sam" { :senior } else { :trainee }
@@ -48,7 +52,8 @@ fn confirming(user_id: Str, crew: Crew) -> Text {
 test "only a senior can set someone else's name, or change the trainees or the kinds" {
   expect broken(each("ann", "sam"), db => db.names.put("ann", "Ann")) == ""
   expect broken("bo", db => db.names.put("ann", "Ann")).contains("someone else's name")
-  expect broken("sam", db => db.trainees.remove("di")) == ""
+  expect broken("sam", db => let_in(edit db, "ed", number: 4)) == ""
+  expect broken("ann", db => let_in(edit db, "ed", number: 4)).contains("who is in training")
   expect broken("ann", db => db.trainees.remove("di")).contains("who is in training")
   expect broken("sam", db => db.kinds.put("oil", Kind { name: "Hot oiling" })) == ""
   expect broken("ann", db => db.kinds.put("oil", Kind { name: "Hot oiling" })).contains("kinds")
@@ -158,4 +163,15 @@ test "every job has a kind" {
   expect broken("sam", db => db.kinds.remove("pig")).contains("a kind that has jobs")
   expect broken("sam", db => db.jobs.put("2", Job { ..new_job(), kind_id: "oil" }))
     .contains("kind exists")
+}
+
+test "no two trainees have the same number, now or when the next is let in" {
+  expect broken("sam", db => let_in(edit db, "ed", number: each(0, 3, 5))).contains("same number")
+  expect broken("sam", db => db.trainees.remove("di")).contains("never removed")
+}
+
+test "a job's crew are among its volunteers" {
+  expect broken("ann", before: with_crew(Crew { watch: "ann" }), db => {
+    change_job(edit db, job => { job.volunteers = ["bo", "cy"] })
+  }).contains("among its volunteers")
 }

@@ -29,7 +29,7 @@ pub fn Standing.new(id: Str, trainee: Trainee, progress: Progress, holds_place: 
 
 pub fn Standing.is_eligible(self, place: Place) -> Bool { @is_free and @next_place == place }
 
-// The lowest is first in line. No two trainees have the same number, so there are no ties.
+// The lowest is first in line. `State.invariants` keeps the numbers apart, so there are no ties.
 pub fn Standing.rank(self) -> (Int, Int, Int) {
   (@since.day_number(), @started.day_number(), @number)
 }
