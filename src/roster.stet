@@ -6,6 +6,7 @@ import ./crews
 import ./history
 import ./model/trainee { Trainee }
 import ./roles { Role }
+import ./rules
 import ./state { State }
 import ./validity
 
@@ -29,17 +30,40 @@ pub fn follow_account(edit db: State, edit tx: Tx, id: Str, zone: ServerZone) {
 // A place on today's job or an earlier one is kept, since they may have done their part.
 fn free_places(edit db: State, edit tx: Tx, trainee_id: Str, today: Date) {
   for job_id in db.jobs.all_by(it => it.open).keys() {
-    // Nothing happens to any job but that they come off it.
-    invariant every id: Text {
-      if db.jobs.row(id) is some(now) {
-        (old db).jobs.row(id) is some(was)
-          and (now.crew == was.crew or now.crew == was.crew.without(trainee_id))
-          and (validity.crew_has_volunteered(now) or not validity.crew_has_volunteered(was))
-      }
-    }
+    invariant only_comes_off(old db, db, trainee_id)
+    invariant releases_are_logged(old db, db, trainee_id)
 
     if db.jobs.get(job_id) is some(job) and job.plan.day > today {
       crews.take_off_crew(edit db, edit tx, job_id, trainee_id)
     }
   }
+}
+
+// Nothing has happened to any job, except that this trainee may have come off its crew.
+spec fn only_comes_off(before: State, after: State, trainee_id: Text) -> Bool {
+  every id: Text {
+    if after.jobs.row(id) is some(now) {
+      before.jobs.row(id) is some(was)
+        and (now.crew == was.crew or now.crew == was.crew.without(trainee_id))
+        and (validity.crew_has_volunteered(now) or not validity.crew_has_volunteered(was))
+        and every other in was.volunteers {
+          now.volunteers.has(other)
+            or (was.crew.place_of(other) is not none and now.crew.place_of(other) is none)
+        }
+    }
+  }
+}
+
+// The history has only grown, and has a new line for each crew that has changed.
+spec fn releases_are_logged(before: State, after: State, trainee_id: Text) -> Bool {
+  (every key: (Text, Text) {
+    if before.history.row(key) is some(line) { after.history.row(key) == line }
+  })
+    and every id: Text {
+      if before.jobs.row(id) is some(was) and after.jobs.row(id)?.crew != was.crew {
+        was.crew.place_of(trainee_id) is some(place) and any line_id: Text {
+          rules.adds_line(before, after, (id, line_id), :released(place, trainee_id))
+        }
+      }
+    }
 }

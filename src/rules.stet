@@ -1,6 +1,7 @@
 // The longer rules of `State.rules`, which says what each is for. They judge a change from the
 // State `before` and `after` it, and don't use the code that proposes a crew or records one.
 import /share/places { Place }
+import ./model/event { Happening }
 import ./model/job { Job }
 import ./standings { holds_place, progress_of, standing }
 import ./state { State }
@@ -16,6 +17,21 @@ fn all_new_places(before: State, after: State, rule: fn(Job, Place, Str) -> Bool
       was.crew.holder(place) == holder or rule(was, place, holder)
     })
   })
+}
+
+// Whether the change adds this line to the history of a job or a trainee.
+fn is_logged(before: State, after: State, subject_id: Text, what: Happening) -> Bool {
+  claim every line_id: Text {
+    if adds_line(before, after, (subject_id, line_id), what) { result }
+  }
+
+  after.history.all().under(subject_id).keys().any(key => {
+    not before.history.has(key) and after.history.get(key)?.what == what
+  })
+}
+
+pub spec fn adds_line(before: State, after: State, key: (Text, Text), what: Happening) -> Bool {
+  before.history.row(key) is none and after.history.row(key)?.what == what
 }
 
 pub fn places_follow_steps(before: State, after: State) -> Bool {
@@ -48,6 +64,32 @@ pub fn has_waited_longest(db: State, job: Job, place: Place, holder: Str) -> Boo
   job.volunteers.has(holder) and chosen.is_eligible(place) and job.volunteers.all(id => {
     other = standing(db, id, job.kind_id) else return true
     not other.is_eligible(place) or chosen.rank() <= other.rank()
+  })
+}
+
+// A held place never passes straight to someone else, however long they've waited. It can only come
+// free, and then the job's history has to say that its holder gave it up or was released.
+pub fn held_places_are_kept(before: State, after: State, user_id: Str) -> Bool {
+  after.jobs.all_changes(before.jobs, (job_id, old_job, new_job) => {
+    (some(was), some(job)) = (old_job, new_job) else return true
+    Place.all.all(place => {
+      holder = was.crew.holder(place) else return true
+      if job.crew.holder(place) is some(now) { return now == holder }
+      is_logged(before, after, job_id, :released(place, holder))
+        or (holder == user_id and is_logged(before, after, job_id, :gave_up(place)))
+    })
+  })
+}
+
+// Otherwise one change could drop the names at the front of a line, and the next confirm a
+// favorite.
+pub fn names_stay_down(before: State, after: State, user_id: Str) -> Bool {
+  after.jobs.all_changes(before.jobs, (_, old_job, new_job) => {
+    (some(was), some(job)) = (old_job, new_job) else return true
+    was.volunteers.all(id => {
+      is_released = was.crew.place_of(id) is not none and job.crew.place_of(id) is none
+      job.volunteers.has(id) or id == user_id or is_released
+    })
   })
 }
 

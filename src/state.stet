@@ -103,6 +103,13 @@ pub State is saved_state.Stored {
     kept_history = tx.keeps_rule("the history is never rewritten", history_is_fixed)
     proved require kept_history
 
+    is_signed = history.all_changes(before.history, (_, _, event) => {
+      event?.by_id == tx.user_id and event?.at == tx.now
+    })
+
+    kept_signatures = tx.keeps_rule("a line of history says who really did it, and when", is_signed)
+    proved require kept_signatures
+
     // ## Taking turns
 
     in_order = rules.places_follow_steps(before, after)
@@ -118,11 +125,20 @@ pub State is saved_state.Stored {
       tx.keeps_rule("each place goes to the eligible volunteer who has waited longest", is_fair)
     proved require kept_fairness
 
+    places_stay = rules.held_places_are_kept(before, after, tx.user_id)
+    tx.guard_rule("a confirmed place is kept until it's given up or released", places_stay)
+
+    names_stay = rules.names_stay_down(before, after, tx.user_id)
+    kept_names = tx.keeps_rule("a name stays down until it's withdrawn or released", names_stay)
+    proved require kept_names
+
     waits_are_kept = rules.jobs_cost_no_seniority(before, after)
     kept_seniority = tx.keeps_rule("missing a chance costs no seniority", waits_are_kept)
     proved require kept_seniority
 
+    // These are proved too, given that the rows were valid, which every change leaves them.
     if not tx.skips_proof {
+      proved require if is_valid(before) { places_stay }
       proved require if is_valid(before) { is_valid(after) }
     }
   }

@@ -1,6 +1,7 @@
 // These tests break each rule in `State.rules` on purpose. The mutations never do, so nothing else
 // would notice if a rule were weakened or removed.
 import time { TimeOfDay }
+import ./model/event { Happening }
 import ./model/job { Crew, Plan }
 import ./model/progress { day, turn_on, Turn }
 import ./standings
@@ -34,6 +35,10 @@ fn change_job(edit db: State, change: fn(edit Job)) { _ = db.jobs.update("1", ch
 
 fn let_in(edit db: State, id: Str, number: Int = 0) {
   db.trainees.put(id, Trainee { started: day("2027-03-01"), number })
+}
+
+fn log(edit db: State, subject_id: Str, what: Happening, by_id: Str = "sam") {
+  db.history.put((subject_id, "{db.history.size()}"), Event { at: Moment.epoch(), by_id, what })
 }
 
 // The name of the first rule that this edit breaks, or "" if it's allowed.
@@ -91,6 +96,35 @@ test "each place goes to the eligible volunteer who has waited longest" {
     .contains("waited longest")
 }
 
+fn freeing_bos_place(user_id: Str, line: Happening?, logged_under: Str = "1") -> Text {
+  broken(user_id, before: with_crew(Crew { watch: "bo" }), db => {
+    change_job(edit db, job => { job = job.with_declined("bo") })
+    if line is some(what) { log(edit db, logged_under, what, by_id: user_id) }
+  })
+}
+
+test "a confirmed place isn't handed to someone who has waited longer" {
+  expect broken("sam", before: with_crew(Crew { watch: "bo" }), db => {
+    change_job(edit db, job => { job.crew.watch = "ann" })
+    if each(false, true) { log(edit db, "1", :released(:watch, "bo")) }
+  }).contains("confirmed place")
+}
+
+test "a place only comes free with a line in the job's history that says how" {
+  expect freeing_bos_place("sam", :released(:watch, "bo")) == ""
+  expect freeing_bos_place(each("bo", "sam"), none).contains("confirmed place")
+  expect freeing_bos_place("sam", :gave_up(:watch)).contains("confirmed place")
+  expect freeing_bos_place("sam", :released(:watch, "cy")).contains("confirmed place")
+  expect freeing_bos_place("sam", :released(:watch, "bo"), logged_under: "2")
+    .contains("confirmed place")
+}
+
+test "a senior can't take down the name of someone who is waiting" {
+  expect broken("ann", db => change_job(edit db, job => { job = job.without("ann") })) == ""
+  expect broken("sam", db => change_job(edit db, job => { job = job.without("ann") }))
+    .contains("a name stays down")
+}
+
 fn closing(status: job.Status, trainee_id: Str, turn_day: Str = "2027-03-01") -> Text {
   turn = Turn { ..turn_on(turn_day), job_id: "1" }
   broken("sam", before: with_crew(Crew { watch: "ann" }), db => {
@@ -106,7 +140,7 @@ test "missing a chance costs no seniority" {
   expect closing(:recorded, "ann", turn_day: "2027-03-09").contains("no seniority")
 
   sent_to_back = broken("sam", db => {
-    change_job(edit db, job => { job = job.without("ann") })
+    change_job(edit db, job => { job.status = :called_off })
     db.trainees.put("ann", Trainee { started: day("2027-03-01"), number: 1 })
   })
 
@@ -118,11 +152,8 @@ test "a trainee can answer for themselves, and do nothing else to a job" {
   expect broken(each("ann", "sam"), db => change_job(edit db, job => job.volunteers.push("di")))
     .contains("another person's name")
 
-  ann_watches = with_crew(Crew { watch: "ann" })
-  dropped = (ann_watches.jobs.get("1") else never).without("ann")
-  expect broken(each("ann", "sam"), before: ann_watches, db => db.jobs.put("1", dropped)) == ""
-  expect broken("bo", before: ann_watches, db => db.jobs.put("1", dropped))
-    .contains("post or change")
+  expect freeing_bos_place("bo", :gave_up(:watch)) == ""
+  expect freeing_bos_place("ann", :released(:watch, "bo")).contains("post or change")
 
   expect confirming("ann", Crew { watch: "ann" }).contains("post or change")
   expect broken("ann", db => db.jobs.put("2", new_job())).contains("post or change")
@@ -151,6 +182,14 @@ test "the history is never rewritten" {
   var posted = sample_state()
   posted.history.put(("1", "a"), Event { at: Moment.epoch(), by_id: "sam", what: :posted })
   expect broken("sam", before: posted, db => db.history.remove(("1", "a"))).contains("history")
+}
+
+test "a line of history can't be put in someone else's name, or backdated" {
+  expect broken("sam", db => log(edit db, "1", :edited)) == ""
+  expect broken("sam", db => log(edit db, "1", :edited, by_id: "tom")).contains("who really did it")
+
+  backdated = Event { at: Moment.epoch() - 1h, by_id: "sam", what: :edited }
+  expect broken("sam", db => db.history.put(("1", "a"), backdated)).contains("and when")
 }
 
 test "only a senior can write a remark" {

@@ -58,6 +58,10 @@ pub data Job {
 
 // The job as if this trainee had never answered.
 pub fn Job.without(self, trainee_id: Str) -> Job {
+  claim every id: Text {
+    result.volunteers.has(id) == (@volunteers.has(id) and id != trainee_id)
+  }
+
   Job {
     ..self,
     volunteers: @volunteers.filter(id => id != trainee_id),
