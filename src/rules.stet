@@ -2,7 +2,7 @@
 // State `before` and `after` it, and don't use the code that proposes a crew or records one.
 import /share/places { Place }
 import ./model/event { Happening }
-import ./model/job { Job }
+import ./model/job { Job, Status }
 import ./standings { holds_place, progress_of, standing }
 import ./state { State }
 
@@ -112,12 +112,56 @@ fn has_completed_part(before: State, after: State, trainee_id: Str, kind_id: Str
   (was, now) = (progress_of(before, trainee_id, kind_id), progress_of(after, trainee_id, kind_id))
   place = was.next_place() else return false
   turn = now.turn(place) else return false
-  job = after.jobs.get(turn.job_id else return false) else return false
+  job_id = turn.job_id else return false
+  job = after.jobs.get(job_id) else return false
   was.with_turn(place, turn) == now
+    and before.jobs.get(job_id)?.status == Status.open
     and job.status is :recorded
     and job.kind_id == kind_id
     and job.crew.holder(place) == trainee_id
     and job.plan.day == turn.day
+    and is_logged(before, after, job_id, :recorded(place, trainee_id, true))
+}
+
+// A logbook only changes as a job is recorded, or by one correction that everyone can see.
+pub fn turns_are_accounted_for(before: State, after: State) -> Bool {
+  after.progress.all_changes(before.progress, ((trainee_id, kind_id), _, _) => {
+    has_completed_part(before, after, trainee_id, kind_id)
+      or is_open_correction(before, after, trainee_id, kind_id)
+  })
+}
+
+fn is_open_correction(before: State, after: State, trainee_id: Str, kind_id: Str) -> Bool {
+  (was, now) = (progress_of(before, trainee_id, kind_id), progress_of(after, trainee_id, kind_id))
+  kind = after.kinds.get(kind_id) else return false
+  Place.all.any(place => match (was.turn(place), now.turn(place)) {
+    (none, some(turn)) => was.with_turn(place, turn) == now
+      and turn.job_id is none
+      and is_logged(before, after, trainee_id, :turn_entered(kind.name, place, turn.day))
+    (some(turn), none) => now.with_turn(place, turn) == was
+      and is_logged(before, after, trainee_id, :turn_struck(kind.name, place, turn.day))
+    else => false
+  })
+}
+
+pub fn new_turns_are_signed(before: State, after: State, user_id: Str) -> Bool {
+  after.progress.all_changes(before.progress, (_, was, now) => {
+    Place.all.all(place => {
+      turn = now?.turn(place) else return true
+      was?.turn(place) == turn or turn.senior_id == user_id
+    })
+  })
+}
+
+// So a trainee who leaves and comes back has the waits that they had.
+pub fn trainees_change_openly(before: State, after: State) -> Bool {
+  after.trainees.all_changes(before.trainees, (id, old_trainee, new_trainee) => {
+    (some(was), some(now)) = (old_trainee, new_trainee) else return true
+    move: Happening = if now.is_active { :rejoined_lines } else { :left_lines }
+    now.number == was.number
+      and (now.started == was.started or is_logged(before, after, id, :start_moved(was.started, now.started)))
+      and (now.is_active == was.is_active or is_logged(before, after, id, move))
+  })
 }
 
 pub fn only_own_name_goes_down(before: State, after: State, user_id: Str) -> Bool {

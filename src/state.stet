@@ -136,6 +136,24 @@ pub State is saved_state.Stored {
     kept_seniority = tx.keeps_rule("missing a chance costs no seniority", waits_are_kept)
     proved require kept_seniority
 
+    // ## Corrections, which could be used to favor someone
+
+    is_accounted_for = rules.turns_are_accounted_for(before, after)
+    kept_accounts = tx.keeps_rule(
+      "turns change only as a job is recorded, or by a logged correction",
+      is_accounted_for,
+    )
+    proved require kept_accounts
+
+    turns_are_signed = rules.new_turns_are_signed(before, after, tx.user_id)
+    kept_signers = tx.keeps_rule("a turn names the senior who recorded it", turns_are_signed)
+    proved require kept_signers
+
+    is_open = rules.trainees_change_openly(before, after)
+    kept_open =
+      tx.keeps_rule("a trainee keeps their number, and any other change to them is logged", is_open)
+    proved require kept_open
+
     // These are proved too, given that the rows were valid, which every change leaves them.
     if not tx.skips_proof {
       proved require if is_valid(before) { places_stay }

@@ -66,7 +66,7 @@ test "only a senior can set someone else's name, or change the trainees or the k
 
 test "only a senior can record a turn, and never their own" {
   watched = Progress { watched: turn_on("2026-03-01") }
-  expect broken("sam", db => db.progress.put(("ann", "pig"), watched)) == ""
+  expect entering_for_ann(turn_on("2026-03-01"), is_logged: true) == ""
   expect broken(each("ann", "bo"), db => db.progress.put(("ann", "pig"), watched))
     .contains("record")
   expect broken("sam", db => db.progress.put(("sam", "pig"), watched)).contains("their own")
@@ -130,6 +130,7 @@ fn closing(status: job.Status, trainee_id: Str, turn_day: Str = "2027-03-01") ->
   broken("sam", before: with_crew(Crew { watch: "ann" }), db => {
     change_job(edit db, job => { job.status = status })
     db.progress.put((trainee_id, "pig"), Progress { watched: turn })
+    log(edit db, "1", :recorded(:watch, trainee_id, true))
   })
 }
 
@@ -145,6 +146,65 @@ test "missing a chance costs no seniority" {
   })
 
   expect sent_to_back.contains("no seniority")
+}
+
+test "a job that was recorded long ago gives no turn" {
+  var missed = with_crew(Crew { watch: "ann" })
+  change_job(edit missed, job => { job.status = :recorded })
+  late_turn = Progress { watched: Turn { ..turn_on("2027-03-01"), job_id: "1" } }
+  (is_posting, rule) = each((true, "no seniority"), (false, "as a job is recorded"))
+  expect broken("sam", before: missed, db => {
+    if is_posting { db.jobs.put("2", new_job()) }
+    db.progress.put(("ann", "pig"), late_turn)
+    log(edit db, "1", :recorded(:watch, "ann", true))
+  }).contains(rule)
+}
+
+fn entering_for_ann(turn: Turn, is_logged: Bool) -> Text {
+  broken("sam", db => {
+    db.progress.put(("ann", "pig"), Progress { watched: turn })
+    if is_logged {
+      log(edit db, "ann", :turn_entered("Pigging", :watch, turn.day))
+    }
+  })
+}
+
+test "a turn that's entered by hand is logged, names its senior, and has no job" {
+  turn = turn_on("2026-03-01")
+  expect entering_for_ann(turn, is_logged: false).contains("logged correction")
+  expect entering_for_ann(Turn { ..turn, job_id: "1" }, is_logged: true)
+    .contains("logged correction")
+  expect entering_for_ann(Turn { ..turn, senior_id: "tom" }, is_logged: true)
+    .contains("names the senior")
+}
+
+test "a turn isn't struck or redated on the quiet" {
+  expect broken("sam", db => {
+    db.progress.remove(("cy", "pig"))
+    log(edit db, "cy", :turn_struck("Pigging", :watch, day("2026-06-01")))
+  }) == ""
+
+  expect broken("sam", db => db.progress.remove(("cy", "pig"))).contains("logged correction")
+
+  redated = Progress { watched: turn_on("2026-07-01") }
+  expect broken("sam", db => db.progress.put(("cy", "pig"), redated)).contains("logged correction")
+}
+
+fn changing_bo(line: Happening?, change: fn(edit Trainee)) -> Text {
+  broken("sam", db => {
+    _ = db.trainees.update("bo", change)
+    if line is some(what) { log(edit db, "bo", what) }
+  })
+}
+
+test "nobody's start moves, and nobody is taken out of training, on the quiet" {
+  (was, now) = (day("2026-03-01"), day("2025-01-01"))
+  expect changing_bo(:start_moved(was, now), bo => { bo.started = now }) == ""
+  expect changing_bo(:left_lines, bo => { bo.is_active = false }) == ""
+  expect changing_bo(each(none, :left_lines), bo => { bo.started = now }).contains("is logged")
+  expect changing_bo(each(none, :rejoined_lines), bo => { bo.is_active = false })
+    .contains("is logged")
+  expect changing_bo(none, bo => { bo.number = -1 }).contains("keeps their number")
 }
 
 test "a trainee can answer for themselves, and do nothing else to a job" {
