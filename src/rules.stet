@@ -1,9 +1,10 @@
 // The longer rules of `State.rules`, which says what each is for. They judge a change from the
 // State `before` and `after` it, and don't use the code that proposes a crew or records one.
 import /share/places { Place }
+import ./fairness
 import ./model/event { Happening }
 import ./model/job { Job, Status }
-import ./standings { holds_place, progress_of, standing }
+import ./standings { holds_place, progress_of }
 import ./state { State }
 
 // Whether `rule` is true of each place that the change gives to someone. It's given the job as it
@@ -55,16 +56,8 @@ pub fn places_go_to_longest_wait(before: State, after: State) -> Bool {
   all_new_places(
     before,
     after,
-    (job, place, holder) => has_waited_longest(before, job, place, holder),
+    (job, place, holder) => fairness.is_first_in_line(before, job, place, holder),
   )
-}
-
-pub fn has_waited_longest(db: State, job: Job, place: Place, holder: Str) -> Bool {
-  chosen = standing(db, holder, job.kind_id) else return false
-  job.volunteers.has(holder) and chosen.is_eligible(place) and job.volunteers.all(id => {
-    other = standing(db, id, job.kind_id) else return true
-    not other.is_eligible(place) or chosen.rank() <= other.rank()
-  })
 }
 
 // A held place never passes straight to someone else, however long they've waited. It can only come
@@ -159,7 +152,8 @@ pub fn trainees_change_openly(before: State, after: State) -> Bool {
     (some(was), some(now)) = (old_trainee, new_trainee) else return true
     move: Happening = if now.is_active { :rejoined_lines } else { :left_lines }
     now.number == was.number
-      and (now.started == was.started or is_logged(before, after, id, :start_moved(was.started, now.started)))
+      and (now.started == was.started
+        or is_logged(before, after, id, :start_moved(was.started, now.started)))
       and (now.is_active == was.is_active or is_logged(before, after, id, move))
   })
 }

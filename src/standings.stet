@@ -1,17 +1,29 @@
 // Where trainees stand, according to what's saved, and whom the app proposes for a job.
 import /share/places { Place }
+import ./fairness
 import ./model/job { Crew, Job }
 import ./model/line { Standing }
 import ./model/progress { Progress }
-import ./rules
 import ./state { State }
 
 pub fn progress_of(db: State, trainee_id: Str, kind_id: Str) -> Progress {
+  // The rules call this and `holds_place` too, so only these claims would notice a slip in them.
+  claim result == (db.progress.row((trainee_id, kind_id)) else Progress {})
+
   db.progress.get((trainee_id, kind_id)) else Progress {}
 }
 
 // Whether they're on the crew of an open job of this kind.
 pub fn holds_place(db: State, trainee_id: Str, kind_id: Str) -> Bool {
+  claim result == any id: Text {
+    db.jobs.row(id) is some(job)
+      and job.status is :open
+      and job.kind_id == kind_id
+      and (job.crew.watch == trainee_id
+        or job.crew.help == trainee_id
+        or job.crew.lead == trainee_id)
+  }
+
   db.jobs.count_by(it => it.held, (trainee_id, kind_id)) > 0
 }
 
@@ -28,6 +40,14 @@ pub fn volunteers(db: State, job: Job) -> List<Standing> {
 
 // The job's crew, with each empty place given to the volunteer who is first in line for it.
 pub fn proposed_crew(db: State, job: Job) -> Crew {
+  claim every place: Place {
+    if job.status is :open and job.crew.holder(place) is none {
+      fairness.is_fair_choice(db, job, place, result.holder(place))
+    } else {
+      result.holder(place) == job.crew.holder(place)
+    }
+  }
+
   if job.status is not :open { return job.crew }
 
   Crew {
@@ -38,14 +58,7 @@ pub fn proposed_crew(db: State, job: Job) -> Crew {
 }
 
 fn next_for(db: State, job: Job, place: Place) -> Text? {
-  claim if result is some(id) {
-    job.volunteers.has(id) and rules.has_waited_longest(db, job, place, id)
-  }
-
-  // A place isn't left empty while a volunteer is eligible for it.
-  claim if result is none {
-    every id in job.volunteers { standing(db, id, job.kind_id)?.is_eligible(place) != true }
-  }
+  claim fairness.is_fair_choice(db, job, place, result)
 
   line.first_in_line(volunteers(db, job), place)?.trainee_id
 }

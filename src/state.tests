@@ -96,6 +96,40 @@ test "each place goes to the eligible volunteer who has waited longest" {
     .contains("waited longest")
 }
 
+// Which of Ann and Bo the rules would let help, if each started and watched on these days. Ann was
+// let in first.
+fn allowed_to_help(ann: (Str, Str), bo: (Str, Str)) -> List<Text> {
+  var before = sample_state()
+  for (id, (started, watched)) in [("ann", ann), ("bo", bo)] {
+    _ = before.trainees.update(id, trainee => { trainee.started = day(started) })
+    before.progress.put((id, "pig"), Progress { watched: turn_on(watched) })
+  }
+
+  ids: List<Text> = ["ann", "bo"]
+  ids.filter(id => {
+    broken("sam", before: before, db => change_job(edit db, job => { job.crew.help = id })) == ""
+  })
+}
+
+test "the rule goes by the wait, then the start, and then who was let in first" {
+  (january, february, march, april) = ("2026-01-31", "2026-02-01", "2026-03-31", "2026-04-01")
+  expect allowed_to_help((january, april), (february, march)) == ["bo"]
+  expect allowed_to_help((february, april), (january, april)) == ["bo"]
+  expect allowed_to_help((january, april), (january, april)) == ["ann"]
+}
+
+test "someone who has left can't have a place, and doesn't keep it from the next in line" {
+  var ann_left = sample_state()
+  _ = ann_left.trainees.update("ann", ann => { ann.is_active = false })
+  expect broken("sam", before: ann_left, db => change_job(edit db, job => {
+    job.crew.watch = "bo"
+  })) == ""
+
+  expect broken("sam", before: ann_left, db => change_job(edit db, job => {
+    job.crew.watch = "ann"
+  })).contains("waited longest")
+}
+
 fn freeing_bos_place(user_id: Str, line: Happening?, logged_under: Str = "1") -> Text {
   broken(user_id, before: with_crew(Crew { watch: "bo" }), db => {
     change_job(edit db, job => { job = job.with_declined("bo") })

@@ -1,0 +1,61 @@
+// Who should have a place, as NOTES.md words it. This judges the code that proposes a crew, so it
+// reads the tables itself, and mustn't use a Standing or its rank: a slip there would be in both.
+import time { Date }
+import /share/places { Place }
+import ./model/job { Job }
+import ./model/trainee { Trainee }
+import ./standings { holds_place }
+import ./state { State }
+import ./validity { is_valid }
+
+pub fn is_first_in_line(db: State, job: Job, place: Place, trainee_id: Str) -> Bool {
+  chosen = candidate(db, job, place, trainee_id) else return false
+  job.volunteers.all(id => {
+    other = candidate(db, job, place, id) else return true
+    not other.is_ahead_of(chosen)
+  })
+}
+
+// A place goes to the first in line, and isn't left empty while a volunteer is eligible for it.
+pub spec fn is_fair_choice(db: State, job: Job, place: Place, choice: Text?) -> Bool {
+  if choice is some(id) {
+    job.volunteers.has(id) and is_first_in_line(db, job, place, id)
+  } else {
+    every id in job.volunteers { candidate(db, job, place, id) is none }
+  }
+}
+
+// There are no ties, so nothing is left to the order in which people answered.
+pub proof fn only_one_is_first(db: State, job: Job, place: Place, id: Text, other_id: Text) {
+  claim if is_valid(db)
+      and is_first_in_line(db, job, place, id)
+      and is_first_in_line(db, job, place, other_id) {
+    id == other_id
+  }
+}
+
+data Candidate { trainee: Trainee, waiting_since: Date }
+
+// Returns none unless they've volunteered, are in training, are free, and `place` is their next
+// step.
+fn candidate(db: State, job: Job, place: Place, id: Str) -> Candidate? {
+  trainee = try db.trainees.get(id)
+  if not job.volunteers.has(id) or not trainee.is_active { return none }
+  if holds_place(db, id, job.kind_id) { return none }
+
+  turns = db.progress.get((id, job.kind_id))
+  waiting_since = match (place, turns?.watched, turns?.helped, turns?.led) {
+    (:watch, none, none, none) => trainee.started
+    (:help, some(watched), none, none) => watched.day
+    (:lead, some(_), some(helped), none) => helped.day
+    else => return none
+  }
+
+  Candidate { trainee, waiting_since }
+}
+
+fn Candidate.is_ahead_of(self, other: Candidate) -> Bool {
+  if @waiting_since != other.waiting_since { return @waiting_since < other.waiting_since }
+  if @trainee.started != other.trainee.started { return @trainee.started < other.trainee.started }
+  @trainee.number < other.trainee.number
+}
