@@ -48,6 +48,12 @@ pub fn proposed_crew(db: State, job: Job) -> Crew {
     }
   }
 
+  claim every id: Text {
+    if result.place_of(id) is not none {
+      job.crew.place_of(id) is not none or not holds_place(db, id, job.kind_id)
+    }
+  }
+
   if job.status is not :open { return job.crew }
 
   Crew {

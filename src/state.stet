@@ -156,6 +156,7 @@ pub State is saved_state.Stored {
 
     // These are proved too, given that the rows were valid, which every change leaves them.
     if not tx.skips_proof {
+      proved require if is_valid(before) { turns_are_fixed }
       proved require if is_valid(before) { places_stay }
       proved require if is_valid(before) { is_valid(after) }
     }

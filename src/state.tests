@@ -308,3 +308,16 @@ test "a job's crew are among its volunteers" {
     change_job(edit db, job => { job.volunteers = ["bo", "cy"] })
   }).contains("among its volunteers")
 }
+
+test "a release doesn't start on rows that the proofs couldn't rely on" {
+  var db = with_crew(Crew { watch: "ann" })
+  expect validity.all_rows_are_valid(db)
+
+  match each("number", "crew", "places") {
+    "number" => let_in(edit db, "ed", number: 0)
+    "crew" => change_job(edit db, job => { job.volunteers = [] })
+    else => db.jobs.put("2", Job { ..new_job(), volunteers: ["ann"], crew: Crew { help: "ann" } })
+  }
+
+  expect not validity.all_rows_are_valid(db)
+}

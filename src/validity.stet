@@ -1,9 +1,11 @@
 // What the code and the proofs rely on in all the saved rows. `State.invariants` tests it on the
 // rows that a release starts with, and `State.rules` has it proved that every change keeps it true.
-import ./model/job { Job }
+import ./model/job { Job, Status }
 import ./state { State }
 
-pub spec fn is_valid(db: State) -> Bool { crews_have_volunteered(db) and numbers_differ(db) }
+pub spec fn is_valid(db: State) -> Bool {
+  crews_have_volunteered(db) and numbers_differ(db) and places_are_single(db)
+}
 
 pub proof fn new_state_is_valid() { claim is_valid(State {}) }
 
@@ -12,6 +14,7 @@ pub fn all_rows_are_valid(db: State) -> Bool {
   claim if result { is_valid(db) }
 
   db.jobs.all().values().all(job => crew_has_volunteered(job))
+    and db.jobs.all().keys().all(id => crew_has_no_other_job(db, id))
     and db.trainees.all().keys().all(id => has_own_number(db, id))
 }
 
@@ -49,4 +52,32 @@ pub fn has_own_number(db: State, id: Text) -> Bool {
     and db.trainees.all()
       .keys()
       .all(other_id => other_id == id or db.trainees.get(other_id)?.number != trainee.number)
+}
+
+// Nobody is on the crews of two open jobs of one kind. The index `held` checks this at each change.
+spec fn places_are_single(db: State) -> Bool {
+  every id: Text {
+    every other_id: Text { id == other_id or not share_a_trainee(db, id, other_id) }
+  }
+}
+
+fn share_a_trainee(db: State, id: Text, other_id: Text) -> Bool {
+  (some(job), some(other)) = (db.jobs.get(id), db.jobs.get(other_id)) else return false
+  job.status is :open
+    and other.status is :open
+    and job.kind_id == other.kind_id
+    and (is_on(other, job.crew.watch) or is_on(other, job.crew.help) or is_on(other, job.crew.lead))
+}
+
+fn is_on(job: Job, holder: Text?) -> Bool {
+  job.crew.place_of(holder else return false) is not none
+}
+
+fn crew_has_no_other_job(db: State, id: Text) -> Bool {
+  claim if result {
+    every other_id: Text { id == other_id or not share_a_trainee(db, id, other_id) }
+  }
+
+  if db.jobs.get(id)?.status != Status.open { return true }
+  db.jobs.all().keys().all(other_id => id == other_id or not share_a_trainee(db, id, other_id))
 }
