@@ -17,6 +17,10 @@ export mutation volunteer(
   zone: ServerZone,
   seen: Seen<Posting>,
 ) {
+  claim if succeeds {
+    db.jobs.row(seen.value.id) is some(job) and job.volunteers.has(tx.user_id)
+  }
+
   access.check_is_trainee(user)
   id = seen.value.id
   saved = access.upcoming_job(db, id, calendar.today(zone, tx.now))

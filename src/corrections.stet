@@ -15,6 +15,10 @@ import ./state { State }
 // One step in one trainee's logbook.
 pub data StepId { trainee_id: Text, kind_id: Text, place: Place }
 
+spec fn turn_at(db: State, step: StepId) -> Turn? {
+  db.progress.row((step.trainee_id, step.kind_id))?.turn(step.place)
+}
+
 // For a turn that was taken before this app was in use, or on a job that was never posted.
 export mutation enter_turn(
   _: Staff,
@@ -24,6 +28,8 @@ export mutation enter_turn(
   step: StepId,
   day: Date,
 ) {
+  claim if succeeds { turn_at(db, step) == Turn { day, senior_id: tx.user_id } }
+
   progress = progress_to_correct(db, tx, step)
   check_is_past(day, calendar.today(zone, tx.now), field: "day")
   if progress.turn(step.place) is not none { fail calls.invalid("That turn is already on record.") }
@@ -50,6 +56,10 @@ export mutation strike_turn(
   step: StepId,
   seen_day: Seen<Date>,
 ) {
+  claim if succeeds {
+    turn_at(old db, step)?.day == seen_day.value and turn_at(db, step) is none
+  }
+
   progress = progress_to_correct(db, tx, step)
   turn = progress.turn(step.place) else fail calls.invalid("That turn isn't on record any more.")
   seen_day.check_unchanged(turn.day)

@@ -4,6 +4,7 @@ import server/backend { ServerZone, Staff, Tx }
 import /share/places { Place }
 import ./access
 import ./calendar
+import ./fairness
 import ./history
 import ./jobs { Posting }
 import ./model/job { Job }
@@ -31,6 +32,17 @@ export mutation confirm(
   zone: ServerZone,
   seen: Seen<Lineup>,
 ) {
+  // The rules would let it leave a place empty, so this says that it fills each one that it can.
+  claim if succeeds {
+    (old db).jobs.row(seen.value.posting.id) is some(was)
+      and db.jobs.row(seen.value.posting.id) is some(now)
+      and every place: Place {
+        if was.crew.holder(place) is none {
+          fairness.is_fair_choice(old db, was, place, now.crew.holder(place))
+        }
+      }
+  }
+
   id = seen.value.posting.id
   saved = access.upcoming_job(db, id, calendar.today(zone, tx.now))
   lineup = Lineup(db, id, saved)

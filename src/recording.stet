@@ -1,5 +1,6 @@
 // A senior closes a job by saying who completed their part.
 import calls { Seen }
+import time { Date }
 import server/backend { ServerZone, Staff, Tx }
 import server/private_rows { Private }
 import /share/places { Place }
@@ -8,7 +9,7 @@ import ./account { name_of }
 import ./calendar
 import ./crews { Lineup }
 import ./history
-import ./model/job { Job }
+import ./model/job { Crew, Job }
 import ./model/kind { Notes }
 import ./model/progress { Turn }
 import ./standings
@@ -20,6 +21,14 @@ pub type Outcome = completed | not_completed
 pub data Part { outcome: Outcome? = none, remark: Notes = "" }
 pub data Report { watch: Part = Part {}, help: Part = Part {}, lead: Part = Part {} }
 
+spec fn Report.part(self, place: Place) -> Part {
+  match place {
+    :watch => @watch
+    :help => @help
+    :lead => @lead
+  }
+}
+
 export mutation record(
   _: Staff,
   edit db: State,
@@ -28,10 +37,46 @@ export mutation record(
   seen: Seen<Lineup>,
   report: Report,
 ) {
+  spec job_id = seen.value.posting.id
+
+  // Each part that's marked as completed gains its turn, dated the job's day, and no other does.
+  claim if succeeds {
+    (old db).jobs.row(job_id) is some(job)
+      and db.jobs.row(job_id) == Job { ..job, status: :recorded }
+      and every place: Place {
+        if job.crew.holder(place) is some(trainee_id) {
+          was = standings.progress_of(old db, trainee_id, job.kind_id)
+          now = standings.progress_of(db, trainee_id, job.kind_id)
+          if report.part(place).outcome == :completed {
+            now.turn(place) == Turn { day: job.plan.day, senior_id: tx.user_id, job_id }
+          } else {
+            now == was
+          }
+        }
+      }
+  }
+
   id = seen.value.posting.id
   saved = access.open_job(db, id)
   seen.check_unchanged(Lineup(db, id, saved))
-  if calendar.today(zone, tx.now) < saved.plan.day {
+  close(edit db, edit tx, id, saved, report, calendar.today(zone, tx.now))
+}
+
+fn close(edit db: State, edit tx: Tx, id: Str, saved: Job, report: Report, today: Date) {
+  // A server that refused every record would keep the rules too, so this says when it's accepted.
+  claim succeeds
+    == (saved.plan.day <= today and saved.crew != Crew {} and every place: Place {
+      if saved.crew.holder(place) is some(trainee_id) {
+        progress = standings.progress_of(old db, trainee_id, saved.kind_id)
+        is_ready = progress.next_place() == place
+          and progress.waiting_since(saved.plan.day) <= saved.plan.day
+        outcome = report.part(place).outcome
+        trainee_id != tx.user_id
+          and (outcome == :not_completed or (outcome == :completed and is_ready))
+      }
+    })
+
+  if today < saved.plan.day {
     fail calls.invalid("A job can't be recorded before its day.")
   }
 

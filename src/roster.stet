@@ -44,6 +44,7 @@ spec fn only_comes_off(before: State, after: State, trainee_id: Text) -> Bool {
   every id: Text {
     if after.jobs.row(id) is some(now) {
       before.jobs.row(id) is some(was)
+        and now.status == was.status
         and (now.crew == was.crew or now.crew == was.crew.without(trainee_id))
         and (validity.crew_has_volunteered(now) or not validity.crew_has_volunteered(was))
         and every other in was.volunteers {

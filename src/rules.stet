@@ -116,6 +116,21 @@ fn has_completed_part(before: State, after: State, trainee_id: Str, kind_id: Str
     and is_logged(before, after, job_id, :recorded(place, trainee_id, true))
 }
 
+// As a job is recorded, its history says how each of its crew did, and a completed part has its
+// turn.
+pub fn records_give_turns(before: State, after: State) -> Bool {
+  after.jobs.all_changes(before.jobs, (job_id, old_job, new_job) => {
+    job = new_job else return true
+    if job.status is not :recorded or old_job?.status == job.status { return true }
+    Place.all.all(place => {
+      holder = job.crew.holder(place) else return true
+      has_turn = progress_of(after, holder, job.kind_id).turn(place)?.job_id == job_id
+      is_logged(before, after, job_id, :recorded(place, holder, false))
+        or (has_turn and is_logged(before, after, job_id, :recorded(place, holder, true)))
+    })
+  })
+}
+
 // A logbook only changes as a job is recorded, or by one correction that everyone can see.
 pub fn turns_are_accounted_for(before: State, after: State) -> Bool {
   after.progress.all_changes(before.progress, ((trainee_id, kind_id), _, _) => {

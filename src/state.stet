@@ -136,6 +136,11 @@ pub State is saved_state.Stored {
     kept_seniority = tx.keeps_rule("missing a chance costs no seniority", waits_are_kept)
     proved require kept_seniority
 
+    turns_are_given = rules.records_give_turns(before, after)
+    kept_turns =
+      tx.keeps_rule("a part that's recorded as completed gains its turn", turns_are_given)
+    proved require kept_turns
+
     // ## Corrections, which could be used to favor someone
 
     is_accounted_for = rules.turns_are_accounted_for(before, after)

@@ -194,6 +194,19 @@ test "a job that was recorded long ago gives no turn" {
   }).contains(rule)
 }
 
+fn recording_without_turn(line: Happening?) -> Text {
+  broken("sam", before: with_crew(Crew { watch: "ann" }), db => {
+    change_job(edit db, job => { job.status = :recorded })
+    if line is some(what) { log(edit db, "1", what) }
+  })
+}
+
+test "a part that's recorded as completed gains its turn, and no part goes unrecorded" {
+  expect recording_without_turn(:recorded(:watch, "ann", false)) == ""
+  expect recording_without_turn(each(none, :recorded(:watch, "ann", true)))
+    .contains("gains its turn")
+}
+
 fn entering_for_ann(turn: Turn, is_logged: Bool) -> Text {
   broken("sam", db => {
     db.progress.put(("ann", "pig"), Progress { watched: turn })
