@@ -7,6 +7,7 @@ The brief is silent on these. Each says what the app does today.
 - **When does a wait begin?** It's counted for each kind of job: from the day of the trainee's last completed turn at it, or else from the day that they started training.
 - **May one trainee hold places on two jobs of one kind?** No, since the second would be a repeat. It goes to the next in line, until the first job is recorded or called off, or they give that place up.
 - **May a senior overrule the proposal?** No. But a senior may release someone from a confirmed crew, as when they phone in sick. They may also correct a logbook or a start date, or take someone out of training. Those could be used to favor someone, so everyone can see who did them.
+- **Does striking a turn change the job that gave it?** Its saved row stays as it was. But its page and the table of past jobs go by the logbook, so they show that part as not completed, and the job's history gains a line about the strike. Entering the turn again by hand doesn't undo that.
 - **Is the admin a senior?** Yes: a senior who also gives out roles.
 
 ## Rules that must always hold

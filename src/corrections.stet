@@ -7,6 +7,7 @@ import /share/places { Place }
 import ./access
 import ./calendar { written }
 import ./history
+import ./model/event { Happening }
 import ./model/progress { Progress, Turn }
 import ./model/trainee { Trainee }
 import ./standings
@@ -73,7 +74,11 @@ export mutation strike_turn(
   }
 
   kind = access.kind(db, step.kind_id).name
-  history.add(edit db, edit tx, step.trainee_id, :turn_struck(kind, step.place, turn.day))
+  struck: Happening = :turn_struck(kind, step.place, turn.day)
+  history.add(edit db, edit tx, step.trainee_id, struck)
+
+  // Its job now shows the part as not completed, so that job's history has to say why.
+  if turn.job_id is some(job_id) { history.add(edit db, edit tx, job_id, struck) }
 }
 
 export mutation set_start(

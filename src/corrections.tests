@@ -5,7 +5,9 @@ import ./field { set_up }
 import ./main { play }
 import ./model/progress { day }
 import ./people { invited }
+import ./board
 import ./kinds
+import ./overview
 
 pub fn entering(trainee_id: Str, kind_id: Str, place: Place, on_day: Str) -> ExportCall<()> {
   Server.corrections.enter_turn(StepId { trainee_id, kind_id, place }, day(on_day))
@@ -100,5 +102,27 @@ test "a turn can't be struck from under a place, and only a senior corrects anyt
 
     field.sam.send(strike)
     expect field.crew(first_id) == ["Ann not_completed to watch"]
+  })
+}
+
+test "a recorded job shows a struck turn as not completed, and its history says why"
+    with scenarios {
+  play(() => {
+    (field, (bo, bo_id)) = (set_up(), invited("Bo"))
+    id = field.post("2027-03-01")
+    field.volunteer(bo, id)
+    field.confirm(id)
+    field.record(id)
+    field.sam.send(striking(bo_id, field.kind_id, :watch, "2027-03-01"))
+
+    // A turn that's entered by hand belongs to no job, so it doesn't complete this one again.
+    if each(false, true) {
+      field.sam.send(entering(bo_id, field.kind_id, :watch, "2027-03-01"))
+    }
+
+    expect field.crew(id) == ["Bo not_completed to watch"]
+    expect bo.send(Server.overview.past_jobs()).map(job => job.watched) == [""]
+    expect bo.send(Server.board.one(id)).history[..2].map(entry => entry.text)
+      == ["Sam struck the turn watching on Mar 1, 2027 (Pigging).", "Sam recorded that Bo watched."]
   })
 }

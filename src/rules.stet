@@ -146,8 +146,12 @@ fn is_open_correction(before: State, after: State, trainee_id: Str, kind_id: Str
     (none, some(turn)) => was.with_turn(place, turn) == now
       and turn.job_id is none
       and is_logged(before, after, trainee_id, :turn_entered(kind.name, place, turn.day))
-    (some(turn), none) => now.with_turn(place, turn) == was
-      and is_logged(before, after, trainee_id, :turn_struck(kind.name, place, turn.day))
+    (some(turn), none) => {
+      struck: Happening = :turn_struck(kind.name, place, turn.day)
+      now.with_turn(place, turn) == was
+        and is_logged(before, after, trainee_id, struck)
+        and is_logged(before, after, turn.job_id else trainee_id, struck)
+    }
     else => false
   })
 }

@@ -237,6 +237,23 @@ test "a turn isn't struck or redated on the quiet" {
   expect broken("sam", db => db.progress.put(("cy", "pig"), redated)).contains("logged correction")
 }
 
+test "a strike is logged on the job that gave the turn too" {
+  var before = sample_state()
+  before.progress.put(("cy", "pig"), Progress {
+    watched: Turn { ..turn_on("2026-06-01"), job_id: "0" },
+  })
+
+  is_on_job = each(false, true)
+  rule = broken("sam", before: before, db => {
+    struck: Happening = :turn_struck("Pigging", :watch, day("2026-06-01"))
+    db.progress.remove(("cy", "pig"))
+    log(edit db, "cy", struck)
+    if is_on_job { log(edit db, "0", struck) }
+  })
+
+  expect if is_on_job { rule == "" } else { rule.contains("logged correction") }
+}
+
 fn changing_bo(line: Happening?, change: fn(edit Trainee)) -> Text {
   broken("sam", db => {
     _ = db.trainees.update("bo", change)
