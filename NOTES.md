@@ -35,9 +35,9 @@ Whatever anyone does:
 - Of two trainees who have waited since the same day, the one who started training first is ahead, and then the one who was let in first. Answering early gains nothing.
 - A confirmed place is kept, even if someone who has waited longer puts their name down afterward. They stand by, and are proposed if it comes free.
 - Names go down and crews are confirmed up to the end of the job's day. A job is recorded on its day or later, and a turn counts from the job's day, however late it's recorded.
-- A job can't be posted for, or moved to, a day that has passed or that's over a year away. Moving it keeps its names and its crew, and those who couldn't come are asked again.
+- A job can't be posted for, or moved to, a day that has passed or that's over a year away. Moving it keeps its names and its crew, apart from anyone who has left training, and those who couldn't come are asked again.
 - Trainees who haven't led that kind are mailed when a job is posted, or its day, time or well changes. A trainee is mailed when they're confirmed or released, volunteers when a job is called off, and the senior who posted it when a place is given up.
-- A trainee who is disabled or given another role leaves the lines, and gives up their places on later days. If they come back, their waits are as they were.
+- A trainee who is disabled or given another role leaves the lines, and gives up their places on later days. They keep one on today's job or an earlier one, unless that job is then moved to a later day than today. If they come back, their waits are as they were.
 - A kind of job can be removed only while it has no jobs and no turns.
 - A senior may enter a trainee's next turn by hand, or strike their last one, unless the trainee holds a place on that kind of job. A turn or a start date that's entered by hand has to be in the last twenty years.
 - A trainee may be on crews of two kinds on one day. Both jobs show a warning.

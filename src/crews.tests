@@ -1,6 +1,7 @@
 import tasks
 import test_tabs { css }
 import server/scenarios { wait }
+import ./account { signed_in }
 import ./field { Field, set_up }
 import ./kinds { KindDetails }
 import ./main { play }
@@ -117,6 +118,22 @@ test "a trainee who leaves gives up their place, and has the same wait if they c
     expect field.crew(later_id) == ["Ann proposed to watch"]
     expect bo.send(Server.logbooks.one(ann_id)).history.map(entry => entry.text)
       == ["Sam put them back in training.", "Sam took them out of training."]
+  })
+}
+
+test "a leaver keeps their place on today's job, but not if it's put off" with scenarios {
+  play(() => {
+    (field, (ann, ann_id), (bo, _)) = (set_up(), invited("Ann"), invited("Bo"))
+    id = field.post("2027-03-01")
+    field.volunteer(ann, id)
+    field.volunteer(bo, id)
+    field.confirm(id)
+    signed_in("admin")
+      .send(each(Server.people.set_disabled(ann_id, true), Server.people.set_role(ann_id, :senior)))
+    expect field.crew(id) == ["Ann confirmed to watch"]
+
+    field.move(id, "2027-03-02")
+    expect field.crew(id) == ["Bo proposed to watch"]
   })
 }
 

@@ -8,6 +8,7 @@ import ./history
 import ./model/job { Job, Plan, Site }
 import ./model/kind { Notes }
 import ./notices
+import ./roster
 import ./state { State }
 
 pub data JobDetails { day: Date, time: TimeOfDay, site: Site, notes: Notes = "" }
@@ -67,6 +68,7 @@ export mutation change(
   }
 
   db.jobs.put(id, changed)
+  if plan.day > calendar.today(zone, tx.now) { roster.release_leavers(edit db, edit tx, id, changed.crew) }
   is_only_notes = plan == Plan { ..saved.plan, notes: plan.notes }
   if not is_only_notes { notices.tell_learners(db, edit tx, id, changed, :changed) }
   JobDetails(plan)

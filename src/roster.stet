@@ -4,6 +4,7 @@ import server/backend { ServerZone, Tx }
 import ./calendar
 import ./crews
 import ./history
+import ./model/job { Crew }
 import ./model/trainee { Trainee }
 import ./roles { Role }
 import ./rules
@@ -36,6 +37,19 @@ fn free_places(edit db: State, edit tx: Tx, trainee_id: Str, today: Date) {
     if db.jobs.get(job_id) is some(job) and job.plan.day > today {
       crews.take_off_crew(edit db, edit tx, job_id, trainee_id)
     }
+  }
+}
+
+// For a job that's been put off, since someone who left on its old day or later kept their place.
+pub fn release_leavers(edit db: State, edit tx: Tx, job_id: Str, crew: Crew) {
+  release_if_gone(edit db, edit tx, job_id, crew.watch)
+  release_if_gone(edit db, edit tx, job_id, crew.help)
+  release_if_gone(edit db, edit tx, job_id, crew.lead)
+}
+
+fn release_if_gone(edit db: State, edit tx: Tx, job_id: Str, holder: Text?) {
+  if holder is some(id) and db.trainees.get(id)?.is_active == false {
+    crews.take_off_crew(edit db, edit tx, job_id, id)
   }
 }
 
