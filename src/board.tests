@@ -1,46 +1,75 @@
-// Plays generated seasons against the real server, and compares each crew with a plain model that's
-// written from NOTES.md and shares no code with the app.
+// Plays seasons against the real server. After each move it compares whether that was accepted,
+// every crew and every line with a plain model that's written from NOTES.md and shares no code with
+// the app.
+import calls { Edit, Seen }
 import server/scenarios { TestClient, wait }
+import ./account { signed_in }
+import ./corrections { entering, striking }
 import ./field { Field, set_up }
+import ./kinds { KindDetails }
 import ./main { play }
+import ./model/progress { day }
 import ./people { invited }
 import ./recording { Part, Report }
+import ./answers
 import ./lines
 
-const names: List<Text> = ["Ann", "Bo", "Cy", "Di"]
+// In the order that they're let in, which isn't that of their names.
+const names: List<Text> = ["Di", "Ann", "Cy", "Bo"]
 const verbs: List<Text> = ["watch", "help", "lead"]
 
 type Who = Int where 0 <= it < 4
+type Trade = Int where 0 <= it < 2  // a kind of job
+type Days = Int where 0 <= it < 3   // These are few, so that ties are common.
 
-// There are always two open jobs, both of one kind. One that's closed is replaced.
-type Which = Int where 0 <= it < 2
+// There are always three open jobs, two of them of one kind. One that's closed is replaced.
+type Which = Int where 0 <= it < 3
+const trade_of: List<Int> = [0, 0, 1]
 
 type Move =
   | volunteer(Who, Which)
-  | all_volunteer(Which)
   | decline(Who, Which)
   | confirm(Which)
+  | release(Who, Which)
   | record(Which, missed_by: Who)
+  | move(Which, ahead: Days)
   | call_off(Which)
+  | enter_turn(Who, Trade, ago: Days)
+  | strike_turn(Who, Trade)
+  | set_start(Who, ago: Days)
+  | leave_or_return(Who)
   | next_day
 
-data Learner { steps: Int = 0, since: Int = 0 }
-data Chance { names_down: List<Int> = [], crew: List<Int?> = [none, none, none] }
-data Model { today: Int = 0, learners: List<Learner>, chances: List<Chance> }
+// ## The model
+
+// Days count from the scene's first. `turns` has the days of their turns at each kind.
+data Learner { started: Int = 0, has_left: Bool = false, turns: List<List<Int>> = [[], []] }
+data Chance { day: Int = 0, names_down: List<Int> = [], crew: List<Int?> = [none, none, none] }
+
+data Model {
+  today: Int = 0,
+  learners: List<Learner> = List.filled(4, Learner {}),
+  chances: List<Chance> = List.filled(3, Chance {}),
+}
+
+fn Model.since(self, who: Int, trade: Int) -> Int {
+  @learners[who].turns[trade].last() else @learners[who].started
+}
+
+fn Model.has_place(self, who: Int, trade: Int) -> Bool {
+  [0, 1, 2].any(which => trade_of[which] == trade and @chances[which].crew.has(some(who)))
+}
+
+fn Model.line(self, trade: Int, step: Int) -> List<Int> {
+  [0, 1, 2, 3]
+    .filter(who => not @learners[who].has_left and @learners[who].turns[trade].size == step)
+    .sorted_by(who => (@since(who, trade), @learners[who].started, who))
+}
 
 fn Model.pick(self, which: Int, step: Int) -> Int? {
-  if @chances[which].crew[step] is some(holder) { return holder }
-  var best: Int? = none
-  for who in 0..names.size {
-    is_eligible = @chances[which].names_down.has(who)
-      and @learners[who].steps == step
-      and not @chances.any(chance => chance.crew.has(some(who)))
-    if is_eligible and (best is none or @learners[who].since < @learners[best else 0].since) {
-      best = who
-    }
-  }
-
-  best
+  (chance, trade) = (@chances[which], trade_of[which])
+  if chance.crew[step] is not none or chance.day < @today { return chance.crew[step] }
+  @line(trade, step).first_where(who => chance.names_down.has(who) and not @has_place(who, trade))
 }
 
 fn Model.crew(self, which: Int) -> List<Text> {
@@ -50,120 +79,228 @@ fn Model.crew(self, which: Int) -> List<Text> {
   })
 }
 
-fn Model.make(edit self, move: Move) {
-  match move {
-    :volunteer(who, which) => @chances[which].names_down.push(who)
-    :all_volunteer(which) => @chances[which].names_down = [0, 1, 2, 3]
-    :decline(who, which) => {
-      @chances[which].names_down.retain(other => other != who)
-      for edit holder in @chances[which].crew {
-        if holder == who { holder = none }
-      }
-    }
-    :confirm(which) => @chances[which].crew = [0, 1, 2].map(step => @pick(which, step))
-    :record(which, missed_by) => {
-      if @chances[which].crew.all(holder => holder is none) { return }
-      for holder in copy @chances[which].crew {
-        if holder is some(who) and who != missed_by {
-          @learners[who] = Learner { steps: @learners[who].steps + 1, since: @today }
-        }
-      }
+fn Model.waits(self, trade: Int) -> List<Text> {
+  [0, 1, 2].flat_map(step => @line(trade, step).map(who => {
+    wait_text(names[who], verbs[step], @today - @since(who, trade), @has_place(who, trade))
+  }))
+}
 
-      @chances[which] = Chance {}
+fn wait_text(name: Str, verb: Str, days: Int, has_place: Bool) -> Text {
+  "{name} has waited {days} to {verb}{if has_place { ", and has a place" } else { "" }}"
+}
+
+fn Model.allows(self, move: Move) -> Bool {
+  match move {
+    :volunteer(who, which) => @allows(:decline(who, which))
+      and (@learners[who].turns[trade_of[which]].size < 3 or @chances[which].names_down.has(who))
+    :decline(who, which) => @chances[which].day >= @today and not @learners[who].has_left
+    :confirm(which) => [0, 1, 2].any(step => @pick(which, step) != @chances[which].crew[step])
+    :release(who, which) => @chances[which].day >= @today and @chances[which].crew.has(some(who))
+    :record(which, _) =>
+      @chances[which].day <= @today and @chances[which].crew.any(holder => holder is not none)
+    :enter_turn(who, trade, ago) => {
+      turns = @learners[who].turns[trade]
+      not @has_place(who, trade)
+        and turns.size < 3
+        and turns.all(earlier => earlier <= @today - ago)
     }
-    :call_off(which) => @chances[which] = Chance {}
-    :next_day => @today += 1
+    :strike_turn(who, trade) =>
+      not @has_place(who, trade) and not @learners[who].turns[trade].is_empty()
+    :move(_, _) | :call_off(_) | :set_start(_, _) | :leave_or_return(_) | :next_day => true
   }
 }
 
-data Season { field: Field, trainees: List<TestClient>, job_ids: List<Text> }
-
-const far_off = "2027-12-01"
-
-// Some moves are rightly refused, as when nobody is there to confirm. A wrong refusal shows up as
-// a difference from the model.
-fn Season.make(edit self, move: Move) {
+fn Model.make(edit self, move: Move) {
   match move {
-    :volunteer(who, which) => @volunteer(who, which)
-    :all_volunteer(which) => for who in reverse 0..names.size { @volunteer(who, which) }
-    :decline(who, which) => @field.decline(@trainees[who], @job_ids[which])
-    :confirm(which) => @field.confirm(@job_ids[which]) catch e { expect e.kind is :invalid }
-    :record(which, missed_by) => @record(which, names[missed_by])
+    :volunteer(who, which) => @chances[which].names_down.push(who)
+    :decline(who, which) | :release(who, which) => @chances[which].drop(who)
+    :confirm(which) => @chances[which].crew = [0, 1, 2].map(step => @pick(which, step))
+    :record(which, missed_by) => {
+      for holder in copy @chances[which].crew {
+        if holder is some(who) and who != missed_by {
+          @learners[who].turns[trade_of[which]].push(@chances[which].day)
+        }
+      }
+
+      @chances[which] = Chance { day: @today }
+    }
+    :move(which, ahead) => @chances[which].day = @today + ahead
+    :call_off(which) => @chances[which] = Chance { day: @today }
+    :enter_turn(who, trade, ago) => @learners[who].turns[trade].push(@today - ago)
+    :strike_turn(who, trade) => _ = @learners[who].turns[trade].pop()
+    :set_start(who, ago) => @learners[who].started = @today - ago
+    :leave_or_return(who) => @learners[who].has_left = not @learners[who].has_left
+    :next_day => @today += 1
+  }
+
+  // Whatever led to it, nobody who has left has a place on a later day.
+  for edit chance in @chances {
+    for holder in copy chance.crew {
+      if holder is some(who) and @learners[who].has_left and chance.day > @today {
+        chance.drop(who)
+      }
+    }
+  }
+}
+
+fn Chance.drop(edit self, who: Int) {
+  @names_down.retain(other => other != who)
+  for edit holder in @crew {
+    if holder == who { holder = none }
+  }
+}
+
+// ## The server
+
+data Season {
+  fields: List<Field>,  // one for each kind
+  trainees: List<TestClient>,
+  trainee_ids: List<Text>,
+  job_ids: List<Text>,
+  model: Model = Model {},
+}
+
+fn date_of(days: Int) -> Text { "{day("2027-03-01").plus_days(days) else never}" }
+
+fn Season.new() -> Season {
+  field = set_up()
+  tanks = field.sam.send(Server.kinds.add(KindDetails { name: "Tank cleanout" }))
+  fields: List<Field> = [copy field, Field { ..field, kind_id: tanks }]
+  everyone = names.map(name => invited(name))
+  Season {
+    fields: copy fields,
+    trainees: everyone.map(it => it.0),
+    trainee_ids: everyone.map(it => it.1),
+    job_ids: trade_of.map(trade => fields[trade].post(date_of(0))),
+  }
+}
+
+fn Season.send(edit self, move: Move) {
+  (field, today) = (copy @fields[0], @model.today)
+  match move {
+    :volunteer(who, which) => field.volunteer(@trainees[who], @job_ids[which])
+    :decline(who, which) => field.decline(@trainees[who], @job_ids[which])
+    :confirm(which) => field.confirm(@job_ids[which])
+    :release(who, which) => field.sam.send(Server.crews.release(@job_ids[which], @trainee_ids[who]))
+    :record(which, missed_by) => {
+      card = field.card(@job_ids[which])
+      parts = card.slots.map(slot => Part {
+        outcome: if slot.seat?.name == names[missed_by] { :not_completed } else { :completed },
+      })
+
+      report = Report { watch: parts[0], help: parts[1], lead: parts[2] }
+      field.sam.send(Server.recording.record(Seen.of(card.lineup), report))
+      @replace(which)
+    }
+    :move(which, ahead) => field.move(@job_ids[which], date_of(today + ahead))
     :call_off(which) => {
-      @field.sam.send(Server.jobs.call_off(@field.posting(@job_ids[which])))
-      @job_ids[which] = @field.post(far_off)
+      field.sam.send(Server.jobs.call_off(field.posting(@job_ids[which])))
+      @replace(which)
+    }
+    :enter_turn(who, trade, ago) => {
+      place = Place.all[min(@model.learners[who].turns[trade].size, 2)]
+      field.sam.send(
+        entering(@trainee_ids[who], @fields[trade].kind_id, place, date_of(today - ago))
+      )
+    }
+    :strike_turn(who, trade) => {
+      place = Place.all[max(@model.learners[who].turns[trade].size - 1, 0)]
+      last_day = date_of(@model.since(who, trade))
+      field.sam.send(striking(@trainee_ids[who], @fields[trade].kind_id, place, last_day))
+    }
+    :set_start(who, ago) => {
+      change = Edit.of(day(date_of(@model.learners[who].started)), day(date_of(today - ago)))
+      _ = field.sam.send(Server.corrections.set_start(@trainee_ids[who], change))
+    }
+    :leave_or_return(who) => {
+      is_returning = @model.learners[who].has_left
+      field.sam.send(Server.people.set_disabled(@trainee_ids[who], not is_returning))
+      if is_returning { @trainees[who] = signed_in(names[who]) }
     }
     :next_day => wait(24h)
   }
 }
 
-fn Season.volunteer(self, who: Int, which: Int) {
-  @field.volunteer(@trainees[who], @job_ids[which]) catch e {
-    expect e.message.contains("You've led")
+fn Season.replace(edit self, which: Int) {
+  @job_ids[which] = @fields[trade_of[which]].post(date_of(@model.today))
+}
+
+fn Season.make(edit self, move: Move) {
+  is_allowed = @model.allows(move)
+  @send(move) catch e {
+    expect not is_allowed and e.kind is :invalid | :signed_out
+    return
   }
+
+  expect is_allowed
+  @model.make(move)
+  for which in 0..3 {
+    expect @fields[0].crew(@job_ids[which]) == @model.crew(which)
+  }
+
+  for trade in 0..2 { expect @waits(trade) == @model.waits(trade) }
 }
 
-fn Season.record(edit self, which: Int, missed_by: Str) {
-  id = copy @job_ids[which]
-  card = @field.card(id)
-  if card.lineup.confirmed.is_empty() { return }
-
-  @field.move(id, "{card.posting.details.day.plus_days(-card.days_away) else never}")
-  parts = card.slots.map(slot => Part {
-    outcome: if slot.seat?.name == missed_by { :not_completed } else { :completed },
+fn Season.waits(self, trade: Int) -> List<Text> {
+  @fields[0].sam.send(Server.lines.all())[trade].lines.flat_map(shown => {
+    shown.waiting.map(it => wait_text(it.name, shown.place.name, it.days_waited, it.has_place))
   })
-
-  report = Report { watch: parts[0], help: parts[1], lead: parts[2] }
-  @field.sam.send(Server.recording.record(@field.lineup(id), report))
-  @job_ids[which] = @field.post(far_off)
 }
 
-// Random moves seldom finish a job, so each round ends with one that's taken to its record.
-data Round { moves: [Move; 4], which: Which, missed_by: Who }
+// ## Seasons
 
-fn Round.all_moves(self) -> List<Move> {
-  var moves: List<Move> = [:all_volunteer(@which)]
-  moves.extend(@moves)
-  moves.extend([:confirm(@which), :next_day, :record(@which, @missed_by)])
+// Random moves seldom finish a job, so each round takes one from its names to its record, with
+// other moves before and after its crew is confirmed.
+data Round { which: Which, before: [Move; 3], after: [Move; 2], is_late: Bool, missed_by: Who }
+
+fn Round.moves(self) -> List<Move> {
+  var moves: List<Move> = [:move(@which, 0)]
+  for who in reverse 0..4 { moves.push(:volunteer(who, @which)) }
+  moves.extend(@before)
+  moves.push(:confirm(@which))
+  moves.extend(@after)
+  if @is_late { moves.push(:next_day) }
+  moves.push(:record(@which, @missed_by))
   moves
 }
 
-// They start on different days, so that the oldest hand isn't always the one who has waited
-// longest.
-fn invited_a_day_later(name: Str) -> TestClient {
-  wait(24h)
-  invited(name).0
-}
+// What a trainee's paper logbook says, as days before the season.
+data Past { started: Days, watched: Days? }
 
-test "over a season, every crew and every wait is the model's" (rounds: [Round; 6]) with scenarios {
+test "over a season, every refusal, crew and wait is the model's" (
+  pasts: [Past; 4],
+  rounds: [Round; 6],
+) with scenarios {
   set_time_limit(2m)
   play(() => {
-    field = set_up()
-    var season = Season {
-      field: copy field,
-      trainees: names.map(name => invited_a_day_later(name)),
-      job_ids: [field.post(far_off), field.post(far_off)],
+    var season = Season()
+    for who in 0..4 {
+      season.make(:set_start(who, pasts[who].started))
+      if pasts[who].watched is some(ago) { season.make(:enter_turn(who, 0, ago)) }
     }
-
-    learners = List.filled_by(names.size, who => Learner { since: who + 1 })
-    var model = Model { today: names.size, learners, chances: [Chance {}, Chance {}] }
 
     for round in rounds {
-      for move in round.all_moves() {
-        season.make(move)
-        model.make(move)
-        for which in 0..2 {
-          expect field.crew(season.job_ids[which]) == model.crew(which)
-        }
-      }
+      for move in round.moves() { season.make(move) }
+    }
+  })
+}
+
+test "a tie goes to the earlier start, and only then to whoever was let in first" with scenarios {
+  play(() => {
+    var season = Season()
+    (di, ann, cy, bo) = (0, 1, 2, 3)
+    for (who, ago) in [(di, 1), (ann, 0), (cy, 2), (bo, 2)] { season.make(:set_start(who, ago)) }
+    for (who, ago) in [(di, 0), (ann, 1), (cy, 0), (bo, 0)] {
+      season.make(:enter_turn(who, 0, ago))
     }
 
-    for shown in field.sam.send(Server.lines.all())[0].lines {
-      for waiting in shown.waiting {
-        learner = model.learners[names.find(waiting.name) else never]
-        expect shown.place.name == verbs[learner.steps]
-        expect waiting.days_waited == model.today - learner.since
-      }
+    for who in [di, bo, cy, ann] { season.make(:volunteer(who, 0)) }
+
+    // Ann started last but watched first. Di was let in before Cy and Bo, but started after them.
+    for who in [ann, cy, bo, di] {
+      expect season.fields[0].crew(season.job_ids[0]) == ["{names[who]} proposed to help"]
+      season.make(:confirm(0))
+      season.make(:release(who, 0))
     }
   })
 }
