@@ -1,3 +1,4 @@
+import calls { Seen }
 import server/access_test { Customer }
 import server/request_search
 import server/scenarios { TestClient, anonymous }
@@ -6,7 +7,7 @@ import /share/places { Place }
 import ./account { joined, signed_in }
 import ./corrections { entering, striking }
 import ./field { Field, set_up }
-import ./kinds { KindDetails }
+import ./kinds { KindDetails, ListedKind }
 import ./main { play }
 import ./people { id_of, invited }
 import ./answers
@@ -94,7 +95,9 @@ fn set_up_users(customer: Str) -> Customer {
   }
 }
 
-// Sends the requests that the tests can't make up by themselves, and leaves a crew confirmed.
+// Sends the requests that the tests can't make up by themselves. The search replays them, so each
+// group leaves things as it found them. The crew that's left confirmed is on a kind of its own,
+// since a held place would block every other request about that kind.
 fn use_rare_routes(senior: TestClient, trainee: TestClient, name: Str, trainee_id: Str) {
   kind_id = senior.send(Server.kinds.add(KindDetails { name: "Pigging for {name}" }))
   for place in Place.all {
@@ -105,11 +108,18 @@ fn use_rare_routes(senior: TestClient, trainee: TestClient, name: Str, trainee_i
     senior.send(striking(trainee_id, kind_id, place, "2027-01-01"))
   }
 
-  field = Field { sam: copy senior, kind_id }
-  _ = field.run_job("2027-03-01", [copy trainee])
-  id = field.post("2027-03-01")
-  field.volunteer(trainee, id)
-  field.confirm(id)
+  _ = Field { sam: copy senior, kind_id }.run_job("2027-03-01", [copy trainee])
+  senior.send(striking(trainee_id, kind_id, :watch, "2027-03-01"))
+
+  oiling_id = senior.send(Server.kinds.add(KindDetails { name: "Oiling for {name}" }))
+  oiling = Field { sam: copy senior, kind_id: oiling_id }
+  id = oiling.post("2027-03-01")
+  oiling.volunteer(trainee, id)
+  oiling.confirm(id)
+
+  spare = KindDetails { name: "Spare for {name}" }
+  spare_id = senior.send(Server.kinds.add(spare))
+  senior.send(Server.kinds.remove(Seen.of(ListedKind { id: spare_id, details: spare })))
 
   senior.send(Server.people.invite("unsure-{name}", "unsure-{name}@example.com", :trainee))
   senior.send(Server.people.withdraw(id_of(senior, "unsure-{name}")))
