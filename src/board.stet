@@ -41,13 +41,20 @@ export query one(user: User, db: State, now: Now, zone: ServerZone, id: Text) ->
   JobPage {
     card: card(db, viewer, id, job, calendar.today(zone, now)),
     about: db.kind_of(job).about,
-    remarks: job.crew.members().filter_map(((place, trainee_id)) => {
-      remark = try access.remark(db, viewer, trainee_id, id)
-      (trainee, senior) = (name_of(db, trainee_id), name_of(db, remark.senior_id))
-      ShownRemark { place, trainee, senior, text: remark.text }
-    }),
+    remarks: remarks(db, viewer, id, job),
     history: history.entries(db, viewer, id),
   }
+}
+
+// These are fetched by `map`, which the proof in privacy.stet can follow.
+fn remarks(db: State, viewer: Viewer, job_id: Str, job: Job) -> List<ShownRemark> {
+  job.crew.members()
+    .map(((place, trainee_id)) => {
+      remark = try access.remark(db, viewer, trainee_id, job_id)
+      (trainee, senior) = (name_of(db, trainee_id), name_of(db, remark.senior_id))
+      some(ShownRemark { place, trainee, senior, text: remark.text })
+    })
+    .filter_map(shown => shown)
 }
 
 fn card(db: State, viewer: Viewer, id: Str, job: Job, today: Date) -> JobCard {

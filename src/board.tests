@@ -11,7 +11,6 @@ import ./main { play }
 import ./model/progress { day }
 import ./people { invited }
 import ./recording { Part, Report }
-import ./answers
 import ./lines
 
 // In the order that they're let in, which isn't that of their names.

@@ -85,9 +85,18 @@ fn wait_for(db: State, viewer: Viewer, trainee_id: Str, kind_id: Str, today: Dat
 }
 
 fn remarks(db: State, viewer: Viewer, trainee_id: Str, kind_id: Str) -> List<LoggedRemark> {
-  db.jobs.all_with_key(it => it.kind, kind_id).keys().filter_map(job_id => {
-    remark = try access.remark(db, viewer, trainee_id, job_id)
-    day = access.job(db, viewer, job_id).plan.day
-    LoggedRemark { job_id, day, senior: name_of(db, remark.senior_id), text: remark.text }
-  })
+  // The remarks are fetched by `map`, which the proof in privacy.stet can follow.
+  db.jobs
+    .all_with_key(it => it.kind, kind_id)
+    .to_list()
+    .map(((job_id, job)) => {
+      remark = try access.remark(db, viewer, trainee_id, job_id)
+      some(LoggedRemark {
+        job_id,
+        day: job.plan.day,
+        senior: name_of(db, remark.senior_id),
+        text: remark.text,
+      })
+    })
+    .filter_map(remark => remark)
 }

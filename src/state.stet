@@ -169,7 +169,7 @@ pub State is saved_state.Stored {
 
   // These are tested on all the rows when a new release starts, too.
   fn invariants(before: State, after: State, edit checks: saved_state.Checks) {
-    State { trainees, kinds, jobs, .. } = after
+    State { trainees, kinds, jobs, remarks, .. } = after
     kind_exists = jobs.all_new_values(before.jobs, job => job.kind_id, id => kinds.has(id))
     kept_kind_exists = checks.keeps_rule("a job's kind exists", kind_exists)
     proved require kept_kind_exists
@@ -181,6 +181,15 @@ pub State is saved_state.Stored {
     kept_has_no_jobs_left =
       checks.keeps_rule("a kind that has jobs isn't removed", has_no_jobs_left)
     proved require kept_has_no_jobs_left
+
+    // Its owner is who may read it.
+    owned_by_subject = remarks.all_changes(before.remarks, ((trainee_id, _), _, remark) => {
+      remark is none or remark?.owner == trainee_id
+    })
+
+    kept_owners =
+      checks.keeps_rule("a remark belongs to the trainee whom it's about", owned_by_subject)
+    proved require kept_owners
 
     crews_volunteered = jobs.all_changes(before.jobs, (_, _, new_job) => {
       validity.crew_has_volunteered(new_job else return true)

@@ -322,6 +322,11 @@ test "only a senior can write a remark" {
   expect broken("ann", db => db.remarks.put(("ann", "1"), praise)).contains("remark")
 }
 
+test "a remark belongs to the trainee whom it's about" {
+  misfiled = Private("bo", Remark { text: "Ann was late", senior_id: "sam" })
+  expect broken("sam", db => db.remarks.put(("ann", "1"), misfiled)).contains("belongs to")
+}
+
 test "every job has a kind" {
   expect broken("sam", db => db.kinds.remove("pig")).contains("a kind that has jobs")
   expect broken("sam", db => db.jobs.put("2", Job { ..new_job(), kind_id: "oil" }))
