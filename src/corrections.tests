@@ -1,6 +1,7 @@
 import calls { ExportCall }
 import test_tabs { css }
 import server/scenarios
+import ./account { signed_in }
 import ./field { set_up }
 import ./main { play }
 import ./model/progress { day }
@@ -75,6 +76,32 @@ test "a correction can't skip a step, repeat one, or have an unlikely day" with 
       and e.code == "changed_elsewhere"
     expect sam.send(Server.kinds.remove(Seen.of(sam.send(Server.kinds.list())[0]))) fails e
       and e.message.contains("can't be removed")
+  })
+}
+
+test "a day that's entered by hand may be just under twenty years back" with scenarios {
+  play(() => {
+    (field, (_, ann)) = (set_up(), invited("Ann"))
+    expect field.sam.send(entering(ann, field.kind_id, :watch, "2007-03-01")) fails e
+      and e.message.contains("Check the year")
+    field.sam.send(entering(ann, field.kind_id, :watch, "2007-03-02"))
+  })
+}
+
+test "a trainee who is made a senior can't correct their own logbook" with scenarios {
+  play(() => {
+    (field, (ann, ann_id)) = (set_up(), invited("Ann"))
+    field.sam.send(entering(ann_id, field.kind_id, :watch, "2027-01-01"))
+    signed_in("admin").send(Server.people.set_role(ann_id, :senior))
+    backdating = Edit.of(day("2027-03-01"), day("2020-01-01"))
+    expect ann.send(Server.corrections.set_start(ann_id, backdating)) fails e
+      and e.message.contains("another senior")
+    expect ann.send(
+      each(
+        entering(ann_id, field.kind_id, :help, "2027-01-01"),
+        striking(ann_id, field.kind_id, :watch, "2027-01-01"),
+      )
+    ) fails e and e.message.contains("another senior")
   })
 }
 

@@ -58,6 +58,7 @@ test "a job needs a real kind, and a day in the year ahead" with scenarios {
     field = set_up()
     expect field.sam.send(Server.jobs.post("nothing", details_on("2027-03-04"))) fails e
       and e.message == "Choose a kind of job."
+    expect field.post("2028-03-01") succeeds
     expect field.post(each("2028-03-02", "9999-12-31")) fails e
       and e.message.contains("a year away")
 

@@ -1,6 +1,8 @@
 import test_tabs { open_tab }
 import server/scenarios { TestClient, anonymous, becomes_true, checkpoint }
-import ./account { join_by_form, mailed_code, signed_in }
+import ./account { join_by_form, joined, mailed_code, signed_in }
+import ./field { set_up }
+import ./lines
 import ./main { play }
 import ./people
 import ./reset
@@ -74,5 +76,30 @@ test "a newcomer waits at the gate until a senior lets them in" with scenarios, 
     expect not gate.is_visible("People")
     expect sam.send(Server.people.let_in(id_of(sam, "ann"))) fails e
       and e.message == "They've already been let in."
+  })
+}
+
+fn names_in_line(staff: TestClient) -> List<Text> {
+  staff.send(Server.lines.all())[0].lines[0].waiting.map(it => it.name)
+}
+
+test "the lines follow every change to an account" with scenarios {
+  play(() => {
+    (sam, admin) = (set_up().sam, signed_in("admin"))
+    _ = joined("ann")
+    expect names_in_line(sam) == []
+    sam.send(Server.people.let_in(id_of(sam, "ann")))
+    sam.send(Server.people.invite("bo", "bo@example.com", :trainee))
+    expect names_in_line(sam) == ["ann", "bo"]
+
+    admin.send(Server.people.set_role(id_of(sam, "ann"), each(:newcomer, :senior)))
+    expect names_in_line(sam) == ["bo"]
+    admin.send(Server.people.set_role(id_of(sam, "ann"), :trainee))
+    expect names_in_line(sam) == ["ann", "bo"]
+
+    // Bo's number stays taken, and Cy gets the next.
+    sam.send(Server.people.withdraw(id_of(sam, "bo")))
+    sam.send(Server.people.invite("cy", "cy@example.com", :trainee))
+    expect names_in_line(sam) == ["ann", "cy"]
   })
 }
