@@ -159,6 +159,11 @@ pub State is saved_state.Stored {
       tx.keeps_rule("a trainee keeps their number, and any other change to them is logged", is_open)
     proved require kept_open
 
+    own_start_stays = before.trainees.get(tx.user_id) is none
+      or trainees.get(tx.user_id)?.started == before.trainees.get(tx.user_id)?.started
+    kept_own_start = tx.keeps_rule("nobody moves their own start date", own_start_stays)
+    proved require kept_own_start
+
     // These are proved too, given that the rows were valid, which every change leaves them.
     if not tx.skips_proof {
       proved require if is_valid(before) { turns_are_fixed }

@@ -271,6 +271,15 @@ test "nobody's start moves, and nobody is taken out of training, on the quiet" {
   expect changing_bo(none, bo => { bo.number = -1 }).contains("keeps their number")
 }
 
+test "a senior who was a trainee can't move their own start date" {
+  var before = sample_state()
+  let_in(edit before, "sam", number: 4)
+  expect broken("sam", before: before, db => {
+    _ = db.trainees.update("sam", sam => { sam.started = day("2020-01-01") })
+    log(edit db, "sam", :start_moved(day("2027-03-01"), day("2020-01-01")))
+  }).contains("their own start")
+}
+
 test "a trainee can answer for themselves, and do nothing else to a job" {
   expect broken("di", db => change_job(edit db, job => job.volunteers.push("di"))) == ""
   expect broken(each("ann", "sam"), db => change_job(edit db, job => job.volunteers.push("di")))

@@ -50,7 +50,7 @@ pub data Job {
   senior_id: Text,
   plan: Plan,
   status: Status = :open,
-  // The trainees who can come, which includes the crew, and those who have said that they can't.
+  // The trainees who can come, including the crew (see validity.stet), and those who can't.
   volunteers: List<Text> = [],
   declined: List<Text> = [],
   crew: Crew = Crew {},
@@ -58,8 +58,16 @@ pub data Job {
 
 // The job as if this trainee had never answered.
 pub fn Job.without(self, trainee_id: Str) -> Job {
+  // The rule that a trainee only answers for themselves calls this too, and so relies on these.
+  claim self == Job { ..result, volunteers: @volunteers, declined: @declined, crew: @crew }
   claim every id: Text {
     result.volunteers.has(id) == (@volunteers.has(id) and id != trainee_id)
+      and result.declined.has(id) == (@declined.has(id) and id != trainee_id)
+  }
+
+  claim every place: Place {
+    result.crew.holder(place)
+      == if @crew.holder(place) == trainee_id { none } else { @crew.holder(place) }
   }
 
   Job {
