@@ -8,6 +8,7 @@ The brief is silent on these. Each says what the app does today.
 - **May one trainee hold places on two jobs of one kind?** No, since the second would be a repeat. It goes to the next in line, until the first job is recorded or called off, or they give that place up.
 - **May a senior overrule the proposal?** No. But a senior may release someone from a confirmed crew, as when they phone in sick. They may also correct a logbook or a start date, or take someone out of training. Those could be used to favor someone, so everyone can see who did them.
 - **Does striking a turn change the job that gave it?** Its saved row stays as it was. But its page and the table of past jobs go by the logbook, so they show that part as not completed, and the job's history gains a line about the strike. Entering the turn again by hand doesn't undo that.
+- **Does a leaver keep their place on a job that's put off?** No. Moving a job to a day after today releases anyone on its crew who has left training.
 - **Is the admin a senior?** Yes: a senior who also gives out roles.
 
 ## Rules that must always hold
@@ -28,16 +29,18 @@ Whatever anyone does:
 5. Only a senior can post or change a job, or confirm its crew.
 6. Nobody puts another person's name down.
 7. Nobody holds two places on one kind of job at once.
-8. A job that's been recorded or called off never changes, and the history is never rewritten.
+8. A job that's been recorded or called off never changes, and the history is never rewritten. The open question about striking a turn says what its page shows.
 9. A senior's remark on a turn is seen only by that trainee and the seniors.
+10. A confirmed place is kept until it's given up or released, even if someone who has waited longer puts their name down afterward. Nobody else's name is taken down, except by a release.
+11. A part that's recorded as completed gains its turn. Any other change to someone's turns, start date or being in training is in their history, with who made it. Nobody corrects their own logbook or start date.
 
 ## Other rules
 - Of two trainees who have waited since the same day, the one who started training first is ahead, and then the one who was let in first. Answering early gains nothing.
-- A confirmed place is kept, even if someone who has waited longer puts their name down afterward. They stand by, and are proposed if it comes free.
+- A volunteer for a place that's already confirmed stands by, and the first in line is proposed if it comes free.
 - Names go down and crews are confirmed up to the end of the job's day. A job is recorded on its day or later, and a turn counts from the job's day, however late it's recorded.
 - A job can't be posted for, or moved to, a day that has passed or that's over a year away. Moving it keeps its names and its crew, apart from anyone who has left training, and those who couldn't come are asked again.
 - Trainees who haven't led that kind are mailed when a job is posted, or its day, time or well changes. A trainee is mailed when they're confirmed or released, volunteers when a job is called off, and the senior who posted it when a place is given up.
-- A trainee who is disabled or given another role leaves the lines, and gives up their places on later days. They keep one on today's job or an earlier one, unless that job is then moved to a later day than today. If they come back, their waits are as they were.
+- A trainee who is disabled or given another role leaves the lines, and gives up their places on later days. They keep one on today's job or an earlier one, unless it's then put off. If they come back, their waits are as they were.
 - A kind of job can be removed only while it has no jobs and no turns.
 - A senior may enter a trainee's next turn by hand, or strike their last one, unless the trainee holds a place on that kind of job. A turn or a start date that's entered by hand has to be in the last twenty years.
 - A trainee may be on crews of two kinds on one day. Both jobs show a warning.
