@@ -11,6 +11,7 @@ import ./model/job { Job }
 import ./notices
 import ./standings
 import ./state { State }
+import ./validity
 
 // A job and the people in its places, as a senior saw them. It's only compared with what's saved,
 // so sending other names can't get them a place.
@@ -51,7 +52,9 @@ export mutation confirm(
     fail calls.invalid("No volunteer is ready for an empty place.")
   }
 
-  db.jobs.put(id, Job { ..saved, crew: standings.proposed_crew(db, saved) })
+  filled = Job { ..saved, crew: standings.proposed_crew(db, saved) }
+  db.jobs.put(id, copy filled)
+  proof validity.filling_keeps_places_single(old db, db, id, saved, filled)
   for (place, trainee_id) in lineup.proposed {
     history.add(edit db, edit tx, id, :confirmed(place, trainee_id))
     notices.tell(db, edit tx, trainee_id, id, saved, :confirmed(place))

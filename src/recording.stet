@@ -14,6 +14,7 @@ import ./model/kind { Notes }
 import ./model/progress { Turn }
 import ./standings
 import ./state { Remark, State }
+import ./validity
 
 pub type Outcome = completed | not_completed
 
@@ -60,6 +61,7 @@ export mutation record(
   saved = access.open_job(db, id)
   seen.check_unchanged(Lineup(db, id, saved))
   close(edit db, edit tx, id, saved, report, calendar.today(zone, tx.now))
+  proof validity.closing_frees_crew(old db, db, id, saved)
 }
 
 fn close(edit db: State, edit tx: Tx, id: Str, saved: Job, report: Report, today: Date) {

@@ -15,16 +15,17 @@ pub fn progress_of(db: State, trainee_id: Str, kind_id: Str) -> Progress {
 
 // Whether they're on the crew of an open job of this kind.
 pub fn holds_place(db: State, trainee_id: Str, kind_id: Str) -> Bool {
-  claim result == any id: Text {
-    db.jobs.row(id) is some(job)
-      and job.status is :open
-      and job.kind_id == kind_id
-      and (job.crew.watch == trainee_id
-        or job.crew.help == trainee_id
-        or job.crew.lead == trainee_id)
-  }
+  claim result != is_on_no_open_job(db, trainee_id, kind_id)
 
   db.jobs.count_by(it => it.held, (trainee_id, kind_id)) > 0
+}
+
+pub spec fn is_on_no_open_job(db: State, trainee_id: Text, kind_id: Text) -> Bool {
+  every id: Text {
+    if db.jobs.row(id) is some(job) and job.status is :open and job.kind_id == kind_id {
+      job.crew.place_of(trainee_id) is none
+    }
+  }
 }
 
 // Returns none for someone who has never been a trainee.
@@ -49,8 +50,8 @@ pub fn proposed_crew(db: State, job: Job) -> Crew {
   }
 
   claim every id: Text {
-    if result.place_of(id) is not none {
-      job.crew.place_of(id) is not none or not holds_place(db, id, job.kind_id)
+    if result.place_of(id) is not none and job.crew.place_of(id) is none {
+      is_on_no_open_job(db, id, job.kind_id)
     }
   }
 

@@ -1,6 +1,8 @@
 // What the code and the proofs rely on in all the saved rows. `State.invariants` tests it on the
 // rows that a release starts with, and `State.rules` has it proved that every change keeps it true.
+import /share/places { Place }
 import ./model/job { Job, Status }
+import ./standings
 import ./state { State }
 
 pub spec fn is_valid(db: State) -> Bool {
@@ -57,27 +59,76 @@ pub fn has_own_number(db: State, id: Text) -> Bool {
 // Nobody is on the crews of two open jobs of one kind. The index `held` checks this at each change.
 spec fn places_are_single(db: State) -> Bool {
   every id: Text {
-    every other_id: Text { id == other_id or not share_a_trainee(db, id, other_id) }
+    every other_id: Text { id == other_id or crews_are_apart(db, id, other_id) }
   }
 }
 
-fn share_a_trainee(db: State, id: Text, other_id: Text) -> Bool {
-  (some(job), some(other)) = (db.jobs.get(id), db.jobs.get(other_id)) else return false
-  job.status is :open
-    and other.status is :open
-    and job.kind_id == other.kind_id
-    and (is_on(other, job.crew.watch) or is_on(other, job.crew.help) or is_on(other, job.crew.lead))
+spec fn crews_are_apart(db: State, id: Text, other_id: Text) -> Bool {
+  (some(job), some(other)) = (db.jobs.row(id), db.jobs.row(other_id)) else return true
+  not are_rivals(job, other) or every trainee_id: Text {
+    job.crew.place_of(trainee_id) is none or other.crew.place_of(trainee_id) is none
+  }
 }
 
-fn is_on(job: Job, holder: Text?) -> Bool {
-  job.crew.place_of(holder else return false) is not none
+// A job's places can be given to anyone who is on no open job of its kind.
+pub proof fn filling_keeps_places_single(
+  before: State,
+  after: State,
+  id: Text,
+  was: Job,
+  now: Job,
+) {
+  require before.jobs.row(id) == was
+    and after.jobs.row(id) == now
+    and after.jobs.differs_only_at(before.jobs, id)
+  require was.status == now.status and was.kind_id == now.kind_id
+  require every trainee_id: Text {
+    if now.crew.place_of(trainee_id) is not none and was.crew.place_of(trainee_id) is none {
+      standings.is_on_no_open_job(before, trainee_id, was.kind_id)
+    }
+  }
+
+  claim if places_are_single(before) { places_are_single(after) }
+}
+
+// Closing a job leaves its crew free for another of that kind.
+pub proof fn closing_frees_crew(before: State, after: State, id: Text, was: Job) {
+  require before.jobs.row(id) == was and was.status is :open
+  require after.jobs.row(id)?.status == Status.recorded
+    and after.jobs.differs_only_at(before.jobs, id)
+  claim every place: Place {
+    if places_are_single(before) and was.crew.holder(place) is some(trainee_id) {
+      not standings.holds_place(after, trainee_id, was.kind_id)
+    }
+  }
+
+  prove every trainee_id: Text {
+    if places_are_single(before) and was.crew.place_of(trainee_id) is not none {
+      standings.is_on_no_open_job(after, trainee_id, was.kind_id)
+    }
+  }
+}
+
+fn are_rivals(job: Job, other: Job) -> Bool {
+  job.status is :open and other.status is :open and job.kind_id == other.kind_id
 }
 
 fn crew_has_no_other_job(db: State, id: Text) -> Bool {
   claim if result {
-    every other_id: Text { id == other_id or not share_a_trainee(db, id, other_id) }
+    every other_id: Text { id == other_id or crews_are_apart(db, id, other_id) }
   }
 
-  if db.jobs.get(id)?.status != Status.open { return true }
-  db.jobs.all().keys().all(other_id => id == other_id or not share_a_trainee(db, id, other_id))
+  job = db.jobs.get(id) else return true
+  job.status is not :open or db.jobs.all().keys().all(other_id => {
+    other = db.jobs.get(other_id) else return true
+    id == other_id
+      or not are_rivals(job, other)
+      or not (is_on(other, job.crew.watch)
+        or is_on(other, job.crew.help)
+        or is_on(other, job.crew.lead))
+  })
+}
+
+fn is_on(job: Job, holder: Text?) -> Bool {
+  job.crew.place_of(holder else return false) is not none
 }

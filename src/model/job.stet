@@ -79,12 +79,16 @@ pub fn Job.without(self, trainee_id: Str) -> Job {
 }
 
 pub fn Job.with_volunteer(self, trainee_id: Str) -> Job {
+  claim result.without(trainee_id) == @without(trainee_id)
+
   var job = @without(trainee_id)
   job.volunteers.push(trainee_id)
   job
 }
 
 pub fn Job.with_declined(self, trainee_id: Str) -> Job {
+  claim result.without(trainee_id) == @without(trainee_id)
+
   var job = @without(trainee_id)
   job.declined.push(trainee_id)
   job
