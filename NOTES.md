@@ -31,7 +31,7 @@ Whatever anyone does:
 7. Nobody holds two places on one kind of job at once.
 8. A job that's been recorded or called off never changes, and the history is never rewritten. The open question about striking a turn says what its page shows.
 9. A senior's remark on a turn is seen only by that trainee and the seniors.
-10. A confirmed place is kept until it's given up or released, even if someone who has waited longer puts their name down afterward. Nobody else's name is taken down, except by a release.
+10. A confirmed place is kept until it's given up or released, even if someone who has waited longer puts their name down afterward. Nobody takes another person's name down, except by releasing them from a crew.
 11. A part that's recorded as completed gains its turn. Any other change to someone's turns, start date or being in training is in their history, with who made it. Nobody corrects their own logbook or start date.
 
 ## Other rules
