@@ -2,10 +2,12 @@ import tasks
 import test_tabs { css }
 import server/scenarios { wait }
 import ./account { signed_in }
+import ./corrections { entering }
 import ./field { set_up }
 import ./main { play }
 import ./people { invited }
 import ./answers
+import ./board
 
 test "over three jobs, three trainees come to make a whole crew" with scenarios {
   play(() => {
@@ -127,5 +129,32 @@ test "a late name doesn't keep today's job from being recorded" with scenarios, 
     office.click("Completed: Ann")
     office.click("Record")
     expect field.crew(id) == ["Ann completed to help"]
+  })
+}
+
+test "a remark that was typed for Ann isn't filed under Bo, who has taken her place"
+    with scenarios, test_tabs {
+  play(() => {
+    (field, (ann, ann_id), (bo, _)) = (set_up(), invited("Ann"), invited("Bo"))
+    (cy, cy_id) = invited("Cy")
+    field.sam.send(entering(cy_id, field.kind_id, :watch, "2027-01-01"))
+    id = field.post("2027-03-01")
+    for trainee in [ann, copy bo, cy] { field.volunteer(trainee, id) }
+    field.confirm(id)
+
+    office = invited("Tom", :senior).0.open_tab("/jobs/{id}")
+    office.click("Record the turns")
+    office.click("Completed: Cy")
+    office.click("Not completed: Ann")
+    office.type("Remark for Ann", "Not fit to work.")
+    field.sam.send(Server.crews.release(id, ann_id))
+    field.confirm(id)
+    wait(5s)
+
+    // The first press is stopped, since the crew has changed.
+    office.click("Completed: Bo")
+    for _ in 0..2 { office.click("Record") }
+    expect field.crew(id) == ["Bo completed to watch", "Cy completed to help"]
+    expect bo.send(Server.board.one(id)).remarks == []
   })
 }
