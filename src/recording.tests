@@ -158,3 +158,51 @@ test "a remark that was typed for Ann isn't filed under Bo, who has taken her pl
     expect bo.send(Server.board.one(id)).remarks == []
   })
 }
+
+test "whatever a senior enters for someone is recorded for them, or for nobody"
+    with scenarios, test_tabs {
+  play(() => {
+    (field, changing) = (set_up(), each(0..3))
+
+    // Ann, Bo and Cy are the crew, and Di stands by for the place that changes hands.
+    names: List<Text> = ["Ann", "Bo", "Cy", "Di"]
+    trainees = names.map(name => invited(name))
+    id = field.post("2027-03-01")
+    for index, (trainee, trainee_id) in trainees {
+      for place in Place.all[..if index < 3 { index } else { changing }] {
+        field.sam.send(entering(trainee_id, field.kind_id, place, "2027-01-01"))
+      }
+
+      field.volunteer(trainee, id)
+    }
+
+    field.confirm(id)
+    office = field.sam.open_tab("/jobs/{id}")
+    office.click("Record the turns")
+    for name in names[..3] {
+      office.click("Completed: {name}")
+      office.type("Remark for {name}", "About {name}")
+    }
+
+    // The page hears of the change by itself, or only when the record is refused.
+    office.set_network(each(:ok, :offline))
+    field.decline(trainees[changing].0, id)
+    field.confirm(id)
+    wait(5s)
+    office.set_network(:ok)
+    for _ in 0..3 {
+      office.click("Record")
+      expect field.card(id).stage is :upcoming
+    }
+
+    expect office.is_visible("Say whether Di completed their part.")
+
+    office.click("Not completed: Di")
+    office.click("Record")
+    staying = names[..3].filter(name => name != names[changing])
+    page = field.sam.send(Server.board.one(id))
+    expect page.remarks.map(it => "{it.trainee}: {it.text}")
+      == staying.map(name => "{name}: About {name}")
+    expect field.crew(id).count(seat => seat.contains(" completed ")) == 2
+  })
+}
