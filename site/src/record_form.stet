@@ -60,6 +60,15 @@ view RecordDialog(card: JobCard, on.close) {
 }
 
 view PartFields(slot: Slot, edit part: Draft<Part>) {
+  live trainee_id = slot.seat?.trainee_id
+
+  // An outcome and a remark are about a person, so they don't stay with a place that changes hands.
+  task start_afresh {
+    restart on @trainee_id
+
+    @part.set(Part {})
+  }
+
   if slot.seat is some(seat) and seat.status is :confirmed {
     <fieldset>
       <legend><span class="row"><PlaceLabel place={slot.place}/>{seat.name}</span></legend>
