@@ -137,6 +137,22 @@ test "a leaver keeps their place on today's job, but not if it's put off" with s
   })
 }
 
+test "a leaver doesn't keep their place on an old job that's moved to today" with scenarios {
+  play(() => {
+    (field, (ann, ann_id), (bo, _)) = (set_up(), invited("Ann"), invited("Bo"))
+    id = field.post("2027-03-01")
+    field.volunteer(ann, id)
+    field.volunteer(bo, id)
+    field.confirm(id)
+    signed_in("admin")
+      .send(each(Server.people.set_disabled(ann_id, true), Server.people.set_role(ann_id, :senior)))
+
+    wait(72h)
+    field.move(id, "2027-03-04")
+    expect field.crew(id) == ["Bo proposed to watch"]
+  })
+}
+
 test "a senior is warned of someone who is on another crew that day" with scenarios, test_tabs {
   play(() => {
     (field, (ann, _)) = (set_up(), invited("Ann"))
