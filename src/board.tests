@@ -123,7 +123,10 @@ fn Model.make(edit self, move: Move) {
 
       @chances[which] = Chance { day: @today }
     }
-    :move(which, ahead) => @chances[which].day = @today + ahead
+    :move(which, ahead) => {
+      if @chances[which].day != @today + ahead { @drop_leavers(which) }
+      @chances[which].day = @today + ahead
+    }
     :call_off(which) => @chances[which] = Chance { day: @today }
     :enter_turn(who, trade, ago) => @learners[who].turns[trade].push(@today - ago)
     :strike_turn(who, trade) => _ = @learners[who].turns[trade].pop()
@@ -133,12 +136,14 @@ fn Model.make(edit self, move: Move) {
   }
 
   // Whatever led to it, nobody who has left has a place on a later day.
-  for edit chance in @chances {
-    for holder in copy chance.crew {
-      if holder is some(who) and @learners[who].has_left and chance.day > @today {
-        chance.drop(who)
-      }
-    }
+  for which in 0..3 {
+    if @chances[which].day > @today { @drop_leavers(which) }
+  }
+}
+
+fn Model.drop_leavers(edit self, which: Int) {
+  for holder in copy @chances[which].crew {
+    if holder is some(who) and @learners[who].has_left { @chances[which].drop(who) }
   }
 }
 

@@ -86,6 +86,17 @@ pub fn names_stay_down(before: State, after: State, user_id: Str) -> Bool {
   })
 }
 
+// Someone who leaves on a job's day may have done their part, but won't be there on any other.
+pub fn only_trainees_move_with_jobs(before: State, after: State) -> Bool {
+  after.jobs.all_changes(before.jobs, (_, old_job, new_job) => {
+    (some(was), some(job)) = (old_job, new_job) else return true
+    job.plan.day == was.plan.day or Place.all.all(place => {
+      holder = job.crew.holder(place) else return true
+      after.trainees.get(holder)?.is_active != false
+    })
+  })
+}
+
 // A wait depends only on a trainee's start and their turns. So when a job changes, no start may
 // move, and only its crew may gain a turn, as it's recorded.
 pub fn jobs_cost_no_seniority(before: State, after: State) -> Bool {

@@ -132,6 +132,10 @@ pub State is saved_state.Stored {
     kept_names = tx.keeps_rule("a name stays down until it's withdrawn or released", names_stay)
     proved require kept_names
 
+    leavers_stay_behind = rules.only_trainees_move_with_jobs(before, after)
+    kept_crews = tx.keeps_rule("a job that's moved has no leaver on its crew", leavers_stay_behind)
+    proved require kept_crews
+
     waits_are_kept = rules.jobs_cost_no_seniority(before, after)
     kept_seniority = tx.keeps_rule("missing a chance costs no seniority", waits_are_kept)
     proved require kept_seniority

@@ -159,6 +159,21 @@ test "a senior can't take down the name of someone who is waiting" {
     .contains("a name stays down")
 }
 
+test "a job that's moved has no leaver on its crew" {
+  var ann_left = with_crew(Crew { watch: "ann", help: "cy" })
+  _ = ann_left.trainees.update("ann", ann => { ann.is_active = false })
+  is_released = each(false, true)
+  rule = broken("sam", before: ann_left, db => {
+    change_job(edit db, job => { job.plan.day = day("2027-03-02") })
+    if is_released {
+      change_job(edit db, job => { job = job.with_declined("ann") })
+      log(edit db, "1", :released(:watch, "ann"))
+    }
+  })
+
+  expect if is_released { rule == "" } else { rule.contains("no leaver") }
+}
+
 fn closing(status: job.Status, trainee_id: Str, turn_day: Str = "2027-03-01") -> Text {
   turn = Turn { ..turn_on(turn_day), job_id: "1" }
   broken("sam", before: with_crew(Crew { watch: "ann" }), db => {
