@@ -8,7 +8,7 @@ The brief is silent on these. Each says what the app does today.
 - **May one trainee hold places on two jobs of one kind?** No, since the second would be a repeat. It goes to the next in line, until the first job is recorded or called off, or they give that place up.
 - **May a senior overrule the proposal?** No. But a senior may release someone from a confirmed crew, as when they phone in sick. They may also correct a logbook or a start date, or take someone out of training. Those could be used to favor someone, so everyone can see who did them.
 - **Does striking a turn change the job that gave it?** Its saved row stays as it was. But its page and the table of past jobs go by the logbook, so they show that part as not completed, and the job's history gains a line about the strike. Entering the turn again by hand doesn't undo that.
-- **Does a leaver keep their place on a job that's put off?** No. Moving a job to a day after today releases anyone on its crew who has left training.
+- **Does a leaver keep their place on a job that's put off?** No. Moving a job to any other day, even today, releases anyone on its crew who has left training. If they did their part before they left, a senior can enter that turn by hand.
 - **Is the admin a senior?** Yes: a senior who also gives out roles.
 
 ## Rules that must always hold

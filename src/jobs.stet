@@ -68,7 +68,7 @@ export mutation change(
   }
 
   db.jobs.put(id, changed)
-  if plan.day > calendar.today(zone, tx.now) {
+  if plan.day != saved.plan.day {
     roster.release_leavers(edit db, edit tx, id, changed.crew)
   }
 
