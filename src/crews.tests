@@ -99,6 +99,27 @@ test "two seniors confirm two pig runs at once, and nobody gets both" with scena
   })
 }
 
+test "a trainee who missed a job isn't passed over because nobody has closed it" with scenarios {
+  play(() => {
+    (field, (ann, _), (bo, _)) = (set_up(), invited("Ann"), invited("Bo"))
+    missed_id = field.post("2027-03-01")
+    field.volunteer(ann, missed_id)
+    field.confirm(missed_id)
+    wait(72h)
+
+    id = field.post("2027-03-10")
+    field.volunteer(ann, id)
+    field.volunteer(bo, id)
+    expect field.confirm(id) fails e
+      and e.message
+        == "Ann may be next, depending on how the job of Mar 1, 2027 went. Record it, move it or call it off first."
+
+    field.sam.send(Server.jobs.call_off(field.posting(missed_id)))
+    field.confirm(id)
+    expect field.crew(id) == ["Ann confirmed to watch"]
+  })
+}
+
 test "a trainee who leaves gives up their place, and has the same wait if they come back"
     with scenarios {
   play(() => {
