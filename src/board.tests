@@ -88,12 +88,29 @@ fn wait_text(name: Str, verb: Str, days: Int, has_place: Bool) -> Text {
   "{name} has waited {days} to {verb}{if has_place { ", and has a place" } else { "" }}"
 }
 
+// Whether someone who is proposed would lose out, had a job whose day has passed been recorded.
+fn Model.hangs_on_late_record(self, which: Int) -> Bool {
+  for late in 0..3 {
+    if @chances[late].day >= @today { continue }
+    for missed_by in 0..4 {
+      var recorded = copy self
+      recorded.make(:record(late, missed_by))
+      for step in 0..3 {
+        if @pick(which, step) is some(who) and recorded.pick(which, step) != who { return true }
+      }
+    }
+  }
+
+  false
+}
+
 fn Model.allows(self, move: Move) -> Bool {
   match move {
     :volunteer(who, which) => @allows(:decline(who, which))
       and (@learners[who].turns[trade_of[which]].size < 3 or @chances[which].names_down.has(who))
     :decline(who, which) => @chances[which].day >= @today and not @learners[who].has_left
     :confirm(which) => [0, 1, 2].any(step => @pick(which, step) != @chances[which].crew[step])
+      and not @hangs_on_late_record(which)
     :release(who, which) => @chances[which].day >= @today and @chances[which].crew.has(some(who))
     :record(which, _) =>
       @chances[which].day <= @today and @chances[which].crew.any(holder => holder is not none)
@@ -271,6 +288,13 @@ fn Round.moves(self) -> List<Move> {
 // What a trainee's paper logbook says, as days before the season.
 data Past { started: Days, watched: Days? }
 
+fn Season.copy_in(edit self, pasts: [Past; 4]) {
+  for who in 0..4 {
+    @make(:set_start(who, pasts[who].started))
+    if pasts[who].watched is some(ago) { @make(:enter_turn(who, 0, ago)) }
+  }
+}
+
 test "over a season, every refusal, crew and wait is the model's" (
   pasts: [Past; 4],
   rounds: [Round; 6],
@@ -278,14 +302,53 @@ test "over a season, every refusal, crew and wait is the model's" (
   set_time_limit(2m)
   play(() => {
     var season = Season()
-    for who in 0..4 {
-      season.make(:set_start(who, pasts[who].started))
-      if pasts[who].watched is some(ago) { season.make(:enter_turn(who, 0, ago)) }
-    }
-
+    season.copy_in(pasts)
     for round in rounds {
       for move in round.moves() { season.make(move) }
     }
+  })
+}
+
+// A round records its own job, so a season seldom confirms a crew while another job is late.
+test "no place goes to someone who would have lost it to a record made on time" (
+  pasts: [Past; 4],
+  skips_first: [Bool; 4],
+  skips_second: [Bool; 4],
+  missed_by: Who,
+) with scenarios {
+  set_time_limit(2m)
+  play(() => {
+    var season = Season()
+    season.copy_in(pasts)
+    for who in 0..4 {
+      if not skips_first[who] { season.make(:volunteer(who, 0)) }
+      if not skips_second[who] { season.make(:volunteer(who, 1)) }
+    }
+
+    moves: List<Move> = [
+      :confirm(0),
+      :next_day,
+      :move(1, 0),
+      :confirm(1),
+      :record(0, missed_by),
+      :confirm(1),
+    ]
+    for move in moves { season.make(move) }
+  })
+}
+
+test "a late record can put someone first in their next line too" with scenarios {
+  play(() => {
+    var season = Season()
+    (di, ann) = (0, 1)
+    moves: List<Move> = [
+      :volunteer(di, 0), :confirm(0), :next_day, :enter_turn(ann, 0, 0),
+      :move(1, 0), :volunteer(di, 1), :volunteer(ann, 1),
+      :confirm(1), :record(0, missed_by: ann), :confirm(1),
+    ]
+
+    for move in moves { season.make(move) }
+    expect season.fields[0].crew(season.job_ids[1]) == ["Di confirmed to help"]
   })
 }
 
