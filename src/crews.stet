@@ -3,10 +3,12 @@ import calls { Seen }
 import server/backend { ServerZone, Staff, Tx }
 import /share/places { Place }
 import ./access
+import ./account { name_of }
 import ./calendar
 import ./fairness
 import ./history
 import ./jobs { Posting }
+import ./late_jobs
 import ./model/job { Job }
 import ./notices
 import ./standings
@@ -44,12 +46,18 @@ export mutation confirm(
       }
   }
 
-  id = seen.value.posting.id
-  saved = access.upcoming_job(db, id, calendar.today(zone, tx.now))
+  (id, today) = (seen.value.posting.id, calendar.today(zone, tx.now))
+  saved = access.upcoming_job(db, id, today)
   lineup = Lineup(db, id, saved)
   seen.check_unchanged(lineup, message: "The crew has changed since you saw it. Look again.")
   if lineup.proposed.is_empty() {
     fail calls.invalid("No volunteer is ready for an empty place.")
+  }
+
+  if late_jobs.held_up(db, saved, lineup.proposed, today) is some(held) {
+    fail calls.invalid(
+      "{name_of(db, held.trainee_id)} may be next, depending on how the job of {calendar.written(held.day)} went. Record it, move it or call it off first."
+    )
   }
 
   filled = Job { ..saved, crew: standings.proposed_crew(db, saved) }

@@ -1,0 +1,45 @@
+// A job whose day has passed holds its crew until a senior closes it, and they can no longer give
+// their places up. That delay mustn't cost any of them a place on the next job.
+import time { Date }
+import /share/places { Place }
+import ./model/job { Job }
+import ./model/line { Standing }
+import ./model/progress { Turn }
+import ./standings
+import ./state { State }
+
+// A volunteer who is held by the late job of that day.
+pub data HeldUp { trainee_id: Text, day: Date }
+
+// Finds one who could be ahead of somebody in `proposed`, once their late job is closed.
+pub fn held_up(db: State, job: Job, proposed: [(Place, Text)], today: Date) -> HeldUp? {
+  for late in db.jobs.all_with_key(it => it.kind, job.kind_id).values() {
+    if late.status is not :open or late.plan.day >= today { continue }
+    for (place, trainee_id) in late.crew.members() {
+      could_be_first = job.volunteers.has(trainee_id)
+        and standings_once_closed(db, late, place, trainee_id)
+          .any(standing => is_ahead_of_any(db, job, standing, proposed))
+      if could_be_first { return HeldUp { trainee_id, day: late.plan.day } }
+    }
+  }
+
+  none
+}
+
+// Where they'd stand if they missed their part, and if they completed it.
+fn standings_once_closed(db: State, late: Job, place: Place, trainee_id: Str) -> List<Standing> {
+  trainee = db.trainees.get(trainee_id) else panic("a crew's members have been trainees")
+  missed = standings.progress_of(db, trainee_id, late.kind_id)
+  completed = missed.with_turn(place, Turn { day: late.plan.day, senior_id: late.senior_id })
+  [some(missed), completed].filter_map(progress => {
+    Standing(trainee_id, trainee, try progress, holds_place: false)
+  })
+}
+
+fn is_ahead_of_any(db: State, job: Job, standing: Standing, proposed: [(Place, Text)]) -> Bool {
+  proposed.any(((place, id)) => {
+    standing.is_eligible(place)
+      and standings.standing(db, id, job.kind_id) is some(other)
+      and standing.rank() < other.rank()
+  })
+}
