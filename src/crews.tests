@@ -61,6 +61,28 @@ test "a crew that's out of date, or made up, isn't confirmed" with scenarios {
   })
 }
 
+test "a senior doesn't release someone from a job that was moved while they were deciding"
+    with scenarios, test_tabs {
+  play(() => {
+    (field, (ann, _)) = (set_up(), invited("Ann"))
+    id = field.post("2027-03-10")
+    field.volunteer(ann, id)
+    field.confirm(id)
+
+    // Ann has phoned Tom to say that she can't come on the 10th.
+    office = invited("Tom", :senior).0.open_tab("/jobs/{id}")
+    office.click("Release Ann")
+    field.move(id, "2027-03-20")
+    wait(5s)
+    office.click("Release")
+    expect field.crew(id) == ["Ann confirmed to watch"]
+
+    office.click("Release Ann")
+    office.click("Release")
+    expect field.crew(id) == []
+  })
+}
+
 test "a trainee can't confirm or release, and nor can a senior once the day has passed"
     with scenarios {
   play(() => {

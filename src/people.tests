@@ -1,5 +1,5 @@
 import test_tabs { open_tab }
-import server/scenarios { TestClient, anonymous, becomes_true, checkpoint }
+import server/scenarios { TestClient, anonymous, becomes_true, checkpoint, wait }
 import ./account { join_by_form, joined, mailed_code, signed_in }
 import ./field { set_up }
 import ./lines
@@ -76,6 +76,27 @@ test "a newcomer waits at the gate until a senior lets them in" with scenarios, 
     expect not gate.is_visible("People")
     expect sam.send(Server.people.let_in(id_of(sam, "ann"))) fails e
       and e.message == "They've already been let in."
+  })
+}
+
+test "a screen that's out of date doesn't turn away someone who has been let in"
+    with scenarios, test_tabs {
+  play(() => {
+    (sam, _) = (set_up().sam, joined("ann"))
+    office = invited("Tom", :senior).0.open_tab("/people")
+    office.set_network(:late_request(5s))
+    office.click("Turn ann away")
+    sam.send(Server.people.let_in(id_of(sam, "ann")))
+    wait(30s)
+    expect names_in_line(sam) == ["ann"]
+  })
+}
+
+test "a newcomer who is turned away is signed out" with scenarios, test_tabs {
+  play(() => {
+    (sam, ann) = (set_up().sam, joined("ann"))
+    sam.open_tab("/people").click("Turn ann away")
+    expect ann.send(Server.account.me()) fails e and e.kind is :signed_out
   })
 }
 
