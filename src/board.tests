@@ -202,7 +202,7 @@ fn Season.send(edit self, move: Move) {
     :volunteer(who, which) => field.volunteer(@trainees[who], @job_ids[which])
     :decline(who, which) => field.decline(@trainees[who], @job_ids[which])
     :confirm(which) => field.confirm(@job_ids[which])
-    :release(who, which) => field.sam.send(Server.crews.release(@job_ids[which], @trainee_ids[who]))
+    :release(who, which) => field.sam.send(field.releasing(@job_ids[which], @trainee_ids[who]))
     :record(which, missed_by) => {
       card = field.card(@job_ids[which])
       parts = card.slots.map(slot => Part {

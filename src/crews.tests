@@ -89,8 +89,7 @@ test "a trainee can't confirm or release, and nor can a senior once the day has 
     (field, (ann, ann_id)) = (set_up(), invited("Ann"))
     id = field.post("2027-03-01")
     field.volunteer(ann, id)
-    (confirming, releasing) =
-      (Server.crews.confirm(field.lineup(id)), Server.crews.release(id, ann_id))
+    (confirming, releasing) = (Server.crews.confirm(field.lineup(id)), field.releasing(id, ann_id))
     expect ann.send(confirming) fails e and e.kind is :forbidden
     expect ann.send(releasing) fails e and e.kind is :forbidden
     expect field.sam.send(releasing) fails e and e.message == "They aren't on this crew."

@@ -47,6 +47,10 @@ pub fn Field.decline(self, trainee: TestClient, job_id: Str) {
 pub fn Field.lineup(self, job_id: Str) -> Seen<Lineup> { Seen.of(@card(job_id).lineup) }
 pub fn Field.confirm(self, job_id: Str) { @sam.send(Server.crews.confirm(@lineup(job_id))) }
 
+pub fn Field.releasing(self, job_id: Str, trainee_id: Str) -> ExportCall<()> {
+  Server.crews.release(job_id, trainee_id)
+}
+
 // As in ["Ann proposed to watch"].
 pub fn Field.crew(self, job_id: Str) -> List<Text> {
   @card(job_id).slots.filter_map(slot => {

@@ -1,9 +1,12 @@
 import test_tabs { css }
 import server/scenarios { kill, start, wait }
+import ./corrections { entering }
 import ./field { details_on, set_up }
 import ./main { play }
 import ./people { invited }
 import ./board
+import ./answers
+import ./crews
 
 test "a senior posts a job, moves it and calls it off, while a trainee looks on"
     with scenarios, test_tabs {
@@ -80,6 +83,42 @@ test "a screen that's out of date can't call off a job that has moved, or change
       and e.code == "changed_elsewhere"
     field.sam.send(Server.jobs.call_off(field.posting(id)))
     expect field.sam.send(moving) fails e and e.message == "That job has been called off."
+  })
+}
+
+test "every decision about a job holds only for the job as it was shown" with scenarios {
+  play(() => {
+    (field, (ann, ann_id), (bo, _)) = (set_up(), invited("Ann"), invited("Bo"))
+    (cy, cy_id) = invited("Cy")
+    field.sam.send(entering(cy_id, field.kind_id, :watch, "2027-01-01"))
+    id = field.post("2027-03-01")
+    field.volunteer(ann, id)
+    field.confirm(id)
+    field.volunteer(cy, id)
+
+    (decider, decision) = each(
+      (copy bo, Server.answers.volunteer(field.posting(id))),
+      (copy ann, Server.answers.decline(field.posting(id))),
+      (copy field.sam, Server.crews.confirm(field.lineup(id))),
+      (copy field.sam, field.releasing(id, ann_id)),
+      (copy field.sam, field.recording(id)),
+      (copy field.sam, Server.jobs.call_off(field.posting(id))),
+    )
+
+    shown = details_on("2027-03-01")
+    saved = each(
+      copy shown,
+      details_on("2027-03-02"),
+      JobDetails { ..shown, time: TimeOfDay.of(15, 0, 0) else never },
+      JobDetails { ..shown, site: "Miller 8" },
+    )
+
+    _ = field.sam.send(Server.jobs.change(id, Edit.of(shown, saved)))
+    if saved == shown {
+      expect decider.send(decision) succeeds
+    } else {
+      expect decider.send(decision) fails e and e.code == "changed_elsewhere"
+    }
   })
 }
 

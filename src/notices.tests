@@ -4,7 +4,6 @@ import ./field { set_up }
 import ./main { play }
 import ./people { invited }
 import ./board
-import ./crews
 import ./jobs
 
 // Who is mailed as a result of `step`, as in ["ann: New job: Pigging, Mar 10, 2027"].
@@ -41,7 +40,7 @@ test "a job's news goes to just the people whom it concerns" with scenarios {
     expect mail_from(() => field.decline(ann, id))
       == ["sam: A place is free: Pigging, Mar 11, 2027"]
     field.confirm(id)
-    expect mail_from(() => field.sam.send(Server.crews.release(id, bo_id)))
+    expect mail_from(() => field.sam.send(field.releasing(id, bo_id)))
       == ["bo: You're off the crew: Pigging, Mar 11, 2027"]
 
     field.volunteer(bo, id)

@@ -147,7 +147,7 @@ test "a remark that was typed for Ann isn't filed under Bo, who has taken her pl
     office.click("Completed: Cy")
     office.click("Not completed: Ann")
     office.type("Remark for Ann", "Not fit to work.")
-    field.sam.send(Server.crews.release(id, ann_id))
+    field.sam.send(field.releasing(id, ann_id))
     field.confirm(id)
     wait(5s)
 
