@@ -1,4 +1,4 @@
-import calls { Seen }
+import calls { Edit, Seen }
 import server/access_test { Customer }
 import server/request_search
 import server/scenarios { TestClient, anonymous }
@@ -9,6 +9,7 @@ import ./corrections { entering, striking }
 import ./field { Field, set_up }
 import ./kinds { KindDetails, ListedKind }
 import ./main { play }
+import ./model/progress { day }
 import ./people { id_of, invited }
 import ./answers
 
@@ -43,7 +44,7 @@ test "only a senior can tell what a member's email address is" with scenarios {
 test "a trainee can't tell that a senior remarked on another's turn" with scenarios {
   set_time_limit(5m)
   two_worlds.run(play, worlds => {
-    (field, (ann, _), (bo, _)) = (set_up(), invited("Ann"), invited("Bo"))
+    (field, (ann, ann_id), (bo, _)) = (set_up(), invited("Ann"), invited("Bo"))
     id = field.post("2027-03-01")
     field.volunteer(ann, id)
     field.confirm(id)
@@ -57,13 +58,14 @@ test "a trainee can't tell that a senior remarked on another's turn" with scenar
     )
     _ = bo.post_call(Server.answers.volunteer(field.posting(id)))
     _ = bo.post_call(Server.answers.decline(field.posting(id)))
+    _ = bo.post_call(field.releasing(id, ann_id))
   })
 }
 
 // List what a lower role may use after `except`, so that a route that's added later is refused too.
 const only_for_admins = """
   /_calls/people/* except /_calls/people/list /_calls/people/invite /_calls/people/withdraw
-  /_calls/people/set_disabled /_calls/people/let_in
+  /_calls/people/set_disabled /_calls/people/let_in /_calls/people/turn_away
   """
 
 const closed_to_newcomers = """
@@ -106,6 +108,11 @@ fn use_rare_routes(senior: TestClient, trainee: TestClient, name: Str, trainee_i
 
   for place in Place.all.reversed() {
     senior.send(striking(trainee_id, kind_id, place, "2027-01-01"))
+  }
+
+  (started, earlier) = (day("2027-03-01"), day("2027-01-01"))
+  for change in [Edit.of(started, earlier), Edit.of(earlier, started)] {
+    _ = senior.send(Server.corrections.set_start(trainee_id, change))
   }
 
   _ = Field { sam: copy senior, kind_id }.run_job("2027-03-01", [copy trainee])

@@ -75,10 +75,12 @@ export mutation release(
   edit db: State,
   edit tx: Tx,
   zone: ServerZone,
-  job_id: Text,
+  seen: Seen<Posting>,
   trainee_id: Text,
 ) {
+  job_id = seen.value.id
   saved = access.upcoming_job(db, job_id, calendar.today(zone, tx.now))
+  seen.check_unchanged(Posting(job_id, saved))
   if saved.crew.place_of(trainee_id) is none { fail calls.invalid("They aren't on this crew.") }
   take_off_crew(edit db, edit tx, job_id, trainee_id)
 }

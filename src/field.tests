@@ -48,7 +48,7 @@ pub fn Field.lineup(self, job_id: Str) -> Seen<Lineup> { Seen.of(@card(job_id).l
 pub fn Field.confirm(self, job_id: Str) { @sam.send(Server.crews.confirm(@lineup(job_id))) }
 
 pub fn Field.releasing(self, job_id: Str, trainee_id: Str) -> ExportCall<()> {
-  Server.crews.release(job_id, trainee_id)
+  Server.crews.release(@posting(job_id), trainee_id)
 }
 
 // As in ["Ann proposed to watch"].

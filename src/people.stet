@@ -88,10 +88,20 @@ export mutation withdraw(staff: Staff, edit db: State, edit tx: Tx, zone: Server
 }
 
 export mutation let_in(staff: Staff, edit db: State, edit tx: Tx, zone: ServerZone, id: Text) {
-  member = tx.members.get(id) else fail calls.not_found("There's no such account.")
-  if member.role != Role.newcomer.rank() { fail calls.invalid("They've already been let in.") }
+  check_is_newcomer(tx, id)
   members.set_role(edit tx, id, Role.trainee.rank(), members.as_staff(staff), database)
   roster.follow_account(edit db, edit tx, id, zone)
+}
+
+export mutation turn_away(staff: Staff, edit _db: State, edit tx: Tx, id: Text) {
+  check_is_newcomer(tx, id)
+  members.disable(edit tx, id, members.as_staff(staff), database)
+}
+
+// Another senior may have let them in since the list was shown.
+fn check_is_newcomer(tx: Tx, id: Str) {
+  member = tx.members.get(id) else fail calls.not_found("There's no such account.")
+  if member.role != Role.newcomer.rank() { fail calls.invalid("They've already been let in.") }
 }
 
 export mutation set_role(

@@ -5,6 +5,7 @@ import widgets/dialog
 import /share/places { Place }
 import ../../src/board { JobCard }
 import ../../src/crews
+import ../../src/jobs { Posting }
 import ../../src/slots { Seat, Slot }
 import ./record_form { RecordBar }
 
@@ -57,7 +58,9 @@ fn unheard_ahead(slot: Slot) -> List<Text> {
     .map(it => it.waiting.name)
 }
 
-pub view ReleaseButton(job_id: Text, place: Place, seat: Seat) {
+pub view ReleaseButton(posting: Posting, place: Place, seat: Seat) {
+  live decision = calls.deciding_on(posting)
+
   fn ask() -> Bool {
     await dialog.confirm(
       "Release {seat.name} from the place to {place.name}?",
@@ -71,7 +74,7 @@ pub view ReleaseButton(job_id: Text, place: Place, seat: Seat) {
     aria-label="Release {seat.name}"
     on.click={
       trainee_id = copy seat.trainee_id
-      if await ask() { await Server.crews.release(job_id, trainee_id) }
+      if await ask() { await Server.crews.release(@decision.seen, trainee_id) }
     }
   >
     "Release"

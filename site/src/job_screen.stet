@@ -39,7 +39,7 @@ view JobScreen(id: Text) at "/jobs/{id}" in Shell {
     <FullSlots slots={@card.slots} has_lines={@card.stage is :upcoming}>
       view buttons(place, seat) {
         if @may_change_crew and seat.status is :confirmed {
-          <ReleaseButton job_id={id} place={place} seat={seat}/>
+          <ReleaseButton posting={@card.posting} place={place} seat={seat}/>
         }
       }
     </FullSlots>
