@@ -1,4 +1,5 @@
 import server/scenarios { Checkpoint, checkpoint, last_as_reply, wait }
+import ./account { signed_in }
 import ./corrections { entering }
 import ./field { set_up }
 import ./main { play }
@@ -57,5 +58,15 @@ test "a notice says when and where, and links to the job" with scenarios {
     lines = last_as_reply(since.outgoing_calls("MAIL ann@example.com")).body.lines()
     expect lines[0] == "Pigging at Miller 7, Mar 10, 2027, 7:30 AM."
     expect lines.has("https://app.example/jobs/{id}")
+  })
+}
+
+test "a volunteer who has been made a newcomer again hears no more of the job" with scenarios {
+  play(() => {
+    (field, (ann, ann_id)) = (set_up(), invited("Ann"))
+    id = field.post("2027-03-10")
+    field.volunteer(ann, id)
+    signed_in("admin").send(Server.people.set_role(ann_id, :newcomer))
+    expect mail_from(() => field.sam.send(Server.jobs.call_off(field.posting(id)))) == []
   })
 }
