@@ -1,9 +1,9 @@
-import server/scenarios { Checkpoint, checkpoint, last_as_reply, wait }
+import server/scenarios { Checkpoint, checkpoint, last_as_reply, set_peer, wait }
 import ./account { signed_in }
 import ./corrections { entering }
 import ./field { set_up }
 import ./main { play }
-import ./people { invited }
+import ./people { id_of, invited }
 import ./board
 import ./jobs
 
@@ -16,6 +16,17 @@ fn mail_from(step: fn()) -> List<Text> {
   ["ann", "bo", "cy", "di", "sam"].flat_map(name => {
     sent = since.outgoing_calls("MAIL {name}@example.com")
     sent.map(call => "{name}: {last_as_reply([call]).header("subject")}")
+  })
+}
+
+// Who is mailed in the end, if the relay is down during `step`.
+fn mail_after_outage(step: fn()) -> List<Text> {
+  mail_from(() => {
+    set_peer("smtp", :down, optional: true)
+    step()
+    wait(5m)
+    set_peer("smtp", :ok)
+    wait(30m)
   })
 }
 
@@ -68,5 +79,43 @@ test "a volunteer who has been made a newcomer again hears no more of the job" w
     field.volunteer(ann, id)
     signed_in("admin").send(Server.people.set_role(ann_id, :newcomer))
     expect mail_from(() => field.sam.send(Server.jobs.call_off(field.posting(id)))) == []
+  })
+}
+
+test "every kind of news is sent just if its reader could open the job by then" with scenarios {
+  play(() => {
+    (field, (ann, ann_id), admin) = (set_up(), invited("Ann"), signed_in("admin"))
+    id = field.post("2027-03-10")
+    field.volunteer(ann, id)
+    news: News =
+      each(:posted, :changed, :called_off, :confirmed(:watch), :released, :place_given_up(:watch))
+    if news is :released | :place_given_up(_) { field.confirm(id) }
+    (reader, reader_id) = if news is :place_given_up(_) {
+      (copy field.sam, id_of(admin, "Sam"))
+    } else {
+      (copy ann, copy ann_id)
+    }
+
+    change = each(
+      Server.people.set_disabled(reader_id, false),
+      Server.people.set_disabled(reader_id, true),
+      Server.people.set_role(reader_id, :newcomer),
+    )
+
+    sent = mail_after_outage(() => {
+      match news {
+        :posted => _ = field.post("2027-03-11")
+        :changed => field.move(id, "2027-03-11")
+        :called_off => field.sam.send(Server.jobs.call_off(field.posting(id)))
+        :confirmed(_) => field.confirm(id)
+        :released => field.sam.send(field.releasing(id, ann_id))
+        :place_given_up(_) => field.decline(ann, id)
+      }
+
+      admin.send(change)
+    })
+
+    may_open = reader.post_call(Server.board.one(id)).status() == 200
+    expect sent.size == if may_open { 1 } else { 0 }
   })
 }
