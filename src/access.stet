@@ -3,6 +3,7 @@
 import calls
 import time { Date }
 import server/backend { Staff, Tx, User }
+import server/members { Member }
 import server/private_rows { Private }
 import ./model/event { Event }
 import ./model/job { Job }
@@ -21,11 +22,18 @@ pub fn viewer(user: User) -> Viewer {
   claim if succeeds { result.id == user.id }
   claim if succeeds { result.is_senior == (user.role >= Role.senior.rank()) }
 
-  if user.role < Role.trainee.rank() {
+  if not is_let_in(user.role) {
     fail calls.forbidden("A senior has to let you in first.").with_code("newcomer")
   }
 
   Viewer { id: user.id, is_senior: user.role >= Role.senior.rank() }
+}
+
+fn is_let_in(rank: Int) -> Bool { rank >= Role.trainee.rank() }
+
+// Mail tells what a job's page does, so it's only for someone who could open that.
+pub fn may_be_mailed(member: Member) -> Bool {
+  is_let_in(member.role) and not member.disabled and not member.invited
 }
 
 pub fn check_is_trainee(user: User) {

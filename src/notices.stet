@@ -7,6 +7,7 @@ import server/backend { Tx }
 import server/jobs as queues
 import server/mail
 import /share/places { Place }
+import ./access
 import ./account { name_of }
 import ./calendar { written }
 import ./mail_settings { Mailer }
@@ -76,7 +77,7 @@ pub fn send_all() {
 
 fn send(mailer: Mailer, site_url: Href, queued: queues.Job<Notice>) {
   member = database.members().get(queued.value.person_id) else return
-  if member.disabled or member.invited { return }
+  if not access.may_be_mailed(member) { return }
   address = smtp.Address.parse_international(member.name) else return
 
   link: Href = "{site_url}/jobs/{queued.value.job_id}"
