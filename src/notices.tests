@@ -1,4 +1,4 @@
-import server/scenarios { Checkpoint, checkpoint, last_as_reply, set_peer, wait }
+import server/scenarios { Checkpoint, PeerResponse, checkpoint, last_as_reply, set_peer, wait }
 import ./account { signed_in }
 import ./corrections { entering }
 import ./field { set_up }
@@ -117,5 +117,24 @@ test "every kind of news is sent just if its reader could open the job by then" 
 
     may_open = reader.post_call(Server.board.one(id)).status() == 200
     expect sent.size == if may_open { 1 } else { 0 }
+  })
+}
+
+test "a confirmation that was held up doesn't follow the news that the job is off" with scenarios {
+  play(() => {
+    (field, (ann, _)) = (set_up(), invited("Ann"))
+    id = field.post("2027-03-10")
+    field.volunteer(ann, id)
+    relay: PeerResponse = each(:down, :slow(8s))
+    sent = mail_from(() => {
+      set_peer("smtp", relay)
+      field.confirm(id)
+      wait(if relay is :down { 5m } else { 1s })
+      set_peer("smtp", :ok)
+      field.sam.send(Server.jobs.call_off(field.posting(id)))
+      wait(30m)
+    })
+
+    expect sent.last() == "ann: Called off: Pigging, Mar 10, 2027"
   })
 }
