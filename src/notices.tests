@@ -6,6 +6,8 @@ import ./main { play }
 import ./people { id_of, invited }
 import ./board
 import ./jobs
+import ./answers
+import ./crews
 
 // Who is mailed as a result of `step`, as in ["ann: New job: Pigging, Mar 10, 2027"].
 fn mail_from(step: fn()) -> List<Text> {
@@ -136,5 +138,43 @@ test "a confirmation that was held up doesn't follow the news that the job is of
     })
 
     expect sent.last() == "ann: Called off: Pigging, Mar 10, 2027"
+  })
+}
+
+type Step = volunteer | confirm | release | give_up | put_off | call_off
+
+test "mail that was held up says how the job stands now" (steps: [Step; 6]) with scenarios {
+  set_time_limit(2m)
+  play(() => {
+    (field, (ann, ann_id)) = (set_up(), invited("Ann"))
+    var id = ""
+    sent = mail_after_outage(() => {
+      id = field.post("2027-03-10")
+      field.volunteer(ann, id)
+      field.confirm(id)
+      for index, step in steps {
+        match step {
+          :volunteer => _ = ann.post_call(Server.answers.volunteer(field.posting(id)))
+          :confirm => _ = field.sam.post_call(Server.crews.confirm(field.lineup(id)))
+          :release => _ = field.sam.post_call(field.releasing(id, ann_id))
+          :give_up => _ = ann.post_call(Server.answers.decline(field.posting(id)))
+          :put_off => field.move(id, "2027-04-1{index}")
+          :call_off => return field.sam.send(Server.jobs.call_off(field.posting(id)))
+        }
+      }
+    })
+
+    page = field.sam.send(Server.board.one(id))
+    card = page.card
+    (is_on, has_crew) = (card.stage is :upcoming, not card.lineup.confirmed.is_empty())
+    did = page.history.map(entry => entry.text).join(" ")
+    headlines = Set.of(sent.map(mail => Text(mail.cut_last(':').0)))
+    expect sent.all(mail => mail.ends_with(written(card.posting.details.day)))
+    expect headlines.has("ann: New job") == is_on
+    expect headlines.has("ann: Changed") == (is_on and did.contains("moved"))
+    expect headlines.has("ann: You're to watch") == (is_on and has_crew)
+    expect headlines.has("ann: You're off the crew") == (not has_crew and did.contains("released"))
+    expect headlines.has("sam: A place is free")
+      == (is_on and not has_crew and did.contains("gave up"))
   })
 }
