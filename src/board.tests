@@ -238,7 +238,19 @@ fn Season.send(edit self, move: Move) {
       field.sam.send(Server.people.set_disabled(@trainee_ids[who], not is_returning))
       if is_returning { @trainees[who] = signed_in(names[who]) }
     }
-    :next_day => wait(24h)
+    :next_day => {
+      wait(24h)
+      @sign_in_again()
+    }
+  }
+}
+
+// A season can be longer than the 30 days that a session lasts.
+fn Season.sign_in_again(edit self) {
+  sam = signed_in("Sam")
+  for edit field in @fields { field.sam = sam }
+  for who in 0..4 {
+    if not @model.learners[who].has_left { @trainees[who] = signed_in(names[who]) }
   }
 }
 
@@ -349,6 +361,23 @@ test "a late record can put someone first in their next line too" with scenarios
 
     for move in moves { season.make(move) }
     expect season.fields[0].crew(season.job_ids[1]) == ["Di confirmed to help"]
+  })
+}
+
+test "the longest season that can be drawn is played to its end" with scenarios {
+  play(() => {
+    var season = Season()
+    round = Round {
+      which: 0,
+      before: [:next_day; 3],
+      after: [:next_day; 2],
+      is_late: true,
+      missed_by: 0,
+    }
+
+    for _ in 0..6 {
+      for move in round.moves() { season.make(move) }
+    }
   })
 }
 
