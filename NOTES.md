@@ -40,7 +40,7 @@ Whatever anyone does:
 - Names go down and crews are confirmed up to the end of the job's day. A job is recorded on its day or later, and a turn counts from the job's day, however late it's recorded.
 - A job whose day has passed holds its crew until it's closed or moved. Until then, another crew of that kind isn't confirmed if one of them has volunteered for it and could be ahead of someone who is proposed, whether they completed their part or missed it.
 - A job can't be posted for, or moved to, a day that has passed or that's over a year away. Moving it keeps its names and its crew, apart from anyone who has left training, and those who couldn't come are asked again.
-- Trainees who haven't led that kind are mailed when a job is posted, or its day, time or well changes. A trainee is mailed when they're confirmed or released, volunteers when a job is called off, and the senior who posted it when a place is given up. Nobody is mailed about a job unless they could open it at that moment.
+- Trainees who haven't led that kind are mailed when a job is posted, or its day, time or well changes. A trainee is mailed when they're confirmed or released, volunteers when a job is called off, and the senior who posted it when a place is given up. Nobody is mailed about a job unless they could open it at that moment. A mail that was held up gives the job's present day, time and well, and is dropped if its news is no longer true.
 - If a place changes hands while a senior is filling in the job's record, that place's outcome and remark are cleared.
 - A trainee who is disabled or given another role leaves the lines, and gives up their places on later days. They keep one on today's job or an earlier one, unless it's then put off. If they come back, their waits are as they were.
 - A kind of job can be removed only while it has no jobs and no turns.

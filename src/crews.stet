@@ -60,12 +60,12 @@ export mutation confirm(
     )
   }
 
-  filled = Job { ..saved, crew: standings.proposed_crew(db, saved) }
+  filled = Job { ..copy saved, crew: standings.proposed_crew(db, saved) }
   db.jobs.put(id, copy filled)
   proof validity.filling_keeps_places_single(old db, db, id, saved, filled)
   for (place, trainee_id) in lineup.proposed {
     history.add(edit db, edit tx, id, :confirmed(place, trainee_id))
-    notices.tell(db, edit tx, trainee_id, id, saved, :confirmed(place))
+    notices.tell(db, edit tx, trainee_id, id, :confirmed(place))
   }
 }
 
@@ -90,5 +90,5 @@ pub fn take_off_crew(edit db: State, edit tx: Tx, job_id: Str, trainee_id: Str) 
   place = saved.crew.place_of(trainee_id) else return
   db.jobs.put(job_id, saved.with_declined(trainee_id))
   history.add(edit db, edit tx, job_id, :released(place, trainee_id))
-  notices.tell(db, edit tx, trainee_id, job_id, saved, :released)
+  notices.tell(db, edit tx, trainee_id, job_id, :released)
 }

@@ -82,7 +82,7 @@ export mutation call_off(_: Staff, edit db: State, edit tx: Tx, seen: Seen<Posti
   db.jobs.put(id, Job { ..saved, status: :called_off })
   history.add(edit db, edit tx, id, :called_off)
   for trainee_id in saved.volunteers {
-    notices.tell(db, edit tx, trainee_id, id, saved, :called_off)
+    notices.tell(db, edit tx, trainee_id, id, :called_off)
   }
 }
 

@@ -17,8 +17,37 @@ import ./state { database, State }
 
 pub type News = posted | changed | called_off | confirmed(Place) | released | place_given_up(Place)
 
-data Notice { person_id: Text, job_id: Text, subject: Text, text: Text }
-Notice is Json { is_saved = true }
+News is Json
+
+// A retry can be overtaken by later news, so this holds no text. The mail is written as it's sent,
+// from how the job stands then. `sender` is the name of whoever made the change.
+data Notice { person_id: Text, job_id: Text, news: News, sender: Text }
+
+Notice is Json {
+  is_saved = true
+  version = 2
+
+  fn upgrade(take old: NoticeV1) -> Notice {
+    news = all_news.first_where(it => {
+      (headline, advice) = wording(it, "")
+      old.subject.starts_with(headline) and old.text.ends_with(advice)
+    })
+
+    Notice {
+      person_id: old.person_id,
+      job_id: old.job_id,
+      news: news else :changed,
+      sender: "Someone",
+    }
+  }
+}
+
+// What the last release may have left in the queue.
+data NoticeV1 { person_id: Text, job_id: Text, subject: Text, text: Text }
+NoticeV1 is Json
+
+const all_news: List<News> = [:posted, :changed, :called_off, :released]
+  + Place.all.flat_map(place => [News.confirmed(place), News.place_given_up(place)])
 
 data Notices {}
 
@@ -27,16 +56,8 @@ Notices is queues.Queue {
   Value = Notice
 }
 
-pub fn tell(db: State, edit tx: Tx, person_id: Str, job_id: Str, job: Job, news: News) {
-  (headline, advice) = wording(db, tx, news)
-  starts = zone.format("%-I:%M %p", job.plan.day.at(job.plan.time))
-  notice = Notice {
-    person_id,
-    job_id,
-    subject: "{headline}: {db.kind_of(job).name}, {written(job.plan.day)}",
-    text: "{db.kind_of(job).name} at {job.plan.site}, {written(job.plan.day)}, {starts}.\n\n{advice}",
-  }
-
+pub fn tell(db: State, edit tx: Tx, person_id: Str, job_id: Str, news: News) {
+  notice = Notice { person_id, job_id, news, sender: name_of(db, tx.user_id) }
   Notices {}.add(edit tx, person_id, notice)
 }
 
@@ -45,12 +66,32 @@ pub fn tell_learners(db: State, edit tx: Tx, job_id: Str, job: Job, news: News) 
   for id in db.trainees.all().keys() {
     is_learning = db.trainees.get(id)?.is_active == true
       and standings.progress_of(db, id, job.kind_id).next_place() is not none
-    if is_learning { tell(db, edit tx, id, job_id, job, news) }
+    if is_learning { tell(db, edit tx, id, job_id, news) }
   }
 }
 
-fn wording(db: State, tx: Tx, news: News) -> (Text, Text) {
-  sender = name_of(db, tx.user_id)
+fn Notice.is_still_true(self, job: Job) -> Bool {
+  match @news {
+    :posted | :changed => job.status is :open
+    :called_off => true
+    :confirmed(place) => job.status is :open and job.crew.holder(place) == @person_id
+    :released => job.crew.place_of(@person_id) is none
+    :place_given_up(place) => job.status is :open and job.crew.holder(place) is none
+  }
+}
+
+// Returns the mail's subject and text, or none if later changes have overtaken it.
+fn Notice.write(self, db: State) -> (Text, Text)? {
+  job = db.jobs.get(@job_id) else panic("a job is never removed")
+  if not @is_still_true(job) { return none }
+
+  (headline, advice) = wording(@news, @sender)
+  (kind, day) = (db.kind_of(job).name, written(job.plan.day))
+  starts = zone.format("%-I:%M %p", job.plan.day.at(job.plan.time))
+  ("{headline}: {kind}, {day}", "{kind} at {job.plan.site}, {day}, {starts}.\n\n{advice}")
+}
+
+fn wording(news: News, sender: Str) -> (Text, Text) {
   match news {
     :posted => ("New job", "If you can come, put your name down.")
     :changed =>
@@ -72,23 +113,32 @@ fn wording(db: State, tx: Tx, news: News) -> (Text, Text) {
 // Runs until the server stops. If mail isn't set up, account_mail logs why.
 pub fn send_all() {
   (mailer, site_url) = (mail_settings.mailer(), mail_settings.site_url()) catch _ { return }
-  Notices {}.run_calls(database, :one_peer, queued => send(mailer, site_url, queued))
+
+  // Each person's mails go one at a time, so that a slow one can't arrive after a newer one.
+  options = queues.Options { max_concurrent_per_owner: 1 }
+  Notices {}.run_calls(
+    database,
+    :one_peer,
+    queued => send(mailer, site_url, queued),
+    options: options,
+  )
 }
 
 fn send(mailer: Mailer, site_url: Href, queued: queues.Job<Notice>) {
   member = database.members().get(queued.value.person_id) else return
   if not access.may_be_mailed(member) { return }
   address = smtp.Address.parse_international(member.name) else return
+  (subject, text) = queued.value.write(database.state()) else return
 
   link: Href = "{site_url}/jobs/{queued.value.job_id}"
   message = smtp.Mail {
     sender: smtp.Mailbox { name: "Next Turn", address: mailer.sender },
     to: [smtp.Mailbox { name: "", address }],
-    subject: queued.value.subject,
-    text: "{queued.value.text}\n\n{link}\n",
+    subject,
+    text: "{text}\n\n{link}\n",
   }
 
-  with mail.Transport = mailer.relay {
-    queues.require_sent(mail.try_send(queued.idempotency_key, message))
-  }
+  // A mailbox hides a second mail with the same key, and another try may say something new.
+  key = "{queued.idempotency_key} {text}"
+  with mail.Transport = mailer.relay { queues.require_sent(mail.try_send(key, message)) }
 }

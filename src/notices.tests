@@ -1,4 +1,4 @@
-import server/scenarios { Checkpoint, PeerResponse, checkpoint, last_as_reply, set_peer, wait }
+import server/scenarios { Checkpoint, checkpoint, last_as_reply, set_peer, wait }
 import ./account { signed_in }
 import ./corrections { entering }
 import ./field { set_up }
@@ -127,17 +127,29 @@ test "a confirmation that was held up doesn't follow the news that the job is of
     (field, (ann, _)) = (set_up(), invited("Ann"))
     id = field.post("2027-03-10")
     field.volunteer(ann, id)
-    relay: PeerResponse = each(:down, :slow(8s))
     sent = mail_from(() => {
-      set_peer("smtp", relay)
+      set_peer("smtp", :down)
       field.confirm(id)
-      wait(if relay is :down { 5m } else { 1s })
+      wait(5m)
       set_peer("smtp", :ok)
       field.sam.send(Server.jobs.call_off(field.posting(id)))
       wait(30m)
     })
 
     expect sent.last() == "ann: Called off: Pigging, Mar 10, 2027"
+  })
+}
+
+test "someone's next mail isn't begun until a slow relay has taken their last" with scenarios {
+  play(() => {
+    (field, _) = (set_up(), invited("Ann"))
+    wait(20s)
+    since = checkpoint()
+    set_peer("smtp", :slow(8s))
+    field.move(field.post("2027-03-10"), "2027-03-11")
+    wait(1m)
+    sent = since.outgoing_calls("MAIL ann@example.com")
+    expect sent.size == 2 and Duration.from_ms(sent[1].at - sent[0].at) >= 8s
   })
 }
 
@@ -177,4 +189,30 @@ test "mail that was held up says how the job stands now" (steps: [Step; 6]) with
     expect headlines.has("sam: A place is free")
       == (is_on and not has_crew and did.contains("gave up"))
   })
+}
+
+test "a notice that the last release left in the queue keeps its news" {
+  (subject, advice, news) = each(
+    ("Called off", "Sam called it off. You keep your place in line.", News.called_off),
+    (
+      "You're to help",
+      "If you can't come after all, say so, and the place goes to the next in line.",
+      News.confirmed(:help),
+    ),
+    (
+      "A place is free",
+      "Ann can't come, so the place to lead needs filling.",
+      News.place_given_up(:lead),
+    ),
+  )
+
+  saved = json.encode(NoticeV1 {
+    person_id: "bo",
+    job_id: "1",
+    subject: "{subject}: Pigging, Mar 10, 2027",
+    text: "Pigging at Miller 7, Mar 10, 2027, 7:30 AM.\n\n{advice}",
+  })
+
+  expect json.decode_saved<Notice>(saved)
+    == Notice { person_id: "bo", job_id: "1", news, sender: "Someone" }
 }
