@@ -3,6 +3,7 @@ import server/scenarios { wait }
 import ./field { details_on, set_up }
 import ./main { play }
 import ./people { invited }
+import ./board
 
 test "the longest wait is proposed, whoever answers first" with scenarios, test_tabs {
   play(() => {
@@ -59,6 +60,20 @@ test "nobody answers for a day that they weren't shown, or one that has passed" 
     wait(1h)
     expect field.decline(ann, id) fails e and e.message == "That job's day has passed."
     expect field.volunteer(ann, id) fails e and e.message == "That job's day has passed."
+  })
+}
+
+test "a trainee can't fill a job's history by changing their answer" with scenarios {
+  play(() => {
+    (field, (ann, _)) = (set_up(), invited("Ann"))
+    id = field.post("2027-03-10")
+    for _ in 0..20 {
+      field.volunteer(ann, id)
+      field.decline(ann, id)
+    }
+
+    expect field.volunteer(ann, id) fails e and e.message.contains("20 times")
+    expect field.sam.send(Server.board.one(id)).history.size == 41
   })
 }
 
