@@ -1,9 +1,11 @@
+import calls { Edit }
 import test_tabs { css }
-import server/scenarios { wait }
+import server/scenarios { stored_rows, wait }
 import ./field { details_on, set_up }
 import ./main { play }
 import ./people { invited }
 import ./board
+import ./account
 
 test "the longest wait is proposed, whoever answers first" with scenarios, test_tabs {
   play(() => {
@@ -74,6 +76,42 @@ test "a trainee can't fill a job's history by changing their answer" with scenar
 
     expect field.volunteer(ann, id) fails e and e.message.contains("20 times")
     expect field.sam.send(Server.board.one(id)).history.size == 41
+  })
+}
+
+type Request = volunteer | decline | rename
+
+fn row_count() -> Int {
+  ["names", "trainees", "progress", "jobs", "remarks", "history"].sum(it => stored_rows(it).size)
+}
+
+test "whatever a trainee repeats, the rows stop growing, and nobody is shut out" (
+  requests: [Request; 3],
+) with scenarios {
+  set_time_limit(2m)
+  play(() => {
+    (field, (ann, _), (bo, _)) = (set_up(), invited("Ann"), invited("Bo"))
+    (id, other_id) = (field.post("2027-03-10"), field.post("2027-03-11"))
+    posting = field.posting(id)
+    var counts: List<Int> = []
+    for _ in 0..30 {
+      for request in requests {
+        match request {
+          :volunteer => _ = ann.post_call(Server.answers.volunteer(posting))
+          :decline => ann.send(Server.answers.decline(posting))
+          :rename => _ = ann.send(Server.account.rename(Edit.of("Ann", "Ann")))
+        }
+      }
+
+      counts.push(row_count())
+    }
+
+    expect counts[24] == counts[29]
+    field.volunteer(bo, id)
+    field.volunteer(ann, other_id)
+    wait(25h)
+    field.volunteer(ann, id)
+    expect field.crew(id) == ["Ann proposed to watch"]
   })
 }
 
