@@ -36,6 +36,7 @@ Whatever anyone does:
 
 ## Other rules
 - Of two trainees who have waited since the same day, the one who started training first is ahead, and then the one who was let in first. Answering early gains nothing.
+- A trainee can put their name down for one job at most 20 times in 24 hours. They can always take it off.
 - A volunteer for a place that's already confirmed stands by, and the first in line is proposed if it comes free.
 - Names go down and crews are confirmed up to the end of the job's day. A job is recorded on its day or later, and a turn counts from the job's day, however late it's recorded.
 - A job whose day has passed holds its crew until it's closed or moved. Until then, another crew of that kind isn't confirmed if one of them has volunteered for it and could be ahead of someone who is proposed, whether they completed their part or missed it.

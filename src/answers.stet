@@ -30,8 +30,24 @@ export mutation volunteer(
     fail calls.invalid("You've led this kind of job, so its places are for others now.")
   }
 
+  if times_volunteered_lately(db, tx, id) >= max_times_a_day {
+    fail calls.invalid(
+      "You've put your name down for this job {max_times_a_day} times in a day. Try again tomorrow."
+    )
+  }
+
   db.jobs.put(id, saved.with_volunteer(tx.user_id))
   history.add(edit db, edit tx, id, :volunteered)
+}
+
+// Every answer stays in the job's history, so a script could otherwise fill that. Saying no needs
+// no limit, since it adds nothing when it's repeated.
+const max_times_a_day = 20
+
+fn times_volunteered_lately(db: State, tx: Tx, job_id: Str) -> Int {
+  db.history.all().under(job_id).values().count(event => {
+    event.what is :volunteered and event.by_id == tx.user_id and event.at > tx.now - 24h
+  })
 }
 
 // This also gives up any place that they hold on the job.
