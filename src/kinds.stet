@@ -51,8 +51,7 @@ export mutation remove(_: Staff, edit db: State, seen: Seen<ListedKind>) {
 }
 
 pub fn is_in_use(db: State, id: Str) -> Bool {
-  db.jobs.count_by(it => it.kind, id) > 0
-    or db.trainees.all().keys().any(trainee_id => db.progress.has((trainee_id, id)))
+  db.jobs.count_by(it => it.kind, id) > 0 or db.progress.all().keys().any(key => key.1 == id)
 }
 
 fn save(edit db: State, id: Str, details: KindDetails) {

@@ -178,7 +178,7 @@ pub State is saved_state.Stored {
 
   // These are tested on all the rows when a new release starts, too.
   fn invariants(before: State, after: State, edit checks: saved_state.Checks) {
-    State { trainees, kinds, jobs, remarks, .. } = after
+    State { trainees, kinds, progress, jobs, remarks, .. } = after
     kind_exists = jobs.all_new_values(before.jobs, job => job.kind_id, id => kinds.has(id))
     kept_kind_exists = checks.keeps_rule("a job's kind exists", kind_exists)
     proved require kept_kind_exists
@@ -190,6 +190,15 @@ pub State is saved_state.Stored {
     kept_has_no_jobs_left =
       checks.keeps_rule("a kind that has jobs isn't removed", has_no_jobs_left)
     proved require kept_has_no_jobs_left
+
+    // Logbooks are shown by kind, so those turns would vanish with no line in anyone's history.
+    has_no_turns_left = kinds.all_changes(before.kinds, (id, _, _) => {
+      kinds.has(id) or not progress.all().keys().any(key => key.1 == id)
+    })
+
+    kept_has_no_turns_left =
+      checks.keeps_rule("a kind that has turns isn't removed", has_no_turns_left)
+    proved require kept_has_no_turns_left
 
     // Its owner is who may read it.
     owned_by_subject = remarks.all_changes(before.remarks, ((trainee_id, _), _, remark) => {
@@ -214,6 +223,14 @@ pub State is saved_state.Stored {
     numbers_differ = trainees.size() >= before.trainees.size()
       and trainees.all_changes(before.trainees, (id, _, _) => validity.has_own_number(after, id))
     checks.guard_rule("no two trainees have the same number", numbers_differ)
+
+    // A tie is settled by number, and every earlier trainee's is below the table's old size.
+    numbers_rise = trainees.all_changes(before.trainees, (_, was, now) => {
+      was is not none or (now else return true).number >= before.trainees.size()
+    })
+
+    kept_rising = checks.keeps_rule("whoever is let in later has a later number", numbers_rise)
+    proved require kept_rising
 
     // The proof for a start can't get from those guards to every row, so this walks the tables.
     is_start = before.trainees.size() == 0 and before.jobs.size() == 0

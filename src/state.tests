@@ -362,6 +362,18 @@ test "no two trainees have the same number, now or when the next is let in" {
   expect broken("sam", db => db.trainees.remove("di")).contains("never removed")
 }
 
+test "someone who is let in can't be numbered ahead of those who already were" {
+  expect broken("sam", db => let_in(edit db, "ed", number: -1)).contains("let in later")
+}
+
+test "a kind that has turns isn't removed" {
+  var before = sample_state()
+  before.kinds.put("oil", Kind { name: "Hot oiling" })
+  expect broken("sam", before: before, db => db.kinds.remove("oil")) == ""
+  before.progress.put(("cy", "oil"), Progress { watched: turn_on("2026-06-01") })
+  expect broken("sam", before: before, db => db.kinds.remove("oil")).contains("has turns")
+}
+
 test "a job's crew are among its volunteers" {
   expect broken("ann", before: with_crew(Crew { watch: "ann" }), db => {
     change_job(edit db, job => { job.volunteers = ["bo", "cy"] })
