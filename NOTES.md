@@ -5,10 +5,15 @@ The brief is silent on these. Each says what the app does today.
 
 - **May a trainee repeat a step?** No. A trainee is eligible only for their next step at that kind of job, and one who has led it is finished. A place that no volunteer is ready for stays empty.
 - **When does a wait begin?** It's counted for each kind of job: from the day of the trainee's last completed turn at it, or else from the day that they started training.
-- **May one trainee hold places on two jobs of one kind?** No, since the second would be a repeat. It goes to the next in line, until the first job is recorded or called off, or they give that place up.
+- **May one trainee hold places on two jobs of one kind?** No, since the second would be a repeat. It goes to the next in line, until the first job is recorded or called off, or they give that place up. So someone who is confirmed for a job a year away is passed over for next week's, and doesn't get that back if the far job is then called off. They could instead be offered the sooner place in exchange.
+- **Should a crew be confirmed only after everyone has had time to answer?** A senior can confirm as soon as one name is down, and that place is then kept. The page tells them who is further up the line and hasn't answered. There could be a least time after posting.
+- **Should a late job hold up the next crew?** It does, when one of its crew could be first in line (see Other rules). Otherwise they'd lose a place because a senior was slow to record. A warning would get in the way less, but wouldn't prevent that.
 - **May a senior overrule the proposal?** No. But a senior may release someone from a confirmed crew, as when they phone in sick. They may also correct a logbook or a start date, or take someone out of training. Those could be used to favor someone, so everyone can see who did them.
 - **Does striking a turn change the job that gave it?** Its saved row stays as it was. But its page and the table of past jobs go by the logbook, so they show that part as not completed, and the job's history gains a line about the strike. Entering the turn again by hand doesn't undo that.
 - **Does a leaver keep their place on a job that's put off?** No. Moving a job to any other day, even today, releases anyone on its crew who has left training. If they did their part before they left, a senior can enter that turn by hand.
+- **May people change their own name, or share one?** Yes, and it isn't logged. The history shows today's names, so a senior who takes a colleague's name makes their own corrections look like the colleague's. Renaming could be logged, or left to an admin.
+- **Who hears that a place is free, if the senior who posted the job has been disabled?** Nobody is mailed, though the Jobs page shows it. All the seniors could be.
+- **May a turn be dated before its trainee's start?** Yes, so a paper logbook can be copied in before the start date is corrected. A slip in the year can then put someone at the front of a line, where everyone can see it.
 - **Is the admin a senior?** Yes: a senior who also gives out roles.
 
 ## Rules that must always hold
