@@ -12,6 +12,7 @@ import ./main { play }
 import ./model/progress { day }
 import ./people { id_of, invited }
 import ./answers
+import ./jobs
 
 // Everyone who has been let in works on the same jobs, so this is about roles. It finds each export
 // by itself, and fails if one lets in a role that `set_up_users` says it should refuse.
@@ -120,6 +121,7 @@ fn use_rare_routes(senior: TestClient, trainee: TestClient, name: Str, trainee_i
 
   oiling_id = senior.send(Server.kinds.add(KindDetails { name: "Oiling for {name}" }))
   oiling = Field { sam: copy senior, kind_id: oiling_id }
+  senior.send(Server.jobs.call_off(oiling.posting(oiling.post("2027-03-02"))))
   id = oiling.post("2027-03-01")
   oiling.volunteer(trainee, id)
   oiling.confirm(id)
