@@ -23,7 +23,7 @@ test "each route refuses the roles that it isn't for" with scenarios {
 
 // Each seed takes nearly a minute to find its way to every route, so this doesn't try all 128.
 test "no request breaks a rule or gets a 500" with scenarios {
-  set_time_limit(5m)
+  set_time_limit(10m)
   request_search.run(play, each(0, 1, 2, 3), set_up_users)
 }
 
@@ -125,6 +125,9 @@ fn use_rare_routes(senior: TestClient, trainee: TestClient, name: Str, trainee_i
   id = oiling.post("2027-03-01")
   oiling.volunteer(trainee, id)
   oiling.confirm(id)
+  senior.send(oiling.releasing(id, trainee_id))
+  oiling.volunteer(trainee, id)
+  oiling.confirm(id)
 
   spare = KindDetails { name: "Spare for {name}" }
   spare_id = senior.send(Server.kinds.add(spare))
@@ -132,4 +135,9 @@ fn use_rare_routes(senior: TestClient, trainee: TestClient, name: Str, trainee_i
 
   senior.send(Server.people.invite("unsure-{name}", "unsure-{name}@example.com", :trainee))
   senior.send(Server.people.withdraw(id_of(senior, "unsure-{name}")))
+
+  _ = joined("stray-{name}")
+  stray_id = id_of(senior, "stray-{name}")
+  senior.send(Server.people.turn_away(stray_id))
+  senior.send(Server.people.set_disabled(stray_id, false))
 }

@@ -81,9 +81,7 @@ export mutation call_off(_: Staff, edit db: State, edit tx: Tx, seen: Seen<Posti
   seen.check_unchanged(Posting(id, saved))
   db.jobs.put(id, Job { ..saved, status: :called_off })
   history.add(edit db, edit tx, id, :called_off)
-  for trainee_id in saved.volunteers {
-    notices.tell(db, edit tx, trainee_id, id, :called_off)
-  }
+  for trainee_id in saved.volunteers { notices.tell(db, edit tx, trainee_id, id, :called_off) }
 }
 
 // A day far ahead is most likely a slip, and would keep its crew from other jobs until then.
