@@ -2,15 +2,18 @@
 import calls { Edit, ExportCall, Seen }
 import time { TimeOfDay }
 import server/scenarios { TestClient }
+import ./account { signed_in }
 import ./board { JobCard }
 import ./crews { Lineup }
 import ./jobs { JobDetails, Posting }
 import ./kinds { KindDetails }
 import ./model/kind { Notes }
 import ./model/progress { day }
-import ./people { invited }
+import ./people { id_of, invited }
 import ./recording { Part, Report }
 import ./answers
+import ./corrections
+import ./logbooks
 
 // Sam is a senior, and `kind_id` is the kind of job that Sam posts, which starts as pigging.
 pub data Field { sam: TestClient, kind_id: Text }
@@ -18,6 +21,31 @@ pub data Field { sam: TestClient, kind_id: Text }
 pub fn set_up() -> Field {
   (sam, _) = invited("Sam", :senior)
   Field { sam, kind_id: sam.send(Server.kinds.add(KindDetails { name: "Pigging" })) }
+}
+
+// A field with an admin, the seniors Sam and Pat, and the trainees Ann and Bo. Ann was let in before
+// Bo, and both started on March 1, 2026.
+pub data Team {
+  field: Field,
+  admin: TestClient,
+  ann: TestClient,
+  bo: TestClient,
+  sam_id: Text,
+  pat_id: Text,
+  ann_id: Text,
+  bo_id: Text,
+}
+
+pub fn set_up_team() -> Team {
+  (field, admin, (_, pat_id)) = (set_up(), signed_in("admin"), invited("Pat", :senior))
+  ((ann, ann_id), (bo, bo_id)) = (invited("Ann"), invited("Bo"))
+  for id in [copy ann_id, copy bo_id] { field.set_start(id, "2026-03-01") }
+  Team { field, admin, ann, bo, sam_id: id_of(admin, "Sam"), pat_id, ann_id, bo_id }
+}
+
+pub fn Field.set_start(self, trainee_id: Str, to_day: Str) {
+  started = @sam.send(Server.logbooks.one(trainee_id)).started
+  _ = @sam.send(Server.corrections.set_start(trainee_id, Edit.of(started, day(to_day))))
 }
 
 pub fn details_on(text: Str) -> JobDetails {
