@@ -1,10 +1,13 @@
 import calls { Edit }
-import server/scenarios { TestClient }
-import ./account { UserName }
+import server/scenarios { TestClient, anonymous, checkpoint }
+import ./account { UserName, joined_as, mailed_code, signed_in }
 import ./corrections { entering }
-import ./field { set_up_team }
+import ./field { Field, set_up, set_up_team }
 import ./main { play }
+import ./roles { Role }
+import ./board
 import ./logbooks
+import ./reset
 import ./people
 
 const taken = "That name is taken."
@@ -30,5 +33,192 @@ test "a senior can't pass their corrections off as a colleague's" with scenarios
     expect lines_about(team.bo, team.bo_id)[0].starts_with("Pat R. (formerly Sam) entered a turn")
     rename(sam, "Sam")
     expect lines_about(team.bo, team.bo_id)[0].starts_with("Sam entered a turn")
+  })
+}
+
+// ## Every way of coming by a name
+
+// Each spelling has the number of the name that it spells, so the model doesn't compare texts.
+const spellings: List<(UserName, Int)> = [
+  ("Pat", 0),
+  (" pAT ", 0),
+  ("Zoë Diaz", 1),
+  ("ZOË \u{a0} diaz", 1),
+  ("ZoëDiaz", 2),
+  ("Cy", 3),
+  ("sam", 4),
+]
+
+const sams_name = 4
+
+type Spelling = Int where 0 <= it < 7
+type Who = Int where 0 <= it < 3
+
+type Step =
+  | join(Spelling)
+  | invite(Spelling, is_senior: Bool)
+  | accept
+  | withdraw
+  | rename(Spelling)
+  | let_in
+  | set_role(Role)
+  | disable_or_enable
+
+// `lines` has each history line that names them: its job's id, and the text around the name.
+data Account {
+  id: Text,
+  name: Spelling,
+  original: Spelling? = none,
+  role: Role = :newcomer,
+  invitation_code: Text? = none,
+  is_disabled: Bool = false,
+  lines: List<(Text, Text, Text)> = [],
+}
+
+data Office { field: Field, admin: TestClient, accounts: List<Account?> = [none, none, none] }
+
+fn text_of(spelling: Spelling) -> UserName { spellings[spelling].0 }
+fn is_same(one: Spelling, other: Spelling) -> Bool { spellings[one].1 == spellings[other].1 }
+
+fn Office.is_anothers(self, who: Int, name: Spelling) -> Bool {
+  spellings[name].1 == sams_name or [0, 1, 2].any(other => {
+    account = @accounts[other] else return false
+    original = account.original else return false
+    other != who and (is_same(name, account.name) or is_same(name, original))
+  })
+}
+
+// Returns whether the call was accepted, which it has to be unless the name `is_taken`.
+fn is_accepted(is_taken: Bool, call: fn() fails calls.CallError) -> Bool {
+  call() catch e {
+    expect is_taken and e.message == taken
+    return false
+  }
+
+  expect not is_taken
+  true
+}
+
+fn Office.id_at(self, who: Int) -> Text {
+  everyone = @admin.send(Server.people.list())
+  copy (everyone.first_where(it => it.email == "p{who}@example.com") else never).id
+}
+
+// A step is skipped if it would be refused for a reason other than the name.
+fn Office.take_step(edit self, who: Int, step: Step) {
+  if step is :invite(name, is_senior) { return @invite(who, name, is_senior) }
+  var account = @accounts[who] else {
+    :join(name) = step else return
+    _ = joined_as("p{who}", text_of(name))
+    @accounts[who] = Account { id: @id_at(who), name }
+    return
+  }
+
+  match (step, copy account.invitation_code) {
+    (:accept, some(code)) => {
+      anonymous().send(Server.reset.set_password(code, "a-password"))
+      account.invitation_code = none
+    }
+    (:withdraw, some(_)) => {
+      @admin.send(Server.people.withdraw(account.id))
+      @accounts[who] = none
+      return
+    }
+    (:rename(name), none) if not account.is_disabled => {
+      is_taken = account.role is not :newcomer and name != account.name and @is_anothers(who, name)
+      if is_accepted(is_taken, () => rename(signed_in("p{who}"), text_of(name))) {
+        account.name = name
+      }
+    }
+    (:let_in, _) if account.role is :newcomer =>
+      @give_role(who, edit account, :trainee, Server.people.let_in(account.id))
+    (:set_role(role), _) =>
+      @give_role(who, edit account, role, Server.people.set_role(account.id, role))
+    (:disable_or_enable, none) => {
+      account.is_disabled = not account.is_disabled
+      @admin.send(Server.people.set_disabled(account.id, account.is_disabled))
+    }
+    else => return
+  }
+
+  if account.lines.is_empty() and account.invitation_code is none and not account.is_disabled {
+    account.lines = @leave_lines(who, account)
+  }
+
+  @accounts[who] = account
+}
+
+fn Office.invite(edit self, who: Int, name: Spelling, is_senior: Bool) {
+  if @accounts[who] is some(account) and account.invitation_code is none { return }
+  role: Role = if is_senior { :senior } else { :trainee }
+  is_taken = @accounts[who]?.name != name and @is_anothers(who, name)
+  (inviting, since) =
+    (Server.people.invite(text_of(name), "p{who}@example.com", role), checkpoint())
+  if not is_accepted(is_taken, () => @admin.send(inviting)) { return }
+  invitation_code = mailed_code("p{who}", since)
+  @accounts[who] = Account { id: @id_at(who), name, original: name, role, invitation_code }
+}
+
+fn Office.give_role(self, who: Int, edit account: Account, role: Role, call: calls.ExportCall<()>) {
+  is_coming_in = account.role is :newcomer and role is not :newcomer
+  is_taken = is_coming_in and @is_anothers(who, account.name)
+  if not is_accepted(is_taken, () => @admin.send(call)) { return }
+  account.role = role
+  if is_coming_in { account.original = account.original else account.name }
+}
+
+fn Office.leave_lines(self, who: Int, account: Account) -> List<(Text, Text, Text)> {
+  if account.role is :newcomer { return [] }
+  person = signed_in("p{who}")
+  if account.role is not :trainee {
+    return [(Field { ..@field, sam: person }.post("2027-03-10"), "", " posted the job.")]
+  }
+
+  id = @field.post("2027-03-10")
+  @field.volunteer(person, id)
+  @field.confirm(id)
+  @field.sam.send(@field.releasing(id, account.id))
+  [
+    (copy id, "", " put their name down."),
+    (copy id, "Sam confirmed ", " to watch."),
+    (copy id, "Sam released ", " from the place to watch."),
+  ]
+}
+
+fn Office.check_lines(self) {
+  var originals = Set.of([sams_name])
+  for account in @accounts.filter_map(it => it) {
+    original = account.original else continue
+
+    // Each line gives an original name, so it's the harm if two people could ever have the same.
+    expect not originals.has(spellings[original].1)
+    originals.add(spellings[original].1)
+
+    formerly = if is_same(account.name, original) { "" } else { " (formerly {text_of(original)})" }
+    for (job_id, before, after) in account.lines {
+      lines = @admin.send(Server.board.one(job_id)).history.map(entry => entry.text)
+      expect lines.has("{before}{text_of(account.name)}{formerly}{after}")
+    }
+  }
+}
+
+test "however people come by their names, each history line says whose it is" (
+  arrivals: [(Spelling, Bool); 3],
+  steps: [(Who, Step); 30],
+) with scenarios {
+  set_time_limit(2m)
+  play(() => {
+    var office = Office { field: set_up(), admin: signed_in("admin") }
+
+    // Random steps seldom get anyone in, so each person tries that first.
+    for who, (name, is_invited) in arrivals {
+      office.take_step(who, if is_invited { :invite(name, who == 0) } else { :join(name) })
+      office.take_step(who, if is_invited { :accept } else { :let_in })
+    }
+
+    for (who, step) in steps {
+      office.take_step(who, step)
+      office.check_lines()
+    }
   })
 }
