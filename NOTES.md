@@ -11,7 +11,6 @@ The brief is silent on these. Each says what the app does today.
 - **May a senior overrule the proposal?** No. But a senior may release someone from a confirmed crew, as when they phone in sick. They may also correct a logbook or a start date, or take someone out of training. Those could be used to favor someone, so everyone can see who did them.
 - **Does striking a turn change the job that gave it?** Its saved row stays as it was. But its page and the table of past jobs go by the logbook, so they show that part as not completed, and the job's history gains a line about the strike. Entering the turn again by hand doesn't undo that.
 - **Does a leaver keep their place on a job that's put off?** No. Moving a job to any other day, even today, releases anyone on its crew who has left training. If they did their part before they left, a senior can enter that turn by hand.
-- **May people change their own name, or share one?** Yes, and it isn't logged. The history shows today's names, so a senior who takes a colleague's name makes their own corrections look like the colleague's. Renaming could be logged, or left to an admin.
 - **Who hears that a place is free, if the senior who posted the job has been disabled?** Nobody is mailed, though the Jobs page shows it. All the seniors could be.
 - **May a turn be dated before its trainee's start?** Yes, so a paper logbook can be copied in before the start date is corrected. A slip in the year can then put someone at the front of a line, where everyone can see it.
 - **Is the admin a senior?** Yes: a senior who also gives out roles.
@@ -38,6 +37,8 @@ Whatever anyone does:
 9. A senior's remark on a turn is seen only by that trainee and the seniors.
 10. A confirmed place is kept until it's given up or released, even if someone who has waited longer puts their name down afterward. Nobody takes another person's name down, except by releasing them from a crew.
 11. A part that's recorded as completed gains its turn. Any other change to someone's turns, start date or being in training is in their history, with who made it. Nobody corrects their own logbook or start date.
+12. No rename makes one person's history lines read as another's.
+13. A visitor or newcomer learns nothing of anyone else's name.
 
 ## Other rules
 - Of two trainees who have waited since the same day, the one who started training first is ahead, and then the one who was let in first. Answering early gains nothing.
@@ -52,4 +53,7 @@ Whatever anyone does:
 - A kind of job can be removed only while it has no jobs and no turns.
 - A senior may enter a trainee's next turn by hand, or strike their last one, unless the trainee holds a place on that kind of job. A turn or a start date that's entered by hand has to be in the last twenty years.
 - A trainee may be on crews of two kinds on one day. Both jobs show a warning.
+- A person's original name is the one under which they were first let in or added, or last invited. Once their name is another, each history line that names them gives both, as in "Pat R. (formerly Sam)".
+- A rename, an invitation or any way of letting someone in is refused if the name is the present or original name of another who was let in or invited, even one who has since been disabled or made a newcomer. Names that differ only in case or extra spaces are the same name. A withdrawn invitation frees its name.
+- A visitor's or newcomer's own choice of name is never refused as taken, and an admin is always added at a start. A name that's already shared may stay, through a change of role, being disabled and enabled, or an invitation that's sent again. But nobody goes back to it after a rename, or is let in under it.
 - Days are those of the server's time zone.

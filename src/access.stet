@@ -31,6 +31,11 @@ pub fn viewer(user: User) -> Viewer {
 
 fn is_let_in(rank: Int) -> Bool { rank >= Role.trainee.rank() }
 
+// A `User` has the role that their request began with, and they may have been let in since.
+pub fn is_in_now(tx: Tx, id: Str) -> Bool {
+  tx.members.get(id) is some(member) and is_let_in(member.role)
+}
+
 // Mail tells what a job's page does, so it's only for someone who could open that.
 pub fn may_be_mailed(member: Member) -> Bool {
   is_let_in(member.role) and not member.disabled and not member.invited

@@ -4,7 +4,7 @@ import server/request_search
 import server/scenarios { TestClient, anonymous }
 import server/two_worlds
 import /share/places { Place }
-import ./account { joined, signed_in }
+import ./account { joined, joined_as, signed_in }
 import ./corrections { entering, striking }
 import ./field { Field, set_up }
 import ./kinds { KindDetails, ListedKind }
@@ -39,6 +39,21 @@ test "only a senior can tell what a member's email address is" with scenarios {
       () => admin.post_call(Server.people.invite("Ann", "ann@example.com", :trainee)),
       () => admin.post_call(Server.people.invite("Ann", "amy@example.com", :trainee)),
     )
+  })
+}
+
+test "a visitor or a newcomer can't tell what anyone is called" with scenarios {
+  set_time_limit(5m)
+  two_worlds.run(play, worlds => {
+    (admin, flo) = (signed_in("admin"), joined("flo"))
+    _ = worlds.secretly_either(
+      owner: admin,
+      outsiders: [copy flo, anonymous()],
+      () => admin.post_call(Server.people.invite("Ann", "ann@example.com", :trainee)),
+      () => admin.post_call(Server.people.invite("Amy", "ann@example.com", :trainee)),
+    )
+    _ = joined_as("stranger", "Ann")
+    _ = flo.post_call(Server.account.rename(Edit.of("flo", "Ann")))
   })
 }
 

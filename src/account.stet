@@ -1,8 +1,10 @@
 // Joining, signing in, and a user's own account.
 import calls { Edit }
-import server/backend { Password, Session, User }
+import server/backend { Password, Session, Tx, User }
 import ../share/joining { anyone_may_join }
+import ./access
 import ./account_mail
+import ./names
 import ./roles { Role }
 import ./state { database, State }
 
@@ -26,8 +28,12 @@ export query me(user: User, db: State) -> Me {
   }
 }
 
-export mutation rename(user: User, edit db: State, name: Edit<UserName>) -> UserName {
-  new_name = name.over(own_name(db, user))
+export mutation rename(user: User, edit db: State, edit tx: Tx, name: Edit<UserName>) -> UserName {
+  old_name = own_name(db, user)
+  new_name = name.over(old_name)
+  if new_name == old_name { return new_name }
+
+  if access.is_in_now(tx, user.id) { names.check_is_free(db, user.id, new_name) }
   db.names.put(user.id, new_name)
   new_name
 }

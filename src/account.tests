@@ -20,7 +20,7 @@ pub fn joined_as(mailbox: Str, name: UserName) -> TestClient {
   as_user(mailbox).with_login(post_join(mailbox, name, mailed_code(mailbox, since)))
 }
 
-pub fn post_join(mailbox: Str, name: UserName, code: Text?) -> Reply {
+fn post_join(mailbox: Str, name: UserName, code: Text?) -> Reply {
   anonymous().post_call(Server.account.join(name, "{mailbox}@example.com", "a-password", code))
 }
 

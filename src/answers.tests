@@ -82,7 +82,9 @@ test "a trainee can't fill a job's history by changing their answer" with scenar
 type Request = volunteer | decline | rename
 
 fn row_count() -> Int {
-  ["names", "trainees", "progress", "jobs", "remarks", "history"].sum(it => stored_rows(it).size)
+  ["names", "original_names", "trainees", "progress", "jobs", "remarks", "history"].sum(
+    it => stored_rows(it).size
+  )
 }
 
 test "whatever a trainee repeats, the rows stop growing, and nobody is shut out" (

@@ -23,8 +23,8 @@ pub fn set_up() -> Field {
   Field { sam, kind_id: sam.send(Server.kinds.add(KindDetails { name: "Pigging" })) }
 }
 
-// A field with an admin, the seniors Sam and Pat, and the trainees Ann and Bo. Ann was let in before
-// Bo, and both started on March 1, 2026.
+// A field with an admin, the seniors Sam and Pat, and the trainees Ann and Bo. Ann was let in
+// before Bo, and both started on March 1, 2026.
 pub data Team {
   field: Field,
   admin: TestClient,

@@ -1,9 +1,9 @@
 // Who did what, and when. Everyone can read it, so that nobody has to take a crew on trust.
 import server/backend { Tx }
 import ./access { Viewer }
-import ./account { name_of }
 import ./calendar { written }
 import ./model/event { Event, Happening }
+import ./names { in_history }
 import ./state { State }
 
 pub data Entry { key id: Text, at: Moment, text: Text }
@@ -18,7 +18,7 @@ pub fn entries(db: State, viewer: Viewer, subject_id: Str) -> List<Entry> {
   access.events(db, viewer, subject_id).map(((id, event)) => Entry {
     id,
     at: event.at,
-    text: "{name_of(db, event.by_id)} {describe(db, event.what)}.",
+    text: "{in_history(db, event.by_id)} {describe(db, event.what)}.",
   })
 }
 
@@ -31,10 +31,11 @@ fn describe(db: State, what: Happening) -> Text {
     :volunteered => "put their name down"
     :declined => "can't come"
     :gave_up(place) => "can't come, and gave up the place to {place.name}"
-    :confirmed(place, id) => "confirmed {name_of(db, id)} to {place.name}"
-    :released(place, id) => "released {name_of(db, id)} from the place to {place.name}"
-    :recorded(place, id, true) => "recorded that {name_of(db, id)} {place.done}"
-    :recorded(place, id, false) => "recorded that {name_of(db, id)} didn't complete {place.doing}"
+    :confirmed(place, id) => "confirmed {in_history(db, id)} to {place.name}"
+    :released(place, id) => "released {in_history(db, id)} from the place to {place.name}"
+    :recorded(place, id, true) => "recorded that {in_history(db, id)} {place.done}"
+    :recorded(place, id, false) =>
+      "recorded that {in_history(db, id)} didn't complete {place.doing}"
     :turn_entered(kind, place, day) => "entered a turn {place.doing} on {written(day)} ({kind})"
     :turn_struck(kind, place, day) => "struck the turn {place.doing} on {written(day)} ({kind})"
     :start_moved(from, to) => "moved the start date from {written(from)} to {written(to)}"

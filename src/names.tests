@@ -1,5 +1,6 @@
 import calls { Edit }
-import server/scenarios { TestClient, anonymous, checkpoint }
+import tasks
+import server/scenarios { TestClient, anonymous, checkpoint, kill, start, wait }
 import ./account { UserName, joined_as, mailed_code, signed_in }
 import ./corrections { entering }
 import ./field { Field, set_up, set_up_team }
@@ -8,7 +9,8 @@ import ./roles { Role }
 import ./board
 import ./logbooks
 import ./reset
-import ./people
+import ./people { id_of, invited }
+import ./recording { Outcome, Part, Report }
 
 const taken = "That name is taken."
 
@@ -33,6 +35,109 @@ test "a senior can't pass their corrections off as a colleague's" with scenarios
     expect lines_about(team.bo, team.bo_id)[0].starts_with("Pat R. (formerly Sam) entered a turn")
     rename(sam, "Sam")
     expect lines_about(team.bo, team.bo_id)[0].starts_with("Sam entered a turn")
+  })
+}
+
+test "a newcomer may choose a name that's taken, but isn't let in under it" with scenarios {
+  play(() => {
+    team = set_up_team()
+    (field, diaz) = (copy team.field, joined_as("diaz", "Bo"))
+    id = diaz.send(Server.account.me()).id
+    letting_in = each(Server.people.let_in(id), Server.people.set_role(id, :trainee))
+    expect team.admin.send(letting_in) fails e and e.message == taken
+    expect diaz.send(Server.board.open_jobs()) fails e and e.code == "newcomer"
+
+    rename(diaz, "Bo Diaz")
+    team.admin.send(letting_in)
+    job_id = field.post("2027-03-10")
+    field.volunteer(diaz, job_id)
+    expect diaz.send(Server.board.one(job_id)).history[0].text == "Bo Diaz put their name down."
+  })
+}
+
+test "an invitation needs a name that's free, and holds it until it's withdrawn" with scenarios {
+  play(() => {
+    sam = set_up_team().field.sam
+    (everyone, since) = (sam.send(Server.people.list()), checkpoint())
+    expect sam.send(Server.people.invite("ann", "new@example.com", :trainee)) fails e
+      and e.message == taken
+    wait(1m)
+    expect sam.send(Server.people.list()) == everyone and since.outgoing_calls("MAIL").is_empty()
+
+    for _ in 0..2 {
+      sam.send(Server.people.invite("Cy", "cy@example.com", :trainee))
+    }
+
+    elsewhere = Server.people.invite("Cy", "other@example.com", :trainee)
+    expect sam.send(elsewhere) fails e and e.message == taken
+    sam.send(Server.people.withdraw(id_of(sam, "Cy")))
+    sam.send(elsewhere)
+  })
+}
+
+test "a record names a trainee as they were, too" with scenarios {
+  play(() => {
+    team = set_up_team()
+    (field, id) = (copy team.field, team.field.post("2027-03-01"))
+    field.volunteer(team.ann, id)
+    field.confirm(id)
+    (outcome, words) =
+      each((Outcome.completed, "watched"), (Outcome.not_completed, "didn't complete watching"))
+
+    field.sam.send(Server.recording.record(field.lineup(id), Report { watch: Part { outcome } }))
+    rename(team.ann, "Annie")
+    expect team.bo.send(Server.board.one(id)).history[0].text
+      == "Sam recorded that Annie (formerly Ann) {words}."
+  })
+}
+
+test "an admin is added at a start even if their name is taken" with scenarios {
+  play(() => {
+    kill()
+    start(["ADMIN_EMAIL=second@example.com"])
+    second = signed_in("second")
+    expect second.send(Server.people.list()).map(it => it.name) == ["Admin", "Admin"]
+
+    (_, ann_id) = invited("Ann")
+    rename(second, "Ray")
+    second.send(Server.people.set_disabled(ann_id, true))
+    expect lines_about(second, ann_id) == ["Ray (formerly Admin) took them out of training."]
+  })
+}
+
+test "of those who reach for one name at once, just one comes in with it" with scenarios {
+  play(() => {
+    (field, admin, flo) = (set_up(), signed_in("admin"), joined_as("flo", "Cy"))
+    flo_id = flo.send(Server.account.me()).id
+    simulate(only: [], () => {
+      replies = tasks.map_index(3, i => match i {
+        0 => field.sam.post_call(Server.account.rename(Edit.of("Sam", "Cy")))
+        1 => admin.post_call(Server.people.invite("Cy", "cy@example.com", :trainee))
+        else => admin.post_call(Server.people.let_in(flo_id))
+      })
+
+      expect replies.count(reply => reply.status() < 300) == 1
+    })
+  })
+}
+
+test "a newcomer can't slip in a rename as they're let in" with scenarios {
+  play(() => {
+    (field, flo) = (set_up(), joined_as("flo", "Flo"))
+    flo_id = flo.send(Server.account.me()).id
+    renaming = Server.account.rename(Edit.of("Flo", "Sam"))
+    sender = flo.with_slow_body(each(0s, 2s))
+    simulate(only: [], () => {
+      replies = tasks.map_index(2, i => {
+        if i == 0 {
+          sender.post_call(renaming)
+        } else {
+          field.sam.post_call(Server.people.let_in(flo_id))
+        }
+      })
+
+      expect replies.count(reply => reply.status() < 300) == 1
+    })
   })
 }
 

@@ -13,6 +13,7 @@ import ./access
 import ./account
 import ./account { UserName }
 import ./account_mail
+import ./names
 import ./roles
 import ./roles { Role }
 import ./roster
@@ -26,7 +27,11 @@ pub fn add_first_admin() {
     "ADMIN_PASSWORD",
     database,
     Role.admin.rank(),
-    (draft, admin) => { draft.state.names.insert(admin.id, "Admin") },
+    (draft, admin) => {
+      // This may be the only way back in, so it works even if the name is taken.
+      draft.state.names.insert(admin.id, "Admin")
+      draft.state.original_names.insert(admin.id, "Admin")
+    },
   )
 }
 
@@ -76,21 +81,24 @@ Invitation is backend.Change {
     access.check_may_give(staff, @role)
     member = password_reset.invite(edit tx, @email, members.as_staff(staff), database)
     members.set_role(edit tx, member.id, @role.rank(), members.as_staff(staff), database)
+    is_sent_again = db.original_names.get(member.id) == @name and db.names.get(member.id) == @name
+    if not is_sent_again { names.check_is_free(db, member.id, @name, field: "name") }
     db.names.put(member.id, @name)
+    db.original_names.put(member.id, @name)
     roster.follow_account(edit db, edit tx, member.id, @zone)
   }
 }
 
-// Removes someone who hasn't accepted, which ends their link and frees their address.
+// Removes someone who hasn't accepted, which ends their link and frees their address and name.
 export mutation withdraw(staff: Staff, edit db: State, edit tx: Tx, zone: ServerZone, id: Text) {
   members.withdraw_invitation(edit tx, id, members.as_staff(staff), database)
+  db.original_names.remove(id)
   roster.follow_account(edit db, edit tx, id, zone)
 }
 
 export mutation let_in(staff: Staff, edit db: State, edit tx: Tx, zone: ServerZone, id: Text) {
   check_is_newcomer(tx, id)
-  members.set_role(edit tx, id, Role.trainee.rank(), members.as_staff(staff), database)
-  roster.follow_account(edit db, edit tx, id, zone)
+  give_role(staff, edit db, edit tx, zone, id, :trainee)
 }
 
 export mutation turn_away(staff: Staff, edit _db: State, edit tx: Tx, id: Text) {
@@ -113,7 +121,18 @@ export mutation set_role(
   role: Role,
 ) {
   access.check_is_admin(staff)
+  give_role(staff, edit db, edit tx, zone, id, role)
+}
+
+fn give_role(staff: Staff, edit db: State, edit tx: Tx, zone: ServerZone, id: Str, role: Role) {
+  is_coming_in = role is not :newcomer and not access.is_in_now(tx, id)
   members.set_role(edit tx, id, role.rank(), members.as_staff(staff), database)
+  if is_coming_in {
+    name = db.names.get(id) else panic("every account is given a name")
+    names.check_is_free(db, id, name)
+    if not db.original_names.has(id) { db.original_names.insert(id, name) }
+  }
+
   roster.follow_account(edit db, edit tx, id, zone)
 }
 

@@ -23,6 +23,8 @@ pub data Remark { text: Notes, senior_id: Text }
 pub type State {
   // By user id. Show these to others, and not email addresses.
   pub names: store.Table<Text, UserName> = store.Table(),
+  // By user id, the name under which they were first let in or added, or last invited.
+  pub original_names: store.Table<Text, UserName> = store.Table(),
   pub trainees: store.Table<Text, Trainee> = store.Table(),                         // by user id
   pub kinds: store.Table<Text, Kind, store.InMemory, KindIndexes> = store.Table(),  // by id
   // By trainee and kind. There's no row until their first turn.
@@ -61,7 +63,7 @@ pub State is saved_state.Stored {
   // This runs after every change, whichever mutation, job or sign-up made it. If a rule is broken,
   // nothing is saved. `proved require` says that no change can break it in the first place.
   fn rules(before: State, after: State, edit tx: saved_state.Tx) {
-    State { names, trainees, kinds, progress, jobs: _, remarks, history } = after
+    State { names, original_names: _, trainees, kinds, progress, jobs: _, remarks, history } = after
     is_senior = tx.role >= Role.senior.rank()
 
     // ## Who may change what
