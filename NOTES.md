@@ -53,7 +53,7 @@ Whatever anyone does:
 - A kind of job can be removed only while it has no jobs and no turns.
 - A senior may enter a trainee's next turn by hand, or strike their last one, unless the trainee holds a place on that kind of job. A turn or a start date that's entered by hand has to be in the last twenty years.
 - A trainee may be on crews of two kinds on one day. Both jobs show a warning.
-- A person's original name is the one under which they were first let in or added, or last invited. Once their name is another, each history line that names them gives both, as in "Pat R. (formerly Sam)".
+- A person's original name is the one under which they were first let in or added, or last invited. For an account from an earlier release, it's the one that they had at the upgrade. Once their name is another, each history line that names them gives both, as in "Pat R. (formerly Sam)".
 - A rename, an invitation or any way of letting someone in is refused if the name is the present or original name of another who was let in or invited, even one who has since been disabled or made a newcomer. Names that differ only in case or extra spaces are the same name. A withdrawn invitation frees its name.
 - A visitor's or newcomer's own choice of name is never refused as taken, and an admin is always added at a start. A name that's already shared may stay, through a change of role, being disabled and enabled, or an invitation that's sent again. But nobody goes back to it after a rename, or is let in under it.
 - Days are those of the server's time zone.

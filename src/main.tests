@@ -5,7 +5,17 @@ import ./account { joined }  // so that stet eval has it
 // Starts the server and runs a scene.
 pub fn play(scene: fn()) { play_with([], scene) }
 
-pub fn play_with(more_settings: [Str], scene: fn()) {
+// The release before original names saved this in a scene. It has the admin, the senior Sam, and:
+// - Ann, who started on March 1, 2026, and whose watch at pigging is dated June 1, 2016
+// - Bo, who started that day too and watched on April 1, and another Bo at bob@example.com
+// - Pat, who moved Bo's start as a senior, and Hal, who was a trainee. Both are newcomers again.
+// - Di, who is disabled, Cy, who is invited, Ed, whose invitation was withdrawn, and the newcomer
+//   Flo
+pub const old_data: [u8] = embed "../test/data/before_original_names.state"
+
+pub fn play_on(saved: [u8], scene: fn()) { play_with([], files: [("data/state.0", saved)], scene) }
+
+pub fn play_with(more_settings: [Str], files: [(Str, [u8])] = [], scene: fn()) {
   settings: [Str] = [
     "ADMIN_EMAIL=admin@example.com",
     "ADMIN_PASSWORD=a-password",
@@ -14,5 +24,5 @@ pub fn play_with(more_settings: [Str], scene: fn()) {
     "SITE_URL=https://app.example",
   ]
 
-  scenarios.run(main, settings: settings + more_settings, scene)
+  scenarios.run(main, settings: settings + more_settings, files: files, scene)
 }

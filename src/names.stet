@@ -13,6 +13,12 @@ pub fn in_history(db: State, id: Str) -> Text {
   "{name} (formerly {original})"
 }
 
+// Makes their present name their original one, unless they already have one.
+pub fn keep_as_original(edit db: State, id: Str) {
+  if db.original_names.has(id) { return }
+  db.original_names.insert(id, db.names.get(id) else panic("every account is given a name"))
+}
+
 // Don't call this for a visitor's or a newcomer's own choice, or they'd learn who works here.
 pub fn check_is_free(db: State, id: Str, name: Str, field: Str? = none) {
   if is_anothers(db, id, name) { fail calls.invalid("That name is taken.", field: field) }

@@ -4,9 +4,10 @@ import server/scenarios { TestClient, anonymous, checkpoint, kill, start, wait }
 import ./account { UserName, joined_as, mailed_code, signed_in }
 import ./corrections { entering }
 import ./field { Field, set_up, set_up_team }
-import ./main { play }
+import ./main { old_data, play, play_on }
 import ./roles { Role }
 import ./board
+import ./lines
 import ./logbooks
 import ./reset
 import ./people { id_of, invited }
@@ -138,6 +139,49 @@ test "a newcomer can't slip in a rename as they're let in" with scenarios {
 
       expect replies.count(reply => reply.status() < 300) == 1
     })
+  })
+}
+
+// ## What an earlier release saved
+
+test "on old data, a name that's shared stays, and the lines are as they were" with scenarios {
+  play_on(old_data, () => {
+    (admin, bob) = (signed_in("admin"), signed_in("bob"))
+    (bo_id, bob_id) =
+      (signed_in("bo").send(Server.account.me()).id, bob.send(Server.account.me()).id)
+    expect admin.send(Server.lines.all())[0].lines.map(line => line.waiting.map(it => it.name))
+      == [["Bo", "Cy"], ["Ann", "Bo"], []]
+    expect lines_about(bob, bo_id) == [
+      "Sam entered a turn watching on Apr 1, 2026 (Pigging).",
+      "Pat moved the start date from Mar 1, 2027 to Mar 1, 2026.",
+    ]
+
+    rename(bob, "Bo")
+    admin.send(Server.people.set_role(bob_id, :senior))
+    for is_disabled in [true, false] { admin.send(Server.people.set_disabled(bob_id, is_disabled)) }
+    rename(signed_in("bob"), "Bo Diaz")
+    expect rename(signed_in("bob"), "Bo") fails e and e.message == taken
+  })
+}
+
+test "on old data, whoever was let in or invited keeps that day's name as their original"
+    with scenarios {
+  play_on(old_data, () => {
+    (sam, bo_id) = (signed_in("sam"), signed_in("bo").send(Server.account.me()).id)
+    rename(sam, "Samuel")
+    rename(signed_in("pat"), "Ann")
+    kill()
+    start([])
+    expect lines_about(sam, bo_id) == [
+      "Samuel (formerly Sam) entered a turn watching on Apr 1, 2026 (Pigging).",
+      "Ann (formerly Pat) moved the start date from Mar 1, 2027 to Mar 1, 2026.",
+    ]
+
+    for name in ["Admin", "Ann", "Bo", "Cy", "Di", "Hal", "Pat"] {
+      expect rename(sam, name) fails e and e.message == taken
+    }
+
+    rename(sam, each("Ed", "Flo"))
   })
 }
 

@@ -9,6 +9,7 @@ import fields
 import server/backend { After, ServerZone, Staff, Tx }
 import server/members
 import server/password_reset
+import server/rules
 import ./access
 import ./account
 import ./account { UserName }
@@ -33,6 +34,23 @@ pub fn add_first_admin() {
       draft.state.original_names.insert(admin.id, "Admin")
     },
   )
+}
+
+// An earlier release kept no original names, so whoever it let in or invited gets their present
+// one. That includes someone who is a newcomer again, if they were a trainee or are in the history.
+pub fn add_missing_original_names() {
+  db = database.state()
+  authors = Set.of(db.history.all().map(row => row.value().by_id))
+  missing = database.members().list().items.filter(member => {
+    was_let_in =
+      member.role > Role.newcomer.rank() or db.trainees.has(member.id) or authors.has(member.id)
+    (was_let_in or member.invited) and not db.original_names.has(member.id)
+  })
+
+  if missing.is_empty() { return }
+  database.change(rules.no_caller(), (state, _) => {
+    for member in missing { names.keep_as_original(edit state, member.id) }
+  })
 }
 
 pub data Person {
@@ -128,9 +146,8 @@ fn give_role(staff: Staff, edit db: State, edit tx: Tx, zone: ServerZone, id: St
   is_coming_in = role is not :newcomer and not access.is_in_now(tx, id)
   members.set_role(edit tx, id, role.rank(), members.as_staff(staff), database)
   if is_coming_in {
-    name = db.names.get(id) else panic("every account is given a name")
-    names.check_is_free(db, id, name)
-    if not db.original_names.has(id) { db.original_names.insert(id, name) }
+    names.check_is_free(db, id, account.name_of(db, id))
+    names.keep_as_original(edit db, id)
   }
 
   roster.follow_account(edit db, edit tx, id, zone)
