@@ -1,5 +1,6 @@
 import calls { Edit }
 import tasks
+import test_tabs { css }
 import server/scenarios { TestClient, anonymous, checkpoint, kill, start, wait }
 import ./account { UserName, joined_as, mailed_code, signed_in }
 import ./corrections { entering }
@@ -53,6 +54,33 @@ test "a newcomer may choose a name that's taken, but isn't let in under it" with
     job_id = field.post("2027-03-10")
     field.volunteer(diaz, job_id)
     expect diaz.send(Server.board.one(job_id)).history[0].text == "Bo Diaz put their name down."
+  })
+}
+
+test "the pages say that a name is taken, and a newcomer can change theirs from the gate"
+    with scenarios, test_tabs {
+  play(() => {
+    (field, gate) = (set_up(), joined_as("diaz", "Sam").open_tab("/"))
+    office = field.sam.open_tab("/people")
+    office.click("Let Sam in")
+    expect office.is_visible(taken)
+
+    gate.click("Account")
+    gate.click("Your account")
+    gate.type("Your name, as the crew knows it", "Sam Diaz")
+    gate.click("Change name")
+    wait(5s)
+    office.click("Let Sam Diaz in")
+
+    office.click("Invite someone")
+    office.type("Their name", "sam diaz")
+    office.type("Their email", "new@example.com")
+    office.click("Invite")
+    expect office.has_text(css("dialog"), taken)
+
+    gate.type("Your name, as the crew knows it", "Sam")
+    gate.click("Change name")
+    expect gate.is_visible(taken)
   })
 }
 
