@@ -1,7 +1,7 @@
 import server/scenarios { Checkpoint, checkpoint, last_as_reply, set_peer, wait }
 import ./account { signed_in }
 import ./corrections { entering }
-import ./field { set_up }
+import ./field { Field, set_up, set_up_team }
 import ./main { play }
 import ./people { id_of, invited }
 import ./board
@@ -15,7 +15,7 @@ fn mail_from(step: fn()) -> List<Text> {
   since = checkpoint()
   step()
   wait(20s)
-  ["ann", "bo", "cy", "di", "sam"].flat_map(name => {
+  ["admin", "ann", "bo", "cy", "di", "pat", "sam"].flat_map(name => {
     sent = since.outgoing_calls("MAIL {name}@example.com")
     sent.map(call => "{name}: {last_as_reply([call]).header("subject")}")
   })
@@ -60,6 +60,27 @@ test "a job's news goes to just the people whom it concerns" with scenarios {
     field.volunteer(bo, id)
     expect mail_from(() => field.sam.send(Server.jobs.call_off(field.posting(id))))
       == ["bo: Called off: Pigging, Mar 11, 2027"]
+  })
+}
+
+test "the seniors hear of a free place if its poster can't fill it" with scenarios {
+  play(() => {
+    team = set_up_team()
+    (field, id) = (Field { ..team.field, sam: team.admin }, team.field.post("2027-03-08"))
+    free = "A place is free: Pigging, Mar 8, 2027"
+    field.volunteer(team.ann, id)
+    field.confirm(id)
+    expect mail_from(() => field.decline(team.ann, id)) == ["sam: {free}"]
+
+    team.admin.send(
+      each(
+        Server.people.set_disabled(team.sam_id, true),
+        Server.people.set_role(team.sam_id, :trainee),
+      )
+    )
+    field.volunteer(team.ann, id)
+    field.confirm(id)
+    expect mail_from(() => field.decline(team.ann, id)) == ["admin: {free}", "pat: {free}"]
   })
 }
 
