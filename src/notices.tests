@@ -1,13 +1,15 @@
-import server/scenarios { Checkpoint, checkpoint, last_as_reply, set_peer, wait }
+import calls { Seen }
+import server/scenarios { Checkpoint, anonymous, checkpoint, last_as_reply, set_peer, wait }
 import ./account { signed_in }
 import ./corrections { entering }
 import ./field { Field, set_up, set_up_team }
 import ./main { play }
+import ./roles { Role }
 import ./people { id_of, invited }
 import ./board
 import ./jobs
 import ./answers
-import ./crews
+import ./crews { Lineup }
 
 // Who is mailed as a result of `step`, as in ["ann: New job: Pigging, Mar 10, 2027"].
 fn mail_from(step: fn()) -> List<Text> {
@@ -81,6 +83,38 @@ test "the seniors hear of a free place if its poster can't fill it" with scenari
     field.volunteer(team.ann, id)
     field.confirm(id)
     expect mail_from(() => field.decline(team.ann, id)) == ["admin: {free}", "pat: {free}"]
+  })
+}
+
+// This asks the server, and doesn't go by their role.
+fn may_confirm(name: Str, lineup: Seen<Lineup>) -> Bool {
+  anonymous().send(Server.account.sign_in("{name}@example.com", "a-password")) catch _ {
+    return false
+  }
+
+  signed_in(name).send(Server.crews.confirm(lineup)) catch e { return e.kind is not :forbidden }
+  true
+}
+
+test "whatever has become of the seniors, a free place is news to just those who should fill it" (
+  fates: [(Role, Bool); 3],
+) with scenarios {
+  set_time_limit(2m)
+  play(() => {
+    team = set_up_team()
+    (field, id) = (Field { ..team.field, sam: team.admin }, team.field.post("2027-03-08"))
+    field.volunteer(team.ann, id)
+    field.confirm(id)
+    for index, senior_id in [copy team.sam_id, copy team.pat_id, invited("Cy", :senior).1] {
+      team.admin.send(Server.people.set_role(senior_id, fates[index].0))
+      team.admin.send(Server.people.set_disabled(senior_id, fates[index].1))
+    }
+
+    sent = mail_from(() => field.decline(team.ann, id))
+    able =
+      ["admin", "ann", "bo", "cy", "pat", "sam"].filter(name => may_confirm(name, field.lineup(id)))
+    readers = if able.has("sam") { ["sam"] } else { able }
+    expect sent == readers.map(name => "{name}: A place is free: Pigging, Mar 8, 2027")
   })
 }
 
