@@ -11,7 +11,6 @@ The brief is silent on these. Each says what the app does today.
 - **May a senior overrule the proposal?** No. But a senior may release someone from a confirmed crew, as when they phone in sick. They may also correct a logbook or a start date, or take someone out of training. Those could be used to favor someone, so everyone can see who did them.
 - **Does striking a turn change the job that gave it?** Its saved row stays as it was. But its page and the table of past jobs go by the logbook, so they show that part as not completed, and the job's history gains a line about the strike. Entering the turn again by hand doesn't undo that.
 - **Does a leaver keep their place on a job that's put off?** No. Moving a job to any other day, even today, releases anyone on its crew who has left training. If they did their part before they left, a senior can enter that turn by hand.
-- **Who hears that a place is free, if the senior who posted the job has been disabled?** Nobody is mailed, though the Jobs page shows it. All the seniors could be.
 - **May a turn be dated before its trainee's start?** Yes, so a paper logbook can be copied in before the start date is corrected. A slip in the year can then put someone at the front of a line, where everyone can see it.
 - **Is the admin a senior?** Yes: a senior who also gives out roles.
 
@@ -47,7 +46,8 @@ Whatever anyone does:
 - Names go down and crews are confirmed up to the end of the job's day. A job is recorded on its day or later, and a turn counts from the job's day, however late it's recorded.
 - A job whose day has passed holds its crew until it's closed or moved. Until then, another crew of that kind isn't confirmed if one of them has volunteered for it and could be ahead of someone who is proposed, whether they completed their part or missed it.
 - A job can't be posted for, or moved to, a day that has passed or that's over a year away. Moving it keeps its names and its crew, apart from anyone who has left training, and those who couldn't come are asked again.
-- Trainees who haven't led that kind are mailed when a job is posted, or its day, time or well changes. A trainee is mailed when they're confirmed or released, volunteers when a job is called off, and the senior who posted it when a place is given up. Nobody is mailed about a job unless they could open it at that moment. A mail that was held up gives the job's present day, time and well, and is dropped if its news is no longer true.
+- Trainees who haven't led that kind are mailed when a job is posted, or its day, time or well changes. A trainee is mailed when they're confirmed or released, and volunteers when a job is called off. Nobody is mailed about a job unless they could open it at that moment. A mail that was held up gives the job's present day, time and well, and is dropped if its news is no longer true.
+- When a trainee gives up a place, the job's poster alone is mailed, if at that moment they're a senior or admin who isn't disabled. Otherwise every senior and admin who isn't disabled is mailed, once each.
 - If a place changes hands while a senior is filling in the job's record, that place's outcome and remark are cleared.
 - A trainee who is disabled or given another role leaves the lines, and gives up their places on later days. They keep one on today's job or an earlier one, unless it's then put off. If they come back, their waits are as they were.
 - A kind of job can be removed only while it has no jobs and no turns.

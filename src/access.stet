@@ -41,6 +41,10 @@ pub fn may_be_mailed(member: Member) -> Bool {
   is_let_in(member.role) and not member.disabled and not member.invited
 }
 
+pub fn may_fill_places(member: Member) -> Bool {
+  member.role >= Role.senior.rank() and not member.disabled
+}
+
 pub fn check_is_trainee(user: User) {
   if viewer(user).is_senior { fail calls.forbidden("Only trainees take turns.") }
 }

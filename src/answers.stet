@@ -67,7 +67,7 @@ export mutation decline(
   db.jobs.put(id, saved.with_declined(tx.user_id))
   if saved.crew.place_of(tx.user_id) is some(place) {
     history.add(edit db, edit tx, id, :gave_up(place))
-    notices.tell(db, edit tx, saved.senior_id, id, :place_given_up(place))
+    notices.tell_seniors(db, edit tx, id, saved, :place_given_up(place))
   } else {
     history.add(edit db, edit tx, id, :declined)
   }

@@ -70,6 +70,17 @@ pub fn tell_learners(db: State, edit tx: Tx, job_id: Str, job: Job, news: News) 
   }
 }
 
+// Tells whoever posted the job, or every senior if they can no longer see to its crew.
+pub fn tell_seniors(db: State, edit tx: Tx, job_id: Str, job: Job, news: News) {
+  if tx.members.get(job.senior_id) is some(poster) and access.may_fill_places(poster) {
+    return tell(db, edit tx, job.senior_id, job_id, news)
+  }
+
+  for member in tx.members.list().items {
+    if access.may_fill_places(member) { tell(db, edit tx, member.id, job_id, news) }
+  }
+}
+
 fn Notice.is_still_true(self, job: Job) -> Bool {
   match @news {
     :posted | :changed => job.status is :open
