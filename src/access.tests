@@ -119,11 +119,11 @@ fn set_up_users(customer: Str) -> Customer {
 fn use_rare_routes(senior: TestClient, trainee: TestClient, name: Str, trainee_id: Str) {
   kind_id = senior.send(Server.kinds.add(KindDetails { name: "Pigging for {name}" }))
   for place in Place.all {
-    senior.send(entering(trainee_id, kind_id, place, "2027-01-01"))
+    senior.send(entering(trainee_id, kind_id, place, "2027-03-01"))
   }
 
   for place in Place.all.reversed() {
-    senior.send(striking(trainee_id, kind_id, place, "2027-01-01"))
+    senior.send(striking(trainee_id, kind_id, place, "2027-03-01"))
   }
 
   (started, earlier) = (day("2027-03-01"), day("2027-01-01"))

@@ -386,6 +386,8 @@ test "a tie goes to the earlier start, and only then to whoever was let in first
     var season = Season()
     (di, ann, cy, bo) = (0, 1, 2, 3)
     for (who, ago) in [(di, 1), (ann, 0), (cy, 2), (bo, 2)] { season.make(:set_start(who, ago)) }
+    season.make(:next_day)
+    season.make(:move(0, 0))
     for (who, ago) in [(di, 0), (ann, 1), (cy, 0), (bo, 0)] {
       season.make(:enter_turn(who, 0, ago))
     }

@@ -67,6 +67,7 @@ test "a correction can't skip a step, repeat one, or have an unlikely day" with 
       Server.corrections.set_start(ann, Edit.of(day("2027-03-01"), day("2027-03-02")))
     ) fails e and e.message == "That day hasn't come yet."
 
+    field.set_start(ann, "2027-01-01")
     for place in [Place.watch, Place.help] { sam.send(entering(ann, pigging, place, "2027-01-01")) }
     expect sam.send(entering(ann, pigging, :help, "2027-01-01")) fails e
       and e.message == "That turn is already on record."
@@ -84,6 +85,7 @@ test "a day that's entered by hand may be just under twenty years back" with sce
     (field, (_, ann)) = (set_up(), invited("Ann"))
     expect field.sam.send(entering(ann, field.kind_id, :watch, "2007-03-01")) fails e
       and e.message.contains("Check the year")
+    field.set_start(ann, "2007-03-02")
     field.sam.send(entering(ann, field.kind_id, :watch, "2007-03-02"))
   })
 }
@@ -91,9 +93,10 @@ test "a day that's entered by hand may be just under twenty years back" with sce
 test "a trainee who is made a senior can't correct their own logbook" with scenarios {
   play(() => {
     (field, (ann, ann_id)) = (set_up(), invited("Ann"))
+    field.set_start(ann_id, "2027-01-01")
     field.sam.send(entering(ann_id, field.kind_id, :watch, "2027-01-01"))
     signed_in("admin").send(Server.people.set_role(ann_id, :senior))
-    backdating = Edit.of(day("2027-03-01"), day("2020-01-01"))
+    backdating = Edit.of(day("2027-01-01"), day("2020-01-01"))
     expect ann.send(Server.corrections.set_start(ann_id, backdating)) fails e
       and e.message.contains("another senior")
     expect ann.send(

@@ -90,6 +90,7 @@ test "every decision about a job holds only for the job as it was shown" with sc
   play(() => {
     (field, (ann, ann_id), (bo, _)) = (set_up(), invited("Ann"), invited("Bo"))
     (cy, cy_id) = invited("Cy")
+    field.set_start(cy_id, "2027-01-01")
     field.sam.send(entering(cy_id, field.kind_id, :watch, "2027-01-01"))
     id = field.post("2027-03-01")
     field.volunteer(ann, id)

@@ -38,6 +38,7 @@ test "a job's news goes to just the people whom it concerns" with scenarios {
   play(() => {
     field = set_up()
     ((ann, _), (bo, bo_id), (_, cy_id)) = (invited("Ann"), invited("Bo"), invited("Cy"))
+    field.set_start(cy_id, "2027-01-01")
     for place in Place.all {
       field.sam.send(entering(cy_id, field.kind_id, place, "2027-01-01"))
     }

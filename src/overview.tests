@@ -12,12 +12,13 @@ test "the table of trainees marks each one's turns under the right kind" with sc
     (field, (ann, ann_id), (_, gone_id)) = (set_up(), invited("Ann"), invited("Gone"))
     oiling = field.sam.send(Server.kinds.add(KindDetails { name: "Hot oiling" }))
     field.sam.send(Server.people.set_disabled(gone_id, true))
+    field.set_start(ann_id, "2026-12-01")
     field.sam.send(entering(ann_id, oiling, :watch, "2027-01-01"))
     for _ in 0..2 { _ = field.run_job("2027-03-01", [copy ann]) }
 
     tab = ann.open_tab("/trainees")
     expect tab.texts(css("th")) == ["Trainee", "Started", "Hot oiling", "Pigging", "Turns"]
-    expect tab.texts(css("td")) == ["Ann", "Mar 1, 2027", "", "", "3"]
+    expect tab.texts(css("td")) == ["Ann", "Dec 1, 2026", "", "", "3"]
     expect tab.attribute(css("td:nth-child(3) .marks"), "aria-label") == "watched"
     expect tab.attribute(css("td:nth-child(4) .marks"), "aria-label") == "helped"
     expect tab.count(css("td:nth-child(4) .filled")) == 2
