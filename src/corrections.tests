@@ -2,12 +2,13 @@ import calls { ExportCall }
 import test_tabs { css }
 import server/scenarios
 import ./account { signed_in }
-import ./field { set_up }
+import ./field { set_up, set_up_team }
 import ./main { play }
 import ./model/progress { day }
 import ./people { invited }
 import ./board
-import ./kinds
+import ./kinds { KindDetails }
+import ./logbooks
 import ./overview
 
 pub fn entering(trainee_id: Str, kind_id: Str, place: Place, on_day: Str) -> ExportCall<()> {
@@ -87,6 +88,38 @@ test "a day that's entered by hand may be just under twenty years back" with sce
       and e.message.contains("Check the year")
     field.set_start(ann, "2007-03-02")
     field.sam.send(entering(ann, field.kind_id, :watch, "2007-03-02"))
+  })
+}
+
+test "a turn isn't entered for a day before its trainee's start" with scenarios {
+  play(() => {
+    team = set_up_team()
+    (sam, pigging) = (team.field.sam, team.field.kind_id)
+    sam.send(entering(team.bo_id, pigging, :watch, "2026-04-01"))
+    logbook = team.ann.send(Server.logbooks.mine())
+    expect sam.send(
+      entering(team.ann_id, pigging, :watch, each("2016-06-01", "2026-02-28"))
+    ) fails e
+      and e.message
+        == "That's before they started training, on Mar 1, 2026. If that date is wrong, correct it first."
+    expect team.ann.send(Server.logbooks.mine()) == logbook
+    sam.send(entering(team.ann_id, pigging, :watch, "2026-03-01"))
+  })
+}
+
+test "a start isn't moved past the trainee's earliest turn, at any kind" with scenarios {
+  play(() => {
+    team = set_up_team()
+    (field, bo) = (copy team.field, team.bo_id)
+    oiling = field.sam.send(Server.kinds.add(KindDetails { name: "Oiling" }))
+    (first, second) = each((copy oiling, copy field.kind_id), (copy field.kind_id, copy oiling))
+    field.sam.send(entering(bo, second, :watch, "2026-05-01"))
+    field.sam.send(entering(bo, first, :watch, "2026-04-01"))
+    field.sam.send(entering(bo, first, :help, "2026-06-01"))
+    expect field.set_start(bo, each("2026-04-02", "2026-07-01")) fails e
+      and e.message == "That's after their earliest turn, on Apr 1, 2026."
+    field.set_start(bo, "2026-04-01")
+    field.set_start(team.ann_id, "2026-07-01")
   })
 }
 
