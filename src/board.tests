@@ -119,10 +119,13 @@ fn Model.allows(self, move: Move) -> Bool {
       not @has_place(who, trade)
         and turns.size < 3
         and turns.all(earlier => earlier <= @today - ago)
+        and @learners[who].started <= @today - ago
     }
+    :set_start(who, ago) => @today - ago <= @learners[who].started
+      or @learners[who].turns.all(days => days.all(turn => @today - ago <= turn))
     :strike_turn(who, trade) =>
       not @has_place(who, trade) and not @learners[who].turns[trade].is_empty()
-    :move(_, _) | :call_off(_) | :set_start(_, _) | :leave_or_return(_) | :next_day => true
+    :move(_, _) | :call_off(_) | :leave_or_return(_) | :next_day => true
   }
 }
 

@@ -167,6 +167,28 @@ fn is_open_correction(before: State, after: State, trainee_id: Str, kind_id: Str
   })
 }
 
+// A wait runs from the last turn, so one before the start would count time before their training.
+pub fn turns_stay_after_starts(before: State, after: State) -> Bool {
+  after.progress.all_changes(
+    before.progress,
+    (key, _, _) => has_no_new_early_turn(before, after, key),
+  )
+    and after.trainees.all_changes(before.trainees, (id, _, _) => {
+      after.progress.all().under(id).keys().all(key => has_no_new_early_turn(before, after, key))
+    })
+}
+
+// A turn may be before the start if it already was, or if its job is being recorded.
+fn has_no_new_early_turn(before: State, after: State, key: (Text, Text)) -> Bool {
+  (some(was), some(now)) = (before.trainees.get(key.0), after.trainees.get(key.0)) else return true
+  Place.all.all(place => {
+    turn = after.progress.get(key)?.turn(place) else return true
+    if turn.day >= now.started { return true }
+    is_new = before.progress.get(key)?.turn(place) != turn
+    if is_new { turn.job_id is not none } else { turn.day < was.started }
+  })
+}
+
 pub fn new_turns_are_signed(before: State, after: State, user_id: Str) -> Bool {
   after.progress.all_changes(before.progress, (_, was, now) => {
     Place.all.all(place => {

@@ -156,6 +156,11 @@ pub State is saved_state.Stored {
     )
     proved require kept_accounts
 
+    after_starts = rules.turns_stay_after_starts(before, after)
+    kept_starts =
+      tx.keeps_rule("no correction puts a turn before its trainee's start", after_starts)
+    proved require kept_starts
+
     turns_are_signed = rules.new_turns_are_signed(before, after, tx.user_id)
     kept_signers = tx.keeps_rule("a turn names the senior who recorded it", turns_are_signed)
     proved require kept_signers

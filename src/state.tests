@@ -286,6 +286,24 @@ test "nobody's start moves, and nobody is taken out of training, on the quiet" {
   expect changing_bo(none, bo => { bo.number = -1 }).contains("keeps their number")
 }
 
+// Cy started on April 1, 2026.
+fn moving_cys_start(watched: Str, to_day: Str) -> Text {
+  var before = sample_state()
+  before.progress.put(("cy", "pig"), Progress { watched: turn_on(watched) })
+  broken("sam", before: before, db => {
+    _ = db.trainees.update("cy", cy => { cy.started = day(to_day) })
+    log(edit db, "cy", :start_moved(day("2026-04-01"), day(to_day)))
+  })
+}
+
+test "no correction puts a turn before its trainee's start, unless it already was" {
+  expect entering_for_ann(turn_on("2026-02-01"), is_logged: true) == ""
+  expect entering_for_ann(turn_on("2026-01-31"), is_logged: true).contains("trainee's start")
+  expect moving_cys_start("2026-06-01", "2026-06-01") == ""
+  expect moving_cys_start("2026-06-01", "2026-06-02").contains("trainee's start")
+  expect moving_cys_start("2016-06-01", "2026-02-01") == ""
+}
+
 test "a senior who was a trainee can't move their own start date" {
   var before = sample_state()
   let_in(edit before, "sam", number: 4)
