@@ -11,7 +11,6 @@ The brief is silent on these. Each says what the app does today.
 - **May a senior overrule the proposal?** No. But a senior may release someone from a confirmed crew, as when they phone in sick. They may also correct a logbook or a start date, or take someone out of training. Those could be used to favor someone, so everyone can see who did them.
 - **Does striking a turn change the job that gave it?** Its saved row stays as it was. But its page and the table of past jobs go by the logbook, so they show that part as not completed, and the job's history gains a line about the strike. Entering the turn again by hand doesn't undo that.
 - **Does a leaver keep their place on a job that's put off?** No. Moving a job to any other day, even today, releases anyone on its crew who has left training. If they did their part before they left, a senior can enter that turn by hand.
-- **May a turn be dated before its trainee's start?** Yes, so a paper logbook can be copied in before the start date is corrected. A slip in the year can then put someone at the front of a line, where everyone can see it.
 - **Is the admin a senior?** Yes: a senior who also gives out roles.
 
 ## Rules that must always hold
@@ -38,6 +37,7 @@ Whatever anyone does:
 11. A part that's recorded as completed gains its turn. Any other change to someone's turns, start date or being in training is in their history, with who made it. Nobody corrects their own logbook or start date.
 12. No rename makes one person's history lines read as another's.
 13. A visitor or newcomer learns nothing of anyone else's name.
+14. No correction puts a turn before its trainee's start, unless it was before it already.
 
 ## Other rules
 - Of two trainees who have waited since the same day, the one who started training first is ahead, and then the one who was let in first. Answering early gains nothing.
@@ -52,6 +52,7 @@ Whatever anyone does:
 - A trainee who is disabled or given another role leaves the lines, and gives up their places on later days. They keep one on today's job or an earlier one, unless it's then put off. If they come back, their waits are as they were.
 - A kind of job can be removed only while it has no jobs and no turns.
 - A senior may enter a trainee's next turn by hand, or strike their last one, unless the trainee holds a place on that kind of job. A turn or a start date that's entered by hand has to be in the last twenty years.
+- A turn can't be entered by hand for a day before its trainee's start, and a start can't be moved later to a day after any of their turns. The same day is fine, and so is moving a start earlier. A turn that's already saved counts whatever its day, and a job is recorded whatever its crew's starts.
 - A trainee may be on crews of two kinds on one day. Both jobs show a warning.
 - A person's original name is the one under which they were first let in or added, or last invited. For an account from an earlier release, it's the one that they had at the upgrade. Once their name is another, each history line that names them gives both, as in "Pat R. (formerly Sam)".
 - A rename, an invitation or any way of letting someone in is refused if the name is the present or original name of another who was let in or invited, even one who has since been disabled or made a newcomer. Names that differ only in case or extra spaces are the same name. A withdrawn invitation frees its name.

@@ -38,6 +38,14 @@ export mutation enter_turn(
     fail calls.invalid("Nobody helps before watching, or leads before helping.")
   }
 
+  started = access.trainee(db, step.trainee_id).started
+  if day < started {
+    fail calls.invalid(
+      "That's before they started training, on {written(started)}. If that date is wrong, correct it first.",
+      field: "day",
+    )
+  }
+
   advanced = progress.with_turn(step.place, Turn { day, senior_id: tx.user_id })
     else fail calls.invalid(
       "That's before their last turn, on {written(progress.waiting_since(day))}.",
@@ -95,9 +103,18 @@ export mutation set_start(
   if day == trainee.started { return day }
 
   check_is_past(day, calendar.today(zone, tx.now))
+  if day > trainee.started and earliest_turn_day(db, id) is some(earliest) and earliest < day {
+    fail calls.invalid("That's after their earliest turn, on {written(earliest)}.")
+  }
+
   db.trainees.put(id, Trainee { ..trainee, started: day })
   history.add(edit db, edit tx, id, :start_moved(trainee.started, day))
   day
+}
+
+// A watch is the earliest turn at its kind of job.
+fn earliest_turn_day(db: State, trainee_id: Str) -> Date? {
+  db.progress.all().under(trainee_id).values().filter_map(progress => progress.watched?.day).min()
 }
 
 fn progress_to_correct(db: State, tx: Tx, step: StepId) -> Progress {

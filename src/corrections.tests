@@ -1,13 +1,15 @@
 import calls { ExportCall }
+import tasks
 import test_tabs { css }
-import server/scenarios
+import server/scenarios { wait }
 import ./account { signed_in }
-import ./field { set_up, set_up_team }
-import ./main { play }
+import ./field { Field, set_up, set_up_team }
+import ./main { old_data, play, play_on }
 import ./model/progress { day }
-import ./people { invited }
+import ./people { id_of, invited }
 import ./board
 import ./kinds { KindDetails }
+import ./lines
 import ./logbooks
 import ./overview
 
@@ -29,6 +31,9 @@ test "a senior copies in a paper logbook, and strikes a mistake" with scenarios,
     expect tab.texts(css(".step p"))[0] == "No. 1 in line, waiting 59 days"
 
     tab.click("Enter a turn watching Pigging")
+    tab.type("The day that they watched", "2026-12-31")
+    tab.click("Enter the turn")
+    expect tab.has_text(css("dialog"), "That's before they started training, on Jan 1, 2027.")
     tab.type("The day that they watched", "2027-02-01")
     tab.click("Enter the turn")
     tab.click("Enter a turn helping Pigging")
@@ -38,6 +43,12 @@ test "a senior copies in a paper logbook, and strikes a mistake" with scenarios,
     tab.type("The day that they helped", "2027-02-20")
     tab.click("Enter the turn")
     expect not tab.is_visible("Strike the turn watching Pigging")
+
+    tab.click("Correct the start date")
+    tab.type("Started training on", "2027-02-02")
+    tab.click("Save")
+    expect tab.is_visible("That's after their earliest turn, on Feb 1, 2027.")
+    tab.click("Cancel")
 
     tab.click("Strike the turn helping Pigging")
     tab.click("Strike it")
@@ -120,6 +131,49 @@ test "a start isn't moved past the trainee's earliest turn, at any kind" with sc
       and e.message == "That's after their earliest turn, on Apr 1, 2026."
     field.set_start(bo, "2026-04-01")
     field.set_start(team.ann_id, "2026-07-01")
+  })
+}
+
+test "an old turn that's before its start still counts, and can be struck" with scenarios {
+  play_on(old_data, () => {
+    sam = signed_in("sam")
+    (field, ann) = (Field { sam, kind_id: sam.send(Server.kinds.list())[0].id }, id_of(sam, "Ann"))
+    expect sam.send(Server.lines.all())[0].lines[1].waiting.map(it => (it.name, it.days_waited))
+      == [("Ann", 3_925), ("Bo", 334)]
+    expect field.set_start(ann, "2026-03-02") fails e and e.message.contains("Jun 1, 2016")
+    expect sam.send(entering(ann, field.kind_id, :help, "2017-01-01")) fails e
+      and e.message.contains("Mar 1, 2026")
+    field.set_start(ann, "2026-02-01")
+    sam.send(striking(ann, field.kind_id, :watch, "2016-06-01"))
+  })
+}
+
+test "a job is still recorded if its day is before a trainee's start" with scenarios {
+  play(() => {
+    (field, (ann, ann_id)) = (set_up(), invited("Ann"))
+    id = field.post("2027-03-01")
+    field.volunteer(ann, id)
+    field.confirm(id)
+    wait(24h)
+    field.set_start(ann_id, "2027-03-02")
+    field.record(id)
+    expect field.crew(id) == ["Ann completed to watch"]
+  })
+}
+
+test "a start and a turn that are corrected at once don't cross" with scenarios {
+  play(() => {
+    team = set_up_team()
+    moving = Edit.of(day("2026-03-01"), day("2026-05-01"))
+    simulate(only: [], () => {
+      replies = tasks.map_index(2, i => if i == 0 {
+        team.field.sam.post_call(entering(team.bo_id, team.field.kind_id, :watch, "2026-04-01"))
+      } else {
+        team.admin.post_call(Server.corrections.set_start(team.bo_id, moving))
+      })
+
+      expect replies.map(reply => reply.status()).sorted() == [200, 400]
+    })
   })
 }
 
