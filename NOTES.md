@@ -1,17 +1,7 @@
 # Notes
 
 ## Open questions
-The brief is silent on these. Each says what the app does today.
-
-- **May a trainee repeat a step?** No. A trainee is eligible only for their next step at that kind of job, and one who has led it is finished. A place that no volunteer is ready for stays empty.
-- **When does a wait begin?** It's counted for each kind of job: from the day of the trainee's last completed turn at it, or else from the day that they started training.
-- **May one trainee hold places on two jobs of one kind?** No, since the second would be a repeat. It goes to the next in line, until the first job is recorded or called off, or they give that place up. So someone who is confirmed for a job a year away is passed over for next week's, and doesn't get that back if the far job is then called off. They could instead be offered the sooner place in exchange.
-- **Should a crew be confirmed only after everyone has had time to answer?** A senior can confirm as soon as one name is down, and that place is then kept. The page tells them who is further up the line and hasn't answered. There could be a least time after posting.
-- **Should a late job hold up the next crew?** It does, when one of its crew could be first in line (see Other rules). Otherwise they'd lose a place because a senior was slow to record. A warning would get in the way less, but wouldn't prevent that.
-- **May a senior overrule the proposal?** No. But a senior may release someone from a confirmed crew, as when they phone in sick. They may also correct a logbook or a start date, or take someone out of training. Those could be used to favor someone, so everyone can see who did them.
-- **Does striking a turn change the job that gave it?** Its saved row stays as it was. But its page and the table of past jobs go by the logbook, so they show that part as not completed, and the job's history gains a line about the strike. Entering the turn again by hand doesn't undo that.
-- **Does a leaver keep their place on a job that's put off?** No. Moving a job to any other day, even today, releases anyone on its crew who has left training. If they did their part before they left, a senior can enter that turn by hand.
-- **Is the admin a senior?** Yes: a senior who also gives out roles.
+None.
 
 ## Rules that must always hold
 Who may see and do what:
@@ -31,7 +21,7 @@ Whatever anyone does:
 5. Only a senior can post or change a job, or confirm its crew.
 6. Nobody puts another person's name down.
 7. Nobody holds two places on one kind of job at once.
-8. A job that's been recorded or called off never changes, and the history is never rewritten. The open question about striking a turn says what its page shows.
+8. A job that's been recorded or called off never changes, and the history is never rewritten.
 9. A senior's remark on a turn is seen only by that trainee and the seniors.
 10. A confirmed place is kept until it's given up or released, even if someone who has waited longer puts their name down afterward. Nobody takes another person's name down, except by releasing them from a crew.
 11. A part that's recorded as completed gains its turn. Any other change to someone's turns, start date or being in training is in their history, with who made it. Nobody corrects their own logbook or start date.
@@ -40,18 +30,25 @@ Whatever anyone does:
 14. No correction puts a turn before its trainee's start, unless it was before it already.
 
 ## Other rules
+- A trainee is eligible only for their next step at a kind of job, and one who has led it is finished. A place that no volunteer is ready for stays empty.
+- A wait is counted for each kind of job: from the day of the trainee's last completed turn at it, or else from the day that they started training.
 - Of two trainees who have waited since the same day, the one who started training first is ahead, and then the one who was let in first. Answering early gains nothing.
+- A trainee who holds a place is passed over for other jobs of that kind, until its job is recorded or called off, or they give it up or are released. Nothing is exchanged automatically.
+- If a volunteer would be proposed but for a place that they hold on a later day, the sooner job tells them that giving that up would put them first, with its day and a link. Seniors see their name and that day beside Confirm, which still works.
+- A senior may confirm as soon as one name is down, since some jobs come at an hour's notice. The page says who is further up the line and hasn't answered.
+- A senior can't overrule the proposal. They may release someone from a confirmed crew, correct a logbook or a start date, or take someone out of training, and everyone can see who did.
 - A trainee can put their name down for one job at most 20 times in 24 hours. They can always take it off.
 - A volunteer for a place that's already confirmed stands by, and the first in line is proposed if it comes free.
 - Names go down and crews are confirmed up to the end of the job's day. A job is recorded on its day or later, and a turn counts from the job's day, however late it's recorded.
-- A job whose day has passed holds its crew until it's closed or moved. Until then, another crew of that kind isn't confirmed if one of them has volunteered for it and could be ahead of someone who is proposed, whether they completed their part or missed it.
+- A job whose day has passed holds its crew until it's closed or moved. Until then, confirming another crew of that kind is refused if one of them has volunteered for it and could be ahead of someone who is proposed, whether they completed their part or missed it.
 - A job can't be posted for, or moved to, a day that has passed or that's over a year away. Moving it keeps its names and its crew, apart from anyone who has left training, and those who couldn't come are asked again.
 - Trainees who haven't led that kind are mailed when a job is posted, or its day, time or well changes. A trainee is mailed when they're confirmed or released, and volunteers when a job is called off. Nobody is mailed about a job unless they could open it at that moment. A mail that was held up gives the job's present day, time and well, and is dropped if its news is no longer true.
 - When a trainee gives up a place, the job's poster alone is mailed, if at that moment they're a senior or admin who isn't disabled. Otherwise every senior and admin who isn't disabled is mailed, once each.
 - If a place changes hands while a senior is filling in the job's record, that place's outcome and remark are cleared.
-- A trainee who is disabled or given another role leaves the lines, and gives up their places on later days. They keep one on today's job or an earlier one, unless it's then put off. If they come back, their waits are as they were.
+- A trainee who is disabled or given another role leaves the lines, and gives up their places on later days. They keep one on today's job or an earlier one, unless it's then moved to any other day, even today. If they did their part before they left, a senior can enter that turn by hand. If they come back, their waits are as they were.
 - A kind of job can be removed only while it has no jobs and no turns.
 - A senior may enter a trainee's next turn by hand, or strike their last one, unless the trainee holds a place on that kind of job. A turn or a start date that's entered by hand has to be in the last twenty years.
+- Striking a turn leaves its job's saved row as it was. But the job's page and the table of past jobs go by the logbook, so they show that part as not completed, and the job's history gains a line about the strike. Entering the turn again by hand doesn't undo that.
 - A turn can't be entered by hand for a day before its trainee's start, and a start can't be moved later to a day after any of their turns. The same day is fine, and so is moving a start earlier. A turn that's already saved counts whatever its day, and a job is recorded whatever its crew's starts.
 - A trainee may be on crews of two kinds on one day. Both jobs show a warning.
 - A person's original name is the one under which they were first let in or added, or last invited. For an account from an earlier release, it's the one that they had at the upgrade. Once their name is another, each history line that names them gives both, as in "Pat R. (formerly Sam)".
