@@ -66,6 +66,7 @@
   background: var(--muted);
 }
 .action-bar p { flex: 1 1 16rem; margin: 0; font-weight: 500 }
+.action-bar .held-back { display: block; margin-top: 0.25rem; font-weight: 600 }
 .action-bar button:not(.primary) { border: 1px solid var(--border); background: var(--card) }
 .action-bar.settled { background: light-dark(#e3f3e6, #14301f) }
 

@@ -84,6 +84,11 @@ pub fn open_jobs(db: State, _viewer: Viewer) -> List<(Text, Job)> {
   db.jobs.all_by(it => it.open).map(row => (row.key(), row.value()))
 }
 
+// The open job of this kind on which a trainee has a place, with its id.
+pub fn held_job(db: State, _viewer: Viewer, trainee_id: Str, kind_id: Str) -> (Text, Job)? {
+  db.jobs.find(it => it.held, (trainee_id, kind_id))
+}
+
 pub fn closed_jobs(db: State, _viewer: Viewer) -> List<(Text, Job)> {
   db.jobs.all().to_list().filter(((_, saved)) => saved.status is not :open)
 }

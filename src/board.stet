@@ -9,7 +9,7 @@ import ./crews { Lineup }
 import ./history { Entry }
 import ./jobs { Posting }
 import ./model/job { Job }
-import ./slots { MyPart, Slot }
+import ./slots { HeldBack, MyPart, Slot }
 import ./state { State }
 
 // An `overdue` job's day has passed, and no senior has closed it yet.
@@ -24,6 +24,7 @@ pub data JobCard {
   days_away: Int,
   slots: List<Slot>,
   mine: MyPart?,  // only for a trainee, while the job is upcoming
+  held_back: List<HeldBack>,
 }
 
 pub data ShownRemark { key place: Place, trainee: Text, senior: Text, text: Text }
@@ -77,5 +78,6 @@ fn card(db: State, viewer: Viewer, id: Str, job: Job, today: Date) -> JobCard {
       slots.past(db, id, job)
     },
     mine: if stage is :upcoming { slots.my_part(db, viewer, job) } else { none },
+    held_back: if stage is :upcoming { slots.held_back(db, viewer, job) } else { [] },
   }
 }

@@ -78,6 +78,25 @@ fn Model.crew(self, which: Int) -> List<Text> {
   })
 }
 
+// Whoever would be proposed if they gave up a place on a later day.
+fn Model.held_back(self, which: Int) -> List<Text> {
+  var found: List<Text> = []
+  for later in 0..3 {
+    if @chances[later].day <= @chances[which].day { continue }
+    for who in @chances[later].crew.filter_map(holder => holder) {
+      var freed = copy self
+      freed.make(:decline(who, later))
+      for step in 0..3 {
+        if freed.pick(which, step) == who and @pick(which, step) != who {
+          found.push("{names[who]} to {verbs[step]}, but for {date_of(@chances[later].day)}")
+        }
+      }
+    }
+  }
+
+  found.sorted()
+}
+
 fn Model.waits(self, trade: Int) -> List<Text> {
   [0, 1, 2].flat_map(step => @line(trade, step).map(who => {
     wait_text(names[who], verbs[step], @today - @since(who, trade), @has_place(who, trade))
@@ -272,9 +291,15 @@ fn Season.make(edit self, move: Move) {
   @model.make(move)
   for which in 0..3 {
     expect @fields[0].crew(@job_ids[which]) == @model.crew(which)
+    expect @held_back(which) == @model.held_back(which)
   }
 
   for trade in 0..2 { expect @waits(trade) == @model.waits(trade) }
+}
+
+fn Season.held_back(self, which: Int) -> List<Text> {
+  shown = @fields[0].card(@job_ids[which]).held_back
+  shown.map(it => "{it.name} to {it.place.name}, but for {it.later_day}").sorted()
 }
 
 fn Season.waits(self, trade: Int) -> List<Text> {
@@ -349,6 +374,30 @@ test "no place goes to someone who would have lost it to a record made on time" 
       :confirm(1),
     ]
     for move in moves { season.make(move) }
+  })
+}
+
+// Nor does a season often have a crew on a later day than another job of its kind.
+test "whoever is passed over for a place on a later day is pointed out, and nobody else" (
+  pasts: [Past; 4],
+  skips_first: [Bool; 4],
+  days: [Days; 2],
+  then: [Move; 4],
+) with scenarios {
+  set_time_limit(2m)
+  play(() => {
+    var season = Season()
+    season.copy_in(pasts)
+    season.make(:move(0, 2))
+    for who in 0..4 {
+      if not skips_first[who] { season.make(:volunteer(who, 0)) }
+    }
+
+    season.make(:confirm(0))
+    for who in reverse 0..4 { season.make(:volunteer(who, 1)) }
+    for which in 0..2 { season.make(:move(which, days[which])) }
+    for move in then { season.make(move) }
+    season.make(:confirm(1))
   })
 }
 

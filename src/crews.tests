@@ -2,7 +2,8 @@ import tasks
 import test_tabs { css }
 import server/scenarios { wait }
 import ./account { signed_in }
-import ./field { Field, set_up }
+import ./corrections { entering }
+import ./field { Field, Team, set_up, set_up_team }
 import ./kinds { KindDetails }
 import ./main { play }
 import ./people { invited }
@@ -138,6 +139,75 @@ test "a trainee who missed a job isn't passed over because nobody has closed it"
     field.sam.send(Server.jobs.call_off(field.posting(missed_id)))
     field.confirm(id)
     expect field.crew(id) == ["Ann confirmed to watch"]
+  })
+}
+
+test "a volunteer and the seniors are told when a later place keeps her from a sooner one"
+    with scenarios, test_tabs {
+  play(() => {
+    Team { field, admin, ann, bo, .. } = set_up_team()
+    (far_id, id) = (field.post("2028-02-24"), field.post("2027-03-08"))
+    field.volunteer(ann, far_id)
+    field.confirm(far_id)
+    (address, notice) = (each("/", "/jobs/{id}"), css(".held-back"))
+    (anns, office) = (ann.open_tab(address), admin.open_tab(address))
+    expect anns.count(notice) == 0
+
+    // The senior is told even while there's nobody to confirm.
+    for volunteer in [copy ann, copy bo] {
+      field.volunteer(volunteer, id)
+      wait(5s)
+      expect anns.texts(notice)
+        == ["Giving up your place on Feb 24, 2028 would put you first to watch on this job."]
+      expect office.texts(notice)
+        == ["Ann would be first to watch, but for their place on Feb 24, 2028."]
+    }
+
+    expect field.crew(id) == ["Bo proposed to watch"]
+    expect bo.open_tab(address).count(notice) == 0
+
+    if each(false, true) {
+      office.click("Confirm crew")
+      expect field.crew(id) == ["Bo confirmed to watch"]
+    } else {
+      anns.click("your place on Feb 24, 2028")
+      expect anns.address() == "/jobs/{far_id}"
+      anns.click("I can't come")
+      anns.click("Give it up")
+      expect field.crew(id) == ["Ann proposed to watch"]
+      anns.visit(address)
+    }
+
+    wait(5s)
+    expect anns.count(notice) == 0 and office.count(notice) == 0
+  })
+}
+
+test "nobody is told of a later place whose holder wouldn't be first anyway"
+    with scenarios, test_tabs {
+  play(() => {
+    Team { field, ann, bo, .. } = set_up_team()
+    (far_id, id) = (field.post("2028-02-24"), field.post("2027-03-08"))
+    field.volunteer(bo, far_id)
+    field.confirm(far_id)
+    for volunteer in [copy ann, copy bo] { field.volunteer(volunteer, id) }
+    expect field.crew(id) == ["Ann proposed to watch"]
+    expect each(ann, bo, copy field.sam).open_tab("/jobs/{id}").count(css(".held-back")) == 0
+  })
+}
+
+test "on a job's own day, a senior is told of a later place beside a crew to record"
+    with scenarios, test_tabs {
+  play(() => {
+    Team { field, ann, bo, bo_id, .. } = set_up_team()
+    field.sam.send(entering(bo_id, field.kind_id, :watch, "2026-04-01"))
+    (far_id, id) = (field.post("2027-03-02"), field.post("2027-03-01"))
+    field.volunteer(ann, far_id)
+    field.confirm(far_id)
+    for volunteer in [ann, bo] { field.volunteer(volunteer, id) }
+    field.confirm(id)
+    office = field.sam.open_tab("/jobs/{id}")
+    expect office.is_visible("Record the turns") and office.count(css(".held-back")) == 1
   })
 }
 

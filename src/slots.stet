@@ -26,6 +26,15 @@ pub type Outlook = finished | has_other_job | confirmed(Place) | taken(Place) | 
 
 pub data MyPart { answer: Answer, outlook: Outlook }
 
+// A volunteer who would be proposed for `place`, but for the one that they hold on a later job.
+pub data HeldBack {
+  key trainee_id: Text,
+  name: Text,
+  place: Place,
+  later_id: Text,
+  later_day: Date,
+}
+
 pub fn upcoming(db: State, viewer: Viewer, job_id: Str, job: Job, today: Date) -> List<Slot> {
   that_day = access.open_jobs(db, viewer).filter_map(((id, other)) => {
     if id != job_id and other.plan.day == job.plan.day { other } else { none }
@@ -79,6 +88,26 @@ fn answer_of(job: Job, trainee_id: Str) -> Answer {
   if job.declined.has(trainee_id) { :cannot_come } else { :not_given }
 }
 
+// A senior is told of everyone who is held back, and a trainee only of themselves.
+pub fn held_back(db: State, viewer: Viewer, job: Job) -> List<HeldBack> {
+  volunteers = standings.volunteers(db, job)
+  volunteers.filter_map(held => {
+    (id, place) = (held.trainee_id, try held.next_place)
+    if not viewer.is_senior and viewer.id != id { return none }
+    (later_id, later) = try access.held_job(db, viewer, id, job.kind_id)
+    if later.plan.day <= job.plan.day or job.crew.holder(place) is not none { return none }
+
+    freed = Standing(
+      id,
+      access.trainee(db, id),
+      standings.progress_of(db, id, job.kind_id),
+      holds_place: false,
+    )
+    if not freed.is_eligible(place) or count_ahead(volunteers, freed, place) > 0 { return none }
+    HeldBack { trainee_id: id, name: name_of(db, id), place, later_id, later_day: later.plan.day }
+  })
+}
+
 // Returns none for a senior.
 pub fn my_part(db: State, viewer: Viewer, job: Job) -> MyPart? {
   if viewer.is_senior { return none }
@@ -92,7 +121,9 @@ fn outlook(db: State, job: Job, mine: Standing) -> Outlook {
   if not mine.is_free { return :has_other_job }
   if job.crew.holder(place) is not none { return :taken(place) }
 
-  ahead = standings.volunteers(db, job)
-    .count(other => other.is_eligible(place) and other.rank() < mine.rank())
-  :behind(place, ahead)
+  :behind(place, count_ahead(standings.volunteers(db, job), mine, place))
+}
+
+fn count_ahead(volunteers: [Standing], of: Standing, place: Place) -> Int {
+  volunteers.count(other => other.is_eligible(place) and other.rank() < of.rank())
 }

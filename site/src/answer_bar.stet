@@ -1,5 +1,6 @@
 // Where a trainee stands on a job, and their buttons to answer.
 import calls
+import locale
 import widgets/dialog
 import ../../src/answers
 import ../../src/board { JobCard }
@@ -19,7 +20,16 @@ pub view AnswerBar(card: JobCard, mine: MyPart) {
   }
 
   <div class="action-bar" class.settled={@is_confirmed}>
-    <p role="status">{outlook_text(mine)}</p>
+    <p role="status">
+      {outlook_text(mine)}
+      for held in card.held_back {
+        <span class="held-back">
+          "Giving up "
+          <a href="/jobs/{held.later_id}">"your place on {locale.date(held.later_day)}"</a>
+          " would put you first to {held.place.name} on this job."
+        </span>
+      }
+    </p>
     if mine.outlook is not :finished {
       <div class="row">
         if mine.answer is not :can_come {

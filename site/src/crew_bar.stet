@@ -14,8 +14,10 @@ pub view CrewBar(card: JobCard) {
   live may_record = card.stage is :overdue
     or (@is_upcoming and card.days_away == 0 and not card.lineup.confirmed.is_empty())
 
-  // On the job's own day, a late name can be waiting to be confirmed as well.
-  if @is_upcoming and (not @may_record or not card.lineup.proposed.is_empty()) {
+  // On the job's own day, a late name can be waiting to be confirmed as well, or be held back.
+  live has_late_name = not card.lineup.proposed.is_empty() or not card.held_back.is_empty()
+
+  if @is_upcoming and (not @may_record or @has_late_name) {
     <ConfirmBar card={card}/>
   }
   if @may_record { <RecordBar card={card}/> }
@@ -28,21 +30,26 @@ view ConfirmBar(card: JobCard) {
   live unheard = card.slots.flat_map(unheard_ahead)
 
   <div class="action-bar" class.settled={@has_crew and not @has_proposal}>
+    <p>
+      if not @has_proposal {
+        if @has_crew { "The crew is confirmed." } else { "Waiting for names." }
+      } else if @unheard.is_empty() {
+        "Everyone further up these lines has answered, or has another job."
+      } else {
+        "Further up the line, and yet to answer: {locale.list(@unheard)}."
+      }
+      for held in card.held_back {
+        <span class="held-back">
+          "{held.name} would be first to {held.place.name}, but for "
+          <a href="/jobs/{held.later_id}">"their place on {locale.date(held.later_day)}"</a>
+          "."
+        </span>
+      }
+    </p>
     if @has_proposal {
-      <p>
-        if @unheard.is_empty() {
-          "Everyone further up these lines has answered, or has another job."
-        } else {
-          "Further up the line, and yet to answer: {locale.list(@unheard)}."
-        }
-      </p>
       <button class="primary" on.click={await Server.crews.confirm(@decision.seen)}>
         "Confirm crew"
       </button>
-    } else if @has_crew {
-      <p>"The crew is confirmed."</p>
-    } else {
-      <p>"Waiting for names."</p>
     }
   </div>
 }
