@@ -31,7 +31,9 @@ pub fn viewer(user: User) -> Viewer {
 
 fn is_let_in(rank: Int) -> Bool { rank >= Role.trainee.rank() }
 
-// A `User` has the role that their request began with, and they may have been let in since.
+// `tx.role` is the role that the request began with, and they may have been let in since.
+pub fn is_caller_in(tx: Tx) -> Bool { is_let_in(tx.role) or is_in_now(tx, tx.user_id) }
+
 pub fn is_in_now(tx: Tx, id: Str) -> Bool {
   tx.members.get(id) is some(member) and is_let_in(member.role)
 }

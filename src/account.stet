@@ -33,7 +33,7 @@ export mutation rename(user: User, edit db: State, edit tx: Tx, name: Edit<UserN
   new_name = name.over(old_name)
   if new_name == old_name { return new_name }
 
-  if access.is_in_now(tx, user.id) { names.check_is_free(db, user.id, new_name) }
+  if access.is_caller_in(tx) { names.check_is_free(db, user.id, new_name) }
   db.names.put(user.id, new_name)
   new_name
 }

@@ -25,7 +25,7 @@ pub fn check_is_free(db: State, id: Str, name: Str, field: Str? = none) {
 }
 
 // Whether it's the present or original name of someone else who has been let in or invited.
-fn is_anothers(db: State, id: Str, name: Str) -> Bool {
+pub fn is_anothers(db: State, id: Str, name: Str) -> Bool {
   wanted = key_of(name)
   db.original_names.all().to_list().any(((other_id, original)) => {
     other_id != id and (key_of(original) == wanted or key_of(name_of(db, other_id)) == wanted)

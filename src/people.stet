@@ -41,16 +41,17 @@ pub fn add_first_admin() {
 pub fn add_missing_original_names() {
   db = database.state()
   authors = Set.of(db.history.all().map(row => row.value().by_id))
-  missing = database.members().list().items.filter(member => {
+  for member in database.members().list().items {
     was_let_in =
       member.role > Role.newcomer.rank() or db.trainees.has(member.id) or authors.has(member.id)
-    (was_let_in or member.invited) and not db.original_names.has(member.id)
-  })
-
-  if missing.is_empty() { return }
-  database.change(rules.no_caller(), (state, _) => {
-    for member in missing { names.keep_as_original(edit state, member.id) }
-  })
+    if (was_let_in or member.invited) and not db.original_names.has(member.id) {
+      database.change(rules.no_caller(), (state, tx) => {
+        // The name may be shared, which the rules wouldn't allow from a caller.
+        if access.is_caller_in(tx) { panic("a start has no caller") }
+        names.keep_as_original(edit state, member.id)
+      })
+    }
+  }
 }
 
 pub data Person {

@@ -4,11 +4,13 @@ import server/members
 import server/private_rows { Private }
 import server/saved_state
 import server/store
+import ./access
 import ./model/event { Event }
 import ./model/job { Job, JobIndexes }
 import ./model/kind { Kind, KindIndexes, Notes }
 import ./model/progress { Progress }
 import ./model/trainee { Trainee }
+import ./names { is_anothers }
 import ./roles { Role }
 import ./rules
 import ./validity { is_valid }
@@ -63,7 +65,7 @@ pub State is saved_state.Stored {
   // This runs after every change, whichever mutation, job or sign-up made it. If a rule is broken,
   // nothing is saved. `proved require` says that no change can break it in the first place.
   fn rules(before: State, after: State, edit tx: saved_state.Tx) {
-    State { names, original_names: _, trainees, kinds, progress, jobs: _, remarks, history } = after
+    State { names, original_names, trainees, kinds, progress, jobs: _, remarks, history } = after
     is_senior = tx.role >= Role.senior.rank()
 
     // ## Who may change what
@@ -95,6 +97,29 @@ pub State is saved_state.Stored {
     kept_posters =
       tx.keeps_rule("only a senior can post or change a job, or confirm its crew", may_change_jobs)
     proved require kept_posters
+
+    // ## Names
+
+    // A newcomer may choose any name, and an admin who is being added at a start has none yet.
+    may_share = not access.is_caller_in(tx) or not before.names.has(tx.user_id)
+    names_are_own = may_share or names.all_changes(before.names, (id, was, now) => {
+      now == was or not is_anothers(after, id, now else return true)
+    })
+
+    kept_own_names = tx.keeps_rule("nobody who is in takes or gives another's name", names_are_own)
+    proved require kept_own_names
+
+    // Otherwise it can only be filled in from the present name, as it is after an upgrade.
+    originals_are_own = original_names.all_changes(before.original_names, (id, was, now) => {
+      if not is_senior { return was is none and now == names.get(id) }
+      may_share or now == was or not is_anothers(after, id, now else return true)
+    })
+
+    kept_originals = tx.keeps_rule(
+      "only a senior changes an original name, and never to another's",
+      originals_are_own,
+    )
+    proved require kept_originals
 
     // ## What nobody may change
 

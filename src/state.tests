@@ -64,6 +64,37 @@ test "only a senior can set someone else's name, or change the trainees or the k
   expect broken("ann", db => db.kinds.put("oil", Kind { name: "Hot oiling" })).contains("kinds")
 }
 
+// Pat R. was let in as Pat, and Flo is a newcomer.
+fn with_names() -> State {
+  var sample = sample_state()
+  for (id, name) in [("sam", "Sam"), ("ann", "Ann"), ("pat", "Pat R."), ("flo", "Flo")] {
+    sample.names.put(id, UserName.of(name) else never)
+  }
+
+  for (id, name) in [("sam", "Sam"), ("ann", "Ann"), ("pat", "Pat")] {
+    sample.original_names.put(id, UserName.of(name) else never)
+  }
+
+  sample
+}
+
+test "nobody who is in takes or gives another's present or original name" {
+  id = each("ann", "sam")
+  name: UserName = each("pat", " Pat  R.")
+  expect broken(id, before: with_names(), db => db.names.put(id, "Flo")) == ""
+  expect broken(id, before: with_names(), db => db.names.put(id, name)).contains("another's name")
+  expect broken("sam", before: with_names(), db => db.original_names.put("flo", name))
+    .contains("never to another's")
+}
+
+test "only a senior can change an original name" {
+  expect broken("sam", before: with_names(), db => db.original_names.put("ann", "Annie")) == ""
+  expect broken("ann", before: with_names(), db => db.original_names.put("ann", "Annie"))
+    .contains("an original name")
+  expect broken("ann", before: with_names(), db => db.original_names.remove("ann"))
+    .contains("an original name")
+}
+
 test "only a senior can record a turn, and never their own" {
   watched = Progress { watched: turn_on("2026-03-01") }
   expect entering_for_ann(turn_on("2026-03-01"), is_logged: true) == ""
