@@ -52,6 +52,6 @@ Whatever anyone does:
 - A turn can't be entered by hand for a day before its trainee's start, and a start can't be moved later to a day after any of their turns. The same day is fine, and so is moving a start earlier. A turn that's already saved counts whatever its day, and a job is recorded whatever its crew's starts.
 - A trainee may be on crews of two kinds on one day. Both jobs show a warning.
 - A person's original name is the one under which they were first let in or added, or last invited. For an account from an earlier release, it's the one that they had at the upgrade. Once their name is another, each history line that names them gives both, as in "Pat R. (formerly Sam)".
-- A rename, an invitation or any way of letting someone in is refused if the name is the present or original name of another who was let in or invited, even one who has since been disabled or made a newcomer. Names that differ only in case or extra spaces are the same name. A withdrawn invitation frees its name.
+- A rename, an invitation or any way of letting someone in is refused if the name is the present or original name of another who was let in or invited, even one who has since been disabled or made a newcomer. So is a name that the history would show just as it shows another, as by typing "(formerly Sam)" into it. Names that differ only in case or extra spaces are the same name. A withdrawn invitation frees its name.
 - A visitor's or newcomer's own choice of name is never refused as taken, and an admin is always added at a start. A name that's already shared may stay, through a change of role, being disabled and enabled, or an invitation that's sent again. But nobody goes back to it after a rename, or is let in under it.
 - Days are those of the server's time zone.

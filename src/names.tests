@@ -104,6 +104,20 @@ test "an invitation needs a name that's free, and holds it until it's withdrawn"
   })
 }
 
+test "a name with \"formerly\" typed into it never reads as another's line" with scenarios {
+  play(() => {
+    (sam, admin) = (set_up().sam, signed_in("admin"))
+    inviting = Server.people.invite("Pat R. (formerly Sam)", "twin@example.com", :senior)
+    if each(false, true) {
+      rename(sam, "Pat R.")
+      expect admin.send(inviting) fails e and e.message == taken
+    } else {
+      admin.send(inviting)
+      expect rename(sam, "Pat R.") fails e and e.message == taken
+    }
+  })
+}
+
 test "a record names a trainee as they were, too" with scenarios {
   play(() => {
     team = set_up_team()

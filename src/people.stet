@@ -101,9 +101,9 @@ Invitation is backend.Change {
     member = password_reset.invite(edit tx, @email, members.as_staff(staff), database)
     members.set_role(edit tx, member.id, @role.rank(), members.as_staff(staff), database)
     is_sent_again = db.original_names.get(member.id) == @name and db.names.get(member.id) == @name
-    if not is_sent_again { names.check_is_free(db, member.id, @name, field: "name") }
     db.names.put(member.id, @name)
     db.original_names.put(member.id, @name)
+    if not is_sent_again { names.check_is_free(db, member.id, @name, field: "name") }
     roster.follow_account(edit db, edit tx, member.id, @zone)
   }
 }
