@@ -1,7 +1,11 @@
 # Notes
 
 ## Open questions
-None.
+Each says what the app does today.
+
+- **Should two people who already share an original name be told apart?** They aren't, unless one of them is renamed. If one is then made a newcomer, they can pick a name that makes the two read alike again. Rule 12 gives way to rule 13 there, since refusing would tell a newcomer of the other's name.
+- **Should a place that comes free because its holder is disabled or given another role be mailed to its poster?** It isn't, as with a release, since a senior did it.
+- **Who hears of a free place if its poster is disabled while the mail is held up?** Nobody, since its readers are chosen as the place is given up.
 
 ## Rules that must always hold
 Who may see and do what:
@@ -43,7 +47,7 @@ Whatever anyone does:
 - A job whose day has passed holds its crew until it's closed or moved. Until then, confirming another crew of that kind is refused if one of them has volunteered for it and could be ahead of someone who is proposed, whether they completed their part or missed it.
 - A job can't be posted for, or moved to, a day that has passed or that's over a year away. Moving it keeps its names and its crew, apart from anyone who has left training, and those who couldn't come are asked again.
 - Trainees who haven't led that kind are mailed when a job is posted, or its day, time or well changes. A trainee is mailed when they're confirmed or released, and volunteers when a job is called off. Nobody is mailed about a job unless they could open it at that moment. A mail that was held up gives the job's present day, time and well, and is dropped if its news is no longer true.
-- When a trainee gives up a place, the job's poster alone is mailed, if at that moment they're a senior or admin who isn't disabled. Otherwise every senior and admin who isn't disabled is mailed, once each.
+- When a trainee can't come and gives up a place, the job's poster alone is mailed, if at that moment they're a senior or admin who isn't disabled. Otherwise every senior and admin who isn't disabled is mailed, once each.
 - If a place changes hands while a senior is filling in the job's record, that place's outcome and remark are cleared.
 - A trainee who is disabled or given another role leaves the lines, and gives up their places on later days. They keep one on today's job or an earlier one, unless it's then moved to any other day, even today. If they did their part before they left, a senior can enter that turn by hand. If they come back, their waits are as they were.
 - A kind of job can be removed only while it has no jobs and no turns.
