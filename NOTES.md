@@ -3,9 +3,8 @@
 ## Open questions
 Each says what the app does today.
 
-- **Should two people who already share an original name be told apart?** They aren't, unless one of them is renamed. If one is then made a newcomer, they can pick a name that makes the two read alike again. Rule 12 gives way to rule 13 there, since refusing would tell a newcomer of the other's name.
-- **Should a place that comes free because its holder is disabled or given another role be mailed to its poster?** It isn't, as with a release, since a senior did it.
-- **Who hears of a free place if its poster is disabled while the mail is held up?** Nobody, since its readers are chosen as the place is given up.
+- **Is a leaver's place mailed as free if it only comes free when its job is moved?** It is. They kept it because the job was that day or earlier, and it's still their leaving that frees it.
+- **Should a kind of job be kept for the sake of its reasons?** It isn't, once its turns are struck and it has no jobs. The reasons stay in the logbook, under the name that the kind had.
 
 ## Rules that must always hold
 Who may see and do what:
@@ -13,12 +12,12 @@ Who may see and do what:
 - **A visitor** sees only the sign-in form.
 - **A newcomer** has made an account, and sees nothing but that account until a senior lets them in.
 - **A trainee** sees the jobs, the lines and everyone's turns. They answer for themselves, and change nothing else.
-- **A senior** also keeps the kinds of job, posts jobs, confirms crews, records turns, corrects logbooks, and lets trainees in or disables them. Seniors take no turns.
+- **A senior** also keeps the kinds of job, posts jobs, confirms crews, records turns, gives and changes verdicts, corrects logbooks, and lets trainees in or disables them. Seniors take no turns.
 - **An admin** is a senior who also gives out roles.
 
 Whatever anyone does:
 
-1. Nobody helps before watching, or leads before helping, on that kind of job.
+1. Nobody helps or leads until a senior has passed them at the step before, on that kind of job.
 2. Each place goes to the eligible volunteer who has waited longest.
 3. Missing a chance costs no seniority. Not answering, saying no, being passed over, dropping out, not completing a part and a job being called off all leave a wait as it was.
 4. Only a senior can record a completed turn, and nobody records their own.
@@ -26,16 +25,21 @@ Whatever anyone does:
 6. Nobody puts another person's name down.
 7. Nobody holds two places on one kind of job at once.
 8. A job that's been recorded or called off never changes, and the history is never rewritten.
-9. A senior's remark on a turn is seen only by that trainee and the seniors.
+9. A senior's remark on a turn, or reason for asking for another, is seen only by that trainee and the seniors.
 10. A confirmed place is kept until it's given up or released, even if someone who has waited longer puts their name down afterward. Nobody takes another person's name down, except by releasing them from a crew.
-11. A part that's recorded as completed gains its turn. Any other change to someone's turns, start date or being in training is in their history, with who made it. Nobody corrects their own logbook or start date.
-12. No rename makes one person's history lines read as another's.
+11. A part that's recorded as completed gains its turn, under either verdict. Any other change to someone's turns, verdicts, start date or being in training is in their history, with who made it. Nobody corrects their own logbook or start date.
+12. No rename makes one person's history lines read as another's, except as rule 13 requires for two who already share an original name.
 13. A visitor or newcomer learns nothing of anyone else's name.
 14. No correction puts a turn before its trainee's start, unless it was before it already.
+15. Changing a verdict never moves the day from which anyone's wait is counted.
 
 ## Other rules
-- A trainee is eligible only for their next step at a kind of job, and one who has led it is finished. A place that no volunteer is ready for stays empty.
-- A wait is counted for each kind of job: from the day of the trainee's last completed turn at it, or else from the day that they started training.
+- A trainee is eligible only for the first step that they haven't passed at a kind of job, and one who has been passed at leading it is finished. A place that no volunteer is ready for stays empty.
+- A part is recorded as "Completed", which passes the trainee at that step, as "Completed, needs another turn", or as "Not completed". One that needs another is a real turn, but leaves them in line for the same step. That's allowed at any step, any number of times. A turn from an earlier release counts as passed.
+- A senior may change the verdict on a trainee's last turn at a kind of job, either way. The trainee changes lines at once, and their name stays down wherever it was. The turn keeps its day, its job and the senior who recorded it, and also shows who gave its present verdict. Their history says who changed what, and so does that of the turn's job, whose page follows the logbook.
+- Asking for another turn takes a reason that isn't blank, of up to 1,000 characters. In a job's record, that's the remark. The logbook shows each reason with who gave it and the turn that it's about, in the order of the turns' days, and keeps it after a later change or a strike. The verdict itself is public.
+- The logbook lists every turn, and the lines mark a repeat of a step, as in "2nd turn". Totals and the table of trainees count steps passed. Past jobs names whoever completed a part, under either verdict.
+- A wait is counted for each kind of job: from the day of the trainee's last completed turn at it, whatever its verdict, or else from the day that they started training.
 - Of two trainees who have waited since the same day, the one who started training first is ahead, and then the one who was let in first. Answering early gains nothing.
 - A trainee who holds a place is passed over for other jobs of that kind, until its job is recorded or called off, or they give it up or are released. Nothing is exchanged automatically.
 - If a volunteer would be proposed but for a place that they hold on a later day, the sooner job tells them that giving that up would put them first, with its day and a link. Seniors see their name and that day beside Confirm, which still works.
@@ -44,18 +48,20 @@ Whatever anyone does:
 - A trainee can put their name down for one job at most 20 times in 24 hours. They can always take it off.
 - A volunteer for a place that's already confirmed stands by, and the first in line is proposed if it comes free.
 - Names go down and crews are confirmed up to the end of the job's day. A job is recorded on its day or later, and a turn counts from the job's day, however late it's recorded.
-- A job whose day has passed holds its crew until it's closed or moved. Until then, confirming another crew of that kind is refused if one of them has volunteered for it and could be ahead of someone who is proposed, whether they completed their part or missed it.
+- A job whose day has passed holds its crew until it's closed or moved. Until then, confirming another crew of that kind is refused if one of them has volunteered for it and could be ahead of someone who is proposed, under any of the three outcomes.
 - A job can't be posted for, or moved to, a day that has passed or that's over a year away. Moving it keeps its names and its crew, apart from anyone who has left training, and those who couldn't come are asked again.
-- Trainees who haven't led that kind are mailed when a job is posted, or its day, time or well changes. A trainee is mailed when they're confirmed or released, and volunteers when a job is called off. Nobody is mailed about a job unless they could open it at that moment. A mail that was held up gives the job's present day, time and well, and is dropped if its news is no longer true.
-- When a trainee can't come and gives up a place, the job's poster alone is mailed, if at that moment they're a senior or admin who isn't disabled. Otherwise every senior and admin who isn't disabled is mailed, once each.
+- Trainees who haven't finished that kind are mailed when a job is posted, or its day, time or well changes. A trainee is mailed when they're confirmed or released, and volunteers when a job is called off. Nobody is mailed about a job unless they could open it at that moment. A mail that was held up gives the job's present day, time and well, and is dropped if its news is no longer true.
+- A trainee is mailed when a job's record asks for another turn, and when a verdict of theirs is changed. The mail gives the kind, their next step as it's sent or that they've finished, and a link to their logbook, but no reason. If it was held up, it's dropped once that verdict no longer stands. Entries by hand and strikes send nothing.
+- When a trainee gives up a place, or it's freed because they were disabled or given another role, the job's poster alone is mailed, if at that moment they're a senior or admin who isn't disabled. Otherwise every senior and admin who isn't disabled is mailed, once each. The mail names whoever is off the crew. Its readers are chosen as the place comes free, so if the poster is disabled while it's held up, nobody gets it.
 - If a place changes hands while a senior is filling in the job's record, that place's outcome and remark are cleared.
 - A trainee who is disabled or given another role leaves the lines, and gives up their places on later days. They keep one on today's job or an earlier one, unless it's then moved to any other day, even today. If they did their part before they left, a senior can enter that turn by hand. If they come back, their waits are as they were.
 - A kind of job can be removed only while it has no jobs and no turns.
-- A senior may enter a trainee's next turn by hand, or strike their last one, unless the trainee holds a place on that kind of job. A turn or a start date that's entered by hand has to be in the last twenty years.
+- A senior may enter a turn by hand at a trainee's present step, with either verdict, or strike their last one, which puts them back at its step with the wait that they'd have without it. An entry, a strike or a change of verdict is refused while the trainee holds a place on that kind of job, and from a screen that no longer shows their turns at that kind as they are. A turn or a start date that's entered by hand has to be in the last twenty years.
 - Striking a turn leaves its job's saved row as it was. But the job's page and the table of past jobs go by the logbook, so they show that part as not completed, and the job's history gains a line about the strike. Entering the turn again by hand doesn't undo that.
-- A turn can't be entered by hand for a day before its trainee's start, and a start can't be moved later to a day after any of their turns. The same day is fine, and so is moving a start earlier. A turn that's already saved counts whatever its day, and a job is recorded whatever its crew's starts.
+- A turn can't be entered by hand for a day before its trainee's start or their last turn at that kind, and a start can't be moved later to a day after any of their turns. The same day is fine, and so is moving a start earlier. A turn that's already saved counts whatever its day, and a job is recorded whatever its crew's starts.
 - A trainee may be on crews of two kinds on one day. Both jobs show a warning.
 - A person's original name is the one under which they were first let in or added, or last invited. For an account from an earlier release, it's the one that they had at the upgrade. Once their name is another, each history line that names them gives both, as in "Pat R. (formerly Sam)".
 - A rename, an invitation or any way of letting someone in is refused if the name is the present or original name of another who was let in or invited, even one who has since been disabled or made a newcomer. So is a name that the history would show just as it shows another, as by typing "(formerly Sam)" into it. Names that differ only in case or extra spaces are the same name. A withdrawn invitation frees its name.
 - A visitor's or newcomer's own choice of name is never refused as taken, and an admin is always added at a start. A name that's already shared may stay, through a change of role, being disabled and enabled, or an invitation that's sent again. But nobody goes back to it after a rename, or is let in under it.
+- Two people who already share an original name aren't told apart unless one of them is renamed. If one is then made a newcomer, they can pick a name that makes the two read alike again, since refusing it would tell a newcomer of the other's name.
 - Days are those of the server's time zone.
