@@ -16,8 +16,8 @@ import ./state { State }
 // One step in one trainee's logbook.
 pub data StepId { trainee_id: Text, kind_id: Text, place: Place }
 
-spec fn turn_at(db: State, step: StepId) -> Turn? {
-  db.progress.row((step.trainee_id, step.kind_id))?.turn(step.place)
+spec fn turns_of(db: State, step: StepId) -> [Turn] {
+  standings.progress_of(db, step.trainee_id, step.kind_id).turns
 }
 
 // For a turn that was taken before this app was in use, or on a job that was never posted.
@@ -29,11 +29,13 @@ export mutation enter_turn(
   step: StepId,
   day: Date,
 ) {
-  claim if succeeds { turn_at(db, step) == Turn { day, senior_id: tx.user_id } }
+  claim if succeeds {
+    turns_of(db, step) == turns_of(old db, step) + [Turn(step.place, day, :passed, tx.user_id)]
+  }
 
   progress = progress_to_correct(db, tx, step)
   check_is_past(day, calendar.today(zone, tx.now), field: "day")
-  if progress.turn(step.place) is not none { fail calls.invalid("That turn is already on record.") }
+  if progress.has_passed(step.place) { fail calls.invalid("That turn is already on record.") }
   if progress.next_place() != step.place {
     fail calls.invalid("Nobody helps before watching, or leads before helping.")
   }
@@ -46,11 +48,10 @@ export mutation enter_turn(
     )
   }
 
-  advanced = progress.with_turn(step.place, Turn { day, senior_id: tx.user_id })
-    else fail calls.invalid(
-      "That's before their last turn, on {written(progress.waiting_since(day))}.",
-      field: "day",
-    )
+  advanced = progress.with_turn(Turn(step.place, day, :passed, tx.user_id)) else fail calls.invalid(
+    "That's before their last turn, on {written(progress.waiting_since(day))}.",
+    field: "day",
+  )
 
   db.progress.put((step.trainee_id, step.kind_id), advanced)
   kind = access.kind(db, step.kind_id).name
@@ -66,16 +67,16 @@ export mutation strike_turn(
   seen_day: Seen<Date>,
 ) {
   claim if succeeds {
-    turn_at(old db, step)?.day == seen_day.value and turn_at(db, step) is none
+    turns_of(old db, step).last() is some(last)
+      and (last.place, last.day) == (step.place, seen_day.value)
+      and turns_of(db, step) + [last] == turns_of(old db, step)
   }
 
   progress = progress_to_correct(db, tx, step)
-  turn = progress.turn(step.place) else fail calls.invalid("That turn isn't on record any more.")
+  turn = last_turn(progress, step.place)
   seen_day.check_unchanged(turn.day)
-  earlier =
-    progress.without_turn(step.place) else fail calls.invalid("Strike their later turn first.")
-
-  if earlier.watched is none {
+  earlier = progress.without_last_turn() else never
+  if earlier.turns.is_empty() {
     db.progress.remove((step.trainee_id, step.kind_id))
   } else {
     db.progress.put((step.trainee_id, step.kind_id), earlier)
@@ -112,9 +113,12 @@ export mutation set_start(
   day
 }
 
-// A watch is the earliest turn at its kind of job.
 fn earliest_turn_day(db: State, trainee_id: Str) -> Date? {
-  db.progress.all().under(trainee_id).values().filter_map(progress => progress.watched?.day).min()
+  db.progress.all()
+    .under(trainee_id)
+    .values()
+    .filter_map(progress => progress.turns.first()?.day)
+    .min()
 }
 
 fn progress_to_correct(db: State, tx: Tx, step: StepId) -> Progress {
@@ -128,6 +132,12 @@ fn progress_to_correct(db: State, tx: Tx, step: StepId) -> Progress {
   }
 
   standings.progress_of(db, step.trainee_id, step.kind_id)
+}
+
+fn last_turn(progress: Progress, place: Place) -> Turn {
+  if progress.turns.last() is some(turn) and turn.place == place { return turn }
+  if progress.has_passed(place) { fail calls.invalid("Strike their later turn first.") }
+  fail calls.invalid("That turn isn't on record any more.")
 }
 
 // A slip in the year would otherwise put someone at the front of the line for good.

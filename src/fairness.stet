@@ -3,6 +3,7 @@
 import time { Date }
 import /share/places { Place }
 import ./model/job { Job }
+import ./model/progress { Turn }
 import ./model/trainee { Trainee }
 import ./standings { holds_place }
 import ./state { State }
@@ -43,15 +44,20 @@ fn candidate(db: State, job: Job, place: Place, id: Str) -> Candidate? {
   if not job.volunteers.has(id) or not trainee.is_active { return none }
   if holds_place(db, id, job.kind_id) { return none }
 
-  turns = db.progress.get((id, job.kind_id))
-  waiting_since = match (place, turns?.watched, turns?.helped, turns?.led) {
-    (:watch, none, none, none) => trainee.started
-    (:help, some(watched), none, none) => watched.day
-    (:lead, some(_), some(helped), none) => helped.day
-    else => return none
+  turns = db.progress.get((id, job.kind_id))?.turns else []
+  passed = (is_passed(turns, :watch), is_passed(turns, :help), is_passed(turns, :lead))
+  is_next = match place {
+    :watch => passed == (false, false, false)
+    :help => passed == (true, false, false)
+    :lead => passed == (true, true, false)
   }
 
-  Candidate { trainee, waiting_since }
+  if not is_next { return none }
+  Candidate { trainee, waiting_since: turns.last()?.day else trainee.started }
+}
+
+fn is_passed(turns: [Turn], step: Place) -> Bool {
+  turns.any(turn => turn.place == step and turn.verdict is :passed)
 }
 
 fn Candidate.is_ahead_of(self, other: Candidate) -> Bool {

@@ -30,7 +30,7 @@ pub fn held_up(db: State, job: Job, proposed: [(Place, Text)], today: Date) -> H
 fn standings_once_closed(db: State, late: Job, place: Place, trainee_id: Str) -> List<Standing> {
   trainee = db.trainees.get(trainee_id) else panic("a crew's members have been trainees")
   missed = standings.progress_of(db, trainee_id, late.kind_id)
-  completed = missed.with_turn(place, Turn { day: late.plan.day, senior_id: late.senior_id })
+  completed = missed.with_turn(Turn(place, late.plan.day, :passed, late.senior_id))
   [some(missed), completed].filter_map(progress => {
     Standing(trainee_id, trainee, try progress, holds_place: false)
   })

@@ -62,7 +62,7 @@ export query one(user: User, db: State, now: Now, zone: ServerZone, id: Text) ->
 fn steps(db: State, trainee_id: Str, kind_id: Str, wait: Wait?) -> List<Step> {
   progress = standings.progress_of(db, trainee_id, kind_id)
   Place.all.map(place => {
-    state: StepState = if progress.turn(place) is some(turn) {
+    state: StepState = if progress.turns.last_where(it => it.place == place) is some(turn) {
       :done(Done { day: turn.day, senior: name_of(db, turn.senior_id), job_id: turn.job_id })
     } else if progress.next_place() == place and wait is some(next) {
       :next(next)

@@ -1,9 +1,11 @@
 import test_tabs { css }
 import server/scenarios { wait }
+import ./account { signed_in }
 import ./field { set_up }
 import ./kinds { KindDetails }
-import ./main { play }
-import ./people { invited }
+import ./main { data_before_verdicts, play, play_on }
+import ./people { id_of, invited }
+import ./lines
 
 test "a logbook has each turn, the wait for the next, and remarks for its owner alone"
     with scenarios, test_tabs {
@@ -35,5 +37,38 @@ test "a logbook has each turn, the wait for the next, and remarks for its owner 
     for _ in 0..2 { _ = field.run_job("2027-03-04", [copy ann]) }
     wait(5s)
     expect tab.texts(css(".stats dd")) == ["3 of 6", "1 of 2", "0"]
+  })
+}
+
+test "the last release's turns count as passed, with the same lines, remarks and histories"
+    with scenarios, test_tabs {
+  play_on(data_before_verdicts, () => {
+    sam = signed_in("sam")
+    pigging = sam.send(Server.lines.all())[0]
+    expect pigging.lines.map(
+      shown => shown.waiting.map(it => "{it.name} {it.days_waited}").join(", ")
+    ) == ["Cy 365", "Bo 304, Di 0", ""]
+    expect pigging.finished == ["Ann"]
+
+    tab = sam.open_tab("/trainees/{id_of(sam, "Ann")}")
+    expect tab.texts(css(".step p")) == [
+      "Apr 1, 2026, entered by Sam",
+      "Jun 1, 2026, entered by Sam",
+      "Aug 1, 2026, entered by Sam",
+    ]
+    expect tab.texts(css(".history span")) == [
+      "Sam entered a turn leading on Aug 1, 2026 (Pigging).",
+      "Sam entered a turn helping on Jun 1, 2026 (Pigging).",
+      "Sam entered a turn watching on Apr 1, 2026 (Pigging).",
+      "Sam moved the start date from Mar 1, 2027 to Mar 1, 2026.",
+    ]
+
+    tab.visit("/trainees/{id_of(sam, "Di")}")
+    expect tab.texts(css(".remark p")) == ["Asked good questions"]
+    tab.click("Mar 1, 2027")
+    expect tab.texts(css(".seat small")) == ["Completed", "Not completed"]
+    expect tab.texts(css(".remark p")) == ["Asked good questions", "Called away"]
+    expect tab.texts(css(".history span"))[..2]
+      == ["Sam recorded that Bo didn't complete helping.", "Sam recorded that Di watched."]
   })
 }

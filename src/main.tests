@@ -13,6 +13,11 @@ pub fn play(scene: fn()) { play_with([], scene) }
 //   Flo
 pub const old_data: [u8] = embed "../test/data/before_original_names.state"
 
+// The release before verdicts saved this. It has `set_up_team`'s people, and Cy and Di, who started
+// with them. Ann has watched, helped and led, and Bo has watched. On a job of March 1, Di watched
+// and Bo didn't complete helping, each with a remark. The mail about a job on March 8 is held up.
+pub const data_before_verdicts: [u8] = embed "../test/data/before_verdicts.state"
+
 pub fn play_on(saved: [u8], scene: fn()) { play_with([], files: [("data/state.0", saved)], scene) }
 
 pub fn play_with(more_settings: [Str], files: [(Str, [u8])] = [], scene: fn()) {

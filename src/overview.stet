@@ -31,7 +31,7 @@ export query trainees(user: User, db: State) -> Overview {
 
 fn steps_done(db: State, trainee_id: Str, kind_id: Str) -> Int {
   progress = standings.progress_of(db, trainee_id, kind_id)
-  Place.all.count(place => progress.turn(place) is not none)
+  Place.all.count(place => progress.has_passed(place))
 }
 
 // A place's field has the name of whoever completed it, and is otherwise empty.
@@ -67,9 +67,5 @@ fn past_job(db: State, id: Str, job: Job) -> PastJob {
 
 fn completed_by(db: State, id: Str, job: Job, place: Place) -> Text {
   trainee_id = job.crew.holder(place) else return ""
-  if slots.outcome(db, id, job, place, trainee_id) is :completed {
-    name_of(db, trainee_id)
-  } else {
-    ""
-  }
+  if slots.outcome(db, id, job, trainee_id) is :completed { name_of(db, trainee_id) } else { "" }
 }

@@ -49,7 +49,8 @@ export mutation record(
           was = standings.progress_of(old db, trainee_id, job.kind_id)
           now = standings.progress_of(db, trainee_id, job.kind_id)
           if report.part(place).outcome == :completed {
-            now.turn(place) == Turn { day: job.plan.day, senior_id: tx.user_id, job_id }
+            now.turns
+              == was.turns + [Turn(place, job.plan.day, :passed, tx.user_id, job_id: job_id)]
           } else {
             now == was
           }
@@ -102,8 +103,8 @@ fn record_part(edit db: State, edit tx: Tx, job_id: Str, job: Job, place: Place,
     else fail calls.invalid("Say whether {name_of(db, trainee_id)} completed their part.")
 
   if outcome is :completed {
-    turn = Turn { day: job.plan.day, senior_id: tx.user_id, job_id }
-    advanced = standings.progress_of(db, trainee_id, job.kind_id).with_turn(place, turn)
+    turn = Turn(place, job.plan.day, :passed, tx.user_id, job_id: job_id)
+    advanced = standings.progress_of(db, trainee_id, job.kind_id).with_turn(turn)
       else fail calls.invalid(
         "{name_of(db, trainee_id)}'s logbook has a turn after this job's day."
       )

@@ -40,8 +40,8 @@ pub fn places_follow_steps(before: State, after: State) -> Bool {
     progress = progress_of(after, holder, job.kind_id)
     match place {
       :watch => true
-      :help => progress.watched is not none
-      :lead => progress.helped is not none
+      :help => progress.has_passed(:watch)
+      :lead => progress.has_passed(:help)
     }
   })
 }
@@ -114,17 +114,16 @@ pub fn jobs_cost_no_seniority(before: State, after: State) -> Bool {
 
 fn has_completed_part(before: State, after: State, trainee_id: Str, kind_id: Str) -> Bool {
   (was, now) = (progress_of(before, trainee_id, kind_id), progress_of(after, trainee_id, kind_id))
-  place = was.next_place() else return false
-  turn = now.turn(place) else return false
+  turn = now.turns.last() else return false
   job_id = turn.job_id else return false
   job = after.jobs.get(job_id) else return false
-  was.with_turn(place, turn) == now
+  was.with_turn(turn) == now
     and before.jobs.get(job_id)?.status == Status.open
     and job.status is :recorded
     and job.kind_id == kind_id
-    and job.crew.holder(place) == trainee_id
+    and job.crew.holder(turn.place) == trainee_id
     and job.plan.day == turn.day
-    and is_logged(before, after, job_id, :recorded(place, trainee_id, true))
+    and is_logged(before, after, job_id, :recorded(turn.place, trainee_id, true))
 }
 
 // As a job is recorded, its history says how each of its crew did, and a completed part has its
@@ -135,7 +134,8 @@ pub fn records_give_turns(before: State, after: State) -> Bool {
     if job.status is not :recorded or old_job?.status == job.status { return true }
     Place.all.all(place => {
       holder = job.crew.holder(place) else return true
-      has_turn = progress_of(after, holder, job.kind_id).turn(place)?.job_id == job_id
+      last = progress_of(after, holder, job.kind_id).turns.last()
+      has_turn = last?.job_id == job_id and last?.place == place
       is_logged(before, after, job_id, :recorded(place, holder, false))
         or (has_turn and is_logged(before, after, job_id, :recorded(place, holder, true)))
     })
@@ -153,18 +153,18 @@ pub fn turns_are_accounted_for(before: State, after: State) -> Bool {
 fn is_open_correction(before: State, after: State, trainee_id: Str, kind_id: Str) -> Bool {
   (was, now) = (progress_of(before, trainee_id, kind_id), progress_of(after, trainee_id, kind_id))
   kind = after.kinds.get(kind_id) else return false
-  Place.all.any(place => match (was.turn(place), now.turn(place)) {
-    (none, some(turn)) => was.with_turn(place, turn) == now
+  if now.turns.size > was.turns.size {
+    turn = now.turns.last() else return false
+    return was.with_turn(turn) == now
       and turn.job_id is none
-      and is_logged(before, after, trainee_id, :turn_entered(kind.name, place, turn.day))
-    (some(turn), none) => {
-      struck: Happening = :turn_struck(kind.name, place, turn.day)
-      now.with_turn(place, turn) == was
-        and is_logged(before, after, trainee_id, struck)
-        and is_logged(before, after, turn.job_id else trainee_id, struck)
-    }
-    else => false
-  })
+      and is_logged(before, after, trainee_id, :turn_entered(kind.name, turn.place, turn.day))
+  }
+
+  turn = was.turns.last() else return false
+  struck: Happening = :turn_struck(kind.name, turn.place, turn.day)
+  now.with_turn(turn) == was
+    and is_logged(before, after, trainee_id, struck)
+    and is_logged(before, after, turn.job_id else trainee_id, struck)
 }
 
 // A wait runs from the last turn, so one before the start would count time before their training.
@@ -181,20 +181,21 @@ pub fn turns_stay_after_starts(before: State, after: State) -> Bool {
 // A turn may be before the start if it already was, or if its job is being recorded.
 fn has_no_new_early_turn(before: State, after: State, key: (Text, Text)) -> Bool {
   (some(was), some(now)) = (before.trainees.get(key.0), after.trainees.get(key.0)) else return true
-  Place.all.all(place => {
-    turn = after.progress.get(key)?.turn(place) else return true
-    if turn.day >= now.started { return true }
-    is_new = before.progress.get(key)?.turn(place) != turn
-    if is_new { turn.job_id is not none } else { turn.day < was.started }
-  })
+  (old_turns, turns) =
+    (progress_of(before, key.0, key.1).turns, progress_of(after, key.0, key.1).turns)
+  every index, turn in turns {
+    is_new = old_turns.get(index) != turn
+    turn.day >= now.started
+      or (if is_new { turn.job_id is not none } else { turn.day < was.started })
+  }
 }
 
 pub fn new_turns_are_signed(before: State, after: State, user_id: Str) -> Bool {
   after.progress.all_changes(before.progress, (_, was, now) => {
-    Place.all.all(place => {
-      turn = now?.turn(place) else return true
-      was?.turn(place) == turn or turn.senior_id == user_id
-    })
+    turns = (now else return true).turns
+    every index, turn in turns {
+      was?.turns.get(index) == turn or (turn.senior_id == user_id and turn.judge_id == user_id)
+    }
   })
 }
 

@@ -58,16 +58,16 @@ pub fn upcoming(db: State, viewer: Viewer, job_id: Str, job: Job, today: Date) -
 pub fn past(db: State, job_id: Str, job: Job) -> List<Slot> {
   Place.all.map(place => Slot {
     place,
-    seat: job.crew.holder(place).map(id => seat(db, id, outcome(db, job_id, job, place, id))),
+    seat: job.crew.holder(place).map(id => seat(db, id, outcome(db, job_id, job, id))),
     line: [],
   })
 }
 
 // This goes by the trainee's logbook, so it follows a senior's correction there.
-pub fn outcome(db: State, job_id: Str, job: Job, place: Place, trainee_id: Str) -> SeatStatus {
+pub fn outcome(db: State, job_id: Str, job: Job, trainee_id: Str) -> SeatStatus {
   if job.status is not :recorded { return :confirmed }
-  turn = standings.progress_of(db, trainee_id, job.kind_id).turn(place)
-  if turn?.job_id == job_id { :completed } else { :not_completed }
+  turns = standings.progress_of(db, trainee_id, job.kind_id).turns
+  if turns.any(turn => turn.job_id == job_id) { :completed } else { :not_completed }
 }
 
 fn seat(db: State, trainee_id: Str, status: SeatStatus) -> Seat {

@@ -140,7 +140,8 @@ pub State is saved_state.Stored {
     // ## Taking turns
 
     in_order = rules.places_follow_steps(before, after)
-    kept_order = tx.keeps_rule("nobody helps before watching or leads before helping", in_order)
+    kept_order =
+      tx.keeps_rule("nobody helps or leads until they're passed at the step before", in_order)
     proved require kept_order
 
     // Otherwise a strike could leave someone with a place that they aren't ready for.

@@ -15,7 +15,7 @@ fn sample_state() -> State {
   }
 
   sample.kinds.put("pig", Kind { name: "Pigging" })
-  sample.progress.put(("cy", "pig"), Progress { watched: turn_on("2026-06-01") })
+  sample.progress.put(("cy", "pig"), Progress { turns: [turn_on("2026-06-01")] })
   sample.jobs.put("1", Job { ..new_job(), volunteers: ["bo", "cy", "ann"] })
   sample
 }
@@ -96,16 +96,27 @@ test "only a senior can change an original name" {
 }
 
 test "only a senior can record a turn, and never their own" {
-  watched = Progress { watched: turn_on("2026-03-01") }
+  watched = Progress { turns: [turn_on("2026-03-01")] }
   expect entering_for_ann(turn_on("2026-03-01"), is_logged: true) == ""
   expect broken(each("ann", "bo"), db => db.progress.put(("ann", "pig"), watched))
     .contains("record")
   expect broken("sam", db => db.progress.put(("sam", "pig"), watched)).contains("their own")
 }
 
-test "nobody helps before watching or leads before helping" {
+test "nobody helps or leads until they're passed at the step before" {
   expect confirming("sam", each(Crew { help: "ann" }, Crew { lead: "cy" }))
-    .contains("before watching")
+    .contains("the step before")
+
+  var unpassed = sample_state()
+  watches: List<Turn> = [turn_on("2026-06-01", verdict: :needs_another)]
+  helps: List<Turn> = [
+    turn_on("2026-05-01"),
+    turn_on("2026-06-01", place: :help, verdict: :needs_another),
+  ]
+  (turns, crew) = each((watches, Crew { help: "cy" }), (helps, Crew { lead: "cy" }))
+  unpassed.progress.put(("cy", "pig"), Progress { turns })
+  expect broken("sam", before: unpassed, db => change_job(edit db, job => { job.crew = crew }))
+    .contains("the step before")
 
   cy_helps = with_crew(Crew { help: "cy" })
   expect broken("sam", before: cy_helps, db => db.progress.remove(("cy", "pig")))
@@ -133,7 +144,7 @@ fn allowed_to_help(ann: (Str, Str), bo: (Str, Str)) -> List<Text> {
   var before = sample_state()
   for (id, (started, watched)) in [("ann", ann), ("bo", bo)] {
     _ = before.trainees.update(id, trainee => { trainee.started = day(started) })
-    before.progress.put((id, "pig"), Progress { watched: turn_on(watched) })
+    before.progress.put((id, "pig"), Progress { turns: [turn_on(watched)] })
   }
 
   ids: List<Text> = ["ann", "bo"]
@@ -209,7 +220,7 @@ fn closing(status: job.Status, trainee_id: Str, turn_day: Str = "2027-03-01") ->
   turn = Turn { ..turn_on(turn_day), job_id: "1" }
   broken("sam", before: with_crew(Crew { watch: "ann" }), db => {
     change_job(edit db, job => { job.status = status })
-    db.progress.put((trainee_id, "pig"), Progress { watched: turn })
+    db.progress.put((trainee_id, "pig"), Progress { turns: [turn] })
     log(edit db, "1", :recorded(:watch, trainee_id, true))
   })
 }
@@ -231,7 +242,7 @@ test "missing a chance costs no seniority" {
 test "a job that was recorded long ago gives no turn" {
   var missed = with_crew(Crew { watch: "ann" })
   change_job(edit missed, job => { job.status = :recorded })
-  late_turn = Progress { watched: Turn { ..turn_on("2027-03-01"), job_id: "1" } }
+  late_turn = Progress { turns: [Turn { ..turn_on("2027-03-01"), job_id: "1" }] }
   (is_posting, rule) = each((true, "no seniority"), (false, "as a job is recorded"))
   expect broken("sam", before: missed, db => {
     if is_posting { db.jobs.put("2", new_job()) }
@@ -255,7 +266,7 @@ test "a part that's recorded as completed gains its turn, and no part goes unrec
 
 fn entering_for_ann(turn: Turn, is_logged: Bool) -> Text {
   broken("sam", db => {
-    db.progress.put(("ann", "pig"), Progress { watched: turn })
+    db.progress.put(("ann", "pig"), Progress { turns: [turn] })
     if is_logged {
       log(edit db, "ann", :turn_entered("Pigging", :watch, turn.day))
     }
@@ -267,8 +278,10 @@ test "a turn that's entered by hand is logged, names its senior, and has no job"
   expect entering_for_ann(turn, is_logged: false).contains("logged correction")
   expect entering_for_ann(Turn { ..turn, job_id: "1" }, is_logged: true)
     .contains("logged correction")
-  expect entering_for_ann(Turn { ..turn, senior_id: "tom" }, is_logged: true)
-    .contains("names the senior")
+  expect entering_for_ann(
+    each(Turn { ..turn, senior_id: "tom" }, Turn { ..turn, judge_id: "tom" }),
+    is_logged: true,
+  ).contains("names the senior")
 }
 
 test "a turn isn't struck or redated on the quiet" {
@@ -279,14 +292,14 @@ test "a turn isn't struck or redated on the quiet" {
 
   expect broken("sam", db => db.progress.remove(("cy", "pig"))).contains("logged correction")
 
-  redated = Progress { watched: turn_on("2026-07-01") }
+  redated = Progress { turns: [turn_on("2026-07-01")] }
   expect broken("sam", db => db.progress.put(("cy", "pig"), redated)).contains("logged correction")
 }
 
 test "a strike is logged on the job that gave the turn too" {
   var before = sample_state()
   before.progress.put(("cy", "pig"), Progress {
-    watched: Turn { ..turn_on("2026-06-01"), job_id: "0" },
+    turns: [Turn { ..turn_on("2026-06-01"), job_id: "0" }],
   })
 
   is_on_job = each(false, true)
@@ -320,7 +333,7 @@ test "nobody's start moves, and nobody is taken out of training, on the quiet" {
 // Cy started on April 1, 2026.
 fn moving_cys_start(watched: Str, to_day: Str) -> Text {
   var before = sample_state()
-  before.progress.put(("cy", "pig"), Progress { watched: turn_on(watched) })
+  before.progress.put(("cy", "pig"), Progress { turns: [turn_on(watched)] })
   broken("sam", before: before, db => {
     _ = db.trainees.update("cy", cy => { cy.started = day(to_day) })
     log(edit db, "cy", :start_moved(day("2026-04-01"), day(to_day)))
@@ -419,7 +432,7 @@ test "a kind that has turns isn't removed" {
   var before = sample_state()
   before.kinds.put("oil", Kind { name: "Hot oiling" })
   expect broken("sam", before: before, db => db.kinds.remove("oil")) == ""
-  before.progress.put(("cy", "oil"), Progress { watched: turn_on("2026-06-01") })
+  before.progress.put(("cy", "oil"), Progress { turns: [turn_on("2026-06-01")] })
   expect broken("sam", before: before, db => db.kinds.remove("oil")).contains("has turns")
 }
 

@@ -9,8 +9,8 @@ fn first_id(volunteers: [Standing], place: Place) -> Text? {
 }
 
 test "a wait runs from the last turn, so the oldest hand isn't always first" {
-  ann = standing("ann", "2025-01-01", 0, Progress { watched: turn_on("2026-06-01") })
-  bo = standing("bo", "2026-01-01", 1, Progress { watched: turn_on("2026-02-01") })
+  ann = standing("ann", "2025-01-01", 0, Progress { turns: [turn_on("2026-06-01")] })
+  bo = standing("bo", "2026-01-01", 1, Progress { turns: [turn_on("2026-02-01")] })
   cy = standing("cy", "2024-01-01", 2)
   expect first_id([ann, bo, cy], :help) == "bo" and first_id([cy, bo, ann], :help) == "bo"
   expect first_id([ann, bo, cy], :watch) == "cy"
@@ -18,7 +18,7 @@ test "a wait runs from the last turn, so the oldest hand isn't always first" {
 }
 
 test "a tie goes to whoever started first, and then to whoever was let in first" {
-  watched = Progress { watched: turn_on("2026-06-01") }
+  watched = Progress { turns: [turn_on("2026-06-01")] }
   (ann, bo) = (standing("ann", "2026-02-01", 0, watched), standing("bo", "2026-01-01", 2, watched))
   cy = standing("cy", "2026-01-01", 1, watched)
   expect line_for([ann, bo, cy], :help).map(it => it.trainee_id) == ["cy", "bo", "ann"]
