@@ -5,7 +5,7 @@ import server/scenarios { TestClient, anonymous }
 import server/two_worlds
 import /share/places { Place }
 import ./account { joined, joined_as, signed_in }
-import ./corrections { entering, striking }
+import ./corrections
 import ./field { Field, set_up }
 import ./kinds { KindDetails, ListedKind }
 import ./main { play }
@@ -118,21 +118,18 @@ fn set_up_users(customer: Str) -> Customer {
 // since a held place would block every other request about that kind.
 fn use_rare_routes(senior: TestClient, trainee: TestClient, name: Str, trainee_id: Str) {
   kind_id = senior.send(Server.kinds.add(KindDetails { name: "Pigging for {name}" }))
-  for place in Place.all {
-    senior.send(entering(trainee_id, kind_id, place, "2027-03-01"))
-  }
+  field = Field { sam: copy senior, kind_id }
+  for place in Place.all { senior.send(field.entering(trainee_id, place, "2027-03-01")) }
 
-  for place in Place.all.reversed() {
-    senior.send(striking(trainee_id, kind_id, place, "2027-03-01"))
-  }
+  for place in Place.all.reversed() { senior.send(field.striking(trainee_id, place)) }
 
   (started, earlier) = (day("2027-03-01"), day("2027-01-01"))
   for change in [Edit.of(started, earlier), Edit.of(earlier, started)] {
     _ = senior.send(Server.corrections.set_start(trainee_id, change))
   }
 
-  _ = Field { sam: copy senior, kind_id }.run_job("2027-03-01", [copy trainee])
-  senior.send(striking(trainee_id, kind_id, :watch, "2027-03-01"))
+  _ = field.run_job("2027-03-01", [copy trainee])
+  senior.send(field.striking(trainee_id, :watch))
 
   oiling_id = senior.send(Server.kinds.add(KindDetails { name: "Oiling for {name}" }))
   oiling = Field { sam: copy senior, kind_id: oiling_id }

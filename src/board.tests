@@ -4,7 +4,7 @@
 import calls { Edit, Seen }
 import server/scenarios { TestClient, wait }
 import ./account { signed_in }
-import ./corrections { entering, striking }
+import ./corrections
 import ./field { Field, set_up }
 import ./kinds { KindDetails }
 import ./main { play }
@@ -242,14 +242,11 @@ fn Season.send(edit self, move: Move) {
     }
     :enter_turn(who, trade, ago) => {
       place = Place.all[min(@model.learners[who].turns[trade].size, 2)]
-      field.sam.send(
-        entering(@trainee_ids[who], @fields[trade].kind_id, place, date_of(today - ago))
-      )
+      field.sam.send(@fields[trade].entering(@trainee_ids[who], place, date_of(today - ago)))
     }
     :strike_turn(who, trade) => {
       place = Place.all[max(@model.learners[who].turns[trade].size - 1, 0)]
-      last_day = date_of(@model.since(who, trade))
-      field.sam.send(striking(@trainee_ids[who], @fields[trade].kind_id, place, last_day))
+      field.sam.send(@fields[trade].striking(@trainee_ids[who], place))
     }
     :set_start(who, ago) => {
       change = Edit.of(day(date_of(@model.learners[who].started)), day(date_of(today - ago)))

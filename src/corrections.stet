@@ -7,6 +7,7 @@ import /share/places { Place }
 import ./access
 import ./calendar { written }
 import ./history
+import ./logbooks { LoggedTurn }
 import ./model/event { Happening }
 import ./model/progress { Progress, Turn }
 import ./model/trainee { Trainee }
@@ -20,6 +21,11 @@ spec fn turns_of(db: State, step: StepId) -> [Turn] {
   standings.progress_of(db, step.trainee_id, step.kind_id).turns
 }
 
+// Whether the senior's screen showed this trainee's turns at this kind as they are.
+spec fn is_up_to_date(db: State, step: StepId, seen: Seen<List<LoggedTurn>>) -> Bool {
+  seen.value == logbooks.turns(db, step.trainee_id, step.kind_id)
+}
+
 // For a turn that was taken before this app was in use, or on a job that was never posted.
 export mutation enter_turn(
   _: Staff,
@@ -27,13 +33,15 @@ export mutation enter_turn(
   edit tx: Tx,
   zone: ServerZone,
   step: StepId,
+  seen: Seen<List<LoggedTurn>>,
   day: Date,
 ) {
+  claim if succeeds { is_up_to_date(old db, step, seen) }
   claim if succeeds {
     turns_of(db, step) == turns_of(old db, step) + [Turn(step.place, day, :passed, tx.user_id)]
   }
 
-  progress = progress_to_correct(db, tx, step)
+  progress = progress_to_correct(db, tx, step, seen)
   check_is_past(day, calendar.today(zone, tx.now), field: "day")
   if progress.has_passed(step.place) { fail calls.invalid("That turn is already on record.") }
   if progress.next_place() != step.place {
@@ -64,17 +72,17 @@ export mutation strike_turn(
   edit db: State,
   edit tx: Tx,
   step: StepId,
-  seen_day: Seen<Date>,
+  seen: Seen<List<LoggedTurn>>,
 ) {
+  claim if succeeds { is_up_to_date(old db, step, seen) }
   claim if succeeds {
     turns_of(old db, step).last() is some(last)
-      and (last.place, last.day) == (step.place, seen_day.value)
+      and last.place == step.place
       and turns_of(db, step) + [last] == turns_of(old db, step)
   }
 
-  progress = progress_to_correct(db, tx, step)
+  progress = progress_to_correct(db, tx, step, seen)
   turn = last_turn(progress, step.place)
-  seen_day.check_unchanged(turn.day)
   earlier = progress.without_last_turn() else never
   if earlier.turns.is_empty() {
     db.progress.remove((step.trainee_id, step.kind_id))
@@ -121,7 +129,7 @@ fn earliest_turn_day(db: State, trainee_id: Str) -> Date? {
     .min()
 }
 
-fn progress_to_correct(db: State, tx: Tx, step: StepId) -> Progress {
+fn progress_to_correct(db: State, tx: Tx, step: StepId, seen: Seen<List<LoggedTurn>>) -> Progress {
   access.check_not_own_record(tx, step.trainee_id)
   _ = access.trainee(db, step.trainee_id)
   _ = access.kind(db, step.kind_id)
@@ -130,6 +138,11 @@ fn progress_to_correct(db: State, tx: Tx, step: StepId) -> Progress {
       "They have a place on a job of this kind. Record that job, or release them, first."
     )
   }
+
+  seen.check_unchanged(
+    logbooks.turns(db, step.trainee_id, step.kind_id),
+    message: "Their turns have changed since you saw them. Look again.",
+  )
 
   standings.progress_of(db, step.trainee_id, step.kind_id)
 }

@@ -13,14 +13,6 @@ import ./lines
 import ./logbooks
 import ./overview
 
-pub fn entering(trainee_id: Str, kind_id: Str, place: Place, on_day: Str) -> ExportCall<()> {
-  Server.corrections.enter_turn(StepId { trainee_id, kind_id, place }, day(on_day))
-}
-
-pub fn striking(trainee_id: Str, kind_id: Str, place: Place, on_day: Str) -> ExportCall<()> {
-  Server.corrections.strike_turn(StepId { trainee_id, kind_id, place }, Seen.of(day(on_day)))
-}
-
 test "a senior copies in a paper logbook, and strikes a mistake" with scenarios, test_tabs {
   play(() => {
     (field, (ann, ann_id)) = (set_up(), invited("Ann"))
@@ -68,25 +60,27 @@ test "a senior copies in a paper logbook, and strikes a mistake" with scenarios,
 test "a correction can't skip a step, repeat one, or have an unlikely day" with scenarios {
   play(() => {
     (field, (_, ann)) = (set_up(), invited("Ann"))
-    (sam, pigging) = (field.sam, field.kind_id)
-    expect sam.send(entering(ann, pigging, each(:help, :lead), "2027-01-01")) fails e
+    sam = field.sam
+    expect sam.send(field.entering(ann, each(:help, :lead), "2027-01-01")) fails e
       and e.message == "Nobody helps before watching, or leads before helping."
-    expect sam.send(entering(ann, pigging, :watch, "2027-03-02")) fails e
+    expect sam.send(field.entering(ann, :watch, "2027-03-02")) fails e
       and e.message == "That day hasn't come yet."
-    expect sam.send(entering(ann, pigging, :watch, "0027-03-01")) fails e
+    expect sam.send(field.entering(ann, :watch, "0027-03-01")) fails e
       and e.message.contains("Check the year")
     expect sam.send(
       Server.corrections.set_start(ann, Edit.of(day("2027-03-01"), day("2027-03-02")))
     ) fails e and e.message == "That day hasn't come yet."
 
     field.set_start(ann, "2027-01-01")
-    for place in [Place.watch, Place.help] { sam.send(entering(ann, pigging, place, "2027-01-01")) }
-    expect sam.send(entering(ann, pigging, :help, "2027-01-01")) fails e
+    for place in [Place.watch, Place.help] { sam.send(field.entering(ann, place, "2027-01-01")) }
+    expect sam.send(field.entering(ann, :help, "2027-01-01")) fails e
       and e.message == "That turn is already on record."
-    expect sam.send(striking(ann, pigging, :watch, "2027-01-01")) fails e
+    expect sam.send(field.striking(ann, :watch)) fails e
       and e.message == "Strike their later turn first."
-    expect sam.send(striking(ann, pigging, :help, "2027-01-02")) fails e
-      and e.code == "changed_elsewhere"
+    misdated = field.turns(ann).value.map(turn => LoggedTurn { ..turn, day: day("2027-01-02") })
+    expect sam.send(
+      Server.corrections.strike_turn(field.step(ann, :help), Seen.of(misdated))
+    ) fails e and e.code == "changed_elsewhere"
     expect sam.send(Server.kinds.remove(Seen.of(sam.send(Server.kinds.list())[0]))) fails e
       and e.message.contains("can't be removed")
   })
@@ -95,26 +89,24 @@ test "a correction can't skip a step, repeat one, or have an unlikely day" with 
 test "a day that's entered by hand may be just under twenty years back" with scenarios {
   play(() => {
     (field, (_, ann)) = (set_up(), invited("Ann"))
-    expect field.sam.send(entering(ann, field.kind_id, :watch, "2007-03-01")) fails e
+    expect field.sam.send(field.entering(ann, :watch, "2007-03-01")) fails e
       and e.message.contains("Check the year")
     field.set_start(ann, "2007-03-02")
-    field.sam.send(entering(ann, field.kind_id, :watch, "2007-03-02"))
+    field.sam.send(field.entering(ann, :watch, "2007-03-02"))
   })
 }
 
 test "a turn isn't entered for a day before its trainee's start" with scenarios {
   play(() => {
     team = set_up_team()
-    (sam, pigging) = (team.field.sam, team.field.kind_id)
-    sam.send(entering(team.bo_id, pigging, :watch, "2026-04-01"))
+    (sam, field) = (team.field.sam, team.field)
+    sam.send(field.entering(team.bo_id, :watch, "2026-04-01"))
     logbook = team.ann.send(Server.logbooks.mine())
-    expect sam.send(
-      entering(team.ann_id, pigging, :watch, each("2016-06-01", "2026-02-28"))
-    ) fails e
+    expect sam.send(field.entering(team.ann_id, :watch, each("2016-06-01", "2026-02-28"))) fails e
       and e.message
         == "That's before they started training, on Mar 1, 2026. If that date is wrong, correct it first."
     expect team.ann.send(Server.logbooks.mine()) == logbook
-    sam.send(entering(team.ann_id, pigging, :watch, "2026-03-01"))
+    sam.send(field.entering(team.ann_id, :watch, "2026-03-01"))
   })
 }
 
@@ -124,9 +116,9 @@ test "a start isn't moved past the trainee's earliest turn, at any kind" with sc
     (field, bo) = (copy team.field, team.bo_id)
     oiling = field.sam.send(Server.kinds.add(KindDetails { name: "Oiling" }))
     (first, second) = each((copy oiling, copy field.kind_id), (copy field.kind_id, copy oiling))
-    field.sam.send(entering(bo, second, :watch, "2026-05-01"))
-    field.sam.send(entering(bo, first, :watch, "2026-04-01"))
-    field.sam.send(entering(bo, first, :help, "2026-06-01"))
+    field.sam.send(field.at_kind(second).entering(bo, :watch, "2026-05-01"))
+    field.sam.send(field.at_kind(first).entering(bo, :watch, "2026-04-01"))
+    field.sam.send(field.at_kind(first).entering(bo, :help, "2026-06-01"))
     expect field.set_start(bo, each("2026-04-02", "2026-07-01")) fails e
       and e.message == "That's after their earliest turn, on Apr 1, 2026."
     field.set_start(bo, "2026-04-01")
@@ -141,10 +133,10 @@ test "an old turn that's before its start still counts, and can be struck" with 
     expect sam.send(Server.lines.all())[0].lines[1].waiting.map(it => (it.name, it.days_waited))
       == [("Ann", 3_925), ("Bo", 334)]
     expect field.set_start(ann, "2026-03-02") fails e and e.message.contains("Jun 1, 2016")
-    expect sam.send(entering(ann, field.kind_id, :help, "2017-01-01")) fails e
+    expect sam.send(field.entering(ann, :help, "2017-01-01")) fails e
       and e.message.contains("Mar 1, 2026")
     field.set_start(ann, "2026-02-01")
-    sam.send(striking(ann, field.kind_id, :watch, "2016-06-01"))
+    sam.send(field.striking(ann, :watch))
   })
 }
 
@@ -165,9 +157,10 @@ test "a start and a turn that are corrected at once don't cross" with scenarios 
   play(() => {
     team = set_up_team()
     moving = Edit.of(day("2026-03-01"), day("2026-05-01"))
+    entry = team.field.entering(team.bo_id, :watch, "2026-04-01")
     simulate(only: [], () => {
       replies = tasks.map_index(2, i => if i == 0 {
-        team.field.sam.post_call(entering(team.bo_id, team.field.kind_id, :watch, "2026-04-01"))
+        team.field.sam.post_call(entry)
       } else {
         team.admin.post_call(Server.corrections.set_start(team.bo_id, moving))
       })
@@ -181,16 +174,13 @@ test "a trainee who is made a senior can't correct their own logbook" with scena
   play(() => {
     (field, (ann, ann_id)) = (set_up(), invited("Ann"))
     field.set_start(ann_id, "2027-01-01")
-    field.sam.send(entering(ann_id, field.kind_id, :watch, "2027-01-01"))
+    field.sam.send(field.entering(ann_id, :watch, "2027-01-01"))
     signed_in("admin").send(Server.people.set_role(ann_id, :senior))
     backdating = Edit.of(day("2027-01-01"), day("2020-01-01"))
     expect ann.send(Server.corrections.set_start(ann_id, backdating)) fails e
       and e.message.contains("another senior")
     expect ann.send(
-      each(
-        entering(ann_id, field.kind_id, :help, "2027-01-01"),
-        striking(ann_id, field.kind_id, :watch, "2027-01-01"),
-      )
+      each(field.entering(ann_id, :help, "2027-01-01"), field.striking(ann_id, :watch))
     ) fails e and e.message.contains("another senior")
   })
 }
@@ -206,13 +196,12 @@ test "a turn can't be struck from under a place, and only a senior corrects anyt
     id = field.post("2027-03-09")
     field.volunteer(ann, id)
     field.confirm(id)
-    strike = striking(ann_id, field.kind_id, :watch, "2027-03-01")
+    strike = field.striking(ann_id, :watch)
     expect field.sam.send(strike) fails e and e.message.contains("They have a place")
 
     field.decline(ann, id)
     expect ann.send(strike) fails e and e.kind is :forbidden
-    expect ann.send(entering(ann_id, field.kind_id, :help, "2027-03-01")) fails e
-      and e.kind is :forbidden
+    expect ann.send(field.entering(ann_id, :help, "2027-03-01")) fails e and e.kind is :forbidden
     backdating = Edit.of(day("2027-03-01"), day("2020-01-01"))
     expect ann.send(Server.corrections.set_start(ann_id, backdating)) fails e
       and e.kind is :forbidden
@@ -230,16 +219,34 @@ test "a recorded job shows a struck turn as not completed, and its history says 
     field.volunteer(bo, id)
     field.confirm(id)
     field.record(id)
-    field.sam.send(striking(bo_id, field.kind_id, :watch, "2027-03-01"))
+    field.sam.send(field.striking(bo_id, :watch))
 
     // A turn that's entered by hand belongs to no job, so it doesn't complete this one again.
-    if each(false, true) {
-      field.sam.send(entering(bo_id, field.kind_id, :watch, "2027-03-01"))
-    }
+    if each(false, true) { field.sam.send(field.entering(bo_id, :watch, "2027-03-01")) }
 
     expect field.crew(id) == ["Bo not_completed to watch"]
     expect bo.send(Server.overview.past_jobs()).map(job => job.watched) == [""]
     expect bo.send(Server.board.one(id)).history[..2].map(entry => entry.text)
       == ["Sam struck the turn watching on Mar 1, 2027 (Pigging).", "Sam recorded that Bo watched."]
+  })
+}
+
+test "no correction is taken from a screen whose turns are out of date" with scenarios {
+  play(() => {
+    team = set_up_team()
+    (field, ann) = (copy team.field, team.ann_id)
+    field.sam.send(field.entering(ann, :watch, "2026-04-01"))
+    stale = each(field.entering(ann, :help, "2026-06-01"), field.striking(ann, :watch))
+
+    // Her turns at another kind don't matter, and nor do another trainee's.
+    oiling = field.at_kind(field.sam.send(Server.kinds.add(KindDetails { name: "Oiling" })))
+    field.sam.send(oiling.entering(ann, :watch, "2026-04-01"))
+    field.sam.send(field.entering(team.bo_id, :watch, "2026-04-01"))
+    if each(false, true) { return field.sam.send(stale) }
+
+    team.admin.send(field.striking(ann, :watch))
+    team.admin.send(field.entering(ann, :watch, "2026-04-01"))
+    expect field.sam.send(stale) fails e
+      and e.message == "Their turns have changed since you saw them. Look again."
   })
 }

@@ -2,7 +2,6 @@ import tasks
 import test_tabs { css }
 import server/scenarios { wait }
 import ./account { signed_in }
-import ./corrections { entering }
 import ./field { Field, Team, set_up, set_up_team }
 import ./kinds { KindDetails }
 import ./main { play }
@@ -200,7 +199,7 @@ test "on a job's own day, a senior is told of a later place beside a crew to rec
     with scenarios, test_tabs {
   play(() => {
     Team { field, ann, bo, bo_id, .. } = set_up_team()
-    field.sam.send(entering(bo_id, field.kind_id, :watch, "2026-04-01"))
+    field.sam.send(field.entering(bo_id, :watch, "2026-04-01"))
     (far_id, id) = (field.post("2027-03-02"), field.post("2027-03-01"))
     field.volunteer(ann, far_id)
     field.confirm(far_id)

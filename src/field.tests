@@ -2,6 +2,7 @@
 import calls { Edit, ExportCall, Seen }
 import time { TimeOfDay }
 import server/scenarios { TestClient }
+import /share/places { Place }
 import ./account { signed_in }
 import ./board { JobCard }
 import ./crews { Lineup }
@@ -12,8 +13,8 @@ import ./model/progress { day }
 import ./people { id_of, invited }
 import ./recording { Part, Report }
 import ./answers
-import ./corrections
-import ./logbooks
+import ./corrections { StepId }
+import ./logbooks { LoggedTurn }
 
 // Sam is a senior, and `kind_id` is the kind of job that Sam posts, which starts as pigging.
 pub data Field { sam: TestClient, kind_id: Text }
@@ -46,6 +47,26 @@ pub fn set_up_team() -> Team {
 pub fn Field.set_start(self, trainee_id: Str, to_day: Str) {
   started = @sam.send(Server.logbooks.one(trainee_id)).started
   _ = @sam.send(Server.corrections.set_start(trainee_id, Edit.of(started, day(to_day))))
+}
+
+pub fn Field.at_kind(self, kind_id: Str) -> Field { Field { sam: @sam, kind_id } }
+
+pub fn Field.turns(self, trainee_id: Str) -> Seen<List<LoggedTurn>> {
+  kinds = @sam.send(Server.logbooks.one(trainee_id)).kinds
+  Seen.of((kinds.first_where(it => it.kind_id == @kind_id) else never).turns)
+}
+
+pub fn Field.step(self, trainee_id: Str, place: Place) -> StepId {
+  StepId { trainee_id, kind_id: @kind_id, place }
+}
+
+// These calls are made from the logbook as it is now.
+pub fn Field.entering(self, trainee_id: Str, place: Place, on_day: Str) -> ExportCall<()> {
+  Server.corrections.enter_turn(@step(trainee_id, place), @turns(trainee_id), day(on_day))
+}
+
+pub fn Field.striking(self, trainee_id: Str, place: Place) -> ExportCall<()> {
+  Server.corrections.strike_turn(@step(trainee_id, place), @turns(trainee_id))
 }
 
 pub fn details_on(text: Str) -> JobDetails {

@@ -1,6 +1,5 @@
 import test_tabs { css }
 import server/scenarios { kill, start, wait }
-import ./corrections { entering }
 import ./field { details_on, set_up }
 import ./main { play }
 import ./people { invited }
@@ -91,7 +90,7 @@ test "every decision about a job holds only for the job as it was shown" with sc
     (field, (ann, ann_id), (bo, _)) = (set_up(), invited("Ann"), invited("Bo"))
     (cy, cy_id) = invited("Cy")
     field.set_start(cy_id, "2027-01-01")
-    field.sam.send(entering(cy_id, field.kind_id, :watch, "2027-01-01"))
+    field.sam.send(field.entering(cy_id, :watch, "2027-01-01"))
     id = field.post("2027-03-01")
     field.volunteer(ann, id)
     field.confirm(id)

@@ -2,6 +2,7 @@
 import time { Date }
 import server/backend { Now, ServerZone, User }
 import /share/places { Place }
+import /share/verdicts { Verdict }
 import ./access { Viewer }
 import ./account { name_of }
 import ./calendar
@@ -10,12 +11,19 @@ import ./model/line
 import ./standings
 import ./state { State }
 
-pub data Done { day: Date, senior: Text, job_id: Text? }
+pub data LoggedTurn {
+  place: Place,
+  day: Date,
+  senior: Text,
+  job_id: Text?,
+  verdict: Verdict,
+  judge: Text?,  // who gave the verdict, if it wasn't `senior`
+}
 
 // `position` counts from 1, and is none for someone who is no longer in training.
 pub data Wait { days: Int, position: Int?, has_place: Bool }
 
-pub type StepState = done(Done) | next(Wait) | later
+pub type StepState = passed | next(Wait) | later
 pub data Step { key place: Place, state: StepState }
 pub data LoggedRemark { key job_id: Text, day: Date, senior: Text, text: Text }
 
@@ -23,6 +31,7 @@ pub data KindRecord {
   key kind_id: Text,
   kind: Text,
   steps: List<Step>,
+  turns: List<LoggedTurn>,
   remarks: List<LoggedRemark>,
 }
 
@@ -53,17 +62,30 @@ export query one(user: User, db: State, now: Now, zone: ServerZone, id: Text) ->
       kind_id,
       kind: kind.name,
       steps: steps(db, id, kind_id, wait_for(db, viewer, id, kind_id, today)),
+      turns: turns(db, id, kind_id),
       remarks: remarks(db, viewer, id, kind_id),
     }),
     history: history.entries(db, viewer, id),
   }
 }
 
+// The oldest comes first.
+pub fn turns(db: State, trainee_id: Str, kind_id: Str) -> List<LoggedTurn> {
+  standings.progress_of(db, trainee_id, kind_id).turns.map(turn => LoggedTurn {
+    place: turn.place,
+    day: turn.day,
+    senior: name_of(db, turn.senior_id),
+    job_id: turn.job_id,
+    verdict: turn.verdict,
+    judge: if turn.judge_id != turn.senior_id { name_of(db, turn.judge_id) } else { none },
+  })
+}
+
 fn steps(db: State, trainee_id: Str, kind_id: Str, wait: Wait?) -> List<Step> {
   progress = standings.progress_of(db, trainee_id, kind_id)
   Place.all.map(place => {
-    state: StepState = if progress.turns.last_where(it => it.place == place) is some(turn) {
-      :done(Done { day: turn.day, senior: name_of(db, turn.senior_id), job_id: turn.job_id })
+    state: StepState = if progress.has_passed(place) {
+      :passed
     } else if progress.next_place() == place and wait is some(next) {
       :next(next)
     } else {

@@ -3,7 +3,6 @@ import tasks
 import test_tabs { css }
 import server/scenarios { TestClient, anonymous, checkpoint, kill, start, wait }
 import ./account { UserName, joined_as, mailed_code, signed_in }
-import ./corrections { entering }
 import ./field { Field, set_up, set_up_team }
 import ./main { old_data, play, play_on }
 import ./roles { Role }
@@ -29,7 +28,7 @@ test "a senior can't pass their corrections off as a colleague's" with scenarios
   play(() => {
     team = set_up_team()
     sam = team.field.sam
-    sam.send(entering(team.bo_id, team.field.kind_id, :watch, "2026-04-01"))
+    sam.send(team.field.entering(team.bo_id, :watch, "2026-04-01"))
     team.admin.send(Server.people.set_disabled(team.pat_id, each(false, true)))
     expect rename(sam, each("Pat", " pAT ")) fails e and e.message == taken
 

@@ -1,7 +1,6 @@
 import calls { Seen }
 import server/scenarios { Checkpoint, anonymous, checkpoint, last_as_reply, set_peer, wait }
 import ./account { signed_in }
-import ./corrections { entering }
 import ./field { Field, set_up, set_up_team }
 import ./main { play }
 import ./roles { Role }
@@ -39,9 +38,7 @@ test "a job's news goes to just the people whom it concerns" with scenarios {
     field = set_up()
     ((ann, _), (bo, bo_id), (_, cy_id)) = (invited("Ann"), invited("Bo"), invited("Cy"))
     field.set_start(cy_id, "2027-01-01")
-    for place in Place.all {
-      field.sam.send(entering(cy_id, field.kind_id, place, "2027-01-01"))
-    }
+    for place in Place.all { field.sam.send(field.entering(cy_id, place, "2027-01-01")) }
 
     field.sam.send(Server.people.set_disabled(invited("Di").1, true))
 

@@ -10,8 +10,8 @@ import ./slots
 import ./standings
 import ./state { State }
 
-// `steps` has how many places they've completed at each kind, in the order of `Overview.kinds`.
-pub data TraineeRow { id: Text, name: Text, started: Date, turns: Int, steps: List<Int> }
+// `steps` has how many steps they've passed at each kind, in the order of `Overview.kinds`.
+pub data TraineeRow { id: Text, name: Text, started: Date, passed: Int, steps: List<Int> }
 pub TraineeRow is fields.Fields
 
 pub data Overview { kinds: List<Text>, trainees: List<TraineeRow> }
@@ -22,14 +22,14 @@ export query trainees(user: User, db: State) -> Overview {
   Overview {
     kinds: kinds.map(((_, kind)) => kind.name),
     trainees: access.trainee_ids(db, viewer).map(id => {
-      steps = kinds.map(((kind_id, _)) => steps_done(db, id, kind_id))
+      steps = kinds.map(((kind_id, _)) => steps_passed(db, id, kind_id))
       started = access.trainee(db, id).started
-      TraineeRow { id, name: name_of(db, id), started, turns: steps.sum(), steps }
+      TraineeRow { id, name: name_of(db, id), started, passed: steps.sum(), steps }
     }),
   }
 }
 
-fn steps_done(db: State, trainee_id: Str, kind_id: Str) -> Int {
+fn steps_passed(db: State, trainee_id: Str, kind_id: Str) -> Int {
   progress = standings.progress_of(db, trainee_id, kind_id)
   Place.all.count(place => progress.has_passed(place))
 }

@@ -1,6 +1,5 @@
 import test_tabs { css }
 import server/scenarios { wait }
-import ./corrections { entering }
 import ./field { set_up }
 import ./kinds { KindDetails }
 import ./main { play }
@@ -13,11 +12,11 @@ test "the table of trainees marks each one's turns under the right kind" with sc
     oiling = field.sam.send(Server.kinds.add(KindDetails { name: "Hot oiling" }))
     field.sam.send(Server.people.set_disabled(gone_id, true))
     field.set_start(ann_id, "2026-12-01")
-    field.sam.send(entering(ann_id, oiling, :watch, "2027-01-01"))
+    field.sam.send(field.at_kind(oiling).entering(ann_id, :watch, "2027-01-01"))
     for _ in 0..2 { _ = field.run_job("2027-03-01", [copy ann]) }
 
     tab = ann.open_tab("/trainees")
-    expect tab.texts(css("th")) == ["Trainee", "Started", "Hot oiling", "Pigging", "Turns"]
+    expect tab.texts(css("th")) == ["Trainee", "Started", "Hot oiling", "Pigging", "Steps passed"]
     expect tab.texts(css("td")) == ["Ann", "Dec 1, 2026", "", "", "3"]
     expect tab.attribute(css("td:nth-child(3) .marks"), "aria-label") == "watched"
     expect tab.attribute(css("td:nth-child(4) .marks"), "aria-label") == "helped"

@@ -2,7 +2,6 @@ import tasks
 import test_tabs { css }
 import server/scenarios { wait }
 import ./account { signed_in }
-import ./corrections { entering }
 import ./field { set_up }
 import ./main { play }
 import ./people { invited }
@@ -138,7 +137,7 @@ test "a remark that was typed for Ann isn't filed under Bo, who has taken her pl
     (field, (ann, ann_id), (bo, _)) = (set_up(), invited("Ann"), invited("Bo"))
     (cy, cy_id) = invited("Cy")
     field.set_start(cy_id, "2027-01-01")
-    field.sam.send(entering(cy_id, field.kind_id, :watch, "2027-01-01"))
+    field.sam.send(field.entering(cy_id, :watch, "2027-01-01"))
     id = field.post("2027-03-01")
     for trainee in [ann, copy bo, cy] { field.volunteer(trainee, id) }
     field.confirm(id)
@@ -172,7 +171,7 @@ test "whatever a senior enters for someone is recorded for them, or for nobody"
     for index, (trainee, trainee_id) in trainees {
       field.set_start(trainee_id, "2027-01-01")
       for place in Place.all[..if index < 3 { index } else { changing }] {
-        field.sam.send(entering(trainee_id, field.kind_id, place, "2027-01-01"))
+        field.sam.send(field.entering(trainee_id, place, "2027-01-01"))
       }
 
       field.volunteer(trainee, id)

@@ -6,14 +6,16 @@ import locale
 import time { Date }
 import widgets/dialog
 import ../../src/corrections { StepId }
+import ../../src/logbooks { KindRecord }
 import ./layout { Field }
 
-pub view EnterTurnButton(step: StepId, kind: Str) {
+pub view EnterTurnButton(step: StepId, record: KindRecord) {
+  live decision = calls.deciding_on(record.turns)
   var is_open = false
 
   <button
     class="ghost small"
-    aria-label="Enter a turn {step.place.doing} {kind}"
+    aria-label="Enter a turn {step.place.doing} {record.kind}"
     on.click={@is_open = true}
   >
     "Enter turn"
@@ -22,9 +24,14 @@ pub view EnterTurnButton(step: StepId, kind: Str) {
     <dialog.Dialog aria-label="Enter a past turn" on.close={@is_open = false}>
       <h2>"Enter a past turn"</h2>
       <p class="muted">
-        "{kind}: for a turn from a paper logbook, or from a job that was never posted here."
+        "{record.kind}: for a turn from a paper logbook, or from a job that was never posted here."
       </p>
-      <form on.submit={await Server.corrections.enter_turn(step, form)}>
+      <form
+        on.submit={
+          await Server.corrections.enter_turn(step, @decision.seen, form)
+          @is_open = false
+        }
+      >
         <Field label="The day that they {step.place.done}" name="day" type="date" required/>
         <footer>
           <button class="primary">"Enter the turn"</button>
@@ -35,8 +42,8 @@ pub view EnterTurnButton(step: StepId, kind: Str) {
   }
 }
 
-pub view StrikeTurnButton(step: StepId, kind: Str, day: Date) {
-  live decision = calls.deciding_on(day)
+pub view StrikeTurnButton(step: StepId, record: KindRecord, day: Date) {
+  live decision = calls.deciding_on(record.turns)
 
   fn ask() -> Bool {
     await dialog.confirm(
@@ -49,7 +56,7 @@ pub view StrikeTurnButton(step: StepId, kind: Str, day: Date) {
 
   <button
     class="ghost small"
-    aria-label="Strike the turn {step.place.doing} {kind}"
+    aria-label="Strike the turn {step.place.doing} {record.kind}"
     on.click={if await ask() { await Server.corrections.strike_turn(step, @decision.seen) }}
   >
     "Strike"

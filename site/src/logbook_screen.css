@@ -1,16 +1,19 @@
 article { gap: 0.5rem; margin-top: 1.75rem }
 article h2 { font-size: 1.05rem }
 .step {
-  display: flex;
-  align-items: center;
-  gap: 0.5rem;
+  display: grid;
+  align-content: start;
+  gap: 0.25rem;
   padding: 0.625rem 0.875rem;
   border: 1px dashed var(--place);
   border-radius: var(--radius);
   background: var(--card);
+  overflow-wrap: anywhere;
 }
-.step > div:first-child { flex: 1; min-width: 0 }
 .step p { font-size: 0.875rem }
+.turn + :is(.turn, p) { padding-top: 0.25rem; border-top: 1px solid var(--border) }
+.tools { gap: 0.375rem }
+.tools:empty { display: none }
 .done { border-style: solid; background: var(--place-tint) }
 .later {
   --place: var(--muted-foreground);

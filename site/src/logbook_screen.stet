@@ -3,7 +3,7 @@ import avatar { Avatar }
 import icons { Icon }
 import locale
 import ../../src/corrections { StepId }
-import ../../src/logbooks { Done, KindRecord, Logbook, Step, Wait }
+import ../../src/logbooks { KindRecord, Logbook, LoggedTurn, Step, Wait }
 import ./correction_forms { EnterTurnButton, StartButton, StrikeTurnButton }
 import ./history_list { HistoryList }
 import ./layout { Shell }
@@ -23,7 +23,7 @@ view LogbookScreen(id: Text) at "/trainees/{id}" in Shell {
 
 view LogbookView(book: Logbook) {
   live all_steps = book.kinds.flat_map(record => record.steps)
-  live done = @all_steps.filter(step => step.state is :done(_))
+  live passed = @all_steps.filter(step => step.state is :passed)
   live first_in_line = @all_steps.count(
     step => step.state is :next(wait) and wait.position == 1 and not wait.has_place
   )
@@ -45,10 +45,10 @@ view LogbookView(book: Logbook) {
     }
   </header>
   <dl class="stats">
-    <div><dt>"Turns completed"</dt><dd>"{@done.size} of {@all_steps.size}"</dd></div>
+    <div><dt>"Steps passed"</dt><dd>"{@passed.size} of {@all_steps.size}"</dd></div>
     <div>
       <dt>"Kinds led"</dt>
-      <dd>"{@done.count(step => step.place is :lead)} of {book.kinds.size}"</dd>
+      <dd>"{@passed.count(step => step.place is :lead)} of {book.kinds.size}"</dd>
     </div>
     <div><dt>"First in line for"</dt><dd>"{@first_in_line}"</dd></div>
   </dl>
@@ -62,7 +62,6 @@ view LogbookView(book: Logbook) {
 }
 
 view KindView(record: KindRecord, trainee_id: Text, may_correct: Bool) {
-  live last_done = record.steps.last_where(step => step.state is :done(_))?.place
   live has_place = record.steps.any(step => step.state is :next(wait) and wait.has_place)
 
   <article class="stack">
@@ -70,12 +69,11 @@ view KindView(record: KindRecord, trainee_id: Text, may_correct: Bool) {
     <div class="places">
       for step in record.steps {
         step_id = StepId { trainee_id, kind_id: record.kind_id, place: step.place }
-        <StepView step={step}>
+        <StepView step={step} turns={record.turns.filter(turn => turn.place == step.place)}>
           if may_correct and not @has_place {
-            if step.state is :next(_) {
-              <EnterTurnButton step={step_id} kind={record.kind}/>
-            } else if step.state is :done(turn) and @last_done == step.place {
-              <StrikeTurnButton step={step_id} kind={record.kind} day={turn.day}/>
+            if step.state is :next(_) { <EnterTurnButton step={step_id} record={record}/> }
+            if record.turns.last() is some(last) and last.place == step.place {
+              <StrikeTurnButton step={step_id} record={record} day={last.day}/>
             }
           }
         </StepView>
@@ -92,31 +90,35 @@ view KindView(record: KindRecord, trainee_id: Text, may_correct: Bool) {
   </article>
 }
 
-view StepView(step: Step, children: view()) {
+view StepView(step: Step, turns: List<LoggedTurn>, children: view()) {
   <div
     class="step place-{step.place.name}"
-    class.done={step.state is :done(_)}
+    class.done={step.state is :passed}
     class.later={step.state is :later}
   >
-    <div>
+    <div class="row">
       <PlaceLabel place={step.place}/>
-      match step.state {
-        :done(turn) => <DoneText turn={turn}/>
-        :next(wait) => <p>{wait_sentence(wait)}</p>
-        :later => <p>"Not yet"</p>
-      }
+      if step.state is :passed { <Icon name={icons.circle_check} class="tick end"/> }
     </div>
-    children()
-    if step.state is :done(_) { <Icon name={icons.circle_check} class="tick"/> }
+    for index, turn in turns key index { <TurnView turn={turn}/> }
+    if step.state is :next(wait) { <p>{wait_sentence(wait)}</p> }
+    if step.state is :later { <p>"Not yet"</p> }
+    <div class="row tools">children()</div>
   </div>
 }
 
-view DoneText(turn: Done) {
-  if turn.job_id is some(job_id) {
-    <p><a href="/jobs/{job_id}">{locale.date(turn.day)}</a>", recorded by {turn.senior}"</p>
-  } else {
-    <p>"{locale.date(turn.day)}, entered by {turn.senior}"</p>
-  }
+view TurnView(turn: LoggedTurn) {
+  <div class="turn">
+    if turn.job_id is some(job_id) {
+      <p><a href="/jobs/{job_id}">{locale.date(turn.day)}</a>", recorded by {turn.senior}"</p>
+    } else {
+      <p>"{locale.date(turn.day)}, entered by {turn.senior}"</p>
+    }
+    <small class="muted">
+      {turn.verdict.title}
+      if turn.judge is some(judge) { " (verdict by {judge})" }
+    </small>
+  </div>
 }
 
 fn wait_sentence(wait: Wait) -> Text {

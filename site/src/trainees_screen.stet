@@ -13,14 +13,14 @@ view TraineesScreen() at "/trainees" in Shell {
     data_table.column("started", "Started"),
   ]
     + kind_columns(@shown.kinds)
-    + [data_table.column("turns", "Turns")]
+    + [data_table.column("passed", "Steps passed")]
   live table = data_table.table(@shown.trainees, row => row.id, @columns, default_sort: "started")
 
   <title>"Trainees · Next Turn"</title>
   <header>
     <hgroup>
       <h1>"Trainees"</h1>
-      <p>"A filled mark is a completed turn. Open a name for the logbook."</p>
+      <p>"A filled mark is a step passed. Open a name for the logbook."</p>
     </hgroup>
     <div class="row" style.gap="1rem">
       for place in Place.all { <PlaceLabel place={place}/> }
@@ -53,7 +53,7 @@ fn kind_columns(kinds: [Text]) -> List<data_table.Column> {
 }
 
 view Marks(done: Int) {
-  <span class="marks" role="img" aria-label={Place.all.get(done - 1)?.done else "not started"}>
+  <span class="marks" role="img" aria-label={Place.all.get(done - 1)?.done else "no step passed"}>
     for index, place in Place.all key index {
       <span class="place-{place.name}" class.filled={index < done}><PlaceIcon place={place}/></span>
     }
