@@ -30,7 +30,7 @@ type Move =
   | decline(Who, Which)
   | confirm(Which)
   | release(Who, Which)
-  | record(Which, missed_by: Who)
+  | record(Which, missed_by: Who, unpassed: Who)
   | move(Which, ahead: Days)
   | call_off(Which)
   | enter_turn(Who, Trade, ago: Days)
@@ -41,8 +41,9 @@ type Move =
 
 // ## The model
 
-// Days count from the scene's first. `turns` has the days of their turns at each kind.
-data Learner { started: Int = 0, has_left: Bool = false, turns: List<List<Int>> = [[], []] }
+// Days count from the scene's first. `turns` has their turns at each kind.
+data Taken { day: Int, is_passed: Bool }
+data Learner { started: Int = 0, has_left: Bool = false, turns: List<List<Taken>> = [[], []] }
 data Chance { day: Int = 0, names_down: List<Int> = [], crew: List<Int?> = [none, none, none] }
 
 data Model {
@@ -52,7 +53,17 @@ data Model {
 }
 
 fn Model.since(self, who: Int, trade: Int) -> Int {
-  @learners[who].turns[trade].last() else @learners[who].started
+  @learners[who].turns[trade].last()?.day else @learners[who].started
+}
+
+fn Model.step(self, who: Int, trade: Int) -> Int {
+  @learners[who].turns[trade].count(turn => turn.is_passed)
+}
+
+// How many turns they've taken since they were last passed.
+fn Model.tries(self, who: Int, trade: Int) -> Int {
+  turns = @learners[who].turns[trade]
+  turns.reversed().find_where(turn => turn.is_passed) else turns.size
 }
 
 fn Model.has_place(self, who: Int, trade: Int) -> Bool {
@@ -61,7 +72,7 @@ fn Model.has_place(self, who: Int, trade: Int) -> Bool {
 
 fn Model.line(self, trade: Int, step: Int) -> List<Int> {
   [0, 1, 2, 3]
-    .filter(who => not @learners[who].has_left and @learners[who].turns[trade].size == step)
+    .filter(who => not @learners[who].has_left and @step(who, trade) == step)
     .sorted_by(who => (@since(who, trade), @learners[who].started, who))
 }
 
@@ -99,12 +110,18 @@ fn Model.held_back(self, which: Int) -> List<Text> {
 
 fn Model.waits(self, trade: Int) -> List<Text> {
   [0, 1, 2].flat_map(step => @line(trade, step).map(who => {
-    wait_text(names[who], verbs[step], @today - @since(who, trade), @has_place(who, trade))
+    wait_text(
+      names[who],
+      verbs[step],
+      @tries(who, trade) + 1,
+      @today - @since(who, trade),
+      @has_place(who, trade),
+    )
   }))
 }
 
-fn wait_text(name: Str, verb: Str, days: Int, has_place: Bool) -> Text {
-  "{name} has waited {days} to {verb}{if has_place { ", and has a place" } else { "" }}"
+fn wait_text(name: Str, verb: Str, turn_number: Int, days: Int, has_place: Bool) -> Text {
+  "{name} has waited {days} for turn {turn_number} to {verb}{if has_place { ", and has a place" } else { "" }}"
 }
 
 // Whether someone who is proposed would lose out, had a job whose day has passed been recorded.
@@ -112,10 +129,12 @@ fn Model.hangs_on_late_record(self, which: Int) -> Bool {
   for late in 0..3 {
     if @chances[late].day >= @today { continue }
     for missed_by in 0..4 {
-      var recorded = copy self
-      recorded.make(:record(late, missed_by))
-      for step in 0..3 {
-        if @pick(which, step) is some(who) and recorded.pick(which, step) != who { return true }
+      for unpassed in 0..4 {
+        var recorded = copy self
+        recorded.make(:record(late, missed_by, unpassed))
+        for step in 0..3 {
+          if @pick(which, step) is some(who) and recorded.pick(which, step) != who { return true }
+        }
       }
     }
   }
@@ -126,22 +145,22 @@ fn Model.hangs_on_late_record(self, which: Int) -> Bool {
 fn Model.allows(self, move: Move) -> Bool {
   match move {
     :volunteer(who, which) => @allows(:decline(who, which))
-      and (@learners[who].turns[trade_of[which]].size < 3 or @chances[which].names_down.has(who))
+      and (@step(who, trade_of[which]) < 3 or @chances[which].names_down.has(who))
     :decline(who, which) => @chances[which].day >= @today and not @learners[who].has_left
     :confirm(which) => [0, 1, 2].any(step => @pick(which, step) != @chances[which].crew[step])
       and not @hangs_on_late_record(which)
     :release(who, which) => @chances[which].day >= @today and @chances[which].crew.has(some(who))
-    :record(which, _) =>
+    :record(which, _, _) =>
       @chances[which].day <= @today and @chances[which].crew.any(holder => holder is not none)
     :enter_turn(who, trade, ago) => {
       turns = @learners[who].turns[trade]
       not @has_place(who, trade)
-        and turns.size < 3
-        and turns.all(earlier => earlier <= @today - ago)
+        and @step(who, trade) < 3
+        and turns.all(earlier => earlier.day <= @today - ago)
         and @learners[who].started <= @today - ago
     }
     :set_start(who, ago) => @today - ago <= @learners[who].started
-      or @learners[who].turns.all(days => days.all(turn => @today - ago <= turn))
+      or @learners[who].turns.all(turns => turns.all(turn => @today - ago <= turn.day))
     :strike_turn(who, trade) =>
       not @has_place(who, trade) and not @learners[who].turns[trade].is_empty()
     :move(_, _) | :call_off(_) | :leave_or_return(_) | :next_day => true
@@ -153,10 +172,11 @@ fn Model.make(edit self, move: Move) {
     :volunteer(who, which) => @chances[which].names_down.push(who)
     :decline(who, which) | :release(who, which) => @chances[which].drop(who)
     :confirm(which) => @chances[which].crew = [0, 1, 2].map(step => @pick(which, step))
-    :record(which, missed_by) => {
+    :record(which, missed_by, unpassed) => {
       for holder in copy @chances[which].crew {
         if holder is some(who) and who != missed_by {
-          @learners[who].turns[trade_of[which]].push(@chances[which].day)
+          turn = Taken { day: @chances[which].day, is_passed: who != unpassed }
+          @learners[who].turns[trade_of[which]].push(turn)
         }
       }
 
@@ -167,7 +187,8 @@ fn Model.make(edit self, move: Move) {
       @chances[which].day = @today + ahead
     }
     :call_off(which) => @chances[which] = Chance { day: @today }
-    :enter_turn(who, trade, ago) => @learners[who].turns[trade].push(@today - ago)
+    :enter_turn(who, trade, ago) =>
+      @learners[who].turns[trade].push(Taken { day: @today - ago, is_passed: true })
     :strike_turn(who, trade) => _ = @learners[who].turns[trade].pop()
     :set_start(who, ago) => @learners[who].started = @today - ago
     :leave_or_return(who) => @learners[who].has_left = not @learners[who].has_left
@@ -218,6 +239,11 @@ fn Season.new() -> Season {
   }
 }
 
+fn Model.last_place(self, who: Int, trade: Int) -> Place {
+  has_moved_on = @learners[who].turns[trade].last()?.is_passed == true
+  Place.all[@step(who, trade) - if has_moved_on { 1 } else { 0 }]
+}
+
 fn Season.send(edit self, move: Move) {
   (field, today) = (copy @fields[0], @model.today)
   match move {
@@ -225,10 +251,14 @@ fn Season.send(edit self, move: Move) {
     :decline(who, which) => field.decline(@trainees[who], @job_ids[which])
     :confirm(which) => field.confirm(@job_ids[which])
     :release(who, which) => field.sam.send(field.releasing(@job_ids[which], @trainee_ids[who]))
-    :record(which, missed_by) => {
+    :record(which, missed_by, unpassed) => {
       card = field.card(@job_ids[which])
-      parts = card.slots.map(slot => Part {
-        outcome: if slot.seat?.name == names[missed_by] { :not_completed } else { :completed },
+      parts = card.slots.map(slot => if slot.seat?.name == names[missed_by] {
+        Part { outcome: :not_completed }
+      } else if slot.seat?.name == names[unpassed] {
+        Part { outcome: :needs_another, remark: "Not ready" }
+      } else {
+        Part { outcome: :completed }
       })
 
       report = Report { watch: parts[0], help: parts[1], lead: parts[2] }
@@ -241,11 +271,11 @@ fn Season.send(edit self, move: Move) {
       @replace(which)
     }
     :enter_turn(who, trade, ago) => {
-      place = Place.all[min(@model.learners[who].turns[trade].size, 2)]
+      place = Place.all[min(@model.step(who, trade), 2)]
       field.sam.send(@fields[trade].entering(@trainee_ids[who], place, date_of(today - ago)))
     }
     :strike_turn(who, trade) => {
-      place = Place.all[max(@model.learners[who].turns[trade].size - 1, 0)]
+      place = @model.last_place(who, trade)
       field.sam.send(@fields[trade].striking(@trainee_ids[who], place))
     }
     :set_start(who, ago) => {
@@ -301,7 +331,9 @@ fn Season.held_back(self, which: Int) -> List<Text> {
 
 fn Season.waits(self, trade: Int) -> List<Text> {
   @fields[0].sam.send(Server.lines.all())[trade].lines.flat_map(shown => {
-    shown.waiting.map(it => wait_text(it.name, shown.place.name, it.days_waited, it.has_place))
+    shown.waiting.map(
+      it => wait_text(it.name, shown.place.name, it.turn_number, it.days_waited, it.has_place)
+    )
   })
 }
 
@@ -309,7 +341,14 @@ fn Season.waits(self, trade: Int) -> List<Text> {
 
 // Random moves seldom finish a job, so each round takes one from its names to its record, with
 // other moves before and after its crew is confirmed.
-data Round { which: Which, before: [Move; 3], after: [Move; 2], is_late: Bool, missed_by: Who }
+data Round {
+  which: Which,
+  before: [Move; 3],
+  after: [Move; 2],
+  is_late: Bool,
+  missed_by: Who,
+  unpassed: Who,
+}
 
 fn Round.moves(self) -> List<Move> {
   var moves: List<Move> = [:move(@which, 0)]
@@ -318,7 +357,7 @@ fn Round.moves(self) -> List<Move> {
   moves.push(:confirm(@which))
   moves.extend(@after)
   if @is_late { moves.push(:next_day) }
-  moves.push(:record(@which, @missed_by))
+  moves.push(:record(@which, @missed_by, @unpassed))
   moves
 }
 
@@ -352,6 +391,7 @@ test "no place goes to someone who would have lost it to a record made on time" 
   skips_first: [Bool; 4],
   skips_second: [Bool; 4],
   missed_by: Who,
+  unpassed: Who,
 ) with scenarios {
   set_time_limit(2m)
   play(() => {
@@ -367,7 +407,7 @@ test "no place goes to someone who would have lost it to a record made on time" 
       :next_day,
       :move(1, 0),
       :confirm(1),
-      :record(0, missed_by),
+      :record(0, missed_by, unpassed),
       :confirm(1),
     ]
     for move in moves { season.make(move) }
@@ -403,9 +443,16 @@ test "a late record can put someone first in their next line too" with scenarios
     var season = Season()
     (di, ann) = (0, 1)
     moves: List<Move> = [
-      :volunteer(di, 0), :confirm(0), :next_day, :enter_turn(ann, 0, 0),
-      :move(1, 0), :volunteer(di, 1), :volunteer(ann, 1),
-      :confirm(1), :record(0, missed_by: ann), :confirm(1),
+      :volunteer(di, 0),
+      :confirm(0),
+      :next_day,
+      :enter_turn(ann, 0, 0),
+      :move(1, 0),
+      :volunteer(di, 1),
+      :volunteer(ann, 1),
+      :confirm(1),
+      :record(0, missed_by: ann, unpassed: ann),
+      :confirm(1),
     ]
 
     for move in moves { season.make(move) }
@@ -422,6 +469,7 @@ test "the longest season that can be drawn is played to its end" with scenarios 
       after: [:next_day; 2],
       is_late: true,
       missed_by: 0,
+      unpassed: 1,
     }
 
     for _ in 0..6 {

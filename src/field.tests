@@ -11,7 +11,7 @@ import ./kinds { KindDetails }
 import ./model/kind { Notes }
 import ./model/progress { day }
 import ./people { id_of, invited }
-import ./recording { Part, Report }
+import ./recording { Outcome, Part, Report }
 import ./answers
 import ./corrections { StepId }
 import ./logbooks { LoggedTurn }
@@ -42,6 +42,13 @@ pub fn set_up_team() -> Team {
   ((ann, ann_id), (bo, bo_id)) = (invited("Ann"), invited("Bo"))
   for id in [copy ann_id, copy bo_id] { field.set_start(id, "2026-03-01") }
   Team { field, admin, ann, bo, sam_id: id_of(admin, "Sam"), pat_id, ann_id, bo_id }
+}
+
+// Ann and Bo volunteer for a new job, whose id this returns.
+pub fn Team.both_volunteer(self, on_day: Str) -> Text {
+  id = @field.post(on_day)
+  for trainee in [@ann, @bo] { @field.volunteer(trainee, id) }
+  id
 }
 
 pub fn Field.set_start(self, trainee_id: Str, to_day: Str) {
@@ -108,9 +115,9 @@ pub fn Field.crew(self, job_id: Str) -> List<Text> {
   })
 }
 
-// The call that records every part as completed.
-pub fn Field.recording(self, job_id: Str, remark: Notes = "") -> ExportCall<()> {
-  done = Part { outcome: :completed, remark }
+// The call that gives every part the same outcome.
+pub fn Field.recording(self, job_id: Str, outcome: Outcome = :completed, remark: Notes = "") -> ExportCall<()> {
+  done = Part { outcome, remark }
   Server.recording.record(@lineup(job_id), Report { watch: done, help: done, lead: done })
 }
 

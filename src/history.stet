@@ -36,6 +36,8 @@ fn describe(db: State, what: Happening) -> Text {
     :recorded(place, id, true) => "recorded that {in_history(db, id)} {place.done}"
     :recorded(place, id, false) =>
       "recorded that {in_history(db, id)} didn't complete {place.doing}"
+    :recorded_needing_another(place, id) =>
+      "recorded that {in_history(db, id)} {place.done}, and needs another turn"
     :turn_entered(kind, place, day) => "entered a turn {place.doing} on {written(day)} ({kind})"
     :turn_struck(kind, place, day) => "struck the turn {place.doing} on {written(day)} ({kind})"
     :start_moved(from, to) => "moved the start date from {written(from)} to {written(to)}"

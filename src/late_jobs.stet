@@ -2,6 +2,7 @@
 // their places up. That delay mustn't cost any of them a place on the next job.
 import time { Date }
 import /share/places { Place }
+import /share/verdicts { Verdict }
 import ./model/job { Job }
 import ./model/line { Standing }
 import ./model/progress { Turn }
@@ -26,12 +27,12 @@ pub fn held_up(db: State, job: Job, proposed: [(Place, Text)], today: Date) -> H
   none
 }
 
-// Where they'd stand if they missed their part, and if they completed it.
+// Where they'd stand if they missed their part, and if they completed it under each verdict.
 fn standings_once_closed(db: State, late: Job, place: Place, trainee_id: Str) -> List<Standing> {
   trainee = db.trainees.get(trainee_id) else panic("a crew's members have been trainees")
   missed = standings.progress_of(db, trainee_id, late.kind_id)
-  completed = missed.with_turn(Turn(place, late.plan.day, :passed, late.senior_id))
-  [some(missed), completed].filter_map(progress => {
+  completed = Verdict.all.map(verdict => missed.with_turn(Turn(place, late.plan.day, verdict, late.senior_id)))
+  (completed + [some(missed)]).filter_map(progress => {
     Standing(trainee_id, trainee, try progress, holds_place: false)
   })
 }

@@ -9,10 +9,17 @@ import ./kinds { ListedKind }
 import ./model/line { Standing }
 import ./state { State }
 
-pub data Waiting { key trainee_id: Text, name: Text, days_waited: Int, has_place: Bool }
+pub data Waiting {
+  key trainee_id: Text,
+  name: Text,
+  days_waited: Int,
+  turn_number: Int,
+  has_place: Bool,
+}
+
 pub data Line { key place: Place, waiting: List<Waiting> }
 
-// `finished` has the names of the trainees who have led it.
+// `finished` has the names of the trainees who have been passed at leading it.
 pub data KindLines { kind: ListedKind, lines: List<Line>, finished: List<Text>, is_in_use: Bool }
 
 export query all(user: User, db: State, now: Now, zone: ServerZone) -> List<KindLines> {
@@ -38,6 +45,7 @@ pub fn waiting(db: State, standing: Standing, today: Date) -> Waiting {
     trainee_id: standing.trainee_id,
     name: name_of(db, standing.trainee_id),
     days_waited: time.days_between(standing.since, today),
+    turn_number: standing.turn_number,
     has_place: not standing.is_free,
   }
 }

@@ -21,7 +21,7 @@ pub data LoggedTurn {
 }
 
 // `position` counts from 1, and is none for someone who is no longer in training.
-pub data Wait { days: Int, position: Int?, has_place: Bool }
+pub data Wait { days: Int, position: Int?, turn_number: Int, has_place: Bool }
 
 pub type StepState = passed | next(Wait) | later
 pub data Step { key place: Place, state: StepState }
@@ -102,6 +102,7 @@ fn wait_for(db: State, viewer: Viewer, trainee_id: Str, kind_id: Str, today: Dat
   Wait {
     days: time.days_between(standing.since, today),
     position: in_line.find_where(it => it.trainee_id == trainee_id).map(index => index + 1),
+    turn_number: standing.turn_number,
     has_place: standings.holds_place(db, trainee_id, kind_id),
   }
 }

@@ -4,6 +4,7 @@ import time { Date }
 import server/backend { ServerZone, Staff, Tx }
 import server/private_rows { Private }
 import /share/places { Place }
+import /share/verdicts { Verdict }
 import ./access
 import ./account { name_of }
 import ./calendar
@@ -16,9 +17,17 @@ import ./standings
 import ./state { Remark, State }
 import ./validity
 
-pub type Outcome = completed | not_completed
+pub type Outcome = completed | needs_another | not_completed
+
+// Returns none if the part gives no turn.
+table Outcome.verdict(self) -> Verdict? {
+  :completed     => :passed
+  :needs_another => :needs_another
+  :not_completed => none
+}
 
 // Each place that's held needs an outcome. There's no default, so that none is recorded by mistake.
+// If it needs another turn, the remark is the reason.
 pub data Part { outcome: Outcome? = none, remark: Notes = "" }
 pub data Report { watch: Part = Part {}, help: Part = Part {}, lead: Part = Part {} }
 
@@ -40,7 +49,8 @@ export mutation record(
 ) {
   spec job_id = seen.value.posting.id
 
-  // Each part that's marked as completed gains its turn, dated the job's day, and no other does.
+  // Each part that's marked as completed gains its turn, dated the job's day and with the verdict
+  // that was chosen, and no other does.
   claim if succeeds {
     (old db).jobs.row(job_id) is some(job)
       and db.jobs.row(job_id) == Job { ..job, status: :recorded }
@@ -48,11 +58,12 @@ export mutation record(
         if job.crew.holder(place) is some(trainee_id) {
           was = standings.progress_of(old db, trainee_id, job.kind_id)
           now = standings.progress_of(db, trainee_id, job.kind_id)
-          if report.part(place).outcome == :completed {
-            now.turns
-              == was.turns + [Turn(place, job.plan.day, :passed, tx.user_id, job_id: job_id)]
-          } else {
-            now == was
+          passed = Turn(place, job.plan.day, :passed, tx.user_id, job_id: job_id)
+          match report.part(place).outcome {
+            some(:completed) => now.turns == was.turns + [passed]
+            some(:needs_another) =>
+              now.turns == was.turns + [Turn { ..passed, verdict: :needs_another }]
+            else => now == was
           }
         }
       }
@@ -73,9 +84,12 @@ fn close(edit db: State, edit tx: Tx, id: Str, saved: Job, report: Report, today
         progress = standings.progress_of(old db, trainee_id, saved.kind_id)
         is_ready = progress.next_place() == place
           and progress.waiting_since(saved.plan.day) <= saved.plan.day
-        outcome = report.part(place).outcome
+        (outcome, has_reason) =
+          (report.part(place).outcome, not report.part(place).remark.is_blank())
         trainee_id != tx.user_id
-          and (outcome == :not_completed or (outcome == :completed and is_ready))
+          and (outcome == :not_completed
+            or (outcome == :completed and is_ready)
+            or (outcome == :needs_another and is_ready and has_reason))
       }
     })
 
@@ -95,15 +109,21 @@ fn close(edit db: State, edit tx: Tx, id: Str, saved: Job, report: Report, today
 
 fn record_part(edit db: State, edit tx: Tx, job_id: Str, job: Job, place: Place, part: Part) {
   // Whoever didn't complete their part has just the turns, and so the wait, that they had before.
-  claim if part.outcome != :completed { db.progress.contents() == (old db).progress.contents() }
+  claim if part.outcome == :not_completed or part.outcome is none {
+    db.progress.contents() == (old db).progress.contents()
+  }
 
   trainee_id = job.crew.holder(place) else return
   access.check_not_own_record(tx, trainee_id)
   outcome = part.outcome
     else fail calls.invalid("Say whether {name_of(db, trainee_id)} completed their part.")
 
-  if outcome is :completed {
-    turn = Turn(place, job.plan.day, :passed, tx.user_id, job_id: job_id)
+  if outcome is :needs_another and part.remark.is_blank() {
+    fail calls.invalid("Say in the remark why {name_of(db, trainee_id)} needs another turn.")
+  }
+
+  if outcome.verdict() is some(verdict) {
+    turn = Turn(place, job.plan.day, verdict, tx.user_id, job_id: job_id)
     advanced = standings.progress_of(db, trainee_id, job.kind_id).with_turn(turn)
       else fail calls.invalid(
         "{name_of(db, trainee_id)}'s logbook has a turn after this job's day."
@@ -113,8 +133,12 @@ fn record_part(edit db: State, edit tx: Tx, job_id: Str, job: Job, place: Place,
 
   if not part.remark.is_blank() {
     remark = Remark { text: part.remark, senior_id: tx.user_id }
-    db.remarks.put((trainee_id, job_id), Private(trainee_id, remark))
+    db.remarks.insert((trainee_id, job_id), Private(trainee_id, remark))
   }
 
-  history.add(edit db, edit tx, job_id, :recorded(place, trainee_id, outcome is :completed))
+  if outcome is :needs_another {
+    history.add(edit db, edit tx, job_id, :recorded_needing_another(place, trainee_id))
+  } else {
+    history.add(edit db, edit tx, job_id, :recorded(place, trainee_id, outcome is :completed))
+  }
 }

@@ -1,9 +1,11 @@
 // The longer rules of `State.rules`, which says what each is for. They judge a change from the
 // State `before` and `after` it, and don't use the code that proposes a crew or records one.
 import /share/places { Place }
+import /share/verdicts { Verdict }
 import ./fairness
 import ./model/event { Happening }
 import ./model/job { Job, Status }
+import ./model/progress { Turn }
 import ./standings { holds_place, progress_of }
 import ./state { State }
 
@@ -123,7 +125,14 @@ fn has_completed_part(before: State, after: State, trainee_id: Str, kind_id: Str
     and job.kind_id == kind_id
     and job.crew.holder(turn.place) == trainee_id
     and job.plan.day == turn.day
-    and is_logged(before, after, job_id, :recorded(turn.place, trainee_id, true))
+    and is_logged(before, after, job_id, line_recording(turn, trainee_id))
+}
+
+fn line_recording(turn: Turn, trainee_id: Str) -> Happening {
+  match turn.verdict {
+    :passed => :recorded(turn.place, trainee_id, true)
+    :needs_another => :recorded_needing_another(turn.place, trainee_id)
+  }
 }
 
 // As a job is recorded, its history says how each of its crew did, and a completed part has its
@@ -134,10 +143,11 @@ pub fn records_give_turns(before: State, after: State) -> Bool {
     if job.status is not :recorded or old_job?.status == job.status { return true }
     Place.all.all(place => {
       holder = job.crew.holder(place) else return true
-      last = progress_of(after, holder, job.kind_id).turns.last()
-      has_turn = last?.job_id == job_id and last?.place == place
-      is_logged(before, after, job_id, :recorded(place, holder, false))
-        or (has_turn and is_logged(before, after, job_id, :recorded(place, holder, true)))
+      if is_logged(before, after, job_id, :recorded(place, holder, false)) { return true }
+      turn = progress_of(after, holder, job.kind_id).turns.last() else return false
+      turn.job_id == job_id
+        and turn.place == place
+        and is_logged(before, after, job_id, line_recording(turn, holder))
     })
   })
 }
@@ -157,6 +167,7 @@ fn is_open_correction(before: State, after: State, trainee_id: Str, kind_id: Str
     turn = now.turns.last() else return false
     return was.with_turn(turn) == now
       and turn.job_id is none
+      and turn.verdict is :passed
       and is_logged(before, after, trainee_id, :turn_entered(kind.name, turn.place, turn.day))
   }
 
@@ -165,6 +176,24 @@ fn is_open_correction(before: State, after: State, trainee_id: Str, kind_id: Str
   now.with_turn(turn) == was
     and is_logged(before, after, trainee_id, struck)
     and is_logged(before, after, turn.job_id else trainee_id, struck)
+}
+
+// A strike may uncover an earlier turn that needs another, but that one has had its reason.
+pub fn reasons_are_given(before: State, after: State) -> Bool {
+  after.progress.all_changes(before.progress, ((trainee_id, kind_id), _, _) => {
+    (was, now) = (progress_of(before, trainee_id, kind_id), progress_of(after, trainee_id, kind_id))
+    now.turns.last()?.verdict != Verdict.needs_another
+      or now.turns.size < was.turns.size
+      or adds_remark(before, after, trainee_id)
+  })
+}
+
+fn adds_remark(before: State, after: State, trainee_id: Text) -> Bool {
+  claim every id: Text {
+    if before.remarks.row((trainee_id, id)) is none and after.remarks.row((trainee_id, id)) is not none { result }
+  }
+
+  after.remarks.all().under(trainee_id).keys().any(key => not before.remarks.has(key))
 }
 
 // A wait runs from the last turn, so one before the start would count time before their training.

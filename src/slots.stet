@@ -11,7 +11,7 @@ import ./standings
 import ./state { State }
 
 pub type Answer = can_come | cannot_come | not_given
-pub type SeatStatus = proposed | confirmed | completed | not_completed
+pub type SeatStatus = proposed | confirmed | completed | needs_another | not_completed
 
 // `has_clash` says that they're also on the crew of another job that day.
 pub data Seat { trainee_id: Text, name: Text, status: SeatStatus, has_clash: Bool = false }
@@ -67,7 +67,8 @@ pub fn past(db: State, job_id: Str, job: Job) -> List<Slot> {
 pub fn outcome(db: State, job_id: Str, job: Job, trainee_id: Str) -> SeatStatus {
   if job.status is not :recorded { return :confirmed }
   turns = standings.progress_of(db, trainee_id, job.kind_id).turns
-  if turns.any(turn => turn.job_id == job_id) { :completed } else { :not_completed }
+  turn = turns.first_where(it => it.job_id == job_id) else return :not_completed
+  if turn.verdict is :passed { :completed } else { :needs_another }
 }
 
 fn seat(db: State, trainee_id: Str, status: SeatStatus) -> Seat {

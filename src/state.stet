@@ -130,6 +130,10 @@ pub State is saved_state.Stored {
     kept_history = tx.keeps_rule("the history is never rewritten", history_is_fixed)
     proved require kept_history
 
+    remarks_stay = remarks.all_old_rows(before.remarks, _ => false)
+    kept_remarks = tx.keeps_rule("a remark or a reason is never changed or removed", remarks_stay)
+    proved require kept_remarks
+
     is_signed = history.all_changes(before.history, (_, _, event) => {
       event?.by_id == tx.user_id and event?.at == tx.now
     })
@@ -181,6 +185,10 @@ pub State is saved_state.Stored {
       is_accounted_for,
     )
     proved require kept_accounts
+
+    has_reasons = rules.reasons_are_given(before, after)
+    kept_reasons = tx.keeps_rule("asking for another turn takes a reason", has_reasons)
+    proved require kept_reasons
 
     after_starts = rules.turns_stay_after_starts(before, after)
     kept_starts =

@@ -264,6 +264,38 @@ test "a part that's recorded as completed gains its turn, and no part goes unrec
     .contains("gains its turn")
 }
 
+fn asking_ann_again(line: Happening, remark_for: Text?) -> Text {
+  turn = Turn { ..turn_on("2027-03-01", verdict: :needs_another), job_id: "1" }
+  broken("sam", before: with_crew(Crew { watch: "ann" }), db => {
+    change_job(edit db, job => { job.status = :recorded })
+    db.progress.put(("ann", "pig"), Progress { turns: [turn] })
+    log(edit db, "1", line)
+    if remark_for is some(id) { give_reason(edit db, id) }
+  })
+}
+
+fn give_reason(edit db: State, trainee_id: Str) {
+  db.remarks.put((trainee_id, "1"), Private(trainee_id, Remark { text: "Slow", senior_id: "sam" }))
+}
+
+test "a record that asks for another turn says so in the history, and has a reason" {
+  line: Happening = :recorded_needing_another(:watch, "ann")
+  expect asking_ann_again(line, "ann") == ""
+  expect asking_ann_again(line, each(none, "bo")).contains("takes a reason")
+  expect asking_ann_again(:recorded(:watch, "ann", each(false, true)), "ann")
+    .contains("no seniority")
+  expect recording_without_turn(line).contains("gains its turn")
+}
+
+test "a remark or a reason is never changed or removed" {
+  var before = sample_state()
+  give_reason(edit before, "ann")
+  milder = Private("ann", Remark { text: "Fine", senior_id: "sam" })
+  expect broken("sam", before: before, db => db.remarks.put(("ann", "1"), milder))
+    .contains("never changed")
+  expect broken("sam", before: before, db => db.remarks.remove(("ann", "1"))).contains("or removed")
+}
+
 fn entering_for_ann(turn: Turn, is_logged: Bool) -> Text {
   broken("sam", db => {
     db.progress.put(("ann", "pig"), Progress { turns: [turn] })

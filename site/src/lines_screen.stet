@@ -6,7 +6,7 @@ import ../../src/kinds
 import ../../src/lines { KindLines, Line }
 import ./kind_forms { AddKindDialog, KindMenu }
 import ./layout { Shell }
-import ./place_parts { PlaceLabel, wait_text }
+import ./place_parts { PlaceLabel, RepeatBadge, wait_text }
 
 view LinesScreen() at "/lines" in Shell {
   live me = await Server.account.me()
@@ -70,6 +70,7 @@ view LineView(line: Line, my_id: Str) {
         <li class.mine={waiting.trainee_id == my_id}>
           <div>
             <span><a href="/trainees/{waiting.trainee_id}">{waiting.name}</a></span>
+            <RepeatBadge turn_number={waiting.turn_number}/>
             if waiting.has_place { <small>"Has a place"</small> }
           </div>
           <span class="number">{wait_text(waiting.days_waited)}</span>

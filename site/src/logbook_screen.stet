@@ -7,7 +7,7 @@ import ../../src/logbooks { KindRecord, Logbook, LoggedTurn, Step, Wait }
 import ./correction_forms { EnterTurnButton, StartButton, StrikeTurnButton }
 import ./history_list { HistoryList }
 import ./layout { Shell }
-import ./place_parts { PlaceLabel, wait_text }
+import ./place_parts { PlaceLabel, RepeatBadge, wait_text }
 
 view MyLogbookScreen() at "/logbook" in Shell {
   live book = await Server.logbooks.mine()
@@ -101,7 +101,7 @@ view StepView(step: Step, turns: List<LoggedTurn>, children: view()) {
       if step.state is :passed { <Icon name={icons.circle_check} class="tick end"/> }
     </div>
     for index, turn in turns key index { <TurnView turn={turn}/> }
-    if step.state is :next(wait) { <p>{wait_sentence(wait)}</p> }
+    if step.state is :next(wait) { <p>{wait_sentence(wait)}<RepeatBadge turn_number={wait.turn_number}/></p> }
     if step.state is :later { <p>"Not yet"</p> }
     <div class="row tools">children()</div>
   </div>

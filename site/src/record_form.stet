@@ -3,6 +3,7 @@ import calls
 import editing { Draft }
 import widgets/dialog
 import widgets/toasts
+import /share/verdicts { Verdict }
 import ../../src/board { JobCard }
 import ../../src/recording { Outcome, Part, Report }
 import ../../src/slots { Slot }
@@ -49,7 +50,7 @@ view RecordDialog(card: JobCard, on.close) {
         }
       }
       <p class="muted">
-        "Whoever didn't complete keeps their place in line. A remark is seen only by that trainee and the seniors."
+        "Whoever didn't complete keeps their place in line. Whoever needs another turn waits again for the same step. A remark is seen only by that trainee and the seniors."
       </p>
       <footer>
         <button class="primary">"Record"</button>
@@ -72,9 +73,9 @@ view PartFields(slot: Slot, edit part: Draft<Part>) {
   if slot.seat is some(seat) and seat.status is :confirmed {
     <fieldset>
       <legend><span class="row"><PlaceLabel place={slot.place}/>{seat.name}</span></legend>
-      <div class="row" style.gap="1.5rem">
+      <div class="row" style.gap="0.5rem 1.5rem">
         for outcome in Outcome.all {
-          words = if outcome is :completed { "Completed" } else { "Not completed" }
+          words = outcome_text(outcome)
           <label>
             <input
               type="radio"
@@ -88,10 +89,16 @@ view PartFields(slot: Slot, edit part: Draft<Part>) {
       </div>
       <input
         aria-label="Remark for {seat.name}"
-        placeholder="Remark (optional)"
+        placeholder={if @part.outcome.value() is some(:needs_another) { "Why they need another turn" } else { "Remark (optional)" }}
         data-never-store=""
         value={edit @part.remark}
       />
     </fieldset>
   }
+}
+
+table outcome_text(outcome: Outcome) -> Str {
+  :completed     => Verdict.passed.title
+  :needs_another => Verdict.needs_another.title
+  :not_completed => "Not completed"
 }

@@ -21,7 +21,7 @@
   overflow-wrap: anywhere;
 }
 .seat small { display: block; color: var(--muted-foreground) }
-.confirmed, .completed { border-style: solid; background: var(--place-tint) }
+.confirmed, .completed, .needs_another { border-style: solid; background: var(--place-tint) }
 .not_completed { border: 1px solid var(--border) }
 .vacant { border-color: var(--border); color: var(--muted-foreground) }
 .passed { color: var(--muted-foreground) }

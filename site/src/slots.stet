@@ -1,8 +1,9 @@
 // A job's three places, side by side.
 import avatar { Avatar }
 import /share/places { Place }
+import /share/verdicts { Verdict }
 import ../../src/slots { InLine, Seat, SeatStatus, Slot }
-import ./place_parts { PlaceLabel, wait_text }
+import ./place_parts { PlaceLabel, RepeatBadge, wait_text }
 
 // For a card in the list of jobs.
 pub view BriefSlots(slots: List<Slot>) {
@@ -52,7 +53,8 @@ view SeatView(seat: Seat?, children: view()) {
 table status_text(status: SeatStatus) -> Str {
   :proposed      => "Proposed"
   :confirmed     => "Confirmed"
-  :completed     => "Completed"
+  :completed     => Verdict.passed.title
+  :needs_another => Verdict.needs_another.title
   :not_completed => "Not completed"
 }
 
@@ -63,7 +65,11 @@ view LineView(slot: Slot) {
     <ol class="line" aria-label="The line to {slot.place.name}">
       for entry in slot.line key entry.waiting.trainee_id {
         <li class.passed={entry.answer is not :can_come or entry.has_other_job}>
-          <div><span>{entry.waiting.name}</span><small>{answer_text(entry)}</small></div>
+          <div>
+            <span>{entry.waiting.name}</span>
+            <RepeatBadge turn_number={entry.waiting.turn_number}/>
+            <small>{answer_text(entry)}</small>
+          </div>
           <span class="number">{wait_text(entry.waiting.days_waited)}</span>
         </li>
       }

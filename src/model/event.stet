@@ -13,6 +13,7 @@ pub type Happening =
   | confirmed(place: Place, trainee_id: Text)
   | released(place: Place, trainee_id: Text)
   | recorded(place: Place, trainee_id: Text, is_completed: Bool)
+  | recorded_needing_another(place: Place, trainee_id: Text)
   // These keep the kind's name, since a kind can be removed once its last turn is struck.
   | turn_entered(kind: Text, place: Place, day: Date)
   | turn_struck(kind: Text, place: Place, day: Date)

@@ -56,6 +56,12 @@ pub fn Progress.next_place(self) -> Place? {
   place_after(last.place, last.verdict)
 }
 
+// Which turn at its step their next one would be, counting from 1.
+pub fn Progress.next_turn_number(self) -> Int {
+  place = @next_place()
+  @turns.count(turn => turn.place == place) + 1
+}
+
 // The day from which they've been waiting for their next turn, if they `started` training then.
 pub fn Progress.waiting_since(self, started: Date) -> Date {
   claim result == if @turns.is_empty() { started } else { @turns[@turns.size - 1].day }
