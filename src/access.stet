@@ -131,9 +131,10 @@ pub fn events(db: State, _viewer: Viewer, subject_id: Str) -> List<(Text, Event)
   db.history.all().under(subject_id).reversed().map(row => (row.key().1, row.value()))
 }
 
-// The remark on a trainee's part in a job, if there is one and the viewer may see it.
-pub fn remark(db: State, looking: Viewer, trainee_id: Str, job_id: Str) -> Remark? {
-  open_remark(looking, try db.remarks.get((trainee_id, job_id)))
+// The remark on a trainee's part in a job, or the reason for a line of their history, if there is
+// one and the viewer may see it.
+pub fn remark(db: State, looking: Viewer, trainee_id: Str, about_id: Str) -> Remark? {
+  open_remark(looking, try db.remarks.get((trainee_id, about_id)))
 }
 
 // This is the only function that can look inside a remark, as main.stet claims.

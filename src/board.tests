@@ -4,7 +4,7 @@
 import calls { Edit, Seen }
 import server/scenarios { TestClient, wait }
 import ./account { signed_in }
-import ./corrections
+import ./corrections { Ruling }
 import ./field { Field, set_up }
 import ./kinds { KindDetails }
 import ./main { play }
@@ -33,7 +33,7 @@ type Move =
   | record(Which, missed_by: Who, unpassed: Who)
   | move(Which, ahead: Days)
   | call_off(Which)
-  | enter_turn(Who, Trade, ago: Days)
+  | enter_turn(Who, Trade, ago: Days, is_passed: Bool)
   | strike_turn(Who, Trade)
   | set_start(Who, ago: Days)
   | leave_or_return(Who)
@@ -152,7 +152,7 @@ fn Model.allows(self, move: Move) -> Bool {
     :release(who, which) => @chances[which].day >= @today and @chances[which].crew.has(some(who))
     :record(which, _, _) =>
       @chances[which].day <= @today and @chances[which].crew.any(holder => holder is not none)
-    :enter_turn(who, trade, ago) => {
+    :enter_turn(who, trade, ago, _) => {
       turns = @learners[who].turns[trade]
       not @has_place(who, trade)
         and @step(who, trade) < 3
@@ -187,8 +187,8 @@ fn Model.make(edit self, move: Move) {
       @chances[which].day = @today + ahead
     }
     :call_off(which) => @chances[which] = Chance { day: @today }
-    :enter_turn(who, trade, ago) =>
-      @learners[who].turns[trade].push(Taken { day: @today - ago, is_passed: true })
+    :enter_turn(who, trade, ago, is_passed) =>
+      @learners[who].turns[trade].push(Taken { day: @today - ago, is_passed })
     :strike_turn(who, trade) => _ = @learners[who].turns[trade].pop()
     :set_start(who, ago) => @learners[who].started = @today - ago
     :leave_or_return(who) => @learners[who].has_left = not @learners[who].has_left
@@ -239,6 +239,10 @@ fn Season.new() -> Season {
   }
 }
 
+fn ruling(is_passed: Bool) -> Ruling {
+  if is_passed { :passed } else { :needs_another("Not ready") }
+}
+
 fn Model.last_place(self, who: Int, trade: Int) -> Place {
   has_moved_on = @learners[who].turns[trade].last()?.is_passed == true
   Place.all[@step(who, trade) - if has_moved_on { 1 } else { 0 }]
@@ -270,9 +274,16 @@ fn Season.send(edit self, move: Move) {
       field.sam.send(Server.jobs.call_off(field.posting(@job_ids[which])))
       @replace(which)
     }
-    :enter_turn(who, trade, ago) => {
+    :enter_turn(who, trade, ago, is_passed) => {
       place = Place.all[min(@model.step(who, trade), 2)]
-      field.sam.send(@fields[trade].entering(@trainee_ids[who], place, date_of(today - ago)))
+      field.sam.send(
+        @fields[trade].entering(
+          @trainee_ids[who],
+          place,
+          date_of(today - ago),
+          ruling: ruling(is_passed),
+        )
+      )
     }
     :strike_turn(who, trade) => {
       place = @model.last_place(who, trade)
@@ -367,7 +378,7 @@ data Past { started: Days, watched: Days? }
 fn Season.copy_in(edit self, pasts: [Past; 4]) {
   for who in 0..4 {
     @make(:set_start(who, pasts[who].started))
-    if pasts[who].watched is some(ago) { @make(:enter_turn(who, 0, ago)) }
+    if pasts[who].watched is some(ago) { @make(:enter_turn(who, 0, ago, true)) }
   }
 }
 
@@ -446,7 +457,7 @@ test "a late record can put someone first in their next line too" with scenarios
       :volunteer(di, 0),
       :confirm(0),
       :next_day,
-      :enter_turn(ann, 0, 0),
+      :enter_turn(ann, 0, 0, true),
       :move(1, 0),
       :volunteer(di, 1),
       :volunteer(ann, 1),
@@ -486,7 +497,7 @@ test "a tie goes to the earlier start, and only then to whoever was let in first
     season.make(:next_day)
     season.make(:move(0, 0))
     for (who, ago) in [(di, 0), (ann, 1), (cy, 0), (bo, 0)] {
-      season.make(:enter_turn(who, 0, ago))
+      season.make(:enter_turn(who, 0, ago, true))
     }
 
     for who in [di, bo, cy, ann] { season.make(:volunteer(who, 0)) }

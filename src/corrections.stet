@@ -4,11 +4,12 @@ import calls { Edit, Seen }
 import time { Date }
 import server/backend { ServerZone, Staff, Tx }
 import /share/places { Place }
+import /share/verdicts { Verdict }
 import ./access
 import ./calendar { written }
 import ./history
 import ./logbooks { LoggedTurn }
-import ./model/event { Happening }
+import ./model/event { Happening, TurnRef }
 import ./model/progress { Progress, Turn }
 import ./model/trainee { Trainee }
 import ./standings
@@ -16,6 +17,18 @@ import ./state { State }
 
 // One step in one trainee's logbook.
 pub data StepId { trainee_id: Text, kind_id: Text, place: Place }
+
+pub type Reason = Text
+  where not it.is_blank() and it.char_count() <= 1_000,
+    "Say why they need another turn, in up to 1,000 characters."
+
+// A verdict as a senior gives it.
+pub type Ruling = passed | needs_another(Reason)
+
+table Ruling.verdict(self) -> Verdict {
+  :passed           => :passed
+  :needs_another(_) => :needs_another
+}
 
 spec fn turns_of(db: State, step: StepId) -> [Turn] {
   standings.progress_of(db, step.trainee_id, step.kind_id).turns
@@ -35,17 +48,19 @@ export mutation enter_turn(
   step: StepId,
   seen: Seen<List<LoggedTurn>>,
   day: Date,
+  ruling: Ruling,
 ) {
   claim if succeeds { is_up_to_date(old db, step, seen) }
   claim if succeeds {
-    turns_of(db, step) == turns_of(old db, step) + [Turn(step.place, day, :passed, tx.user_id)]
+    turns_of(db, step)
+      == turns_of(old db, step) + [Turn(step.place, day, ruling.verdict(), tx.user_id)]
   }
 
   progress = progress_to_correct(db, tx, step, seen)
   check_is_past(day, calendar.today(zone, tx.now), field: "day")
   if progress.has_passed(step.place) { fail calls.invalid("That turn is already on record.") }
   if progress.next_place() != step.place {
-    fail calls.invalid("Nobody helps before watching, or leads before helping.")
+    fail calls.invalid("Nobody helps or leads until they've been passed at the step before.")
   }
 
   started = access.trainee(db, step.trainee_id).started
@@ -56,14 +71,25 @@ export mutation enter_turn(
     )
   }
 
-  advanced = progress.with_turn(Turn(step.place, day, :passed, tx.user_id)) else fail calls.invalid(
+  turn = Turn(step.place, day, ruling.verdict(), tx.user_id)
+  advanced = progress.with_turn(turn) else fail calls.invalid(
     "That's before their last turn, on {written(progress.waiting_since(day))}.",
     field: "day",
   )
 
   db.progress.put((step.trainee_id, step.kind_id), advanced)
-  kind = access.kind(db, step.kind_id).name
-  history.add(edit db, edit tx, step.trainee_id, :turn_entered(kind, step.place, day))
+  entered = refer_to(db, step, day)
+  match ruling {
+    :passed =>
+      history.add(edit db, edit tx, step.trainee_id, :turn_entered(entered.kind, step.place, day))
+    :needs_another(reason) => history.add_with_reason(
+      edit db,
+      edit tx,
+      step.trainee_id,
+      :entered_needing_another(entered),
+      reason,
+    )
+  }
 }
 
 // Takes back a turn that was recorded by mistake, which gives the trainee their old wait again.
@@ -151,6 +177,11 @@ fn last_turn(progress: Progress, place: Place) -> Turn {
   if progress.turns.last() is some(turn) and turn.place == place { return turn }
   if progress.has_passed(place) { fail calls.invalid("Strike their later turn first.") }
   fail calls.invalid("That turn isn't on record any more.")
+}
+
+fn refer_to(db: State, step: StepId, day: Date) -> TurnRef {
+  kind = access.kind(db, step.kind_id).name
+  TurnRef { trainee_id: step.trainee_id, kind_id: step.kind_id, kind, place: step.place, day }
 }
 
 // A slip in the year would otherwise put someone at the front of the line for good.

@@ -62,7 +62,7 @@ test "a correction can't skip a step, repeat one, or have an unlikely day" with 
     (field, (_, ann)) = (set_up(), invited("Ann"))
     sam = field.sam
     expect sam.send(field.entering(ann, each(:help, :lead), "2027-01-01")) fails e
-      and e.message == "Nobody helps before watching, or leads before helping."
+      and e.message == "Nobody helps or leads until they've been passed at the step before."
     expect sam.send(field.entering(ann, :watch, "2027-03-02")) fails e
       and e.message == "That day hasn't come yet."
     expect sam.send(field.entering(ann, :watch, "0027-03-01")) fails e

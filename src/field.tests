@@ -13,7 +13,7 @@ import ./model/progress { day }
 import ./people { id_of, invited }
 import ./recording { Outcome, Part, Report }
 import ./answers
-import ./corrections { StepId }
+import ./corrections { Ruling, StepId }
 import ./logbooks { LoggedTurn }
 
 // Sam is a senior, and `kind_id` is the kind of job that Sam posts, which starts as pigging.
@@ -68,8 +68,8 @@ pub fn Field.step(self, trainee_id: Str, place: Place) -> StepId {
 }
 
 // These calls are made from the logbook as it is now.
-pub fn Field.entering(self, trainee_id: Str, place: Place, on_day: Str) -> ExportCall<()> {
-  Server.corrections.enter_turn(@step(trainee_id, place), @turns(trainee_id), day(on_day))
+pub fn Field.entering(self, trainee_id: Str, place: Place, on_day: Str, ruling: Ruling = :passed) -> ExportCall<()> {
+  Server.corrections.enter_turn(@step(trainee_id, place), @turns(trainee_id), day(on_day), ruling)
 }
 
 pub fn Field.striking(self, trainee_id: Str, place: Place) -> ExportCall<()> {

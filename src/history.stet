@@ -1,16 +1,26 @@
 // Who did what, and when. Everyone can read it, so that nobody has to take a crew on trust.
 import server/backend { Tx }
+import server/private_rows { Private }
 import ./access { Viewer }
 import ./calendar { written }
-import ./model/event { Event, Happening }
+import ./model/event { Event, Happening, TurnRef }
+import ./model/kind { Notes }
 import ./names { in_history }
-import ./state { State }
+import ./state { Remark, State }
 
 pub data Entry { key id: Text, at: Moment, text: Text }
 
 // `subject_id` is a job's id or a trainee's.
 pub fn add(edit db: State, edit tx: Tx, subject_id: Str, what: Happening) {
   db.history.insert((subject_id, tx.new_id()), Event { at: tx.now, by_id: tx.user_id, what })
+}
+
+// Everyone can read the line, and only the trainee and the seniors its reason.
+pub fn add_with_reason(edit db: State, edit tx: Tx, trainee_id: Str, what: Happening, reason: Notes) {
+  id = tx.new_id()
+  db.history.insert((trainee_id, id), Event { at: tx.now, by_id: tx.user_id, what })
+  remark = Remark { text: reason, senior_id: tx.user_id }
+  db.remarks.insert((trainee_id, id), Private(trainee_id, remark))
 }
 
 // The newest comes first.
@@ -39,9 +49,12 @@ fn describe(db: State, what: Happening) -> Text {
     :recorded_needing_another(place, id) =>
       "recorded that {in_history(db, id)} {place.done}, and needs another turn"
     :turn_entered(kind, place, day) => "entered a turn {place.doing} on {written(day)} ({kind})"
+    :entered_needing_another(turn) => "entered a turn {describe_turn(turn)} as needing another"
     :turn_struck(kind, place, day) => "struck the turn {place.doing} on {written(day)} ({kind})"
     :start_moved(from, to) => "moved the start date from {written(from)} to {written(to)}"
     :left_lines => "took them out of training"
     :rejoined_lines => "put them back in training"
   }
 }
+
+fn describe_turn(turn: TurnRef) -> Text { "{turn.place.doing} on {written(turn.day)} ({turn.kind})" }

@@ -7,6 +7,7 @@ import ./access { Viewer }
 import ./account { name_of }
 import ./calendar
 import ./history { Entry }
+import ./model/event { TurnRef }
 import ./model/line
 import ./standings
 import ./state { State }
@@ -25,7 +26,12 @@ pub data Wait { days: Int, position: Int?, turn_number: Int, has_place: Bool }
 
 pub type StepState = passed | next(Wait) | later
 pub data Step { key place: Place, state: StepState }
-pub data LoggedRemark { key job_id: Text, day: Date, senior: Text, text: Text }
+
+// A remark or a reason. `place` and `day` are those of the turn or the part that it's about.
+pub data LoggedRemark { key id: Text, place: Place, day: Date, senior: Text, text: Text }
+
+// A kind can be removed once its turns are struck, but the reasons that were given for them stay.
+pub data OldReason { kind: Text, reason: LoggedRemark }
 
 pub data KindRecord {
   key kind_id: Text,
@@ -42,6 +48,7 @@ pub data Logbook {
   started: Date,
   is_active: Bool,
   kinds: List<KindRecord>,
+  on_removed_kinds: List<OldReason>,
   history: List<Entry>,
 }
 
@@ -52,6 +59,7 @@ export query mine(user: User, db: State, now: Now, zone: ServerZone) -> Logbook 
 export query one(user: User, db: State, now: Now, zone: ServerZone, id: Text) -> Logbook {
   (viewer, today) = (access.viewer(user), calendar.today(zone, now))
   trainee = access.trainee(db, id)
+  given = reasons(db, viewer, id)
   Logbook {
     trainee_id: id,
     may_correct: viewer.may_correct(id),
@@ -63,8 +71,14 @@ export query one(user: User, db: State, now: Now, zone: ServerZone, id: Text) ->
       kind: kind.name,
       steps: steps(db, id, kind_id, wait_for(db, viewer, id, kind_id, today)),
       turns: turns(db, id, kind_id),
-      remarks: remarks(db, viewer, id, kind_id),
+      remarks: (
+        remarks(db, viewer, id, kind_id)
+          + given.filter(((turn, _)) => turn.kind_id == kind_id).map(((_, reason)) => reason)
+      ).sorted_by(remark => remark.day),
     }),
+    on_removed_kinds: given
+      .filter(((turn, _)) => not db.kinds.has(turn.kind_id))
+      .map(((turn, reason)) => OldReason { kind: turn.kind, reason }),
     history: history.entries(db, viewer, id),
   }
 }
@@ -115,11 +129,30 @@ fn remarks(db: State, viewer: Viewer, trainee_id: Str, kind_id: Str) -> List<Log
     .map(((job_id, job)) => {
       remark = try access.remark(db, viewer, trainee_id, job_id)
       some(LoggedRemark {
-        job_id,
+        id: job_id,
+        place: try job.crew.place_of(trainee_id),
         day: job.plan.day,
         senior: name_of(db, remark.senior_id),
         text: remark.text,
       })
     })
     .filter_map(remark => remark)
+}
+
+// The reasons that weren't given in a job's record, oldest first, each with its turn.
+fn reasons(db: State, viewer: Viewer, trainee_id: Str) -> List<(TurnRef, LoggedRemark)> {
+  access.events(db, viewer, trainee_id)
+    .reversed()
+    .map(((id, event)) => {
+      :entered_needing_another(turn) = event.what else return none
+      reason = try access.remark(db, viewer, trainee_id, id)
+      senior = name_of(db, reason.senior_id)
+      some(
+        (
+          copy turn,
+          LoggedRemark { id, place: turn.place, day: turn.day, senior, text: reason.text },
+        )
+      )
+    })
+    .filter_map(reason => reason)
 }

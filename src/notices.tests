@@ -11,7 +11,7 @@ import ./answers
 import ./crews { Lineup }
 
 // Who is mailed as a result of `step`, as in ["ann: New job: Pigging, Mar 10, 2027"].
-fn mail_from(step: fn()) -> List<Text> {
+pub fn mail_from(step: fn()) -> List<Text> {
   wait(20s)
   since = checkpoint()
   step()

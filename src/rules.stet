@@ -3,7 +3,7 @@
 import /share/places { Place }
 import /share/verdicts { Verdict }
 import ./fairness
-import ./model/event { Happening }
+import ./model/event { Happening, TurnRef }
 import ./model/job { Job, Status }
 import ./model/progress { Turn }
 import ./standings { holds_place, progress_of }
@@ -165,10 +165,15 @@ fn is_open_correction(before: State, after: State, trainee_id: Str, kind_id: Str
   kind = after.kinds.get(kind_id) else return false
   if now.turns.size > was.turns.size {
     turn = now.turns.last() else return false
+    about = TurnRef { trainee_id, kind_id, kind: kind.name, place: turn.place, day: turn.day }
+    entered: Happening = match turn.verdict {
+      :passed => :turn_entered(kind.name, turn.place, turn.day)
+      :needs_another => :entered_needing_another(about)
+    }
+
     return was.with_turn(turn) == now
       and turn.job_id is none
-      and turn.verdict is :passed
-      and is_logged(before, after, trainee_id, :turn_entered(kind.name, turn.place, turn.day))
+      and is_logged(before, after, trainee_id, entered)
   }
 
   turn = was.turns.last() else return false

@@ -19,7 +19,7 @@ import ./validity { is_valid }
 pub type UserName = Text
   where not it.is_blank() and it.char_count() <= 100, "Enter a name of up to 100 characters."
 
-// What a senior had to say about someone's part in a job.
+// What a senior had to say about someone's part in a job, or why they asked for another turn.
 pub data Remark { text: Notes, senior_id: Text }
 
 pub type State {
@@ -32,7 +32,7 @@ pub type State {
   // By trainee and kind. There's no row until their first turn.
   pub progress: store.Table<(Text, Text), Progress> = store.Table(),
   pub jobs: store.Table<Text, Job, store.InMemory, JobIndexes> = store.Table(),  // by id
-  // By trainee and job, and owned by that trainee.
+  // By trainee and then job, or the line of their history that it explains. That trainee owns it.
   pub remarks: store.Table<(Text, Text), Private<Remark>> = store.Table(),
   // By the id of the job or the trainee that it's about, and then in order.
   pub history: store.Table<(Text, Text), Event> = store.Table(),

@@ -1,7 +1,8 @@
 // These tests break each rule in `State.rules` on purpose. The mutations never do, so nothing else
 // would notice if a rule were weakened or removed.
 import time { TimeOfDay }
-import ./model/event { Happening }
+import /share/places { Place }
+import ./model/event { Happening, TurnRef }
 import ./model/job { Crew, Plan }
 import ./model/progress { day, turn_on, Turn }
 import ./standings
@@ -314,6 +315,27 @@ test "a turn that's entered by hand is logged, names its senior, and has no job"
     each(Turn { ..turn, senior_id: "tom" }, Turn { ..turn, judge_id: "tom" }),
     is_logged: true,
   ).contains("names the senior")
+}
+
+fn cys_turn(place: Place, on_day: Str) -> TurnRef {
+  TurnRef { trainee_id: "cy", kind_id: "pig", kind: "Pigging", place, day: day(on_day) }
+}
+
+fn entering_cys_help(line: Happening, has_reason: Bool) -> Text {
+  help = turn_on("2026-07-01", place: :help, verdict: :needs_another)
+  broken("sam", db => {
+    db.progress.put(("cy", "pig"), Progress { turns: [turn_on("2026-06-01"), help] })
+    log(edit db, "cy", line)
+    if has_reason { give_reason(edit db, "cy") }
+  })
+}
+
+test "an entry that needs another turn says so in the history, and has a reason" {
+  line: Happening = :entered_needing_another(cys_turn(:help, "2026-07-01"))
+  expect entering_cys_help(line, has_reason: true) == ""
+  expect entering_cys_help(line, has_reason: false).contains("takes a reason")
+  expect entering_cys_help(:turn_entered("Pigging", :help, day("2026-07-01")), has_reason: true)
+    .contains("logged correction")
 }
 
 test "a turn isn't struck or redated on the quiet" {

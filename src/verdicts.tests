@@ -1,10 +1,16 @@
 // Scenes in which a senior asks for another turn, or passes someone after all.
-import test_tabs { css }
+import calls { Seen }
+import tasks
+import test_tabs { BrowserTab, css }
 import server/scenarios { TestClient, wait }
+import ./account { signed_in }
 import ./field { Team, set_up_team }
 import ./main { play }
+import ./notices { mail_from }
 import ./people { invited }
+import ./kinds { KindDetails }
 import ./lines
+import ./logbooks
 import ./overview
 
 const slow = "Slow on the bleed valve"
@@ -117,5 +123,108 @@ test "a late job holds up the next crew if only another turn could put someone a
     expect field.confirm(id) fails e and e.message.starts_with("Ann may be next")
     field.sam.send(field.recording(late_id, outcome: :needs_another, remark: slow))
     expect field.crew(id) == ["Ann proposed to watch"]
+  })
+}
+
+fn fill_in_help(tab: BrowserTab, on_day: Str, reason: Str) {
+  tab.click("Enter a turn helping Pigging")
+  tab.type("The day that they helped", on_day)
+  tab.click(css("label", text: "Completed, needs another turn"))
+  tab.type("Why they need another turn", reason)
+}
+
+test "turns are entered with either verdict, and their reasons outlast a strike"
+    with scenarios, test_tabs {
+  play(() => {
+    (team, _, _) = set_up_watchers()
+    (field, ann) = (copy team.field, copy team.ann_id)
+    tab = field.sam.open_tab("/trainees/{ann}")
+    fill_in_help(tab, "2026-06-01", " ")
+    for reason in ["x".repeat(1_001), Text(slow)] {
+      tab.click("Enter the turn")
+      expect tab.is_visible("Say why they need another turn, in up to 1,000 characters.")
+      tab.type("Why they need another turn", reason)
+    }
+
+    tab.click("Enter the turn")
+    expect tab.count(css("dialog")) == 0
+    expect field.sam.send(field.entering(ann, :lead, "2026-07-01")) fails e
+      and e.message.contains("the step before")
+    expect field.sam.send(field.entering(ann, :help, "2026-05-31")) fails e
+      and e.message == "That's before their last turn, on Jun 1, 2026."
+    field.sam.send(field.entering(ann, :help, "2026-07-01"))
+    field.sam.send(field.entering(ann, :lead, "2026-08-01", ruling: :needs_another("Rushed")))
+    expect team.line("lead") == "Ann, 2nd turn, 212 days"
+    expect mail_from(() => field.volunteer(team.ann, field.post("2027-03-08")))
+      .has("ann: New job: Pigging, Mar 8, 2027")
+
+    tab.reload()
+    for doing in ["leading", "helping"] {
+      tab.click("Strike the turn {doing} Pigging")
+      tab.click("Strike it")
+    }
+
+    expect team.line("help") == "Bo, 304 days, Ann, 2nd turn, 273 days"
+    anns = team.ann.open_tab("/logbook")
+    expect anns.texts(css(".remark p, .remark small")) == [
+      slow,
+      "Sam, about helping on Jun 1, 2026. Other trainees can't see this.",
+      "Rushed",
+      "Sam, about leading on Aug 1, 2026. Other trainees can't see this.",
+    ]
+    expect anns.texts(css(".history span"))[2]
+      == "Sam entered a turn leading on Aug 1, 2026 (Pigging) as needing another."
+    expect team.bo.open_tab("/trainees/{ann}").count(css(".remark")) == 0
+  })
+}
+
+test "a reason stays with its own kind, even once that's removed" with scenarios, test_tabs {
+  play(() => {
+    Team { field, ann, ann_id, bo, .. } = set_up_team()
+    pigging = field.sam.send(Server.kinds.list())[0]
+    _ = field.sam.send(Server.kinds.add(KindDetails { name: "Oiling" }))
+    field.sam.send(field.entering(ann_id, :watch, "2026-04-01", ruling: :needs_another(slow)))
+    field.sam.send(field.striking(ann_id, :watch))
+    shown = css("article h2, .remark p")
+    expect ann.open_tab("/logbook").texts(shown) == ["Oiling", "Pigging", slow]
+    field.sam.send(Server.kinds.remove(Seen.of(pigging)))
+    expect ann.open_tab("/logbook").texts(shown) == ["Oiling", "Pigging (removed)", slow]
+    expect bo.open_tab("/trainees/{ann_id}").texts(shown) == ["Oiling"]
+  })
+}
+
+test "of two seniors who enter or strike the same turn, the second is refused"
+    with scenarios, test_tabs {
+  play(() => {
+    (team, _, _) = set_up_watchers()
+    (field, address) = (copy team.field, "/trainees/{team.ann_id}")
+    (sams, pats) = (field.sam.open_tab(address), signed_in("pat").open_tab(address))
+
+    // Pat's page hears of Sam's change by itself, or only when hers is refused.
+    is_offline = each(false, true)
+    for tab in [copy sams, copy pats] { fill_in_help(tab, "2026-06-01", slow) }
+    if is_offline { pats.set_network(:offline) }
+    sams.click("Enter the turn")
+    wait(5s)
+    pats.set_network(:ok)
+    pats.click("Enter the turn")
+    expect field.turns(team.ann_id).value.size == 2
+
+    wait(5s)
+    pats.click("Enter the turn")
+    expect team.line("help") == "Bo, 304 days, Ann, 3rd turn, 273 days"
+    expect pats.texts(css(".place-help.step .badge")) == ["3rd turn"]
+
+    for tab in [copy sams, copy pats] {
+      tab.reload()
+      tab.click("Strike the turn helping Pigging")
+    }
+
+    if is_offline { pats.set_network(:offline) }
+    sams.click("Strike it")
+    wait(5s)
+    pats.set_network(:ok)
+    pats.click("Strike it")
+    expect field.turns(team.ann_id).value.map(turn => turn.senior) == ["Sam", "Sam"]
   })
 }

@@ -5,6 +5,7 @@ import icons { Icon }
 import locale
 import time { Date }
 import widgets/dialog
+import /share/verdicts { Verdict }
 import ../../src/corrections { StepId }
 import ../../src/logbooks { KindRecord }
 import ./layout { Field }
@@ -33,6 +34,7 @@ pub view EnterTurnButton(step: StepId, record: KindRecord) {
         }
       >
         <Field label="The day that they {step.place.done}" name="day" type="date" required/>
+        <RulingFields/>
         <footer>
           <button class="primary">"Enter the turn"</button>
           <button type="button" on.click={@is_open = false}>"Cancel"</button>
@@ -40,6 +42,28 @@ pub view EnterTurnButton(step: StepId, record: KindRecord) {
       </form>
     </dialog.Dialog>
   }
+}
+
+view RulingFields() {
+  var chosen = Verdict.passed
+
+  <fieldset>
+    <legend>"Verdict"</legend>
+    for verdict in Verdict.all {
+      <label>
+        <input type="radio" name="ruling" value={verdict.name} data-never-store="" checked={@chosen == verdict} on.change={@chosen = verdict}/>
+        {verdict.title}
+      </label>
+    }
+  </fieldset>
+  if @chosen is :needs_another { <ReasonField name="ruling.needs_another"/> }
+}
+
+view ReasonField(...textarea) {
+  <div>
+    <label>"Why they need another turn" <textarea rows="3" data-never-store="" ...></textarea></label>
+  </div>
+  <p class="muted">"Everyone can see the verdict. Only this trainee and the seniors can see why."</p>
 }
 
 pub view StrikeTurnButton(step: StepId, record: KindRecord, day: Date) {

@@ -3,7 +3,7 @@ import avatar { Avatar }
 import icons { Icon }
 import locale
 import ../../src/corrections { StepId }
-import ../../src/logbooks { KindRecord, Logbook, LoggedTurn, Step, Wait }
+import ../../src/logbooks { KindRecord, Logbook, LoggedRemark, LoggedTurn, Step, Wait }
 import ./correction_forms { EnterTurnButton, StartButton, StrikeTurnButton }
 import ./history_list { HistoryList }
 import ./layout { Shell }
@@ -56,6 +56,12 @@ view LogbookView(book: Logbook) {
   for record in book.kinds {
     <KindView record={record} trainee_id={book.trainee_id} may_correct={book.may_correct}/>
   }
+  for kept in book.on_removed_kinds key kept.reason.id {
+    <article class="stack">
+      <h2>"{kept.kind} (removed)"</h2>
+      <RemarkView remark={kept.reason}/>
+    </article>
+  }
   if not book.history.is_empty() {
     <section><h2>"Changes by seniors"</h2><HistoryList entries={book.history}/></section>
   }
@@ -79,15 +85,17 @@ view KindView(record: KindRecord, trainee_id: Text, may_correct: Bool) {
         </StepView>
       }
     </div>
-    for remark in record.remarks {
-      <blockquote class="remark">
-        <p class="notes">{remark.text}</p>
-        <small class="muted">
-          "{remark.senior}, {locale.date(remark.day)}. Other trainees can't see this."
-        </small>
-      </blockquote>
-    }
+    for remark in record.remarks { <RemarkView remark={remark}/> }
   </article>
+}
+
+view RemarkView(remark: LoggedRemark) {
+  <blockquote class="remark">
+    <p class="notes">{remark.text}</p>
+    <small class="muted">
+      "{remark.senior}, about {remark.place.doing} on {locale.date(remark.day)}. Other trainees can't see this."
+    </small>
+  </blockquote>
 }
 
 view StepView(step: Step, turns: List<LoggedTurn>, children: view()) {

@@ -2,6 +2,9 @@
 import time { Date }
 import /share/places { Place }
 
+// A turn that a line is about. `kind` is the name that its kind had then.
+pub data TurnRef { trainee_id: Text, kind_id: Text, kind: Text, place: Place, day: Date }
+
 pub type Happening =
   | posted
   | moved(from: Date, to: Date)
@@ -16,6 +19,7 @@ pub type Happening =
   | recorded_needing_another(place: Place, trainee_id: Text)
   // These keep the kind's name, since a kind can be removed once its last turn is struck.
   | turn_entered(kind: Text, place: Place, day: Date)
+  | entered_needing_another(TurnRef)
   | turn_struck(kind: Text, place: Place, day: Date)
   | start_moved(from: Date, to: Date)
   | left_lines
