@@ -5,14 +5,15 @@ import server/scenarios { TestClient, anonymous }
 import server/two_worlds
 import /share/places { Place }
 import ./account { joined, joined_as, signed_in }
-import ./corrections
-import ./field { Field, set_up }
+import ./corrections { Ruling }
+import ./field { Field, Team, set_up, set_up_team }
 import ./kinds { KindDetails, ListedKind }
 import ./main { play }
 import ./model/progress { day }
 import ./people { id_of, invited }
 import ./answers
 import ./jobs
+import ./logbooks
 
 // Everyone who has been let in works on the same jobs, so this is about roles. It finds each export
 // by itself, and fails if one lets in a role that `set_up_users` says it should refuse.
@@ -78,6 +79,32 @@ test "a trainee can't tell that a senior remarked on another's turn" with scenar
   })
 }
 
+test "a trainee can't tell why a senior asked another for another turn" with scenarios {
+  set_time_limit(5m)
+  is_entry = each(false, true)
+  two_worlds.run(play, worlds => {
+    Team { field, ann_id, bo, .. } = set_up_team()
+    field.sam.send(field.entering(ann_id, :watch, "2026-04-01"))
+    asking = [Ruling.needs_another("Missed the lockout"), Ruling.needs_another("Rusty")].map(
+      ruling => {
+        if is_entry {
+          field.entering(ann_id, :help, "2026-06-01", ruling: ruling)
+        } else {
+          field.judging(ann_id, :watch, ruling)
+        }
+      }
+    )
+
+    _ = worlds.secretly_either(
+      owner: field.sam,
+      outsiders: [copy bo, anonymous()],
+      () => field.sam.post_call(asking[0]),
+      () => field.sam.post_call(asking[1]),
+    )
+    _ = bo.post_call(Server.logbooks.one(ann_id))
+  })
+}
+
 // List what a lower role may use after `except`, so that a route that's added later is refused too.
 const only_for_admins = """
   /_calls/people/* except /_calls/people/list /_calls/people/invite /_calls/people/withdraw
@@ -120,6 +147,10 @@ fn use_rare_routes(senior: TestClient, trainee: TestClient, name: Str, trainee_i
   kind_id = senior.send(Server.kinds.add(KindDetails { name: "Pigging for {name}" }))
   field = Field { sam: copy senior, kind_id }
   for place in Place.all { senior.send(field.entering(trainee_id, place, "2027-03-01")) }
+
+  for ruling in [Ruling.needs_another("Rusty"), Ruling.passed] {
+    senior.send(field.judging(trainee_id, :lead, ruling))
+  }
 
   for place in Place.all.reversed() { senior.send(field.striking(trainee_id, place)) }
 

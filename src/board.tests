@@ -35,6 +35,7 @@ type Move =
   | call_off(Which)
   | enter_turn(Who, Trade, ago: Days, is_passed: Bool)
   | strike_turn(Who, Trade)
+  | change_verdict(Who, Trade)
   | set_start(Who, ago: Days)
   | leave_or_return(Who)
   | next_day
@@ -161,7 +162,7 @@ fn Model.allows(self, move: Move) -> Bool {
     }
     :set_start(who, ago) => @today - ago <= @learners[who].started
       or @learners[who].turns.all(turns => turns.all(turn => @today - ago <= turn.day))
-    :strike_turn(who, trade) =>
+    :strike_turn(who, trade) | :change_verdict(who, trade) =>
       not @has_place(who, trade) and not @learners[who].turns[trade].is_empty()
     :move(_, _) | :call_off(_) | :leave_or_return(_) | :next_day => true
   }
@@ -190,6 +191,10 @@ fn Model.make(edit self, move: Move) {
     :enter_turn(who, trade, ago, is_passed) =>
       @learners[who].turns[trade].push(Taken { day: @today - ago, is_passed })
     :strike_turn(who, trade) => _ = @learners[who].turns[trade].pop()
+    :change_verdict(who, trade) => {
+      last = @learners[who].turns[trade].pop() else never
+      @learners[who].turns[trade].push(Taken { ..last, is_passed: not last.is_passed })
+    }
     :set_start(who, ago) => @learners[who].started = @today - ago
     :leave_or_return(who) => @learners[who].has_left = not @learners[who].has_left
     :next_day => @today += 1
@@ -288,6 +293,10 @@ fn Season.send(edit self, move: Move) {
     :strike_turn(who, trade) => {
       place = @model.last_place(who, trade)
       field.sam.send(@fields[trade].striking(@trainee_ids[who], place))
+    }
+    :change_verdict(who, trade) => {
+      (place, was_passed) = (@model.last_place(who, trade), @model.tries(who, trade) == 0)
+      field.sam.send(@fields[trade].judging(@trainee_ids[who], place, ruling(not was_passed)))
     }
     :set_start(who, ago) => {
       change = Edit.of(day(date_of(@model.learners[who].started)), day(date_of(today - ago)))

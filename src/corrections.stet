@@ -108,7 +108,7 @@ export mutation strike_turn(
   }
 
   progress = progress_to_correct(db, tx, step, seen)
-  turn = last_turn(progress, step.place)
+  turn = last_turn(progress, step.place, if_not_last: "Strike their later turn first.")
   earlier = progress.without_last_turn() else never
   if earlier.turns.is_empty() {
     db.progress.remove((step.trainee_id, step.kind_id))
@@ -122,6 +122,41 @@ export mutation strike_turn(
 
   // Its job now shows the part as not completed, so that job's history has to say why.
   if turn.job_id is some(job_id) { history.add(edit db, edit tx, job_id, struck) }
+}
+
+// Passes a trainee after all, or asks for another turn, as of someone who has grown rusty.
+export mutation change_verdict(
+  _: Staff,
+  edit db: State,
+  edit tx: Tx,
+  step: StepId,
+  seen: Seen<List<LoggedTurn>>,
+  ruling: Ruling,
+) {
+  claim if succeeds { is_up_to_date(old db, step, seen) }
+  claim if succeeds {
+    progress = standings.progress_of(db, step.trainee_id, step.kind_id)
+    if ruling is :passed {
+      progress.has_passed(step.place)
+    } else {
+      progress.next_place() == step.place
+    }
+  }
+
+  progress = progress_to_correct(db, tx, step, seen)
+  turn = last_turn(progress, step.place, if_not_last: "Only their last turn's verdict can change.")
+  if turn.verdict == ruling.verdict() { fail calls.invalid("That's already the verdict.") }
+
+  judged = progress.with_verdict(ruling.verdict(), tx.user_id) else never
+  db.progress.put((step.trainee_id, step.kind_id), judged)
+  changed: Happening = :verdict_changed(refer_to(db, step, turn.day), ruling.verdict())
+  match ruling {
+    :passed => history.add(edit db, edit tx, step.trainee_id, changed)
+    :needs_another(reason) =>
+      history.add_with_reason(edit db, edit tx, step.trainee_id, changed, reason)
+  }
+
+  if turn.job_id is some(job_id) { history.add(edit db, edit tx, job_id, changed) }
 }
 
 export mutation set_start(
@@ -173,10 +208,10 @@ fn progress_to_correct(db: State, tx: Tx, step: StepId, seen: Seen<List<LoggedTu
   standings.progress_of(db, step.trainee_id, step.kind_id)
 }
 
-fn last_turn(progress: Progress, place: Place) -> Turn {
+fn last_turn(progress: Progress, place: Place, if_not_last: Str) -> Turn {
   if progress.turns.last() is some(turn) and turn.place == place { return turn }
-  if progress.has_passed(place) { fail calls.invalid("Strike their later turn first.") }
-  fail calls.invalid("That turn isn't on record any more.")
+  if progress.has_passed(place) { fail calls.invalid(if_not_last) }
+  fail calls.invalid("That turn isn't on record.")
 }
 
 fn refer_to(db: State, step: StepId, day: Date) -> TurnRef {

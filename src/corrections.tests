@@ -126,7 +126,8 @@ test "a start isn't moved past the trainee's earliest turn, at any kind" with sc
   })
 }
 
-test "an old turn that's before its start still counts, and can be struck" with scenarios {
+test "an old turn that's before its start still counts, and can be judged or struck"
+    with scenarios {
   play_on(old_data, () => {
     sam = signed_in("sam")
     (field, ann) = (Field { sam, kind_id: sam.send(Server.kinds.list())[0].id }, id_of(sam, "Ann"))
@@ -136,6 +137,7 @@ test "an old turn that's before its start still counts, and can be struck" with 
     expect sam.send(field.entering(ann, :help, "2017-01-01")) fails e
       and e.message.contains("Mar 1, 2026")
     field.set_start(ann, "2026-02-01")
+    sam.send(field.judging(ann, :watch, :needs_another("Rusty")))
     sam.send(field.striking(ann, :watch))
   })
 }
@@ -180,7 +182,11 @@ test "a trainee who is made a senior can't correct their own logbook" with scena
     expect ann.send(Server.corrections.set_start(ann_id, backdating)) fails e
       and e.message.contains("another senior")
     expect ann.send(
-      each(field.entering(ann_id, :help, "2027-01-01"), field.striking(ann_id, :watch))
+      each(
+        field.entering(ann_id, :help, "2027-01-01"),
+        field.striking(ann_id, :watch),
+        field.judging(ann_id, :watch, :needs_another("Rusty")),
+      )
     ) fails e and e.message.contains("another senior")
   })
 }
@@ -236,7 +242,11 @@ test "no correction is taken from a screen whose turns are out of date" with sce
     team = set_up_team()
     (field, ann) = (copy team.field, team.ann_id)
     field.sam.send(field.entering(ann, :watch, "2026-04-01"))
-    stale = each(field.entering(ann, :help, "2026-06-01"), field.striking(ann, :watch))
+    stale = each(
+      field.entering(ann, :help, "2026-06-01"),
+      field.striking(ann, :watch),
+      field.judging(ann, :watch, :needs_another("Rusty")),
+    )
 
     // Her turns at another kind don't matter, and nor do another trainee's.
     oiling = field.at_kind(field.sam.send(Server.kinds.add(KindDetails { name: "Oiling" })))

@@ -76,6 +76,10 @@ pub fn Field.striking(self, trainee_id: Str, place: Place) -> ExportCall<()> {
   Server.corrections.strike_turn(@step(trainee_id, place), @turns(trainee_id))
 }
 
+pub fn Field.judging(self, trainee_id: Str, place: Place, ruling: Ruling) -> ExportCall<()> {
+  Server.corrections.change_verdict(@step(trainee_id, place), @turns(trainee_id), ruling)
+}
+
 pub fn details_on(text: Str) -> JobDetails {
   JobDetails { day: day(text), time: TimeOfDay.of(7, 30, 0) else never, site: "Miller 7" }
 }

@@ -51,6 +51,10 @@ fn describe(db: State, what: Happening) -> Text {
     :turn_entered(kind, place, day) => "entered a turn {place.doing} on {written(day)} ({kind})"
     :entered_needing_another(turn) => "entered a turn {describe_turn(turn)} as needing another"
     :turn_struck(kind, place, day) => "struck the turn {place.doing} on {written(day)} ({kind})"
+    :verdict_changed(turn, :passed) =>
+      "passed {in_history(db, turn.trainee_id)} after all at {describe_turn(turn)}"
+    :verdict_changed(turn, :needs_another) =>
+      "asked {in_history(db, turn.trainee_id)} for another turn after {describe_turn(turn)}"
     :start_moved(from, to) => "moved the start date from {written(from)} to {written(to)}"
     :left_lines => "took them out of training"
     :rejoined_lines => "put them back in training"

@@ -144,7 +144,11 @@ fn reasons(db: State, viewer: Viewer, trainee_id: Str) -> List<(TurnRef, LoggedR
   access.events(db, viewer, trainee_id)
     .reversed()
     .map(((id, event)) => {
-      :entered_needing_another(turn) = event.what else return none
+      turn = match event.what {
+        :entered_needing_another(about) | :verdict_changed(about, _) => about
+        else => return none
+      }
+
       reason = try access.remark(db, viewer, trainee_id, id)
       senior = name_of(db, reason.senior_id)
       some(

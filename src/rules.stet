@@ -163,24 +163,47 @@ pub fn turns_are_accounted_for(before: State, after: State) -> Bool {
 fn is_open_correction(before: State, after: State, trainee_id: Str, kind_id: Str) -> Bool {
   (was, now) = (progress_of(before, trainee_id, kind_id), progress_of(after, trainee_id, kind_id))
   kind = after.kinds.get(kind_id) else return false
-  if now.turns.size > was.turns.size {
-    turn = now.turns.last() else return false
-    about = TurnRef { trainee_id, kind_id, kind: kind.name, place: turn.place, day: turn.day }
-    entered: Happening = match turn.verdict {
-      :passed => :turn_entered(kind.name, turn.place, turn.day)
-      :needs_another => :entered_needing_another(about)
-    }
-
-    return was.with_turn(turn) == now
-      and turn.job_id is none
-      and is_logged(before, after, trainee_id, entered)
+  turn = (if now.turns.size < was.turns.size { was.turns.last() } else { now.turns.last() }) else return false
+  about = TurnRef { trainee_id, kind_id, kind: kind.name, place: turn.place, day: turn.day }
+  (is_only_change, line): (Bool, Happening) = if now.turns.size > was.turns.size {
+    (was.with_turn(turn) == now and turn.job_id is none, line_entering(about, turn.verdict))
+  } else if now.turns.size < was.turns.size {
+    (now.with_turn(turn) == was, :turn_struck(kind.name, turn.place, turn.day))
+  } else {
+    (is_only_last_verdict(was.turns, now.turns), :verdict_changed(about, turn.verdict))
   }
 
-  turn = was.turns.last() else return false
-  struck: Happening = :turn_struck(kind.name, turn.place, turn.day)
-  now.with_turn(turn) == was
-    and is_logged(before, after, trainee_id, struck)
-    and is_logged(before, after, turn.job_id else trainee_id, struck)
+  is_only_change
+    and is_logged(before, after, trainee_id, line)
+    and is_logged(before, after, turn.job_id else trainee_id, line)
+}
+
+fn line_entering(turn: TurnRef, verdict: Verdict) -> Happening {
+  match verdict {
+    :passed => :turn_entered(turn.kind, turn.place, turn.day)
+    :needs_another => :entered_needing_another(turn)
+  }
+}
+
+// Whether the last turn's verdict, and who gave it, are all that differ.
+fn is_only_last_verdict(was: [Turn], now: [Turn]) -> Bool {
+  (some(old_turn), some(turn)) = (was.last(), now.last()) else return false
+  was[..was.size - 1] == now[..now.size - 1]
+    and turn.verdict != old_turn.verdict
+    and turn == Turn { ..old_turn, verdict: turn.verdict, judge_id: turn.judge_id }
+}
+
+// A wait runs from the last turn's day, or else from the start.
+pub fn verdicts_move_no_wait(before: State, after: State) -> Bool {
+  changes_no_verdict = after.history.all_changes(before.history, (_, _, event) => {
+    (event else return true).what is not :verdict_changed(_, _)
+  })
+
+  changes_no_verdict
+    or (after.trainees.all_changes(before.trainees, (_, was, now) => was?.started == now?.started)
+      and after.progress.all_changes(before.progress, (_, was, now) => {
+        was?.turns.last()?.day == now?.turns.last()?.day
+      }))
 }
 
 // A strike may uncover an earlier turn that needs another, but that one has had its reason.
@@ -218,7 +241,7 @@ fn has_no_new_early_turn(before: State, after: State, key: (Text, Text)) -> Bool
   (old_turns, turns) =
     (progress_of(before, key.0, key.1).turns, progress_of(after, key.0, key.1).turns)
   every index, turn in turns {
-    is_new = old_turns.get(index) != turn
+    is_new = old_turns.get(index)?.day != turn.day
     turn.day >= now.started
       or (if is_new { turn.job_id is not none } else { turn.day < was.started })
   }
@@ -228,7 +251,9 @@ pub fn new_turns_are_signed(before: State, after: State, user_id: Str) -> Bool {
   after.progress.all_changes(before.progress, (_, was, now) => {
     turns = (now else return true).turns
     every index, turn in turns {
-      was?.turns.get(index) == turn or (turn.senior_id == user_id and turn.judge_id == user_id)
+      old_turn = was?.turns.get(index)
+      old_turn == turn
+        or (turn.judge_id == user_id and turn.senior_id == (old_turn?.senior_id else user_id))
     }
   })
 }

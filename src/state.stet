@@ -190,13 +190,20 @@ pub State is saved_state.Stored {
     kept_reasons = tx.keeps_rule("asking for another turn takes a reason", has_reasons)
     proved require kept_reasons
 
+    waits_stay = rules.verdicts_move_no_wait(before, after)
+    kept_waits = tx.keeps_rule("changing a verdict moves nobody's wait", waits_stay)
+    proved require kept_waits
+
     after_starts = rules.turns_stay_after_starts(before, after)
     kept_starts =
       tx.keeps_rule("no correction puts a turn before its trainee's start", after_starts)
     proved require kept_starts
 
     turns_are_signed = rules.new_turns_are_signed(before, after, tx.user_id)
-    kept_signers = tx.keeps_rule("a turn names the senior who recorded it", turns_are_signed)
+    kept_signers = tx.keeps_rule(
+      "a turn names the senior who recorded it, and who gave its verdict",
+      turns_are_signed,
+    )
     proved require kept_signers
 
     is_open = rules.trainees_change_openly(before, after)

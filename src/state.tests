@@ -338,6 +338,41 @@ test "an entry that needs another turn says so in the history, and has a reason"
     .contains("logged correction")
 }
 
+// Tom passed Cy at watching on job 0, and Sam now asks for another turn.
+fn asking_cy_again(logged_under: [Str] = ["cy", "0"], tamper: fn(edit Turn, edit State)) -> Text {
+  var before = sample_state(), turn = Turn(:watch, day("2026-06-01"), :passed, "tom", job_id: "0")
+  before.progress.put(("cy", "pig"), Progress { turns: [turn] })
+  broken("sam", before: before, db => {
+    var judged = Turn { ..turn, verdict: :needs_another, judge_id: "sam" }
+    give_reason(edit db, "cy")
+    tamper(edit judged, edit db)
+    db.progress.put(("cy", "pig"), Progress { turns: [judged] })
+    line: Happening = :verdict_changed(cys_turn(:watch, "{judged.day}"), :needs_another)
+    for id in logged_under { log(edit db, id, line) }
+  })
+}
+
+test "a change of verdict is logged twice, is signed, has a reason, and changes nothing else" {
+  expect asking_cy_again((_, _) => {}) == ""
+  expect asking_cy_again(logged_under: [each("cy", "0")], (_, _) => {})
+    .contains("logged correction")
+  expect asking_cy_again((turn, _) => { turn.judge_id = "tom" }).contains("who gave its verdict")
+  expect asking_cy_again((_, db) => db.remarks.remove(("cy", "1"))).contains("takes a reason")
+  expect asking_cy_again((turn, _) => { turn.senior_id = "sam" }).contains("logged correction")
+  expect asking_cy_again((turn, _) => { turn.day = day("2027-03-01") })
+    .contains("logged correction")
+}
+
+test "changing a verdict moves nobody's wait, even by a correction that's logged" {
+  expect asking_cy_again((_, db) => if each(false, true) {
+    _ = db.trainees.update("bo", bo => { bo.started = day("2025-01-01") })
+    log(edit db, "bo", :start_moved(day("2026-03-01"), day("2025-01-01")))
+  } else {
+    db.progress.put(("bo", "pig"), Progress { turns: [turn_on("2026-07-01")] })
+    log(edit db, "bo", :turn_entered("Pigging", :watch, day("2026-07-01")))
+  }).contains("moves nobody's wait")
+}
+
 test "a turn isn't struck or redated on the quiet" {
   expect broken("sam", db => {
     db.progress.remove(("cy", "pig"))

@@ -4,10 +4,12 @@ import tasks
 import test_tabs { BrowserTab, css }
 import server/scenarios { TestClient, wait }
 import ./account { signed_in }
-import ./field { Team, set_up_team }
-import ./main { play }
+import ./field { Field, Team, set_up_team }
+import ./main { data_before_verdicts, play, play_on }
 import ./notices { mail_from }
-import ./people { invited }
+import ./people { id_of, invited }
+import ./board
+import ./crews
 import ./kinds { KindDetails }
 import ./lines
 import ./logbooks
@@ -226,5 +228,119 @@ test "of two seniors who enter or strike the same turn, the second is refused"
     pats.set_network(:ok)
     pats.click("Strike it")
     expect field.turns(team.ann_id).value.map(turn => turn.senior) == ["Sam", "Sam"]
+  })
+}
+
+test "a senior passes a trainee after all and then thinks again, and her wait never moves"
+    with scenarios, test_tabs {
+  play(() => {
+    (team, _, _) = set_up_watchers()
+    (field, id, address) = (copy team.field, team.ann_helps_slowly(), "/trainees/{team.ann_id}")
+    wait(168h)
+    pat = signed_in("pat")
+    tab = pat.open_tab(address)
+    tab.click("Pass the turn helping Pigging")
+    tab.click("Pass them")
+    expect team.line("lead") == "Ann, 7 days" and field.crew(id) == ["Ann completed to help"]
+
+    tab.click("Ask for another turn helping Pigging")
+    tab.click("Ask for it")
+    expect tab.is_visible("Say why they need another turn, in up to 1,000 characters.")
+    tab.type("Why they need another turn", "Missed the lockout")
+    tab.click("Ask for it")
+    expect tab.count(css("dialog")) == 0
+    expect team.line("help") == "Bo, 311 days, Ann, 2nd turn, 7 days"
+    expect field.crew(id) == ["Ann needs_another to help"]
+
+    for reader in [copy team.ann, copy field.sam, copy pat, copy team.admin] {
+      expect reader.open_tab(address).texts(css(".remark p, .remark small")) == [
+        slow,
+        "Sam, about helping on Mar 1, 2027. Other trainees can't see this.",
+        "Missed the lockout",
+        "Pat, about helping on Mar 1, 2027. Other trainees can't see this.",
+      ]
+    }
+
+    bos = team.bo.open_tab(address)
+    expect bos.texts(css(".place-help .turn > *"))
+      == ["Mar 1, 2027, recorded by Sam", "Completed, needs another turn (verdict by Pat)"]
+    for page in [copy address, "/jobs/{id}"] {
+      bos.visit(page)
+      expect bos.count(css(".remark")) == 0
+        and bos.texts(css(".history span"))[..2] == [
+          "Pat asked Ann for another turn after helping on Mar 1, 2027 (Pigging).",
+          "Pat passed Ann after all at helping on Mar 1, 2027 (Pigging).",
+        ]
+    }
+  })
+}
+
+test "a trainee who is asked to watch again keeps her name down, in her new line"
+    with scenarios, test_tabs {
+  play(() => {
+    (team, cy, _) = set_up_watchers()
+    (field, id) = (copy team.field, team.field.post("2027-03-08"))
+    for trainee in [copy team.ann, copy cy] { field.volunteer(trainee, id) }
+    expect field.crew(id) == ["Cy proposed to watch", "Ann proposed to help"]
+    field.sam.send(field.judging(team.ann_id, :watch, :needs_another("Rusty")))
+    expect team.line("watch") == "Cy, 365 days, Ann, 2nd turn, 334 days"
+    expect field.crew(id) == ["Cy proposed to watch"]
+    field.decline(cy, id)
+    expect field.crew(id) == ["Ann proposed to watch"]
+  })
+}
+
+test "a verdict is only changed by a senior, on the last turn of someone who holds no place"
+    with scenarios {
+  play(() => {
+    (team, _, cy_id) = set_up_watchers()
+    (field, ann) = (copy team.field, copy team.ann_id)
+    asking = field.judging(ann, :watch, :needs_another("Rusty"))
+    expect team.bo.send(asking) fails e and e.kind is :forbidden
+    expect field.sam.send(
+      field.judging(cy_id, :watch, each(:passed, :needs_another("Rusty")))
+    ) fails e and e.message == "That turn isn't on record."
+    expect field.sam.send(field.judging(ann, :watch, :passed)) fails e
+      and e.message == "That's already the verdict."
+
+    field.sam.send(field.entering(team.bo_id, :help, "2026-06-01"))
+    expect field.sam.send(field.judging(team.bo_id, :watch, :needs_another("Rusty"))) fails e
+      and e.message == "Only their last turn's verdict can change."
+
+    field.confirm(team.both_volunteer("2027-03-08"))
+    expect field.sam.send(asking) fails e and e.message.contains("They have a place")
+  })
+}
+
+test "of a change of verdict and a confirmation or a strike at once, just one takes effect"
+    with scenarios {
+  play(() => {
+    team = set_up_team()
+    (field, id) = (copy team.field, team.both_volunteer("2027-03-08"))
+    field.sam.send(field.entering(team.ann_id, :watch, "2026-04-01"))
+    seniors = [copy field.sam, copy team.admin]
+    racing = [
+      field.judging(team.ann_id, :watch, :needs_another("Rusty")),
+      each(Server.crews.confirm(field.lineup(id)), field.striking(team.ann_id, :watch)),
+    ]
+
+    simulate(only: [], () => {
+      replies = tasks.map_index(2, i => seniors[i].post_call(racing[i]).status())
+      expect replies.count(status => status == 200) == 1 and replies.all(status => status < 500)
+    })
+  })
+}
+
+test "someone who finished under the last release can be asked to lead again" with scenarios {
+  play_on(data_before_verdicts, () => {
+    sam = signed_in("sam")
+    (field, ann) = (Field { sam, kind_id: sam.send(Server.kinds.list())[0].id }, id_of(sam, "Ann"))
+    sam.send(field.judging(ann, :lead, :needs_another("Rusty")))
+    pigging = sam.send(Server.lines.all())[0]
+    expect pigging.lines[2].waiting.map(it => (it.name, it.days_waited)) == [("Ann", 212)]
+    expect pigging.finished == []
+
+    sam.send(field.judging(ann, :lead, :passed))
+    expect sam.send(Server.lines.all())[0].finished == ["Ann"]
   })
 }

@@ -6,8 +6,8 @@ import locale
 import time { Date }
 import widgets/dialog
 import /share/verdicts { Verdict }
-import ../../src/corrections { StepId }
-import ../../src/logbooks { KindRecord }
+import ../../src/corrections { Reason, StepId }
+import ../../src/logbooks { KindRecord, LoggedTurn }
 import ./layout { Field }
 
 pub view EnterTurnButton(step: StepId, record: KindRecord) {
@@ -15,7 +15,7 @@ pub view EnterTurnButton(step: StepId, record: KindRecord) {
   var is_open = false
 
   <button
-    class="ghost small"
+    class="small"
     aria-label="Enter a turn {step.place.doing} {record.kind}"
     on.click={@is_open = true}
   >
@@ -66,6 +66,54 @@ view ReasonField(...textarea) {
   <p class="muted">"Everyone can see the verdict. Only this trainee and the seniors can see why."</p>
 }
 
+// `last` is the trainee's last turn at this kind of job.
+pub view VerdictButton(step: StepId, record: KindRecord, last: LoggedTurn) {
+  live decision = calls.deciding_on(record.turns)
+  var is_open = false
+
+  fn ask_to_pass() -> Bool {
+    await dialog.confirm(
+      "Pass them at {step.place.doing}?",
+      detail: "They move on at once, and any wait still runs from {locale.date(last.day)}.",
+      accept: "Pass them",
+    )
+  }
+
+  fn ask_again(reason: Reason) {
+    await Server.corrections.change_verdict(step, @decision.seen, :needs_another(reason))
+    @is_open = false
+  }
+
+  if last.verdict is :passed {
+    <button class="small" aria-label="Ask for another turn {step.place.doing} {record.kind}" on.click={@is_open = true}>
+      "Ask for another turn"
+    </button>
+  } else {
+    <button
+      class="small"
+      aria-label="Pass the turn {step.place.doing} {record.kind}"
+      on.click={if await ask_to_pass() { await Server.corrections.change_verdict(step, @decision.seen, :passed) }}
+    >
+      "Pass"
+    </button>
+  }
+  if @is_open {
+    <dialog.Dialog aria-label="Ask for another turn" on.close={@is_open = false}>
+      <h2>"Ask for another turn"</h2>
+      <p class="muted">
+        "{record.kind}: they go back in line to {step.place.name}, waiting from {locale.date(last.day)}."
+      </p>
+      <form on.submit={await ask_again(form)}>
+        <ReasonField name="reason"/>
+        <footer>
+          <button class="primary">"Ask for it"</button>
+          <button type="button" on.click={@is_open = false}>"Cancel"</button>
+        </footer>
+      </form>
+    </dialog.Dialog>
+  }
+}
+
 pub view StrikeTurnButton(step: StepId, record: KindRecord, day: Date) {
   live decision = calls.deciding_on(record.turns)
 
@@ -79,7 +127,7 @@ pub view StrikeTurnButton(step: StepId, record: KindRecord, day: Date) {
   }
 
   <button
-    class="ghost small"
+    class="small"
     aria-label="Strike the turn {step.place.doing} {record.kind}"
     on.click={if await ask() { await Server.corrections.strike_turn(step, @decision.seen) }}
   >

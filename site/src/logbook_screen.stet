@@ -4,7 +4,7 @@ import icons { Icon }
 import locale
 import ../../src/corrections { StepId }
 import ../../src/logbooks { KindRecord, Logbook, LoggedRemark, LoggedTurn, Step, Wait }
-import ./correction_forms { EnterTurnButton, StartButton, StrikeTurnButton }
+import ./correction_forms { EnterTurnButton, StartButton, StrikeTurnButton, VerdictButton }
 import ./history_list { HistoryList }
 import ./layout { Shell }
 import ./place_parts { PlaceLabel, RepeatBadge, wait_text }
@@ -79,6 +79,7 @@ view KindView(record: KindRecord, trainee_id: Text, may_correct: Bool) {
           if may_correct and not @has_place {
             if step.state is :next(_) { <EnterTurnButton step={step_id} record={record}/> }
             if record.turns.last() is some(last) and last.place == step.place {
+              <VerdictButton step={step_id} record={record} last={last}/>
               <StrikeTurnButton step={step_id} record={record} day={last.day}/>
             }
           }

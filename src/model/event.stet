@@ -1,6 +1,7 @@
 // One line of a job's history, or of a trainee's.
 import time { Date }
 import /share/places { Place }
+import /share/verdicts { Verdict }
 
 // A turn that a line is about. `kind` is the name that its kind had then.
 pub data TurnRef { trainee_id: Text, kind_id: Text, kind: Text, place: Place, day: Date }
@@ -21,6 +22,7 @@ pub type Happening =
   | turn_entered(kind: Text, place: Place, day: Date)
   | entered_needing_another(TurnRef)
   | turn_struck(kind: Text, place: Place, day: Date)
+  | verdict_changed(TurnRef, Verdict)
   | start_moved(from: Date, to: Date)
   | left_lines
   | rejoined_lines

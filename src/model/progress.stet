@@ -90,6 +90,12 @@ pub fn Progress.without_last_turn(self) -> Progress? {
   Progress { turns }
 }
 
+// Gives their last turn this verdict, or returns none if they have no turns.
+pub fn Progress.with_verdict(self, verdict: Verdict, judge_id: Str) -> Progress? {
+  last = try @turns.last()
+  (try @without_last_turn()).with_turn(Turn { ..last, verdict, judge_id })
+}
+
 // ## Earlier releases
 
 // They saved at most one turn at each step, and it always passed its trainee.
