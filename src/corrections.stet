@@ -12,6 +12,7 @@ import ./logbooks { LoggedTurn }
 import ./model/event { Happening, TurnRef }
 import ./model/progress { Progress, Turn }
 import ./model/trainee { Trainee }
+import ./notices
 import ./standings
 import ./state { State }
 
@@ -157,6 +158,7 @@ export mutation change_verdict(
   }
 
   if turn.job_id is some(job_id) { history.add(edit db, edit tx, job_id, changed) }
+  notices.tell_verdict(db, edit tx, step.trainee_id, step.kind_id, step.place, ruling.verdict())
 }
 
 export mutation set_start(

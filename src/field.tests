@@ -44,6 +44,15 @@ pub fn set_up_team() -> Team {
   Team { field, admin, ann, bo, sam_id: id_of(admin, "Sam"), pat_id, ann_id, bo_id }
 }
 
+// The team, and Cy, who started with them. Ann and Bo have been passed at watching, Ann first.
+pub fn set_up_watchers() -> (Team, TestClient, Text) {
+  (team, (cy, cy_id)) = (set_up_team(), invited("Cy"))
+  team.field.set_start(cy_id, "2026-03-01")
+  team.field.sam.send(team.field.entering(team.ann_id, :watch, "2026-04-01"))
+  team.field.sam.send(team.field.entering(team.bo_id, :watch, "2026-05-01"))
+  (team, cy, cy_id)
+}
+
 // Ann and Bo volunteer for a new job, whose id this returns.
 pub fn Team.both_volunteer(self, on_day: Str) -> Text {
   id = @field.post(on_day)

@@ -1,5 +1,6 @@
-// Mail about jobs. Pumpers are out on their routes, and would otherwise miss a chance for want of
-// opening the page. Each notice is saved in the change that causes it, and sent afterward.
+// Mail about jobs and verdicts. Pumpers are out on their routes, and would otherwise miss a chance
+// for want of opening the page. Each notice is saved in the change that causes it, and sent
+// afterward.
 import json { Json }
 import smtp
 import zone
@@ -7,6 +8,7 @@ import server/backend { Tx }
 import server/jobs as queues
 import server/mail
 import /share/places { Place }
+import /share/verdicts { Verdict }
 import ./access
 import ./account { name_of }
 import ./calendar { written }
@@ -15,13 +17,21 @@ import ./model/job { Job }
 import ./standings
 import ./state { database, State }
 
-pub type News = posted | changed | called_off | confirmed(Place) | released | place_given_up(Place)
+pub type News =
+  | posted
+  | changed
+  | called_off
+  | confirmed(Place)
+  | released
+  | place_given_up(Place)
+  | judged(kind_id: Text, place: Place, verdict: Verdict)
 
 News is Json
 
 // A retry can be overtaken by later news, so this holds no text. The mail is written as it's sent,
-// from how the job stands then. `sender` is the name of whoever made the change.
-data Notice { person_id: Text, job_id: Text, news: News, sender: Text }
+// from how things stand then. `sender` is the name of whoever made the change. A verdict's notice
+// has no job.
+data Notice { person_id: Text, job_id: Text?, news: News, sender: Text }
 
 Notice is Json {
   is_saved = true
@@ -56,9 +66,20 @@ Notices is queues.Queue {
   Value = Notice
 }
 
-pub fn tell(db: State, edit tx: Tx, person_id: Str, job_id: Str, news: News) {
+pub fn tell(db: State, edit tx: Tx, person_id: Str, job_id: Text?, news: News) {
   notice = Notice { person_id, job_id, news, sender: name_of(db, tx.user_id) }
   Notices {}.add(edit tx, person_id, notice)
+}
+
+pub fn tell_verdict(
+  db: State,
+  edit tx: Tx,
+  trainee_id: Str,
+  kind_id: Str,
+  place: Place,
+  verdict: Verdict,
+) {
+  tell(db, edit tx, trainee_id, none, :judged(kind_id, place, verdict))
 }
 
 // Tells every trainee who still has something to learn from this kind of job.
@@ -81,22 +102,40 @@ pub fn tell_seniors(db: State, edit tx: Tx, job_id: Str, job: Job, news: News) {
   }
 }
 
-fn Notice.is_still_true(self, job: Job) -> Bool {
+fn Notice.job(self, db: State) -> Job {
+  db.jobs.get(@job_id else never) else panic("a job is never removed")
+}
+
+fn Notice.is_still_true(self, db: State) -> Bool {
   match @news {
-    :posted | :changed => job.status is :open
+    :posted | :changed => @job(db).status is :open
     :called_off => true
-    :confirmed(place) => job.status is :open and job.crew.holder(place) == @person_id
-    :released => job.crew.place_of(@person_id) is none
-    :place_given_up(place) => job.status is :open and job.crew.holder(place) is none
+    :confirmed(place) => @job(db).status is :open and @job(db).crew.holder(place) == @person_id
+    :released => @job(db).crew.place_of(@person_id) is none
+    :place_given_up(place) => @job(db).status is :open and @job(db).crew.holder(place) is none
+    :judged(kind_id, place, verdict) => {
+      turns = standings.progress_of(db, @person_id, kind_id).turns
+      turns.last_where(turn => turn.place == place)?.verdict == verdict
+    }
   }
 }
 
 // Returns the mail's subject and text, or none if later changes have overtaken it.
 fn Notice.write(self, db: State) -> (Text, Text)? {
-  job = db.jobs.get(@job_id) else panic("a job is never removed")
-  if not @is_still_true(job) { return none }
+  if not @is_still_true(db) { return none }
 
   (headline, advice) = wording(@news, @sender)
+  if @news is :judged(kind_id, _, _) {
+    kind = (db.kinds.get(kind_id) else panic("a kind that has turns is never removed")).name
+    outlook = match standings.progress_of(db, @person_id, kind_id).next_place() {
+      some(place) => "your next step is to {place.name}"
+      none => "you've finished"
+    }
+
+    return ("{headline}: {kind}", "{kind}: {outlook}.\n\n{advice}")
+  }
+
+  job = @job(db)
   (kind, day) = (db.kind_of(job).name, written(job.plan.day))
   starts = zone.format("%-I:%M %p", job.plan.day.at(job.plan.time))
   ("{headline}: {kind}, {day}", "{kind} at {job.plan.site}, {day}, {starts}.\n\n{advice}")
@@ -118,6 +157,9 @@ fn wording(news: News, sender: Str) -> (Text, Text) {
     )
     :place_given_up(place) =>
       ("A place is free", "{sender} can't come, so the place to {place.name} needs filling.")
+    :judged(_, place, :passed) => ("You've passed", "{sender} passed you at {place.doing}.")
+    :judged(_, place, :needs_another) =>
+      ("Another turn", "{sender} asked you for another turn {place.doing}. Your logbook says why.")
   }
 }
 
@@ -141,7 +183,11 @@ fn send(mailer: Mailer, site_url: Href, queued: queues.Job<Notice>) {
   address = smtp.Address.parse_international(member.name) else return
   (subject, text) = queued.value.write(database.state()) else return
 
-  link: Href = "{site_url}/jobs/{queued.value.job_id}"
+  link: Href = match queued.value.job_id {
+    some(job_id) => "{site_url}/jobs/{job_id}"
+    none => "{site_url}/trainees/{queued.value.person_id}"
+  }
+
   message = smtp.Mail {
     sender: smtp.Mailbox { name: "Next Turn", address: mailer.sender },
     to: [smtp.Mailbox { name: "", address }],

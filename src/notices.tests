@@ -1,12 +1,15 @@
 import calls { Seen }
 import server/scenarios { Checkpoint, anonymous, checkpoint, last_as_reply, set_peer, wait }
 import ./account { signed_in }
-import ./field { Field, set_up, set_up_team }
-import ./main { play }
+import ./field { Field, Team, set_up, set_up_team, set_up_watchers }
+import ./main { data_before_verdicts, play, play_on }
 import ./roles { Role }
 import ./people { id_of, invited }
 import ./board
+import ./corrections { Ruling }
 import ./jobs
+import ./kinds
+import ./recording { Outcome }
 import ./answers
 import ./crews { Lineup }
 
@@ -142,8 +145,16 @@ test "every kind of news is sent just if its reader could open the job by then" 
     (field, (ann, ann_id), admin) = (set_up(), invited("Ann"), signed_in("admin"))
     id = field.post("2027-03-10")
     field.volunteer(ann, id)
-    news: News =
-      each(:posted, :changed, :called_off, :confirmed(:watch), :released, :place_given_up(:watch))
+    news: News = each(
+      :posted,
+      :changed,
+      :called_off,
+      :confirmed(:watch),
+      :released,
+      :place_given_up(:watch),
+      :judged(field.kind_id, :watch, :needs_another),
+    )
+    if news is :judged(_, _, _) { field.sam.send(field.entering(ann_id, :watch, "2027-03-01")) }
     if news is :released | :place_given_up(_) { field.confirm(id) }
     (reader, reader_id) = if news is :place_given_up(_) {
       (copy field.sam, id_of(admin, "Sam"))
@@ -165,6 +176,7 @@ test "every kind of news is sent just if its reader could open the job by then" 
         :confirmed(_) => field.confirm(id)
         :released => field.sam.send(field.releasing(id, ann_id))
         :place_given_up(_) => field.decline(ann, id)
+        :judged(_, _, _) => field.sam.send(field.judging(ann_id, :watch, :needs_another("Rusty")))
       }
 
       admin.send(change)
@@ -241,6 +253,95 @@ test "mail that was held up says how the job stands now" (steps: [Step; 6]) with
     expect headlines.has("ann: You're off the crew") == (not has_crew and did.contains("released"))
     expect headlines.has("sam: A place is free")
       == (is_on and not has_crew and did.contains("gave up"))
+  })
+}
+
+// The text of the one mail that `step` sends, which has this subject and goes to Ann.
+fn mail_to_ann(subject: Str, step: fn()) -> List<Text> {
+  since = checkpoint()
+  expect mail_from(step) == ["ann: {subject}"]
+  last_as_reply(since.outgoing_calls("MAIL ann@example.com")).body.lines().filter_map(line => {
+    if line.is_blank() { none } else { Text(line) }
+  })
+}
+
+test "a record mails a trainee only if it asks for another turn, and doesn't say why"
+    with scenarios {
+  play(() => {
+    (team, _, _) = set_up_watchers()
+    (field, id) = (copy team.field, team.both_volunteer("2027-03-01"))
+    field.confirm(id)
+    outcome: Outcome = each(:completed, :needs_another, :not_completed)
+    recording = field.recording(id, outcome: outcome, remark: "Slow on the bleed valve")
+    if outcome is not :needs_another {
+      expect mail_from(() => field.sam.send(recording)) == []
+      return
+    }
+
+    expect mail_to_ann("Another turn: Pigging", () => field.sam.send(recording)) == [
+      "Pigging: your next step is to help.",
+      "Sam asked you for another turn helping. Your logbook says why.",
+      "https://app.example/trainees/{team.ann_id}",
+    ]
+  })
+}
+
+test "a change of verdict is mailed either way, and an entry or a strike isn't" with scenarios {
+  play(() => {
+    (team, _, _) = set_up_watchers()
+    (field, ann, pat) = (copy team.field, copy team.ann_id, signed_in("pat"))
+    (link, again) =
+      ("https://app.example/trainees/{ann}", Ruling.needs_another("Missed the lockout"))
+    expect mail_from(() => pat.send(field.entering(ann, :help, "2026-06-01", ruling: again))) == []
+    expect mail_to_ann("You've passed: Pigging", () => pat.send(field.judging(ann, :help, :passed)))
+      == ["Pigging: your next step is to lead.", "Pat passed you at helping.", link]
+
+    expect mail_from(() => pat.send(field.entering(ann, :lead, "2026-08-01"))) == []
+    expect mail_to_ann("Another turn: Pigging", () => pat.send(field.judging(ann, :lead, again)))
+      == [
+        "Pigging: your next step is to lead.",
+        "Pat asked you for another turn leading. Your logbook says why.",
+        link,
+      ]
+    expect mail_to_ann("You've passed: Pigging", () => pat.send(field.judging(ann, :lead, :passed)))
+      == ["Pigging: you've finished.", "Pat passed you at leading.", link]
+    expect mail_from(() => pat.send(field.striking(ann, :lead))) == []
+  })
+}
+
+test "a verdict's mail that was held up is dropped once the verdict no longer stands"
+    with scenarios {
+  play(() => {
+    Team { field, ann_id, .. } = set_up_team()
+    field.sam.send(field.entering(ann_id, :watch, "2026-04-01"))
+    (then, mailed) = each(
+      ("nothing", "ann: Another turn: Pigging"),
+      ("pass", "ann: You've passed: Pigging"),
+      ("another turn", ""),
+      ("remove the kind", ""),
+    )
+
+    sent = mail_after_outage(() => {
+      field.sam.send(field.judging(ann_id, :watch, :needs_another("Rusty")))
+      match then {
+        "pass" => field.sam.send(field.judging(ann_id, :watch, :passed))
+        "another turn" => field.sam.send(field.entering(ann_id, :watch, "2026-05-01"))
+        "remove the kind" => {
+          field.sam.send(field.striking(ann_id, :watch))
+          field.sam.send(Server.kinds.remove(Seen.of(field.sam.send(Server.kinds.list())[0])))
+        }
+        else => {}
+      }
+    })
+
+    expect sent.join(", ") == mailed
+  })
+}
+
+test "mail that the release before verdicts had yet to send is still sent" with scenarios {
+  play_on(data_before_verdicts, () => {
+    expect mail_from(() => wait(30m))
+      == ["bo", "cy", "di"].map(name => "{name}: New job: Pigging, Mar 8, 2027")
   })
 }
 

@@ -13,6 +13,7 @@ import ./history
 import ./model/job { Crew, Job }
 import ./model/kind { Notes }
 import ./model/progress { Turn }
+import ./notices
 import ./standings
 import ./state { Remark, State }
 import ./validity
@@ -129,6 +130,7 @@ fn record_part(edit db: State, edit tx: Tx, job_id: Str, job: Job, place: Place,
         "{name_of(db, trainee_id)}'s logbook has a turn after this job's day."
       )
     db.progress.put((trainee_id, job.kind_id), advanced)
+    if verdict is :needs_another { notices.tell_verdict(db, edit tx, trainee_id, job.kind_id, place, verdict) }
   }
 
   if not part.remark.is_blank() {

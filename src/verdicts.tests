@@ -4,7 +4,7 @@ import tasks
 import test_tabs { BrowserTab, css }
 import server/scenarios { TestClient, wait }
 import ./account { signed_in }
-import ./field { Field, Team, set_up_team }
+import ./field { Field, Team, set_up_team, set_up_watchers }
 import ./main { data_before_verdicts, play, play_on }
 import ./notices { mail_from }
 import ./people { id_of, invited }
@@ -16,15 +16,6 @@ import ./logbooks
 import ./overview
 
 const slow = "Slow on the bleed valve"
-
-// The team, and Cy, who started with them. Ann and Bo have been passed at watching, Ann first.
-pub fn set_up_watchers() -> (Team, TestClient, Text) {
-  (team, (cy, cy_id)) = (set_up_team(), invited("Cy"))
-  team.field.set_start(cy_id, "2026-03-01")
-  team.field.sam.send(team.field.entering(team.ann_id, :watch, "2026-04-01"))
-  team.field.sam.send(team.field.entering(team.bo_id, :watch, "2026-05-01"))
-  (team, cy, cy_id)
-}
 
 // Ann helps today and needs another turn. This returns the job's id.
 fn Team.ann_helps_slowly(self) -> Text {
