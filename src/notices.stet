@@ -24,6 +24,7 @@ pub type News =
   | confirmed(Place)
   | released
   | place_given_up(Place)
+  | place_left(place: Place, leaver: Text)  // with their name
   | judged(kind_id: Text, place: Place, verdict: Verdict)
 
 News is Json
@@ -112,7 +113,8 @@ fn Notice.is_still_true(self, db: State) -> Bool {
     :called_off => true
     :confirmed(place) => @job(db).status is :open and @job(db).crew.holder(place) == @person_id
     :released => @job(db).crew.place_of(@person_id) is none
-    :place_given_up(place) => @job(db).status is :open and @job(db).crew.holder(place) is none
+    :place_given_up(place) | :place_left(place, _) =>
+      @job(db).status is :open and @job(db).crew.holder(place) is none
     :judged(kind_id, place, verdict) => {
       turns = standings.progress_of(db, @person_id, kind_id).turns
       turns.last_where(turn => turn.place == place)?.verdict == verdict
@@ -157,6 +159,8 @@ fn wording(news: News, sender: Str) -> (Text, Text) {
     )
     :place_given_up(place) =>
       ("A place is free", "{sender} can't come, so the place to {place.name} needs filling.")
+    :place_left(place, leaver) =>
+      ("A place is free", "{leaver} is off the crew, so the place to {place.name} needs filling.")
     :judged(_, place, :passed) => ("You've passed", "{sender} passed you at {place.doing}.")
     :judged(_, place, :needs_another) =>
       ("Another turn", "{sender} asked you for another turn {place.doing}. Your logbook says why.")

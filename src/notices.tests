@@ -87,6 +87,53 @@ test "the seniors hear of a free place if its poster can't fill it" with scenari
   })
 }
 
+fn free_place_mail(step: fn()) -> List<Text> {
+  mail_from(step).filter(mail => mail.contains("A place is free"))
+}
+
+test "a place that's freed by its holder's leaving is mailed to its poster, with their name"
+    with scenarios {
+  play(() => {
+    (team, _, _) = set_up_watchers()
+    (field, ann) = (copy team.field, copy team.ann_id)
+    is_today = each(false, true)
+    id = team.both_volunteer(if is_today { "2027-03-01" } else { "2027-03-08" })
+    _ = team.both_volunteer("2027-03-09")
+    field.confirm(id)
+    leaving = each(
+      Server.people.set_disabled(ann, true),
+      Server.people.set_role(ann, :senior),
+      Server.people.set_role(ann, :newcomer),
+    )
+
+    since = checkpoint()
+    var sent = free_place_mail(() => team.admin.send(leaving))
+    if is_today {
+      expect sent == [] and field.crew(id) == ["Ann confirmed to help"]
+      sent = free_place_mail(() => field.move(id, "2027-03-08"))
+    }
+
+    expect sent == ["sam: A place is free: Pigging, Mar 8, 2027"]
+    expect last_as_reply(since.outgoing_calls("MAIL sam@example.com")).body
+      .lines()
+      .has("Ann is off the crew, so the place to help needs filling.")
+  })
+}
+
+test "a leaver's place isn't mailed as free once it's been filled" with scenarios {
+  play(() => {
+    team = set_up_team()
+    id = team.both_volunteer("2027-03-08")
+    team.field.confirm(id)
+    sent = mail_after_outage(() => {
+      team.admin.send(Server.people.set_disabled(team.ann_id, true))
+      team.field.confirm(id)
+    })
+
+    expect sent == ["bo: You're to watch: Pigging, Mar 8, 2027"]
+  })
+}
+
 // This asks the server, and doesn't go by their role.
 fn may_confirm(name: Str, lineup: Seen<Lineup>) -> Bool {
   anonymous().send(Server.account.sign_in("{name}@example.com", "a-password")) catch _ {
@@ -99,6 +146,7 @@ fn may_confirm(name: Str, lineup: Seen<Lineup>) -> Bool {
 
 test "whatever has become of the seniors, a free place is news to just those who should fill it" (
   fates: [(Role, Bool); 3],
+  is_disabled: Bool,
 ) with scenarios {
   set_time_limit(2m)
   play(() => {
@@ -111,7 +159,12 @@ test "whatever has become of the seniors, a free place is news to just those who
       team.admin.send(Server.people.set_disabled(senior_id, fates[index].1))
     }
 
-    sent = mail_from(() => field.decline(team.ann, id))
+    sent = mail_from(() => if is_disabled {
+      team.admin.send(Server.people.set_disabled(team.ann_id, true))
+    } else {
+      field.decline(team.ann, id)
+    })
+
     able =
       ["admin", "ann", "bo", "cy", "pat", "sam"].filter(name => may_confirm(name, field.lineup(id)))
     readers = if able.has("sam") { ["sam"] } else { able }
@@ -152,11 +205,12 @@ test "every kind of news is sent just if its reader could open the job by then" 
       :confirmed(:watch),
       :released,
       :place_given_up(:watch),
+      :place_left(:watch, "Ann"),
       :judged(field.kind_id, :watch, :needs_another),
     )
     if news is :judged(_, _, _) { field.sam.send(field.entering(ann_id, :watch, "2027-03-01")) }
-    if news is :released | :place_given_up(_) { field.confirm(id) }
-    (reader, reader_id) = if news is :place_given_up(_) {
+    if news is :released | :place_given_up(_) | :place_left(_, _) { field.confirm(id) }
+    (reader, reader_id) = if news is :place_given_up(_) | :place_left(_, _) {
       (copy field.sam, id_of(admin, "Sam"))
     } else {
       (copy ann, copy ann_id)
@@ -176,6 +230,7 @@ test "every kind of news is sent just if its reader could open the job by then" 
         :confirmed(_) => field.confirm(id)
         :released => field.sam.send(field.releasing(id, ann_id))
         :place_given_up(_) => field.decline(ann, id)
+        :place_left(_, _) => admin.send(Server.people.set_disabled(ann_id, true))
         :judged(_, _, _) => field.sam.send(field.judging(ann_id, :watch, :needs_another("Rusty")))
       }
 
@@ -183,7 +238,12 @@ test "every kind of news is sent just if its reader could open the job by then" 
     })
 
     may_open = reader.post_call(Server.board.one(id)).status() == 200
-    expect sent.size == if may_open { 1 } else { 0 }
+    if news is :confirmed(_) and not may_open {
+      // Her leaving frees the place, which is news to Sam alone.
+      expect sent == ["sam: A place is free: Pigging, Mar 10, 2027"]
+    } else {
+      expect sent.size == if may_open { 1 } else { 0 }
+    }
   })
 }
 

@@ -1,11 +1,14 @@
 // Keeps the table of trainees in step with the accounts.
 import time { Date }
 import server/backend { ServerZone, Tx }
+import ./access
+import ./account { name_of }
 import ./calendar
 import ./crews
 import ./history
 import ./model/job { Crew }
 import ./model/trainee { Trainee }
+import ./notices
 import ./roles { Role }
 import ./rules
 import ./state { State }
@@ -35,7 +38,7 @@ fn free_places(edit db: State, edit tx: Tx, trainee_id: Str, today: Date) {
     invariant releases_are_logged(old db, db, trainee_id)
 
     if db.jobs.get(job_id) is some(job) and job.plan.day > today {
-      crews.take_off_crew(edit db, edit tx, job_id, trainee_id)
+      release_leaver(edit db, edit tx, job_id, trainee_id)
     }
   }
 }
@@ -49,8 +52,16 @@ pub fn release_leavers(edit db: State, edit tx: Tx, job_id: Str, crew: Crew) {
 
 fn release_if_gone(edit db: State, edit tx: Tx, job_id: Str, holder: Text?) {
   if holder is some(id) and db.trainees.get(id)?.is_active == false {
-    crews.take_off_crew(edit db, edit tx, job_id, id)
+    release_leaver(edit db, edit tx, job_id, id)
   }
+}
+
+// Whoever took them out of training may not know of the job, so its poster is told.
+fn release_leaver(edit db: State, edit tx: Tx, job_id: Str, trainee_id: Str) {
+  job = access.open_job(db, job_id)
+  place = job.crew.place_of(trainee_id) else return
+  crews.take_off_crew(edit db, edit tx, job_id, trainee_id)
+  notices.tell_seniors(db, edit tx, job_id, job, :place_left(place, name_of(db, trainee_id)))
 }
 
 // Nothing has happened to any job, except that this trainee may have come off its crew.
