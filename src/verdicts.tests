@@ -222,6 +222,27 @@ test "of two seniors who enter or strike the same turn, the second is refused"
   })
 }
 
+test "a pass or a strike that's being confirmed isn't applied to some other turn"
+    with scenarios, test_tabs {
+  play(() => {
+    (team, _, _) = set_up_watchers()
+    (field, ann) = (copy team.field, copy team.ann_id)
+    field.sam.send(field.entering(ann, :help, "2026-06-01", ruling: :needs_another(slow)))
+    pats = signed_in("pat").open_tab("/trainees/{ann}")
+    (verb, accept) = each(("Pass", "Pass them"), ("Strike", "Strike it"))
+    pats.click("{verb} the turn helping Pigging")
+
+    // A page that heard of the strike would drop its question, so Pat's doesn't.
+    pats.set_network(:offline)
+    field.sam.send(field.striking(ann, :help))
+    field.sam.send(field.entering(ann, :help, "2026-07-01", ruling: :needs_another(slow)))
+    pats.set_network(:ok)
+    turns = field.turns(ann).value
+    pats.click(accept)
+    expect field.turns(ann).value == turns
+  })
+}
+
 test "a senior passes a trainee after all and then thinks again, and her wait never moves"
     with scenarios, test_tabs {
   play(() => {

@@ -10,9 +10,9 @@ article h2 { font-size: 1.05rem }
   background: var(--card);
   overflow-wrap: anywhere;
 }
-.step p { font-size: 0.875rem }
+.step p { margin: 0; font-size: 0.875rem }
 .turn + :is(.turn, p) { padding-top: 0.25rem; border-top: 1px solid var(--border) }
-.tools { gap: 0.375rem }
+.tools { gap: 0.375rem; margin-top: 0.25rem }
 .tools:empty { display: none }
 .done { border-style: solid; background: var(--place-tint) }
 .later {

@@ -47,7 +47,7 @@ view LogbookView(book: Logbook) {
   <dl class="stats">
     <div><dt>"Steps passed"</dt><dd>"{@passed.size} of {@all_steps.size}"</dd></div>
     <div>
-      <dt>"Kinds led"</dt>
+      <dt>"Kinds finished"</dt>
       <dd>"{@passed.count(step => step.place is :lead)} of {book.kinds.size}"</dd>
     </div>
     <div><dt>"First in line for"</dt><dd>"{@first_in_line}"</dd></div>

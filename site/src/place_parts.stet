@@ -21,7 +21,7 @@ pub fn wait_text(days: Int) -> Text {
 // Marks a repeat of a step, as in "2nd turn".
 pub view RepeatBadge(turn_number: Int) {
   if turn_number > 1 {
-    " " <span class="badge repeat">"{ordinal(turn_number)} turn"</span>
+    " " <span class="badge">"{ordinal(turn_number)} turn"</span>
   }
 }
 
