@@ -188,7 +188,7 @@ fn earliest_turn_day(db: State, trainee_id: Str) -> Date? {
   db.progress.all()
     .under(trainee_id)
     .values()
-    .filter_map(progress => progress.turns.first()?.day)
+    .filter_map(progress => progress.turns.map(turn => turn.day).min())
     .min()
 }
 

@@ -35,6 +35,22 @@ pub proof fn only_one_is_first(db: State, job: Job, place: Place, id: Text, othe
   }
 }
 
+// The two readings of who is eligible, and since when, come to the same.
+pub proof fn standing_agrees(db: State, job: Job, place: Place, id: Text) {
+  claim agrees(db, job, place, id)
+}
+
+pub spec fn agrees(db: State, job: Job, place: Place, id: Text) -> Bool {
+  standing =
+    standings.standing(db, id, job.kind_id) else return candidate(db, job, place, id) is none
+  found = candidate(db, job, place, id)
+    else return not (job.volunteers.has(id) and standing.is_eligible(place))
+  standing.is_eligible(place)
+    and standing.trainee_id == id
+    and (standing.since, standing.started, standing.number)
+      == (found.waiting_since, found.trainee.started, found.trainee.number)
+}
+
 data Candidate { trainee: Trainee, waiting_since: Date }
 
 // Returns none unless they've volunteered, are in training, are free, and `place` is their next

@@ -77,7 +77,13 @@ pub fn Field.step(self, trainee_id: Str, place: Place) -> StepId {
 }
 
 // These calls are made from the logbook as it is now.
-pub fn Field.entering(self, trainee_id: Str, place: Place, on_day: Str, ruling: Ruling = :passed) -> ExportCall<()> {
+pub fn Field.entering(
+  self,
+  trainee_id: Str,
+  place: Place,
+  on_day: Str,
+  ruling: Ruling = :passed,
+) -> ExportCall<()> {
   Server.corrections.enter_turn(@step(trainee_id, place), @turns(trainee_id), day(on_day), ruling)
 }
 
@@ -129,7 +135,12 @@ pub fn Field.crew(self, job_id: Str) -> List<Text> {
 }
 
 // The call that gives every part the same outcome.
-pub fn Field.recording(self, job_id: Str, outcome: Outcome = :completed, remark: Notes = "") -> ExportCall<()> {
+pub fn Field.recording(
+  self,
+  job_id: Str,
+  outcome: Outcome = :completed,
+  remark: Notes = "",
+) -> ExportCall<()> {
   done = Part { outcome, remark }
   Server.recording.record(@lineup(job_id), Report { watch: done, help: done, lead: done })
 }

@@ -16,7 +16,13 @@ pub fn add(edit db: State, edit tx: Tx, subject_id: Str, what: Happening) {
 }
 
 // Everyone can read the line, and only the trainee and the seniors its reason.
-pub fn add_with_reason(edit db: State, edit tx: Tx, trainee_id: Str, what: Happening, reason: Notes) {
+pub fn add_with_reason(
+  edit db: State,
+  edit tx: Tx,
+  trainee_id: Str,
+  what: Happening,
+  reason: Notes,
+) {
   id = tx.new_id()
   db.history.insert((trainee_id, id), Event { at: tx.now, by_id: tx.user_id, what })
   remark = Remark { text: reason, senior_id: tx.user_id }
@@ -61,4 +67,6 @@ fn describe(db: State, what: Happening) -> Text {
   }
 }
 
-fn describe_turn(turn: TurnRef) -> Text { "{turn.place.doing} on {written(turn.day)} ({turn.kind})" }
+fn describe_turn(turn: TurnRef) -> Text {
+  "{turn.place.doing} on {written(turn.day)} ({turn.kind})"
+}

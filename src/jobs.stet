@@ -68,7 +68,7 @@ export mutation change(
   }
 
   db.jobs.put(id, changed)
-  if plan.day != saved.plan.day { roster.release_leavers(edit db, edit tx, id, changed.crew) }
+  if plan.day != saved.plan.day { roster.release_leavers(edit db, edit tx, id, changed) }
 
   is_only_notes = plan == Plan { ..saved.plan, notes: plan.notes }
   if not is_only_notes { notices.tell_learners(db, edit tx, id, changed, :changed) }

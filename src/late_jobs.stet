@@ -31,7 +31,9 @@ pub fn held_up(db: State, job: Job, proposed: [(Place, Text)], today: Date) -> H
 fn standings_once_closed(db: State, late: Job, place: Place, trainee_id: Str) -> List<Standing> {
   trainee = db.trainees.get(trainee_id) else panic("a crew's members have been trainees")
   missed = standings.progress_of(db, trainee_id, late.kind_id)
-  completed = Verdict.all.map(verdict => missed.with_turn(Turn(place, late.plan.day, verdict, late.senior_id)))
+  completed = Verdict.all.map(
+    verdict => missed.with_turn(Turn(place, late.plan.day, verdict, late.senior_id))
+  )
   (completed + [some(missed)]).filter_map(progress => {
     Standing(trainee_id, trainee, try progress, holds_place: false)
   })

@@ -7,6 +7,7 @@ import ./account { name_of }
 import ./calendar
 import ./kinds { ListedKind }
 import ./model/line { Standing }
+import ./standings
 import ./state { State }
 
 pub data Waiting {
@@ -33,19 +34,20 @@ fn lines_of(db: State, viewer: Viewer, kind: ListedKind, today: Date) -> KindLin
     kind,
     lines: Place.all.map(place => Line {
       place,
-      waiting: line.line_for(everyone, place).map(standing => waiting(db, standing, today)),
+      waiting: line.line_for(everyone, place)
+        .map(standing => waiting(db, kind.id, standing, today)),
     }),
     finished: everyone.filter(it => it.next_place is none).map(it => name_of(db, it.trainee_id)),
     is_in_use: kinds.is_in_use(db, kind.id),
   }
 }
 
-pub fn waiting(db: State, standing: Standing, today: Date) -> Waiting {
+pub fn waiting(db: State, kind_id: Str, standing: Standing, today: Date) -> Waiting {
   Waiting {
     trainee_id: standing.trainee_id,
     name: name_of(db, standing.trainee_id),
     days_waited: time.days_between(standing.since, today),
-    turn_number: standing.turn_number,
+    turn_number: standings.progress_of(db, standing.trainee_id, kind_id).next_turn_number(),
     has_place: not standing.is_free,
   }
 }

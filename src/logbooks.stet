@@ -7,7 +7,6 @@ import ./access { Viewer }
 import ./account { name_of }
 import ./calendar
 import ./history { Entry }
-import ./model/event { TurnRef }
 import ./model/line
 import ./standings
 import ./state { State }
@@ -30,8 +29,8 @@ pub data Step { key place: Place, state: StepState }
 // A remark or a reason. `place` and `day` are those of the turn or the part that it's about.
 pub data LoggedRemark { key id: Text, place: Place, day: Date, senior: Text, text: Text }
 
-// A kind can be removed once its turns are struck, but the reasons that were given for them stay.
-pub data OldReason { kind: Text, reason: LoggedRemark }
+// A reason that wasn't given in a job's record. It outlasts its turn, and so even its kind of job.
+pub data LoggedReason { kind_id: Text, kind: Text, remark: LoggedRemark }
 
 pub data KindRecord {
   key kind_id: Text,
@@ -48,7 +47,7 @@ pub data Logbook {
   started: Date,
   is_active: Bool,
   kinds: List<KindRecord>,
-  on_removed_kinds: List<OldReason>,
+  reasons: List<LoggedReason>,
   history: List<Entry>,
 }
 
@@ -59,7 +58,6 @@ export query mine(user: User, db: State, now: Now, zone: ServerZone) -> Logbook 
 export query one(user: User, db: State, now: Now, zone: ServerZone, id: Text) -> Logbook {
   (viewer, today) = (access.viewer(user), calendar.today(zone, now))
   trainee = access.trainee(db, id)
-  given = reasons(db, viewer, id)
   Logbook {
     trainee_id: id,
     may_correct: viewer.may_correct(id),
@@ -71,14 +69,9 @@ export query one(user: User, db: State, now: Now, zone: ServerZone, id: Text) ->
       kind: kind.name,
       steps: steps(db, id, kind_id, wait_for(db, viewer, id, kind_id, today)),
       turns: turns(db, id, kind_id),
-      remarks: (
-        remarks(db, viewer, id, kind_id)
-          + given.filter(((turn, _)) => turn.kind_id == kind_id).map(((_, reason)) => reason)
-      ).sorted_by(remark => remark.day),
+      remarks: remarks(db, viewer, id, kind_id),
     }),
-    on_removed_kinds: given
-      .filter(((turn, _)) => not db.kinds.has(turn.kind_id))
-      .map(((turn, reason)) => OldReason { kind: turn.kind, reason }),
+    reasons: reasons(db, viewer, id),
     history: history.entries(db, viewer, id),
   }
 }
@@ -116,7 +109,7 @@ fn wait_for(db: State, viewer: Viewer, trainee_id: Str, kind_id: Str, today: Dat
   Wait {
     days: time.days_between(standing.since, today),
     position: in_line.find_where(it => it.trainee_id == trainee_id).map(index => index + 1),
-    turn_number: standing.turn_number,
+    turn_number: standings.progress_of(db, trainee_id, kind_id).next_turn_number(),
     has_place: standings.holds_place(db, trainee_id, kind_id),
   }
 }
@@ -139,8 +132,8 @@ fn remarks(db: State, viewer: Viewer, trainee_id: Str, kind_id: Str) -> List<Log
     .filter_map(remark => remark)
 }
 
-// The reasons that weren't given in a job's record, oldest first, each with its turn.
-fn reasons(db: State, viewer: Viewer, trainee_id: Str) -> List<(TurnRef, LoggedRemark)> {
+// The oldest comes first.
+fn reasons(db: State, viewer: Viewer, trainee_id: Str) -> List<LoggedReason> {
   access.events(db, viewer, trainee_id)
     .reversed()
     .map(((id, event)) => {
@@ -151,12 +144,8 @@ fn reasons(db: State, viewer: Viewer, trainee_id: Str) -> List<(TurnRef, LoggedR
 
       reason = try access.remark(db, viewer, trainee_id, id)
       senior = name_of(db, reason.senior_id)
-      some(
-        (
-          copy turn,
-          LoggedRemark { id, place: turn.place, day: turn.day, senior, text: reason.text },
-        )
-      )
+      remark = LoggedRemark { id, place: turn.place, day: turn.day, senior, text: reason.text }
+      some(LoggedReason { kind_id: turn.kind_id, kind: turn.kind, remark })
     })
     .filter_map(reason => reason)
 }

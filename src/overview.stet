@@ -34,7 +34,8 @@ fn steps_passed(db: State, trainee_id: Str, kind_id: Str) -> Int {
   Place.all.count(place => progress.has_passed(place))
 }
 
-// A place's field has the name of whoever completed it, under either verdict, and is otherwise empty.
+// A place's field has the name of whoever completed it, under either verdict, and is otherwise
+// empty.
 pub data PastJob {
   id: Text,
   kind: Text,
@@ -67,5 +68,9 @@ fn past_job(db: State, id: Str, job: Job) -> PastJob {
 
 fn completed_by(db: State, id: Str, job: Job, place: Place) -> Text {
   trainee_id = job.crew.holder(place) else return ""
-  if slots.outcome(db, id, job, trainee_id) is :completed | :needs_another { name_of(db, trainee_id) } else { "" }
+  if slots.outcome(db, id, job, trainee_id) is :completed | :needs_another {
+    name_of(db, trainee_id)
+  } else {
+    ""
+  }
 }

@@ -10,6 +10,7 @@ import ./account { name_of }
 import ./calendar
 import ./crews { Lineup }
 import ./history
+import ./model/event { Happening }
 import ./model/job { Crew, Job }
 import ./model/kind { Notes }
 import ./model/progress { Turn }
@@ -32,7 +33,7 @@ table Outcome.verdict(self) -> Verdict? {
 pub data Part { outcome: Outcome? = none, remark: Notes = "" }
 pub data Report { watch: Part = Part {}, help: Part = Part {}, lead: Part = Part {} }
 
-spec fn Report.part(self, place: Place) -> Part {
+fn Report.part(self, place: Place) -> Part {
   match place {
     :watch => @watch
     :help => @help
@@ -75,6 +76,11 @@ export mutation record(
   seen.check_unchanged(Lineup(db, id, saved))
   close(edit db, edit tx, id, saved, report, calendar.today(zone, tx.now))
   proof validity.closing_frees_crew(old db, db, id, saved)
+  for (place, trainee_id) in saved.crew.members() {
+    if report.part(place).outcome == :needs_another {
+      notices.tell_verdict(db, edit tx, trainee_id, saved.kind_id, place, :needs_another)
+    }
+  }
 }
 
 fn close(edit db: State, edit tx: Tx, id: Str, saved: Job, report: Report, today: Date) {
@@ -130,7 +136,6 @@ fn record_part(edit db: State, edit tx: Tx, job_id: Str, job: Job, place: Place,
         "{name_of(db, trainee_id)}'s logbook has a turn after this job's day."
       )
     db.progress.put((trainee_id, job.kind_id), advanced)
-    if verdict is :needs_another { notices.tell_verdict(db, edit tx, trainee_id, job.kind_id, place, verdict) }
   }
 
   if not part.remark.is_blank() {
@@ -138,9 +143,10 @@ fn record_part(edit db: State, edit tx: Tx, job_id: Str, job: Job, place: Place,
     db.remarks.insert((trainee_id, job_id), Private(trainee_id, remark))
   }
 
-  if outcome is :needs_another {
-    history.add(edit db, edit tx, job_id, :recorded_needing_another(place, trainee_id))
-  } else {
-    history.add(edit db, edit tx, job_id, :recorded(place, trainee_id, outcome is :completed))
+  line: Happening = match outcome {
+    :needs_another => :recorded_needing_another(place, trainee_id)
+    else => :recorded(place, trainee_id, outcome is :completed)
   }
+
+  history.add(edit db, edit tx, job_id, line)
 }

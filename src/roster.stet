@@ -1,12 +1,11 @@
 // Keeps the table of trainees in step with the accounts.
 import time { Date }
 import server/backend { ServerZone, Tx }
-import ./access
 import ./account { name_of }
 import ./calendar
 import ./crews
 import ./history
-import ./model/job { Crew }
+import ./model/job { Job }
 import ./model/trainee { Trainee }
 import ./notices
 import ./roles { Role }
@@ -38,29 +37,31 @@ fn free_places(edit db: State, edit tx: Tx, trainee_id: Str, today: Date) {
     invariant releases_are_logged(old db, db, trainee_id)
 
     if db.jobs.get(job_id) is some(job) and job.plan.day > today {
-      release_leaver(edit db, edit tx, job_id, trainee_id)
+      crews.take_off_crew(edit db, edit tx, job_id, trainee_id)
+      tell_of_leaver(db, edit tx, job_id, job, trainee_id)
     }
   }
 }
 
 // For a job that's been put off, since someone who left on its old day or later kept their place.
-pub fn release_leavers(edit db: State, edit tx: Tx, job_id: Str, crew: Crew) {
-  release_if_gone(edit db, edit tx, job_id, crew.watch)
-  release_if_gone(edit db, edit tx, job_id, crew.help)
-  release_if_gone(edit db, edit tx, job_id, crew.lead)
-}
-
-fn release_if_gone(edit db: State, edit tx: Tx, job_id: Str, holder: Text?) {
-  if holder is some(id) and db.trainees.get(id)?.is_active == false {
-    release_leaver(edit db, edit tx, job_id, id)
+pub fn release_leavers(edit db: State, edit tx: Tx, job_id: Str, job: Job) {
+  release_if_gone(edit db, edit tx, job_id, job.crew.watch)
+  release_if_gone(edit db, edit tx, job_id, job.crew.help)
+  release_if_gone(edit db, edit tx, job_id, job.crew.lead)
+  for (_, id) in job.crew.members() {
+    if has_left(db, id) { tell_of_leaver(db, edit tx, job_id, job, id) }
   }
 }
 
+fn release_if_gone(edit db: State, edit tx: Tx, job_id: Str, holder: Text?) {
+  if holder is some(id) and has_left(db, id) { crews.take_off_crew(edit db, edit tx, job_id, id) }
+}
+
+fn has_left(db: State, id: Str) -> Bool { db.trainees.get(id)?.is_active == false }
+
 // Whoever took them out of training may not know of the job, so its poster is told.
-fn release_leaver(edit db: State, edit tx: Tx, job_id: Str, trainee_id: Str) {
-  job = access.open_job(db, job_id)
+fn tell_of_leaver(db: State, edit tx: Tx, job_id: Str, job: Job, trainee_id: Str) {
   place = job.crew.place_of(trainee_id) else return
-  crews.take_off_crew(edit db, edit tx, job_id, trainee_id)
   notices.tell_seniors(db, edit tx, job_id, job, :place_left(place, name_of(db, trainee_id)))
 }
 

@@ -163,7 +163,8 @@ pub fn turns_are_accounted_for(before: State, after: State) -> Bool {
 fn is_open_correction(before: State, after: State, trainee_id: Str, kind_id: Str) -> Bool {
   (was, now) = (progress_of(before, trainee_id, kind_id), progress_of(after, trainee_id, kind_id))
   kind = after.kinds.get(kind_id) else return false
-  turn = (if now.turns.size < was.turns.size { was.turns.last() } else { now.turns.last() }) else return false
+  turn = (if now.turns.size < was.turns.size { was.turns.last() } else { now.turns.last() })
+    else return false
   about = TurnRef { trainee_id, kind_id, kind: kind.name, place: turn.place, day: turn.day }
   (is_only_change, line): (Bool, Happening) = if now.turns.size > was.turns.size {
     (was.with_turn(turn) == now and turn.job_id is none, line_entering(about, turn.verdict))
@@ -218,7 +219,10 @@ pub fn reasons_are_given(before: State, after: State) -> Bool {
 
 fn adds_remark(before: State, after: State, trainee_id: Text) -> Bool {
   claim every id: Text {
-    if before.remarks.row((trainee_id, id)) is none and after.remarks.row((trainee_id, id)) is not none { result }
+    if before.remarks.row((trainee_id, id)) is none
+        and after.remarks.row((trainee_id, id)) is not none {
+      result
+    }
   }
 
   after.remarks.all().under(trainee_id).keys().any(key => not before.remarks.has(key))
@@ -248,14 +252,26 @@ fn has_no_new_early_turn(before: State, after: State, key: (Text, Text)) -> Bool
 }
 
 pub fn new_turns_are_signed(before: State, after: State, user_id: Str) -> Bool {
-  after.progress.all_changes(before.progress, (_, was, now) => {
-    turns = (now else return true).turns
-    every index, turn in turns {
-      old_turn = was?.turns.get(index)
-      old_turn == turn
-        or (turn.judge_id == user_id and turn.senior_id == (old_turn?.senior_id else user_id))
-    }
+  after.progress.all_changes(before.progress, ((trainee_id, kind_id), _, _) => {
+    (was, now) = (progress_of(before, trainee_id, kind_id), progress_of(after, trainee_id, kind_id))
+    are_signed(was.turns, now.turns, user_id)
   })
+}
+
+// A turn whose verdict is changed still names the senior who recorded it.
+fn are_signed(was: [Turn], now: [Turn], user_id: Str) -> Bool {
+  claim if now == was { result }
+  claim if now.last() is some(turn) and now == was + [turn] {
+    result == (turn.senior_id == user_id and turn.judge_id == user_id)
+  }
+
+  every index, turn in now {
+    if was.get(index) is some(old_turn) {
+      turn == old_turn or (turn.senior_id == old_turn.senior_id and turn.judge_id == user_id)
+    } else {
+      turn.senior_id == user_id and turn.judge_id == user_id
+    }
+  }
 }
 
 // So a trainee who leaves and comes back has the waits that they had.

@@ -78,7 +78,7 @@ fn seat(db: State, trainee_id: Str, status: SeatStatus) -> Seat {
 fn in_line(db: State, job: Job, standing: Standing, today: Date) -> InLine {
   id = standing.trainee_id
   InLine {
-    waiting: lines.waiting(db, standing, today),
+    waiting: lines.waiting(db, job.kind_id, standing, today),
     answer: answer_of(job, id),
     has_other_job: not standing.is_free and job.crew.place_of(id) is none,
   }

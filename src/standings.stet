@@ -67,5 +67,13 @@ pub fn proposed_crew(db: State, job: Job) -> Crew {
 fn next_for(db: State, job: Job, place: Place) -> Text? {
   claim fairness.is_fair_choice(db, job, place, result)
 
+  prove every id: Text { fairness.agrees(db, job, place, id) } by {
+    fairness.standing_agrees(db, job, place, id)
+  }
+
+  prove every id in job.volunteers {
+    if standing(db, id, job.kind_id) is some(theirs) { volunteers(db, job).has(theirs) }
+  }
+
   line.first_in_line(volunteers(db, job), place)?.trainee_id
 }

@@ -8,11 +8,9 @@ import ./field { Field, Team, set_up_team, set_up_watchers }
 import ./main { data_before_verdicts, play, play_on }
 import ./notices { mail_from }
 import ./people { id_of, invited }
-import ./board
 import ./crews
 import ./kinds { KindDetails }
 import ./lines
-import ./logbooks
 import ./overview
 
 const slow = "Slow on the bleed valve"

@@ -51,7 +51,14 @@ view RulingFields() {
     <legend>"Verdict"</legend>
     for verdict in Verdict.all {
       <label>
-        <input type="radio" name="ruling" value={verdict.name} data-never-store="" checked={@chosen == verdict} on.change={@chosen = verdict}/>
+        <input
+          type="radio"
+          name="ruling"
+          value={verdict.name}
+          data-never-store=""
+          checked={@chosen == verdict}
+          on.change={@chosen = verdict}
+        />
         {verdict.title}
       </label>
     }
@@ -61,9 +68,13 @@ view RulingFields() {
 
 view ReasonField(...textarea) {
   <div>
-    <label>"Why they need another turn" <textarea rows="3" data-never-store="" ...></textarea></label>
+    <label>
+      "Why they need another turn" <textarea rows="3" data-never-store="" ...></textarea>
+    </label>
   </div>
-  <p class="muted">"Everyone can see the verdict. Only this trainee and the seniors can see why."</p>
+  <p class="muted">
+    "Everyone can see the verdict. Only this trainee and the seniors can see why."
+  </p>
 }
 
 // `last` is the trainee's last turn at this kind of job.
@@ -85,14 +96,22 @@ pub view VerdictButton(step: StepId, record: KindRecord, last: LoggedTurn) {
   }
 
   if last.verdict is :passed {
-    <button class="small" aria-label="Ask for another turn {step.place.doing} {record.kind}" on.click={@is_open = true}>
+    <button
+      class="small"
+      aria-label="Ask for another turn {step.place.doing} {record.kind}"
+      on.click={@is_open = true}
+    >
       "Ask for another turn"
     </button>
   } else {
     <button
       class="small"
       aria-label="Pass the turn {step.place.doing} {record.kind}"
-      on.click={if await ask_to_pass() { await Server.corrections.change_verdict(step, @decision.seen, :passed) }}
+      on.click={
+        if await ask_to_pass() {
+          await Server.corrections.change_verdict(step, @decision.seen, :passed)
+        }
+      }
     >
       "Pass"
     </button>

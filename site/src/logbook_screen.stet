@@ -3,7 +3,9 @@ import avatar { Avatar }
 import icons { Icon }
 import locale
 import ../../src/corrections { StepId }
-import ../../src/logbooks { KindRecord, Logbook, LoggedRemark, LoggedTurn, Step, Wait }
+import ../../src/logbooks {
+  KindRecord, Logbook, LoggedReason, LoggedRemark, LoggedTurn, Step, Wait,
+}
 import ./correction_forms { EnterTurnButton, StartButton, StrikeTurnButton, VerdictButton }
 import ./history_list { HistoryList }
 import ./layout { Shell }
@@ -54,12 +56,18 @@ view LogbookView(book: Logbook) {
   </dl>
   if book.kinds.is_empty() { <p class="empty">"There are no kinds of job yet."</p> }
   for record in book.kinds {
-    <KindView record={record} trainee_id={book.trainee_id} may_correct={book.may_correct}/>
+    <KindView
+      record={record}
+      reasons={book.reasons}
+      trainee_id={book.trainee_id}
+      may_correct={book.may_correct}
+    />
   }
-  for kept in book.on_removed_kinds key kept.reason.id {
+  for reason in book.reasons key reason.remark.id {
+    if book.kinds.any(record => record.kind_id == reason.kind_id) { continue }
     <article class="stack">
-      <h2>"{kept.kind} (removed)"</h2>
-      <RemarkView remark={kept.reason}/>
+      <h2>"{reason.kind} (removed)"</h2>
+      <RemarkView remark={reason.remark}/>
     </article>
   }
   if not book.history.is_empty() {
@@ -67,7 +75,14 @@ view LogbookView(book: Logbook) {
   }
 }
 
-view KindView(record: KindRecord, trainee_id: Text, may_correct: Bool) {
+view KindView(
+  record: KindRecord,
+  reasons: List<LoggedReason>,
+  trainee_id: Text,
+  may_correct: Bool,
+) {
+  live own_reasons = reasons.filter(it => it.kind_id == record.kind_id).map(it => it.remark)
+  live remarks = (record.remarks + @own_reasons).sorted_by(remark => remark.day)
   live has_place = record.steps.any(step => step.state is :next(wait) and wait.has_place)
 
   <article class="stack">
@@ -86,7 +101,7 @@ view KindView(record: KindRecord, trainee_id: Text, may_correct: Bool) {
         </StepView>
       }
     </div>
-    for remark in record.remarks { <RemarkView remark={remark}/> }
+    for remark in @remarks { <RemarkView remark={remark}/> }
   </article>
 }
 
@@ -110,7 +125,9 @@ view StepView(step: Step, turns: List<LoggedTurn>, children: view()) {
       if step.state is :passed { <Icon name={icons.circle_check} class="tick end"/> }
     </div>
     for index, turn in turns key index { <TurnView turn={turn}/> }
-    if step.state is :next(wait) { <p>{wait_sentence(wait)}<RepeatBadge turn_number={wait.turn_number}/></p> }
+    if step.state is :next(wait) {
+      <p>{wait_sentence(wait)}<RepeatBadge turn_number={wait.turn_number}/></p>
+    }
     if step.state is :later { <p>"Not yet"</p> }
     <div class="row tools">children()</div>
   </div>

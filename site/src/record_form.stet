@@ -89,7 +89,13 @@ view PartFields(slot: Slot, edit part: Draft<Part>) {
       </div>
       <input
         aria-label="Remark for {seat.name}"
-        placeholder={if @part.outcome.value() is some(:needs_another) { "Why they need another turn" } else { "Remark (optional)" }}
+        placeholder={
+          if @part.outcome.value() is some(:needs_another) {
+            "Why they need another turn"
+          } else {
+            "Remark (optional)"
+          }
+        }
         data-never-store=""
         value={edit @part.remark}
       />

@@ -9,7 +9,6 @@ import ./trainee { Trainee }
 pub data Standing {
   trainee_id: Text,
   next_place: Place?,
-  turn_number: Int,  // at that step, which is only shown
   since: Date,
   started: Date,
   number: Int,
@@ -21,7 +20,6 @@ pub fn Standing.new(id: Str, trainee: Trainee, progress: Progress, holds_place: 
   Standing {
     trainee_id: id,
     next_place: progress.next_place(),
-    turn_number: progress.next_turn_number(),
     since: progress.waiting_since(trainee.started),
     started: trainee.started,
     number: trainee.number,

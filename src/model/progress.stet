@@ -74,6 +74,11 @@ pub fn Progress.with_turn(self, turn: Turn) -> Progress? {
   claim (result is not none)
     == (@next_place() == turn.place and @waiting_since(turn.day) <= turn.day)
   claim if result is some(advanced) { advanced.turns == @turns + [turn] }
+  claim if result is some(advanced) {
+    advanced.turns.last() == turn
+      and advanced.turns.size == @turns.size + 1
+      and every index, earlier in @turns { advanced.turns[index] == earlier }
+  }
 
   if not may_follow(turn, @turns.last()) { return none }
   Progress { turns: @turns + [turn] }
@@ -124,4 +129,14 @@ fn comes_after(later: TurnV1?, earlier: TurnV1?) -> Bool {
 
 fn TurnV1.passed_at(self, place: Place) -> Turn {
   Turn(place, @day, :passed, @senior_id, job_id: @job_id)
+}
+
+// So upgrading changes no line.
+pub proof fn upgrade_keeps_step_and_wait(saved: ProgressV1, started: Date) {
+  spec upgraded = Progress.upgrade(saved)
+  claim upgraded.has_passed(:watch) == (saved.watched is not none)
+    and upgraded.has_passed(:help) == (saved.helped is not none)
+    and upgraded.has_passed(:lead) == (saved.led is not none)
+  claim upgraded.waiting_since(started)
+    == (saved.led?.day else saved.helped?.day else saved.watched?.day else started)
 }
