@@ -48,6 +48,10 @@ pub fn release_leavers(edit db: State, edit tx: Tx, job_id: Str, job: Job) {
   release_if_gone(edit db, edit tx, job_id, job.crew.watch)
   release_if_gone(edit db, edit tx, job_id, job.crew.help)
   release_if_gone(edit db, edit tx, job_id, job.crew.lead)
+  tell_of_leavers(db, edit tx, job_id, job)
+}
+
+fn tell_of_leavers(db: State, edit tx: Tx, job_id: Str, job: Job) {
   for (_, id) in job.crew.members() {
     if has_left(db, id) { tell_of_leaver(db, edit tx, job_id, job, id) }
   }
