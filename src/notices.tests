@@ -9,7 +9,7 @@ import ./board
 import ./corrections { Ruling }
 import ./jobs
 import ./kinds
-import ./recording { Outcome }
+import ./recording { Outcome, Part, Report }
 import ./answers
 import ./crews { Lineup }
 
@@ -343,6 +343,25 @@ test "a record mails a trainee only if it asks for another turn, and doesn't say
       "Sam asked you for another turn helping. Your logbook says why.",
       "https://app.example/trainees/{team.ann_id}",
     ]
+  })
+}
+
+test "of a whole crew, just the one who needs another turn is mailed" with scenarios {
+  play(() => {
+    (team, cy, _) = set_up_watchers()
+    (field, id) = (copy team.field, team.both_volunteer("2027-03-01"))
+    field.sam.send(field.entering(team.bo_id, :help, "2026-06-01"))
+    field.volunteer(cy, id)
+    field.confirm(id)
+    (unpassed, name) = each((Place.watch, "cy"), (Place.help, "ann"), (Place.lead, "bo"))
+    parts = Place.all.map(place => Part {
+      outcome: if place == unpassed { :needs_another } else { :completed },
+      remark: "Slow",
+    })
+
+    report = Report { watch: parts[0], help: parts[1], lead: parts[2] }
+    expect mail_from(() => field.sam.send(Server.recording.record(field.lineup(id), report)))
+      == ["{name}: Another turn: Pigging"]
   })
 }
 

@@ -33,7 +33,7 @@ table Outcome.verdict(self) -> Verdict? {
 pub data Part { outcome: Outcome? = none, remark: Notes = "" }
 pub data Report { watch: Part = Part {}, help: Part = Part {}, lead: Part = Part {} }
 
-fn Report.part(self, place: Place) -> Part {
+spec fn Report.part(self, place: Place) -> Part {
   match place {
     :watch => @watch
     :help => @help
@@ -76,9 +76,17 @@ export mutation record(
   seen.check_unchanged(Lineup(db, id, saved))
   close(edit db, edit tx, id, saved, report, calendar.today(zone, tx.now))
   proof validity.closing_frees_crew(old db, db, id, saved)
-  for (place, trainee_id) in saved.crew.members() {
-    if report.part(place).outcome == :needs_another {
-      notices.tell_verdict(db, edit tx, trainee_id, saved.kind_id, place, :needs_another)
+  tell_unpassed(db, edit tx, saved, report)
+}
+
+fn tell_unpassed(db: State, edit tx: Tx, job: Job, report: Report) {
+  for (place, part) in [
+    (Place.watch, report.watch),
+    (Place.help, report.help),
+    (Place.lead, report.lead),
+  ] {
+    if part.outcome == :needs_another and job.crew.holder(place) is some(trainee_id) {
+      notices.tell_verdict(db, edit tx, trainee_id, job.kind_id, place, :needs_another)
     }
   }
 }
