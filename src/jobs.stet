@@ -10,6 +10,7 @@ import ./model/kind { Notes }
 import ./notices
 import ./roster
 import ./state { State }
+import ./validity
 
 pub data JobDetails { day: Date, time: TimeOfDay, site: Site, notes: Notes = "" }
 
@@ -69,6 +70,15 @@ export mutation change(
 
   db.jobs.put(id, changed)
   if plan.day != saved.plan.day { roster.release_leavers(edit db, edit tx, id, changed) }
+
+  // Only this job has changed, and its crew can only have shrunk, so the rows are still valid.
+  prove db.jobs.differs_only_at((old db).jobs, id)
+  proof {
+    if (old db).jobs.row(id) is some(was) and db.jobs.row(id) is some(now) {
+      validity.filling_keeps_places_single(old db, db, id, was, now)
+      prove if validity.crew_has_volunteered(was) { validity.crew_has_volunteered(now) }
+    }
+  }
 
   is_only_notes = plan == Plan { ..saved.plan, notes: plan.notes }
   if not is_only_notes { notices.tell_learners(db, edit tx, id, changed, :changed) }

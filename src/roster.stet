@@ -1,6 +1,7 @@
 // Keeps the table of trainees in step with the accounts.
 import time { Date }
 import server/backend { ServerZone, Tx }
+import /share/places { Place }
 import ./account { name_of }
 import ./calendar
 import ./crews
@@ -45,6 +46,20 @@ fn free_places(edit db: State, edit tx: Tx, trainee_id: Str, today: Date) {
 
 // For a job that's been put off, since someone who left on its old day or later kept their place.
 pub fn release_leavers(edit db: State, edit tx: Tx, job_id: Str, job: Job) {
+  proved require db.jobs.row(job_id) == job
+  claim if succeeds { db.jobs.differs_only_at((old db).jobs, job_id) }
+  claim if succeeds {
+    db.jobs.row(job_id) is some(now) and drops_just_leavers(db, job, now)
+  }
+
+  claim every place: Place {
+    if succeeds and job.crew.holder(place) is some(id) and has_left(db, id) {
+      any line_id: Text {
+        rules.adds_line(old db, db, (job_id, line_id), :released(place, id))
+      }
+    }
+  }
+
   release_if_gone(edit db, edit tx, job_id, job.crew.watch)
   release_if_gone(edit db, edit tx, job_id, job.crew.help)
   release_if_gone(edit db, edit tx, job_id, job.crew.lead)
@@ -67,6 +82,19 @@ fn has_left(db: State, id: Str) -> Bool { db.trainees.get(id)?.is_active == fals
 fn tell_of_leaver(db: State, edit tx: Tx, job_id: Str, job: Job, trainee_id: Str) {
   place = job.crew.place_of(trainee_id) else return
   notices.tell_seniors(db, edit tx, job_id, job, :place_left(place, name_of(db, trainee_id)))
+}
+
+// The crew's leavers are off the job, and nobody else is.
+spec fn drops_just_leavers(db: State, was: Job, now: Job) -> Bool {
+  now == Job { ..was, volunteers: now.volunteers, declined: now.declined, crew: now.crew }
+    and (every place: Place {
+      holder = was.crew.holder(place)
+      now.crew.holder(place) == if holder is some(id) and has_left(db, id) { none } else { holder }
+    })
+    and every id: Text {
+      is_dropped = was.crew.place_of(id) is not none and has_left(db, id)
+      now.volunteers.has(id) == (was.volunteers.has(id) and not is_dropped)
+    }
 }
 
 // Nothing has happened to any job, except that this trainee may have come off its crew.
