@@ -146,6 +146,8 @@ fn set_up_users(customer: Str) -> Customer {
 fn use_rare_routes(senior: TestClient, trainee: TestClient, name: Str, trainee_id: Str) {
   kind_id = senior.send(Server.kinds.add(KindDetails { name: "Pigging for {name}" }))
   field = Field { sam: copy senior, kind_id }
+  senior.send(field.entering(trainee_id, :watch, "2027-03-01", ruling: :needs_another("Slow")))
+  senior.send(field.striking(trainee_id, :watch))
   for place in Place.all { senior.send(field.entering(trainee_id, place, "2027-03-01")) }
 
   for ruling in [Ruling.needs_another("Rusty"), Ruling.passed] {
