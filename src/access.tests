@@ -22,9 +22,9 @@ test "each route refuses the roles that it isn't for" with scenarios {
   access_test.run(play, set_up_users, [:shared("/*")])
 }
 
-// Each seed takes nearly a minute to find its way to every route, so this doesn't try all 128.
+// Each seed takes over a minute to find its way to every route, so this doesn't try all 128.
 test "no request breaks a rule or gets a 500" with scenarios {
-  set_time_limit(10m)
+  set_time_limit(20m)
   request_search.run(play, each(0, 1, 2, 3), set_up_users)
 }
 
@@ -146,8 +146,6 @@ fn set_up_users(customer: Str) -> Customer {
 fn use_rare_routes(senior: TestClient, trainee: TestClient, name: Str, trainee_id: Str) {
   kind_id = senior.send(Server.kinds.add(KindDetails { name: "Pigging for {name}" }))
   field = Field { sam: copy senior, kind_id }
-  senior.send(field.entering(trainee_id, :watch, "2027-03-01", ruling: :needs_another("Slow")))
-  senior.send(field.striking(trainee_id, :watch))
   for place in Place.all { senior.send(field.entering(trainee_id, place, "2027-03-01")) }
 
   for ruling in [Ruling.needs_another("Rusty"), Ruling.passed] {
@@ -164,10 +162,16 @@ fn use_rare_routes(senior: TestClient, trainee: TestClient, name: Str, trainee_i
   _ = field.run_job("2027-03-01", [copy trainee])
   senior.send(field.striking(trainee_id, :watch))
 
+  // A replay is refused once the turns have changed, so this verdict has a kind to itself.
+  tanks = field.at_kind(senior.send(Server.kinds.add(KindDetails { name: "Tanks for {name}" })))
+  senior.send(tanks.entering(trainee_id, :watch, "2027-03-01", ruling: :needs_another("Slow")))
+  senior.send(tanks.striking(trainee_id, :watch))
+
   oiling_id = senior.send(Server.kinds.add(KindDetails { name: "Oiling for {name}" }))
   oiling = Field { sam: copy senior, kind_id: oiling_id }
   senior.send(Server.jobs.call_off(oiling.posting(oiling.post("2027-03-02"))))
   id = oiling.post("2027-03-01")
+  oiling.decline(trainee, id)
   oiling.volunteer(trainee, id)
   oiling.confirm(id)
   senior.send(oiling.releasing(id, trainee_id))
