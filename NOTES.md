@@ -3,8 +3,7 @@
 ## Open questions
 Each says what the app does today.
 
-- **Is a leaver's place mailed as free if it only comes free when its job is moved?** It is. They kept it because the job was that day or earlier, and it's still their leaving that frees it.
-- **Should a kind of job be kept for the sake of its reasons?** It isn't, once its turns are struck and it has no jobs. The reasons stay in the logbook, under the name that the kind had.
+- **Should changing a job's kind release those of its confirmed crew who don't fit the new kind?** It doesn't, and the save is refused until a senior has released them. The ticket lets any open job's kind change, and says nothing of a crew. But keeping such a crew would break rule 1, 2 or 7, and rule 10 doesn't let it be dropped. Whoever is released has to put their name down again.
 
 ## Rules that must always hold
 Who may see and do what:
@@ -32,6 +31,8 @@ Whatever anyone does:
 13. A visitor or newcomer learns nothing of anyone else's name.
 14. No correction puts a turn before its trainee's start, unless it was before it already.
 15. Changing a verdict never moves the day from which anyone's wait is counted.
+16. Changing a job's kind changes nobody's turns, verdicts or wait, at any kind.
+17. Only a senior can change a job's kind, and every such change is in the job's history.
 
 ## Other rules
 - A trainee is eligible only for the first step that they haven't passed at a kind of job, and one who has been passed at leading it is finished. A place that no volunteer is ready for stays empty.
@@ -50,12 +51,16 @@ Whatever anyone does:
 - Names go down and crews are confirmed up to the end of the job's day. A job is recorded on its day or later, and a turn counts from the job's day, however late it's recorded.
 - A job whose day has passed holds its crew until it's closed or moved. Until then, confirming another crew of that kind is refused if one of them has volunteered for it and could be ahead of someone who is proposed, under any of the three outcomes.
 - A job can't be posted for, or moved to, a day that has passed or that's over a year away. Moving it keeps its names and its crew, apart from anyone who has left training, and those who couldn't come are asked again.
-- Trainees who haven't finished that kind are mailed when a job is posted, or its day, time or well changes. A trainee is mailed when they're confirmed or released, and volunteers when a job is called off. Nobody is mailed about a job unless they could open it at that moment. A mail that was held up gives the job's present day, time and well, and is dropped if its news is no longer true.
+- Any senior may change an open job's kind to one that still exists, alone or with its other details, and the save is accepted or refused as a whole. From then on it's a job of the new kind. Names stay down, and whoever can't come still can't, unless the day moves too. A volunteer who has finished the new kind isn't proposed, and can still take their name off. The history gives both kinds, under the names that they had then.
+- A confirmed crew stays through a change of kind if each of them could be confirmed in the same place at the new kind: they'd be proposed for it from the names that are down now, no late job holds that up, and they have no turn at that kind after the job's day. Otherwise the save is refused. A leaver who is released because the same save moves the job doesn't count.
+- An answer or a decision about a job is refused from a screen that still shows another kind, day, time or well.
+- When a job's kind changes, each trainee who hasn't finished the new kind, or whose name is down, gets one mail that says so, whatever else the save changed.
+- Trainees who haven't finished that kind are mailed when a job is posted, or its day, time or well changes. A trainee is mailed when they're confirmed or released, and volunteers when a job is called off. Nobody is mailed about a job unless they could open it at that moment. A mail that was held up gives the job's present kind, day, time and well, and is dropped if its news is no longer true.
 - A trainee is mailed when a job's record asks for another turn, and when a verdict of theirs is changed. The mail gives the kind, their next step as it's sent or that they've finished, and a link to their logbook, but no reason. If it was held up, it's dropped once that verdict no longer stands. Entries by hand and strikes send nothing.
-- When a trainee gives up a place, or it's freed because they were disabled or given another role, the job's poster alone is mailed, if at that moment they're a senior or admin who isn't disabled. Otherwise every senior and admin who isn't disabled is mailed, once each. The mail names whoever is off the crew. Its readers are chosen as the place comes free, so if the poster is disabled while it's held up, nobody gets it.
+- When a trainee gives up a place, or it's freed because they were disabled or given another role, the job's poster alone is mailed, if at that moment they're a senior or admin who isn't disabled. Otherwise every senior and admin who isn't disabled is mailed, once each. That includes a leaver's place that only comes free when its job is moved. The mail names whoever is off the crew. Its readers are chosen as the place comes free, so if the poster is disabled while it's held up, nobody gets it.
 - If a place changes hands while a senior is filling in the job's record, that place's outcome and remark are cleared.
 - A trainee who is disabled or given another role leaves the lines, and gives up their places on later days. They keep one on today's job or an earlier one, unless it's then moved to any other day, even today. If they did their part before they left, a senior can enter that turn by hand. If they come back, their waits are as they were.
-- A kind of job can be removed only while it has no jobs and no turns.
+- A kind of job can be removed only while it has no jobs and no turns. It isn't kept for the sake of its reasons, which stay in the logbook under the name that it had.
 - A senior may enter a turn by hand at a trainee's present step, with either verdict, or strike their last one, which puts them back at its step with the wait that they'd have without it. An entry, a strike or a change of verdict is refused while the trainee holds a place on that kind of job, and from a screen that no longer shows their turns at that kind as they are. A turn or a start date that's entered by hand has to be in the last twenty years.
 - Striking a turn leaves its job's saved row as it was. But the job's page and the table of past jobs go by the logbook, so they show that part as not completed, and the job's history gains a line about the strike. Entering the turn again by hand doesn't undo that.
 - A turn can't be entered by hand for a day before its trainee's start or their last turn at that kind, and a start can't be moved later to a day after any of their turns. The same day is fine, and so is moving a start earlier. A turn that's already saved counts whatever its day, and a job is recorded whatever its crew's starts.
