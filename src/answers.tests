@@ -1,7 +1,7 @@
 import calls { Edit }
 import test_tabs { css }
 import server/scenarios { stored_rows, wait }
-import ./field { details_on, set_up }
+import ./field { set_up }
 import ./main { play }
 import ./people { invited }
 import ./board

@@ -9,6 +9,7 @@ import ./crews { Lineup }
 import ./history { Entry }
 import ./jobs { Posting }
 import ./model/job { Job }
+import ./model/kind { KindName }
 import ./slots { HeldBack, MyPart, Slot }
 import ./state { State }
 
@@ -18,7 +19,7 @@ pub type Stage = upcoming | overdue | recorded | called_off
 pub data JobCard {
   posting: Posting,
   lineup: Lineup,
-  kind: Text,
+  kind: KindName,
   senior: Text,
   stage: Stage,
   days_away: Int,

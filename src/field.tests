@@ -8,7 +8,7 @@ import ./board { JobCard }
 import ./crews { Lineup }
 import ./jobs { JobDetails, Posting }
 import ./kinds { KindDetails }
-import ./model/kind { Notes }
+import ./model/kind { KindName, Notes }
 import ./model/progress { day }
 import ./people { id_of, invited }
 import ./recording { Outcome, Part, Report }
@@ -95,20 +95,39 @@ pub fn Field.judging(self, trainee_id: Str, place: Place, ruling: Ruling) -> Exp
   Server.corrections.change_verdict(@step(trainee_id, place), @turns(trainee_id), ruling)
 }
 
-pub fn details_on(text: Str) -> JobDetails {
-  JobDetails { day: day(text), time: TimeOfDay.of(7, 30, 0) else never, site: "Miller 7" }
+pub fn Field.details_on(self, text: Str) -> JobDetails {
+  JobDetails {
+    kind_id: @kind_id,
+    day: day(text),
+    time: TimeOfDay.of(7, 30, 0) else never,
+    site: "Miller 7",
+  }
 }
 
-pub fn Field.post(self, on_day: Str) -> Text {
-  @sam.send(Server.jobs.post(@kind_id, details_on(on_day)))
-}
+pub fn Field.post(self, on_day: Str) -> Text { @sam.send(Server.jobs.post(@details_on(on_day))) }
 
 pub fn Field.card(self, job_id: Str) -> JobCard { @sam.send(Server.board.one(job_id)).card }
 pub fn Field.posting(self, job_id: Str) -> Seen<Posting> { Seen.of(@card(job_id).posting) }
 
 pub fn Field.move(self, job_id: Str, to_day: Str) {
-  moving = Edit.of(@card(job_id).posting.details, details_on(to_day))
-  _ = @sam.send(Server.jobs.change(job_id, moving))
+  _ = @sam.send(@changing(job_id, details => { details.day = day(to_day) }))
+}
+
+// The call that saves the job's form, once `fill` has filled it in.
+pub fn Field.changing(self, job_id: Str, fill: fn(edit JobDetails)) -> ExportCall<JobDetails> {
+  shown = @card(job_id).posting.details
+  var wanted = copy shown
+  fill(edit wanted)
+  Server.jobs.change(job_id, Edit.of(shown, wanted))
+}
+
+// Makes a job one of this field's kind.
+pub fn Field.adopt(self, job_id: Str) {
+  _ = @sam.send(@changing(job_id, details => { details.kind_id = @kind_id }))
+}
+
+pub fn Field.add_kind(self, name: KindName) -> Field {
+  @at_kind(@sam.send(Server.kinds.add(KindDetails { name })))
 }
 
 pub fn Field.volunteer(self, trainee: TestClient, job_id: Str) {

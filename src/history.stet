@@ -43,6 +43,7 @@ fn describe(db: State, what: Happening) -> Text {
     :posted => "posted the job"
     :moved(from, to) => "moved the job from {written(from)} to {written(to)}"
     :edited => "changed the job's details"
+    :kind_changed(from, to) => "changed the kind of job from {from} to {to}"
     :called_off => "called the job off"
     :volunteered => "put their name down"
     :declined => "can't come"

@@ -12,15 +12,22 @@ import ./roster
 import ./state { State }
 import ./validity
 
-pub data JobDetails { day: Date, time: TimeOfDay, site: Site, notes: Notes = "" }
+pub data JobDetails { kind_id: Text, day: Date, time: TimeOfDay, site: Site, notes: Notes = "" }
 
 // A job as someone saw it when they decided something about it.
 pub data Posting { id: Text, details: JobDetails }
 
-pub fn Posting.new(id: Str, job: Job) -> Posting { Posting { id, details: JobDetails(job.plan) } }
+pub fn Posting.new(id: Str, job: Job) -> Posting { Posting { id, details: JobDetails(job) } }
 
-fn JobDetails.new(plan: Plan) -> JobDetails {
-  JobDetails { day: plan.day, time: plan.time, site: plan.site, notes: plan.notes }
+fn JobDetails.new(job: Job) -> JobDetails {
+  plan = job.plan
+  JobDetails {
+    kind_id: job.kind_id,
+    day: plan.day,
+    time: plan.time,
+    site: plan.site,
+    notes: plan.notes,
+  }
 }
 
 fn JobDetails.plan(self) -> Plan { Plan { day: @day, time: @time, site: @site, notes: @notes } }
@@ -30,17 +37,13 @@ export mutation post(
   edit db: State,
   edit tx: Tx,
   zone: ServerZone,
-  kind_id: Text,
   details: JobDetails,
 ) -> Text {
-  if not db.kinds.has(kind_id) {
-    fail calls.invalid("Choose a kind of job.", field: "kind_id")
-  }
-
+  check_kind(db, details.kind_id)
   check_day(details.day, calendar.today(zone, tx.now))
 
   id = tx.new_id()
-  job = Job { kind_id, senior_id: staff.id, plan: details.plan() }
+  job = Job { kind_id: details.kind_id, senior_id: staff.id, plan: details.plan() }
   db.jobs.insert(id, job)
   history.add(edit db, edit tx, id, :posted)
   notices.tell_learners(db, edit tx, id, job, :posted)
@@ -56,14 +59,25 @@ export mutation change(
   details: Edit<JobDetails>,
 ) -> JobDetails {
   saved = access.open_job(db, id)
-  plan = details.over(JobDetails(saved.plan)).plan()
-  if plan == saved.plan { return JobDetails(plan) }
+  wanted = details.over(JobDetails(saved))
+  (plan, today) = (wanted.plan(), calendar.today(zone, tx.now))
+  if plan != saved.plan { change_plan(edit db, edit tx, id, plan, today) }
+  if wanted.kind_id != saved.kind_id { change_kind(edit db, edit tx, id, wanted.kind_id) }
 
+  if plan != (Plan { ..saved.plan, notes: plan.notes }) {
+    notices.tell_learners(db, edit tx, id, access.open_job(db, id), :changed)
+  }
+
+  wanted
+}
+
+fn change_plan(edit db: State, edit tx: Tx, id: Str, plan: Plan, today: Date) {
+  saved = access.open_job(db, id)
   var changed = Job { ..saved, plan }
   if plan.day == saved.plan.day {
     history.add(edit db, edit tx, id, :edited)
   } else {
-    check_day(plan.day, calendar.today(zone, tx.now))
+    check_day(plan.day, today)
     changed.declined = []  // Those who couldn't come on the old day are asked again.
     history.add(edit db, edit tx, id, :moved(saved.plan.day, plan.day))
   }
@@ -79,10 +93,16 @@ export mutation change(
       prove if validity.crew_has_volunteered(was) { validity.crew_has_volunteered(now) }
     }
   }
+}
 
-  is_only_notes = plan == Plan { ..saved.plan, notes: plan.notes }
-  if not is_only_notes { notices.tell_learners(db, edit tx, id, changed, :changed) }
-  JobDetails(plan)
+fn change_kind(edit db: State, edit tx: Tx, id: Str, kind_id: Str) {
+  check_kind(db, kind_id)
+  saved = access.open_job(db, id)
+  changed = Job { ..copy saved, kind_id }
+  if not changed.crew.members().is_empty() { fail calls.invalid("Release its crew first.") }
+
+  history.add(edit db, edit tx, id, :kind_changed(db.kind_of(saved).name, db.kind_of(changed).name))
+  db.jobs.put(id, changed)
 }
 
 export mutation call_off(_: Staff, edit db: State, edit tx: Tx, seen: Seen<Posting>) {
@@ -92,6 +112,12 @@ export mutation call_off(_: Staff, edit db: State, edit tx: Tx, seen: Seen<Posti
   db.jobs.put(id, Job { ..saved, status: :called_off })
   history.add(edit db, edit tx, id, :called_off)
   for trainee_id in saved.volunteers { notices.tell(db, edit tx, trainee_id, id, :called_off) }
+}
+
+fn check_kind(db: State, kind_id: Str) {
+  if not db.kinds.has(kind_id) {
+    fail calls.invalid("Choose a kind of job.", field: "kind_id")
+  }
 }
 
 // A day far ahead is most likely a slip, and would keep its crew from other jobs until then.

@@ -1,6 +1,6 @@
 import test_tabs { css }
 import server/scenarios { kill, start, wait }
-import ./field { details_on, set_up }
+import ./field { set_up }
 import ./main { play }
 import ./people { invited }
 import ./board
@@ -58,13 +58,14 @@ test "jobs are listed soonest first, and one whose day has passed is set apart"
 test "a job needs a real kind, and a day in the year ahead" with scenarios {
   play(() => {
     field = set_up()
-    expect field.sam.send(Server.jobs.post("nothing", details_on("2027-03-04"))) fails e
-      and e.message == "Choose a kind of job."
+    expect field.sam.send(
+      Server.jobs.post(field.at_kind("nothing").details_on("2027-03-04"))
+    ) fails e and e.message == "Choose a kind of job."
     expect field.post("2028-03-01") succeeds
     expect field.post(each("2028-03-02", "9999-12-31")) fails e
       and e.message.contains("a year away")
 
-    moving = Edit.of(details_on("2027-03-01"), details_on("2027-02-28"))
+    moving = Edit.of(field.details_on("2027-03-01"), field.details_on("2027-02-28"))
     expect field.sam.send(Server.jobs.change(field.post("2027-03-01"), moving)) fails e
       and e.message == "That day has already passed."
   })
@@ -76,7 +77,10 @@ test "a screen that's out of date can't call off a job that has moved, or change
     field = set_up()
     id = field.post("2027-03-04")
     before_move = field.posting(id)
-    moving = Server.jobs.change(id, Edit.of(details_on("2027-03-04"), details_on("2027-03-05")))
+    moving = Server.jobs.change(
+      id,
+      Edit.of(field.details_on("2027-03-04"), field.details_on("2027-03-05")),
+    )
     _ = field.sam.send(moving)
     expect field.sam.send(Server.jobs.call_off(before_move)) fails e
       and e.code == "changed_elsewhere"
@@ -105,10 +109,10 @@ test "every decision about a job holds only for the job as it was shown" with sc
       (copy field.sam, Server.jobs.call_off(field.posting(id))),
     )
 
-    shown = details_on("2027-03-01")
+    shown = field.details_on("2027-03-01")
     saved = each(
       copy shown,
-      details_on("2027-03-02"),
+      field.details_on("2027-03-02"),
       JobDetails { ..shown, time: TimeOfDay.of(15, 0, 0) else never },
       JobDetails { ..shown, site: "Miller 8" },
     )
@@ -126,7 +130,7 @@ test "a job is posted once, even if it's sent again after a restart" with scenar
   play(() => {
     field = set_up()
     same_call = field.sam.with_header("idempotency-key", "k1")
-    posting = Server.jobs.post(field.kind_id, details_on("2027-03-04"))
+    posting = Server.jobs.post(field.details_on("2027-03-04"))
     id = same_call.send(posting)
     kill()
     start([])

@@ -11,9 +11,17 @@ import ./state { State }
 
 // Whether `rule` is true of each place that the change gives to someone. It's given the job as it
 // was before, so a change can't make room for someone by dropping the names that are ahead of them.
+// A place that's carried over to another kind of job counts as given anew, at that kind.
 fn all_new_places(before: State, after: State, rule: fn(Job, Place, Str) -> Bool) -> Bool {
   after.jobs.all_changes(before.jobs, (_, old_job, new_job) => {
     job = new_job else return true
+    if old_job is some(was) and was.kind_id != job.kind_id {
+      at_new_kind = Job { ..was, kind_id: job.kind_id }
+      return Place.all.all(
+        place => rule(at_new_kind, place, job.crew.holder(place) else return true)
+      )
+    }
+
     Place.all.all(place => {
       holder = job.crew.holder(place) else return true
       was = old_job else return false
@@ -304,6 +312,27 @@ pub fn only_answers(before: State, after: State, user_id: Str) -> Bool {
 pub fn closed_jobs_stay(before: State, after: State) -> Bool {
   after.jobs.all_changes(before.jobs, (_, old_job, new_job) => {
     was = old_job else return true
-    was.status is :open and new_job?.kind_id == was.kind_id
+    was.status is :open and new_job is not none
   })
+}
+
+pub fn kinds_change_openly(before: State, after: State) -> Bool {
+  after.jobs.all_changes(before.jobs, (job_id, old_job, new_job) => {
+    (some(was), some(job)) = (old_job, new_job) else return true
+    if job.kind_id == was.kind_id { return true }
+    (some(from), some(to)) =
+      (before.kinds.get(was.kind_id), after.kinds.get(job.kind_id)) else return false
+    is_logged(before, after, job_id, :kind_changed(from.name, to.name))
+  })
+}
+
+// A wait depends only on a trainee's start and their turns, which hold the verdicts.
+pub fn kind_changes_move_no_wait(before: State, after: State) -> Bool {
+  changes_no_kind = after.jobs.all_changes(before.jobs, (_, old_job, new_job) => {
+    old_job is none or old_job?.kind_id == new_job?.kind_id
+  })
+
+  changes_no_kind
+    or (after.trainees.all_changes(before.trainees, (_, _, _) => false)
+      and after.progress.all_changes(before.progress, (_, _, _) => false))
 }

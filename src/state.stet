@@ -194,6 +194,15 @@ pub State is saved_state.Stored {
     kept_waits = tx.keeps_rule("changing a verdict moves nobody's wait", waits_stay)
     proved require kept_waits
 
+    is_kind_logged = rules.kinds_change_openly(before, after)
+    kept_kind_lines = tx.keeps_rule("a change of a job's kind is in its history", is_kind_logged)
+    proved require kept_kind_lines
+
+    only_job_changes = rules.kind_changes_move_no_wait(before, after)
+    kept_logbooks =
+      tx.keeps_rule("changing a job's kind changes no turn, verdict or wait", only_job_changes)
+    proved require kept_logbooks
+
     after_starts = rules.turns_stay_after_starts(before, after)
     kept_starts =
       tx.keeps_rule("no correction puts a turn before its trainee's start", after_starts)

@@ -460,14 +460,56 @@ test "a trainee can answer for themselves, and do nothing else to a job" {
     .contains("post or change")
 }
 
-test "a closed job never changes, and no job is removed or changes its kind" {
+test "a closed job never changes, and no job is removed" {
   var closed = sample_state()
   change_job(edit closed, job => { job.status = each(:recorded, :called_off) })
   expect broken("sam", before: closed, db => change_job(edit db, job => { job.status = :open }))
     .contains("closed job")
   expect broken("sam", db => db.jobs.remove("1")).contains("closed job")
-  expect broken("sam", db => change_job(edit db, job => { job.kind_id = "oil" }))
-    .contains("closed job")
+  expect making_oiling("sam", before: closed, _ => {}).contains("closed job")
+}
+
+const to_oiling: Happening = :kind_changed("Pigging", "Hot oiling")
+
+fn making_oiling(
+  user_id: Str,
+  before: State = sample_state(),
+  line: Happening? = to_oiling,
+  also: fn(edit State),
+) -> Text {
+  var with_oiling = copy before
+  with_oiling.kinds.put("oil", Kind { name: "Hot oiling" })
+  broken(user_id, before: with_oiling, db => {
+    change_job(edit db, job => { job.kind_id = "oil" })
+    if line is some(what) { log(edit db, "1", what, by_id: user_id) }
+    also(edit db)
+  })
+}
+
+test "only a senior changes a job's kind, and its history says from which to which" {
+  expect making_oiling("sam", _ => {}) == ""
+  expect making_oiling("ann", _ => {}).contains("post or change")
+  line: Happening? = each(none, :edited, :kind_changed("Hot oiling", "Pigging"))
+  expect making_oiling("sam", line: line, _ => {}).contains("in its history")
+}
+
+test "changing a job's kind gives no turn, even if the job is recorded along with it" {
+  expect making_oiling("sam", before: with_crew(Crew { watch: "ann" }), db => {
+    change_job(edit db, job => { job.status = :recorded })
+    db.progress.put(("ann", "oil"), Progress {
+      turns: [Turn { ..turn_on("2027-03-01"), job_id: "1" }],
+    })
+
+    log(edit db, "1", :recorded(:watch, "ann", true))
+  }).contains("changes no turn")
+}
+
+test "a place that's carried over to another kind is judged at that kind" {
+  expect making_oiling("sam", before: with_crew(Crew { watch: "ann" }), _ => {}) == ""
+  expect making_oiling("sam", before: with_crew(Crew { help: "cy" }), _ => {})
+    .contains("the step before")
+  expect making_oiling("sam", before: with_crew(Crew { watch: "bo" }), _ => {})
+    .contains("waited longest")
 }
 
 test "a confirmed place is kept, and its holder isn't proposed for another of that kind" {

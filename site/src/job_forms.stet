@@ -2,8 +2,9 @@
 import editing { Draft }
 import router
 import widgets/dialog
-import ../../src/jobs { JobDetails, Posting }
-import ../../src/kinds
+import ../../src/board { JobCard }
+import ../../src/jobs { JobDetails }
+import ../../src/kinds { KindDetails, ListedKind }
 import ./layout { Field }
 
 pub view PostJobDialog(on.close) {
@@ -23,14 +24,7 @@ pub view PostJobDialog(on.close) {
           router.push("/jobs/{id}")
         }
       >
-        <label>
-          "Kind of job"
-          <select name="kind_id" required>
-            <option value="">"Choose…"</option>
-            for kind in @all_kinds else [] { <option value={kind.id}>{kind.details.name}</option> }
-          </select>
-        </label>
-        <JobFields details={edit @draft}/>
+        <JobFields details={edit @draft} all_kinds={@all_kinds else []}/>
         <footer>
           <button class="primary">"Post"</button>
           <button type="button" on.click={on.close()}>"Cancel"</button>
@@ -40,20 +34,27 @@ pub view PostJobDialog(on.close) {
   </dialog.Dialog>
 }
 
-pub view ChangeJobDialog(posting: Posting, on.close) {
-  var draft = Draft.of(posting.details)
+pub view ChangeJobDialog(card: JobCard, on.close) {
+  live all_kinds = Server.kinds.list()
+  var draft = Draft.of(card.posting.details)
+
+  // Until the list has come, the form offers just this, so that it can already be saved.
+  live present_kind = ListedKind {
+    id: card.posting.details.kind_id,
+    details: KindDetails { name: card.kind },
+  }
 
   <dialog.Dialog aria-label="Change the job" on.close={on.close()}>
     <h2>"Change the job"</h2>
     <form
       edits={edit @draft}
-      key={posting.id}
+      key={card.posting.id}
       on.submit={
-        await Server.jobs.change(posting.id, form)
+        await Server.jobs.change(card.posting.id, form)
         on.close()
       }
     >
-      <JobFields details={edit @draft}/>
+      <JobFields details={edit @draft} all_kinds={@all_kinds else [@present_kind]}/>
       <footer>
         <button class="primary">"Save"</button>
         <button type="button" on.click={on.close()}>"Cancel"</button>
@@ -62,7 +63,14 @@ pub view ChangeJobDialog(posting: Posting, on.close) {
   </dialog.Dialog>
 }
 
-view JobFields(edit details: Draft<JobDetails>) {
+view JobFields(edit details: Draft<JobDetails>, all_kinds: List<ListedKind>) {
+  <label>
+    "Kind of job"
+    <select value={edit @details.kind_id} required>
+      <option value="">"Choose…"</option>
+      for kind in all_kinds { <option value={kind.id}>{kind.details.name}</option> }
+    </select>
+  </label>
   <Field label="Well or lease" value={edit @details.site} required/>
   <div class="pair">
     <Field label="Day" type="date" value={edit @details.day} required/>

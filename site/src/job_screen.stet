@@ -87,6 +87,6 @@ view SeniorTools(card: JobCard) {
     </button>
   </div>
   if @is_changing {
-    <ChangeJobDialog posting={card.posting} on.close={@is_changing = false}/>
+    <ChangeJobDialog card={card} on.close={@is_changing = false}/>
   }
 }

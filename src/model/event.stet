@@ -10,6 +10,8 @@ pub type Happening =
   | posted
   | moved(from: Date, to: Date)
   | edited
+  // With the kinds' names, since the old one can be removed once it has no jobs.
+  | kind_changed(from: Text, to: Text)
   | called_off
   | volunteered
   | declined

@@ -1,0 +1,274 @@
+// Scenes in which a senior corrects the kind of a posted job.
+import calls { Seen }
+import test_tabs { BrowserTab, css }
+import time { TimeOfDay }
+import server/scenarios { TestClient, wait }
+import /share/places { Place }
+import ./account { signed_in }
+import ./field { Field, Team, set_up_team }
+import ./main { play }
+import ./model/job { Site }
+import ./notices { mail_from }
+import ./people { invited }
+import ./board
+import ./jobs { JobDetails }
+import ./kinds
+import ./lines
+import ./overview
+import ./answers
+import ./crews
+
+// The team, with Cy and Di, who started with them. Ann has been passed at watching Pigging and Bo
+// at watching Hot oiling, which Di has finished. `id` is a Pigging job on March 8.
+data Lease {
+  team: Team,
+  pigging: Field,
+  oiling: Field,
+  pat: TestClient,
+  cy: TestClient,
+  di: TestClient,
+  id: Text,
+}
+
+fn Lease.new() -> Lease {
+  (team, (cy, cy_id), (di, di_id)) = (set_up_team(), invited("Cy"), invited("Di"))
+  (pigging, oiling) = (copy team.field, team.field.add_kind("Hot oiling"))
+  for id in [cy_id, copy di_id] { pigging.set_start(id, "2026-03-01") }
+  pigging.sam.send(pigging.entering(team.ann_id, :watch, "2026-04-01"))
+  oiling.sam.send(oiling.entering(team.bo_id, :watch, "2026-05-01"))
+  for place in Place.all { oiling.sam.send(oiling.entering(di_id, place, "2026-06-01")) }
+  id = pigging.post("2027-03-08")
+  Lease { team, pigging, oiling, pat: signed_in("pat"), cy, di, id }
+}
+
+// The job's history, newest first.
+fn Lease.history(self) -> List<Text> {
+  @pat.send(Server.board.one(@id)).history.map(entry => entry.text)
+}
+
+// The lines on the job's page, as in ["Bo can_come to watch"].
+fn Lease.answers(self) -> List<Text> {
+  @pigging.card(@id).slots.flat_map(slot => {
+    slot.line.map(it => "{it.waiting.name} {it.answer.name} to {slot.place.name}")
+  })
+}
+
+// The lines for a kind, as in ["Bo 365 to watch"].
+fn Field.waits(self) -> List<Text> {
+  shown = @sam.send(Server.lines.all()).first_where(it => it.kind.id == @kind_id) else never
+  shown.lines.flat_map(line => {
+    line.waiting.map(it => "{it.name} {it.days_waited} to {line.place.name}")
+  })
+}
+
+fn Field.remove_kind(self) {
+  listed = @sam.send(Server.kinds.list()).first_where(it => it.id == @kind_id) else never
+  @sam.send(Server.kinds.remove(Seen.of(listed)))
+}
+
+fn open_form(senior: TestClient, job_id: Str) -> BrowserTab {
+  tab = senior.open_tab("/jobs/{job_id}")
+  tab.click("Change")
+  tab
+}
+
+test "a job whose kind is changed keeps its names, and is proposed from the new kind's lines"
+    with scenarios, test_tabs {
+  play(() => {
+    lease = Lease()
+    Lease { team, pigging, oiling, id, .. } = lease
+    for trainee in [team.ann, team.bo, lease.cy] { pigging.volunteer(trainee, id) }
+    expect pigging.crew(id) == ["Bo proposed to watch", "Ann proposed to help"]
+    (history, all_lines) = (lease.history(), lease.pat.send(Server.lines.all()).map(it => it.lines))
+
+    office = open_form(lease.pat, id)
+    expect office.value("Kind of job") == pigging.kind_id
+    office.type("Kind of job", "Hot oiling")
+    office.click("Save")
+
+    expect office.texts(css("h1")) == ["Hot oiling"] and not office.is_visible("Save")
+    expect office.texts(css(".seat strong")) == ["Ann", "Bo"]
+    expect pigging.crew(id) == ["Ann proposed to watch", "Bo proposed to help"]
+    expect lease.answers()
+      == ["Ann can_come to watch", "Cy can_come to watch", "Bo can_come to help"]
+    expect office.texts(css(".history span"))
+      == ["Pat changed the kind of job from Pigging to Hot oiling."] + history
+    expect lease.pat.send(Server.lines.all()).map(it => it.lines) == all_lines
+  })
+}
+
+test "its turns are at the new kind, and its kind is fixed once it's closed" with scenarios {
+  play(() => {
+    lease = Lease()
+    Lease { team, pigging, oiling, id, .. } = lease
+    for trainee in [team.ann, team.bo, lease.cy] { pigging.volunteer(trainee, id) }
+    oiling.adopt(id)
+    oiling.confirm(id)
+    wait(7 * 24h)
+    oiling.record(id)
+
+    expect oiling.waits() == ["Cy 372 to watch", "Ann 0 to help", "Bo 0 to lead"]
+    expect pigging.waits()
+      == ["Bo 372 to watch", "Cy 372 to watch", "Di 372 to watch", "Ann 341 to help"]
+    expect lease.cy.send(Server.overview.past_jobs()).map(it => it.kind) == ["Hot oiling"]
+    expect pigging.adopt(id) fails e and e.message == "That job has already been recorded."
+
+    off_id = pigging.post("2027-03-09")
+    pigging.sam.send(Server.jobs.call_off(pigging.posting(off_id)))
+    expect oiling.adopt(off_id) fails e and e.message == "That job has been called off."
+  })
+}
+
+test "a volunteer who has finished the new kind stays down, but isn't proposed" with scenarios {
+  play(() => {
+    lease = Lease()
+    Lease { pigging, oiling, id, .. } = lease
+    pigging.volunteer(lease.di, id)
+    expect pigging.crew(id) == ["Di proposed to watch"]
+    oiling.adopt(id)
+    expect pigging.crew(id) == []
+    expect lease.di.send(Server.board.one(id)).card.mine?.answer == :can_come
+
+    pigging.adopt(id)
+    expect pigging.crew(id) == ["Di proposed to watch"]
+    expect lease.history()[..2] == [
+      "Sam changed the kind of job from Hot oiling to Pigging.",
+      "Sam changed the kind of job from Pigging to Hot oiling.",
+    ]
+  })
+}
+
+test "whoever can't come still can't, unless the day moves too" with scenarios {
+  play(() => {
+    lease = Lease()
+    Lease { pigging, oiling, id, .. } = lease
+    pigging.decline(lease.cy, id)
+    (to_day, well, answer, more_lines): (Str, Site, Str, List<Text>) = each(
+      ("2027-03-08", "Miller 7", "cannot_come", []),
+      ("2027-03-08", "Miller 8", "cannot_come", ["Sam changed the job's details."]),
+      (
+        "2027-03-09",
+        "Miller 7",
+        "not_given",
+        ["Sam moved the job from Mar 8, 2027 to Mar 9, 2027."],
+      ),
+    )
+
+    wanted = JobDetails { ..oiling.details_on(to_day), site: well }
+    saving = pigging.changing(id, details => { details = wanted })
+    expect pigging.sam.send(saving) == wanted
+    expect pigging.card(id).posting.details == wanted
+    expect lease.answers().has("Cy {answer} to watch")
+    expect lease.history()
+      == ["Sam changed the kind of job from Pigging to Hot oiling."]
+        + more_lines
+        + ["Cy can't come.", "Sam posted the job."]
+  })
+}
+
+test "a screen that still shows the old kind can't answer or confirm" with scenarios {
+  play(() => {
+    lease = Lease()
+    Lease { team, pigging, oiling, id, .. } = lease
+    pigging.volunteer(lease.cy, id)
+    (posting, lineup) = (pigging.posting(id), pigging.lineup(id))
+    _ = lease.pat.send(pigging.changing(id, details => { details.kind_id = oiling.kind_id }))
+    expect pigging.lineup(id).value.proposed == lineup.value.proposed
+
+    for answer in [Server.answers.volunteer(posting), Server.answers.decline(posting)] {
+      expect team.ann.send(answer) fails e and e.code == "changed_elsewhere"
+    }
+
+    expect pigging.sam.send(Server.crews.confirm(lineup)) fails e and e.code == "changed_elsewhere"
+    oiling.confirm(id)
+    expect oiling.crew(id) == ["Cy confirmed to watch"]
+  })
+}
+
+test "a kind can be removed once its job has another, and the history still names it"
+    with scenarios {
+  play(() => {
+    first = Lease()
+    misspelled = first.pigging.add_kind("Piging")
+    lease = Lease { ..first, id: misspelled.post("2027-03-09") }
+    expect misspelled.remove_kind() fails e and e.message.contains("can't be removed")
+    lease.pigging.adopt(lease.id)
+    misspelled.remove_kind()
+    expect lease.history()[0] == "Sam changed the kind of job from Piging to Pigging."
+  })
+}
+
+test "a save whose kind has been removed is refused as a whole" with scenarios, test_tabs {
+  play(() => {
+    lease = Lease()
+    Lease { pigging, id, .. } = lease
+    swabbing = Field { ..pigging, sam: lease.pat }.add_kind("Swabbing")
+    office = open_form(pigging.sam, id)
+    office.type("Kind of job", "Swabbing")
+    office.type("Starts at", "09:00")
+    unaware = pigging.changing(id, details => {
+      details.kind_id = swabbing.kind_id
+      details.time = TimeOfDay.of(9, 0, 0) else never
+    })
+
+    swabbing.remove_kind()
+    sent = mail_from(() => {
+      office.click("Save")
+      expect pigging.sam.send(unaware) fails e and e.message == "Choose a kind of job."
+    })
+
+    expect office.is_visible("Choose one of the options.")
+    expect sent == [] and lease.history() == ["Sam posted the job."]
+    expect pigging.card(id).posting.details == pigging.details_on("2027-03-08")
+  })
+}
+
+test "a trainee can't change the kind, and a save with nothing changed does nothing"
+    with scenarios, test_tabs {
+  play(() => {
+    lease = Lease()
+    Lease { team, pigging, oiling, id, .. } = lease
+    office = open_form(pigging.sam, id)
+    sent = mail_from(() => {
+      expect team.bo.send(pigging.changing(id, details => {
+        details.kind_id = oiling.kind_id
+      })) fails e and e.kind is :forbidden
+
+      office.click("Save")
+      pigging.adopt(id)
+    })
+
+    expect not office.is_visible("Save") and office.texts(css("h1")) == ["Pigging"]
+    expect sent == [] and lease.history() == ["Sam posted the job."]
+  })
+}
+
+test "the form shows the job's kind before the list of kinds has come" with scenarios, test_tabs {
+  play(() => {
+    Lease { pigging, id, .. } = Lease()
+    office = pigging.sam.open_tab("/jobs/{id}")
+    office.set_network(:offline)
+    office.click("Change")
+    expect office.texts(css("option")) == ["Choose…", "Pigging"]
+    expect office.value("Kind of job") == pigging.kind_id
+  })
+}
+
+test "a form that was opened before the kind changed doesn't change it back"
+    with scenarios, test_tabs {
+  play(() => {
+    Lease { pigging, oiling, pat, id, .. } = Lease()
+    office = open_form(pat, id)
+    office.type("Well or lease", "Miller 8")
+    unaware = pigging.changing(id, details => { details.site = "Miller 9" })
+    oiling.adopt(id)
+    expect pat.send(unaware) fails e and e.code == "changed_elsewhere"
+
+    wait(5s)
+    office.click("Save")
+    expect office.is_visible("This changed while you were editing.")
+    office.click("Save")
+    expect pigging.card(id).posting.details
+      == JobDetails { ..oiling.details_on("2027-03-08"), site: "Miller 8" }
+  })
+}
