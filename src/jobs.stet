@@ -62,9 +62,10 @@ export mutation change(
   wanted = details.over(JobDetails(saved))
   (plan, today) = (wanted.plan(), calendar.today(zone, tx.now))
   if plan != saved.plan { change_plan(edit db, edit tx, id, plan, today) }
-  if wanted.kind_id != saved.kind_id { change_kind(edit db, edit tx, id, wanted.kind_id) }
-
-  if plan != (Plan { ..saved.plan, notes: plan.notes }) {
+  if wanted.kind_id != saved.kind_id {
+    change_kind(edit db, edit tx, id, wanted.kind_id)
+    notices.tell_learners(db, edit tx, id, access.open_job(db, id), :kind_changed)
+  } else if plan != (Plan { ..saved.plan, notes: plan.notes }) {
     notices.tell_learners(db, edit tx, id, access.open_job(db, id), :changed)
   }
 

@@ -2,14 +2,14 @@
 import calls { Seen }
 import test_tabs { BrowserTab, css }
 import time { TimeOfDay }
-import server/scenarios { TestClient, wait }
+import server/scenarios { TestClient, checkpoint, last_as_reply, wait }
 import /share/places { Place }
 import ./account { signed_in }
 import ./field { Field, Team, set_up_team }
 import ./main { play }
 import ./model/job { Site }
-import ./notices { mail_from }
-import ./people { invited }
+import ./notices { mail_after_outage, mail_from }
+import ./people { id_of, invited }
 import ./board
 import ./jobs { JobDetails }
 import ./kinds
@@ -66,6 +66,10 @@ fn Field.remove_kind(self) {
   @sam.send(Server.kinds.remove(Seen.of(listed)))
 }
 
+fn changed_to(job: Str, readers: [Str]) -> List<Text> {
+  readers.map(name => "{name}: Changed: {job}, 2027")
+}
+
 fn open_form(senior: TestClient, job_id: Str) -> BrowserTab {
   tab = senior.open_tab("/jobs/{job_id}")
   tab.click("Change")
@@ -84,7 +88,8 @@ test "a job whose kind is changed keeps its names, and is proposed from the new 
     office = open_form(lease.pat, id)
     expect office.value("Kind of job") == pigging.kind_id
     office.type("Kind of job", "Hot oiling")
-    office.click("Save")
+    expect mail_from(() => office.click("Save"))
+      == changed_to("Hot oiling, Mar 8", ["ann", "bo", "cy"])
 
     expect office.texts(css("h1")) == ["Hot oiling"] and not office.is_visible("Save")
     expect office.texts(css(".seat strong")) == ["Ann", "Bo"]
@@ -125,7 +130,8 @@ test "a volunteer who has finished the new kind stays down, but isn't proposed" 
     Lease { pigging, oiling, id, .. } = lease
     pigging.volunteer(lease.di, id)
     expect pigging.crew(id) == ["Di proposed to watch"]
-    oiling.adopt(id)
+    expect mail_from(() => oiling.adopt(id))
+      == changed_to("Hot oiling, Mar 8", ["ann", "bo", "cy", "di"])
     expect pigging.crew(id) == []
     expect lease.di.send(Server.board.one(id)).card.mine?.answer == :can_come
 
@@ -156,7 +162,8 @@ test "whoever can't come still can't, unless the day moves too" with scenarios {
 
     wanted = JobDetails { ..oiling.details_on(to_day), site: well }
     saving = pigging.changing(id, details => { details = wanted })
-    expect pigging.sam.send(saving) == wanted
+    expect mail_from(() => { expect pigging.sam.send(saving) == wanted })
+      == changed_to("Hot oiling, Mar {wanted.day.day}", ["ann", "bo", "cy"])
     expect pigging.card(id).posting.details == wanted
     expect lease.answers().has("Cy {answer} to watch")
     expect lease.history()
@@ -270,5 +277,47 @@ test "a form that was opened before the kind changed doesn't change it back"
     office.click("Save")
     expect pigging.card(id).posting.details
       == JobDetails { ..oiling.details_on("2027-03-08"), site: "Miller 8" }
+  })
+}
+
+test "the mail says that the kind was changed, and gives the job as it now is" with scenarios {
+  play(() => {
+    Lease { oiling, pat, id, .. } = Lease()
+    wanted = JobDetails { ..oiling.details_on("2027-03-09"), site: "Miller 8" }
+    since = checkpoint()
+    _ = mail_from(() => {
+      _ = pat.send(oiling.changing(id, details => { details = wanted }))
+    })
+
+    lines = last_as_reply(since.outgoing_calls("MAIL cy@example.com")).body.lines()
+    expect lines[0] == "Hot oiling at Miller 8, Mar 9, 2027, 7:30 AM."
+    expect lines[2].starts_with("Pat changed the kind of job.")
+    expect lines.has("https://app.example/jobs/{id}")
+  })
+}
+
+test "a volunteer who has left training isn't mailed" with scenarios {
+  play(() => {
+    Lease { team, oiling, cy, id, .. } = Lease()
+    oiling.volunteer(cy, id)
+    team.admin.send(Server.people.set_role(id_of(team.admin, "Cy"), :senior))
+    expect mail_from(() => oiling.adopt(id)) == changed_to("Hot oiling, Mar 8", ["ann", "bo"])
+  })
+}
+
+test "mail that was held up gives the present kind, and is dropped if the job is off"
+    with scenarios {
+  play(() => {
+    Lease { pigging, oiling, id, .. } = Lease()
+    (swabbing, is_off) = (pigging.add_kind("Swabbing"), each(false, true))
+    sent = mail_after_outage(() => {
+      swabbing.adopt(id)
+      oiling.adopt(id)
+      swabbing.remove_kind()
+      if is_off { oiling.sam.send(Server.jobs.call_off(oiling.posting(id))) }
+    })
+
+    readers: List<Str> = if is_off { [] } else { ["ann", "ann", "bo", "bo", "cy", "cy", "di"] }
+    expect sent == changed_to("Hot oiling, Mar 8", readers)
   })
 }

@@ -20,6 +20,7 @@ import ./state { database, State }
 pub type News =
   | posted
   | changed
+  | kind_changed
   | called_off
   | confirmed(Place)
   | released
@@ -83,12 +84,14 @@ pub fn tell_verdict(
   tell(db, edit tx, trainee_id, none, :judged(kind_id, place, verdict))
 }
 
-// Tells every trainee who still has something to learn from this kind of job.
+// Tells every trainee who still has something to learn from this kind of job. A change of kind is
+// also news to a volunteer who has finished the new one, and so won't be proposed.
 pub fn tell_learners(db: State, edit tx: Tx, job_id: Str, job: Job, news: News) {
   for id in db.trainees.all().keys() {
-    is_learning = db.trainees.get(id)?.is_active == true
-      and standings.progress_of(db, id, job.kind_id).next_place() is not none
-    if is_learning { tell(db, edit tx, id, job_id, news) }
+    is_concerned = db.trainees.get(id)?.is_active == true
+      and (standings.progress_of(db, id, job.kind_id).next_place() is not none
+        or (news is :kind_changed and job.volunteers.has(id)))
+    if is_concerned { tell(db, edit tx, id, job_id, news) }
   }
 }
 
@@ -109,7 +112,7 @@ fn Notice.job(self, db: State) -> Job {
 
 fn Notice.is_still_true(self, db: State) -> Bool {
   match @news {
-    :posted | :changed => @job(db).status is :open
+    :posted | :changed | :kind_changed => @job(db).status is :open
     :called_off => true
     :confirmed(place) => @job(db).status is :open and @job(db).crew.holder(place) == @person_id
     :released => @job(db).crew.place_of(@person_id) is none
@@ -148,6 +151,10 @@ fn wording(news: News, sender: Str) -> (Text, Text) {
     :posted => ("New job", "If you can come, put your name down.")
     :changed =>
       ("Changed", "{sender} changed its day, time or well. Check that your answer still stands.")
+    :kind_changed => (
+      "Changed",
+      "{sender} changed the kind of job. Check its day, time and well too, and that your answer still stands.",
+    )
     :called_off => ("Called off", "{sender} called it off. You keep your place in line.")
     :confirmed(place) => (
       "You're to {place.name}",

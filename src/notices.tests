@@ -26,7 +26,7 @@ pub fn mail_from(step: fn()) -> List<Text> {
 }
 
 // Who is mailed in the end, if the relay is down during `step`.
-fn mail_after_outage(step: fn()) -> List<Text> {
+pub fn mail_after_outage(step: fn()) -> List<Text> {
   mail_from(() => {
     set_peer("smtp", :down, optional: true)
     step()
@@ -201,6 +201,7 @@ test "every kind of news is sent just if its reader could open the job by then" 
     news: News = each(
       :posted,
       :changed,
+      :kind_changed,
       :called_off,
       :confirmed(:watch),
       :released,
@@ -226,6 +227,7 @@ test "every kind of news is sent just if its reader could open the job by then" 
       match news {
         :posted => _ = field.post("2027-03-11")
         :changed => field.move(id, "2027-03-11")
+        :kind_changed => field.add_kind("Hot oiling").adopt(id)
         :called_off => field.sam.send(Server.jobs.call_off(field.posting(id)))
         :confirmed(_) => field.confirm(id)
         :released => field.sam.send(field.releasing(id, ann_id))
