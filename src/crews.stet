@@ -1,5 +1,6 @@
 // A senior confirms the crew that the app proposes, or releases someone who can't come.
 import calls { Seen }
+import time { Date }
 import server/backend { ServerZone, Staff, Tx }
 import /share/places { Place }
 import ./access
@@ -9,7 +10,7 @@ import ./fairness
 import ./history
 import ./jobs { Posting }
 import ./late_jobs
-import ./model/job { Job }
+import ./model/job { Crew, Job }
 import ./notices
 import ./standings
 import ./state { State }
@@ -54,11 +55,7 @@ export mutation confirm(
     fail calls.invalid("No volunteer is ready for an empty place.")
   }
 
-  if late_jobs.held_up(db, saved, lineup.proposed, today) is some(held) {
-    fail calls.invalid(
-      "{name_of(db, held.trainee_id)} may be next, depending on how the job of {calendar.written(held.day)} went. Record it, move it or call it off first."
-    )
-  }
+  check_not_held_up(db, saved, lineup.proposed, today)
 
   filled = Job { ..copy saved, crew: standings.proposed_crew(db, saved) }
   db.jobs.put(id, copy filled)
@@ -67,6 +64,37 @@ export mutation confirm(
     history.add(edit db, edit tx, id, :confirmed(place, trainee_id))
     notices.tell(db, edit tx, trainee_id, id, :confirmed(place))
   }
+}
+
+fn check_not_held_up(db: State, job: Job, proposed: [(Place, Text)], today: Date) {
+  if late_jobs.held_up(db, job, proposed, today) is some(held) {
+    fail calls.invalid(
+      "{name_of(db, held.trainee_id)} may be next, depending on how the job of {calendar.written(held.day)} went. Record it, move it or call it off first."
+    )
+  }
+}
+
+// `job` has its new kind, which isn't saved yet. Its crew were chosen from the old kind's lines, so
+// they can only stay if they could be confirmed in the same places from the new one's.
+pub fn check_fits_new_kind(db: State, job: Job, today: Date) {
+  (members, kind) = (job.crew.members(), db.kind_of(job).name)
+  afresh = standings.proposed_crew(db, Job { ..job, crew: Crew {} })
+  misfits = members.filter(((place, id)) => afresh.holder(place) != id)
+  if not misfits.is_empty() {
+    parts = misfits.map(((place, id)) => "{name_of(db, id)} to {place.name}").join(" or ")
+    fail calls.invalid(
+      "At {kind}, the app wouldn't propose {parts}. Release them first, or call the job off."
+    )
+  }
+
+  // Once the job's day has passed, the turn that makes someone ready may have come after it.
+  for (_, id) in members {
+    if standings.progress_of(db, id, job.kind_id).waiting_since(job.plan.day) > job.plan.day {
+      fail calls.invalid("{name_of(db, id)}'s logbook has a turn at {kind} after this job's day.")
+    }
+  }
+
+  check_not_held_up(db, job, members, today)
 }
 
 // For someone who has told the senior that they can't come. They may put their name down again.

@@ -4,6 +4,7 @@ import time { Date, TimeOfDay }
 import server/backend { ServerZone, Staff, Tx }
 import ./access
 import ./calendar
+import ./crews
 import ./history
 import ./model/job { Job, Plan, Site }
 import ./model/kind { Notes }
@@ -62,8 +63,10 @@ export mutation change(
   wanted = details.over(JobDetails(saved))
   (plan, today) = (wanted.plan(), calendar.today(zone, tx.now))
   if plan != saved.plan { change_plan(edit db, edit tx, id, plan, today) }
+
+  // This comes second, so that a leaver whom a move releases doesn't stand in its way.
   if wanted.kind_id != saved.kind_id {
-    change_kind(edit db, edit tx, id, wanted.kind_id)
+    change_kind(edit db, edit tx, id, wanted.kind_id, today)
     notices.tell_learners(db, edit tx, id, access.open_job(db, id), :kind_changed)
   } else if plan != (Plan { ..saved.plan, notes: plan.notes }) {
     notices.tell_learners(db, edit tx, id, access.open_job(db, id), :changed)
@@ -96,11 +99,11 @@ fn change_plan(edit db: State, edit tx: Tx, id: Str, plan: Plan, today: Date) {
   }
 }
 
-fn change_kind(edit db: State, edit tx: Tx, id: Str, kind_id: Str) {
+fn change_kind(edit db: State, edit tx: Tx, id: Str, kind_id: Str, today: Date) {
   check_kind(db, kind_id)
   saved = access.open_job(db, id)
   changed = Job { ..copy saved, kind_id }
-  if not changed.crew.members().is_empty() { fail calls.invalid("Release its crew first.") }
+  crews.check_fits_new_kind(db, changed, today)
 
   history.add(edit db, edit tx, id, :kind_changed(db.kind_of(saved).name, db.kind_of(changed).name))
   db.jobs.put(id, changed)

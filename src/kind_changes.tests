@@ -1,5 +1,6 @@
 // Scenes in which a senior corrects the kind of a posted job.
 import calls { Seen }
+import tasks
 import test_tabs { BrowserTab, css }
 import time { TimeOfDay }
 import server/scenarios { TestClient, checkpoint, last_as_reply, wait }
@@ -319,5 +320,161 @@ test "mail that was held up gives the present kind, and is dropped if the job is
 
     readers: List<Str> = if is_off { [] } else { ["ann", "ann", "bo", "bo", "cy", "cy", "di"] }
     expect sent == changed_to("Hot oiling, Mar 8", readers)
+  })
+}
+
+// ## A job that has a crew
+
+fn Field.post_with_crew(self, on_day: Str, volunteers: [TestClient]) -> Text {
+  id = @post(on_day)
+  for trainee in volunteers { @volunteer(trainee, id) }
+  @confirm(id)
+  id
+}
+
+// Tries to make a job one of Hot oiling at another well, and returns why that was refused.
+fn Lease.refusal(self, job_id: Str) -> Text {
+  before = @pat.send(Server.board.one(job_id))
+  saving = @oiling.changing(job_id, details => {
+    details.kind_id = @oiling.kind_id
+    details.site = "Miller 8"
+  })
+
+  var message = ""
+  expect mail_from(() => {
+    _ = @pat.send(saving) catch e { message = e.message }
+  }) == []
+
+  expect @pat.send(Server.board.one(job_id)) == before
+  message
+}
+
+fn would_not_propose(parts: Str) -> Text {
+  "At Hot oiling, the app wouldn't propose {parts}. Release them first, or call the job off."
+}
+
+test "a crew that would be proposed at the new kind keeps its places there" with scenarios {
+  play(() => {
+    lease = Lease()
+    Lease { pigging, oiling, .. } = lease
+    id = pigging.post_with_crew("2027-03-01", [lease.cy, lease.di])
+    expect mail_from(() => oiling.adopt(id))
+      == changed_to("Hot oiling, Mar 1", ["ann", "bo", "cy", "di"])
+    expect oiling.crew(id) == ["Cy confirmed to watch"]
+
+    // He's now free for another job of the old kind, and not for one of the new.
+    other_id = oiling.post("2027-03-09")
+    for job_id in [copy lease.id, copy other_id] { pigging.volunteer(lease.cy, job_id) }
+    expect pigging.crew(lease.id) == ["Cy proposed to watch"] and oiling.crew(other_id) == []
+
+    oiling.record(id)
+    expect oiling.waits().has("Cy 0 to help") and pigging.waits().has("Cy 365 to watch")
+  })
+}
+
+test "a crew that's at other steps of the new kind has to be released first"
+    with scenarios, test_tabs {
+  play(() => {
+    lease = Lease()
+    Lease { team, pigging, oiling, .. } = lease
+    id = pigging.post_with_crew("2027-03-09", [team.ann, team.bo, lease.cy])
+    expect lease.refusal(id) == would_not_propose("Bo to watch or Ann to help")
+    pigging.sam.send(pigging.releasing(id, team.bo_id))
+
+    office = open_form(lease.pat, id)
+    office.type("Kind of job", "Hot oiling")
+    office.click("Save")
+    expect office.is_visible(would_not_propose("Ann to help"))
+
+    pigging.sam.send(pigging.releasing(id, team.ann_id))
+    office.click("Save")
+    expect office.texts(css("h1")) == ["Hot oiling"] and oiling.crew(id) == ["Cy proposed to watch"]
+  })
+}
+
+test "a place isn't carried past a longer wait, or by someone who has finished or has another"
+    with scenarios {
+  play(() => {
+    lease = Lease()
+    Lease { team, pigging, oiling, cy, .. } = lease
+    why = each("wait", "finished", "another")
+    (holder, name) = if why == "finished" { (copy lease.di, "Di") } else { (copy cy, "Cy") }
+    id = pigging.post_with_crew("2027-03-09", [holder])
+    if why == "wait" { pigging.volunteer(team.ann, id) }
+    if why == "another" { _ = oiling.post_with_crew("2027-03-10", [cy]) }
+    expect lease.refusal(id) == would_not_propose("{name} to watch")
+  })
+}
+
+test "a leaver on the crew stops the change, unless the same save moves the job" with scenarios {
+  play(() => {
+    lease = Lease()
+    Lease { team, pigging, oiling, cy, .. } = lease
+    id = pigging.post_with_crew("2027-03-01", [cy])
+    if each(false, true) { _ = oiling.post_with_crew("2027-03-01", [cy]) }
+    team.admin.send(Server.people.set_disabled(id_of(team.admin, "Cy"), true))
+    expect lease.refusal(id) == would_not_propose("Cy to watch")
+
+    saving = oiling.changing(id, details => { details = oiling.details_on("2027-03-09") })
+    expect mail_from(() => { _ = lease.pat.send(saving) })
+      == changed_to("Hot oiling, Mar 9", ["ann", "bo"])
+        + ["sam: A place is free: Hot oiling, Mar 9, 2027"]
+    expect oiling.crew(id) == []
+  })
+}
+
+test "a late job can't be made one at which someone helped before they had watched" with scenarios {
+  play(() => {
+    lease = Lease()
+    Lease { team, pigging, oiling, .. } = lease
+    id = pigging.post_with_crew("2027-03-01", [team.ann])
+    wait(48h)
+    oiling.sam.send(oiling.entering(team.ann_id, :watch, "2027-03-02"))
+    expect lease.refusal(id) == "Ann's logbook has a turn at Hot oiling after this job's day."
+
+    oiling.sam.send(oiling.striking(team.ann_id, :watch))
+    oiling.sam.send(oiling.entering(team.ann_id, :watch, "2027-03-01"))
+    oiling.adopt(id)
+    oiling.record(id)
+    expect oiling.waits().has("Ann 2 to lead")
+  })
+}
+
+test "a place isn't carried past someone whose last job hasn't been recorded" with scenarios {
+  play(() => {
+    lease = Lease()
+    Lease { team, pigging, oiling, .. } = lease
+    late_id = oiling.post_with_crew("2027-03-01", [team.ann])
+    id = pigging.post_with_crew("2027-03-09", [lease.cy])
+    pigging.volunteer(team.ann, id)
+    wait(24h)
+    expect lease.refusal(id).starts_with("Ann may be next, depending on how the job of Mar 1")
+
+    oiling.record(late_id)
+    oiling.adopt(id)
+    expect oiling.crew(id) == ["Cy confirmed to watch", "Ann proposed to help"]
+  })
+}
+
+test "of a confirmation and a change of kind that arrive together, just one is accepted"
+    with scenarios {
+  play(() => {
+    Lease { team, pigging, oiling, pat, id, .. } = Lease()
+    pigging.volunteer(team.ann, id)
+    confirming = Server.crews.confirm(pigging.lineup(id))
+    changing = pigging.changing(id, details => { details.kind_id = oiling.kind_id })
+    simulate(only: [], () => {
+      replies = tasks.map_index(2, i => {
+        if i == 0 {
+          pigging.sam.post_call(confirming).status()
+        } else {
+          pat.post_call(changing).status()
+        }
+      })
+
+      expect replies.count(status => status == 200) == 1 and replies.all(status => status < 500)
+      expect pigging.crew(id)
+        == [if replies[0] == 200 { "Ann confirmed to help" } else { "Ann proposed to watch" }]
+    })
   })
 }
