@@ -145,6 +145,22 @@ test "a volunteer who has finished the new kind stays down, but isn't proposed" 
   })
 }
 
+test "a volunteer who has finished the new kind can still take their name off"
+    with scenarios, test_tabs {
+  play(() => {
+    Lease { pigging, oiling, di, id, .. } = Lease()
+    pigging.volunteer(di, id)
+    oiling.adopt(id)
+    truck = di.open_tab("/jobs/{id}")
+    expect truck.is_visible("You've led this kind of job, so its places are for others now.")
+    expect truck.texts(css("main button")) == ["I can't come"]
+    truck.click("I can't come")
+    expect truck.count(css("main button")) == 0
+    pigging.adopt(id)
+    expect pigging.crew(id) == []
+  })
+}
+
 test "whoever can't come still can't, unless the day moves too" with scenarios {
   play(() => {
     lease = Lease()

@@ -30,7 +30,8 @@ pub view AnswerBar(card: JobCard, mine: MyPart) {
         </span>
       }
     </p>
-    if mine.outlook is not :finished {
+    // Someone who has finished can't put their name down, but may have it down already.
+    if mine.outlook is not :finished or mine.answer is :can_come {
       <div class="row">
         if mine.answer is not :can_come {
           <button
