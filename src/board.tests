@@ -21,9 +21,9 @@ type Who = Int where 0 <= it < 4
 type Trade = Int where 0 <= it < 2  // a kind of job
 type Days = Int where 0 <= it < 3   // These are few, so that ties are common.
 
-// There are always three open jobs, two of them of one kind. One that's closed is replaced.
+// There are always three open jobs. One that's closed is replaced by another of its kind.
 type Which = Int where 0 <= it < 3
-const trade_of: List<Int> = [0, 0, 1]
+const first_trades: List<Int> = [0, 0, 1]
 
 type Move =
   | volunteer(Who, Which)
@@ -32,6 +32,7 @@ type Move =
   | release(Who, Which)
   | record(Which, missed_by: Who, unpassed: Who)
   | move(Which, ahead: Days)
+  | change_kind(Which, ahead: Days?)  // to the other kind, and perhaps to another day
   | call_off(Which)
   | enter_turn(Who, Trade, ago: Days, is_passed: Bool)
   | strike_turn(Who, Trade)
@@ -51,6 +52,7 @@ data Model {
   today: Int = 0,
   learners: List<Learner> = List.filled(4, Learner {}),
   chances: List<Chance> = List.filled(3, Chance {}),
+  trade_of: List<Int> = first_trades,
 }
 
 fn Model.since(self, who: Int, trade: Int) -> Int {
@@ -68,7 +70,7 @@ fn Model.tries(self, who: Int, trade: Int) -> Int {
 }
 
 fn Model.has_place(self, who: Int, trade: Int) -> Bool {
-  [0, 1, 2].any(which => trade_of[which] == trade and @chances[which].crew.has(some(who)))
+  [0, 1, 2].any(which => @trade_of[which] == trade and @chances[which].crew.has(some(who)))
 }
 
 fn Model.line(self, trade: Int, step: Int) -> List<Int> {
@@ -78,7 +80,7 @@ fn Model.line(self, trade: Int, step: Int) -> List<Int> {
 }
 
 fn Model.pick(self, which: Int, step: Int) -> Int? {
-  (chance, trade) = (@chances[which], trade_of[which])
+  (chance, trade) = (@chances[which], @trade_of[which])
   if chance.crew[step] is not none or chance.day < @today { return chance.crew[step] }
   @line(trade, step).first_where(who => chance.names_down.has(who) and not @has_place(who, trade))
 }
@@ -126,14 +128,14 @@ fn wait_text(name: Str, verb: Str, turn_number: Int, days: Int, has_place: Bool)
 }
 
 // Whether someone who is proposed would lose out, had a job whose day has passed been recorded.
-fn Model.hangs_on_late_record(self, which: Int) -> Bool {
+fn Model.hangs_on_late_record(self, which: Int, steps: [Int] = [0, 1, 2]) -> Bool {
   for late in 0..3 {
     if @chances[late].day >= @today { continue }
     for missed_by in 0..4 {
       for unpassed in 0..4 {
         var recorded = copy self
         recorded.make(:record(late, missed_by, unpassed))
-        for step in 0..3 {
+        for step in steps {
           if @pick(which, step) is some(who) and recorded.pick(which, step) != who { return true }
         }
       }
@@ -143,10 +145,24 @@ fn Model.hangs_on_late_record(self, which: Int) -> Bool {
   false
 }
 
+// Whether its crew could be confirmed in the same places, had it been posted as the other kind.
+fn Model.crew_fits_other_kind(self, which: Int) -> Bool {
+  (chance, trade) = (@chances[which], 1 - @trade_of[which])
+  var reposted = copy self
+  reposted.trade_of[which] = trade
+  reposted.chances[which] = Chance { day: @today, names_down: chance.names_down }
+  [0, 1, 2].all(step => {
+    who = chance.crew[step] else return true
+    reposted.pick(which, step) == who
+      and not reposted.hangs_on_late_record(which, steps: [step])
+      and @learners[who].turns[trade].all(turn => turn.day <= chance.day)
+  })
+}
+
 fn Model.allows(self, move: Move) -> Bool {
   match move {
     :volunteer(who, which) => @allows(:decline(who, which))
-      and (@step(who, trade_of[which]) < 3 or @chances[which].names_down.has(who))
+      and (@step(who, @trade_of[which]) < 3 or @chances[which].names_down.has(who))
     :decline(who, which) => @chances[which].day >= @today and not @learners[who].has_left
     :confirm(which) => [0, 1, 2].any(step => @pick(which, step) != @chances[which].crew[step])
       and not @hangs_on_late_record(which)
@@ -164,6 +180,11 @@ fn Model.allows(self, move: Move) -> Bool {
       or @learners[who].turns.all(turns => turns.all(turn => @today - ago <= turn.day))
     :strike_turn(who, trade) | :change_verdict(who, trade) =>
       not @has_place(who, trade) and not @learners[who].turns[trade].is_empty()
+    :change_kind(which, ahead) => {
+      var moved = copy self
+      if ahead is some(days) { moved.make(:move(which, days)) }
+      moved.crew_fits_other_kind(which)
+    }
     :move(_, _) | :call_off(_) | :leave_or_return(_) | :next_day => true
   }
 }
@@ -177,7 +198,7 @@ fn Model.make(edit self, move: Move) {
       for holder in copy @chances[which].crew {
         if holder is some(who) and who != missed_by {
           turn = Taken { day: @chances[which].day, is_passed: who != unpassed }
-          @learners[who].turns[trade_of[which]].push(turn)
+          @learners[who].turns[@trade_of[which]].push(turn)
         }
       }
 
@@ -186,6 +207,10 @@ fn Model.make(edit self, move: Move) {
     :move(which, ahead) => {
       if @chances[which].day != @today + ahead { @drop_leavers(which) }
       @chances[which].day = @today + ahead
+    }
+    :change_kind(which, ahead) => {
+      if ahead is some(days) { @make(:move(which, days)) }
+      @trade_of[which] = 1 - @trade_of[which]
     }
     :call_off(which) => @chances[which] = Chance { day: @today }
     :enter_turn(who, trade, ago, is_passed) =>
@@ -240,7 +265,7 @@ fn Season.new() -> Season {
     fields: copy fields,
     trainees: everyone.map(it => it.0),
     trainee_ids: everyone.map(it => it.1),
-    job_ids: trade_of.map(trade => fields[trade].post(date_of(0))),
+    job_ids: first_trades.map(trade => fields[trade].post(date_of(0))),
   }
 }
 
@@ -275,6 +300,13 @@ fn Season.send(edit self, move: Move) {
       @replace(which)
     }
     :move(which, ahead) => field.move(@job_ids[which], date_of(today + ahead))
+    :change_kind(which, ahead) => {
+      kind_id = @fields[1 - @model.trade_of[which]].kind_id
+      _ = field.sam.send(field.changing(@job_ids[which], details => {
+        details.kind_id = kind_id
+        if ahead is some(days) { details.day = day(date_of(today + days)) }
+      }))
+    }
     :call_off(which) => {
       field.sam.send(Server.jobs.call_off(field.posting(@job_ids[which])))
       @replace(which)
@@ -324,7 +356,7 @@ fn Season.sign_in_again(edit self) {
 }
 
 fn Season.replace(edit self, which: Int) {
-  @job_ids[which] = @fields[trade_of[which]].post(date_of(@model.today))
+  @job_ids[which] = @fields[@model.trade_of[which]].post(date_of(@model.today))
 }
 
 fn Season.make(edit self, move: Move) {
@@ -455,6 +487,33 @@ test "whoever is passed over for a place on a later day is pointed out, and nobo
     for which in 0..2 { season.make(:move(which, days[which])) }
     for move in then { season.make(move) }
     season.make(:confirm(1))
+  })
+}
+
+// Nor does it often change the kind of a job that has a crew, with another crew in its way.
+test "a crew stays through a change of kind just when it could be confirmed at the new one" (
+  pasts: [Past; 4],
+  skips: [[Bool; 4]; 2],
+  is_late: Bool,
+  between: [Move; 2],
+  days: [Days?; 2],
+) with scenarios {
+  set_time_limit(2m)
+  play(() => {
+    var season = Season()
+    season.copy_in(pasts)
+    for index, which in [0, 2] {
+      for who in 0..4 {
+        if not skips[index][who] { season.make(:volunteer(who, which)) }
+      }
+
+      season.make(:confirm(which))
+    }
+
+    if is_late { season.make(:next_day) }
+    for move in between { season.make(move) }
+    for index, which in [0, 2] { season.make(:change_kind(which, days[index])) }
+    for which in [0, 2] { season.make(:record(which, missed_by: 0, unpassed: 1)) }
   })
 }
 
