@@ -12,6 +12,7 @@ import ./jobs { Posting }
 import ./late_jobs
 import ./model/job { Crew, Job }
 import ./notices
+import ./roster { has_left }
 import ./standings
 import ./state { State }
 import ./validity
@@ -76,8 +77,28 @@ fn check_not_held_up(db: State, job: Job, proposed: [(Place, Text)], today: Date
 
 // `job` has its new kind, which isn't saved yet. Its crew were chosen from the old kind's lines, so
 // they can only stay if they could be confirmed in the same places from the new one's.
-pub fn check_fits_new_kind(db: State, job: Job, today: Date) {
-  (members, kind) = (job.crew.members(), db.kind_of(job).name)
+pub fn check_fits_new_kind(db: State, job: Job, is_moved: Bool, today: Date) {
+  claim every place: Place {
+    if succeeds and job.crew.holder(place) is some(id) and not (is_moved and has_left(db, id)) {
+      fairness.is_first_in_line(db, job, place, id)
+    }
+  }
+
+  claim every place: Place {
+    if succeeds and job.crew.holder(place) is some(id) and not (is_moved and has_left(db, id)) {
+      standings.progress_of(db, id, job.kind_id).next_place() == place
+    }
+  }
+
+  claim every id: Text {
+    if succeeds and job.crew.place_of(id) is not none and not (is_moved and has_left(db, id)) {
+      standings.is_on_no_open_job(db, id, job.kind_id)
+    }
+  }
+
+  // A move is about to release the crew's leavers, so they don't stand in the way.
+  members = job.crew.members().filter(((_, id)) => not (is_moved and has_left(db, id)))
+  kind = db.kind_of(job).name
   afresh = standings.proposed_crew(db, Job { ..job, crew: Crew {} })
   misfits = members.filter(((place, id)) => afresh.holder(place) != id)
   if not misfits.is_empty() {

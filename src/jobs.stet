@@ -2,6 +2,7 @@
 import calls { Edit, Seen }
 import time { Date, TimeOfDay }
 import server/backend { ServerZone, Staff, Tx }
+import /share/places { Place }
 import ./access
 import ./calendar
 import ./crews
@@ -10,6 +11,7 @@ import ./model/job { Job, Plan, Site }
 import ./model/kind { Notes }
 import ./notices
 import ./roster
+import ./standings
 import ./state { State }
 import ./validity
 
@@ -59,54 +61,79 @@ export mutation change(
   id: Text,
   details: Edit<JobDetails>,
 ) -> JobDetails {
-  saved = access.open_job(db, id)
-  wanted = details.over(JobDetails(saved))
-  (plan, today) = (wanted.plan(), calendar.today(zone, tx.now))
-  if plan != saved.plan { change_plan(edit db, edit tx, id, plan, today) }
-
-  // This comes second, so that a leaver whom a move releases doesn't stand in its way.
-  if wanted.kind_id != saved.kind_id {
-    change_kind(edit db, edit tx, id, wanted.kind_id, today)
-    notices.tell_learners(db, edit tx, id, access.open_job(db, id), :kind_changed)
-  } else if plan != (Plan { ..saved.plan, notes: plan.notes }) {
-    notices.tell_learners(db, edit tx, id, access.open_job(db, id), :changed)
+  // A save that's accepted takes effect as a whole, and only a move touches the answers or crew.
+  claim if succeeds {
+    (old db).jobs.row(id) is some(was)
+      and db.jobs.row(id) is some(now)
+      and now.kind_id == result.kind_id
+      and now.plan == result.plan()
+      and (now.plan.day != was.plan.day
+        or now == Job { ..was, kind_id: now.kind_id, plan: now.plan })
   }
 
-  wanted
-}
-
-fn change_plan(edit db: State, edit tx: Tx, id: Str, plan: Plan, today: Date) {
   saved = access.open_job(db, id)
-  var changed = Job { ..saved, plan }
-  if plan.day == saved.plan.day {
-    history.add(edit db, edit tx, id, :edited)
-  } else {
+  wanted = details.over(JobDetails(saved))
+  if wanted == JobDetails(saved) { return wanted }
+
+  (plan, today) = (wanted.plan(), calendar.today(zone, tx.now))
+  (is_moved, is_new_kind) = (plan.day != saved.plan.day, wanted.kind_id != saved.kind_id)
+  var changed = Job { ..saved, kind_id: wanted.kind_id, plan }
+  if is_moved {
     check_day(plan.day, today)
     changed.declined = []  // Those who couldn't come on the old day are asked again.
+  }
+
+  if is_new_kind {
+    check_kind(db, changed.kind_id)
+    crews.check_fits_new_kind(db, changed, is_moved, today)
+    (from, to) = (db.kind_of(saved).name, db.kind_of(changed).name)
+    history.add(edit db, edit tx, id, :kind_changed(from, to))
+  }
+
+  if is_moved {
     history.add(edit db, edit tx, id, :moved(saved.plan.day, plan.day))
+  } else if plan != saved.plan {
+    history.add(edit db, edit tx, id, :edited)
   }
 
   db.jobs.put(id, changed)
-  if plan.day != saved.plan.day { roster.release_leavers(edit db, edit tx, id, changed) }
+  if is_moved { roster.release_leavers(edit db, edit tx, id, changed) }
 
-  // Only this job has changed, and its crew can only have shrunk, so the rows are still valid.
+  // Only this job has changed. Its crew has lost at most its leavers, and the rest fit any new
+  // kind, so the rules hold and the rows are still valid.
   prove db.jobs.differs_only_at((old db).jobs, id)
   proof {
     if (old db).jobs.row(id) is some(was) and db.jobs.row(id) is some(now) {
+      prove every place: Place {
+        if now.crew.holder(place) is some(holder) {
+          was.crew.holder(place) == holder and not (is_moved and roster.has_left(old db, holder))
+        }
+      }
+
+      prove every other in was.volunteers {
+        now.volunteers.has(other)
+          or (was.crew.place_of(other) is not none and now.crew.place_of(other) is none)
+      }
+
+      prove every place: Place {
+        if is_new_kind and now.crew.holder(place) is some(holder) {
+          standings.progress_of(db, holder, now.kind_id).next_place() == place
+        }
+      }
+
       validity.filling_keeps_places_single(old db, db, id, was, now)
       prove if validity.crew_has_volunteered(was) { validity.crew_has_volunteered(now) }
     }
   }
-}
 
-fn change_kind(edit db: State, edit tx: Tx, id: Str, kind_id: Str, today: Date) {
-  check_kind(db, kind_id)
-  saved = access.open_job(db, id)
-  changed = Job { ..copy saved, kind_id }
-  crews.check_fits_new_kind(db, changed, today)
+  is_only_notes = plan == Plan { ..saved.plan, notes: plan.notes }
+  if is_new_kind {
+    notices.tell_learners(db, edit tx, id, changed, :kind_changed)
+  } else if not is_only_notes {
+    notices.tell_learners(db, edit tx, id, changed, :changed)
+  }
 
-  history.add(edit db, edit tx, id, :kind_changed(db.kind_of(saved).name, db.kind_of(changed).name))
-  db.jobs.put(id, changed)
+  wanted
 }
 
 export mutation call_off(_: Staff, edit db: State, edit tx: Tx, seen: Seen<Posting>) {

@@ -184,8 +184,8 @@ test "whoever can't come still can't, unless the day moves too" with scenarios {
     expect pigging.card(id).posting.details == wanted
     expect lease.answers().has("Cy {answer} to watch")
     expect lease.history()
-      == ["Sam changed the kind of job from Pigging to Hot oiling."]
-        + more_lines
+      == more_lines
+        + ["Sam changed the kind of job from Pigging to Hot oiling."]
         + ["Cy can't come.", "Sam posted the job."]
   })
 }

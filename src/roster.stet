@@ -76,7 +76,7 @@ fn release_if_gone(edit db: State, edit tx: Tx, job_id: Str, holder: Text?) {
   if holder is some(id) and has_left(db, id) { crews.take_off_crew(edit db, edit tx, job_id, id) }
 }
 
-fn has_left(db: State, id: Str) -> Bool { db.trainees.get(id)?.is_active == false }
+pub fn has_left(db: State, id: Str) -> Bool { db.trainees.get(id)?.is_active == false }
 
 // Whoever took them out of training may not know of the job, so its poster is told.
 fn tell_of_leaver(db: State, edit tx: Tx, job_id: Str, job: Job, trainee_id: Str) {
@@ -103,6 +103,7 @@ spec fn only_comes_off(before: State, after: State, trainee_id: Text) -> Bool {
     if after.jobs.row(id) is some(now) {
       before.jobs.row(id) is some(was)
         and now.status == was.status
+        and now.kind_id == was.kind_id
         and (now.crew == was.crew or now.crew == was.crew.without(trainee_id))
         and (validity.crew_has_volunteered(now) or not validity.crew_has_volunteered(was))
         and every other in was.volunteers {

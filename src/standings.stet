@@ -55,6 +55,12 @@ pub fn proposed_crew(db: State, job: Job) -> Crew {
     }
   }
 
+  claim every place: Place {
+    if job.crew.holder(place) is none and result.holder(place) is some(id) {
+      progress_of(db, id, job.kind_id).next_place() == place
+    }
+  }
+
   if job.status is not :open { return job.crew }
 
   Crew {
@@ -66,6 +72,7 @@ pub fn proposed_crew(db: State, job: Job) -> Crew {
 
 fn next_for(db: State, job: Job, place: Place) -> Text? {
   claim fairness.is_fair_choice(db, job, place, result)
+  claim if result is some(id) { progress_of(db, id, job.kind_id).next_place() == place }
 
   prove every id: Text { fairness.agrees(db, job, place, id) } by {
     fairness.standing_agrees(db, job, place, id)

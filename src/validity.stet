@@ -70,7 +70,8 @@ spec fn crews_are_apart(db: State, id: Text, other_id: Text) -> Bool {
   }
 }
 
-// A job's places can be given to anyone who is on no open job of its kind.
+// A job's places can be given, or carried to another kind, for anyone who is on no open job of that
+// kind.
 pub proof fn filling_keeps_places_single(
   before: State,
   after: State,
@@ -81,10 +82,11 @@ pub proof fn filling_keeps_places_single(
   require before.jobs.row(id) == was
     and after.jobs.row(id) == now
     and after.jobs.differs_only_at(before.jobs, id)
-  require was.status == now.status and was.kind_id == now.kind_id
+  require was.status == now.status
   require every trainee_id: Text {
-    if now.crew.place_of(trainee_id) is not none and was.crew.place_of(trainee_id) is none {
-      standings.is_on_no_open_job(before, trainee_id, was.kind_id)
+    is_new = was.crew.place_of(trainee_id) is none or was.kind_id != now.kind_id
+    if now.crew.place_of(trainee_id) is not none and is_new {
+      standings.is_on_no_open_job(before, trainee_id, now.kind_id)
     }
   }
 
