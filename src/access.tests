@@ -169,9 +169,10 @@ fn use_rare_routes(senior: TestClient, trainee: TestClient, name: Str, trainee_i
 
   oiling_id = senior.send(Server.kinds.add(KindDetails { name: "Oiling for {name}" }))
   oiling = Field { sam: copy senior, kind_id: oiling_id }
-  senior.send(Server.jobs.call_off(oiling.posting(oiling.post("2027-03-02"))))
+  off_id = tanks.post("2027-03-02")
+  oiling.adopt(off_id)
+  senior.send(Server.jobs.call_off(oiling.posting(off_id)))
   id = oiling.post("2027-03-01")
-  for kind in [field, oiling] { kind.adopt(id) }
   oiling.decline(trainee, id)
   oiling.volunteer(trainee, id)
   oiling.confirm(id)
