@@ -15,6 +15,7 @@ import ./recording { Outcome, Part, Report }
 import ./answers
 import ./corrections { Ruling, StepId }
 import ./logbooks { LoggedTurn }
+import ./lines
 
 // Sam is a senior, and `kind_id` is the kind of job that Sam posts, which starts as pigging.
 pub data Field { sam: TestClient, kind_id: Text }
@@ -51,6 +52,27 @@ pub fn set_up_watchers() -> (Team, TestClient, Text) {
   team.field.sam.send(team.field.entering(team.ann_id, :watch, "2026-04-01"))
   team.field.sam.send(team.field.entering(team.bo_id, :watch, "2026-05-01"))
   (team, cy, cy_id)
+}
+
+// The team, with Cy and Di, who started with them. The only turns are Di's, who has finished Hot
+// oiling.
+pub data Outfit {
+  team: Team,
+  pigging: Field,
+  oiling: Field,
+  pat: TestClient,
+  cy: TestClient,
+  di: TestClient,
+  cy_id: Text,
+  di_id: Text,
+}
+
+pub fn set_up_outfit() -> Outfit {
+  (team, (cy, cy_id), (di, di_id)) = (set_up_team(), invited("Cy"), invited("Di"))
+  (pigging, oiling) = (copy team.field, team.field.add_kind("Hot oiling"))
+  for id in [copy cy_id, copy di_id] { pigging.set_start(id, "2026-03-01") }
+  for place in Place.all { oiling.sam.send(oiling.entering(di_id, place, "2026-06-01")) }
+  Outfit { team, pigging, oiling, pat: signed_in("pat"), cy, di, cy_id, di_id }
 }
 
 // Ann and Bo volunteer for a new job, whose id this returns.
@@ -95,16 +117,30 @@ pub fn Field.judging(self, trainee_id: Str, place: Place, ruling: Ruling) -> Exp
   Server.corrections.change_verdict(@step(trainee_id, place), @turns(trainee_id), ruling)
 }
 
-pub fn Field.details_on(self, text: Str) -> JobDetails {
+pub fn Field.details_on(self, text: Str, at: Str = "07:30") -> JobDetails {
   JobDetails {
     kind_id: @kind_id,
     day: day(text),
-    time: TimeOfDay.of(7, 30, 0) else never,
+    time: TimeOfDay.parse(at) else never,
     site: "Miller 7",
   }
 }
 
-pub fn Field.post(self, on_day: Str) -> Text { @sam.send(Server.jobs.post(@details_on(on_day))) }
+pub fn Field.post(self, on_day: Str, at: Str = "07:30") -> Text {
+  @sam.send(Server.jobs.post(@details_on(on_day, at: at)))
+}
+
+pub fn Field.post_with_crew(
+  self,
+  on_day: Str,
+  volunteers: [TestClient],
+  at: Str = "07:30",
+) -> Text {
+  id = @post(on_day, at: at)
+  for trainee in volunteers { @volunteer(trainee, id) }
+  @confirm(id)
+  id
+}
 
 pub fn Field.card(self, job_id: Str) -> JobCard { @sam.send(Server.board.one(job_id)).card }
 pub fn Field.posting(self, job_id: Str) -> Seen<Posting> { Seen.of(@card(job_id).posting) }
@@ -153,6 +189,14 @@ pub fn Field.crew(self, job_id: Str) -> List<Text> {
   })
 }
 
+// The lines for this kind, as in ["Bo 365 to watch"].
+pub fn Field.waits(self) -> List<Text> {
+  shown = @sam.send(Server.lines.all()).first_where(it => it.kind.id == @kind_id) else never
+  shown.lines.flat_map(line => {
+    line.waiting.map(it => "{it.name} {it.days_waited} to {line.place.name}")
+  })
+}
+
 // The call that gives every part the same outcome.
 pub fn Field.recording(
   self,
@@ -168,9 +212,7 @@ pub fn Field.record(self, job_id: Str) { @sam.send(@recording(job_id)) }
 
 // Takes a job from its posting to its record, and returns its crew.
 pub fn Field.run_job(self, today: Str, volunteers: [TestClient]) -> List<Text> {
-  id = @post(today)
-  for trainee in volunteers { @volunteer(trainee, id) }
-  @confirm(id)
+  id = @post_with_crew(today, volunteers)
   @record(id)
   @crew(id)
 }

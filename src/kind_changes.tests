@@ -6,7 +6,7 @@ import time { TimeOfDay }
 import server/scenarios { TestClient, checkpoint, last_as_reply, wait }
 import /share/places { Place }
 import ./account { signed_in }
-import ./field { Field, Team, set_up_team }
+import ./field { Field, Outfit, Team, set_up_outfit }
 import ./main { play }
 import ./model/job { Site }
 import ./notices { mail_after_outage, mail_from }
@@ -32,14 +32,11 @@ data Lease {
 }
 
 fn Lease.new() -> Lease {
-  (team, (cy, cy_id), (di, di_id)) = (set_up_team(), invited("Cy"), invited("Di"))
-  (pigging, oiling) = (copy team.field, team.field.add_kind("Hot oiling"))
-  for id in [cy_id, copy di_id] { pigging.set_start(id, "2026-03-01") }
+  Outfit { team, pigging, oiling, pat, cy, di, .. } = set_up_outfit()
   pigging.sam.send(pigging.entering(team.ann_id, :watch, "2026-04-01"))
   oiling.sam.send(oiling.entering(team.bo_id, :watch, "2026-05-01"))
-  for place in Place.all { oiling.sam.send(oiling.entering(di_id, place, "2026-06-01")) }
   id = pigging.post("2027-03-08")
-  Lease { team, pigging, oiling, pat: signed_in("pat"), cy, di, id }
+  Lease { team, pigging, oiling, pat, cy, di, id }
 }
 
 // The job's history, newest first.
@@ -51,14 +48,6 @@ fn Lease.history(self) -> List<Text> {
 fn Lease.answers(self) -> List<Text> {
   @pigging.card(@id).slots.flat_map(slot => {
     slot.line.map(it => "{it.waiting.name} {it.answer.name} to {slot.place.name}")
-  })
-}
-
-// The lines for a kind, as in ["Bo 365 to watch"].
-fn Field.waits(self) -> List<Text> {
-  shown = @sam.send(Server.lines.all()).first_where(it => it.kind.id == @kind_id) else never
-  shown.lines.flat_map(line => {
-    line.waiting.map(it => "{it.name} {it.days_waited} to {line.place.name}")
   })
 }
 
@@ -340,13 +329,6 @@ test "mail that was held up gives the present kind, and is dropped if the job is
 }
 
 // ## A job that has a crew
-
-fn Field.post_with_crew(self, on_day: Str, volunteers: [TestClient]) -> Text {
-  id = @post(on_day)
-  for trainee in volunteers { @volunteer(trainee, id) }
-  @confirm(id)
-  id
-}
 
 // Tries to make a job one of Hot oiling at another well, and returns why that was refused.
 fn Lease.refusal(self, job_id: Str) -> Text {

@@ -1,0 +1,204 @@
+// Scenes with two jobs of one kind on one day, where the order of their starts matters.
+import tasks
+import test_tabs { css }
+import server/scenarios { wait }
+import ./field { Field, Outfit, set_up_outfit }
+import ./jobs { JobDetails }
+import ./main { play }
+import ./notices { mail_from }
+import ./recording { Outcome }
+import ./board
+import ./people
+import ./crews
+
+const today = "2027-03-01"
+
+// Ann is to watch at 7:30 AM, with Bo standing by, and he watches at 3:00 PM. That's recorded in
+// the evening, and this returns the id of the morning's job.
+fn Outfit.bo_watches_later(self, outcome: Outcome = :completed) -> Text {
+  morning_id = @pigging.post_with_crew(today, [@team.ann, @team.bo])
+  afternoon_id = @pigging.post_with_crew(today, [@team.bo], at: "15:00")
+  wait(9h)
+  @pigging.sam.send(@pigging.recording(afternoon_id, outcome: outcome, remark: "Keen"))
+  morning_id
+}
+
+fn Field.save(self, job_id: Str, wanted: JobDetails) {
+  _ = @sam.send(@changing(job_id, details => { details = wanted }))
+}
+
+// Returns why the save was refused, having seen that it changed nothing and mailed nobody.
+fn Field.refusal_of(self, job_id: Str, wanted: JobDetails) -> Text {
+  before = @sam.send(Server.board.one(job_id))
+  var message = ""
+  expect mail_from(() => {
+    @save(job_id, wanted) catch e { message = e.message }
+  }) == []
+
+  expect @sam.send(Server.board.one(job_id)) == before
+  message
+}
+
+const before_bos_turn = "This job would start before another at Pigging on which Bo has a turn."
+
+test "someone who watched in the afternoon isn't proposed to help that morning"
+    with scenarios, test_tabs {
+  play(() => {
+    outfit = set_up_outfit()
+    Outfit { team, pigging, .. } = outfit
+    id = outfit.bo_watches_later()
+    expect pigging.crew(id) == ["Ann confirmed to watch"]
+    expect pigging.confirm(id) fails e and e.message == "No volunteer is ready for an empty place."
+
+    office = pigging.sam.open_tab("/jobs/{id}")
+    expect office.texts(css(".place-help .line li div > *"))
+      == ["Bo", "Name is down, but has a turn on a later job"]
+    expect not office.is_visible("Confirm crew")
+    expect team.bo.open_tab("/jobs/{id}").texts(css(".action-bar p")) == [
+      "Your name is down, but you're passed over, since this job starts before another of this kind on which you have a turn.",
+    ]
+
+    next_id = pigging.post("2027-03-02", at: "06:00")
+    pigging.volunteer(team.bo, next_id)
+    expect pigging.crew(next_id) == ["Bo proposed to help"]
+  })
+}
+
+test "a turn that's entered by hand bars no job on its day, and the next volunteer has the place"
+    with scenarios, test_tabs {
+  play(() => {
+    outfit = set_up_outfit()
+    Outfit { pigging, cy, cy_id, .. } = outfit
+    id = outfit.bo_watches_later()
+    pigging.sam.send(pigging.entering(cy_id, :watch, today))
+    expect pigging.waits()[2..] == ["Bo 0 to help", "Cy 0 to help"]
+
+    truck = cy.open_tab("/jobs/{id}")
+    expect truck.is_visible("So far, you'd be first in line to help.")
+    truck.click("Put my name down")
+    expect truck.is_visible("You're proposed to help. A senior still has to confirm it.")
+    pigging.confirm(id)
+    pigging.record(id)
+    expect pigging.crew(id) == ["Ann completed to watch", "Cy completed to help"]
+    wait(24h)
+    expect pigging.waits() == ["Di 366 to watch", "Ann 1 to help", "Bo 1 to help", "Cy 1 to lead"]
+  })
+}
+
+test "any turn on a later job bars the earlier one, until it's struck" with scenarios {
+  play(() => {
+    outfit = set_up_outfit()
+    Outfit { team, pigging, .. } = outfit
+    id = outfit.bo_watches_later(outcome: :needs_another)
+    pigging.decline(team.ann, id)
+    expect pigging.crew(id) == []
+
+    pigging.sam.send(pigging.entering(team.bo_id, :watch, today))
+    expect pigging.crew(id) == []
+    for _ in 0..2 { pigging.sam.send(pigging.striking(team.bo_id, :watch)) }
+    expect pigging.crew(id) == ["Bo proposed to watch"]
+  })
+}
+
+test "nobody is told to wait for, or to make way for, someone who has a later turn"
+    with scenarios, test_tabs {
+  play(() => {
+    outfit = set_up_outfit()
+    Outfit { team, pigging, cy, cy_id, .. } = outfit
+    id = outfit.bo_watches_later()
+    _ = pigging.post_with_crew("2027-03-08", [team.bo])
+    expect pigging.card(id).held_back == []
+
+    // Bo is ahead of Cy, and hasn't answered for this one.
+    noon_id = pigging.post(today, at: "12:00")
+    pigging.sam.send(pigging.entering(cy_id, :watch, today))
+    pigging.volunteer(cy, noon_id)
+    held_id = pigging.sam.send(Server.board.open_jobs())[2].posting.id
+    pigging.decline(team.bo, held_id)
+    office = pigging.sam.open_tab("/jobs/{noon_id}")
+    expect office.is_visible("Everyone further up these lines has answered, or has another job.")
+    expect office.texts(css(".place-help .line small")) == ["Has a turn on a later job", "Can come"]
+    expect team.bo.open_tab("/jobs/{noon_id}").texts(css(".action-bar p")) == [
+      "You'd be passed over, since this job starts before another of this kind on which you have a turn.",
+    ]
+  })
+}
+
+test "a job can't be changed to start before the one that made its crew ready" with scenarios {
+  play(() => {
+    Outfit { team, pigging, .. } = set_up_outfit()
+    _ = pigging.run_job(today, [team.bo])
+    id = pigging.post_with_crew(today, [team.bo], at: "15:00")
+    (too_early, refusal) = (
+      pigging.details_on(today, at: "06:00"),
+      "{before_bos_turn} Release them first, or call the job off.",
+    )
+
+    for allowed in [pigging.details_on(today), pigging.details_on("2027-03-02", at: "06:00")] {
+      expect pigging.refusal_of(id, too_early) == refusal
+      pigging.save(id, allowed)
+      expect pigging.crew(id) == ["Bo confirmed to help"]
+    }
+
+    expect pigging.refusal_of(id, too_early) == refusal
+    pigging.sam.send(pigging.releasing(id, team.bo_id))
+    pigging.save(id, too_early)
+  })
+}
+
+test "a job can't be made one of a kind that its crew only watched later that day" with scenarios {
+  play(() => {
+    Outfit { team, pigging, oiling, .. } = set_up_outfit()
+    (helps_at, watches_at) = each(("07:30", "15:00"), ("15:00", "07:30"))
+    oiling.sam.send(oiling.entering(team.bo_id, :watch, "2026-05-01"))
+    id = oiling.post_with_crew(today, [team.bo], at: helps_at)
+    pigging.record(pigging.post_with_crew(today, [team.bo], at: watches_at))
+    wait(24h)
+
+    wanted = pigging.details_on(today, at: helps_at)
+    if helps_at < watches_at {
+      expect pigging.refusal_of(id, wanted).starts_with(before_bos_turn)
+    } else {
+      pigging.save(id, wanted)
+      pigging.record(id)
+      expect pigging.waits().has("Bo 1 to lead")
+    }
+  })
+}
+
+test "a leaver's later turn doesn't stop a save that moves the job and so releases them"
+    with scenarios {
+  play(() => {
+    Outfit { team, pigging, oiling, .. } = set_up_outfit()
+    id = oiling.post_with_crew(today, [team.bo])
+    wait(24h)
+    pigging.record(pigging.post_with_crew("2027-03-02", [team.bo], at: "15:00"))
+    pigging.sam.send(Server.people.set_disabled(team.bo_id, true))
+    pigging.save(id, pigging.details_on("2027-03-02"))
+    expect pigging.crew(id) == []
+  })
+}
+
+test "of a confirmation and an earlier start that arrive together, just one is accepted"
+    with scenarios {
+  play(() => {
+    Outfit { team, pigging, pat, .. } = set_up_outfit()
+    _ = pigging.run_job(today, [team.bo])
+    id = pigging.post(today, at: "15:00")
+    pigging.volunteer(team.bo, id)
+    confirming = Server.crews.confirm(pigging.lineup(id))
+    changing = pigging.changing(id, details => { details = pigging.details_on(today, at: "06:00") })
+    simulate(only: [], () => {
+      replies = tasks.map_index(2, i => {
+        if i == 0 {
+          pigging.sam.post_call(confirming).status()
+        } else {
+          pat.post_call(changing).status()
+        }
+      })
+
+      expect replies.count(status => status == 200) == 1 and replies.all(status => status < 500)
+      expect pigging.crew(id) == if replies[0] == 200 { ["Bo confirmed to help"] } else { [] }
+    })
+  })
+}
