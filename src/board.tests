@@ -2,6 +2,7 @@
 // every crew and every line with a plain model that's written from NOTES.md and shares no code with
 // the app.
 import calls { Edit, Seen }
+import time { TimeOfDay }
 import server/scenarios { TestClient, wait }
 import ./account { signed_in }
 import ./corrections { Ruling }
@@ -20,6 +21,8 @@ const verbs: List<Text> = ["watch", "help", "lead"]
 type Who = Int where 0 <= it < 4
 type Trade = Int where 0 <= it < 2  // a kind of job
 type Days = Int where 0 <= it < 3   // These are few, so that ties are common.
+type Hour = Int where 0 <= it < 3
+const hours: List<Text> = ["06:00", "07:30", "15:00"]
 
 // There are always three open jobs. One that's closed is replaced by another of its kind.
 type Which = Int where 0 <= it < 3
@@ -32,6 +35,7 @@ type Move =
   | release(Who, Which)
   | record(Which, missed_by: Who, unpassed: Who)
   | move(Which, ahead: Days)
+  | set_time(Which, Hour)
   | change_kind(Which, ahead: Days?)  // to the other kind, and perhaps to another day
   | call_off(Which)
   | enter_turn(Who, Trade, ago: Days, is_passed: Bool)
@@ -43,10 +47,18 @@ type Move =
 
 // ## The model
 
-// Days count from the scene's first. `turns` has their turns at each kind.
-data Taken { day: Int, is_passed: Bool }
+// Days count from the scene's first. `turns` has their turns at each kind, and one that's entered
+// by hand has no hour. A job that `is_reposted` takes names even if its day has passed.
+data Taken { day: Int, hour: Int?, is_passed: Bool }
 data Learner { started: Int = 0, has_left: Bool = false, turns: List<List<Taken>> = [[], []] }
-data Chance { day: Int = 0, names_down: List<Int> = [], crew: List<Int?> = [none, none, none] }
+
+data Chance {
+  day: Int = 0,
+  hour: Int = 1,
+  names_down: List<Int> = [],
+  crew: List<Int?> = [none, none, none],
+  is_reposted: Bool = false,
+}
 
 data Model {
   today: Int = 0,
@@ -79,10 +91,24 @@ fn Model.line(self, trade: Int, step: Int) -> List<Int> {
     .sorted_by(who => (@since(who, trade), @learners[who].started, who))
 }
 
+fn Model.is_late(self, which: Int) -> Bool {
+  @chances[which].day < @today and not @chances[which].is_reposted
+}
+
+// Whether the job starts before another of its kind on which they have a turn.
+fn Model.is_too_early(self, which: Int, who: Int) -> Bool {
+  starts = (@chances[which].day, @chances[which].hour)
+  @learners[who].turns[@trade_of[which]].any(
+    turn => turn.hour is some(hour) and starts < (turn.day, hour)
+  )
+}
+
 fn Model.pick(self, which: Int, step: Int) -> Int? {
   (chance, trade) = (@chances[which], @trade_of[which])
-  if chance.crew[step] is not none or chance.day < @today { return chance.crew[step] }
-  @line(trade, step).first_where(who => chance.names_down.has(who) and not @has_place(who, trade))
+  if chance.crew[step] is not none or @is_late(which) { return chance.crew[step] }
+  @line(trade, step).first_where(who => {
+    chance.names_down.has(who) and not @has_place(who, trade) and not @is_too_early(which, who)
+  })
 }
 
 fn Model.crew(self, which: Int) -> List<Text> {
@@ -130,7 +156,7 @@ fn wait_text(name: Str, verb: Str, turn_number: Int, days: Int, has_place: Bool)
 // Whether someone who is proposed would lose out, had a job whose day has passed been recorded.
 fn Model.hangs_on_late_record(self, which: Int, steps: [Int] = [0, 1, 2]) -> Bool {
   for late in 0..3 {
-    if @chances[late].day >= @today { continue }
+    if not @is_late(late) { continue }
     for missed_by in 0..4 {
       for unpassed in 0..4 {
         var recorded = copy self
@@ -150,7 +176,7 @@ fn Model.crew_fits_other_kind(self, which: Int) -> Bool {
   (chance, trade) = (@chances[which], 1 - @trade_of[which])
   var reposted = copy self
   reposted.trade_of[which] = trade
-  reposted.chances[which] = Chance { day: @today, names_down: chance.names_down }
+  reposted.chances[which] = Chance { ..chance, crew: [none, none, none], is_reposted: true }
   [0, 1, 2].all(step => {
     who = chance.crew[step] else return true
     reposted.pick(which, step) == who
@@ -185,7 +211,14 @@ fn Model.allows(self, move: Move) -> Bool {
       if ahead is some(days) { moved.make(:move(which, days)) }
       moved.crew_fits_other_kind(which)
     }
-    :move(_, _) | :call_off(_) | :leave_or_return(_) | :next_day => true
+    :move(which, _) | :set_time(which, _) => {
+      var changed = copy self
+      changed.make(move)
+      changed.chances[which].crew.all(
+        holder => not changed.is_too_early(which, holder else return true)
+      )
+    }
+    :call_off(_) | :leave_or_return(_) | :next_day => true
   }
 }
 
@@ -197,7 +230,12 @@ fn Model.make(edit self, move: Move) {
     :record(which, missed_by, unpassed) => {
       for holder in copy @chances[which].crew {
         if holder is some(who) and who != missed_by {
-          turn = Taken { day: @chances[which].day, is_passed: who != unpassed }
+          turn = Taken {
+            day: @chances[which].day,
+            hour: @chances[which].hour,
+            is_passed: who != unpassed,
+          }
+
           @learners[who].turns[@trade_of[which]].push(turn)
         }
       }
@@ -208,13 +246,14 @@ fn Model.make(edit self, move: Move) {
       if @chances[which].day != @today + ahead { @drop_leavers(which) }
       @chances[which].day = @today + ahead
     }
+    :set_time(which, hour) => @chances[which].hour = hour
     :change_kind(which, ahead) => {
       if ahead is some(days) { @make(:move(which, days)) }
       @trade_of[which] = 1 - @trade_of[which]
     }
     :call_off(which) => @chances[which] = Chance { day: @today }
     :enter_turn(who, trade, ago, is_passed) =>
-      @learners[who].turns[trade].push(Taken { day: @today - ago, is_passed })
+      @learners[who].turns[trade].push(Taken { day: @today - ago, hour: none, is_passed })
     :strike_turn(who, trade) => _ = @learners[who].turns[trade].pop()
     :change_verdict(who, trade) => {
       last = @learners[who].turns[trade].pop() else never
@@ -300,6 +339,9 @@ fn Season.send(edit self, move: Move) {
       @replace(which)
     }
     :move(which, ahead) => field.move(@job_ids[which], date_of(today + ahead))
+    :set_time(which, hour) => _ = field.sam.send(field.changing(@job_ids[which], details => {
+      details.time = TimeOfDay.parse(hours[hour]) else never
+    }))
     :change_kind(which, ahead) => {
       kind_id = @fields[1 - @model.trade_of[which]].kind_id
       _ = field.sam.send(field.changing(@job_ids[which], details => {
@@ -514,6 +556,65 @@ test "a crew stays through a change of kind just when it could be confirmed at t
     for move in between { season.make(move) }
     for index, which in [0, 2] { season.make(:change_kind(which, days[index])) }
     for which in [0, 2] { season.make(:record(which, missed_by: 0, unpassed: 1)) }
+  })
+}
+
+// Nor does it often record one job of a day while others that start sooner or later are still open.
+test "whatever the order of a day's jobs, nobody has a place before a job that gave them a turn" (
+  pasts: [Past; 4],
+  absent: [Who; 3],
+  unpassed: Who,
+  then: [Move; 2],
+  new_start: Hour,
+  is_late: Bool,
+) with scenarios {
+  set_time_limit(2m)
+  start: Hour = each(0, 1, 2)
+  play(() => {
+    var season = Season()
+    season.copy_in(pasts)
+    for which in 0..3 {
+      if which != 0 { season.make(:set_time(which, start)) }
+      for who in 0..4 {
+        if who != absent[which] { season.make(:volunteer(who, which)) }
+      }
+    }
+
+    moves: List<Move> = [
+      :confirm(0),
+      :confirm(2),
+      :record(0, missed_by: 3, unpassed: unpassed),
+      :confirm(1),
+    ]
+    for move in moves + then { season.make(move) }
+    season.make(:set_time(1, new_start))
+    if is_late { season.make(:next_day) }
+    season.make(:record(1, missed_by: 0, unpassed: 1))
+    season.make(:change_kind(2, none))
+  })
+}
+
+test "a late job holds up no change of kind if its turn would bar its holder from the earlier job"
+    with scenarios {
+  play(() => {
+    var season = Season()
+    (di, ann) = (0, 1)
+    late_start: Hour = each(1, 2)
+    moves: List<Move> = [
+      :enter_turn(ann, 0, 0, true),
+      :enter_turn(ann, 1, 0, true),
+      :set_time(0, late_start),
+      :volunteer(di, 0),
+      :confirm(0),
+      :volunteer(ann, 2),
+      :confirm(2),
+      :volunteer(di, 2),
+      :next_day,
+      :change_kind(2, none),
+    ]
+
+    for move in moves { season.make(move) }
+    expect season.model.trade_of[2] == if late_start == 2 { 0 } else { 1 }
   })
 }
 

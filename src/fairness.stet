@@ -53,12 +53,23 @@ pub spec fn agrees(db: State, job: Job, place: Place, id: Text) -> Bool {
 
 data Candidate { trainee: Trainee, waiting_since: Date }
 
-// Returns none unless they've volunteered, are in training, are free, and `place` is their next
-// step.
+// Whether each job of this kind on which they have a turn had started by the time that this one
+// does.
+pub fn follows_their_jobs(db: State, job: Job, id: Str) -> Bool {
+  turns = db.progress.get((id, job.kind_id))?.turns else []
+  turns.all(turn => {
+    job_id = turn.job_id else return true
+    if turn.day != job.plan.day { return turn.day < job.plan.day }
+    (db.jobs.get(job_id) else return true).plan.time <= job.plan.time
+  })
+}
+
+// Returns none unless they've volunteered, are in training, are free, have no turn on a later job,
+// and `place` is their next step.
 fn candidate(db: State, job: Job, place: Place, id: Str) -> Candidate? {
   trainee = try db.trainees.get(id)
   if not job.volunteers.has(id) or not trainee.is_active { return none }
-  if holds_place(db, id, job.kind_id) { return none }
+  if holds_place(db, id, job.kind_id) or not follows_their_jobs(db, job, id) { return none }
 
   turns = db.progress.get((id, job.kind_id))?.turns else []
   passed = (is_passed(turns, :watch), is_passed(turns, :help), is_passed(turns, :lead))

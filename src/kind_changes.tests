@@ -4,8 +4,6 @@ import tasks
 import test_tabs { BrowserTab, css }
 import time { TimeOfDay }
 import server/scenarios { TestClient, checkpoint, last_as_reply, wait }
-import /share/places { Place }
-import ./account { signed_in }
 import ./field { Field, Outfit, Team, set_up_outfit }
 import ./main { play }
 import ./model/job { Site }

@@ -11,12 +11,12 @@ import ./state { State }
 
 // Whether `rule` is true of each place that the change gives to someone. It's given the job as it
 // was before, so a change can't make room for someone by dropping the names that are ahead of them.
-// A place that's carried over to another kind of job counts as given anew, at that kind.
+// A place that's carried over to another kind of job counts as given anew, at that kind and start.
 fn all_new_places(before: State, after: State, rule: fn(Job, Place, Str) -> Bool) -> Bool {
   after.jobs.all_changes(before.jobs, (_, old_job, new_job) => {
     job = new_job else return true
     if old_job is some(was) and was.kind_id != job.kind_id {
-      at_new_kind = Job { ..was, kind_id: job.kind_id }
+      at_new_kind = Job { ..was, kind_id: job.kind_id, plan: job.plan }
       return Place.all.all(
         place => rule(at_new_kind, place, job.crew.holder(place) else return true)
       )
@@ -53,6 +53,20 @@ pub fn places_follow_steps(before: State, after: State) -> Bool {
       :help => progress.has_passed(:watch)
       :lead => progress.has_passed(:help)
     }
+  })
+}
+
+// An earlier release could confirm a crew out of order. It stays while its job's kind and start do.
+pub fn places_follow_earlier_jobs(before: State, after: State) -> Bool {
+  after.jobs.all_changes(before.jobs, (_, old_job, new_job) => {
+    job = new_job else return true
+    Place.all.all(place => {
+      holder = job.crew.holder(place) else return true
+      is_as_it_was = old_job is some(was)
+        and was.crew.holder(place) == holder
+        and (was.kind_id, was.plan.day, was.plan.time) == (job.kind_id, job.plan.day, job.plan.time)
+      is_as_it_was or fairness.follows_their_jobs(before, job, holder)
+    })
   })
 }
 

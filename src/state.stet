@@ -148,6 +148,13 @@ pub State is saved_state.Stored {
       tx.keeps_rule("nobody helps or leads until they're passed at the step before", in_order)
     proved require kept_order
 
+    in_time = rules.places_follow_earlier_jobs(before, after)
+    kept_time = tx.keeps_rule(
+      "nobody gets a place, or keeps it through a change, before a job on which they have a turn",
+      in_time,
+    )
+    proved require kept_time
+
     // Otherwise a strike could leave someone with a place that they aren't ready for.
     turns_are_fixed = rules.crews_keep_their_turns(before, after)
     tx.guard_rule("nobody's turns change while they hold a place", turns_are_fixed)

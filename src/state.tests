@@ -124,6 +124,66 @@ test "nobody helps or leads until they're passed at the step before" {
     .contains("a place")
 }
 
+fn starting(on_day: Str, at: Str) -> Plan {
+  Plan { ..new_job().plan, day: day(on_day), time: TimeOfDay.parse(at) else never }
+}
+
+// Cy watched on job 0 at noon on March 1, and job 1 has this plan and crew.
+fn after_cys_noon_watch(plan: Plan, crew: Crew = Crew {}) -> State {
+  var sample = with_crew(crew)
+  change_job(edit sample, job => { job.plan = plan })
+  sample.jobs.put("0", Job {
+    ..new_job(),
+    plan: starting("2027-03-01", "12:00"),
+    status: :recorded,
+  })
+
+  sample.progress.put(("cy", "pig"), Progress {
+    turns: [Turn { ..turn_on("2027-03-01"), job_id: "0" }],
+  })
+
+  sample
+}
+
+test "nobody gets a place, or keeps it through a change, before a job on which they have a turn" {
+  (plan, is_allowed) = each(
+    (starting("2027-02-28", "15:00"), false),
+    (starting("2027-03-01", "11:59"), false),
+    (starting("2027-03-01", "12:00"), true),
+    (starting("2027-03-02", "06:00"), true),
+  )
+
+  cy_helps = Crew { help: "cy" }
+  rule = match each("confirm", "move", "change the kind") {
+    "confirm" => broken("sam", before: after_cys_noon_watch(plan), db => {
+      change_job(edit db, job => { job.crew = cy_helps })
+    })
+    "move" => {
+      before = after_cys_noon_watch(starting("2027-03-01", "15:00"), crew: cy_helps)
+      broken("sam", before: before, db => change_job(edit db, job => { job.plan = plan }))
+    }
+    else => {
+      var before = after_cys_noon_watch(plan, crew: cy_helps)
+      before.kinds.put("oil", Kind { name: "Hot oiling" })
+      change_job(edit before, job => { job.kind_id = "oil" })
+      broken("sam", before: before, db => {
+        change_job(edit db, job => { job.kind_id = "pig" })
+        log(edit db, "1", :kind_changed("Hot oiling", "Pigging"))
+      })
+    }
+  }
+
+  expect if is_allowed { rule == "" } else { rule.contains("on which they have a turn") }
+}
+
+test "someone who has a turn on a later job doesn't keep a place from the next in line" {
+  var before = after_cys_noon_watch(starting("2027-03-01", "07:00"))
+  _ = before.trainees.update("cy", cy => { cy.started = day("2025-01-01") })
+  before.progress.put(("bo", "pig"), Progress { turns: [turn_on("2027-03-01")] })
+  expect broken("sam", before: before, db => change_job(edit db, job => { job.crew.help = "bo" }))
+    == ""
+}
+
 test "each place goes to the eligible volunteer who has waited longest" {
   expect confirming("sam", Crew { watch: "ann", help: "cy" }) == ""
   expect confirming("sam", Crew { watch: each("bo", "cy", "di", "sam") }).contains("waited longest")
