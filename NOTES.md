@@ -33,9 +33,12 @@ Whatever anyone does:
 15. Changing a verdict never moves the day from which anyone's wait is counted.
 16. Changing a job's kind changes nobody's turns, verdicts or wait, at any kind.
 17. Only a senior can change a job's kind, and every such change is in the job's history.
+18. Nobody is given a place, or keeps one through a change of kind, day or time, on a job that starts before the job that made them ready.
 
 ## Other rules
 - A trainee is eligible only for the first step that they haven't passed at a kind of job, and one who has been passed at leading it is finished. A place that no volunteer is ready for stays empty.
+- A trainee isn't eligible for a job that starts before another of that kind on which they have a turn, under either verdict. The same start is fine. Their name stays down, or can be put down, and the job's page says why they're passed over. They don't count as ahead of anyone there.
+- A change of a job's kind, day or time is refused if the job would then start before one on which someone of its crew has a turn, and the refusal names them. A crew that an earlier release confirmed in that position stays. Its job can be recorded, and its well and notes can change.
 - A part is recorded as "Completed", which passes the trainee at that step, as "Completed, needs another turn", or as "Not completed". One that needs another is a real turn, but leaves them in line for the same step. That's allowed at any step, any number of times. A turn from an earlier release counts as passed.
 - A senior may change the verdict on a trainee's last turn at a kind of job, either way. The trainee changes lines at once, and their name stays down wherever it was. The turn keeps its day, its job and the senior who recorded it, and also shows who gave its present verdict. Their history says who changed what, and so does that of the turn's job, whose page follows the logbook.
 - Asking for another turn takes a reason that isn't blank, of up to 1,000 characters. In a job's record, that's the remark. The logbook shows each reason with who gave it and the turn that it's about, in the order of the turns' days, and keeps it after a later change or a strike. The verdict itself is public.

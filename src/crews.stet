@@ -59,6 +59,11 @@ export mutation confirm(
   check_not_held_up(db, saved, lineup.proposed, today)
 
   filled = Job { ..copy saved, crew: standings.proposed_crew(db, saved) }
+  prove every trainee_id: Text {
+    fairness.follows_their_jobs(db, filled, trainee_id)
+      == fairness.follows_their_jobs(db, saved, trainee_id)
+  }
+
   db.jobs.put(id, copy filled)
   proof validity.filling_keeps_places_single(old db, db, id, saved, filled)
   for (place, trainee_id) in lineup.proposed {
@@ -73,6 +78,29 @@ fn check_not_held_up(db: State, job: Job, proposed: [(Place, Text)], today: Date
       "{name_of(db, held.trainee_id)} may be next, depending on how the job of {calendar.written(held.day)} went. Record it, move it or call it off first."
     )
   }
+}
+
+// `job` has a new kind, day or time, which isn't saved yet.
+pub fn check_follows_their_jobs(db: State, job: Job, is_moved: Bool) {
+  claim succeeds == every place: Place {
+    if job.crew.holder(place) is some(id) and not (is_moved and has_left(db, id)) {
+      fairness.follows_their_jobs(db, job, id)
+    }
+  }
+
+  early = staying(db, job, is_moved).filter(((_, id)) => standings.has_later_turn(db, job, id))
+  if early.is_empty() { return }
+
+  who = early.map(((_, id)) => name_of(db, id)).join(" and ")
+  has = if early.size == 1 { "has a turn" } else { "have turns" }
+  fail calls.invalid(
+    "This job would start before another at {db.kind_of(job).name} on which {who} {has}. Release them first, or call the job off."
+  )
+}
+
+// A move is about to release the crew's leavers, so they don't stand in the way.
+fn staying(db: State, job: Job, is_moved: Bool) -> List<(Place, Text)> {
+  job.crew.members().filter(((_, id)) => not (is_moved and has_left(db, id)))
 }
 
 // `job` has its new kind, which isn't saved yet. Its crew were chosen from the old kind's lines, so
@@ -96,8 +124,7 @@ pub fn check_fits_new_kind(db: State, job: Job, is_moved: Bool, today: Date) {
     }
   }
 
-  // A move is about to release the crew's leavers, so they don't stand in the way.
-  members = job.crew.members().filter(((_, id)) => not (is_moved and has_left(db, id)))
+  members = staying(db, job, is_moved)
   kind = db.kind_of(job).name
   afresh = standings.proposed_crew(db, Job { ..job, crew: Crew {} })
   misfits = members.filter(((place, id)) => afresh.holder(place) != id)
@@ -108,7 +135,7 @@ pub fn check_fits_new_kind(db: State, job: Job, is_moved: Bool, today: Date) {
     )
   }
 
-  // Once the job's day has passed, the turn that makes someone ready may have come after it.
+  // Once the job's day has passed, a turn that was entered by hand may have come after it.
   for (_, id) in members {
     if standings.progress_of(db, id, job.kind_id).waiting_since(job.plan.day) > job.plan.day {
       fail calls.invalid("{name_of(db, id)}'s logbook has a turn at {kind} after this job's day.")

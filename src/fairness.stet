@@ -41,8 +41,7 @@ pub proof fn standing_agrees(db: State, job: Job, place: Place, id: Text) {
 }
 
 pub spec fn agrees(db: State, job: Job, place: Place, id: Text) -> Bool {
-  standing =
-    standings.standing(db, id, job.kind_id) else return candidate(db, job, place, id) is none
+  standing = standings.contender(db, job, id) else return candidate(db, job, place, id) is none
   found = candidate(db, job, place, id)
     else return not (job.volunteers.has(id) and standing.is_eligible(place))
   standing.is_eligible(place)

@@ -83,8 +83,12 @@ export mutation change(
     changed.declined = []  // Those who couldn't come on the old day are asked again.
   }
 
+  if is_new_kind { check_kind(db, changed.kind_id) }
+  if is_new_kind or is_moved or plan.time != saved.plan.time {
+    crews.check_follows_their_jobs(db, changed, is_moved)
+  }
+
   if is_new_kind {
-    check_kind(db, changed.kind_id)
     crews.check_fits_new_kind(db, changed, is_moved, today)
     (from, to) = (db.kind_of(saved).name, db.kind_of(changed).name)
     history.add(edit db, edit tx, id, :kind_changed(from, to))

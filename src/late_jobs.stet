@@ -14,11 +14,11 @@ pub data HeldUp { trainee_id: Text, day: Date }
 
 // Finds one who could be ahead of somebody in `proposed`, once their late job is closed.
 pub fn held_up(db: State, job: Job, proposed: [(Place, Text)], today: Date) -> HeldUp? {
-  for late in db.jobs.all_with_key(it => it.kind, job.kind_id).values() {
+  for (late_id, late) in db.jobs.all_with_key(it => it.kind, job.kind_id).to_list() {
     if late.status is not :open or late.plan.day >= today { continue }
     for (place, trainee_id) in late.crew.members() {
       could_be_first = job.volunteers.has(trainee_id)
-        and standings_once_closed(db, late, place, trainee_id)
+        and standings_once_closed(db, job, late_id, late, place, trainee_id)
           .any(standing => is_ahead_of_any(db, job, standing, proposed))
       if could_be_first { return HeldUp { trainee_id, day: late.plan.day } }
     }
@@ -27,15 +27,27 @@ pub fn held_up(db: State, job: Job, proposed: [(Place, Text)], today: Date) -> H
   none
 }
 
-// Where they'd stand if they missed their part, and if they completed it under each verdict.
-fn standings_once_closed(db: State, late: Job, place: Place, trainee_id: Str) -> List<Standing> {
+// Where they'd stand if they missed their part, and if they completed it under each verdict. An
+// outcome is left out if they'd then have a turn on a job that starts after `job`.
+fn standings_once_closed(
+  db: State,
+  job: Job,
+  late_id: Str,
+  late: Job,
+  place: Place,
+  trainee_id: Str,
+) -> List<Standing> {
   trainee = db.trainees.get(trainee_id) else panic("a crew's members have been trainees")
   missed = standings.progress_of(db, trainee_id, late.kind_id)
   completed = Verdict.all.map(
-    verdict => missed.with_turn(Turn(place, late.plan.day, verdict, late.senior_id))
+    verdict => missed.with_turn(
+      Turn(place, late.plan.day, verdict, late.senior_id, job_id: late_id)
+    )
   )
-  (completed + [some(missed)]).filter_map(progress => {
-    Standing(trainee_id, trainee, try progress, holds_place: false)
+  (completed + [some(missed)]).filter_map(outcome => {
+    progress = try outcome
+    if progress.turns.any(turn => standings.starts_before(db, job, turn)) { return none }
+    Standing(trainee_id, trainee, progress, holds_place: false)
   })
 }
 

@@ -18,6 +18,10 @@ pub const old_data: [u8] = embed "../test/data/before_original_names.state"
 // and Bo didn't complete helping, each with a remark. The mail about a job on March 8 is held up.
 pub const data_before_verdicts: [u8] = embed "../test/data/before_verdicts.state"
 
+// The release before the order of a day's jobs counted saved this. It has `set_up_team`'s people.
+// Bo watched on March 1 at 3:00 PM, and is confirmed to help at 7:30 AM that day.
+pub const data_before_start_times: [u8] = embed "../test/data/before_start_times.state"
+
 pub fn play_on(saved: [u8], scene: fn()) { play_with([], files: [("data/state.0", saved)], scene) }
 
 pub fn play_with(more_settings: [Str], files: [(Str, [u8])] = [], scene: fn()) {

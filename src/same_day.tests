@@ -3,8 +3,9 @@ import tasks
 import test_tabs { css }
 import server/scenarios { wait }
 import ./field { Field, Outfit, set_up_outfit }
-import ./jobs { JobDetails }
-import ./main { play }
+import ./jobs { JobDetails, Posting }
+import ./main { data_before_start_times, play, play_on }
+import ./account { signed_in }
 import ./notices { mail_from }
 import ./recording { Outcome }
 import ./board
@@ -176,6 +177,23 @@ test "a leaver's later turn doesn't stop a save that moves the job and so releas
     pigging.sam.send(Server.people.set_disabled(team.bo_id, true))
     pigging.save(id, pigging.details_on("2027-03-02"))
     expect pigging.crew(id) == []
+  })
+}
+
+test "a crew that the last release confirmed out of order stays, and can be recorded"
+    with scenarios, test_tabs {
+  play_on(data_before_start_times, () => {
+    sam = signed_in("sam")
+    Posting { id, details } = sam.send(Server.board.open_jobs())[0].posting
+    field = Field { sam, kind_id: details.kind_id }
+    truck = signed_in("bo").open_tab("/jobs/{id}")
+    expect truck.is_visible("You're confirmed to help.")
+    expect truck.texts(css(".place-help .line small")) == ["Can come"]
+
+    expect field.refusal_of(id, field.details_on(today, at: "08:00")).starts_with(before_bos_turn)
+    field.save(id, JobDetails { ..details, site: "Miller 8", notes: "Bring gloves" })
+    field.record(id)
+    expect field.crew(id) == ["Bo completed to help"]
   })
 }
 

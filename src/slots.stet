@@ -16,13 +16,19 @@ pub type SeatStatus = proposed | confirmed | completed | needs_another | not_com
 // `has_clash` says that they're also on the crew of another job that day.
 pub data Seat { trainee_id: Text, name: Text, status: SeatStatus, has_clash: Bool = false }
 
-pub data InLine { waiting: Waiting, answer: Answer, has_other_job: Bool }
+pub data InLine { waiting: Waiting, answer: Answer, has_other_job: Bool, has_later_turn: Bool }
 
 // Once the job's day has passed, nobody is proposed and the line is empty.
 pub data Slot { key place: Place, seat: Seat?, line: List<InLine> }
 
 // `behind` counts the eligible volunteers who have waited longer, which may be none.
-pub type Outlook = finished | has_other_job | confirmed(Place) | taken(Place) | behind(Place, Int)
+pub type Outlook =
+  | finished
+  | has_later_turn
+  | has_other_job
+  | confirmed(Place)
+  | taken(Place)
+  | behind(Place, Int)
 
 pub data MyPart { answer: Answer, outlook: Outlook }
 
@@ -81,6 +87,7 @@ fn in_line(db: State, job: Job, standing: Standing, today: Date) -> InLine {
     waiting: lines.waiting(db, job.kind_id, standing, today),
     answer: answer_of(job, id),
     has_other_job: not standing.is_free and job.crew.place_of(id) is none,
+    has_later_turn: job.crew.place_of(id) is none and standings.has_later_turn(db, job, id),
   }
 }
 
@@ -91,8 +98,8 @@ fn answer_of(job: Job, trainee_id: Str) -> Answer {
 
 // A senior is told of everyone who is held back, and a trainee only of themselves.
 pub fn held_back(db: State, viewer: Viewer, job: Job) -> List<HeldBack> {
-  volunteers = standings.volunteers(db, job)
-  volunteers.filter_map(held => {
+  contenders = standings.contenders(db, job)
+  contenders.filter_map(held => {
     (id, place) = (held.trainee_id, try held.next_place)
     if not viewer.is_senior and viewer.id != id { return none }
     (later_id, later) = try access.held_job(db, viewer, id, job.kind_id)
@@ -104,7 +111,7 @@ pub fn held_back(db: State, viewer: Viewer, job: Job) -> List<HeldBack> {
       standings.progress_of(db, id, job.kind_id),
       holds_place: false,
     )
-    if not freed.is_eligible(place) or count_ahead(volunteers, freed, place) > 0 { return none }
+    if not freed.is_eligible(place) or count_ahead(contenders, freed, place) > 0 { return none }
     HeldBack { trainee_id: id, name: name_of(db, id), place, later_id, later_day: later.plan.day }
   })
 }
@@ -119,12 +126,13 @@ pub fn my_part(db: State, viewer: Viewer, job: Job) -> MyPart? {
 fn outlook(db: State, job: Job, mine: Standing) -> Outlook {
   place = mine.next_place else return :finished
   if job.crew.holder(place) == mine.trainee_id { return :confirmed(place) }
+  if standings.has_later_turn(db, job, mine.trainee_id) { return :has_later_turn }
   if not mine.is_free { return :has_other_job }
   if job.crew.holder(place) is not none { return :taken(place) }
 
-  :behind(place, count_ahead(standings.volunteers(db, job), mine, place))
+  :behind(place, count_ahead(standings.contenders(db, job), mine, place))
 }
 
-fn count_ahead(volunteers: [Standing], of: Standing, place: Place) -> Int {
-  volunteers.count(other => other.is_eligible(place) and other.rank() < of.rank())
+fn count_ahead(contenders: [Standing], of: Standing, place: Place) -> Int {
+  contenders.count(other => other.is_eligible(place) and other.rank() < of.rank())
 }

@@ -3,7 +3,7 @@ import /share/places { Place }
 import ./fairness
 import ./model/job { Crew, Job }
 import ./model/line { Standing }
-import ./model/progress { Progress }
+import ./model/progress { Progress, Turn }
 import ./state { State }
 
 pub fn progress_of(db: State, trainee_id: Str, kind_id: Str) -> Progress {
@@ -35,8 +35,29 @@ pub fn standing(db: State, trainee_id: Str, kind_id: Str) -> Standing? {
   Standing(trainee_id, trainee, progress, holds_place(db, trainee_id, kind_id))
 }
 
-pub fn volunteers(db: State, job: Job) -> List<Standing> {
-  job.volunteers.filter_map(id => standing(db, id, job.kind_id))
+// Whether this job starts before another of its kind on which they have a turn.
+pub fn has_later_turn(db: State, job: Job, trainee_id: Str) -> Bool {
+  claim result != fairness.follows_their_jobs(db, job, trainee_id)
+
+  progress_of(db, trainee_id, job.kind_id).turns.any(turn => starts_before(db, job, turn))
+}
+
+// A turn has its job's day. One that was entered by hand has no job, and so no time.
+pub fn starts_before(db: State, job: Job, turn: Turn) -> Bool {
+  other_id = turn.job_id else return false
+  job.plan.day < turn.day
+    or (job.plan.day == turn.day
+      and db.jobs.get(other_id) is some(other)
+      and job.plan.time < other.plan.time)
+}
+
+// The job's volunteers, apart from any who have a turn on a later job.
+pub fn contenders(db: State, job: Job) -> List<Standing> {
+  job.volunteers.filter_map(id => contender(db, job, id))
+}
+
+pub fn contender(db: State, job: Job, trainee_id: Str) -> Standing? {
+  if has_later_turn(db, job, trainee_id) { none } else { standing(db, trainee_id, job.kind_id) }
 }
 
 // The job's crew, with each empty place given to the volunteer who is first in line for it.
@@ -58,6 +79,7 @@ pub fn proposed_crew(db: State, job: Job) -> Crew {
   claim every place: Place {
     if job.crew.holder(place) is none and result.holder(place) is some(id) {
       progress_of(db, id, job.kind_id).next_place() == place
+        and fairness.follows_their_jobs(db, job, id)
     }
   }
 
@@ -79,8 +101,8 @@ fn next_for(db: State, job: Job, place: Place) -> Text? {
   }
 
   prove every id in job.volunteers {
-    if standing(db, id, job.kind_id) is some(theirs) { volunteers(db, job).has(theirs) }
+    if contender(db, job, id) is some(theirs) { contenders(db, job).has(theirs) }
   }
 
-  line.first_in_line(volunteers(db, job), place)?.trainee_id
+  line.first_in_line(contenders(db, job), place)?.trainee_id
 }

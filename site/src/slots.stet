@@ -64,7 +64,11 @@ view LineView(slot: Slot) {
   } else {
     <ol class="line" aria-label="The line to {slot.place.name}">
       for entry in slot.line key entry.waiting.trainee_id {
-        <li class.passed={entry.answer is not :can_come or entry.has_other_job}>
+        <li
+          class.passed={
+            entry.answer is not :can_come or entry.has_other_job or entry.has_later_turn
+          }
+        >
           <div>
             <span>{entry.waiting.name}</span>
             <RepeatBadge turn_number={entry.waiting.turn_number}/>
@@ -78,6 +82,14 @@ view LineView(slot: Slot) {
 }
 
 fn answer_text(entry: InLine) -> Str {
+  if entry.has_later_turn {
+    return if entry.answer is :can_come {
+      "Name is down, but has a turn on a later job"
+    } else {
+      "Has a turn on a later job"
+    }
+  }
+
   if entry.has_other_job { return "Has a place on another job" }
   match entry.answer {
     :can_come => "Can come"
