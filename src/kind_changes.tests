@@ -388,6 +388,29 @@ test "a crew that's at other steps of the new kind has to be released first"
   })
 }
 
+test "once a job's day has passed, the advice is to move it before releasing its crew"
+    with scenarios {
+  play(() => {
+    lease = Lease()
+    Lease { team, pigging, oiling, pat, .. } = lease
+    id = pigging.post_with_crew("2027-03-01", [team.ann, team.bo])
+    expect lease.refusal(id) == would_not_propose("Bo to watch or Ann to help")
+    wait(24h)
+    refusal = "At Hot oiling, the app wouldn't propose Bo to watch or Ann to help. Move the job to today or later and then release them, or call it off."
+    expect lease.refusal(id) == refusal
+
+    // A save is refused as a whole, so moving the job in the same one leaves it late.
+    moving = oiling.changing(id, details => { details = oiling.details_on("2027-03-03") })
+    expect pat.send(moving) fails e and e.message == refusal
+
+    pats = Field { ..oiling, sam: pat }
+    pats.move(id, "2027-03-03")
+    for trainee_id in [team.ann_id, team.bo_id] { pat.send(pats.releasing(id, trainee_id)) }
+    pats.adopt(id)
+    expect pats.card(id).kind == "Hot oiling"
+  })
+}
+
 test "a place isn't carried past a longer wait, or by someone who has finished or has another"
     with scenarios {
   play(() => {
