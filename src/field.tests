@@ -157,6 +157,10 @@ pub fn Field.changing(self, job_id: Str, fill: fn(edit JobDetails)) -> ExportCal
   Server.jobs.change(job_id, Edit.of(shown, wanted))
 }
 
+pub fn Field.save(self, job_id: Str, wanted: JobDetails) {
+  _ = @sam.send(@changing(job_id, details => { details = wanted }))
+}
+
 // Makes a job one of this field's kind.
 pub fn Field.adopt(self, job_id: Str) {
   _ = @sam.send(@changing(job_id, details => { details.kind_id = @kind_id }))

@@ -24,10 +24,6 @@ fn Outfit.bo_watches_later(self, outcome: Outcome = :completed) -> Text {
   morning_id
 }
 
-fn Field.save(self, job_id: Str, wanted: JobDetails) {
-  _ = @sam.send(@changing(job_id, details => { details = wanted }))
-}
-
 // Returns why the save was refused, having seen that it changed nothing and mailed nobody.
 fn Field.refusal_of(self, job_id: Str, wanted: JobDetails) -> Text {
   before = @sam.send(Server.board.one(job_id))
