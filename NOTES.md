@@ -1,9 +1,7 @@
 # Notes
 
 ## Open questions
-Each says what the app does today.
-
-- **Should changing a job's kind release those of its confirmed crew who don't fit the new kind?** It doesn't, and the save is refused until a senior has released them. The ticket lets any open job's kind change, and says nothing of a crew. But keeping such a crew would break rule 1, 2 or 7, and rule 10 doesn't let it be dropped. Whoever is released has to put their name down again.
+There are none.
 
 ## Rules that must always hold
 Who may see and do what:
@@ -55,7 +53,8 @@ Whatever anyone does:
 - A job whose day has passed holds its crew until it's closed or moved. Until then, confirming another crew of that kind is refused if one of them has volunteered for it and could be ahead of someone who is proposed, under any of the three outcomes.
 - A job can't be posted for, or moved to, a day that has passed or that's over a year away. Moving it keeps its names and its crew, apart from anyone who has left training, and those who couldn't come are asked again.
 - Any senior may change an open job's kind to one that still exists, alone or with its other details, and the save is accepted or refused as a whole. From then on it's a job of the new kind. Names stay down, and whoever can't come still can't, unless the day moves too. A volunteer who has finished the new kind isn't proposed, and can still take their name off. The history gives both kinds, under the names that they had then.
-- A confirmed crew stays through a change of kind if each of them could be confirmed in the same place at the new kind: they'd be proposed for it from the names that are down now, no late job holds that up, and they have no turn at that kind after the job's day. Otherwise the save is refused. So a leaver on the crew stops it, unless the same save moves the job and so releases them.
+- A confirmed crew stays through a change of kind if each of them could be confirmed in the same place at the new kind: they'd be proposed for it from the names that are down now, no late job holds that up, and they have no turn at that kind after the job's day. Otherwise the save is refused. It doesn't release those who don't fit: a senior has to, and they then have to put their names down again. So a leaver on the crew stops it, unless the same save moves the job and so releases them.
+- Nobody can be released once a job's day has passed. A refusal that would advise a release then advises moving the job first.
 - An answer or a decision about a job is refused from a screen that still shows another kind, day, time or well.
 - When a job's kind changes, each trainee who hasn't finished the new kind, or whose name is down, gets one mail that says so, whatever else the save changed.
 - Trainees who haven't finished that kind are mailed when a job is posted, or its day, time or well changes. A trainee is mailed when they're confirmed or released, and volunteers when a job is called off. Nobody is mailed about a job unless they could open it at that moment. A mail that was held up gives the job's present kind, day, time and well, and is dropped if its news is no longer true.

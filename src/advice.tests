@@ -3,7 +3,6 @@ import calls { ExportCall }
 import server/scenarios { wait }
 import ./field { Field, Outfit, set_up_outfit }
 import ./main { play }
-import ./board
 import ./jobs { JobDetails }
 
 // These are all refused because Bo is to help on the job, having watched at 7:30 AM on March 1.

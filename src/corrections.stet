@@ -57,7 +57,7 @@ export mutation enter_turn(
       == turns_of(old db, step) + [Turn(step.place, day, ruling.verdict(), tx.user_id)]
   }
 
-  progress = progress_to_correct(db, tx, step, seen)
+  progress = progress_to_correct(db, tx, zone, step, seen)
   check_is_past(day, calendar.today(zone, tx.now), field: "day")
   if progress.has_passed(step.place) { fail calls.invalid("That turn is already on record.") }
   if progress.next_place() != step.place {
@@ -98,6 +98,7 @@ export mutation strike_turn(
   _: Staff,
   edit db: State,
   edit tx: Tx,
+  zone: ServerZone,
   step: StepId,
   seen: Seen<List<LoggedTurn>>,
 ) {
@@ -108,7 +109,7 @@ export mutation strike_turn(
       and turns_of(db, step) + [last] == turns_of(old db, step)
   }
 
-  progress = progress_to_correct(db, tx, step, seen)
+  progress = progress_to_correct(db, tx, zone, step, seen)
   turn = last_turn(progress, step.place, if_not_last: "Strike their later turn first.")
   earlier = progress.without_last_turn() else never
   if earlier.turns.is_empty() {
@@ -130,6 +131,7 @@ export mutation change_verdict(
   _: Staff,
   edit db: State,
   edit tx: Tx,
+  zone: ServerZone,
   step: StepId,
   seen: Seen<List<LoggedTurn>>,
   ruling: Ruling,
@@ -144,7 +146,7 @@ export mutation change_verdict(
     }
   }
 
-  progress = progress_to_correct(db, tx, step, seen)
+  progress = progress_to_correct(db, tx, zone, step, seen)
   turn = last_turn(progress, step.place, if_not_last: "Only their last turn's verdict can change.")
   if turn.verdict == ruling.verdict() { fail calls.invalid("That's already the verdict.") }
 
@@ -192,13 +194,22 @@ fn earliest_turn_day(db: State, trainee_id: Str) -> Date? {
     .min()
 }
 
-fn progress_to_correct(db: State, tx: Tx, step: StepId, seen: Seen<List<LoggedTurn>>) -> Progress {
+fn progress_to_correct(
+  db: State,
+  tx: Tx,
+  zone: ServerZone,
+  step: StepId,
+  seen: Seen<List<LoggedTurn>>,
+) -> Progress {
   access.check_not_own_record(tx, step.trainee_id)
   _ = access.trainee(db, step.trainee_id)
   _ = access.kind(db, step.kind_id)
   if standings.holds_place(db, step.trainee_id, step.kind_id) {
+    is_late = db.jobs.find(it => it.held, (step.trainee_id, step.kind_id)) is some((_, held))
+      and held.plan.day < calendar.today(zone, tx.now)
+    releasing = if is_late { "move it and then release them" } else { "release them" }
     fail calls.invalid(
-      "They have a place on a job of this kind. Record that job, or release them, first."
+      "They have a place on a job of this kind. Record that job, or {releasing}, first."
     )
   }
 

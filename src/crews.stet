@@ -80,8 +80,18 @@ fn check_not_held_up(db: State, job: Job, proposed: [(Place, Text)], today: Date
   }
 }
 
+// What a senior can do when a job's crew is in the way of a change. Nobody can be released once its
+// day has passed, and a refused save doesn't move it, so this goes by the job as it's saved.
+pub fn way_out(saved: Job, today: Date) -> Text {
+  if saved.plan.day < today {
+    "Move the job to today or later and then release them, or call it off."
+  } else {
+    "Release them first, or call the job off."
+  }
+}
+
 // `job` has a new kind, day or time, which isn't saved yet.
-pub fn check_follows_their_jobs(db: State, job: Job, is_moved: Bool) {
+pub fn check_follows_their_jobs(db: State, job: Job, is_moved: Bool, advice: Str) {
   claim succeeds == every place: Place {
     if job.crew.holder(place) is some(id) and not (is_moved and has_left(db, id)) {
       fairness.follows_their_jobs(db, job, id)
@@ -94,7 +104,7 @@ pub fn check_follows_their_jobs(db: State, job: Job, is_moved: Bool) {
   who = early.map(((_, id)) => name_of(db, id)).join(" and ")
   has = if early.size == 1 { "has a turn" } else { "have turns" }
   fail calls.invalid(
-    "This job would start before another at {db.kind_of(job).name} on which {who} {has}. Release them first, or call the job off."
+    "This job would start before another at {db.kind_of(job).name} on which {who} {has}. {advice}"
   )
 }
 
@@ -105,7 +115,7 @@ fn staying(db: State, job: Job, is_moved: Bool) -> List<(Place, Text)> {
 
 // `job` has its new kind, which isn't saved yet. Its crew were chosen from the old kind's lines, so
 // they can only stay if they could be confirmed in the same places from the new one's.
-pub fn check_fits_new_kind(db: State, job: Job, is_moved: Bool, today: Date) {
+pub fn check_fits_new_kind(db: State, job: Job, is_moved: Bool, today: Date, advice: Str) {
   claim every place: Place {
     if succeeds and job.crew.holder(place) is some(id) and not (is_moved and has_left(db, id)) {
       fairness.is_first_in_line(db, job, place, id)
@@ -130,9 +140,7 @@ pub fn check_fits_new_kind(db: State, job: Job, is_moved: Bool, today: Date) {
   misfits = members.filter(((place, id)) => afresh.holder(place) != id)
   if not misfits.is_empty() {
     parts = misfits.map(((place, id)) => "{name_of(db, id)} to {place.name}").join(" or ")
-    fail calls.invalid(
-      "At {kind}, the app wouldn't propose {parts}. Release them first, or call the job off."
-    )
+    fail calls.invalid("At {kind}, the app wouldn't propose {parts}. {advice}")
   }
 
   // Once the job's day has passed, a turn that was entered by hand may have come after it.

@@ -83,13 +83,14 @@ export mutation change(
     changed.declined = []  // Those who couldn't come on the old day are asked again.
   }
 
+  advice = crews.way_out(saved, today)
   if is_new_kind { check_kind(db, changed.kind_id) }
   if is_new_kind or is_moved or plan.time != saved.plan.time {
-    crews.check_follows_their_jobs(db, changed, is_moved)
+    crews.check_follows_their_jobs(db, changed, is_moved, advice)
   }
 
   if is_new_kind {
-    crews.check_fits_new_kind(db, changed, is_moved, today)
+    crews.check_fits_new_kind(db, changed, is_moved, today, advice)
     (from, to) = (db.kind_of(saved).name, db.kind_of(changed).name)
     history.add(edit db, edit tx, id, :kind_changed(from, to))
   }
