@@ -1,0 +1,80 @@
+// Scenes in which people look for the logbook of someone who has left training.
+import test_tabs { BrowserTab, css }
+import server/scenarios { wait }
+import ./field { Outfit, set_up_outfit }
+import ./main { play }
+import ./people { id_of }
+
+const leaver_links = ".leavers a"
+
+test "everyone can follow links to a leaver's logbook, and see who took them out"
+    with scenarios, test_tabs {
+  play(() => {
+    Outfit { team, pigging, cy, di_id, .. } = set_up_outfit()
+    (sam, id) = (copy pigging.sam, pigging.post("2027-03-08"))
+    for trainee in [team.bo, cy] { pigging.volunteer(trainee, id) }
+    truck = team.ann.open_tab("/jobs/{id}")
+    expect truck.count(css(".leavers")) == 0
+    sam.send(Server.people.set_disabled(team.bo_id, true))
+    pigging.confirm(id)
+    wait(5s)
+    expect truck.texts(css(".leavers li")) == ["Bo Has left training"]
+    expect truck.texts(css(".line li div > span")) == ["Ann", "Cy", "Di"]
+
+    for screen in ["/jobs/{id}", "/trainees"] {
+      truck.visit(screen)
+      truck.click("Bo")
+      expect truck.texts(css("h1")) == ["Bo"] and truck.is_visible("Sam took them out of training.")
+    }
+
+    office = sam.open_tab("/trainees")
+    office.click("Bo")
+    office.click("Enter a turn watching Pigging")
+    office.type("The day that they watched", "2027-02-01")
+    office.click("Enter the turn")
+    expect pigging.turns(team.bo_id).value.map(turn => turn.senior) == ["Sam"]
+    expect pigging.waits() == ["Ann 365 to watch", "Cy 365 to watch", "Di 365 to watch"]
+
+    team.admin.send(Server.people.set_role(di_id, :senior))
+    sam.send(Server.people.invite("Ed", "ed@example.com", :trainee))
+    sam.send(Server.people.withdraw(id_of(sam, "Ed")))
+    truck.visit("/trainees")
+    expect truck.texts(css("td a")) == ["Ann", "Cy"]
+    expect truck.texts(css(leaver_links)) == ["Bo", "Di"]
+
+    sam.send(Server.people.set_disabled(team.bo_id, false))
+    wait(5s)
+    expect truck.texts(css("td a")) == ["Ann", "Bo", "Cy"]
+    expect truck.texts(css(leaver_links)) == ["Di"]
+    truck.visit("/jobs/{id}")
+    expect truck.count(css(".leavers")) == 0
+  })
+}
+
+test "a job shows its volunteers who have left for as long as it's open, even one on its crew"
+    with scenarios, test_tabs {
+  play(() => {
+    Outfit { team, pigging, cy, di, cy_id, di_id, .. } = set_up_outfit()
+    id = pigging.post_with_crew("2027-03-01", [cy, team.bo])
+    pigging.decline(di, id)
+    for leaver_id in [team.bo_id, cy_id, di_id] {
+      team.admin.send(Server.people.set_role(leaver_id, :senior))
+    }
+
+    for _ in 0..2 {
+      expect team.ann.open_tab("/jobs/{id}").texts(css(leaver_links)) == ["Bo", "Cy"]
+      wait(24h)
+    }
+
+    pigging.sam.send(pigging.recording(id, remark: "Forgot the bleed valve"))
+    truck = team.ann.open_tab("/jobs/{id}")
+    expect truck.count(css(".leavers")) == 0
+
+    // Only the seniors and Bo, who is now one, can read the remark.
+    office = pigging.sam.open_tab("/trainees")
+    truck.click("Trainees")
+    for tab in [copy truck, copy office] { tab.click("Bo") }
+    expect office.is_visible("Forgot the bleed valve")
+    expect truck.texts(css("h1")) == ["Bo"] and not truck.received_text().contains("bleed valve")
+  })
+}
