@@ -1,9 +1,10 @@
 // Scenes in which people look for the logbook of someone who has left training.
-import test_tabs { BrowserTab, css }
+import test_tabs { css }
 import server/scenarios { wait }
-import ./field { Outfit, set_up_outfit }
+import ./field { Outfit, Team, set_up_outfit, set_up_team }
 import ./main { play }
 import ./people { id_of }
+import ./roles { Role }
 
 const leaver_links = ".leavers a"
 
@@ -76,5 +77,47 @@ test "a job shows its volunteers who have left for as long as it's open, even on
     for tab in [copy truck, copy office] { tab.click("Bo") }
     expect office.is_visible("Forgot the bleed valve")
     expect truck.texts(css("h1")) == ["Bo"] and not truck.received_text().contains("bleed valve")
+  })
+}
+
+type Fate = toggle_disabled | become(Role) | enter_turn | strike_turn | withdraw
+
+// Bo has accepted his invitation, and Ed hasn't, so only Ed's can be withdrawn.
+test "whatever becomes of a trainee, Trainees has one link to their logbook, on the right list" (
+  fates: [Fate; 4],
+) with scenarios, test_tabs {
+  set_time_limit(2m)
+  (name, then): (Str, List<Fate>) =
+    each(("Bo", []), ("Ed", [:withdraw]), ("Ed", [:enter_turn, :withdraw]))
+  play(() => {
+    Team { field, admin, ann, .. } = set_up_team()
+    admin.send(Server.people.invite("Ed", "ed@example.com", :trainee))
+    (id, tabs) = (id_of(admin, name), [ann.open_tab("/trainees"), field.sam.open_tab("/trainees")])
+    var role = Role.trainee, is_disabled = false, is_withdrawn = false
+    for fate in fates + then {
+      match fate {
+        :toggle_disabled => {
+          is_disabled = not is_disabled
+          _ = admin.post_call(Server.people.set_disabled(id, is_disabled))
+        }
+        :become(given) => {
+          role = given
+          _ = admin.post_call(Server.people.set_role(id, role))
+        }
+        :enter_turn => _ = admin.post_call(field.entering(id, :watch, "2027-03-01"))
+        :strike_turn => _ = admin.post_call(field.striking(id, :watch))
+        :withdraw => if admin.post_call(Server.people.withdraw(id)).status() == 200 {
+          is_withdrawn = true
+        }
+      }
+
+      wait(5s)
+      is_training = role is :trainee and not is_disabled and not is_withdrawn
+      is_left_out = is_withdrawn and field.turns(id).value.is_empty()
+      for tab in tabs {
+        expect tab.count(css("td a[href='/trainees/{id}']")) == if is_training { 1 } else { 0 }
+        expect tab.count(css("a[href='/trainees/{id}']")) == if is_left_out { 0 } else { 1 }
+      }
+    }
   })
 }
