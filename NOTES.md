@@ -32,6 +32,7 @@ Whatever anyone does:
 16. Changing a job's kind changes nobody's turns, verdicts or wait, at any kind.
 17. Only a senior can change a job's kind, and every such change is in the job's history.
 18. Nobody is given a place, or keeps one through a change of kind, day or time, on a job that starts before the job that made them ready.
+19. Whoever may see logbooks can reach a leaver's by links, unless it's a withdrawn invitation's and has no turns.
 
 ## Other rules
 - A trainee is eligible only for the first step that they haven't passed at a kind of job, and one who has been passed at leading it is finished. A place that no volunteer is ready for stays empty.
@@ -62,6 +63,7 @@ Whatever anyone does:
 - When a trainee gives up a place, or it's freed because they were disabled or given another role, the job's poster alone is mailed, if at that moment they're a senior or admin who isn't disabled. Otherwise every senior and admin who isn't disabled is mailed, once each. That includes a leaver's place that only comes free when its job is moved. The mail names whoever is off the crew. Its readers are chosen as the place comes free, so if the poster is disabled while it's held up, nobody gets it.
 - If a place changes hands while a senior is filling in the job's record, that place's outcome and remark are cleared.
 - A trainee who is disabled or given another role leaves the lines, and gives up their places on later days. They keep one on today's job or an earlier one, unless it's then moved to any other day, even today. If they did their part before they left, a senior can enter that turn by hand. If they come back, their waits are as they were.
+- Trainees lists everyone who has left training apart from the rest, by name, with a link to their logbook. It leaves out only a withdrawn invitation that has no turns. An open job's page does the same for each of its volunteers who has left, even one who is still on its crew.
 - A kind of job can be removed only while it has no jobs and no turns. It isn't kept for the sake of its reasons, which stay in the logbook under the name that it had.
 - A senior may enter a turn by hand at a trainee's present step, with either verdict, or strike their last one, which puts them back at its step with the wait that they'd have without it. An entry, a strike or a change of verdict is refused while the trainee holds a place on that kind of job, and from a screen that no longer shows their turns at that kind as they are. A turn or a start date that's entered by hand has to be in the last twenty years.
 - Striking a turn leaves its job's saved row as it was. But the job's page and the table of past jobs go by the logbook, so they show that part as not completed, and the job's history gains a line about the strike. Entering the turn again by hand doesn't undo that.

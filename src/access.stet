@@ -121,7 +121,12 @@ pub fn trainee_ids(db: State, _viewer: Viewer) -> List<Text> {
   db.trainees.all().keys().filter(id => db.trainees.get(id)?.is_active == true)
 }
 
-// Where each of them stands at one kind of job.
+// The ids of everyone who was in training, and no longer is.
+pub fn leaver_ids(db: State, _viewer: Viewer) -> List<Text> {
+  db.trainees.all().keys().filter(id => db.trainees.get(id)?.is_active == false)
+}
+
+// Where each of those in training stands at one kind of job.
 pub fn all_standings(db: State, looking: Viewer, kind_id: Str) -> List<Standing> {
   trainee_ids(db, looking).filter_map(id => standing(db, id, kind_id))
 }

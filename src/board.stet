@@ -10,6 +10,8 @@ import ./history { Entry }
 import ./jobs { Posting }
 import ./model/job { Job }
 import ./model/kind { KindName }
+import ./overview { Leaver }
+import ./roster { has_left }
 import ./slots { HeldBack, MyPart, Slot }
 import ./state { State }
 
@@ -29,7 +31,13 @@ pub data JobCard {
 }
 
 pub data ShownRemark { key place: Place, trainee: Text, senior: Text, text: Text }
-pub data JobPage { card: JobCard, about: Text, remarks: List<ShownRemark>, history: List<Entry> }
+pub data JobPage {
+  card: JobCard,
+  about: Text,
+  leavers: List<Leaver>,  // among its volunteers, while it's open
+  remarks: List<ShownRemark>,
+  history: List<Entry>,
+}
 
 // The open jobs, soonest first.
 export query open_jobs(user: User, db: State, now: Now, zone: ServerZone) -> List<JobCard> {
@@ -40,9 +48,11 @@ export query open_jobs(user: User, db: State, now: Now, zone: ServerZone) -> Lis
 export query one(user: User, db: State, now: Now, zone: ServerZone, id: Text) -> JobPage {
   viewer = access.viewer(user)
   job = access.job(db, viewer, id)
+  leaver_ids = job.volunteers.filter(volunteer => job.status is :open and has_left(db, volunteer))
   JobPage {
     card: card(db, viewer, id, job, calendar.today(zone, now)),
     about: db.kind_of(job).about,
+    leavers: overview.leavers(db, leaver_ids),
     remarks: remarks(db, viewer, id, job),
     history: history.entries(db, viewer, id),
   }

@@ -2,9 +2,11 @@
 import test_tabs { css }
 import server/scenarios { wait }
 import ./field { Outfit, Team, set_up_outfit, set_up_team }
-import ./main { play }
+import ./account { signed_in }
+import ./main { old_data, play, play_on }
 import ./people { id_of }
 import ./roles { Role }
+import ./overview
 
 const leaver_links = ".leavers a"
 
@@ -63,7 +65,9 @@ test "a job shows its volunteers who have left for as long as it's open, even on
     }
 
     for _ in 0..2 {
-      expect team.ann.open_tab("/jobs/{id}").texts(css(leaver_links)) == ["Bo", "Cy"]
+      tab = team.ann.open_tab("/jobs/{id}")
+      expect tab.texts(css(leaver_links)) == ["Bo", "Cy"]
+      tab.close()  // An open tab makes a day slow to simulate.
       wait(24h)
     }
 
@@ -77,6 +81,14 @@ test "a job shows its volunteers who have left for as long as it's open, even on
     for tab in [copy truck, copy office] { tab.click("Bo") }
     expect office.is_visible("Forgot the bleed valve")
     expect truck.texts(css("h1")) == ["Bo"] and not truck.received_text().contains("bleed valve")
+  })
+}
+
+test "the leavers that an earlier release saved are listed, but not its withdrawn invitation"
+    with scenarios {
+  play_on(old_data, () => {
+    expect signed_in("sam").send(Server.overview.trainees()).leavers.map(it => it.name)
+      == ["Di", "Hal"]
   })
 }
 

@@ -1,6 +1,7 @@
 // The rows of the two big tables: every trainee's progress, and every job that's been closed.
 import fields
 import time { Date }
+import unicode
 import server/backend { User }
 import /share/places { Place }
 import ./access
@@ -14,7 +15,10 @@ import ./state { State }
 pub data TraineeRow { id: Text, name: Text, started: Date, passed: Int, steps: List<Int> }
 pub TraineeRow is fields.Fields
 
-pub data Overview { kinds: List<Text>, trainees: List<TraineeRow> }
+// Someone who has left training.
+pub data Leaver { key id: Text, name: Text }
+
+pub data Overview { kinds: List<Text>, trainees: List<TraineeRow>, leavers: List<Leaver> }
 
 export query trainees(user: User, db: State) -> Overview {
   viewer = access.viewer(user)
@@ -26,7 +30,20 @@ export query trainees(user: User, db: State) -> Overview {
       started = access.trainee(db, id).started
       TraineeRow { id, name: name_of(db, id), started, passed: steps.sum(), steps }
     }),
+    leavers: leavers(db, access.leaver_ids(db, viewer).filter(id => is_worth_listing(db, id))),
   }
+}
+
+// In the order of their names.
+pub fn leavers(db: State, ids: [Text]) -> List<Leaver> {
+  ids.map(id => Leaver { id, name: name_of(db, id) }).sorted_by(it => unicode.name_key(it.name))
+}
+
+// A withdrawn invitation isn't, unless it has turns. Only that leaves a trainee without an original
+// name.
+fn is_worth_listing(db: State, id: Text) -> Bool {
+  db.original_names.has(id)
+    or db.progress.all().under(id).values().any(it => not it.turns.is_empty())
 }
 
 fn steps_passed(db: State, trainee_id: Str, kind_id: Str) -> Int {

@@ -74,6 +74,7 @@ test "a turn that's entered by hand bars no job on its day, and the next volunte
     expect truck.is_visible("So far, you'd be first in line to help.")
     truck.click("Put my name down")
     expect truck.is_visible("You're proposed to help. A senior still has to confirm it.")
+    truck.close()
     pigging.confirm(id)
     pigging.record(id)
     expect pigging.crew(id) == ["Ann completed to watch", "Cy completed to help"]

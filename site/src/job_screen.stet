@@ -10,6 +10,7 @@ import ./history_list { HistoryList }
 import ./job_forms { ChangeJobDialog }
 import ./job_parts { DayTile, JobFacts, StageBadge }
 import ./layout { Shell }
+import ./leaver_list { LeaverList }
 import ./slots { FullSlots }
 import ../../src/jobs
 
@@ -44,6 +45,7 @@ view JobScreen(id: Text) at "/jobs/{id}" in Shell {
       }
     </FullSlots>
   }
+  <LeaverList title="Volunteers who have left" leavers={@shown.leavers}/>
   for remark in @shown.remarks {
     <blockquote class="remark">
       <p class="notes">{remark.text}</p>

@@ -4,6 +4,7 @@ import extra/data_table
 import /share/places { Place }
 import ../../src/overview
 import ./layout { Shell }
+import ./leaver_list { LeaverList }
 import ./place_parts { PlaceIcon, PlaceLabel }
 
 view TraineesScreen() at "/trainees" in Shell {
@@ -45,6 +46,7 @@ view TraineesScreen() at "/trainees" in Shell {
     }
   </data_table.Table>
   <data_table.Footer table={@table}/>
+  <LeaverList title="No longer in training" leavers={@shown.leavers}/>
 }
 
 // Each is named by its position, which is where a row has that kind's steps.
