@@ -13,21 +13,21 @@ pub fn joined(name: Str) -> TestClient {
   joined_as(name, name)
 }
 
-// Their address is `mailbox` at example.com.
-pub fn joined_as(mailbox: Str, name: UserName) -> TestClient {
-  since = checkpoint()
-  _ = post_join(mailbox, name, none)
-  as_user(mailbox).with_login(post_join(mailbox, name, mailed_code(mailbox, since)))
+// Their address is `mailbox` at `domain`.
+pub fn joined_as(mailbox: Str, name: UserName, domain: Str = "example.com") -> TestClient {
+  (address, since) = ("{mailbox}@{domain}", checkpoint())
+  _ = post_join(address, name, none)
+  as_user(mailbox).with_login(post_join(address, name, mailed_code(mailbox, since, domain: domain)))
 }
 
-fn post_join(mailbox: Str, name: UserName, code: Text?) -> Reply {
-  anonymous().post_call(Server.account.join(name, "{mailbox}@example.com", "a-password", code))
+fn post_join(address: Str, name: UserName, code: Text?) -> Reply {
+  anonymous().post_call(Server.account.join(name, address, "a-password", code))
 }
 
 // Returns the code in the newest mail to them, which starts with that or with a link that ends in
 // it.
-pub fn mailed_code(name: Str, since: Checkpoint) -> Text {
-  to_them: Text = "MAIL {name.lower_ascii()}@example.com"
+pub fn mailed_code(name: Str, since: Checkpoint, domain: Str = "example.com") -> Text {
+  to_them: Text = "MAIL {name.lower_ascii()}@{domain}"
   expect becomes_true(20s, () => not since.outgoing_calls(to_them).is_empty())
   line = copy last_as_reply(since.outgoing_calls(to_them)).body.lines()[0]
   Text(line.cut('#').1 else line)

@@ -1,6 +1,6 @@
-import test_tabs { open_tab }
+import test_tabs { BrowserTab, css, in_row, open_tab }
 import server/scenarios { TestClient, anonymous, becomes_true, checkpoint, wait }
-import ./account { join_by_form, joined, mailed_code, signed_in }
+import ./account { join_by_form, joined, joined_as, mailed_code, signed_in }
 import ./field { set_up }
 import ./lines
 import ./main { play }
@@ -97,6 +97,49 @@ test "a newcomer who is turned away is signed out" with scenarios, test_tabs {
     (sam, ann) = (set_up().sam, joined("ann"))
     sam.open_tab("/people").click("Turn ann away")
     expect ann.send(Server.account.me()) fails e and e.kind is :signed_out
+  })
+}
+
+// Whether it's all there, and neither it nor anything around it is cut off or scrolls sideways.
+fn shows_in_full(tab: BrowserTab, address: Str) -> Bool {
+  tab.is_visible(address)
+    and not tab.overflows_horizontally(css("html"))
+    and not tab.overflows_horizontally(css("main :is(section, ul, li, div, small, table, tr, td)"))
+}
+
+test "on a phone, a senior can read each address to its end, before and after letting its owner in"
+    with scenarios, test_tabs {
+  set_time_limit(2m)
+  play(() => {
+    (sam, width) = (set_up().sam, each(390, 320))
+    joiners = [
+      ("jose.hernandez.ruiz", "example.com"),
+      ("jose.hernandez.ruiz", "example.net"),
+      ("w".repeat(60), "contractors.example"),
+    ]
+
+    for index, (mailbox, domain) in joiners {
+      _ = joined_as(mailbox, if index < 2 { "Jose Hernandez" } else { "Walt" }, domain: domain)
+    }
+
+    addresses = joiners.map(((mailbox, domain)) => "{mailbox}@{domain}")
+    expect addresses[2].size == 80
+    office = sam.open_tab("/people")
+    office.resize(width, 800)
+    expect addresses.all(address => shows_in_full(office, address))
+    buttons = office.bounding_boxes(css(".list button"))
+    expect buttons.size == 6 and buttons.all(it => it.x >= 0 and it.x + it.width <= F64(width))
+
+    office.click(in_row(addresses[0], "Let Jose Hernandez in"))
+    office.click(in_row(addresses[1], "Turn Jose Hernandez away"))
+    office.click("Let Walt in")
+    expect not office.is_visible("Waiting to be let in")
+    expect addresses.all(address => shows_in_full(office, address))
+    expect sam.send(Server.people.list())
+        .filter(it => it.role is :trainee)
+        .map(it => it.email)
+        .sorted()
+      == [addresses[0], addresses[2]]
   })
 }
 
