@@ -1,6 +1,6 @@
 import test_tabs { BrowserTab, css, in_row, open_tab }
 import server/scenarios { TestClient, anonymous, becomes_true, checkpoint, wait }
-import ./account { join_by_form, joined, joined_as, mailed_code, signed_in }
+import ./account { UserName, join_by_form, joined, joined_as, mailed_code, signed_in }
 import ./field { set_up }
 import ./lines
 import ./main { play }
@@ -140,6 +140,36 @@ test "on a phone, a senior can read each address to its end, before and after le
         .map(it => it.email)
         .sorted()
       == [addresses[0], addresses[2]]
+  })
+}
+
+test "at any width, People shows the longest address in full, whatever has become of its owner"
+    with scenarios, test_tabs {
+  set_time_limit(2m)
+  play(() => {
+    (admin, label) = (signed_in("admin"), "w".repeat(60))
+    domain = "{label}.{label}.{label}.mobile"
+    fates: List<Text> = ["a-waiting", "b-let-in", "c-turned-away", "d-invited"]
+    addresses = fates.map(fate => "{fate.pad_end(64, fill: 'w')}@{domain}")
+    expect addresses[0].size == 254
+    for index, fate in fates {
+      name = UserName.of(fate.pad_end(100, fill: 'W')) else never
+      if fate == "d-invited" {
+        admin.send(Server.people.invite(name, addresses[index], :trainee))
+      } else {
+        _ = joined_as(addresses[index].cut('@').0, name, domain: domain)
+      }
+
+      id = id_of(admin, name)
+      if fate == "b-let-in" { admin.send(Server.people.let_in(id)) }
+      if fate == "c-turned-away" { admin.send(Server.people.turn_away(id)) }
+    }
+
+    office = admin.open_tab("/people")
+    for width in [320, 390, 600, 767, 768, 800, 1024, 1280, 1920] {
+      office.resize(width, 4000)
+      expect addresses.all(address => shows_in_full(office, address))
+    }
   })
 }
 
