@@ -73,4 +73,5 @@ Whatever anyone does:
 - A rename, an invitation or any way of letting someone in is refused if the name is the present or original name of another who was let in or invited, even one who has since been disabled or made a newcomer. So is a name that the history would show just as it shows another, as by typing "(formerly Sam)" into it. Names that differ only in case or extra spaces are the same name. A withdrawn invitation frees its name.
 - A visitor's or newcomer's own choice of name is never refused as taken, and an admin is always added at a start. A name that's already shared may stay, through a change of role, being disabled and enabled, or an invitation that's sent again. But nobody goes back to it after a rename, or is let in under it.
 - Two people who already share an original name aren't told apart unless one of them is renamed. If one is then made a newcomer, they can pick a name that makes the two read alike again, since refusing it would tell a newcomer of the other's name.
+- People shows every address in full, without scrolling sideways, on any screen from 320 pixels wide.
 - Days are those of the server's time zone.

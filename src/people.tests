@@ -1,4 +1,4 @@
-import test_tabs { BrowserTab, css, in_row, open_tab }
+import test_tabs { BoundingBox, BrowserTab, css, in_row, open_tab }
 import server/scenarios { TestClient, anonymous, becomes_true, checkpoint, wait }
 import ./account { UserName, join_by_form, joined, joined_as, mailed_code, signed_in }
 import ./field { set_up }
@@ -100,11 +100,25 @@ test "a newcomer who is turned away is signed out" with scenarios, test_tabs {
   })
 }
 
-// Whether it's all there, and neither it nor anything around it is cut off or scrolls sideways.
+// Whether it's all there, within its row, and nothing that holds it cuts it off or scrolls
+// sideways. A card's menu, in its last cell, is meant to hang into the page's margin.
 fn shows_in_full(tab: BrowserTab, address: Str) -> Bool {
-  tab.is_visible(address)
+  (text, rows) = (
+    tab.bounding_box(css("small, span", text: address)),
+    tab.bounding_boxes(css("main li, main td")),
+  )
+  rows.any(row => holds(row, text))
     and not tab.overflows_horizontally(css("html"))
-    and not tab.overflows_horizontally(css("main :is(section, ul, li, div, small, table, tr, td)"))
+    and not tab.overflows_horizontally(
+      css("main :is(section, ul, li, div, small, td:not(:last-child))")
+    )
+}
+
+fn holds(outer: BoundingBox, inner: BoundingBox) -> Bool {
+  outer.x <= inner.x
+    and inner.x + inner.width <= outer.x + outer.width
+    and outer.y <= inner.y
+    and inner.y + inner.height <= outer.y + outer.height
 }
 
 test "on a phone, a senior can read each address to its end, before and after letting its owner in"

@@ -45,7 +45,7 @@ view PeopleScreen() at "/people" in Shell {
 fn is_waiting(person: Person) -> Bool { person.role is :newcomer and not person.is_disabled }
 
 view NewcomerRow(person: Person) {
-  <li tabindex="-1">
+  <li class="newcomer" tabindex="-1">
     <div>{person.name} <small>{person.email}</small></div>
     <button aria-label="Let {person.name} in" on.click={await Server.people.let_in(person.id)}>
       "Let in as a trainee"
@@ -75,7 +75,7 @@ view AccountTable(accounts: List<Person>, is_admin: Bool) {
       match field {
         "role" => <RoleBadges person={person}/>
         "actions" => if person.may_change { <PersonMenu person={person} is_admin={is_admin}/> }
-        else => "{@table.cell_text(person, field)}"
+        else => <span class="whole">{@table.cell_text(person, field)}</span>
       }
     }
   </data_table.Table>
