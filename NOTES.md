@@ -33,6 +33,7 @@ Whatever anyone does:
 17. Only a senior can change a job's kind, and every such change is in the job's history.
 18. Nobody is given a place, or keeps one through a change of kind, day or time, on a job that starts before the job that made them ready.
 19. Whoever may see logbooks can reach a leaver's by links, unless it's a withdrawn invitation's and has no turns.
+20. No mail advises what its reader can't do as it's sent.
 
 ## Other rules
 - A trainee is eligible only for the first step that they haven't passed at a kind of job, and one who has been passed at leading it is finished. A place that no volunteer is ready for stays empty.
@@ -59,6 +60,9 @@ Whatever anyone does:
 - An answer or a decision about a job is refused from a screen that still shows another kind, day, time or well.
 - When a job's kind changes, each trainee who hasn't finished the new kind, or whose name is down, gets one mail that says so, whatever else the save changed.
 - Trainees who haven't finished that kind are mailed when a job is posted, or its day, time or well changes. A trainee is mailed when they're confirmed or released, and volunteers when a job is called off. Nobody is mailed about a job unless they could open it at that moment. A mail that was held up gives the job's present kind, day, time and well, and is dropped if its news is no longer true.
+- Mail goes by how things stand as it's sent. "New job" is dropped unless its reader can put their name down: they're in training and haven't finished that kind, the job is open and its day hasn't passed, and their name isn't down already and hasn't been put down 20 times in 24 hours.
+- Any other mail keeps its news, but advises an answer only if its reader can give it. One about a free place says that it needs filling only to a senior or admin, and only until the job's day has passed.
+- A release mail says so if the job has been called off, or if its reader is out of training. Nobody who is out of training is told that they keep their place in line.
 - A trainee is mailed when a job's record asks for another turn, and when a verdict of theirs is changed. The mail gives the kind, their next step as it's sent or that they've finished, and a link to their logbook, but no reason. If it was held up, it's dropped once that verdict no longer stands. Entries by hand and strikes send nothing.
 - When a trainee gives up a place, or it's freed because they were disabled or given another role, the job's poster alone is mailed, if at that moment they're a senior or admin who isn't disabled. Otherwise every senior and admin who isn't disabled is mailed, once each. That includes a leaver's place that only comes free when its job is moved. The mail names whoever is off the crew. Its readers are chosen as the place comes free, so if the poster is disabled while it's held up, nobody gets it.
 - If a place changes hands while a senior is filling in the job's record, that place's outcome and remark are cleared.

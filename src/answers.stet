@@ -30,7 +30,7 @@ export mutation volunteer(
     fail calls.invalid("You've led this kind of job, so its places are for others now.")
   }
 
-  if times_volunteered_lately(db, tx, id) >= max_times_a_day {
+  if has_volunteered_too_often(db, tx.user_id, id, tx.now) {
     fail calls.invalid(
       "You've put your name down for this job {max_times_a_day} times in a day. Try again tomorrow."
     )
@@ -44,10 +44,12 @@ export mutation volunteer(
 // no limit, since it adds nothing when it's repeated.
 const max_times_a_day = 20
 
-fn times_volunteered_lately(db: State, tx: Tx, job_id: Str) -> Int {
-  db.history.all().under(job_id).values().count(event => {
-    event.what is :volunteered and event.by_id == tx.user_id and event.at > tx.now - 24h
+pub fn has_volunteered_too_often(db: State, trainee_id: Str, job_id: Str, now: Moment) -> Bool {
+  times = db.history.all().under(job_id).values().count(event => {
+    event.what is :volunteered and event.by_id == trainee_id and event.at > now - 24h
   })
+
+  times >= max_times_a_day
 }
 
 // This also gives up any place that they hold on the job.

@@ -31,6 +31,7 @@ pub data JobCard {
 }
 
 pub data ShownRemark { key place: Place, trainee: Text, senior: Text, text: Text }
+
 pub data JobPage {
   card: JobCard,
   about: Text,

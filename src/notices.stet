@@ -4,13 +4,15 @@
 import json { Json }
 import smtp
 import zone
-import server/backend { Tx }
+import server/backend { ServerZone, Tx }
 import server/jobs as queues
 import server/mail
+import server/members { Member }
 import /share/places { Place }
 import /share/verdicts { Verdict }
 import ./access
 import ./account { name_of }
+import ./answers
 import ./calendar { written }
 import ./mail_settings { Mailer }
 import ./model/job { Job }
@@ -40,17 +42,7 @@ Notice is Json {
   version = 2
 
   fn upgrade(take old: NoticeV1) -> Notice {
-    news = all_news.first_where(it => {
-      (headline, advice) = wording(it, "")
-      old.subject.starts_with(headline) and old.text.ends_with(advice)
-    })
-
-    Notice {
-      person_id: old.person_id,
-      job_id: old.job_id,
-      news: news else :changed,
-      sender: "Someone",
-    }
+    Notice { person_id: old.person_id, job_id: old.job_id, news: old.news(), sender: "Someone" }
   }
 }
 
@@ -58,8 +50,20 @@ Notice is Json {
 data NoticeV1 { person_id: Text, job_id: Text, subject: Text, text: Text }
 NoticeV1 is Json
 
-const all_news: List<News> = [:posted, :changed, :called_off, :released]
-  + Place.all.flat_map(place => [News.confirmed(place), News.place_given_up(place)])
+// This goes by that release's words, and not by today's.
+fn NoticeV1.news(self) -> News {
+  for place in Place.all {
+    if @subject.starts_with("You're to {place.name}") { return :confirmed(place) }
+    if @text.ends_with("the place to {place.name} needs filling.") { return :place_given_up(place) }
+  }
+
+  match @subject.cut(':').0 {
+    "New job" => :posted
+    "Called off" => :called_off
+    "You're off the crew" => :released
+    else => :changed
+  }
+}
 
 data Notices {}
 
@@ -110,9 +114,39 @@ fn Notice.job(self, db: State) -> Job {
   db.jobs.get(@job_id else never) else panic("a job is never removed")
 }
 
-fn Notice.is_still_true(self, db: State) -> Bool {
+// How things stand for a notice's reader as it's sent, and so what they can do about its job.
+data Situation {
+  is_in_training: Bool,
+  is_called_off: Bool = false,
+  may_volunteer: Bool = false,
+  may_take_name_off: Bool = false,
+  may_fill_places: Bool = false,
+}
+
+fn Notice.situation(self, db: State, reader: Member, local: ServerZone, now: Moment) -> Situation {
+  is_in_training = db.trainees.get(@person_id)?.is_active == true
+  job_id = @job_id else return Situation { is_in_training }
+  job = @job(db)
+  if job.status is not :open or job.plan.day < calendar.today(local, now) {
+    return Situation { is_in_training, is_called_off: job.status is :called_off }
+  }
+
+  is_name_down = job.volunteers.has(@person_id)
+  Situation {
+    is_in_training,
+    may_volunteer: is_in_training
+      and not is_name_down
+      and standings.progress_of(db, @person_id, job.kind_id).next_place() is not none
+      and not answers.has_volunteered_too_often(db, @person_id, job_id, now),
+    may_take_name_off: is_in_training and is_name_down,
+    may_fill_places: access.may_fill_places(reader),
+  }
+}
+
+fn Notice.is_still_true(self, db: State, situation: Situation) -> Bool {
   match @news {
-    :posted | :changed | :kind_changed => @job(db).status is :open
+    :posted => situation.may_volunteer
+    :changed | :kind_changed => @job(db).status is :open
     :called_off => true
     :confirmed(place) => @job(db).status is :open and @job(db).crew.holder(place) == @person_id
     :released => @job(db).crew.place_of(@person_id) is none
@@ -126,10 +160,10 @@ fn Notice.is_still_true(self, db: State) -> Bool {
 }
 
 // Returns the mail's subject and text, or none if later changes have overtaken it.
-fn Notice.write(self, db: State) -> (Text, Text)? {
-  if not @is_still_true(db) { return none }
+fn Notice.write(self, db: State, situation: Situation) -> (Text, Text)? {
+  if not @is_still_true(db, situation) { return none }
 
-  (headline, advice) = wording(@news, @sender)
+  (headline, advice) = wording(@news, @sender, situation)
   if @news is :judged(kind_id, _, _) {
     kind = (db.kinds.get(kind_id) else panic("a kind that has turns is never removed")).name
     outlook = match standings.progress_of(db, @person_id, kind_id).next_place() {
@@ -146,32 +180,50 @@ fn Notice.write(self, db: State) -> (Text, Text)? {
   ("{headline}: {kind}, {day}", "{kind} at {job.plan.site}, {day}, {starts}.\n\n{advice}")
 }
 
-fn wording(news: News, sender: Str) -> (Text, Text) {
+fn wording(news: News, sender: Str, situation: Situation) -> (Text, Text) {
+  may_answer = situation.may_volunteer or situation.may_take_name_off
+  vacancy = if situation.may_fill_places { "needs filling" } else { "is free" }
   match news {
     :posted => ("New job", "If you can come, put your name down.")
-    :changed =>
-      ("Changed", "{sender} changed its day, time or well. Check that your answer still stands.")
-    :kind_changed => (
-      "Changed",
-      "{sender} changed the kind of job. Check its day, time and well too, and that your answer still stands.",
-    )
-    :called_off => ("Called off", "{sender} called it off. You keep your place in line.")
+    :changed => {
+      advice = if may_answer { " Check that your answer still stands." } else { "" }
+      ("Changed", "{sender} changed its day, time or well.{advice}")
+    }
+    :kind_changed => {
+      advice = if may_answer { ", and that your answer still stands" } else { "" }
+      ("Changed", "{sender} changed the kind of job. Check its day, time and well too{advice}.")
+    }
+    :called_off => {
+      outlook = if situation.is_in_training { " You keep your place in line." } else { "" }
+      ("Called off", "{sender} called it off.{outlook}")
+    }
     :confirmed(place) => (
       "You're to {place.name}",
-      "If you can't come after all, say so, and the place goes to the next in line.",
+      if situation.may_take_name_off {
+        "If you can't come after all, say so, and the place goes to the next in line."
+      } else {
+        "{sender} confirmed your place."
+      },
     )
-    :released => (
-      "You're off the crew",
-      "{sender} released you. You keep your place in line, and can put your name down again.",
-    )
+    :released => {
+      called_off = if situation.is_called_off { " The job has been called off." } else { "" }
+      outlook = outlook_once_released(situation.is_in_training, situation.may_volunteer)
+      ("You're off the crew", "{sender} released you.{called_off} {outlook}")
+    }
     :place_given_up(place) =>
-      ("A place is free", "{sender} can't come, so the place to {place.name} needs filling.")
+      ("A place is free", "{sender} can't come, so the place to {place.name} {vacancy}.")
     :place_left(place, leaver) =>
-      ("A place is free", "{leaver} is off the crew, so the place to {place.name} needs filling.")
+      ("A place is free", "{leaver} is off the crew, so the place to {place.name} {vacancy}.")
     :judged(_, place, :passed) => ("You've passed", "{sender} passed you at {place.doing}.")
     :judged(_, place, :needs_another) =>
       ("Another turn", "{sender} asked you for another turn {place.doing}. Your logbook says why.")
   }
+}
+
+table outlook_once_released(is_in_training: Bool, may_volunteer: Bool) -> Str {
+  false | _     => "You're out of training."
+  true  | false => "You keep your place in line."
+  true  | true  => "You keep your place in line, and can put your name down again."
 }
 
 // Runs until the server stops. If mail isn't set up, account_mail logs why.
@@ -192,7 +244,10 @@ fn send(mailer: Mailer, site_url: Href, queued: queues.Job<Notice>) {
   member = database.members().get(queued.value.person_id) else return
   if not access.may_be_mailed(member) { return }
   address = smtp.Address.parse_international(member.name) else return
-  (subject, text) = queued.value.write(database.state()) else return
+  (local, now) = (backend.server_zone(), Clock.now())
+  db = database.state()
+  situation = queued.value.situation(db, member, local, now)
+  (subject, text) = queued.value.write(db, situation) else return
 
   link: Href = match queued.value.job_id {
     some(job_id) => "{site_url}/jobs/{job_id}"

@@ -309,7 +309,8 @@ test "mail that was held up says how the job stands now" (steps: [Step; 6]) with
     did = page.history.map(entry => entry.text).join(" ")
     headlines = Set.of(sent.map(mail => Text(mail.cut_last(':').0)))
     expect sent.all(mail => mail.ends_with(written(card.posting.details.day)))
-    expect headlines.has("ann: New job") == is_on
+    is_name_down = ann.send(Server.board.one(id)).card.mine?.answer == :can_come
+    expect headlines.has("ann: New job") == (is_on and not is_name_down)
     expect headlines.has("ann: Changed") == (is_on and did.contains("moved"))
     expect headlines.has("ann: You're to watch") == (is_on and has_crew)
     expect headlines.has("ann: You're off the crew") == (not has_crew and did.contains("released"))
@@ -428,6 +429,17 @@ test "mail that the release before verdicts had yet to send is still sent" with 
 
 test "a notice that the last release left in the queue keeps its news" {
   (subject, advice, news) = each(
+    ("New job", "If you can come, put your name down.", News.posted),
+    (
+      "Changed",
+      "Sam changed its day, time or well. Check that your answer still stands.",
+      News.changed,
+    ),
+    (
+      "You're off the crew",
+      "Sam released you. You keep your place in line, and can put your name down again.",
+      News.released,
+    ),
     ("Called off", "Sam called it off. You keep your place in line.", News.called_off),
     (
       "You're to help",
