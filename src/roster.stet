@@ -104,6 +104,7 @@ spec fn only_comes_off(before: State, after: State, trainee_id: Text) -> Bool {
       before.jobs.row(id) is some(was)
         and now.status == was.status
         and now.kind_id == was.kind_id
+        and now.plan == was.plan
         and (now.crew == was.crew or now.crew == was.crew.without(trainee_id))
         and (validity.crew_has_volunteered(now) or not validity.crew_has_volunteered(was))
         and every other in was.volunteers {
