@@ -144,6 +144,17 @@ test "a job can't be changed to start before the one that made its crew ready" w
   })
 }
 
+test "the refusal names everyone on the crew who has a later turn" with scenarios {
+  play(() => {
+    Outfit { team, pigging, cy, .. } = set_up_outfit()
+    pigging.sam.send(pigging.entering(team.ann_id, :watch, "2026-04-01"))
+    _ = pigging.run_job(today, [team.ann, team.bo])
+    id = pigging.post_with_crew(today, [team.ann, team.bo, cy], at: "15:00")
+    expect pigging.refusal_of(id, pigging.details_on(today, at: "07:29"))
+      .contains("on which Bo and Ann have turns.")
+  })
+}
+
 test "a job can't be made one of a kind that its crew only watched later that day" with scenarios {
   play(() => {
     Outfit { team, pigging, oiling, .. } = set_up_outfit()
