@@ -15,13 +15,14 @@ pub fn joined(name: Str) -> TestClient {
 
 // Their address is `mailbox` at `domain`.
 pub fn joined_as(mailbox: Str, name: UserName, domain: Str = "example.com") -> TestClient {
-  (address, since) = ("{mailbox}@{domain}", checkpoint())
-  _ = post_join(address, name, none)
-  as_user(mailbox).with_login(post_join(address, name, mailed_code(mailbox, since, domain: domain)))
+  since = checkpoint()
+  _ = post_join(mailbox, name, none, domain: domain)
+  code = mailed_code(mailbox, since, domain: domain)
+  as_user(mailbox).with_login(post_join(mailbox, name, code, domain: domain))
 }
 
-fn post_join(address: Str, name: UserName, code: Text?) -> Reply {
-  anonymous().post_call(Server.account.join(name, address, "a-password", code))
+fn post_join(mailbox: Str, name: UserName, code: Text?, domain: Str = "example.com") -> Reply {
+  anonymous().post_call(Server.account.join(name, "{mailbox}@{domain}", "a-password", code))
 }
 
 // Returns the code in the newest mail to them, which starts with that or with a link that ends in
