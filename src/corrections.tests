@@ -4,7 +4,7 @@ import test_tabs { css }
 import server/scenarios { wait }
 import ./account { signed_in }
 import ./field { Field, set_up, set_up_team }
-import ./main { old_data, play, play_on }
+import ./main { data_before_original_names, play, play_on }
 import ./model/progress { day }
 import ./people { id_of, invited }
 import ./board
@@ -128,7 +128,7 @@ test "a start isn't moved past the trainee's earliest turn, at any kind" with sc
 
 test "an old turn that's before its start still counts, and can be judged or struck"
     with scenarios {
-  play_on(old_data, () => {
+  play_on(data_before_original_names, () => {
     sam = signed_in("sam")
     (field, ann) = (Field { sam, kind_id: sam.send(Server.kinds.list())[0].id }, id_of(sam, "Ann"))
     expect sam.send(Server.lines.all())[0].lines[1].waiting.map(it => (it.name, it.days_waited))

@@ -3,7 +3,7 @@ import test_tabs { css }
 import server/scenarios { wait }
 import ./field { Outfit, Team, set_up_outfit, set_up_team }
 import ./account { signed_in }
-import ./main { old_data, play, play_on }
+import ./main { data_before_original_names, play, play_on }
 import ./people { id_of }
 import ./roles { Role }
 import ./overview
@@ -84,9 +84,9 @@ test "a job shows its volunteers who have left for as long as it's open, even on
   })
 }
 
-test "the leavers that an earlier release saved are listed, but not its withdrawn invitation"
+test "leavers from before original names are listed, but not a withdrawn invitation"
     with scenarios {
-  play_on(old_data, () => {
+  play_on(data_before_original_names, () => {
     expect signed_in("sam").send(Server.overview.trainees()).leavers.map(it => it.name)
       == ["Di", "Hal"]
   })

@@ -40,7 +40,7 @@ test "a logbook has each turn, the wait for the next, and remarks for its owner 
   })
 }
 
-test "the last release's turns count as passed, with the same lines, remarks and histories"
+test "turns from before verdicts count as passed, with the same lines, remarks and histories"
     with scenarios, test_tabs {
   play_on(data_before_verdicts, () => {
     sam = signed_in("sam")

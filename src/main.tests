@@ -11,14 +11,14 @@ pub fn play(scene: fn()) { play_with([], scene) }
 // - Pat, who moved Bo's start as a senior, and Hal, who was a trainee. Both are newcomers again.
 // - Di, who is disabled, Cy, who is invited, Ed, whose invitation was withdrawn, and the newcomer
 //   Flo
-pub const old_data: [u8] = embed "../test/data/before_original_names.state"
+pub const data_before_original_names: [u8] = embed "../test/data/before_original_names.state"
 
-// The release before verdicts saved this. It has `set_up_team`'s people, and Cy and Di, who started
-// with them. Ann has watched, helped and led, and Bo has watched. On a job of March 1, Di watched
-// and Bo didn't complete helping, each with a remark. The mail about a job on March 8 is held up.
+// The release before verdicts saved this. It has `Team`'s people, with Pigging as its only kind. Ann
+// has watched, helped and led, and Bo has watched. On a job of March 1, Di watched and Bo didn't
+// complete helping, each with a remark. The mail about a job on March 8 is held up.
 pub const data_before_verdicts: [u8] = embed "../test/data/before_verdicts.state"
 
-// The release before the order of a day's jobs counted saved this. It has `set_up_team`'s people.
+// The release before the order of a day's jobs counted saved this. It has Sam, Pat, Ann and Bo.
 // Bo watched on March 1 at 3:00 PM, and is confirmed to help at 7:30 AM that day.
 pub const data_before_start_times: [u8] = embed "../test/data/before_start_times.state"
 

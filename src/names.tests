@@ -4,7 +4,7 @@ import test_tabs { css }
 import server/scenarios { TestClient, anonymous, checkpoint, kill, start, wait }
 import ./account { UserName, joined_as, mailed_code, signed_in }
 import ./field { Field, set_up, set_up_team }
-import ./main { old_data, play, play_on }
+import ./main { data_before_original_names, play, play_on }
 import ./roles { Role }
 import ./board
 import ./lines
@@ -183,10 +183,11 @@ test "a newcomer can't slip in a rename as they're let in" with scenarios {
   })
 }
 
-// ## What an earlier release saved
+// ## Data from before original names were kept
 
-test "on old data, a name that's shared stays, and the lines are as they were" with scenarios {
-  play_on(old_data, () => {
+test "after the upgrade, a name that's shared stays, and the lines are as they were"
+    with scenarios {
+  play_on(data_before_original_names, () => {
     (admin, bob) = (signed_in("admin"), signed_in("bob"))
     (bo_id, bob_id) =
       (signed_in("bo").send(Server.account.me()).id, bob.send(Server.account.me()).id)
@@ -205,9 +206,9 @@ test "on old data, a name that's shared stays, and the lines are as they were" w
   })
 }
 
-test "on old data, whoever was let in or invited keeps that day's name as their original"
+test "after the upgrade, whoever was let in or invited keeps that day's name as their original"
     with scenarios {
-  play_on(old_data, () => {
+  play_on(data_before_original_names, () => {
     (sam, bo_id) = (signed_in("sam"), signed_in("bo").send(Server.account.me()).id)
     rename(sam, "Samuel")
     rename(signed_in("pat"), "Ann")

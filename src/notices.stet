@@ -46,11 +46,11 @@ Notice is Json {
   }
 }
 
-// What the last release may have left in the queue.
+// At first a notice was queued with its text already written, and some may still be waiting.
 data NoticeV1 { person_id: Text, job_id: Text, subject: Text, text: Text }
 NoticeV1 is Json
 
-// This goes by that release's words, and not by today's.
+// This goes by the words that mail had then, and not by today's.
 fn NoticeV1.news(self) -> News {
   for place in Place.all {
     if @subject.starts_with("You're to {place.name}") { return :confirmed(place) }

@@ -427,7 +427,7 @@ test "mail that the release before verdicts had yet to send is still sent" with 
   })
 }
 
-test "a notice that the last release left in the queue keeps its news" {
+test "a notice that was queued with its text already written keeps its news" {
   (subject, advice, news) = each(
     ("New job", "If you can come, put your name down.", News.posted),
     (

@@ -36,8 +36,8 @@ pub fn add_first_admin() {
   )
 }
 
-// An earlier release kept no original names, so whoever it let in or invited gets their present
-// one. That includes someone who is a newcomer again, if they were a trainee or are in the history.
+// Whoever was let in or invited before original names were kept gets their present one. That
+// includes someone who is a newcomer again, if they were a trainee or are in the history.
 pub fn add_missing_original_names() {
   db = database.state()
   authors = Set.of(db.history.all().map(row => row.value().by_id))

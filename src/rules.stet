@@ -56,7 +56,8 @@ pub fn places_follow_steps(before: State, after: State) -> Bool {
   })
 }
 
-// An earlier release could confirm a crew out of order. It stays while its job's kind and start do.
+// Before start times counted, a crew could be confirmed out of order. It stays while its job's kind
+// and start do.
 pub fn places_follow_earlier_jobs(before: State, after: State) -> Bool {
   after.jobs.all_changes(before.jobs, (_, old_job, new_job) => {
     job = new_job else return true

@@ -188,7 +188,7 @@ test "a leaver's later turn doesn't stop a save that moves the job and so releas
   })
 }
 
-test "a crew that the last release confirmed out of order stays, and can be recorded"
+test "a crew that was confirmed out of order before start times counted stays, and can be recorded"
     with scenarios, test_tabs {
   play_on(data_before_start_times, () => {
     sam = signed_in("sam")

@@ -256,7 +256,7 @@ test "a place only comes free with a line in the job's history that says how" {
     .contains("confirmed place")
 }
 
-test "a senior can't take down the name of someone who is waiting" {
+test "a senior can't take a waiting volunteer's name off a job" {
   expect broken("ann", db => change_job(edit db, job => { job = job.without("ann") })) == ""
   expect broken("sam", db => change_job(edit db, job => { job = job.without("ann") }))
     .contains("a name stays down")

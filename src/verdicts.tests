@@ -341,7 +341,7 @@ test "of a change of verdict and a confirmation or a strike at once, just one ta
   })
 }
 
-test "someone who finished under the last release can be asked to lead again" with scenarios {
+test "someone who finished before there were verdicts can be asked to lead again" with scenarios {
   play_on(data_before_verdicts, () => {
     sam = signed_in("sam")
     (field, ann) = (Field { sam, kind_id: sam.send(Server.kinds.list())[0].id }, id_of(sam, "Ann"))

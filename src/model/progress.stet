@@ -101,9 +101,9 @@ pub fn Progress.with_verdict(self, verdict: Verdict, judge_id: Str) -> Progress?
   (try @without_last_turn()).with_turn(Turn { ..last, verdict, judge_id })
 }
 
-// ## Earlier releases
+// ## Turns from before there were verdicts
 
-// They saved at most one turn at each step, and it always passed its trainee.
+// There was at most one at each step, and it always passed its trainee.
 pub Progress is store.Row {
   version = 2
 

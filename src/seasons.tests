@@ -4,6 +4,7 @@
 import calls { Edit, Seen }
 import time { TimeOfDay }
 import server/scenarios { TestClient, wait }
+import /share/places { Place }
 import ./account { signed_in }
 import ./corrections { Ruling }
 import ./field { Field, set_up }
@@ -13,6 +14,7 @@ import ./model/progress { day }
 import ./people { invited }
 import ./recording { Part, Report }
 import ./lines
+import ./jobs
 
 // In the order that they're let in, which isn't that of their names.
 const names: List<Text> = ["Di", "Ann", "Cy", "Bo"]
