@@ -7,7 +7,6 @@ import /share/places { Place }
 import ./account { joined, joined_as, signed_in }
 import ./corrections { Ruling }
 import ./field { Field, Team, set_up, set_up_team }
-import ./kinds { KindDetails, ListedKind }
 import ./main { play }
 import ./model/progress { day }
 import ./people { id_of, invited }
@@ -68,10 +67,10 @@ test "a trainee can't tell that a senior remarked on another's turn" with scenar
     (with_remark, without) =
       (field.recording(id, remark: "Forgot the bleed valve"), field.recording(id))
     _ = worlds.secretly_either(
-      owner: field.sam,
+      owner: field.senior,
       outsiders: [copy bo, anonymous()],
-      () => field.sam.post_call(with_remark),
-      () => field.sam.post_call(without),
+      () => field.senior.post_call(with_remark),
+      () => field.senior.post_call(without),
     )
     _ = bo.post_call(Server.answers.volunteer(field.posting(id)))
     _ = bo.post_call(Server.answers.decline(field.posting(id)))
@@ -84,7 +83,7 @@ test "a trainee can't tell why a senior asked another for another turn" with sce
   is_entry = each(false, true)
   two_worlds.run(play, worlds => {
     Team { field, ann_id, bo, .. } = set_up_team()
-    field.sam.send(field.entering(ann_id, :watch, "2026-04-01"))
+    field.senior.send(field.entering(ann_id, :watch, "2026-04-01"))
     asking = [Ruling.needs_another("Missed the lockout"), Ruling.needs_another("Rusty")].map(
       ruling => {
         if is_entry {
@@ -96,10 +95,10 @@ test "a trainee can't tell why a senior asked another for another turn" with sce
     )
 
     _ = worlds.secretly_either(
-      owner: field.sam,
+      owner: field.senior,
       outsiders: [copy bo, anonymous()],
-      () => field.sam.post_call(asking[0]),
-      () => field.sam.post_call(asking[1]),
+      () => field.senior.post_call(asking[0]),
+      () => field.senior.post_call(asking[1]),
     )
     _ = bo.post_call(Server.logbooks.one(ann_id))
   })
@@ -144,8 +143,7 @@ fn set_up_users(customer: Str) -> Customer {
 // group leaves things as it found them. The crew that's left confirmed is on a kind of its own,
 // since a held place would block every other request about that kind.
 fn use_rare_routes(senior: TestClient, trainee: TestClient, name: Str, trainee_id: Str) {
-  kind_id = senior.send(Server.kinds.add(KindDetails { name: "Pigging for {name}" }))
-  field = Field { sam: copy senior, kind_id }
+  field = Field(senior, "Pigging for {name}")
   for place in Place.all { senior.send(field.entering(trainee_id, place, "2027-03-01")) }
 
   for ruling in [Ruling.needs_another("Rusty"), Ruling.passed] {
@@ -163,12 +161,11 @@ fn use_rare_routes(senior: TestClient, trainee: TestClient, name: Str, trainee_i
   senior.send(field.striking(trainee_id, :watch))
 
   // A replay is refused once the turns have changed, so this verdict has a kind to itself.
-  tanks = field.at_kind(senior.send(Server.kinds.add(KindDetails { name: "Tanks for {name}" })))
+  tanks = field.add_kind("Tanks for {name}")
   senior.send(tanks.entering(trainee_id, :watch, "2027-03-01", ruling: :needs_another("Slow")))
   senior.send(tanks.striking(trainee_id, :watch))
 
-  oiling_id = senior.send(Server.kinds.add(KindDetails { name: "Oiling for {name}" }))
-  oiling = Field { sam: copy senior, kind_id: oiling_id }
+  oiling = field.add_kind("Oiling for {name}")
   off_id = tanks.post("2027-03-02")
   oiling.adopt(off_id)
   senior.send(Server.jobs.call_off(oiling.posting(off_id)))
@@ -180,9 +177,7 @@ fn use_rare_routes(senior: TestClient, trainee: TestClient, name: Str, trainee_i
   oiling.volunteer(trainee, id)
   oiling.confirm(id)
 
-  spare = KindDetails { name: "Spare for {name}" }
-  spare_id = senior.send(Server.kinds.add(spare))
-  senior.send(Server.kinds.remove(Seen.of(ListedKind { id: spare_id, details: spare })))
+  field.add_kind("Spare for {name}").remove_kind()
 
   senior.send(Server.people.invite("unsure-{name}", "unsure-{name}@example.com", :trainee))
   senior.send(Server.people.withdraw(id_of(senior, "unsure-{name}")))

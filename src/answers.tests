@@ -75,7 +75,7 @@ test "a trainee can't fill a job's history by changing their answer" with scenar
     }
 
     expect field.volunteer(ann, id) fails e and e.message.contains("20 times")
-    expect field.sam.send(Server.board.one(id)).history.size == 41
+    expect field.senior.send(Server.board.one(id)).history.size == 41
   })
 }
 
@@ -121,8 +121,8 @@ test "only a trainee can answer" with scenarios {
   play(() => {
     field = set_up()
     id = field.post("2027-03-10")
-    expect field.volunteer(field.sam, id) fails e and e.message == "Only trainees take turns."
-    expect field.decline(field.sam, id) fails e and e.kind is :forbidden
+    expect field.volunteer(field.senior, id) fails e and e.message == "Only trainees take turns."
+    expect field.decline(field.senior, id) fails e and e.kind is :forbidden
   })
 }
 

@@ -8,7 +8,6 @@ import ./main { data_before_original_names, play, play_on }
 import ./model/progress { day }
 import ./people { id_of, invited }
 import ./board
-import ./kinds { KindDetails }
 import ./lines
 import ./logbooks
 import ./overview
@@ -16,7 +15,7 @@ import ./overview
 test "a senior copies in a paper logbook, and strikes a mistake" with scenarios, test_tabs {
   play(() => {
     (field, (ann, ann_id)) = (set_up(), invited("Ann"))
-    tab = field.sam.open_tab("/trainees/{ann_id}")
+    tab = field.senior.open_tab("/trainees/{ann_id}")
     tab.click("Correct the start date")
     tab.type("Started training on", "2027-01-01")
     tab.click("Save")
@@ -60,7 +59,7 @@ test "a senior copies in a paper logbook, and strikes a mistake" with scenarios,
 test "a correction can't skip a step, repeat one, or have an unlikely day" with scenarios {
   play(() => {
     (field, (_, ann)) = (set_up(), invited("Ann"))
-    sam = field.sam
+    sam = field.senior
     expect sam.send(field.entering(ann, each(:help, :lead), "2027-01-01")) fails e
       and e.message == "Nobody helps or leads until they've been passed at the step before."
     expect sam.send(field.entering(ann, :watch, "2027-03-02")) fails e
@@ -81,25 +80,24 @@ test "a correction can't skip a step, repeat one, or have an unlikely day" with 
     expect sam.send(
       Server.corrections.strike_turn(field.step(ann, :help), Seen.of(misdated))
     ) fails e and e.code == "changed_elsewhere"
-    expect sam.send(Server.kinds.remove(Seen.of(sam.send(Server.kinds.list())[0]))) fails e
-      and e.message.contains("can't be removed")
+    expect field.remove_kind() fails e and e.message.contains("can't be removed")
   })
 }
 
 test "a day that's entered by hand may be just under twenty years back" with scenarios {
   play(() => {
     (field, (_, ann)) = (set_up(), invited("Ann"))
-    expect field.sam.send(field.entering(ann, :watch, "2007-03-01")) fails e
+    expect field.senior.send(field.entering(ann, :watch, "2007-03-01")) fails e
       and e.message.contains("Check the year")
     field.set_start(ann, "2007-03-02")
-    field.sam.send(field.entering(ann, :watch, "2007-03-02"))
+    field.senior.send(field.entering(ann, :watch, "2007-03-02"))
   })
 }
 
 test "a turn isn't entered for a day before its trainee's start" with scenarios {
   play(() => {
     team = set_up_team()
-    (sam, field) = (team.field.sam, team.field)
+    (sam, field) = (team.field.senior, team.field)
     sam.send(field.entering(team.bo_id, :watch, "2026-04-01"))
     logbook = team.ann.send(Server.logbooks.mine())
     expect sam.send(field.entering(team.ann_id, :watch, each("2016-06-01", "2026-02-28"))) fails e
@@ -114,11 +112,11 @@ test "a start isn't moved past the trainee's earliest turn, at any kind" with sc
   play(() => {
     team = set_up_team()
     (field, bo) = (copy team.field, team.bo_id)
-    oiling = field.sam.send(Server.kinds.add(KindDetails { name: "Oiling" }))
-    (first, second) = each((copy oiling, copy field.kind_id), (copy field.kind_id, copy oiling))
-    field.sam.send(field.at_kind(second).entering(bo, :watch, "2026-05-01"))
-    field.sam.send(field.at_kind(first).entering(bo, :watch, "2026-04-01"))
-    field.sam.send(field.at_kind(first).entering(bo, :help, "2026-06-01"))
+    oiling = field.add_kind("Oiling")
+    (first, second) = each((copy oiling, copy field), (copy field, copy oiling))
+    field.senior.send(second.entering(bo, :watch, "2026-05-01"))
+    field.senior.send(first.entering(bo, :watch, "2026-04-01"))
+    field.senior.send(first.entering(bo, :help, "2026-06-01"))
     expect field.set_start(bo, each("2026-04-02", "2026-07-01")) fails e
       and e.message == "That's after their earliest turn, on Apr 1, 2026."
     field.set_start(bo, "2026-04-01")
@@ -130,7 +128,7 @@ test "an old turn that's before its start still counts, and can be judged or str
     with scenarios {
   play_on(data_before_original_names, () => {
     sam = signed_in("sam")
-    (field, ann) = (Field { sam, kind_id: sam.send(Server.kinds.list())[0].id }, id_of(sam, "Ann"))
+    (field, ann) = (Field.at_first_kind(sam), id_of(sam, "Ann"))
     expect sam.send(Server.lines.all())[0].lines[1].waiting.map(it => (it.name, it.days_waited))
       == [("Ann", 3_925), ("Bo", 334)]
     expect field.set_start(ann, "2026-03-02") fails e and e.message.contains("Jun 1, 2016")
@@ -162,7 +160,7 @@ test "a start and a turn that are corrected at once don't cross" with scenarios 
     entry = team.field.entering(team.bo_id, :watch, "2026-04-01")
     simulate(only: [], () => {
       replies = tasks.map_index(2, i => if i == 0 {
-        team.field.sam.post_call(entry)
+        team.field.senior.post_call(entry)
       } else {
         team.admin.post_call(Server.corrections.set_start(team.bo_id, moving))
       })
@@ -176,7 +174,7 @@ test "a trainee who is made a senior can't correct their own logbook" with scena
   play(() => {
     (field, (ann, ann_id)) = (set_up(), invited("Ann"))
     field.set_start(ann_id, "2027-01-01")
-    field.sam.send(field.entering(ann_id, :watch, "2027-01-01"))
+    field.senior.send(field.entering(ann_id, :watch, "2027-01-01"))
     signed_in("admin").send(Server.people.set_role(ann_id, :senior))
     backdating = Edit.of(day("2027-01-01"), day("2020-01-01"))
     expect ann.send(Server.corrections.set_start(ann_id, backdating)) fails e
@@ -203,7 +201,7 @@ test "a turn can't be struck from under a place, and only a senior corrects anyt
     field.volunteer(ann, id)
     field.confirm(id)
     strike = field.striking(ann_id, :watch)
-    expect field.sam.send(strike) fails e and e.message.contains("They have a place")
+    expect field.senior.send(strike) fails e and e.message.contains("They have a place")
 
     field.decline(ann, id)
     expect ann.send(strike) fails e and e.kind is :forbidden
@@ -212,7 +210,7 @@ test "a turn can't be struck from under a place, and only a senior corrects anyt
     expect ann.send(Server.corrections.set_start(ann_id, backdating)) fails e
       and e.kind is :forbidden
 
-    field.sam.send(strike)
+    field.senior.send(strike)
     expect field.crew(first_id) == ["Ann not_completed to watch"]
   })
 }
@@ -225,10 +223,12 @@ test "a recorded job shows a struck turn as not completed, and its history says 
     field.volunteer(bo, id)
     field.confirm(id)
     field.record(id)
-    field.sam.send(field.striking(bo_id, :watch))
+    field.senior.send(field.striking(bo_id, :watch))
 
     // A turn that's entered by hand belongs to no job, so it doesn't complete this one again.
-    if each(false, true) { field.sam.send(field.entering(bo_id, :watch, "2027-03-01")) }
+    if each(false, true) {
+      field.senior.send(field.entering(bo_id, :watch, "2027-03-01"))
+    }
 
     expect field.crew(id) == ["Bo not_completed to watch"]
     expect bo.send(Server.overview.past_jobs()).map(job => job.watched) == [""]
@@ -241,7 +241,7 @@ test "no correction is taken from a screen whose turns are out of date" with sce
   play(() => {
     team = set_up_team()
     (field, ann) = (copy team.field, team.ann_id)
-    field.sam.send(field.entering(ann, :watch, "2026-04-01"))
+    field.senior.send(field.entering(ann, :watch, "2026-04-01"))
     stale = each(
       field.entering(ann, :help, "2026-06-01"),
       field.striking(ann, :watch),
@@ -249,14 +249,14 @@ test "no correction is taken from a screen whose turns are out of date" with sce
     )
 
     // Her turns at another kind don't matter, and nor do another trainee's.
-    oiling = field.at_kind(field.sam.send(Server.kinds.add(KindDetails { name: "Oiling" })))
-    field.sam.send(oiling.entering(ann, :watch, "2026-04-01"))
-    field.sam.send(field.entering(team.bo_id, :watch, "2026-04-01"))
-    if each(false, true) { return field.sam.send(stale) }
+    oiling = field.add_kind("Oiling")
+    field.senior.send(oiling.entering(ann, :watch, "2026-04-01"))
+    field.senior.send(field.entering(team.bo_id, :watch, "2026-04-01"))
+    if each(false, true) { return field.senior.send(stale) }
 
     team.admin.send(field.striking(ann, :watch))
     team.admin.send(field.entering(ann, :watch, "2026-04-01"))
-    expect field.sam.send(stale) fails e
+    expect field.senior.send(stale) fails e
       and e.message == "Their turns have changed since you saw them. Look again."
   })
 }

@@ -3,7 +3,6 @@ import test_tabs { css }
 import server/scenarios { wait }
 import ./account { signed_in }
 import ./field { Field, Team, set_up, set_up_team }
-import ./kinds { KindDetails }
 import ./main { play }
 import ./people { invited }
 import ./logbooks
@@ -14,10 +13,10 @@ test "a senior is told who hasn't answered, confirms, and refills a place that's
     field = set_up()
     ((ann, _), (bo, _), (cy, _)) = (invited("Ann"), invited("Bo"), invited("Cy"))
     id = field.post("2027-03-10")
-    expect field.sam.open_tab("/").is_visible("Waiting for names.")
+    expect field.senior.open_tab("/").is_visible("Waiting for names.")
     field.volunteer(cy, id)
     field.volunteer(bo, id)
-    office = field.sam.open_tab("/jobs/{id}")
+    office = field.senior.open_tab("/jobs/{id}")
     expect office.is_visible("Further up the line, and yet to answer: Ann.")
     office.click("Confirm crew")
     expect office.texts(css(".seat small")) == ["Confirmed"]
@@ -55,7 +54,7 @@ test "a crew that's out of date, or made up, isn't confirmed" with scenarios {
     with_bo = field.card(id).lineup
     field.volunteer(ann, id)
     made_up = Lineup { ..field.card(id).lineup, proposed: [(:lead, bo_id)] }
-    expect field.sam.send(Server.crews.confirm(Seen.of(each(with_bo, made_up)))) fails e
+    expect field.senior.send(Server.crews.confirm(Seen.of(each(with_bo, made_up)))) fails e
       and e.message == "The crew has changed since you saw it. Look again."
     expect field.crew(id) == ["Ann proposed to watch"]
   })
@@ -92,17 +91,17 @@ test "a trainee can't confirm or release, and nor can a senior once the day has 
     (confirming, releasing) = (Server.crews.confirm(field.lineup(id)), field.releasing(id, ann_id))
     expect ann.send(confirming) fails e and e.kind is :forbidden
     expect ann.send(releasing) fails e and e.kind is :forbidden
-    expect field.sam.send(releasing) fails e and e.message == "They aren't on this crew."
+    expect field.senior.send(releasing) fails e and e.message == "They aren't on this crew."
     wait(24h)
-    expect field.sam.send(confirming) fails e and e.message == "That job's day has passed."
-    expect field.sam.send(releasing) fails e and e.message == "That job's day has passed."
+    expect field.senior.send(confirming) fails e and e.message == "That job's day has passed."
+    expect field.senior.send(releasing) fails e and e.message == "That job's day has passed."
   })
 }
 
 test "two seniors confirm two pig runs at once, and nobody gets both" with scenarios {
   play(() => {
     (field, (ann, _), (bo, _)) = (set_up(), invited("Ann"), invited("Bo"))
-    seniors = [copy field.sam, invited("Tom", :senior).0]
+    seniors = [copy field.senior, invited("Tom", :senior).0]
     ids = [field.post("2027-03-10"), field.post("2027-03-11")]
     for id in ids {
       field.volunteer(ann, id)
@@ -135,7 +134,7 @@ test "a trainee who missed a job isn't passed over because nobody has closed it"
       and e.message
         == "Ann may be next, depending on how the job of Mar 1, 2027 went. Record it, move it or call it off first."
 
-    field.sam.send(Server.jobs.call_off(field.posting(missed_id)))
+    field.senior.send(Server.jobs.call_off(field.posting(missed_id)))
     field.confirm(id)
     expect field.crew(id) == ["Ann confirmed to watch"]
   })
@@ -191,7 +190,7 @@ test "nobody is told of a later place whose holder wouldn't be first anyway"
     field.confirm(far_id)
     for volunteer in [copy ann, copy bo] { field.volunteer(volunteer, id) }
     expect field.crew(id) == ["Ann proposed to watch"]
-    expect each(ann, bo, copy field.sam).open_tab("/jobs/{id}").count(css(".held-back")) == 0
+    expect each(ann, bo, copy field.senior).open_tab("/jobs/{id}").count(css(".held-back")) == 0
   })
 }
 
@@ -199,13 +198,13 @@ test "on a job's own day, a senior is told of a later place beside a crew to rec
     with scenarios, test_tabs {
   play(() => {
     Team { field, ann, bo, bo_id, .. } = set_up_team()
-    field.sam.send(field.entering(bo_id, :watch, "2026-04-01"))
+    field.senior.send(field.entering(bo_id, :watch, "2026-04-01"))
     (far_id, id) = (field.post("2027-03-02"), field.post("2027-03-01"))
     field.volunteer(ann, far_id)
     field.confirm(far_id)
     for volunteer in [ann, bo] { field.volunteer(volunteer, id) }
     field.confirm(id)
-    office = field.sam.open_tab("/jobs/{id}")
+    office = field.senior.open_tab("/jobs/{id}")
     expect office.is_visible("Record the turns") and office.count(css(".held-back")) == 1
   })
 }
@@ -221,11 +220,11 @@ test "a trainee who leaves gives up their place, and has the same wait if they c
     }
 
     field.confirm(id)
-    field.sam.send(Server.people.set_disabled(ann_id, true))
+    field.senior.send(Server.people.set_disabled(ann_id, true))
     expect field.crew(id) == ["Bo proposed to watch"]
     expect field.crew(later_id) == ["Bo proposed to watch"]
     wait(48h)
-    field.sam.send(Server.people.set_disabled(ann_id, false))
+    field.senior.send(Server.people.set_disabled(ann_id, false))
     expect field.crew(later_id) == ["Ann proposed to watch"]
     expect bo.send(Server.logbooks.one(ann_id)).history.map(entry => entry.text)
       == ["Sam put them back in training.", "Sam took them out of training."]
@@ -267,16 +266,12 @@ test "a leaver doesn't keep their place on an old job that's moved to today" wit
 test "a senior is warned of someone who is on another crew that day" with scenarios, test_tabs {
   play(() => {
     (field, (ann, _)) = (set_up(), invited("Ann"))
-    oiling = Field {
-      ..field,
-      kind_id: field.sam.send(Server.kinds.add(KindDetails { name: "Oiling" })),
-    }
-
+    oiling = field.add_kind("Oiling")
     ids = [field.post("2027-03-10"), oiling.post("2027-03-10"), oiling.post("2027-03-11")]
     for id in ids { field.volunteer(ann, id) }
     field.confirm(ids[0])
     warnings =
-      ids.map(id => field.sam.open_tab("/jobs/{id}").is_visible("On another crew that day"))
+      ids.map(id => field.senior.open_tab("/jobs/{id}").is_visible("On another crew that day"))
     expect warnings == [false, true, false]
   })
 }

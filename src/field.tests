@@ -17,13 +17,29 @@ import ./corrections { Ruling, StepId }
 import ./logbooks { LoggedTurn }
 import ./lines
 
-// Sam is a senior, and `kind_id` is the kind of job that Sam posts, which starts as pigging.
-pub data Field { sam: TestClient, kind_id: Text }
+// One senior at work on one kind of job. Whatever its methods ask or do, that senior sends.
+pub data Field { senior: TestClient, kind_id: Text }
 
-pub fn set_up() -> Field {
-  (sam, _) = invited("Sam", :senior)
-  Field { sam, kind_id: sam.send(Server.kinds.add(KindDetails { name: "Pigging" })) }
+// The senior adds a kind of job with this name.
+pub fn Field.new(senior: TestClient, kind: KindName) -> Field {
+  Field { senior, kind_id: senior.send(Server.kinds.add(KindDetails { name: kind })) }
 }
+
+// For a scene that starts on saved data.
+pub fn Field.at_first_kind(senior: TestClient) -> Field {
+  Field { senior, kind_id: senior.send(Server.kinds.list())[0].id }
+}
+
+pub fn Field.by(self, senior: TestClient) -> Field { Field { ..self, senior } }
+pub fn Field.add_kind(self, name: KindName) -> Field { Field(@senior, name) }
+
+pub fn Field.remove_kind(self) {
+  listed = @senior.send(Server.kinds.list()).first_where(it => it.id == @kind_id) else never
+  @senior.send(Server.kinds.remove(Seen.of(listed)))
+}
+
+// Sam and Pigging, for a scene that invites its own trainees.
+pub fn set_up() -> Field { Field(invited("Sam", :senior).0, "Pigging") }
 
 // A field with an admin, the seniors Sam and Pat, and the trainees Ann and Bo. Ann was let in
 // before Bo, and both started on March 1, 2026.
@@ -49,8 +65,8 @@ pub fn set_up_team() -> Team {
 pub fn set_up_watchers() -> (Team, TestClient, Text) {
   (team, (cy, cy_id)) = (set_up_team(), invited("Cy"))
   team.field.set_start(cy_id, "2026-03-01")
-  team.field.sam.send(team.field.entering(team.ann_id, :watch, "2026-04-01"))
-  team.field.sam.send(team.field.entering(team.bo_id, :watch, "2026-05-01"))
+  team.field.senior.send(team.field.entering(team.ann_id, :watch, "2026-04-01"))
+  team.field.senior.send(team.field.entering(team.bo_id, :watch, "2026-05-01"))
   (team, cy, cy_id)
 }
 
@@ -71,7 +87,10 @@ pub fn set_up_outfit() -> Outfit {
   (team, (cy, cy_id), (di, di_id)) = (set_up_team(), invited("Cy"), invited("Di"))
   (pigging, oiling) = (copy team.field, team.field.add_kind("Hot oiling"))
   for id in [copy cy_id, copy di_id] { pigging.set_start(id, "2026-03-01") }
-  for place in Place.all { oiling.sam.send(oiling.entering(di_id, place, "2026-06-01")) }
+  for place in Place.all {
+    oiling.senior.send(oiling.entering(di_id, place, "2026-06-01"))
+  }
+
   Outfit { team, pigging, oiling, pat: signed_in("pat"), cy, di, cy_id, di_id }
 }
 
@@ -83,14 +102,12 @@ pub fn Team.both_volunteer(self, on_day: Str) -> Text {
 }
 
 pub fn Field.set_start(self, trainee_id: Str, to_day: Str) {
-  started = @sam.send(Server.logbooks.one(trainee_id)).started
-  _ = @sam.send(Server.corrections.set_start(trainee_id, Edit.of(started, day(to_day))))
+  started = @senior.send(Server.logbooks.one(trainee_id)).started
+  _ = @senior.send(Server.corrections.set_start(trainee_id, Edit.of(started, day(to_day))))
 }
 
-pub fn Field.at_kind(self, kind_id: Str) -> Field { Field { sam: @sam, kind_id } }
-
 pub fn Field.turns(self, trainee_id: Str) -> Seen<List<LoggedTurn>> {
-  kinds = @sam.send(Server.logbooks.one(trainee_id)).kinds
+  kinds = @senior.send(Server.logbooks.one(trainee_id)).kinds
   Seen.of((kinds.first_where(it => it.kind_id == @kind_id) else never).turns)
 }
 
@@ -127,7 +144,7 @@ pub fn Field.details_on(self, text: Str, at: Str = "07:30") -> JobDetails {
 }
 
 pub fn Field.post(self, on_day: Str, at: Str = "07:30") -> Text {
-  @sam.send(Server.jobs.post(@details_on(on_day, at: at)))
+  @senior.send(Server.jobs.post(@details_on(on_day, at: at)))
 }
 
 pub fn Field.post_with_crew(
@@ -142,11 +159,11 @@ pub fn Field.post_with_crew(
   id
 }
 
-pub fn Field.card(self, job_id: Str) -> JobCard { @sam.send(Server.board.one(job_id)).card }
+pub fn Field.card(self, job_id: Str) -> JobCard { @senior.send(Server.board.one(job_id)).card }
 pub fn Field.posting(self, job_id: Str) -> Seen<Posting> { Seen.of(@card(job_id).posting) }
 
 pub fn Field.move(self, job_id: Str, to_day: Str) {
-  _ = @sam.send(@changing(job_id, details => { details.day = day(to_day) }))
+  _ = @senior.send(@changing(job_id, details => { details.day = day(to_day) }))
 }
 
 // The call that saves the job's form, once `fill` has filled it in.
@@ -158,16 +175,12 @@ pub fn Field.changing(self, job_id: Str, fill: fn(edit JobDetails)) -> ExportCal
 }
 
 pub fn Field.save(self, job_id: Str, wanted: JobDetails) {
-  _ = @sam.send(@changing(job_id, details => { details = wanted }))
+  _ = @senior.send(@changing(job_id, details => { details = wanted }))
 }
 
 // Makes a job one of this field's kind.
 pub fn Field.adopt(self, job_id: Str) {
-  _ = @sam.send(@changing(job_id, details => { details.kind_id = @kind_id }))
-}
-
-pub fn Field.add_kind(self, name: KindName) -> Field {
-  @at_kind(@sam.send(Server.kinds.add(KindDetails { name })))
+  _ = @senior.send(@changing(job_id, details => { details.kind_id = @kind_id }))
 }
 
 pub fn Field.volunteer(self, trainee: TestClient, job_id: Str) {
@@ -179,7 +192,7 @@ pub fn Field.decline(self, trainee: TestClient, job_id: Str) {
 }
 
 pub fn Field.lineup(self, job_id: Str) -> Seen<Lineup> { Seen.of(@card(job_id).lineup) }
-pub fn Field.confirm(self, job_id: Str) { @sam.send(Server.crews.confirm(@lineup(job_id))) }
+pub fn Field.confirm(self, job_id: Str) { @senior.send(Server.crews.confirm(@lineup(job_id))) }
 
 pub fn Field.releasing(self, job_id: Str, trainee_id: Str) -> ExportCall<()> {
   Server.crews.release(@posting(job_id), trainee_id)
@@ -195,7 +208,7 @@ pub fn Field.crew(self, job_id: Str) -> List<Text> {
 
 // The lines for this kind, as in ["Bo 365 to watch"].
 pub fn Field.waits(self) -> List<Text> {
-  shown = @sam.send(Server.lines.all()).first_where(it => it.kind.id == @kind_id) else never
+  shown = @senior.send(Server.lines.all()).first_where(it => it.kind.id == @kind_id) else never
   shown.lines.flat_map(line => {
     line.waiting.map(it => "{it.name} {it.days_waited} to {line.place.name}")
   })
@@ -212,7 +225,7 @@ pub fn Field.recording(
   Server.recording.record(@lineup(job_id), Report { watch: done, help: done, lead: done })
 }
 
-pub fn Field.record(self, job_id: Str) { @sam.send(@recording(job_id)) }
+pub fn Field.record(self, job_id: Str) { @senior.send(@recording(job_id)) }
 
 // Takes a job from its posting to its record, and returns its crew.
 pub fn Field.run_job(self, today: Str, volunteers: [TestClient]) -> List<Text> {

@@ -1,6 +1,6 @@
 import test_tabs { css }
 import server/scenarios { kill, start, wait }
-import ./field { set_up }
+import ./field { Field, set_up }
 import ./main { play }
 import ./people { invited }
 import ./board
@@ -10,7 +10,7 @@ import ./crews
 test "a senior posts a job, moves it and calls it off, while a trainee looks on"
     with scenarios, test_tabs {
   play(() => {
-    (office, truck) = (set_up().sam.open_tab("/"), invited("Ann").0.open_tab("/"))
+    (office, truck) = (set_up().senior.open_tab("/"), invited("Ann").0.open_tab("/"))
     expect truck.has_text(css("main"), "Nothing is coming up")
       and not truck.is_visible("Post a job")
 
@@ -49,7 +49,7 @@ test "jobs are listed soonest first, and one whose day has passed is set apart"
     field = set_up()
     for day in ["2027-03-09", "2027-03-01", "2027-03-03"] { _ = field.post(day) }
     wait(48h)
-    tab = field.sam.open_tab("/")
+    tab = field.senior.open_tab("/")
     expect tab.texts(css("section h2")) == ["Waiting to be recorded", "Coming up"]
     expect tab.texts(css(".job-heading .badge")) == ["2 days ago", "Today", "In 6 days"]
   })
@@ -58,15 +58,14 @@ test "jobs are listed soonest first, and one whose day has passed is set apart"
 test "a job needs a real kind, and a day in the year ahead" with scenarios {
   play(() => {
     field = set_up()
-    expect field.sam.send(
-      Server.jobs.post(field.at_kind("nothing").details_on("2027-03-04"))
-    ) fails e and e.message == "Choose a kind of job."
+    expect Field { ..field, kind_id: "nothing" }.post("2027-03-04") fails e
+      and e.message == "Choose a kind of job."
     expect field.post("2028-03-01") succeeds
     expect field.post(each("2028-03-02", "9999-12-31")) fails e
       and e.message.contains("a year away")
 
     moving = Edit.of(field.details_on("2027-03-01"), field.details_on("2027-02-28"))
-    expect field.sam.send(Server.jobs.change(field.post("2027-03-01"), moving)) fails e
+    expect field.senior.send(Server.jobs.change(field.post("2027-03-01"), moving)) fails e
       and e.message == "That day has already passed."
   })
 }
@@ -81,11 +80,11 @@ test "a screen that's out of date can't call off a job that has moved, or change
       id,
       Edit.of(field.details_on("2027-03-04"), field.details_on("2027-03-05")),
     )
-    _ = field.sam.send(moving)
-    expect field.sam.send(Server.jobs.call_off(before_move)) fails e
+    _ = field.senior.send(moving)
+    expect field.senior.send(Server.jobs.call_off(before_move)) fails e
       and e.code == "changed_elsewhere"
-    field.sam.send(Server.jobs.call_off(field.posting(id)))
-    expect field.sam.send(moving) fails e and e.message == "That job has been called off."
+    field.senior.send(Server.jobs.call_off(field.posting(id)))
+    expect field.senior.send(moving) fails e and e.message == "That job has been called off."
   })
 }
 
@@ -94,7 +93,7 @@ test "every decision about a job holds only for the job as it was shown" with sc
     (field, (ann, ann_id), (bo, _)) = (set_up(), invited("Ann"), invited("Bo"))
     (cy, cy_id) = invited("Cy")
     field.set_start(cy_id, "2027-01-01")
-    field.sam.send(field.entering(cy_id, :watch, "2027-01-01"))
+    field.senior.send(field.entering(cy_id, :watch, "2027-01-01"))
     id = field.post("2027-03-01")
     field.volunteer(ann, id)
     field.confirm(id)
@@ -103,10 +102,10 @@ test "every decision about a job holds only for the job as it was shown" with sc
     (decider, decision) = each(
       (copy bo, Server.answers.volunteer(field.posting(id))),
       (copy ann, Server.answers.decline(field.posting(id))),
-      (copy field.sam, Server.crews.confirm(field.lineup(id))),
-      (copy field.sam, field.releasing(id, ann_id)),
-      (copy field.sam, field.recording(id)),
-      (copy field.sam, Server.jobs.call_off(field.posting(id))),
+      (copy field.senior, Server.crews.confirm(field.lineup(id))),
+      (copy field.senior, field.releasing(id, ann_id)),
+      (copy field.senior, field.recording(id)),
+      (copy field.senior, Server.jobs.call_off(field.posting(id))),
     )
 
     shown = field.details_on("2027-03-01")
@@ -117,7 +116,7 @@ test "every decision about a job holds only for the job as it was shown" with sc
       JobDetails { ..shown, site: "Miller 8" },
     )
 
-    _ = field.sam.send(Server.jobs.change(id, Edit.of(shown, saved)))
+    _ = field.senior.send(Server.jobs.change(id, Edit.of(shown, saved)))
     if saved == shown {
       expect decider.send(decision) succeeds
     } else {
@@ -129,11 +128,11 @@ test "every decision about a job holds only for the job as it was shown" with sc
 test "a job is posted once, even if it's sent again after a restart" with scenarios {
   play(() => {
     field = set_up()
-    same_call = field.sam.with_header("idempotency-key", "k1")
+    same_call = field.senior.with_header("idempotency-key", "k1")
     posting = Server.jobs.post(field.details_on("2027-03-04"))
     id = same_call.send(posting)
     kill()
     start([])
-    expect same_call.send(posting) == id and field.sam.send(Server.board.open_jobs()).size == 1
+    expect same_call.send(posting) == id and field.senior.send(Server.board.open_jobs()).size == 1
   })
 }

@@ -11,7 +11,6 @@ import ./notices { mail_after_outage, mail_from }
 import ./people { id_of, invited }
 import ./board
 import ./jobs { JobDetails }
-import ./kinds
 import ./lines
 import ./overview
 import ./answers
@@ -31,8 +30,8 @@ data Lease {
 
 fn Lease.new() -> Lease {
   Outfit { team, pigging, oiling, pat, cy, di, .. } = set_up_outfit()
-  pigging.sam.send(pigging.entering(team.ann_id, :watch, "2026-04-01"))
-  oiling.sam.send(oiling.entering(team.bo_id, :watch, "2026-05-01"))
+  pigging.senior.send(pigging.entering(team.ann_id, :watch, "2026-04-01"))
+  oiling.senior.send(oiling.entering(team.bo_id, :watch, "2026-05-01"))
   id = pigging.post("2027-03-08")
   Lease { team, pigging, oiling, pat, cy, di, id }
 }
@@ -47,11 +46,6 @@ fn Lease.answers(self) -> List<Text> {
   @pigging.card(@id).slots.flat_map(slot => {
     slot.line.map(it => "{it.waiting.name} {it.answer.name} to {slot.place.name}")
   })
-}
-
-fn Field.remove_kind(self) {
-  listed = @sam.send(Server.kinds.list()).first_where(it => it.id == @kind_id) else never
-  @sam.send(Server.kinds.remove(Seen.of(listed)))
 }
 
 fn changed_to(job: Str, readers: [Str]) -> List<Text> {
@@ -107,7 +101,7 @@ test "its turns are at the new kind, and its kind is fixed once it's closed" wit
     expect pigging.adopt(id) fails e and e.message == "That job has already been recorded."
 
     off_id = pigging.post("2027-03-09")
-    pigging.sam.send(Server.jobs.call_off(pigging.posting(off_id)))
+    pigging.senior.send(Server.jobs.call_off(pigging.posting(off_id)))
     expect oiling.adopt(off_id) fails e and e.message == "That job has been called off."
   })
 }
@@ -166,7 +160,7 @@ test "whoever can't come still can't, unless the day moves too" with scenarios {
 
     wanted = JobDetails { ..oiling.details_on(to_day), site: well }
     saving = pigging.changing(id, details => { details = wanted })
-    expect mail_from(() => { expect pigging.sam.send(saving) == wanted })
+    expect mail_from(() => { expect pigging.senior.send(saving) == wanted })
       == changed_to("Hot oiling, Mar {wanted.day.day}", ["ann", "bo", "cy"])
     expect pigging.card(id).posting.details == wanted
     expect lease.answers().has("Cy {answer} to watch")
@@ -190,7 +184,8 @@ test "a screen that still shows the old kind can't answer or confirm" with scena
       expect team.ann.send(answer) fails e and e.code == "changed_elsewhere"
     }
 
-    expect pigging.sam.send(Server.crews.confirm(lineup)) fails e and e.code == "changed_elsewhere"
+    expect pigging.senior.send(Server.crews.confirm(lineup)) fails e
+      and e.code == "changed_elsewhere"
     oiling.confirm(id)
     expect oiling.crew(id) == ["Cy confirmed to watch"]
   })
@@ -213,8 +208,8 @@ test "a save whose kind has been removed is refused as a whole" with scenarios, 
   play(() => {
     lease = Lease()
     Lease { pigging, id, .. } = lease
-    swabbing = Field { ..pigging, sam: lease.pat }.add_kind("Swabbing")
-    office = open_form(pigging.sam, id)
+    swabbing = pigging.by(lease.pat).add_kind("Swabbing")
+    office = open_form(pigging.senior, id)
     office.type("Kind of job", "Swabbing")
     office.type("Starts at", "09:00")
     unaware = pigging.changing(id, details => {
@@ -225,7 +220,7 @@ test "a save whose kind has been removed is refused as a whole" with scenarios, 
     swabbing.remove_kind()
     sent = mail_from(() => {
       office.click("Save")
-      expect pigging.sam.send(unaware) fails e and e.message == "Choose a kind of job."
+      expect pigging.senior.send(unaware) fails e and e.message == "Choose a kind of job."
     })
 
     expect office.is_visible("Choose one of the options.")
@@ -239,7 +234,7 @@ test "a trainee can't change the kind, and a save with nothing changed does noth
   play(() => {
     lease = Lease()
     Lease { team, pigging, oiling, id, .. } = lease
-    office = open_form(pigging.sam, id)
+    office = open_form(pigging.senior, id)
     sent = mail_from(() => {
       expect team.bo.send(pigging.changing(id, details => {
         details.kind_id = oiling.kind_id
@@ -257,7 +252,7 @@ test "a trainee can't change the kind, and a save with nothing changed does noth
 test "the form shows the job's kind before the list of kinds has come" with scenarios, test_tabs {
   play(() => {
     Lease { pigging, id, .. } = Lease()
-    office = pigging.sam.open_tab("/jobs/{id}")
+    office = pigging.senior.open_tab("/jobs/{id}")
     office.set_network(:offline)
     office.click("Change")
     expect office.texts(css("option")) == ["Choose…", "Pigging"]
@@ -318,7 +313,7 @@ test "mail that was held up gives the present kind, and is dropped if the job is
       swabbing.adopt(id)
       oiling.adopt(id)
       swabbing.remove_kind()
-      if is_off { oiling.sam.send(Server.jobs.call_off(oiling.posting(id))) }
+      if is_off { oiling.senior.send(Server.jobs.call_off(oiling.posting(id))) }
     })
 
     readers: List<Str> = if is_off { [] } else { ["ann", "ann", "bo", "bo", "cy", "cy", "di"] }
@@ -375,14 +370,14 @@ test "a crew that's at other steps of the new kind has to be released first"
     Lease { team, pigging, oiling, .. } = lease
     id = pigging.post_with_crew("2027-03-09", [team.ann, team.bo, lease.cy])
     expect lease.refusal(id) == would_not_propose("Bo to watch or Ann to help")
-    pigging.sam.send(pigging.releasing(id, team.bo_id))
+    pigging.senior.send(pigging.releasing(id, team.bo_id))
 
     office = open_form(lease.pat, id)
     office.type("Kind of job", "Hot oiling")
     office.click("Save")
     expect office.is_visible(would_not_propose("Ann to help"))
 
-    pigging.sam.send(pigging.releasing(id, team.ann_id))
+    pigging.senior.send(pigging.releasing(id, team.ann_id))
     office.click("Save")
     expect office.texts(css("h1")) == ["Hot oiling"] and oiling.crew(id) == ["Cy proposed to watch"]
   })
@@ -403,7 +398,7 @@ test "once a job's day has passed, the advice is to move it before releasing its
     moving = oiling.changing(id, details => { details = oiling.details_on("2027-03-03") })
     expect pat.send(moving) fails e and e.message == refusal
 
-    pats = Field { ..oiling, sam: pat }
+    pats = oiling.by(pat)
     pats.move(id, "2027-03-03")
     for trainee_id in [team.ann_id, team.bo_id] { pat.send(pats.releasing(id, trainee_id)) }
     pats.adopt(id)
@@ -448,11 +443,11 @@ test "a late job can't be made one at which someone helped before they had watch
     Lease { team, pigging, oiling, .. } = lease
     id = pigging.post_with_crew("2027-03-01", [team.ann])
     wait(48h)
-    oiling.sam.send(oiling.entering(team.ann_id, :watch, "2027-03-02"))
+    oiling.senior.send(oiling.entering(team.ann_id, :watch, "2027-03-02"))
     expect lease.refusal(id) == "Ann's logbook has a turn at Hot oiling after this job's day."
 
-    oiling.sam.send(oiling.striking(team.ann_id, :watch))
-    oiling.sam.send(oiling.entering(team.ann_id, :watch, "2027-03-01"))
+    oiling.senior.send(oiling.striking(team.ann_id, :watch))
+    oiling.senior.send(oiling.entering(team.ann_id, :watch, "2027-03-01"))
     oiling.adopt(id)
     oiling.record(id)
     expect oiling.waits().has("Ann 2 to lead")
@@ -485,7 +480,7 @@ test "of a confirmation and a change of kind that arrive together, just one is a
     simulate(only: [], () => {
       replies = tasks.map_index(2, i => {
         if i == 0 {
-          pigging.sam.post_call(confirming).status()
+          pigging.senior.post_call(confirming).status()
         } else {
           pat.post_call(changing).status()
         }

@@ -43,10 +43,8 @@ test "an empty app can start with the common kinds, once" with scenarios, test_t
 test "a kind that has a job isn't removed" with scenarios {
   play(() => {
     field = set_up()
-    seen = Seen.of(field.sam.send(Server.kinds.list())[0])
     _ = field.post("2027-03-04")
-    expect field.sam.send(Server.kinds.remove(seen)) fails e
-      and e.message.contains("can't be removed")
+    expect field.remove_kind() fails e and e.message.contains("can't be removed")
   })
 }
 

@@ -14,7 +14,7 @@ test "everyone can follow links to a leaver's logbook, and see who took them out
     with scenarios, test_tabs {
   play(() => {
     Outfit { team, pigging, cy, di_id, .. } = set_up_outfit()
-    (sam, id) = (copy pigging.sam, pigging.post("2027-03-08"))
+    (sam, id) = (copy pigging.senior, pigging.post("2027-03-08"))
     for trainee in [team.bo, cy] { pigging.volunteer(trainee, id) }
     truck = team.ann.open_tab("/jobs/{id}")
     expect truck.count(css(".leavers")) == 0
@@ -71,12 +71,12 @@ test "a job shows its volunteers who have left for as long as it's open, even on
       wait(24h)
     }
 
-    pigging.sam.send(pigging.recording(id, remark: "Forgot the bleed valve"))
+    pigging.senior.send(pigging.recording(id, remark: "Forgot the bleed valve"))
     truck = team.ann.open_tab("/jobs/{id}")
     expect truck.count(css(".leavers")) == 0
 
     // Only the seniors and Bo, who is now one, can read the remark.
-    office = pigging.sam.open_tab("/trainees")
+    office = pigging.senior.open_tab("/trainees")
     truck.click("Trainees")
     for tab in [copy truck, copy office] { tab.click("Bo") }
     expect office.is_visible("Forgot the bleed valve")
@@ -104,7 +104,8 @@ test "whatever becomes of a trainee, Trainees has one link to their logbook, on 
   play(() => {
     Team { field, admin, ann, .. } = set_up_team()
     admin.send(Server.people.invite("Ed", "ed@example.com", :trainee))
-    (id, tabs) = (id_of(admin, name), [ann.open_tab("/trainees"), field.sam.open_tab("/trainees")])
+    (id, tabs) =
+      (id_of(admin, name), [ann.open_tab("/trainees"), field.senior.open_tab("/trainees")])
     var role = Role.trainee, is_disabled = false, is_withdrawn = false
     for fate in fates + then {
       match fate {

@@ -1,14 +1,13 @@
 import test_tabs { css }
 import server/scenarios { wait }
 import ./field { set_up }
-import ./kinds { KindDetails }
 import ./main { play }
 import ./people { invited }
 
 test "each kind of job has its own lines, with the longest wait first" with scenarios, test_tabs {
   play(() => {
     (field, (ann, _)) = (set_up(), invited("Ann"))
-    _ = field.sam.send(Server.kinds.add(KindDetails { name: "Tank cleanout" }))
+    _ = field.add_kind("Tank cleanout")
     wait(24h)
     ((bo, _), (cy, _), (di, _)) = (invited("Bo"), invited("Cy"), invited("Di"))
     _ = field.run_job("2027-03-02", [copy bo])

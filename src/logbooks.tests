@@ -2,7 +2,6 @@ import test_tabs { css }
 import server/scenarios { wait }
 import ./account { signed_in }
 import ./field { set_up }
-import ./kinds { KindDetails }
 import ./main { data_before_verdicts, play, play_on }
 import ./people { id_of, invited }
 import ./lines
@@ -11,12 +10,12 @@ test "a logbook has each turn, the wait for the next, and remarks for its owner 
     with scenarios, test_tabs {
   play(() => {
     (field, (bo, _), (ann, ann_id)) = (set_up(), invited("Bo"), invited("Ann"))
-    _ = field.sam.send(Server.kinds.add(KindDetails { name: "Tank cleanout" }))
+    _ = field.add_kind("Tank cleanout")
     wait(24h)
     id = field.post("2027-03-02")
     field.volunteer(ann, id)
     field.confirm(id)
-    field.sam.send(field.recording(id, remark: "Asked good questions."))
+    field.senior.send(field.recording(id, remark: "Asked good questions."))
     wait(48h)
 
     tab = ann.open_tab("/")
@@ -31,7 +30,7 @@ test "a logbook has each turn, the wait for the next, and remarks for its owner 
     ]
     expect tab.texts(css(".stats dd")) == ["1 of 6", "0 of 2", "1"]
     expect tab.texts(css(".remark p")) == ["Asked good questions."]
-    expect field.sam.open_tab("/trainees/{ann_id}").count(css(".remark")) == 1
+    expect field.senior.open_tab("/trainees/{ann_id}").count(css(".remark")) == 1
     expect bo.open_tab("/trainees/{ann_id}").count(css(".remark")) == 0
 
     for _ in 0..2 { _ = field.run_job("2027-03-04", [copy ann]) }

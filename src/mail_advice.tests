@@ -37,7 +37,7 @@ fn held_up_mail_to(name: Str, step: fn()) -> List<Text> {
 test "a release mail says if its reader is out of training, or the job is off" with scenarios {
   play(() => {
     Outfit { team, pigging, .. } = set_up_outfit()
-    (sam, id) = (copy pigging.sam, pigging.post_with_crew("2027-03-08", [team.bo]))
+    (sam, id) = (copy pigging.senior, pigging.post_with_crew("2027-03-08", [team.bo]))
     match each("released", "made a senior", "called off") {
       "released" => {
         expect mail_to("bo", () => sam.send(pigging.releasing(id, team.bo_id))) == [
@@ -117,17 +117,17 @@ fn Outfit.cause(self, cause: Cause) -> Text {
     :post | :confirm => {}
     :change => field.save(id, field.details_on("2027-03-01", at: "15:00"))
     :change_kind => field.add_kind("Swabbing").adopt(id)
-    :call_off => field.sam.send(Server.jobs.call_off(field.posting(id)))
-    :release => field.sam.send(field.releasing(id, @di_id))
+    :call_off => field.senior.send(Server.jobs.call_off(field.posting(id)))
+    :release => field.senior.send(field.releasing(id, @di_id))
     :give_up => field.decline(@di, id)
-    :leave => field.sam.send(Server.people.set_disabled(@di_id, true))
+    :leave => field.senior.send(Server.people.set_disabled(@di_id, true))
   }
 
   id
 }
 
 fn Outfit.turn_about(self, what: Turnabout, job_id: Str, reader: TestClient) {
-  field = Field { ..@oiling, sam: @pat }
+  field = @oiling.by(@pat)
   match what {
     :volunteer => field.volunteer(reader, job_id)
     :decline => field.decline(reader, job_id)
@@ -145,7 +145,7 @@ fn Outfit.turn_about(self, what: Turnabout, job_id: Str, reader: TestClient) {
 fn check_advice(cause: Cause, turnabouts: [Turnabout]) {
   outfit = set_up_outfit()
   (name, reader) = if cause.is_for_seniors() {
-    ("sam", copy outfit.pigging.sam)
+    ("sam", copy outfit.pigging.senior)
   } else {
     ("di", copy outfit.di)
   }
@@ -220,7 +220,7 @@ test "someone who has put their name down too often today isn't told to do it ag
       }
 
       pigging.confirm(id)
-      pigging.sam.send(pigging.releasing(id, team.bo_id))
+      pigging.senior.send(pigging.releasing(id, team.bo_id))
     })
 
     expect sent == ["You're off the crew: Sam released you. You keep your place in line."]

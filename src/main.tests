@@ -13,9 +13,9 @@ pub fn play(scene: fn()) { play_with([], scene) }
 //   Flo
 pub const data_before_original_names: [u8] = embed "../test/data/before_original_names.state"
 
-// The release before verdicts saved this. It has `Team`'s people, with Pigging as its only kind. Ann
-// has watched, helped and led, and Bo has watched. On a job of March 1, Di watched and Bo didn't
-// complete helping, each with a remark. The mail about a job on March 8 is held up.
+// The release before verdicts saved this. It has `Team`'s people, with Pigging as its only kind.
+// Ann has watched, helped and led, and Bo has watched. On a job of March 1, Di watched and Bo
+// didn't complete helping, each with a remark. The mail about a job on March 8 is held up.
 pub const data_before_verdicts: [u8] = embed "../test/data/before_verdicts.state"
 
 // The release before the order of a day's jobs counted saved this. It has Sam, Pat, Ann and Bo.

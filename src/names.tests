@@ -27,7 +27,7 @@ fn lines_about(reader: TestClient, trainee_id: Str) -> List<Text> {
 test "a senior can't pass their corrections off as a colleague's" with scenarios {
   play(() => {
     team = set_up_team()
-    sam = team.field.sam
+    sam = team.field.senior
     sam.send(team.field.entering(team.bo_id, :watch, "2026-04-01"))
     team.admin.send(Server.people.set_disabled(team.pat_id, each(false, true)))
     expect rename(sam, each("Pat", " pAT ")) fails e and e.message == taken
@@ -60,7 +60,7 @@ test "the pages say that a name is taken, and a newcomer can change theirs from 
     with scenarios, test_tabs {
   play(() => {
     (field, gate) = (set_up(), joined_as("diaz", "Sam").open_tab("/"))
-    office = field.sam.open_tab("/people")
+    office = field.senior.open_tab("/people")
     office.click("Let Sam in")
     expect office.is_visible(taken)
 
@@ -85,7 +85,7 @@ test "the pages say that a name is taken, and a newcomer can change theirs from 
 
 test "an invitation needs a name that's free, and holds it until it's withdrawn" with scenarios {
   play(() => {
-    sam = set_up_team().field.sam
+    sam = set_up_team().field.senior
     (everyone, since) = (sam.send(Server.people.list()), checkpoint())
     expect sam.send(Server.people.invite("ann", "new@example.com", :trainee)) fails e
       and e.message == taken
@@ -105,7 +105,7 @@ test "an invitation needs a name that's free, and holds it until it's withdrawn"
 
 test "a name with \"formerly\" typed into it never reads as another's line" with scenarios {
   play(() => {
-    (sam, admin) = (set_up().sam, signed_in("admin"))
+    (sam, admin) = (set_up().senior, signed_in("admin"))
     inviting = Server.people.invite("Pat R. (formerly Sam)", "twin@example.com", :senior)
     if each(false, true) {
       rename(sam, "Pat R.")
@@ -126,7 +126,7 @@ test "a record names a trainee as they were, too" with scenarios {
     (outcome, words) =
       each((Outcome.completed, "watched"), (Outcome.not_completed, "didn't complete watching"))
 
-    field.sam.send(Server.recording.record(field.lineup(id), Report { watch: Part { outcome } }))
+    field.senior.send(Server.recording.record(field.lineup(id), Report { watch: Part { outcome } }))
     rename(team.ann, "Annie")
     expect team.bo.send(Server.board.one(id)).history[0].text
       == "Sam recorded that Annie (formerly Ann) {words}."
@@ -153,7 +153,7 @@ test "of those who reach for one name at once, just one comes in with it" with s
     flo_id = flo.send(Server.account.me()).id
     simulate(only: [], () => {
       replies = tasks.map_index(3, i => match i {
-        0 => field.sam.post_call(Server.account.rename(Edit.of("Sam", "Cy")))
+        0 => field.senior.post_call(Server.account.rename(Edit.of("Sam", "Cy")))
         1 => admin.post_call(Server.people.invite("Cy", "cy@example.com", :trainee))
         else => admin.post_call(Server.people.let_in(flo_id))
       })
@@ -174,7 +174,7 @@ test "a newcomer can't slip in a rename as they're let in" with scenarios {
         if i == 0 {
           sender.post_call(renaming)
         } else {
-          field.sam.post_call(Server.people.let_in(flo_id))
+          field.senior.post_call(Server.people.let_in(flo_id))
         }
       })
 
@@ -362,13 +362,13 @@ fn Office.leave_lines(self, who: Int, account: Account) -> List<(Text, Text, Tex
   if account.role is :newcomer { return [] }
   person = signed_in("p{who}")
   if account.role is not :trainee {
-    return [(Field { ..@field, sam: person }.post("2027-03-10"), "", " posted the job.")]
+    return [(@field.by(person).post("2027-03-10"), "", " posted the job.")]
   }
 
   id = @field.post("2027-03-10")
   @field.volunteer(person, id)
   @field.confirm(id)
-  @field.sam.send(@field.releasing(id, account.id))
+  @field.senior.send(@field.releasing(id, account.id))
   [
     (copy id, "", " put their name down."),
     (copy id, "Sam confirmed ", " to watch."),

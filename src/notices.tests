@@ -8,7 +8,6 @@ import ./people { id_of, invited }
 import ./board
 import ./corrections { Ruling }
 import ./jobs
-import ./kinds
 import ./recording { Outcome, Part, Report }
 import ./answers
 import ./crews { Lineup }
@@ -41,13 +40,15 @@ test "a job's news goes to just the people whom it concerns" with scenarios {
     field = set_up()
     ((ann, _), (bo, bo_id), (_, cy_id)) = (invited("Ann"), invited("Bo"), invited("Cy"))
     field.set_start(cy_id, "2027-01-01")
-    for place in Place.all { field.sam.send(field.entering(cy_id, place, "2027-01-01")) }
+    for place in Place.all {
+      field.senior.send(field.entering(cy_id, place, "2027-01-01"))
+    }
 
-    field.sam.send(Server.people.set_disabled(invited("Di").1, true))
+    field.senior.send(Server.people.set_disabled(invited("Di").1, true))
 
     expect mail_from(() => { _ = field.post("2027-03-10") })
       == ["ann: New job: Pigging, Mar 10, 2027", "bo: New job: Pigging, Mar 10, 2027"]
-    id = field.sam.send(Server.board.open_jobs())[0].posting.id
+    id = field.senior.send(Server.board.open_jobs())[0].posting.id
     expect mail_from(() => field.move(id, "2027-03-11"))
       == ["ann: Changed: Pigging, Mar 11, 2027", "bo: Changed: Pigging, Mar 11, 2027"]
 
@@ -57,11 +58,11 @@ test "a job's news goes to just the people whom it concerns" with scenarios {
     expect mail_from(() => field.decline(ann, id))
       == ["sam: A place is free: Pigging, Mar 11, 2027"]
     field.confirm(id)
-    expect mail_from(() => field.sam.send(field.releasing(id, bo_id)))
+    expect mail_from(() => field.senior.send(field.releasing(id, bo_id)))
       == ["bo: You're off the crew: Pigging, Mar 11, 2027"]
 
     field.volunteer(bo, id)
-    expect mail_from(() => field.sam.send(Server.jobs.call_off(field.posting(id))))
+    expect mail_from(() => field.senior.send(Server.jobs.call_off(field.posting(id))))
       == ["bo: Called off: Pigging, Mar 11, 2027"]
   })
 }
@@ -69,7 +70,7 @@ test "a job's news goes to just the people whom it concerns" with scenarios {
 test "the seniors hear of a free place if its poster can't fill it" with scenarios {
   play(() => {
     team = set_up_team()
-    (field, id) = (Field { ..team.field, sam: team.admin }, team.field.post("2027-03-08"))
+    (field, id) = (team.field.by(team.admin), team.field.post("2027-03-08"))
     free = "A place is free: Pigging, Mar 8, 2027"
     field.volunteer(team.ann, id)
     field.confirm(id)
@@ -151,7 +152,7 @@ test "whatever has become of the seniors, a free place is news to just those who
   set_time_limit(2m)
   play(() => {
     team = set_up_team()
-    (field, id) = (Field { ..team.field, sam: team.admin }, team.field.post("2027-03-08"))
+    (field, id) = (team.field.by(team.admin), team.field.post("2027-03-08"))
     field.volunteer(team.ann, id)
     field.confirm(id)
     for index, senior_id in [copy team.sam_id, copy team.pat_id, invited("Cy", :senior).1] {
@@ -189,7 +190,7 @@ test "a volunteer who has been made a newcomer again hears no more of the job" w
     id = field.post("2027-03-10")
     field.volunteer(ann, id)
     signed_in("admin").send(Server.people.set_role(ann_id, :newcomer))
-    expect mail_from(() => field.sam.send(Server.jobs.call_off(field.posting(id)))) == []
+    expect mail_from(() => field.senior.send(Server.jobs.call_off(field.posting(id)))) == []
   })
 }
 
@@ -209,10 +210,13 @@ test "every kind of news is sent just if its reader could open the job by then" 
       :place_left(:watch, "Ann"),
       :judged(field.kind_id, :watch, :needs_another),
     )
-    if news is :judged(_, _, _) { field.sam.send(field.entering(ann_id, :watch, "2027-03-01")) }
+    if news is :judged(_, _, _) {
+      field.senior.send(field.entering(ann_id, :watch, "2027-03-01"))
+    }
+
     if news is :released | :place_given_up(_) | :place_left(_, _) { field.confirm(id) }
     (reader, reader_id) = if news is :place_given_up(_) | :place_left(_, _) {
-      (copy field.sam, id_of(admin, "Sam"))
+      (copy field.senior, id_of(admin, "Sam"))
     } else {
       (copy ann, copy ann_id)
     }
@@ -228,12 +232,13 @@ test "every kind of news is sent just if its reader could open the job by then" 
         :posted => _ = field.post("2027-03-11")
         :changed => field.move(id, "2027-03-11")
         :kind_changed => field.add_kind("Hot oiling").adopt(id)
-        :called_off => field.sam.send(Server.jobs.call_off(field.posting(id)))
+        :called_off => field.senior.send(Server.jobs.call_off(field.posting(id)))
         :confirmed(_) => field.confirm(id)
-        :released => field.sam.send(field.releasing(id, ann_id))
+        :released => field.senior.send(field.releasing(id, ann_id))
         :place_given_up(_) => field.decline(ann, id)
         :place_left(_, _) => admin.send(Server.people.set_disabled(ann_id, true))
-        :judged(_, _, _) => field.sam.send(field.judging(ann_id, :watch, :needs_another("Rusty")))
+        :judged(_, _, _) =>
+          field.senior.send(field.judging(ann_id, :watch, :needs_another("Rusty")))
       }
 
       admin.send(change)
@@ -259,7 +264,7 @@ test "a confirmation that was held up doesn't follow the news that the job is of
       field.confirm(id)
       wait(5m)
       set_peer("smtp", :ok)
-      field.sam.send(Server.jobs.call_off(field.posting(id)))
+      field.senior.send(Server.jobs.call_off(field.posting(id)))
       wait(30m)
     })
 
@@ -294,16 +299,16 @@ test "mail that was held up says how the job stands now" (steps: [Step; 6]) with
       for index, step in steps {
         match step {
           :volunteer => _ = ann.post_call(Server.answers.volunteer(field.posting(id)))
-          :confirm => _ = field.sam.post_call(Server.crews.confirm(field.lineup(id)))
-          :release => _ = field.sam.post_call(field.releasing(id, ann_id))
+          :confirm => _ = field.senior.post_call(Server.crews.confirm(field.lineup(id)))
+          :release => _ = field.senior.post_call(field.releasing(id, ann_id))
           :give_up => _ = ann.post_call(Server.answers.decline(field.posting(id)))
           :put_off => field.move(id, "2027-04-1{index}")
-          :call_off => return field.sam.send(Server.jobs.call_off(field.posting(id)))
+          :call_off => return field.senior.send(Server.jobs.call_off(field.posting(id)))
         }
       }
     })
 
-    page = field.sam.send(Server.board.one(id))
+    page = field.senior.send(Server.board.one(id))
     card = page.card
     (is_on, has_crew) = (card.stage is :upcoming, not card.lineup.confirmed.is_empty())
     did = page.history.map(entry => entry.text).join(" ")
@@ -337,11 +342,11 @@ test "a record mails a trainee only if it asks for another turn, and doesn't say
     outcome: Outcome = each(:completed, :needs_another, :not_completed)
     recording = field.recording(id, outcome: outcome, remark: "Slow on the bleed valve")
     if outcome is not :needs_another {
-      expect mail_from(() => field.sam.send(recording)) == []
+      expect mail_from(() => field.senior.send(recording)) == []
       return
     }
 
-    expect mail_to_ann("Another turn: Pigging", () => field.sam.send(recording)) == [
+    expect mail_to_ann("Another turn: Pigging", () => field.senior.send(recording)) == [
       "Pigging: your next step is to help.",
       "Sam asked you for another turn helping. Your logbook says why.",
       "https://app.example/trainees/{team.ann_id}",
@@ -353,7 +358,7 @@ test "of a whole crew, just the one who needs another turn is mailed" with scena
   play(() => {
     (team, cy, _) = set_up_watchers()
     (field, id) = (copy team.field, team.both_volunteer("2027-03-01"))
-    field.sam.send(field.entering(team.bo_id, :help, "2026-06-01"))
+    field.senior.send(field.entering(team.bo_id, :help, "2026-06-01"))
     field.volunteer(cy, id)
     field.confirm(id)
     (unpassed, name) = each((Place.watch, "cy"), (Place.help, "ann"), (Place.lead, "bo"))
@@ -363,7 +368,7 @@ test "of a whole crew, just the one who needs another turn is mailed" with scena
     })
 
     report = Report { watch: parts[0], help: parts[1], lead: parts[2] }
-    expect mail_from(() => field.sam.send(Server.recording.record(field.lineup(id), report)))
+    expect mail_from(() => field.senior.send(Server.recording.record(field.lineup(id), report)))
       == ["{name}: Another turn: Pigging"]
   })
 }
@@ -395,7 +400,7 @@ test "a verdict's mail that was held up is dropped once the verdict no longer st
     with scenarios {
   play(() => {
     Team { field, ann_id, .. } = set_up_team()
-    field.sam.send(field.entering(ann_id, :watch, "2026-04-01"))
+    field.senior.send(field.entering(ann_id, :watch, "2026-04-01"))
     (then, mailed) = each(
       ("nothing", "ann: Another turn: Pigging"),
       ("pass", "ann: You've passed: Pigging"),
@@ -404,13 +409,13 @@ test "a verdict's mail that was held up is dropped once the verdict no longer st
     )
 
     sent = mail_after_outage(() => {
-      field.sam.send(field.judging(ann_id, :watch, :needs_another("Rusty")))
+      field.senior.send(field.judging(ann_id, :watch, :needs_another("Rusty")))
       match then {
-        "pass" => field.sam.send(field.judging(ann_id, :watch, :passed))
-        "another turn" => field.sam.send(field.entering(ann_id, :watch, "2026-05-01"))
+        "pass" => field.senior.send(field.judging(ann_id, :watch, :passed))
+        "another turn" => field.senior.send(field.entering(ann_id, :watch, "2026-05-01"))
         "remove the kind" => {
-          field.sam.send(field.striking(ann_id, :watch))
-          field.sam.send(Server.kinds.remove(Seen.of(field.sam.send(Server.kinds.list())[0])))
+          field.senior.send(field.striking(ann_id, :watch))
+          field.remove_kind()
         }
         else => {}
       }

@@ -1,7 +1,6 @@
 import test_tabs { css }
 import server/scenarios { wait }
 import ./field { set_up }
-import ./kinds { KindDetails }
 import ./main { play }
 import ./people { invited }
 import ./jobs
@@ -9,10 +8,10 @@ import ./jobs
 test "the table of trainees marks each one's turns under the right kind" with scenarios, test_tabs {
   play(() => {
     (field, (ann, ann_id), (_, gone_id)) = (set_up(), invited("Ann"), invited("Gone"))
-    oiling = field.sam.send(Server.kinds.add(KindDetails { name: "Hot oiling" }))
-    field.sam.send(Server.people.set_disabled(gone_id, true))
+    oiling = field.add_kind("Hot oiling")
+    field.senior.send(Server.people.set_disabled(gone_id, true))
     field.set_start(ann_id, "2026-12-01")
-    field.sam.send(field.at_kind(oiling).entering(ann_id, :watch, "2027-01-01"))
+    field.senior.send(oiling.entering(ann_id, :watch, "2027-01-01"))
     for _ in 0..2 { _ = field.run_job("2027-03-01", [copy ann]) }
 
     tab = ann.open_tab("/trainees")
@@ -34,7 +33,7 @@ test "past jobs come newest first, and name only those who completed a turn"
     (off_id, _) = (field.post("2027-03-05"), field.post("2027-03-06"))
     field.volunteer(ann, off_id)
     field.confirm(off_id)
-    field.sam.send(Server.jobs.call_off(field.posting(off_id)))
+    field.senior.send(Server.jobs.call_off(field.posting(off_id)))
 
     cells = ann.open_tab("/past").texts(css("td"))
     expect cells.size == 18

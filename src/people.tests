@@ -82,7 +82,7 @@ test "a newcomer waits at the gate until a senior lets them in" with scenarios, 
 test "a screen that's out of date doesn't turn away someone who has been let in"
     with scenarios, test_tabs {
   play(() => {
-    (sam, _) = (set_up().sam, joined("ann"))
+    (sam, _) = (set_up().senior, joined("ann"))
     office = invited("Tom", :senior).0.open_tab("/people")
     office.set_network(:late_request(5s))
     office.click("Turn ann away")
@@ -94,7 +94,7 @@ test "a screen that's out of date doesn't turn away someone who has been let in"
 
 test "a newcomer who is turned away is signed out" with scenarios, test_tabs {
   play(() => {
-    (sam, ann) = (set_up().sam, joined("ann"))
+    (sam, ann) = (set_up().senior, joined("ann"))
     sam.open_tab("/people").click("Turn ann away")
     expect ann.send(Server.account.me()) fails e and e.kind is :signed_out
   })
@@ -125,7 +125,7 @@ test "on a phone, a senior can read each address to its end, before and after le
     with scenarios, test_tabs {
   set_time_limit(2m)
   play(() => {
-    (sam, width) = (set_up().sam, each(390, 320))
+    (sam, width) = (set_up().senior, each(390, 320))
     joiners = [
       ("jose.hernandez.ruiz", "example.com"),
       ("jose.hernandez.ruiz", "example.net"),
@@ -193,7 +193,7 @@ fn names_in_line(staff: TestClient) -> List<Text> {
 
 test "the lines follow every change to an account" with scenarios {
   play(() => {
-    (sam, admin) = (set_up().sam, signed_in("admin"))
+    (sam, admin) = (set_up().senior, signed_in("admin"))
     _ = joined("ann")
     expect names_in_line(sam) == []
     sam.send(Server.people.let_in(id_of(sam, "ann")))

@@ -32,13 +32,13 @@ test "a senior records one part as completed and one as not, with a private rema
     field.volunteer(ann, id)
     field.volunteer(bo, id)
     field.confirm(id)
-    early = field.sam.open_tab("/")
+    early = field.senior.open_tab("/")
     expect early.is_visible("The crew is confirmed.") and not early.is_visible("Record the turns")
     early.close()
     wait(120h)
 
     expect not ann.open_tab("/").is_visible("Record the turns")
-    office = field.sam.open_tab("/jobs/{id}")
+    office = field.senior.open_tab("/jobs/{id}")
     office.click("Record the turns")
     office.click("Completed: Ann")
     office.click("Record")
@@ -89,7 +89,7 @@ test "of a record and a drop-out at the same moment, just one takes effect" with
     id = field.post("2027-03-01")
     field.volunteer(ann, id)
     field.confirm(id)
-    clients = [copy field.sam, ann]
+    clients = [copy field.senior, ann]
     racing = [field.recording(id), Server.answers.decline(field.posting(id))]
     simulate(only: [], () => {
       is_saved = tasks.map_index(2, i => clients[i].post_call(racing[i]).status() < 300)
@@ -105,10 +105,12 @@ test "a turn is recorded once, even if the server crashes or its disk fails" wit
     id = field.post("2027-03-01")
     field.volunteer(ann, id)
     field.confirm(id)
-    (same_call, recording) = (field.sam.with_header("idempotency-key", "k1"), field.recording(id))
+    (same_call, recording) =
+      (field.senior.with_header("idempotency-key", "k1"), field.recording(id))
     _ = simulate(() => same_call.post_call(recording))
     same_call.send(recording)
-    expect field.sam.send(recording) fails e and e.message == "That job has already been recorded."
+    expect field.senior.send(recording) fails e
+      and e.message == "That job has already been recorded."
     expect field.run_job("2027-03-01", [ann]) == ["Ann completed to help"]
   })
 }
@@ -122,7 +124,7 @@ test "a late name doesn't keep today's job from being recorded" with scenarios, 
     field.confirm(id)
     field.volunteer(bo, id)
 
-    office = field.sam.open_tab("/")
+    office = field.senior.open_tab("/")
     expect office.is_visible("Confirm crew")
     office.click("Record the turns")
     office.click("Completed: Ann")
@@ -137,7 +139,7 @@ test "a remark that was typed for Ann isn't filed under Bo, who has taken her pl
     (field, (ann, ann_id), (bo, _)) = (set_up(), invited("Ann"), invited("Bo"))
     (cy, cy_id) = invited("Cy")
     field.set_start(cy_id, "2027-01-01")
-    field.sam.send(field.entering(cy_id, :watch, "2027-01-01"))
+    field.senior.send(field.entering(cy_id, :watch, "2027-01-01"))
     id = field.post("2027-03-01")
     for trainee in [ann, copy bo, cy] { field.volunteer(trainee, id) }
     field.confirm(id)
@@ -147,7 +149,7 @@ test "a remark that was typed for Ann isn't filed under Bo, who has taken her pl
     office.click("Completed: Cy")
     office.click("Not completed: Ann")
     office.type("Remark for Ann", "Not fit to work.")
-    field.sam.send(field.releasing(id, ann_id))
+    field.senior.send(field.releasing(id, ann_id))
     field.confirm(id)
     wait(5s)
 
@@ -171,14 +173,14 @@ test "whatever a senior enters for someone is recorded for them, or for nobody"
     for index, (trainee, trainee_id) in trainees {
       field.set_start(trainee_id, "2027-01-01")
       for place in Place.all[..if index < 3 { index } else { changing }] {
-        field.sam.send(field.entering(trainee_id, place, "2027-01-01"))
+        field.senior.send(field.entering(trainee_id, place, "2027-01-01"))
       }
 
       field.volunteer(trainee, id)
     }
 
     field.confirm(id)
-    office = field.sam.open_tab("/jobs/{id}")
+    office = field.senior.open_tab("/jobs/{id}")
     office.click("Record the turns")
     for name in names[..3] {
       office.click("Completed: {name}")
@@ -201,7 +203,7 @@ test "whatever a senior enters for someone is recorded for them, or for nobody"
     office.click("Not completed: Di")
     office.click("Record")
     staying = names[..3].filter(name => name != names[changing])
-    page = field.sam.send(Server.board.one(id))
+    page = field.senior.send(Server.board.one(id))
     expect page.remarks.map(it => "{it.trainee}: {it.text}")
       == staying.map(name => "{name}: About {name}")
     expect field.crew(id).count(seat => seat.contains(" completed ")) == 2

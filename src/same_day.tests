@@ -20,19 +20,19 @@ fn Outfit.bo_watches_later(self, outcome: Outcome = :completed) -> Text {
   morning_id = @pigging.post_with_crew(today, [@team.ann, @team.bo])
   afternoon_id = @pigging.post_with_crew(today, [@team.bo], at: "15:00")
   wait(9h)
-  @pigging.sam.send(@pigging.recording(afternoon_id, outcome: outcome, remark: "Keen"))
+  @pigging.senior.send(@pigging.recording(afternoon_id, outcome: outcome, remark: "Keen"))
   morning_id
 }
 
 // Returns why the save was refused, having seen that it changed nothing and mailed nobody.
 fn Field.refusal_of(self, job_id: Str, wanted: JobDetails) -> Text {
-  before = @sam.send(Server.board.one(job_id))
+  before = @senior.send(Server.board.one(job_id))
   var message = ""
   expect mail_from(() => {
     @save(job_id, wanted) catch e { message = e.message }
   }) == []
 
-  expect @sam.send(Server.board.one(job_id)) == before
+  expect @senior.send(Server.board.one(job_id)) == before
   message
 }
 
@@ -47,7 +47,7 @@ test "someone who watched in the afternoon isn't proposed to help that morning"
     expect pigging.crew(id) == ["Ann confirmed to watch"]
     expect pigging.confirm(id) fails e and e.message == "No volunteer is ready for an empty place."
 
-    office = pigging.sam.open_tab("/jobs/{id}")
+    office = pigging.senior.open_tab("/jobs/{id}")
     expect office.texts(css(".place-help .line li div > *"))
       == ["Bo", "Name is down, but has a turn on a later job"]
     expect not office.is_visible("Confirm crew")
@@ -67,7 +67,7 @@ test "a turn that's entered by hand bars no job on its day, and the next volunte
     outfit = set_up_outfit()
     Outfit { pigging, cy, cy_id, .. } = outfit
     id = outfit.bo_watches_later()
-    pigging.sam.send(pigging.entering(cy_id, :watch, today))
+    pigging.senior.send(pigging.entering(cy_id, :watch, today))
     expect pigging.waits()[2..] == ["Bo 0 to help", "Cy 0 to help"]
 
     truck = cy.open_tab("/jobs/{id}")
@@ -91,9 +91,9 @@ test "any turn on a later job bars the earlier one, until it's struck" with scen
     pigging.decline(team.ann, id)
     expect pigging.crew(id) == []
 
-    pigging.sam.send(pigging.entering(team.bo_id, :watch, today))
+    pigging.senior.send(pigging.entering(team.bo_id, :watch, today))
     expect pigging.crew(id) == []
-    for _ in 0..2 { pigging.sam.send(pigging.striking(team.bo_id, :watch)) }
+    for _ in 0..2 { pigging.senior.send(pigging.striking(team.bo_id, :watch)) }
     expect pigging.crew(id) == ["Bo proposed to watch"]
   })
 }
@@ -109,11 +109,11 @@ test "nobody is told to wait for, or to make way for, someone who has a later tu
 
     // Bo is ahead of Cy, and hasn't answered for this one.
     noon_id = pigging.post(today, at: "12:00")
-    pigging.sam.send(pigging.entering(cy_id, :watch, today))
+    pigging.senior.send(pigging.entering(cy_id, :watch, today))
     pigging.volunteer(cy, noon_id)
-    held_id = pigging.sam.send(Server.board.open_jobs())[2].posting.id
+    held_id = pigging.senior.send(Server.board.open_jobs())[2].posting.id
     pigging.decline(team.bo, held_id)
-    office = pigging.sam.open_tab("/jobs/{noon_id}")
+    office = pigging.senior.open_tab("/jobs/{noon_id}")
     expect office.is_visible("Everyone further up these lines has answered, or has another job.")
     expect office.texts(css(".place-help .line small")) == ["Has a turn on a later job", "Can come"]
     expect team.bo.open_tab("/jobs/{noon_id}").texts(css(".action-bar p")) == [
@@ -139,7 +139,7 @@ test "a job can't be changed to start before the one that made its crew ready" w
     }
 
     expect pigging.refusal_of(id, too_early) == refusal
-    pigging.sam.send(pigging.releasing(id, team.bo_id))
+    pigging.senior.send(pigging.releasing(id, team.bo_id))
     pigging.save(id, too_early)
   })
 }
@@ -147,7 +147,7 @@ test "a job can't be changed to start before the one that made its crew ready" w
 test "the refusal names everyone on the crew who has a later turn" with scenarios {
   play(() => {
     Outfit { team, pigging, cy, .. } = set_up_outfit()
-    pigging.sam.send(pigging.entering(team.ann_id, :watch, "2026-04-01"))
+    pigging.senior.send(pigging.entering(team.ann_id, :watch, "2026-04-01"))
     _ = pigging.run_job(today, [team.ann, team.bo])
     id = pigging.post_with_crew(today, [team.ann, team.bo, cy], at: "15:00")
     expect pigging.refusal_of(id, pigging.details_on(today, at: "07:29"))
@@ -159,7 +159,7 @@ test "a job can't be made one of a kind that its crew only watched later that da
   play(() => {
     Outfit { team, pigging, oiling, .. } = set_up_outfit()
     (helps_at, watches_at) = each(("07:30", "15:00"), ("15:00", "07:30"))
-    oiling.sam.send(oiling.entering(team.bo_id, :watch, "2026-05-01"))
+    oiling.senior.send(oiling.entering(team.bo_id, :watch, "2026-05-01"))
     id = oiling.post_with_crew(today, [team.bo], at: helps_at)
     pigging.record(pigging.post_with_crew(today, [team.bo], at: watches_at))
     wait(24h)
@@ -182,7 +182,7 @@ test "a leaver's later turn doesn't stop a save that moves the job and so releas
     id = oiling.post_with_crew(today, [team.bo])
     wait(24h)
     pigging.record(pigging.post_with_crew("2027-03-02", [team.bo], at: "15:00"))
-    pigging.sam.send(Server.people.set_disabled(team.bo_id, true))
+    pigging.senior.send(Server.people.set_disabled(team.bo_id, true))
     pigging.save(id, pigging.details_on("2027-03-02"))
     expect pigging.crew(id) == []
   })
@@ -193,7 +193,7 @@ test "a crew that was confirmed out of order before start times counted stays, a
   play_on(data_before_start_times, () => {
     sam = signed_in("sam")
     Posting { id, details } = sam.send(Server.board.open_jobs())[0].posting
-    field = Field { sam, kind_id: details.kind_id }
+    field = Field.at_first_kind(sam)
     truck = signed_in("bo").open_tab("/jobs/{id}")
     expect truck.is_visible("You're confirmed to help.")
     expect truck.texts(css(".place-help .line small")) == ["Can come"]
@@ -217,7 +217,7 @@ test "of a confirmation and an earlier start that arrive together, just one is a
     simulate(only: [], () => {
       replies = tasks.map_index(2, i => {
         if i == 0 {
-          pigging.sam.post_call(confirming).status()
+          pigging.senior.post_call(confirming).status()
         } else {
           pat.post_call(changing).status()
         }

@@ -8,7 +8,6 @@ import /share/places { Place }
 import ./account { signed_in }
 import ./corrections { Ruling }
 import ./field { Field, set_up }
-import ./kinds { KindDetails }
 import ./main { play }
 import ./model/progress { day }
 import ./people { invited }
@@ -299,8 +298,7 @@ fn date_of(days: Int) -> Text { "{day("2027-03-01").plus_days(days) else never}"
 
 fn Season.new() -> Season {
   field = set_up()
-  tanks = field.sam.send(Server.kinds.add(KindDetails { name: "Tank cleanout" }))
-  fields: List<Field> = [copy field, Field { ..field, kind_id: tanks }]
+  fields: List<Field> = [copy field, field.add_kind("Tank cleanout")]
   everyone = names.map(name => invited(name))
   Season {
     fields: copy fields,
@@ -325,7 +323,7 @@ fn Season.send(edit self, move: Move) {
     :volunteer(who, which) => field.volunteer(@trainees[who], @job_ids[which])
     :decline(who, which) => field.decline(@trainees[who], @job_ids[which])
     :confirm(which) => field.confirm(@job_ids[which])
-    :release(who, which) => field.sam.send(field.releasing(@job_ids[which], @trainee_ids[who]))
+    :release(who, which) => field.senior.send(field.releasing(@job_ids[which], @trainee_ids[who]))
     :record(which, missed_by, unpassed) => {
       card = field.card(@job_ids[which])
       parts = card.slots.map(slot => if slot.seat?.name == names[missed_by] {
@@ -337,27 +335,27 @@ fn Season.send(edit self, move: Move) {
       })
 
       report = Report { watch: parts[0], help: parts[1], lead: parts[2] }
-      field.sam.send(Server.recording.record(Seen.of(card.lineup), report))
+      field.senior.send(Server.recording.record(Seen.of(card.lineup), report))
       @replace(which)
     }
     :move(which, ahead) => field.move(@job_ids[which], date_of(today + ahead))
-    :set_time(which, hour) => _ = field.sam.send(field.changing(@job_ids[which], details => {
+    :set_time(which, hour) => _ = field.senior.send(field.changing(@job_ids[which], details => {
       details.time = TimeOfDay.parse(hours[hour]) else never
     }))
     :change_kind(which, ahead) => {
       kind_id = @fields[1 - @model.trade_of[which]].kind_id
-      _ = field.sam.send(field.changing(@job_ids[which], details => {
+      _ = field.senior.send(field.changing(@job_ids[which], details => {
         details.kind_id = kind_id
         if ahead is some(days) { details.day = day(date_of(today + days)) }
       }))
     }
     :call_off(which) => {
-      field.sam.send(Server.jobs.call_off(field.posting(@job_ids[which])))
+      field.senior.send(Server.jobs.call_off(field.posting(@job_ids[which])))
       @replace(which)
     }
     :enter_turn(who, trade, ago, is_passed) => {
       place = Place.all[min(@model.step(who, trade), 2)]
-      field.sam.send(
+      field.senior.send(
         @fields[trade].entering(
           @trainee_ids[who],
           place,
@@ -368,19 +366,19 @@ fn Season.send(edit self, move: Move) {
     }
     :strike_turn(who, trade) => {
       place = @model.last_place(who, trade)
-      field.sam.send(@fields[trade].striking(@trainee_ids[who], place))
+      field.senior.send(@fields[trade].striking(@trainee_ids[who], place))
     }
     :change_verdict(who, trade) => {
       (place, was_passed) = (@model.last_place(who, trade), @model.tries(who, trade) == 0)
-      field.sam.send(@fields[trade].judging(@trainee_ids[who], place, ruling(not was_passed)))
+      field.senior.send(@fields[trade].judging(@trainee_ids[who], place, ruling(not was_passed)))
     }
     :set_start(who, ago) => {
       change = Edit.of(day(date_of(@model.learners[who].started)), day(date_of(today - ago)))
-      _ = field.sam.send(Server.corrections.set_start(@trainee_ids[who], change))
+      _ = field.senior.send(Server.corrections.set_start(@trainee_ids[who], change))
     }
     :leave_or_return(who) => {
       is_returning = @model.learners[who].has_left
-      field.sam.send(Server.people.set_disabled(@trainee_ids[who], not is_returning))
+      field.senior.send(Server.people.set_disabled(@trainee_ids[who], not is_returning))
       if is_returning { @trainees[who] = signed_in(names[who]) }
     }
     :next_day => {
@@ -393,7 +391,7 @@ fn Season.send(edit self, move: Move) {
 // A season can be longer than the 30 days that a session lasts.
 fn Season.sign_in_again(edit self) {
   sam = signed_in("Sam")
-  for edit field in @fields { field.sam = sam }
+  for edit field in @fields { field.senior = sam }
   for who in 0..4 {
     if not @model.learners[who].has_left { @trainees[who] = signed_in(names[who]) }
   }
@@ -426,7 +424,7 @@ fn Season.held_back(self, which: Int) -> List<Text> {
 }
 
 fn Season.waits(self, trade: Int) -> List<Text> {
-  @fields[0].sam.send(Server.lines.all())[trade].lines.flat_map(shown => {
+  @fields[0].senior.send(Server.lines.all())[trade].lines.flat_map(shown => {
     shown.waiting.map(
       it => wait_text(it.name, shown.place.name, it.turn_number, it.days_waited, it.has_place)
     )

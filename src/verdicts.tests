@@ -9,7 +9,6 @@ import ./main { data_before_verdicts, play, play_on }
 import ./notices { mail_from }
 import ./people { id_of, invited }
 import ./crews
-import ./kinds { KindDetails }
 import ./lines
 import ./overview
 
@@ -19,7 +18,7 @@ const slow = "Slow on the bleed valve"
 fn Team.ann_helps_slowly(self) -> Text {
   id = @both_volunteer("2027-03-01")
   @field.confirm(id)
-  @field.sam.send(@field.recording(id, outcome: :needs_another, remark: slow))
+  @field.senior.send(@field.recording(id, outcome: :needs_another, remark: slow))
   id
 }
 
@@ -37,7 +36,7 @@ test "a part that needs another turn takes a reason, and sends its trainee to th
     (team, _, _) = set_up_watchers()
     (field, id) = (copy team.field, team.both_volunteer("2027-03-01"))
     field.confirm(id)
-    office = field.sam.open_tab("/jobs/{id}")
+    office = field.senior.open_tab("/jobs/{id}")
     office.click("Record the turns")
     office.click("Completed, needs another turn: Ann")
     office.type("Remark for Ann", each("", " \u{a0}"))
@@ -66,7 +65,7 @@ test "a part that isn't completed still leaves its trainee at the front" with sc
     (team, _, _) = set_up_watchers()
     id = team.both_volunteer("2027-03-01")
     team.field.confirm(id)
-    team.field.sam.send(team.field.recording(id, outcome: :not_completed, remark: slow))
+    team.field.senior.send(team.field.recording(id, outcome: :not_completed, remark: slow))
     expect team.line("help") == "Ann, 334 days, Bo, 304 days"
   })
 }
@@ -112,7 +111,7 @@ test "a late job holds up the next crew if only another turn could put someone a
     field.set_start(team.bo_id, "2027-03-02")
     id = team.both_volunteer("2027-03-08")
     expect field.confirm(id) fails e and e.message.starts_with("Ann may be next")
-    field.sam.send(field.recording(late_id, outcome: :needs_another, remark: slow))
+    field.senior.send(field.recording(late_id, outcome: :needs_another, remark: slow))
     expect field.crew(id) == ["Ann proposed to watch"]
   })
 }
@@ -129,7 +128,7 @@ test "turns are entered with either verdict, and their reasons outlast a strike"
   play(() => {
     (team, _, _) = set_up_watchers()
     (field, ann) = (copy team.field, copy team.ann_id)
-    tab = field.sam.open_tab("/trainees/{ann}")
+    tab = field.senior.open_tab("/trainees/{ann}")
     fill_in_help(tab, "2026-06-01", " ")
     for reason in ["x".repeat(1_001), Text(slow)] {
       tab.click("Enter the turn")
@@ -139,12 +138,12 @@ test "turns are entered with either verdict, and their reasons outlast a strike"
 
     tab.click("Enter the turn")
     expect tab.count(css("dialog")) == 0
-    expect field.sam.send(field.entering(ann, :lead, "2026-07-01")) fails e
+    expect field.senior.send(field.entering(ann, :lead, "2026-07-01")) fails e
       and e.message.contains("the step before")
-    expect field.sam.send(field.entering(ann, :help, "2026-05-31")) fails e
+    expect field.senior.send(field.entering(ann, :help, "2026-05-31")) fails e
       and e.message == "That's before their last turn, on Jun 1, 2026."
-    field.sam.send(field.entering(ann, :help, "2026-07-01"))
-    field.sam.send(field.entering(ann, :lead, "2026-08-01", ruling: :needs_another("Rushed")))
+    field.senior.send(field.entering(ann, :help, "2026-07-01"))
+    field.senior.send(field.entering(ann, :lead, "2026-08-01", ruling: :needs_another("Rushed")))
     expect team.line("lead") == "Ann, 2nd turn, 212 days"
     expect mail_from(() => field.volunteer(team.ann, field.post("2027-03-08")))
       .has("ann: New job: Pigging, Mar 8, 2027")
@@ -172,13 +171,12 @@ test "turns are entered with either verdict, and their reasons outlast a strike"
 test "a reason stays with its own kind, even once that's removed" with scenarios, test_tabs {
   play(() => {
     Team { field, ann, ann_id, bo, .. } = set_up_team()
-    pigging = field.sam.send(Server.kinds.list())[0]
-    _ = field.sam.send(Server.kinds.add(KindDetails { name: "Oiling" }))
-    field.sam.send(field.entering(ann_id, :watch, "2026-04-01", ruling: :needs_another(slow)))
-    field.sam.send(field.striking(ann_id, :watch))
+    _ = field.add_kind("Oiling")
+    field.senior.send(field.entering(ann_id, :watch, "2026-04-01", ruling: :needs_another(slow)))
+    field.senior.send(field.striking(ann_id, :watch))
     shown = css("article h2, .remark p")
     expect ann.open_tab("/logbook").texts(shown) == ["Oiling", "Pigging", slow]
-    field.sam.send(Server.kinds.remove(Seen.of(pigging)))
+    field.remove_kind()
     expect ann.open_tab("/logbook").texts(shown) == ["Oiling", "Pigging (removed)", slow]
     expect bo.open_tab("/trainees/{ann_id}").texts(shown) == ["Oiling"]
   })
@@ -189,7 +187,7 @@ test "of two seniors who enter or strike the same turn, the second is refused"
   play(() => {
     (team, _, _) = set_up_watchers()
     (field, address) = (copy team.field, "/trainees/{team.ann_id}")
-    (sams, pats) = (field.sam.open_tab(address), signed_in("pat").open_tab(address))
+    (sams, pats) = (field.senior.open_tab(address), signed_in("pat").open_tab(address))
 
     // Pat's page hears of Sam's change by itself, or only when hers is refused.
     is_offline = each(false, true)
@@ -225,15 +223,15 @@ test "a pass or a strike that's being confirmed isn't applied to some other turn
   play(() => {
     (team, _, _) = set_up_watchers()
     (field, ann) = (copy team.field, copy team.ann_id)
-    field.sam.send(field.entering(ann, :help, "2026-06-01", ruling: :needs_another(slow)))
+    field.senior.send(field.entering(ann, :help, "2026-06-01", ruling: :needs_another(slow)))
     pats = signed_in("pat").open_tab("/trainees/{ann}")
     (verb, accept) = each(("Pass", "Pass them"), ("Strike", "Strike it"))
     pats.click("{verb} the turn helping Pigging")
 
     // A page that heard of the strike would drop its question, so Pat's doesn't.
     pats.set_network(:offline)
-    field.sam.send(field.striking(ann, :help))
-    field.sam.send(field.entering(ann, :help, "2026-07-01", ruling: :needs_another(slow)))
+    field.senior.send(field.striking(ann, :help))
+    field.senior.send(field.entering(ann, :help, "2026-07-01", ruling: :needs_another(slow)))
     pats.set_network(:ok)
     turns = field.turns(ann).value
     pats.click(accept)
@@ -262,7 +260,7 @@ test "a senior passes a trainee after all and then thinks again, and her wait ne
     expect team.line("help") == "Bo, 311 days, Ann, 2nd turn, 7 days"
     expect field.crew(id) == ["Ann needs_another to help"]
 
-    for reader in [copy team.ann, copy field.sam, copy pat, copy team.admin] {
+    for reader in [copy team.ann, copy field.senior, copy pat, copy team.admin] {
       expect reader.open_tab(address).texts(css(".remark p, .remark small")) == [
         slow,
         "Sam, about helping on Mar 1, 2027. Other trainees can't see this.",
@@ -292,7 +290,7 @@ test "a trainee who is asked to watch again keeps her name down, in her new line
     (field, id) = (copy team.field, team.field.post("2027-03-08"))
     for trainee in [copy team.ann, copy cy] { field.volunteer(trainee, id) }
     expect field.crew(id) == ["Cy proposed to watch", "Ann proposed to help"]
-    field.sam.send(field.judging(team.ann_id, :watch, :needs_another("Rusty")))
+    field.senior.send(field.judging(team.ann_id, :watch, :needs_another("Rusty")))
     expect team.line("watch") == "Cy, 365 days, Ann, 2nd turn, 334 days"
     expect field.crew(id) == ["Cy proposed to watch"]
     field.decline(cy, id)
@@ -307,18 +305,18 @@ test "a verdict is only changed by a senior, on the last turn of someone who hol
     (field, ann) = (copy team.field, copy team.ann_id)
     asking = field.judging(ann, :watch, :needs_another("Rusty"))
     expect team.bo.send(asking) fails e and e.kind is :forbidden
-    expect field.sam.send(
+    expect field.senior.send(
       field.judging(cy_id, :watch, each(:passed, :needs_another("Rusty")))
     ) fails e and e.message == "That turn isn't on record."
-    expect field.sam.send(field.judging(ann, :watch, :passed)) fails e
+    expect field.senior.send(field.judging(ann, :watch, :passed)) fails e
       and e.message == "That's already the verdict."
 
-    field.sam.send(field.entering(team.bo_id, :help, "2026-06-01"))
-    expect field.sam.send(field.judging(team.bo_id, :watch, :needs_another("Rusty"))) fails e
+    field.senior.send(field.entering(team.bo_id, :help, "2026-06-01"))
+    expect field.senior.send(field.judging(team.bo_id, :watch, :needs_another("Rusty"))) fails e
       and e.message == "Only their last turn's verdict can change."
 
     field.confirm(team.both_volunteer("2027-03-08"))
-    expect field.sam.send(asking) fails e and e.message.contains("They have a place")
+    expect field.senior.send(asking) fails e and e.message.contains("They have a place")
   })
 }
 
@@ -327,8 +325,8 @@ test "of a change of verdict and a confirmation or a strike at once, just one ta
   play(() => {
     team = set_up_team()
     (field, id) = (copy team.field, team.both_volunteer("2027-03-08"))
-    field.sam.send(field.entering(team.ann_id, :watch, "2026-04-01"))
-    seniors = [copy field.sam, copy team.admin]
+    field.senior.send(field.entering(team.ann_id, :watch, "2026-04-01"))
+    seniors = [copy field.senior, copy team.admin]
     racing = [
       field.judging(team.ann_id, :watch, :needs_another("Rusty")),
       each(Server.crews.confirm(field.lineup(id)), field.striking(team.ann_id, :watch)),
@@ -344,7 +342,7 @@ test "of a change of verdict and a confirmation or a strike at once, just one ta
 test "someone who finished before there were verdicts can be asked to lead again" with scenarios {
   play_on(data_before_verdicts, () => {
     sam = signed_in("sam")
-    (field, ann) = (Field { sam, kind_id: sam.send(Server.kinds.list())[0].id }, id_of(sam, "Ann"))
+    (field, ann) = (Field.at_first_kind(sam), id_of(sam, "Ann"))
     sam.send(field.judging(ann, :lead, :needs_another("Rusty")))
     pigging = sam.send(Server.lines.all())[0]
     expect pigging.lines[2].waiting.map(it => (it.name, it.days_waited)) == [("Ann", 212)]

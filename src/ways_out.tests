@@ -21,9 +21,9 @@ fn Outfit.ask(self, request: Request, job_id: Str) {
         time: field.details_on("2027-03-01", at: "06:00").time,
       })
     }
-    :entry => field.sam.send(field.entering(bo_id, :help, "2027-03-01"))
-    :strike => field.sam.send(field.striking(bo_id, :watch))
-    :verdict => field.sam.send(field.judging(bo_id, :watch, :needs_another("Rusty")))
+    :entry => field.senior.send(field.entering(bo_id, :help, "2027-03-01"))
+    :strike => field.senior.send(field.striking(bo_id, :watch))
+    :verdict => field.senior.send(field.judging(bo_id, :watch, :needs_another("Rusty")))
   }
 }
 
@@ -46,12 +46,12 @@ test "each way out that a refusal offers can be taken, on the job's day or after
     match remedy {
       :release => {
         if advice.contains("move") { pigging.move(id, "2027-03-02") }
-        pigging.sam.send(pigging.releasing(id, team.bo_id))
+        pigging.senior.send(pigging.releasing(id, team.bo_id))
       }
-      :record => pigging.sam.send(pigging.recording(id, outcome: :not_completed))
+      :record => pigging.senior.send(pigging.recording(id, outcome: :not_completed))
       :call_off => {
         expect advice.contains(" off")
-        return pigging.sam.send(Server.jobs.call_off(pigging.posting(id)))
+        return pigging.senior.send(Server.jobs.call_off(pigging.posting(id)))
       }
     }
 
