@@ -82,23 +82,23 @@ test "a trainee can't tell why a senior asked another for another turn" with sce
   set_time_limit(5m)
   is_entry = each(false, true)
   two_worlds.run(play, worlds => {
-    Team { field, ann_id, bo, .. } = set_up_team()
-    field.senior.send(field.entering(ann_id, :watch, "2026-04-01"))
+    Team { pigging, sam, bo, ann_id, .. } = set_up_team()
+    sam.send(pigging.entering(ann_id, :watch, "2026-04-01"))
     asking = [Ruling.needs_another("Missed the lockout"), Ruling.needs_another("Rusty")].map(
       ruling => {
         if is_entry {
-          field.entering(ann_id, :help, "2026-06-01", ruling: ruling)
+          pigging.entering(ann_id, :help, "2026-06-01", ruling: ruling)
         } else {
-          field.judging(ann_id, :watch, ruling)
+          pigging.judging(ann_id, :watch, ruling)
         }
       }
     )
 
     _ = worlds.secretly_either(
-      owner: field.senior,
+      owner: sam,
       outsiders: [copy bo, anonymous()],
-      () => field.senior.post_call(asking[0]),
-      () => field.senior.post_call(asking[1]),
+      () => sam.post_call(asking[0]),
+      () => sam.post_call(asking[1]),
     )
     _ = bo.post_call(Server.logbooks.one(ann_id))
   })

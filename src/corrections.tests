@@ -3,7 +3,7 @@ import tasks
 import test_tabs { css }
 import server/scenarios { wait }
 import ./account { signed_in }
-import ./field { Field, set_up, set_up_team }
+import ./field { Field, Team, set_up, set_up_team }
 import ./main { data_before_original_names, play, play_on }
 import ./model/progress { day }
 import ./people { id_of, invited }
@@ -96,31 +96,28 @@ test "a day that's entered by hand may be just under twenty years back" with sce
 
 test "a turn isn't entered for a day before its trainee's start" with scenarios {
   play(() => {
-    team = set_up_team()
-    (sam, field) = (team.field.senior, team.field)
-    sam.send(field.entering(team.bo_id, :watch, "2026-04-01"))
-    logbook = team.ann.send(Server.logbooks.mine())
-    expect sam.send(field.entering(team.ann_id, :watch, each("2016-06-01", "2026-02-28"))) fails e
+    Team { pigging, sam, ann, ann_id, bo_id, .. } = set_up_team()
+    sam.send(pigging.entering(bo_id, :watch, "2026-04-01"))
+    logbook = ann.send(Server.logbooks.mine())
+    expect sam.send(pigging.entering(ann_id, :watch, each("2016-06-01", "2026-02-28"))) fails e
       and e.message
         == "That's before they started training, on Mar 1, 2026. If that date is wrong, correct it first."
-    expect team.ann.send(Server.logbooks.mine()) == logbook
-    sam.send(field.entering(team.ann_id, :watch, "2026-03-01"))
+    expect ann.send(Server.logbooks.mine()) == logbook
+    sam.send(pigging.entering(ann_id, :watch, "2026-03-01"))
   })
 }
 
 test "a start isn't moved past the trainee's earliest turn, at any kind" with scenarios {
   play(() => {
-    team = set_up_team()
-    (field, bo) = (copy team.field, team.bo_id)
-    oiling = field.add_kind("Oiling")
-    (first, second) = each((copy oiling, copy field), (copy field, copy oiling))
-    field.senior.send(second.entering(bo, :watch, "2026-05-01"))
-    field.senior.send(first.entering(bo, :watch, "2026-04-01"))
-    field.senior.send(first.entering(bo, :help, "2026-06-01"))
-    expect field.set_start(bo, each("2026-04-02", "2026-07-01")) fails e
+    Team { pigging, oiling, sam, ann_id, bo_id, .. } = set_up_team()
+    (first, second) = each((copy oiling, copy pigging), (copy pigging, copy oiling))
+    sam.send(second.entering(bo_id, :watch, "2026-05-01"))
+    sam.send(first.entering(bo_id, :watch, "2026-04-01"))
+    sam.send(first.entering(bo_id, :help, "2026-06-01"))
+    expect pigging.set_start(bo_id, each("2026-04-02", "2026-07-01")) fails e
       and e.message == "That's after their earliest turn, on Apr 1, 2026."
-    field.set_start(bo, "2026-04-01")
-    field.set_start(team.ann_id, "2026-07-01")
+    pigging.set_start(bo_id, "2026-04-01")
+    pigging.set_start(ann_id, "2026-07-01")
   })
 }
 
@@ -155,14 +152,14 @@ test "a job is still recorded if its day is before a trainee's start" with scena
 
 test "a start and a turn that are corrected at once don't cross" with scenarios {
   play(() => {
-    team = set_up_team()
+    Team { pigging, admin, sam, bo_id, .. } = set_up_team()
     moving = Edit.of(day("2026-03-01"), day("2026-05-01"))
-    entry = team.field.entering(team.bo_id, :watch, "2026-04-01")
+    entry = pigging.entering(bo_id, :watch, "2026-04-01")
     simulate(only: [], () => {
       replies = tasks.map_index(2, i => if i == 0 {
-        team.field.senior.post_call(entry)
+        sam.post_call(entry)
       } else {
-        team.admin.post_call(Server.corrections.set_start(team.bo_id, moving))
+        admin.post_call(Server.corrections.set_start(bo_id, moving))
       })
 
       expect replies.map(reply => reply.status()).sorted() == [200, 400]
@@ -239,24 +236,22 @@ test "a recorded job shows a struck turn as not completed, and its history says 
 
 test "no correction is taken from a screen whose turns are out of date" with scenarios {
   play(() => {
-    team = set_up_team()
-    (field, ann) = (copy team.field, team.ann_id)
-    field.senior.send(field.entering(ann, :watch, "2026-04-01"))
+    Team { pigging, oiling, admin, sam, ann_id, bo_id, .. } = set_up_team()
+    sam.send(pigging.entering(ann_id, :watch, "2026-04-01"))
     stale = each(
-      field.entering(ann, :help, "2026-06-01"),
-      field.striking(ann, :watch),
-      field.judging(ann, :watch, :needs_another("Rusty")),
+      pigging.entering(ann_id, :help, "2026-06-01"),
+      pigging.striking(ann_id, :watch),
+      pigging.judging(ann_id, :watch, :needs_another("Rusty")),
     )
 
     // Her turns at another kind don't matter, and nor do another trainee's.
-    oiling = field.add_kind("Oiling")
-    field.senior.send(oiling.entering(ann, :watch, "2026-04-01"))
-    field.senior.send(field.entering(team.bo_id, :watch, "2026-04-01"))
-    if each(false, true) { return field.senior.send(stale) }
+    sam.send(oiling.entering(ann_id, :watch, "2026-04-01"))
+    sam.send(pigging.entering(bo_id, :watch, "2026-04-01"))
+    if each(false, true) { return sam.send(stale) }
 
-    team.admin.send(field.striking(ann, :watch))
-    team.admin.send(field.entering(ann, :watch, "2026-04-01"))
-    expect field.senior.send(stale) fails e
+    admin.send(pigging.striking(ann_id, :watch))
+    admin.send(pigging.entering(ann_id, :watch, "2026-04-01"))
+    expect sam.send(stale) fails e
       and e.message == "Their turns have changed since you saw them. Look again."
   })
 }

@@ -2,7 +2,7 @@ import tasks
 import test_tabs { css }
 import server/scenarios { wait }
 import ./account { signed_in }
-import ./field { Field, Team, set_up, set_up_team }
+import ./field { Team, set_up, set_up_team }
 import ./main { play }
 import ./people { invited }
 import ./logbooks
@@ -143,17 +143,17 @@ test "a trainee who missed a job isn't passed over because nobody has closed it"
 test "a volunteer and the seniors are told when a later place keeps her from a sooner one"
     with scenarios, test_tabs {
   play(() => {
-    Team { field, admin, ann, bo, .. } = set_up_team()
-    (far_id, id) = (field.post("2028-02-24"), field.post("2027-03-08"))
-    field.volunteer(ann, far_id)
-    field.confirm(far_id)
+    Team { pigging, admin, ann, bo, .. } = set_up_team()
+    (far_id, id) = (pigging.post("2028-02-24"), pigging.post("2027-03-08"))
+    pigging.volunteer(ann, far_id)
+    pigging.confirm(far_id)
     (address, notice) = (each("/", "/jobs/{id}"), css(".held-back"))
     (anns, office) = (ann.open_tab(address), admin.open_tab(address))
     expect anns.count(notice) == 0
 
     // The senior is told even while there's nobody to confirm.
     for volunteer in [copy ann, copy bo] {
-      field.volunteer(volunteer, id)
+      pigging.volunteer(volunteer, id)
       wait(5s)
       expect anns.texts(notice)
         == ["Giving up your place on Feb 24, 2028 would put you first to watch on this job."]
@@ -161,18 +161,18 @@ test "a volunteer and the seniors are told when a later place keeps her from a s
         == ["Ann would be first to watch, but for their place on Feb 24, 2028."]
     }
 
-    expect field.crew(id) == ["Bo proposed to watch"]
+    expect pigging.crew(id) == ["Bo proposed to watch"]
     expect bo.open_tab(address).count(notice) == 0
 
     if each(false, true) {
       office.click("Confirm crew")
-      expect field.crew(id) == ["Bo confirmed to watch"]
+      expect pigging.crew(id) == ["Bo confirmed to watch"]
     } else {
       anns.click("your place on Feb 24, 2028")
       expect anns.address() == "/jobs/{far_id}"
       anns.click("I can't come")
       anns.click("Give it up")
-      expect field.crew(id) == ["Ann proposed to watch"]
+      expect pigging.crew(id) == ["Ann proposed to watch"]
       anns.visit(address)
     }
 
@@ -184,27 +184,27 @@ test "a volunteer and the seniors are told when a later place keeps her from a s
 test "nobody is told of a later place whose holder wouldn't be first anyway"
     with scenarios, test_tabs {
   play(() => {
-    Team { field, ann, bo, .. } = set_up_team()
-    (far_id, id) = (field.post("2028-02-24"), field.post("2027-03-08"))
-    field.volunteer(bo, far_id)
-    field.confirm(far_id)
-    for volunteer in [copy ann, copy bo] { field.volunteer(volunteer, id) }
-    expect field.crew(id) == ["Ann proposed to watch"]
-    expect each(ann, bo, copy field.senior).open_tab("/jobs/{id}").count(css(".held-back")) == 0
+    Team { pigging, sam, ann, bo, .. } = set_up_team()
+    (far_id, id) = (pigging.post("2028-02-24"), pigging.post("2027-03-08"))
+    pigging.volunteer(bo, far_id)
+    pigging.confirm(far_id)
+    for volunteer in [copy ann, copy bo] { pigging.volunteer(volunteer, id) }
+    expect pigging.crew(id) == ["Ann proposed to watch"]
+    expect each(ann, bo, copy sam).open_tab("/jobs/{id}").count(css(".held-back")) == 0
   })
 }
 
 test "on a job's own day, a senior is told of a later place beside a crew to record"
     with scenarios, test_tabs {
   play(() => {
-    Team { field, ann, bo, bo_id, .. } = set_up_team()
-    field.senior.send(field.entering(bo_id, :watch, "2026-04-01"))
-    (far_id, id) = (field.post("2027-03-02"), field.post("2027-03-01"))
-    field.volunteer(ann, far_id)
-    field.confirm(far_id)
-    for volunteer in [ann, bo] { field.volunteer(volunteer, id) }
-    field.confirm(id)
-    office = field.senior.open_tab("/jobs/{id}")
+    Team { pigging, sam, ann, bo, bo_id, .. } = set_up_team()
+    sam.send(pigging.entering(bo_id, :watch, "2026-04-01"))
+    (far_id, id) = (pigging.post("2027-03-02"), pigging.post("2027-03-01"))
+    pigging.volunteer(ann, far_id)
+    pigging.confirm(far_id)
+    for volunteer in [ann, bo] { pigging.volunteer(volunteer, id) }
+    pigging.confirm(id)
+    office = sam.open_tab("/jobs/{id}")
     expect office.is_visible("Record the turns") and office.count(css(".held-back")) == 1
   })
 }

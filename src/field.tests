@@ -41,64 +41,43 @@ pub fn Field.remove_kind(self) {
 // Sam and Pigging, for a scene that invites its own trainees.
 pub fn set_up() -> Field { Field(invited("Sam", :senior).0, "Pigging") }
 
-// A field with an admin, the seniors Sam and Pat, and the trainees Ann and Bo. Ann was let in
-// before Bo, and both started on March 1, 2026.
+// An admin, the seniors Sam and Pat, and four trainees, who were let in in the order of their names
+// and all started on March 1, 2026. The only turns are Di's, who has finished Hot oiling.
 pub data Team {
-  field: Field,
+  pigging: Field,  // Sam is the senior of both.
+  oiling: Field,
   admin: TestClient,
+  sam: TestClient,
+  pat: TestClient,
   ann: TestClient,
   bo: TestClient,
+  cy: TestClient,
+  di: TestClient,
   sam_id: Text,
   pat_id: Text,
   ann_id: Text,
   bo_id: Text,
-}
-
-pub fn set_up_team() -> Team {
-  (field, admin, (_, pat_id)) = (set_up(), signed_in("admin"), invited("Pat", :senior))
-  ((ann, ann_id), (bo, bo_id)) = (invited("Ann"), invited("Bo"))
-  for id in [copy ann_id, copy bo_id] { field.set_start(id, "2026-03-01") }
-  Team { field, admin, ann, bo, sam_id: id_of(admin, "Sam"), pat_id, ann_id, bo_id }
-}
-
-// The team, and Cy, who started with them. Ann and Bo have been passed at watching, Ann first.
-pub fn set_up_watchers() -> (Team, TestClient, Text) {
-  (team, (cy, cy_id)) = (set_up_team(), invited("Cy"))
-  team.field.set_start(cy_id, "2026-03-01")
-  team.field.senior.send(team.field.entering(team.ann_id, :watch, "2026-04-01"))
-  team.field.senior.send(team.field.entering(team.bo_id, :watch, "2026-05-01"))
-  (team, cy, cy_id)
-}
-
-// The team, with Cy and Di, who started with them. The only turns are Di's, who has finished Hot
-// oiling.
-pub data Outfit {
-  team: Team,
-  pigging: Field,
-  oiling: Field,
-  pat: TestClient,
-  cy: TestClient,
-  di: TestClient,
   cy_id: Text,
   di_id: Text,
 }
 
-pub fn set_up_outfit() -> Outfit {
-  (team, (cy, cy_id), (di, di_id)) = (set_up_team(), invited("Cy"), invited("Di"))
-  (pigging, oiling) = (copy team.field, team.field.add_kind("Hot oiling"))
-  for id in [copy cy_id, copy di_id] { pigging.set_start(id, "2026-03-01") }
-  for place in Place.all {
-    oiling.senior.send(oiling.entering(di_id, place, "2026-06-01"))
-  }
-
-  Outfit { team, pigging, oiling, pat: signed_in("pat"), cy, di, cy_id, di_id }
+pub fn set_up_team() -> Team {
+  ((sam, sam_id), (pat, pat_id)) = (invited("Sam", :senior), invited("Pat", :senior))
+  ((ann, ann_id), (bo, bo_id)) = (invited("Ann"), invited("Bo"))
+  ((cy, cy_id), (di, di_id)) = (invited("Cy"), invited("Di"))
+  (pigging, oiling) = (Field(sam, "Pigging"), Field(sam, "Hot oiling"))
+  for id in [ann_id, bo_id, cy_id, di_id] { pigging.set_start(id, "2026-03-01") }
+  for place in Place.all { sam.send(oiling.entering(di_id, place, "2026-06-01")) }
+  admin = signed_in("admin")
+  Team { pigging, oiling, admin, sam, pat, ann, bo, cy, di, sam_id, pat_id, ann_id, bo_id, cy_id, di_id }
 }
 
-// Ann and Bo volunteer for a new job, whose id this returns.
-pub fn Team.both_volunteer(self, on_day: Str) -> Text {
-  id = @field.post(on_day)
-  for trainee in [@ann, @bo] { @field.volunteer(trainee, id) }
-  id
+// The team, once Ann and then Bo have been passed at watching Pigging.
+pub fn set_up_watchers() -> Team {
+  team = set_up_team()
+  team.sam.send(team.pigging.entering(team.ann_id, :watch, "2026-04-01"))
+  team.sam.send(team.pigging.entering(team.bo_id, :watch, "2026-05-01"))
+  team
 }
 
 pub fn Field.set_start(self, trainee_id: Str, to_day: Str) {
@@ -147,19 +126,32 @@ pub fn Field.post(self, on_day: Str, at: Str = "07:30") -> Text {
   @senior.send(Server.jobs.post(@details_on(on_day, at: at)))
 }
 
-pub fn Field.post_with_crew(
-  self,
-  on_day: Str,
-  volunteers: [TestClient],
-  at: Str = "07:30",
-) -> Text {
+pub fn Field.post_with_names(self, on_day: Str, volunteers: [TestClient], at: Str = "07:30") -> Text {
   id = @post(on_day, at: at)
   for trainee in volunteers { @volunteer(trainee, id) }
+  id
+}
+
+pub fn Field.post_with_crew(self, on_day: Str, volunteers: [TestClient], at: Str = "07:30") -> Text {
+  id = @post_with_names(on_day, volunteers, at: at)
   @confirm(id)
   id
 }
 
 pub fn Field.card(self, job_id: Str) -> JobCard { @senior.send(Server.board.one(job_id)).card }
+
+// A job's history, newest first.
+pub fn Field.history(self, job_id: Str) -> List<Text> {
+  @senior.send(Server.board.one(job_id)).history.map(entry => entry.text)
+}
+
+// The lines on a job's page, as in ["Bo can_come to watch"].
+pub fn Field.answers(self, job_id: Str) -> List<Text> {
+  @card(job_id).slots.flat_map(slot => {
+    slot.line.map(it => "{it.waiting.name} {it.answer.name} to {slot.place.name}")
+  })
+}
+
 pub fn Field.posting(self, job_id: Str) -> Seen<Posting> { Seen.of(@card(job_id).posting) }
 
 pub fn Field.move(self, job_id: Str, to_day: Str) {

@@ -4,7 +4,7 @@ import tasks
 import test_tabs { BrowserTab, css }
 import time { TimeOfDay }
 import server/scenarios { TestClient, checkpoint, last_as_reply, wait }
-import ./field { Field, Outfit, Team, set_up_outfit }
+import ./field { Team, set_up_team }
 import ./main { play }
 import ./model/job { Site }
 import ./notices { mail_after_outage, mail_from }
@@ -16,36 +16,12 @@ import ./overview
 import ./answers
 import ./crews
 
-// The team, with Cy and Di, who started with them. Ann has been passed at watching Pigging and Bo
-// at watching Hot oiling, which Di has finished. `id` is a Pigging job on March 8.
-data Lease {
-  team: Team,
-  pigging: Field,
-  oiling: Field,
-  pat: TestClient,
-  cy: TestClient,
-  di: TestClient,
-  id: Text,
-}
-
-fn Lease.new() -> Lease {
-  Outfit { team, pigging, oiling, pat, cy, di, .. } = set_up_outfit()
-  pigging.senior.send(pigging.entering(team.ann_id, :watch, "2026-04-01"))
-  oiling.senior.send(oiling.entering(team.bo_id, :watch, "2026-05-01"))
-  id = pigging.post("2027-03-08")
-  Lease { team, pigging, oiling, pat, cy, di, id }
-}
-
-// The job's history, newest first.
-fn Lease.history(self) -> List<Text> {
-  @pat.send(Server.board.one(@id)).history.map(entry => entry.text)
-}
-
-// The lines on the job's page, as in ["Bo can_come to watch"].
-fn Lease.answers(self) -> List<Text> {
-  @pigging.card(@id).slots.flat_map(slot => {
-    slot.line.map(it => "{it.waiting.name} {it.answer.name} to {slot.place.name}")
-  })
+// The team, once Ann has been passed at watching Pigging, and Bo at watching Hot oiling.
+fn set_up_mixed() -> Team {
+  team = set_up_team()
+  team.sam.send(team.pigging.entering(team.ann_id, :watch, "2026-04-01"))
+  team.sam.send(team.oiling.entering(team.bo_id, :watch, "2026-05-01"))
+  team
 }
 
 fn changed_to(job: Str, readers: [Str]) -> List<Text> {
@@ -61,13 +37,13 @@ fn open_form(senior: TestClient, job_id: Str) -> BrowserTab {
 test "a job whose kind is changed keeps its names, and is proposed from the new kind's lines"
     with scenarios, test_tabs {
   play(() => {
-    lease = Lease()
-    Lease { team, pigging, oiling, id, .. } = lease
-    for trainee in [team.ann, team.bo, lease.cy] { pigging.volunteer(trainee, id) }
+    Team { pigging, pat, ann, bo, cy, .. } = set_up_mixed()
+    id = pigging.post("2027-03-08")
+    for trainee in [ann, bo, cy] { pigging.volunteer(trainee, id) }
     expect pigging.crew(id) == ["Bo proposed to watch", "Ann proposed to help"]
-    (history, all_lines) = (lease.history(), lease.pat.send(Server.lines.all()).map(it => it.lines))
+    (history, all_lines) = (pigging.history(id), pat.send(Server.lines.all()).map(it => it.lines))
 
-    office = open_form(lease.pat, id)
+    office = open_form(pat, id)
     expect office.value("Kind of job") == pigging.kind_id
     office.type("Kind of job", "Hot oiling")
     expect mail_from(() => office.click("Save"))
@@ -76,19 +52,19 @@ test "a job whose kind is changed keeps its names, and is proposed from the new 
     expect office.texts(css("h1")) == ["Hot oiling"] and not office.is_visible("Save")
     expect office.texts(css(".seat strong")) == ["Ann", "Bo"]
     expect pigging.crew(id) == ["Ann proposed to watch", "Bo proposed to help"]
-    expect lease.answers()
+    expect pigging.answers(id)
       == ["Ann can_come to watch", "Cy can_come to watch", "Bo can_come to help"]
     expect office.texts(css(".history span"))
       == ["Pat changed the kind of job from Pigging to Hot oiling."] + history
-    expect lease.pat.send(Server.lines.all()).map(it => it.lines) == all_lines
+    expect pat.send(Server.lines.all()).map(it => it.lines) == all_lines
   })
 }
 
 test "its turns are at the new kind, and its kind is fixed once it's closed" with scenarios {
   play(() => {
-    lease = Lease()
-    Lease { team, pigging, oiling, id, .. } = lease
-    for trainee in [team.ann, team.bo, lease.cy] { pigging.volunteer(trainee, id) }
+    Team { pigging, oiling, sam, ann, bo, cy, .. } = set_up_mixed()
+    id = pigging.post("2027-03-08")
+    for trainee in [ann, bo, cy] { pigging.volunteer(trainee, id) }
     oiling.adopt(id)
     oiling.confirm(id)
     wait(7 * 24h)
@@ -97,29 +73,29 @@ test "its turns are at the new kind, and its kind is fixed once it's closed" wit
     expect oiling.waits() == ["Cy 372 to watch", "Ann 0 to help", "Bo 0 to lead"]
     expect pigging.waits()
       == ["Bo 372 to watch", "Cy 372 to watch", "Di 372 to watch", "Ann 341 to help"]
-    expect lease.cy.send(Server.overview.past_jobs()).map(it => it.kind) == ["Hot oiling"]
+    expect cy.send(Server.overview.past_jobs()).map(it => it.kind) == ["Hot oiling"]
     expect pigging.adopt(id) fails e and e.message == "That job has already been recorded."
 
     off_id = pigging.post("2027-03-09")
-    pigging.senior.send(Server.jobs.call_off(pigging.posting(off_id)))
+    sam.send(Server.jobs.call_off(pigging.posting(off_id)))
     expect oiling.adopt(off_id) fails e and e.message == "That job has been called off."
   })
 }
 
 test "a volunteer who has finished the new kind stays down, but isn't proposed" with scenarios {
   play(() => {
-    lease = Lease()
-    Lease { pigging, oiling, id, .. } = lease
-    pigging.volunteer(lease.di, id)
+    Team { pigging, oiling, di, .. } = set_up_mixed()
+    id = pigging.post("2027-03-08")
+    pigging.volunteer(di, id)
     expect pigging.crew(id) == ["Di proposed to watch"]
     expect mail_from(() => oiling.adopt(id))
       == changed_to("Hot oiling, Mar 8", ["ann", "bo", "cy", "di"])
     expect pigging.crew(id) == []
-    expect lease.di.send(Server.board.one(id)).card.mine?.answer == :can_come
+    expect di.send(Server.board.one(id)).card.mine?.answer == :can_come
 
     pigging.adopt(id)
     expect pigging.crew(id) == ["Di proposed to watch"]
-    expect lease.history()[..2] == [
+    expect pigging.history(id)[..2] == [
       "Sam changed the kind of job from Hot oiling to Pigging.",
       "Sam changed the kind of job from Pigging to Hot oiling.",
     ]
@@ -129,7 +105,8 @@ test "a volunteer who has finished the new kind stays down, but isn't proposed" 
 test "a volunteer who has finished the new kind can still take their name off"
     with scenarios, test_tabs {
   play(() => {
-    Lease { pigging, oiling, di, id, .. } = Lease()
+    Team { pigging, oiling, di, .. } = set_up_mixed()
+    id = pigging.post("2027-03-08")
     pigging.volunteer(di, id)
     oiling.adopt(id)
     truck = di.open_tab("/jobs/{id}")
@@ -144,9 +121,9 @@ test "a volunteer who has finished the new kind can still take their name off"
 
 test "whoever can't come still can't, unless the day moves too" with scenarios {
   play(() => {
-    lease = Lease()
-    Lease { pigging, oiling, id, .. } = lease
-    pigging.decline(lease.cy, id)
+    Team { pigging, oiling, sam, cy, .. } = set_up_mixed()
+    id = pigging.post("2027-03-08")
+    pigging.decline(cy, id)
     (to_day, well, answer, more_lines): (Str, Site, Str, List<Text>) = each(
       ("2027-03-08", "Miller 7", "cannot_come", []),
       ("2027-03-08", "Miller 8", "cannot_come", ["Sam changed the job's details."]),
@@ -160,11 +137,11 @@ test "whoever can't come still can't, unless the day moves too" with scenarios {
 
     wanted = JobDetails { ..oiling.details_on(to_day), site: well }
     saving = pigging.changing(id, details => { details = wanted })
-    expect mail_from(() => { expect pigging.senior.send(saving) == wanted })
+    expect mail_from(() => { expect sam.send(saving) == wanted })
       == changed_to("Hot oiling, Mar {wanted.day.day}", ["ann", "bo", "cy"])
     expect pigging.card(id).posting.details == wanted
-    expect lease.answers().has("Cy {answer} to watch")
-    expect lease.history()
+    expect pigging.answers(id).has("Cy {answer} to watch")
+    expect pigging.history(id)
       == more_lines
         + ["Sam changed the kind of job from Pigging to Hot oiling."]
         + ["Cy can't come.", "Sam posted the job."]
@@ -173,19 +150,18 @@ test "whoever can't come still can't, unless the day moves too" with scenarios {
 
 test "a screen that still shows the old kind can't answer or confirm" with scenarios {
   play(() => {
-    lease = Lease()
-    Lease { team, pigging, oiling, id, .. } = lease
-    pigging.volunteer(lease.cy, id)
+    Team { pigging, oiling, sam, pat, ann, cy, .. } = set_up_mixed()
+    id = pigging.post("2027-03-08")
+    pigging.volunteer(cy, id)
     (posting, lineup) = (pigging.posting(id), pigging.lineup(id))
-    _ = lease.pat.send(pigging.changing(id, details => { details.kind_id = oiling.kind_id }))
+    _ = pat.send(pigging.changing(id, details => { details.kind_id = oiling.kind_id }))
     expect pigging.lineup(id).value.proposed == lineup.value.proposed
 
     for answer in [Server.answers.volunteer(posting), Server.answers.decline(posting)] {
-      expect team.ann.send(answer) fails e and e.code == "changed_elsewhere"
+      expect ann.send(answer) fails e and e.code == "changed_elsewhere"
     }
 
-    expect pigging.senior.send(Server.crews.confirm(lineup)) fails e
-      and e.code == "changed_elsewhere"
+    expect sam.send(Server.crews.confirm(lineup)) fails e and e.code == "changed_elsewhere"
     oiling.confirm(id)
     expect oiling.crew(id) == ["Cy confirmed to watch"]
   })
@@ -194,22 +170,22 @@ test "a screen that still shows the old kind can't answer or confirm" with scena
 test "a kind can be removed once its job has another, and the history still names it"
     with scenarios {
   play(() => {
-    first = Lease()
-    misspelled = first.pigging.add_kind("Piging")
-    lease = Lease { ..first, id: misspelled.post("2027-03-09") }
+    pigging = set_up_mixed().pigging
+    misspelled = pigging.add_kind("Piging")
+    id = misspelled.post("2027-03-09")
     expect misspelled.remove_kind() fails e and e.message.contains("can't be removed")
-    lease.pigging.adopt(lease.id)
+    pigging.adopt(id)
     misspelled.remove_kind()
-    expect lease.history()[0] == "Sam changed the kind of job from Piging to Pigging."
+    expect pigging.history(id)[0] == "Sam changed the kind of job from Piging to Pigging."
   })
 }
 
 test "a save whose kind has been removed is refused as a whole" with scenarios, test_tabs {
   play(() => {
-    lease = Lease()
-    Lease { pigging, id, .. } = lease
-    swabbing = pigging.by(lease.pat).add_kind("Swabbing")
-    office = open_form(pigging.senior, id)
+    Team { pigging, sam, pat, .. } = set_up_mixed()
+    id = pigging.post("2027-03-08")
+    swabbing = pigging.by(pat).add_kind("Swabbing")
+    office = open_form(sam, id)
     office.type("Kind of job", "Swabbing")
     office.type("Starts at", "09:00")
     unaware = pigging.changing(id, details => {
@@ -220,11 +196,11 @@ test "a save whose kind has been removed is refused as a whole" with scenarios, 
     swabbing.remove_kind()
     sent = mail_from(() => {
       office.click("Save")
-      expect pigging.senior.send(unaware) fails e and e.message == "Choose a kind of job."
+      expect sam.send(unaware) fails e and e.message == "Choose a kind of job."
     })
 
     expect office.is_visible("Choose one of the options.")
-    expect sent == [] and lease.history() == ["Sam posted the job."]
+    expect sent == [] and pigging.history(id) == ["Sam posted the job."]
     expect pigging.card(id).posting.details == pigging.details_on("2027-03-08")
   })
 }
@@ -232,27 +208,27 @@ test "a save whose kind has been removed is refused as a whole" with scenarios, 
 test "a trainee can't change the kind, and a save with nothing changed does nothing"
     with scenarios, test_tabs {
   play(() => {
-    lease = Lease()
-    Lease { team, pigging, oiling, id, .. } = lease
-    office = open_form(pigging.senior, id)
+    Team { pigging, oiling, sam, bo, .. } = set_up_mixed()
+    id = pigging.post("2027-03-08")
+    office = open_form(sam, id)
     sent = mail_from(() => {
-      expect team.bo.send(pigging.changing(id, details => {
-        details.kind_id = oiling.kind_id
-      })) fails e and e.kind is :forbidden
+      expect bo.send(pigging.changing(id, details => { details.kind_id = oiling.kind_id })) fails e
+        and e.kind is :forbidden
 
       office.click("Save")
       pigging.adopt(id)
     })
 
     expect not office.is_visible("Save") and office.texts(css("h1")) == ["Pigging"]
-    expect sent == [] and lease.history() == ["Sam posted the job."]
+    expect sent == [] and pigging.history(id) == ["Sam posted the job."]
   })
 }
 
 test "the form shows the job's kind before the list of kinds has come" with scenarios, test_tabs {
   play(() => {
-    Lease { pigging, id, .. } = Lease()
-    office = pigging.senior.open_tab("/jobs/{id}")
+    Team { pigging, sam, .. } = set_up_mixed()
+    id = pigging.post("2027-03-08")
+    office = sam.open_tab("/jobs/{id}")
     office.set_network(:offline)
     office.click("Change")
     expect office.texts(css("option")) == ["Choose…", "Pigging"]
@@ -263,7 +239,8 @@ test "the form shows the job's kind before the list of kinds has come" with scen
 test "a form that was opened before the kind changed doesn't change it back"
     with scenarios, test_tabs {
   play(() => {
-    Lease { pigging, oiling, pat, id, .. } = Lease()
+    Team { pigging, oiling, pat, .. } = set_up_mixed()
+    id = pigging.post("2027-03-08")
     office = open_form(pat, id)
     office.type("Well or lease", "Miller 8")
     unaware = pigging.changing(id, details => { details.site = "Miller 9" })
@@ -281,7 +258,8 @@ test "a form that was opened before the kind changed doesn't change it back"
 
 test "the mail says that the kind was changed, and gives the job as it now is" with scenarios {
   play(() => {
-    Lease { oiling, pat, id, .. } = Lease()
+    Team { pigging, oiling, pat, .. } = set_up_mixed()
+    id = pigging.post("2027-03-08")
     wanted = JobDetails { ..oiling.details_on("2027-03-09"), site: "Miller 8" }
     since = checkpoint()
     _ = mail_from(() => {
@@ -297,9 +275,10 @@ test "the mail says that the kind was changed, and gives the job as it now is" w
 
 test "a volunteer who has left training isn't mailed" with scenarios {
   play(() => {
-    Lease { team, oiling, cy, id, .. } = Lease()
+    Team { pigging, oiling, admin, cy, cy_id, .. } = set_up_mixed()
+    id = pigging.post("2027-03-08")
     oiling.volunteer(cy, id)
-    team.admin.send(Server.people.set_role(id_of(team.admin, "Cy"), :senior))
+    admin.send(Server.people.set_role(cy_id, :senior))
     expect mail_from(() => oiling.adopt(id)) == changed_to("Hot oiling, Mar 8", ["ann", "bo"])
   })
 }
@@ -307,13 +286,14 @@ test "a volunteer who has left training isn't mailed" with scenarios {
 test "mail that was held up gives the present kind, and is dropped if the job is off"
     with scenarios {
   play(() => {
-    Lease { pigging, oiling, id, .. } = Lease()
+    Team { pigging, oiling, sam, .. } = set_up_mixed()
+    id = pigging.post("2027-03-08")
     (swabbing, is_off) = (pigging.add_kind("Swabbing"), each(false, true))
     sent = mail_after_outage(() => {
       swabbing.adopt(id)
       oiling.adopt(id)
       swabbing.remove_kind()
-      if is_off { oiling.senior.send(Server.jobs.call_off(oiling.posting(id))) }
+      if is_off { sam.send(Server.jobs.call_off(oiling.posting(id))) }
     })
 
     readers: List<Str> = if is_off { [] } else { ["ann", "ann", "bo", "bo", "cy", "cy", "di"] }
@@ -324,7 +304,7 @@ test "mail that was held up gives the present kind, and is dropped if the job is
 // ## A job that has a crew
 
 // Tries to make a job one of Hot oiling at another well, and returns why that was refused.
-fn Lease.refusal(self, job_id: Str) -> Text {
+fn Team.refusal(self, job_id: Str) -> Text {
   before = @pat.send(Server.board.one(job_id))
   saving = @oiling.changing(job_id, details => {
     details.kind_id = @oiling.kind_id
@@ -346,17 +326,17 @@ fn would_not_propose(parts: Str) -> Text {
 
 test "a crew that would be proposed at the new kind keeps its places there" with scenarios {
   play(() => {
-    lease = Lease()
-    Lease { pigging, oiling, .. } = lease
-    id = pigging.post_with_crew("2027-03-01", [lease.cy, lease.di])
+    Team { pigging, oiling, cy, di, .. } = set_up_mixed()
+    pigging_id = pigging.post("2027-03-08")
+    id = pigging.post_with_crew("2027-03-01", [cy, di])
     expect mail_from(() => oiling.adopt(id))
       == changed_to("Hot oiling, Mar 1", ["ann", "bo", "cy", "di"])
     expect oiling.crew(id) == ["Cy confirmed to watch"]
 
     // He's now free for another job of the old kind, and not for one of the new.
     other_id = oiling.post("2027-03-09")
-    for job_id in [copy lease.id, copy other_id] { pigging.volunteer(lease.cy, job_id) }
-    expect pigging.crew(lease.id) == ["Cy proposed to watch"] and oiling.crew(other_id) == []
+    for job_id in [copy pigging_id, copy other_id] { pigging.volunteer(cy, job_id) }
+    expect pigging.crew(pigging_id) == ["Cy proposed to watch"] and oiling.crew(other_id) == []
 
     oiling.record(id)
     expect oiling.waits().has("Cy 0 to help") and pigging.waits().has("Cy 365 to watch")
@@ -366,18 +346,18 @@ test "a crew that would be proposed at the new kind keeps its places there" with
 test "a crew that's at other steps of the new kind has to be released first"
     with scenarios, test_tabs {
   play(() => {
-    lease = Lease()
-    Lease { team, pigging, oiling, .. } = lease
-    id = pigging.post_with_crew("2027-03-09", [team.ann, team.bo, lease.cy])
-    expect lease.refusal(id) == would_not_propose("Bo to watch or Ann to help")
-    pigging.senior.send(pigging.releasing(id, team.bo_id))
+    team = set_up_mixed()
+    Team { pigging, oiling, sam, pat, ann, bo, cy, ann_id, bo_id, .. } = team
+    id = pigging.post_with_crew("2027-03-09", [ann, bo, cy])
+    expect team.refusal(id) == would_not_propose("Bo to watch or Ann to help")
+    sam.send(pigging.releasing(id, bo_id))
 
-    office = open_form(lease.pat, id)
+    office = open_form(pat, id)
     office.type("Kind of job", "Hot oiling")
     office.click("Save")
     expect office.is_visible(would_not_propose("Ann to help"))
 
-    pigging.senior.send(pigging.releasing(id, team.ann_id))
+    sam.send(pigging.releasing(id, ann_id))
     office.click("Save")
     expect office.texts(css("h1")) == ["Hot oiling"] and oiling.crew(id) == ["Cy proposed to watch"]
   })
@@ -386,13 +366,13 @@ test "a crew that's at other steps of the new kind has to be released first"
 test "once a job's day has passed, the advice is to move it before releasing its crew"
     with scenarios {
   play(() => {
-    lease = Lease()
-    Lease { team, pigging, oiling, pat, .. } = lease
-    id = pigging.post_with_crew("2027-03-01", [team.ann, team.bo])
-    expect lease.refusal(id) == would_not_propose("Bo to watch or Ann to help")
+    team = set_up_mixed()
+    Team { pigging, oiling, pat, ann, bo, ann_id, bo_id, .. } = team
+    id = pigging.post_with_crew("2027-03-01", [ann, bo])
+    expect team.refusal(id) == would_not_propose("Bo to watch or Ann to help")
     wait(24h)
     refusal = "At Hot oiling, the app wouldn't propose Bo to watch or Ann to help. Move the job to today or later and then release them, or call it off."
-    expect lease.refusal(id) == refusal
+    expect team.refusal(id) == refusal
 
     // A save is refused as a whole, so moving the job in the same one leaves it late.
     moving = oiling.changing(id, details => { details = oiling.details_on("2027-03-03") })
@@ -400,7 +380,7 @@ test "once a job's day has passed, the advice is to move it before releasing its
 
     pats = oiling.by(pat)
     pats.move(id, "2027-03-03")
-    for trainee_id in [team.ann_id, team.bo_id] { pat.send(pats.releasing(id, trainee_id)) }
+    for trainee_id in [ann_id, bo_id] { pat.send(pats.releasing(id, trainee_id)) }
     pats.adopt(id)
     expect pats.card(id).kind == "Hot oiling"
   })
@@ -409,28 +389,28 @@ test "once a job's day has passed, the advice is to move it before releasing its
 test "a place isn't carried past a longer wait, or by someone who has finished or has another"
     with scenarios {
   play(() => {
-    lease = Lease()
-    Lease { team, pigging, oiling, cy, .. } = lease
+    team = set_up_mixed()
+    Team { pigging, oiling, ann, cy, di, .. } = team
     why = each("wait", "finished", "another")
-    (holder, name) = if why == "finished" { (copy lease.di, "Di") } else { (copy cy, "Cy") }
+    (holder, name) = if why == "finished" { (copy di, "Di") } else { (copy cy, "Cy") }
     id = pigging.post_with_crew("2027-03-09", [holder])
-    if why == "wait" { pigging.volunteer(team.ann, id) }
+    if why == "wait" { pigging.volunteer(ann, id) }
     if why == "another" { _ = oiling.post_with_crew("2027-03-10", [cy]) }
-    expect lease.refusal(id) == would_not_propose("{name} to watch")
+    expect team.refusal(id) == would_not_propose("{name} to watch")
   })
 }
 
 test "a leaver on the crew stops the change, unless the same save moves the job" with scenarios {
   play(() => {
-    lease = Lease()
-    Lease { team, pigging, oiling, cy, .. } = lease
+    team = set_up_mixed()
+    Team { pigging, oiling, admin, pat, cy, cy_id, .. } = team
     id = pigging.post_with_crew("2027-03-01", [cy])
     if each(false, true) { _ = oiling.post_with_crew("2027-03-01", [cy]) }
-    team.admin.send(Server.people.set_disabled(id_of(team.admin, "Cy"), true))
-    expect lease.refusal(id) == would_not_propose("Cy to watch")
+    admin.send(Server.people.set_disabled(cy_id, true))
+    expect team.refusal(id) == would_not_propose("Cy to watch")
 
     saving = oiling.changing(id, details => { details = oiling.details_on("2027-03-09") })
-    expect mail_from(() => { _ = lease.pat.send(saving) })
+    expect mail_from(() => { _ = pat.send(saving) })
       == changed_to("Hot oiling, Mar 9", ["ann", "bo"])
         + ["sam: A place is free: Hot oiling, Mar 9, 2027"]
     expect oiling.crew(id) == []
@@ -439,15 +419,15 @@ test "a leaver on the crew stops the change, unless the same save moves the job"
 
 test "a late job can't be made one at which someone helped before they had watched" with scenarios {
   play(() => {
-    lease = Lease()
-    Lease { team, pigging, oiling, .. } = lease
-    id = pigging.post_with_crew("2027-03-01", [team.ann])
+    team = set_up_mixed()
+    Team { pigging, oiling, sam, ann, ann_id, .. } = team
+    id = pigging.post_with_crew("2027-03-01", [ann])
     wait(48h)
-    oiling.senior.send(oiling.entering(team.ann_id, :watch, "2027-03-02"))
-    expect lease.refusal(id) == "Ann's logbook has a turn at Hot oiling after this job's day."
+    sam.send(oiling.entering(ann_id, :watch, "2027-03-02"))
+    expect team.refusal(id) == "Ann's logbook has a turn at Hot oiling after this job's day."
 
-    oiling.senior.send(oiling.striking(team.ann_id, :watch))
-    oiling.senior.send(oiling.entering(team.ann_id, :watch, "2027-03-01"))
+    sam.send(oiling.striking(ann_id, :watch))
+    sam.send(oiling.entering(ann_id, :watch, "2027-03-01"))
     oiling.adopt(id)
     oiling.record(id)
     expect oiling.waits().has("Ann 2 to lead")
@@ -456,13 +436,13 @@ test "a late job can't be made one at which someone helped before they had watch
 
 test "a place isn't carried past someone whose last job hasn't been recorded" with scenarios {
   play(() => {
-    lease = Lease()
-    Lease { team, pigging, oiling, .. } = lease
-    late_id = oiling.post_with_crew("2027-03-01", [team.ann])
-    id = pigging.post_with_crew("2027-03-09", [lease.cy])
-    pigging.volunteer(team.ann, id)
+    team = set_up_mixed()
+    Team { pigging, oiling, ann, cy, .. } = team
+    late_id = oiling.post_with_crew("2027-03-01", [ann])
+    id = pigging.post_with_crew("2027-03-09", [cy])
+    pigging.volunteer(ann, id)
     wait(24h)
-    expect lease.refusal(id).starts_with("Ann may be next, depending on how the job of Mar 1")
+    expect team.refusal(id).starts_with("Ann may be next, depending on how the job of Mar 1")
 
     oiling.record(late_id)
     oiling.adopt(id)
@@ -473,17 +453,14 @@ test "a place isn't carried past someone whose last job hasn't been recorded" wi
 test "of a confirmation and a change of kind that arrive together, just one is accepted"
     with scenarios {
   play(() => {
-    Lease { team, pigging, oiling, pat, id, .. } = Lease()
-    pigging.volunteer(team.ann, id)
+    Team { pigging, oiling, sam, pat, ann, .. } = set_up_mixed()
+    id = pigging.post("2027-03-08")
+    pigging.volunteer(ann, id)
     confirming = Server.crews.confirm(pigging.lineup(id))
     changing = pigging.changing(id, details => { details.kind_id = oiling.kind_id })
     simulate(only: [], () => {
       replies = tasks.map_index(2, i => {
-        if i == 0 {
-          pigging.senior.post_call(confirming).status()
-        } else {
-          pat.post_call(changing).status()
-        }
+        if i == 0 { sam.post_call(confirming).status() } else { pat.post_call(changing).status() }
       })
 
       expect replies.count(status => status == 200) == 1 and replies.all(status => status < 500)

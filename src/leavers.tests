@@ -1,7 +1,7 @@
 // Scenes in which people look for the logbook of someone who has left training.
 import test_tabs { css }
 import server/scenarios { wait }
-import ./field { Outfit, Team, set_up_outfit, set_up_team }
+import ./field { Team, set_up_team }
 import ./account { signed_in }
 import ./main { data_before_original_names, play, play_on }
 import ./people { id_of }
@@ -13,12 +13,12 @@ const leaver_links = ".leavers a"
 test "everyone can follow links to a leaver's logbook, and see who took them out"
     with scenarios, test_tabs {
   play(() => {
-    Outfit { team, pigging, cy, di_id, .. } = set_up_outfit()
-    (sam, id) = (copy pigging.senior, pigging.post("2027-03-08"))
-    for trainee in [team.bo, cy] { pigging.volunteer(trainee, id) }
-    truck = team.ann.open_tab("/jobs/{id}")
+    Team { pigging, admin, sam, ann, bo, cy, bo_id, di_id, .. } = set_up_team()
+    id = pigging.post("2027-03-08")
+    for trainee in [bo, cy] { pigging.volunteer(trainee, id) }
+    truck = ann.open_tab("/jobs/{id}")
     expect truck.count(css(".leavers")) == 0
-    sam.send(Server.people.set_disabled(team.bo_id, true))
+    sam.send(Server.people.set_disabled(bo_id, true))
     pigging.confirm(id)
     wait(5s)
     expect truck.texts(css(".leavers li")) == ["Bo Has left training"]
@@ -35,17 +35,17 @@ test "everyone can follow links to a leaver's logbook, and see who took them out
     office.click("Enter a turn watching Pigging")
     office.type("The day that they watched", "2027-02-01")
     office.click("Enter the turn")
-    expect pigging.turns(team.bo_id).value.map(turn => turn.senior) == ["Sam"]
+    expect pigging.turns(bo_id).value.map(turn => turn.senior) == ["Sam"]
     expect pigging.waits() == ["Ann 365 to watch", "Cy 365 to watch", "Di 365 to watch"]
 
-    team.admin.send(Server.people.set_role(di_id, :senior))
+    admin.send(Server.people.set_role(di_id, :senior))
     sam.send(Server.people.invite("Ed", "ed@example.com", :trainee))
     sam.send(Server.people.withdraw(id_of(sam, "Ed")))
     truck.visit("/trainees")
     expect truck.texts(css("td a")) == ["Ann", "Cy"]
     expect truck.texts(css(leaver_links)) == ["Bo", "Di"]
 
-    sam.send(Server.people.set_disabled(team.bo_id, false))
+    sam.send(Server.people.set_disabled(bo_id, false))
     wait(5s)
     expect truck.texts(css("td a")) == ["Ann", "Bo", "Cy"]
     expect truck.texts(css(leaver_links)) == ["Di"]
@@ -57,26 +57,26 @@ test "everyone can follow links to a leaver's logbook, and see who took them out
 test "a job shows its volunteers who have left for as long as it's open, even one on its crew"
     with scenarios, test_tabs {
   play(() => {
-    Outfit { team, pigging, cy, di, cy_id, di_id, .. } = set_up_outfit()
-    id = pigging.post_with_crew("2027-03-01", [cy, team.bo])
+    Team { pigging, admin, sam, ann, bo, cy, di, bo_id, cy_id, di_id, .. } = set_up_team()
+    id = pigging.post_with_crew("2027-03-01", [cy, bo])
     pigging.decline(di, id)
-    for leaver_id in [team.bo_id, cy_id, di_id] {
-      team.admin.send(Server.people.set_role(leaver_id, :senior))
+    for leaver_id in [bo_id, cy_id, di_id] {
+      admin.send(Server.people.set_role(leaver_id, :senior))
     }
 
     for _ in 0..2 {
-      tab = team.ann.open_tab("/jobs/{id}")
+      tab = ann.open_tab("/jobs/{id}")
       expect tab.texts(css(leaver_links)) == ["Bo", "Cy"]
       tab.close()  // An open tab makes a day slow to simulate.
       wait(24h)
     }
 
-    pigging.senior.send(pigging.recording(id, remark: "Forgot the bleed valve"))
-    truck = team.ann.open_tab("/jobs/{id}")
+    sam.send(pigging.recording(id, remark: "Forgot the bleed valve"))
+    truck = ann.open_tab("/jobs/{id}")
     expect truck.count(css(".leavers")) == 0
 
     // Only the seniors and Bo, who is now one, can read the remark.
-    office = pigging.senior.open_tab("/trainees")
+    office = sam.open_tab("/trainees")
     truck.click("Trainees")
     for tab in [copy truck, copy office] { tab.click("Bo") }
     expect office.is_visible("Forgot the bleed valve")
@@ -102,10 +102,9 @@ test "whatever becomes of a trainee, Trainees has one link to their logbook, on 
   (name, then): (Str, List<Fate>) =
     each(("Bo", []), ("Ed", [:withdraw]), ("Ed", [:enter_turn, :withdraw]))
   play(() => {
-    Team { field, admin, ann, .. } = set_up_team()
+    Team { pigging, admin, sam, ann, .. } = set_up_team()
     admin.send(Server.people.invite("Ed", "ed@example.com", :trainee))
-    (id, tabs) =
-      (id_of(admin, name), [ann.open_tab("/trainees"), field.senior.open_tab("/trainees")])
+    (id, tabs) = (id_of(admin, name), [ann.open_tab("/trainees"), sam.open_tab("/trainees")])
     var role = Role.trainee, is_disabled = false, is_withdrawn = false
     for fate in fates + then {
       match fate {
@@ -117,8 +116,8 @@ test "whatever becomes of a trainee, Trainees has one link to their logbook, on 
           role = given
           _ = admin.post_call(Server.people.set_role(id, role))
         }
-        :enter_turn => _ = admin.post_call(field.entering(id, :watch, "2027-03-01"))
-        :strike_turn => _ = admin.post_call(field.striking(id, :watch))
+        :enter_turn => _ = admin.post_call(pigging.entering(id, :watch, "2027-03-01"))
+        :strike_turn => _ = admin.post_call(pigging.striking(id, :watch))
         :withdraw => if admin.post_call(Server.people.withdraw(id)).status() == 200 {
           is_withdrawn = true
         }
@@ -126,7 +125,7 @@ test "whatever becomes of a trainee, Trainees has one link to their logbook, on 
 
       wait(5s)
       is_training = role is :trainee and not is_disabled and not is_withdrawn
-      is_left_out = is_withdrawn and field.turns(id).value.is_empty()
+      is_left_out = is_withdrawn and pigging.turns(id).value.is_empty()
       for tab in tabs {
         expect tab.count(css("td a[href='/trainees/{id}']")) == if is_training { 1 } else { 0 }
         expect tab.count(css("a[href='/trainees/{id}']")) == if is_left_out { 0 } else { 1 }

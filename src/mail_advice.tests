@@ -2,7 +2,7 @@
 import calls { Seen }
 import test_tabs
 import server/scenarios { TestClient, checkpoint, last_as_reply, set_peer, wait }
-import ./field { Field, Outfit, set_up_outfit }
+import ./field { Team, set_up_team }
 import ./main { play }
 import ./notices { mail_after_outage, mail_from }
 import ./jobs
@@ -36,21 +36,21 @@ fn held_up_mail_to(name: Str, step: fn()) -> List<Text> {
 
 test "a release mail says if its reader is out of training, or the job is off" with scenarios {
   play(() => {
-    Outfit { team, pigging, .. } = set_up_outfit()
-    (sam, id) = (copy pigging.senior, pigging.post_with_crew("2027-03-08", [team.bo]))
+    Team { pigging, admin, sam, bo, bo_id, .. } = set_up_team()
+    id = pigging.post_with_crew("2027-03-08", [bo])
     match each("released", "made a senior", "called off") {
       "released" => {
-        expect mail_to("bo", () => sam.send(pigging.releasing(id, team.bo_id))) == [
+        expect mail_to("bo", () => sam.send(pigging.releasing(id, bo_id))) == [
           "You're off the crew: Sam released you. You keep your place in line, and can put your name down again.",
         ]
       }
       "made a senior" => {
-        expect mail_to("bo", () => team.admin.send(Server.people.set_role(team.bo_id, :senior)))
+        expect mail_to("bo", () => admin.send(Server.people.set_role(bo_id, :senior)))
           == ["You're off the crew: Admin released you. You're out of training."]
       }
       else => {
         sent = held_up_mail_to("bo", () => {
-          sam.send(pigging.releasing(id, team.bo_id))
+          sam.send(pigging.releasing(id, bo_id))
           sam.send(Server.jobs.call_off(pigging.posting(id)))
         })
 
@@ -65,7 +65,7 @@ test "a release mail says if its reader is out of training, or the job is off" w
 test "a new job that was held up isn't mailed to someone who has finished its new kind"
     with scenarios {
   play(() => {
-    Outfit { pigging, oiling, .. } = set_up_outfit()
+    Team { pigging, oiling, .. } = set_up_team()
     sent = mail_after_outage(() => oiling.adopt(pigging.post("2027-03-10")))
     expect sent.sorted() == ["ann", "bo", "cy"].flat_map(name => {
       ["Changed", "New job"].map(headline => "{name}: {headline}: Hot oiling, Mar 10, 2027")
@@ -75,7 +75,7 @@ test "a new job that was held up isn't mailed to someone who has finished its ne
 
 test "a new job that was held up is mailed until the end of its day, and not after" with scenarios {
   play(() => {
-    Outfit { pigging, .. } = set_up_outfit()
+    Team { pigging, .. } = set_up_team()
     (on_day, readers) = each(("2027-03-01", 0), ("2027-03-02", 4))
     sent = mail_from(() => {
       set_peer("smtp", :down)
@@ -108,7 +108,7 @@ type Turnabout = volunteer | decline | finish | call_off | next_day | swap_role
 fn Cause.is_for_seniors(self) -> Bool { self is :give_up | :leave }
 
 // Returns the job's id. The news is for Di, or else for Sam.
-fn Outfit.cause(self, cause: Cause) -> Text {
+fn Team.cause(self, cause: Cause) -> Text {
   field = @pigging
   id = field.post(if cause is :leave { "2027-03-02" } else { "2027-03-01" })
   if cause is not :post | :change | :change_kind { field.volunteer(@di, id) }
@@ -126,7 +126,7 @@ fn Outfit.cause(self, cause: Cause) -> Text {
   id
 }
 
-fn Outfit.turn_about(self, what: Turnabout, job_id: Str, reader: TestClient) {
+fn Team.turn_about(self, what: Turnabout, job_id: Str, reader: TestClient) {
   field = @oiling.by(@pat)
   match what {
     :volunteer => field.volunteer(reader, job_id)
@@ -136,29 +136,26 @@ fn Outfit.turn_about(self, what: Turnabout, job_id: Str, reader: TestClient) {
     :next_day => wait(16h)
     :swap_role => {
       me = reader.send(Server.account.me())
-      @team.admin.send(Server.people.set_role(me.id, if me.is_senior { :trainee } else { :senior }))
+      @admin.send(Server.people.set_role(me.id, if me.is_senior { :trainee } else { :senior }))
     }
   }
 }
 
 // What a reader can do is taken from the buttons on their own page, and from the server's reply.
 fn check_advice(cause: Cause, turnabouts: [Turnabout]) {
-  outfit = set_up_outfit()
-  (name, reader) = if cause.is_for_seniors() {
-    ("sam", copy outfit.pigging.senior)
-  } else {
-    ("di", copy outfit.di)
-  }
+  team = set_up_team()
+  Team { pigging, sam, di, .. } = team
+  (name, reader) = if cause.is_for_seniors() { ("sam", copy sam) } else { ("di", copy di) }
 
   var id = ""
   sent = held_up_mail_to(name, () => {
-    id = outfit.cause(cause)
+    id = team.cause(cause)
     for what in turnabouts {
-      outfit.turn_about(what, id, reader) catch e { expect e.kind is :invalid | :forbidden }
+      team.turn_about(what, id, reader) catch e { expect e.kind is :invalid | :forbidden }
     }
   })
 
-  (tab, card) = (reader.open_tab("/jobs/{id}"), outfit.pigging.card(id))
+  (tab, card) = (reader.open_tab("/jobs/{id}"), pigging.card(id))
   (may_volunteer, may_decline) =
     (tab.is_visible("Put my name down"), tab.is_visible("I can't come"))
   (is_training, is_off) = (tab.is_visible("My logbook"), card.stage is :called_off)
@@ -211,16 +208,16 @@ test "each kind of news advises just what its reader can do, after several chang
 test "someone who has put their name down too often today isn't told to do it again"
     with scenarios {
   play(() => {
-    Outfit { team, pigging, .. } = set_up_outfit()
+    Team { pigging, sam, bo, bo_id, .. } = set_up_team()
     sent = held_up_mail_to("bo", () => {
       id = pigging.post("2027-03-08")
       for _ in 0..20 {
-        pigging.decline(team.bo, id)
-        pigging.volunteer(team.bo, id)
+        pigging.decline(bo, id)
+        pigging.volunteer(bo, id)
       }
 
       pigging.confirm(id)
-      pigging.senior.send(pigging.releasing(id, team.bo_id))
+      sam.send(pigging.releasing(id, bo_id))
     })
 
     expect sent == ["You're off the crew: Sam released you. You keep your place in line."]

@@ -3,7 +3,7 @@ import tasks
 import test_tabs { css }
 import server/scenarios { TestClient, anonymous, checkpoint, kill, start, wait }
 import ./account { UserName, joined_as, mailed_code, signed_in }
-import ./field { Field, set_up, set_up_team }
+import ./field { Field, Team, set_up, set_up_team }
 import ./main { data_before_original_names, play, play_on }
 import ./roles { Role }
 import ./board
@@ -26,32 +26,31 @@ fn lines_about(reader: TestClient, trainee_id: Str) -> List<Text> {
 
 test "a senior can't pass their corrections off as a colleague's" with scenarios {
   play(() => {
-    team = set_up_team()
-    sam = team.field.senior
-    sam.send(team.field.entering(team.bo_id, :watch, "2026-04-01"))
-    team.admin.send(Server.people.set_disabled(team.pat_id, each(false, true)))
+    Team { pigging, admin, sam, bo, pat_id, bo_id, .. } = set_up_team()
+    sam.send(pigging.entering(bo_id, :watch, "2026-04-01"))
+    admin.send(Server.people.set_disabled(pat_id, each(false, true)))
     expect rename(sam, each("Pat", " pAT ")) fails e and e.message == taken
 
     rename(sam, "Pat R.")
-    expect lines_about(team.bo, team.bo_id)[0].starts_with("Pat R. (formerly Sam) entered a turn")
+    expect lines_about(bo, bo_id)[0].starts_with("Pat R. (formerly Sam) entered a turn")
     rename(sam, "Sam")
-    expect lines_about(team.bo, team.bo_id)[0].starts_with("Sam entered a turn")
+    expect lines_about(bo, bo_id)[0].starts_with("Sam entered a turn")
   })
 }
 
 test "a newcomer may choose a name that's taken, but isn't let in under it" with scenarios {
   play(() => {
-    team = set_up_team()
-    (field, diaz) = (copy team.field, joined_as("diaz", "Bo"))
+    Team { pigging, admin, .. } = set_up_team()
+    diaz = joined_as("diaz", "Bo")
     id = diaz.send(Server.account.me()).id
     letting_in = each(Server.people.let_in(id), Server.people.set_role(id, :trainee))
-    expect team.admin.send(letting_in) fails e and e.message == taken
+    expect admin.send(letting_in) fails e and e.message == taken
     expect diaz.send(Server.board.open_jobs()) fails e and e.code == "newcomer"
 
     rename(diaz, "Bo Diaz")
-    team.admin.send(letting_in)
-    job_id = field.post("2027-03-10")
-    field.volunteer(diaz, job_id)
+    admin.send(letting_in)
+    job_id = pigging.post("2027-03-10")
+    pigging.volunteer(diaz, job_id)
     expect diaz.send(Server.board.one(job_id)).history[0].text == "Bo Diaz put their name down."
   })
 }
@@ -85,7 +84,7 @@ test "the pages say that a name is taken, and a newcomer can change theirs from 
 
 test "an invitation needs a name that's free, and holds it until it's withdrawn" with scenarios {
   play(() => {
-    sam = set_up_team().field.senior
+    sam = set_up_team().sam
     (everyone, since) = (sam.send(Server.people.list()), checkpoint())
     expect sam.send(Server.people.invite("ann", "new@example.com", :trainee)) fails e
       and e.message == taken
@@ -93,12 +92,12 @@ test "an invitation needs a name that's free, and holds it until it's withdrawn"
     expect sam.send(Server.people.list()) == everyone and since.outgoing_calls("MAIL").is_empty()
 
     for _ in 0..2 {
-      sam.send(Server.people.invite("Cy", "cy@example.com", :trainee))
+      sam.send(Server.people.invite("Ed", "ed@example.com", :trainee))
     }
 
-    elsewhere = Server.people.invite("Cy", "other@example.com", :trainee)
+    elsewhere = Server.people.invite("Ed", "other@example.com", :trainee)
     expect sam.send(elsewhere) fails e and e.message == taken
-    sam.send(Server.people.withdraw(id_of(sam, "Cy")))
+    sam.send(Server.people.withdraw(id_of(sam, "Ed")))
     sam.send(elsewhere)
   })
 }
@@ -119,16 +118,16 @@ test "a name with \"formerly\" typed into it never reads as another's line" with
 
 test "a record names a trainee as they were, too" with scenarios {
   play(() => {
-    team = set_up_team()
-    (field, id) = (copy team.field, team.field.post("2027-03-01"))
-    field.volunteer(team.ann, id)
-    field.confirm(id)
+    Team { pigging, sam, ann, bo, .. } = set_up_team()
+    id = pigging.post("2027-03-01")
+    pigging.volunteer(ann, id)
+    pigging.confirm(id)
     (outcome, words) =
       each((Outcome.completed, "watched"), (Outcome.not_completed, "didn't complete watching"))
 
-    field.senior.send(Server.recording.record(field.lineup(id), Report { watch: Part { outcome } }))
-    rename(team.ann, "Annie")
-    expect team.bo.send(Server.board.one(id)).history[0].text
+    sam.send(Server.recording.record(pigging.lineup(id), Report { watch: Part { outcome } }))
+    rename(ann, "Annie")
+    expect bo.send(Server.board.one(id)).history[0].text
       == "Sam recorded that Annie (formerly Ann) {words}."
   })
 }

@@ -1,7 +1,7 @@
 import calls { Seen }
 import server/scenarios { Checkpoint, anonymous, checkpoint, last_as_reply, set_peer, wait }
 import ./account { signed_in }
-import ./field { Field, Team, set_up, set_up_team, set_up_watchers }
+import ./field { Team, set_up, set_up_team, set_up_watchers }
 import ./main { data_before_verdicts, play, play_on }
 import ./roles { Role }
 import ./people { id_of, invited }
@@ -18,7 +18,7 @@ pub fn mail_from(step: fn()) -> List<Text> {
   since = checkpoint()
   step()
   wait(20s)
-  ["admin", "ann", "bo", "cy", "di", "pat", "sam"].flat_map(name => {
+  ["admin", "ann", "bo", "cy", "di", "pat", "sam", "tom"].flat_map(name => {
     sent = since.outgoing_calls("MAIL {name}@example.com")
     sent.map(call => "{name}: {last_as_reply([call]).header("subject")}")
   })
@@ -69,22 +69,19 @@ test "a job's news goes to just the people whom it concerns" with scenarios {
 
 test "the seniors hear of a free place if its poster can't fill it" with scenarios {
   play(() => {
-    team = set_up_team()
-    (field, id) = (team.field.by(team.admin), team.field.post("2027-03-08"))
+    Team { pigging, admin, ann, sam_id, .. } = set_up_team()
+    (by_admin, id) = (pigging.by(admin), pigging.post("2027-03-08"))
     free = "A place is free: Pigging, Mar 8, 2027"
-    field.volunteer(team.ann, id)
-    field.confirm(id)
-    expect mail_from(() => field.decline(team.ann, id)) == ["sam: {free}"]
+    by_admin.volunteer(ann, id)
+    by_admin.confirm(id)
+    expect mail_from(() => by_admin.decline(ann, id)) == ["sam: {free}"]
 
-    team.admin.send(
-      each(
-        Server.people.set_disabled(team.sam_id, true),
-        Server.people.set_role(team.sam_id, :trainee),
-      )
+    admin.send(
+      each(Server.people.set_disabled(sam_id, true), Server.people.set_role(sam_id, :trainee))
     )
-    field.volunteer(team.ann, id)
-    field.confirm(id)
-    expect mail_from(() => field.decline(team.ann, id)) == ["admin: {free}", "pat: {free}"]
+    by_admin.volunteer(ann, id)
+    by_admin.confirm(id)
+    expect mail_from(() => by_admin.decline(ann, id)) == ["admin: {free}", "pat: {free}"]
   })
 }
 
@@ -95,23 +92,22 @@ fn free_place_mail(step: fn()) -> List<Text> {
 test "a place that's freed by its holder's leaving is mailed to its poster, with their name"
     with scenarios {
   play(() => {
-    (team, _, _) = set_up_watchers()
-    (field, ann) = (copy team.field, copy team.ann_id)
+    Team { pigging, admin, ann, bo, ann_id, .. } = set_up_watchers()
     is_today = each(false, true)
-    id = team.both_volunteer(if is_today { "2027-03-01" } else { "2027-03-08" })
-    _ = team.both_volunteer("2027-03-09")
-    field.confirm(id)
+    id = pigging.post_with_names(if is_today { "2027-03-01" } else { "2027-03-08" }, [ann, bo])
+    _ = pigging.post_with_names("2027-03-09", [ann, bo])
+    pigging.confirm(id)
     leaving = each(
-      Server.people.set_disabled(ann, true),
-      Server.people.set_role(ann, :senior),
-      Server.people.set_role(ann, :newcomer),
+      Server.people.set_disabled(ann_id, true),
+      Server.people.set_role(ann_id, :senior),
+      Server.people.set_role(ann_id, :newcomer),
     )
 
     since = checkpoint()
-    var sent = free_place_mail(() => team.admin.send(leaving))
+    var sent = free_place_mail(() => admin.send(leaving))
     if is_today {
-      expect sent == [] and field.crew(id) == ["Ann confirmed to help"]
-      sent = free_place_mail(() => field.move(id, "2027-03-08"))
+      expect sent == [] and pigging.crew(id) == ["Ann confirmed to help"]
+      sent = free_place_mail(() => pigging.move(id, "2027-03-08"))
     }
 
     expect sent == ["sam: A place is free: Pigging, Mar 8, 2027"]
@@ -123,12 +119,12 @@ test "a place that's freed by its holder's leaving is mailed to its poster, with
 
 test "a leaver's place isn't mailed as free once it's been filled" with scenarios {
   play(() => {
-    team = set_up_team()
-    id = team.both_volunteer("2027-03-08")
-    team.field.confirm(id)
+    Team { pigging, admin, ann, bo, ann_id, .. } = set_up_team()
+    id = pigging.post_with_names("2027-03-08", [ann, bo])
+    pigging.confirm(id)
     sent = mail_after_outage(() => {
-      team.admin.send(Server.people.set_disabled(team.ann_id, true))
-      team.field.confirm(id)
+      admin.send(Server.people.set_disabled(ann_id, true))
+      pigging.confirm(id)
     })
 
     expect sent == ["bo: You're to watch: Pigging, Mar 8, 2027"]
@@ -151,23 +147,24 @@ test "whatever has become of the seniors, a free place is news to just those who
 ) with scenarios {
   set_time_limit(2m)
   play(() => {
-    team = set_up_team()
-    (field, id) = (team.field.by(team.admin), team.field.post("2027-03-08"))
-    field.volunteer(team.ann, id)
-    field.confirm(id)
-    for index, senior_id in [copy team.sam_id, copy team.pat_id, invited("Cy", :senior).1] {
-      team.admin.send(Server.people.set_role(senior_id, fates[index].0))
-      team.admin.send(Server.people.set_disabled(senior_id, fates[index].1))
+    Team { pigging, admin, ann, sam_id, pat_id, ann_id, .. } = set_up_team()
+    (by_admin, id) = (pigging.by(admin), pigging.post("2027-03-08"))
+    by_admin.volunteer(ann, id)
+    by_admin.confirm(id)
+    for index, senior_id in [copy sam_id, copy pat_id, invited("Tom", :senior).1] {
+      admin.send(Server.people.set_role(senior_id, fates[index].0))
+      admin.send(Server.people.set_disabled(senior_id, fates[index].1))
     }
 
     sent = mail_from(() => if is_disabled {
-      team.admin.send(Server.people.set_disabled(team.ann_id, true))
+      admin.send(Server.people.set_disabled(ann_id, true))
     } else {
-      field.decline(team.ann, id)
+      by_admin.decline(ann, id)
     })
 
-    able =
-      ["admin", "ann", "bo", "cy", "pat", "sam"].filter(name => may_confirm(name, field.lineup(id)))
+    able = ["admin", "ann", "bo", "pat", "sam", "tom"].filter(
+      name => may_confirm(name, by_admin.lineup(id))
+    )
     readers = if able.has("sam") { ["sam"] } else { able }
     expect sent == readers.map(name => "{name}: A place is free: Pigging, Mar 8, 2027")
   })
@@ -336,31 +333,31 @@ fn mail_to_ann(subject: Str, step: fn()) -> List<Text> {
 test "a record mails a trainee only if it asks for another turn, and doesn't say why"
     with scenarios {
   play(() => {
-    (team, _, _) = set_up_watchers()
-    (field, id) = (copy team.field, team.both_volunteer("2027-03-01"))
-    field.confirm(id)
+    Team { pigging, sam, ann, bo, ann_id, .. } = set_up_watchers()
+    id = pigging.post_with_names("2027-03-01", [ann, bo])
+    pigging.confirm(id)
     outcome: Outcome = each(:completed, :needs_another, :not_completed)
-    recording = field.recording(id, outcome: outcome, remark: "Slow on the bleed valve")
+    recording = pigging.recording(id, outcome: outcome, remark: "Slow on the bleed valve")
     if outcome is not :needs_another {
-      expect mail_from(() => field.senior.send(recording)) == []
+      expect mail_from(() => sam.send(recording)) == []
       return
     }
 
-    expect mail_to_ann("Another turn: Pigging", () => field.senior.send(recording)) == [
+    expect mail_to_ann("Another turn: Pigging", () => sam.send(recording)) == [
       "Pigging: your next step is to help.",
       "Sam asked you for another turn helping. Your logbook says why.",
-      "https://app.example/trainees/{team.ann_id}",
+      "https://app.example/trainees/{ann_id}",
     ]
   })
 }
 
 test "of a whole crew, just the one who needs another turn is mailed" with scenarios {
   play(() => {
-    (team, cy, _) = set_up_watchers()
-    (field, id) = (copy team.field, team.both_volunteer("2027-03-01"))
-    field.senior.send(field.entering(team.bo_id, :help, "2026-06-01"))
-    field.volunteer(cy, id)
-    field.confirm(id)
+    Team { pigging, sam, ann, bo, cy, bo_id, .. } = set_up_watchers()
+    id = pigging.post_with_names("2027-03-01", [ann, bo])
+    sam.send(pigging.entering(bo_id, :help, "2026-06-01"))
+    pigging.volunteer(cy, id)
+    pigging.confirm(id)
     (unpassed, name) = each((Place.watch, "cy"), (Place.help, "ann"), (Place.lead, "bo"))
     parts = Place.all.map(place => Part {
       outcome: if place == unpassed { :needs_another } else { :completed },
@@ -368,39 +365,46 @@ test "of a whole crew, just the one who needs another turn is mailed" with scena
     })
 
     report = Report { watch: parts[0], help: parts[1], lead: parts[2] }
-    expect mail_from(() => field.senior.send(Server.recording.record(field.lineup(id), report)))
+    expect mail_from(() => sam.send(Server.recording.record(pigging.lineup(id), report)))
       == ["{name}: Another turn: Pigging"]
   })
 }
 
 test "a change of verdict is mailed either way, and an entry or a strike isn't" with scenarios {
   play(() => {
-    (team, _, _) = set_up_watchers()
-    (field, ann, pat) = (copy team.field, copy team.ann_id, signed_in("pat"))
+    Team { pigging, pat, ann_id, .. } = set_up_watchers()
     (link, again) =
-      ("https://app.example/trainees/{ann}", Ruling.needs_another("Missed the lockout"))
-    expect mail_from(() => pat.send(field.entering(ann, :help, "2026-06-01", ruling: again))) == []
-    expect mail_to_ann("You've passed: Pigging", () => pat.send(field.judging(ann, :help, :passed)))
-      == ["Pigging: your next step is to lead.", "Pat passed you at helping.", link]
+      ("https://app.example/trainees/{ann_id}", Ruling.needs_another("Missed the lockout"))
+    expect mail_from(() => pat.send(pigging.entering(ann_id, :help, "2026-06-01", ruling: again)))
+      == []
+    expect mail_to_ann(
+      "You've passed: Pigging",
+      () => pat.send(pigging.judging(ann_id, :help, :passed)),
+    ) == ["Pigging: your next step is to lead.", "Pat passed you at helping.", link]
 
-    expect mail_from(() => pat.send(field.entering(ann, :lead, "2026-08-01"))) == []
-    expect mail_to_ann("Another turn: Pigging", () => pat.send(field.judging(ann, :lead, again)))
+    expect mail_from(() => pat.send(pigging.entering(ann_id, :lead, "2026-08-01"))) == []
+    expect mail_to_ann(
+      "Another turn: Pigging",
+      () => pat.send(pigging.judging(ann_id, :lead, again)),
+    )
       == [
         "Pigging: your next step is to lead.",
         "Pat asked you for another turn leading. Your logbook says why.",
         link,
       ]
-    expect mail_to_ann("You've passed: Pigging", () => pat.send(field.judging(ann, :lead, :passed)))
-      == ["Pigging: you've finished.", "Pat passed you at leading.", link]
-    expect mail_from(() => pat.send(field.striking(ann, :lead))) == []
+    expect mail_to_ann(
+      "You've passed: Pigging",
+      () => pat.send(pigging.judging(ann_id, :lead, :passed)),
+    ) == ["Pigging: you've finished.", "Pat passed you at leading.", link]
+    expect mail_from(() => pat.send(pigging.striking(ann_id, :lead))) == []
   })
 }
 
 test "a verdict's mail that was held up is dropped once the verdict no longer stands"
     with scenarios {
   play(() => {
-    Team { field, ann_id, .. } = set_up_team()
-    field.senior.send(field.entering(ann_id, :watch, "2026-04-01"))
+    Team { pigging, sam, ann_id, .. } = set_up_team()
+    sam.send(pigging.entering(ann_id, :watch, "2026-04-01"))
     (then, mailed) = each(
       ("nothing", "ann: Another turn: Pigging"),
       ("pass", "ann: You've passed: Pigging"),
@@ -409,13 +413,13 @@ test "a verdict's mail that was held up is dropped once the verdict no longer st
     )
 
     sent = mail_after_outage(() => {
-      field.senior.send(field.judging(ann_id, :watch, :needs_another("Rusty")))
+      sam.send(pigging.judging(ann_id, :watch, :needs_another("Rusty")))
       match then {
-        "pass" => field.senior.send(field.judging(ann_id, :watch, :passed))
-        "another turn" => field.senior.send(field.entering(ann_id, :watch, "2026-05-01"))
+        "pass" => sam.send(pigging.judging(ann_id, :watch, :passed))
+        "another turn" => sam.send(pigging.entering(ann_id, :watch, "2026-05-01"))
         "remove the kind" => {
-          field.senior.send(field.striking(ann_id, :watch))
-          field.remove_kind()
+          sam.send(pigging.striking(ann_id, :watch))
+          pigging.remove_kind()
         }
         else => {}
       }

@@ -2,7 +2,7 @@
 import tasks
 import test_tabs { css }
 import server/scenarios { wait }
-import ./field { Field, Outfit, set_up_outfit }
+import ./field { Field, Team, set_up_team }
 import ./jobs { JobDetails, Posting }
 import ./main { data_before_start_times, play, play_on }
 import ./account { signed_in }
@@ -16,9 +16,9 @@ const today = "2027-03-01"
 
 // Ann is to watch at 7:30 AM, with Bo standing by, and he watches at 3:00 PM. That's recorded in
 // the evening, and this returns the id of the morning's job.
-fn Outfit.bo_watches_later(self, outcome: Outcome = :completed) -> Text {
-  morning_id = @pigging.post_with_crew(today, [@team.ann, @team.bo])
-  afternoon_id = @pigging.post_with_crew(today, [@team.bo], at: "15:00")
+fn Team.bo_watches_later(self, outcome: Outcome = :completed) -> Text {
+  morning_id = @pigging.post_with_crew(today, [@ann, @bo])
+  afternoon_id = @pigging.post_with_crew(today, [@bo], at: "15:00")
   wait(9h)
   @pigging.senior.send(@pigging.recording(afternoon_id, outcome: outcome, remark: "Keen"))
   morning_id
@@ -41,22 +41,22 @@ const before_bos_turn = "This job would start before another at Pigging on which
 test "someone who watched in the afternoon isn't proposed to help that morning"
     with scenarios, test_tabs {
   play(() => {
-    outfit = set_up_outfit()
-    Outfit { team, pigging, .. } = outfit
-    id = outfit.bo_watches_later()
+    team = set_up_team()
+    Team { pigging, sam, bo, .. } = team
+    id = team.bo_watches_later()
     expect pigging.crew(id) == ["Ann confirmed to watch"]
     expect pigging.confirm(id) fails e and e.message == "No volunteer is ready for an empty place."
 
-    office = pigging.senior.open_tab("/jobs/{id}")
+    office = sam.open_tab("/jobs/{id}")
     expect office.texts(css(".place-help .line li div > *"))
       == ["Bo", "Name is down, but has a turn on a later job"]
     expect not office.is_visible("Confirm crew")
-    expect team.bo.open_tab("/jobs/{id}").texts(css(".action-bar p")) == [
+    expect bo.open_tab("/jobs/{id}").texts(css(".action-bar p")) == [
       "Your name is down, but you're passed over, since this job starts before another of this kind on which you have a turn.",
     ]
 
     next_id = pigging.post("2027-03-02", at: "06:00")
-    pigging.volunteer(team.bo, next_id)
+    pigging.volunteer(bo, next_id)
     expect pigging.crew(next_id) == ["Bo proposed to help"]
   })
 }
@@ -64,10 +64,10 @@ test "someone who watched in the afternoon isn't proposed to help that morning"
 test "a turn that's entered by hand bars no job on its day, and the next volunteer has the place"
     with scenarios, test_tabs {
   play(() => {
-    outfit = set_up_outfit()
-    Outfit { pigging, cy, cy_id, .. } = outfit
-    id = outfit.bo_watches_later()
-    pigging.senior.send(pigging.entering(cy_id, :watch, today))
+    team = set_up_team()
+    Team { pigging, sam, cy, cy_id, .. } = team
+    id = team.bo_watches_later()
+    sam.send(pigging.entering(cy_id, :watch, today))
     expect pigging.waits()[2..] == ["Bo 0 to help", "Cy 0 to help"]
 
     truck = cy.open_tab("/jobs/{id}")
@@ -85,15 +85,15 @@ test "a turn that's entered by hand bars no job on its day, and the next volunte
 
 test "any turn on a later job bars the earlier one, until it's struck" with scenarios {
   play(() => {
-    outfit = set_up_outfit()
-    Outfit { team, pigging, .. } = outfit
-    id = outfit.bo_watches_later(outcome: :needs_another)
-    pigging.decline(team.ann, id)
+    team = set_up_team()
+    Team { pigging, sam, ann, bo_id, .. } = team
+    id = team.bo_watches_later(outcome: :needs_another)
+    pigging.decline(ann, id)
     expect pigging.crew(id) == []
 
-    pigging.senior.send(pigging.entering(team.bo_id, :watch, today))
+    sam.send(pigging.entering(bo_id, :watch, today))
     expect pigging.crew(id) == []
-    for _ in 0..2 { pigging.senior.send(pigging.striking(team.bo_id, :watch)) }
+    for _ in 0..2 { sam.send(pigging.striking(bo_id, :watch)) }
     expect pigging.crew(id) == ["Bo proposed to watch"]
   })
 }
@@ -101,22 +101,22 @@ test "any turn on a later job bars the earlier one, until it's struck" with scen
 test "nobody is told to wait for, or to make way for, someone who has a later turn"
     with scenarios, test_tabs {
   play(() => {
-    outfit = set_up_outfit()
-    Outfit { team, pigging, cy, cy_id, .. } = outfit
-    id = outfit.bo_watches_later()
-    _ = pigging.post_with_crew("2027-03-08", [team.bo])
+    team = set_up_team()
+    Team { pigging, sam, bo, cy, cy_id, .. } = team
+    id = team.bo_watches_later()
+    _ = pigging.post_with_crew("2027-03-08", [bo])
     expect pigging.card(id).held_back == []
 
     // Bo is ahead of Cy, and hasn't answered for this one.
     noon_id = pigging.post(today, at: "12:00")
-    pigging.senior.send(pigging.entering(cy_id, :watch, today))
+    sam.send(pigging.entering(cy_id, :watch, today))
     pigging.volunteer(cy, noon_id)
-    held_id = pigging.senior.send(Server.board.open_jobs())[2].posting.id
-    pigging.decline(team.bo, held_id)
-    office = pigging.senior.open_tab("/jobs/{noon_id}")
+    held_id = sam.send(Server.board.open_jobs())[2].posting.id
+    pigging.decline(bo, held_id)
+    office = sam.open_tab("/jobs/{noon_id}")
     expect office.is_visible("Everyone further up these lines has answered, or has another job.")
     expect office.texts(css(".place-help .line small")) == ["Has a turn on a later job", "Can come"]
-    expect team.bo.open_tab("/jobs/{noon_id}").texts(css(".action-bar p")) == [
+    expect bo.open_tab("/jobs/{noon_id}").texts(css(".action-bar p")) == [
       "You'd be passed over, since this job starts before another of this kind on which you have a turn.",
     ]
   })
@@ -124,9 +124,9 @@ test "nobody is told to wait for, or to make way for, someone who has a later tu
 
 test "a job can't be changed to start before the one that made its crew ready" with scenarios {
   play(() => {
-    Outfit { team, pigging, .. } = set_up_outfit()
-    _ = pigging.run_job(today, [team.bo])
-    id = pigging.post_with_crew(today, [team.bo], at: "15:00")
+    Team { pigging, sam, bo, bo_id, .. } = set_up_team()
+    _ = pigging.run_job(today, [bo])
+    id = pigging.post_with_crew(today, [bo], at: "15:00")
     (too_early, refusal) = (
       pigging.details_on(today, at: "06:00"),
       "{before_bos_turn} Release them first, or call the job off.",
@@ -139,17 +139,17 @@ test "a job can't be changed to start before the one that made its crew ready" w
     }
 
     expect pigging.refusal_of(id, too_early) == refusal
-    pigging.senior.send(pigging.releasing(id, team.bo_id))
+    sam.send(pigging.releasing(id, bo_id))
     pigging.save(id, too_early)
   })
 }
 
 test "the refusal names everyone on the crew who has a later turn" with scenarios {
   play(() => {
-    Outfit { team, pigging, cy, .. } = set_up_outfit()
-    pigging.senior.send(pigging.entering(team.ann_id, :watch, "2026-04-01"))
-    _ = pigging.run_job(today, [team.ann, team.bo])
-    id = pigging.post_with_crew(today, [team.ann, team.bo, cy], at: "15:00")
+    Team { pigging, sam, ann, bo, cy, ann_id, .. } = set_up_team()
+    sam.send(pigging.entering(ann_id, :watch, "2026-04-01"))
+    _ = pigging.run_job(today, [ann, bo])
+    id = pigging.post_with_crew(today, [ann, bo, cy], at: "15:00")
     expect pigging.refusal_of(id, pigging.details_on(today, at: "07:29"))
       .contains("on which Bo and Ann have turns.")
   })
@@ -157,11 +157,11 @@ test "the refusal names everyone on the crew who has a later turn" with scenario
 
 test "a job can't be made one of a kind that its crew only watched later that day" with scenarios {
   play(() => {
-    Outfit { team, pigging, oiling, .. } = set_up_outfit()
+    Team { pigging, oiling, sam, bo, bo_id, .. } = set_up_team()
     (helps_at, watches_at) = each(("07:30", "15:00"), ("15:00", "07:30"))
-    oiling.senior.send(oiling.entering(team.bo_id, :watch, "2026-05-01"))
-    id = oiling.post_with_crew(today, [team.bo], at: helps_at)
-    pigging.record(pigging.post_with_crew(today, [team.bo], at: watches_at))
+    sam.send(oiling.entering(bo_id, :watch, "2026-05-01"))
+    id = oiling.post_with_crew(today, [bo], at: helps_at)
+    pigging.record(pigging.post_with_crew(today, [bo], at: watches_at))
     wait(24h)
 
     wanted = pigging.details_on(today, at: helps_at)
@@ -178,11 +178,11 @@ test "a job can't be made one of a kind that its crew only watched later that da
 test "a leaver's later turn doesn't stop a save that moves the job and so releases them"
     with scenarios {
   play(() => {
-    Outfit { team, pigging, oiling, .. } = set_up_outfit()
-    id = oiling.post_with_crew(today, [team.bo])
+    Team { pigging, oiling, sam, bo, bo_id, .. } = set_up_team()
+    id = oiling.post_with_crew(today, [bo])
     wait(24h)
-    pigging.record(pigging.post_with_crew("2027-03-02", [team.bo], at: "15:00"))
-    pigging.senior.send(Server.people.set_disabled(team.bo_id, true))
+    pigging.record(pigging.post_with_crew("2027-03-02", [bo], at: "15:00"))
+    sam.send(Server.people.set_disabled(bo_id, true))
     pigging.save(id, pigging.details_on("2027-03-02"))
     expect pigging.crew(id) == []
   })
@@ -208,19 +208,15 @@ test "a crew that was confirmed out of order before start times counted stays, a
 test "of a confirmation and an earlier start that arrive together, just one is accepted"
     with scenarios {
   play(() => {
-    Outfit { team, pigging, pat, .. } = set_up_outfit()
-    _ = pigging.run_job(today, [team.bo])
+    Team { pigging, sam, pat, bo, .. } = set_up_team()
+    _ = pigging.run_job(today, [bo])
     id = pigging.post(today, at: "15:00")
-    pigging.volunteer(team.bo, id)
+    pigging.volunteer(bo, id)
     confirming = Server.crews.confirm(pigging.lineup(id))
     changing = pigging.changing(id, details => { details = pigging.details_on(today, at: "06:00") })
     simulate(only: [], () => {
       replies = tasks.map_index(2, i => {
-        if i == 0 {
-          pigging.senior.post_call(confirming).status()
-        } else {
-          pat.post_call(changing).status()
-        }
+        if i == 0 { sam.post_call(confirming).status() } else { pat.post_call(changing).status() }
       })
 
       expect replies.count(status => status == 200) == 1 and replies.all(status => status < 500)

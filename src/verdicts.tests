@@ -16,16 +16,15 @@ const slow = "Slow on the bleed valve"
 
 // Ann helps today and needs another turn. This returns the job's id.
 fn Team.ann_helps_slowly(self) -> Text {
-  id = @both_volunteer("2027-03-01")
-  @field.confirm(id)
-  @field.senior.send(@field.recording(id, outcome: :needs_another, remark: slow))
+  id = @pigging.post_with_crew("2027-03-01", [@ann, @bo])
+  @sam.send(@pigging.recording(id, outcome: :needs_another, remark: slow))
   id
 }
 
-// What the Lines page shows for one place.
+// What the Lines page shows for one place at Pigging, which is its second kind.
 fn Team.line(self, place: Str) -> Text {
   tab = @bo.open_tab("/lines")
-  shown = tab.texts(css(".place-{place} li span")).join(", ")
+  shown = tab.texts(css("section:nth-of-type(2) .place-{place} li span")).join(", ")
   tab.close()
   shown
 }
@@ -33,16 +32,17 @@ fn Team.line(self, place: Str) -> Text {
 test "a part that needs another turn takes a reason, and sends its trainee to the back of the same line"
     with scenarios, test_tabs {
   play(() => {
-    (team, _, _) = set_up_watchers()
-    (field, id) = (copy team.field, team.both_volunteer("2027-03-01"))
-    field.confirm(id)
-    office = field.senior.open_tab("/jobs/{id}")
+    team = set_up_watchers()
+    Team { pigging, sam, ann, bo, .. } = team
+    id = pigging.post_with_names("2027-03-01", [ann, bo])
+    pigging.confirm(id)
+    office = sam.open_tab("/jobs/{id}")
     office.click("Record the turns")
     office.click("Completed, needs another turn: Ann")
     office.type("Remark for Ann", each("", " \u{a0}"))
     office.click("Record")
     expect office.is_visible("Say in the remark why Ann needs another turn.")
-    expect field.crew(id) == ["Ann confirmed to help"]
+    expect pigging.crew(id) == ["Ann confirmed to help"]
 
     office.type("Remark for Ann", slow)
     office.click("Record")
@@ -51,10 +51,10 @@ test "a part that needs another turn takes a reason, and sends its trainee to th
       == "Sam recorded that Ann helped, and needs another turn."
     expect team.line("help") == "Bo, 304 days, Ann, 2nd turn, since today"
       and team.line("lead") == ""
-    expect team.bo.send(Server.overview.past_jobs()).map(job => job.helped) == ["Ann"]
-    expect team.bo.send(Server.overview.trainees()).trainees.map(row => row.passed) == [1, 1, 0]
+    expect bo.send(Server.overview.past_jobs()).map(job => job.helped) == ["Ann"]
+    expect bo.send(Server.overview.trainees()).trainees.map(row => row.passed) == [1, 1, 0, 3]
 
-    office.visit("/jobs/{field.post("2027-03-08")}")
+    office.visit("/jobs/{pigging.post("2027-03-08")}")
     expect office.texts(css(".place-help .line span"))
       == ["Bo", "304 days", "Ann", "2nd turn", "since today"]
   })
@@ -62,10 +62,11 @@ test "a part that needs another turn takes a reason, and sends its trainee to th
 
 test "a part that isn't completed still leaves its trainee at the front" with scenarios, test_tabs {
   play(() => {
-    (team, _, _) = set_up_watchers()
-    id = team.both_volunteer("2027-03-01")
-    team.field.confirm(id)
-    team.field.senior.send(team.field.recording(id, outcome: :not_completed, remark: slow))
+    team = set_up_watchers()
+    Team { pigging, sam, ann, bo, .. } = team
+    id = pigging.post_with_names("2027-03-01", [ann, bo])
+    pigging.confirm(id)
+    sam.send(pigging.recording(id, outcome: :not_completed, remark: slow))
     expect team.line("help") == "Ann, 334 days, Bo, 304 days"
   })
 }
@@ -73,17 +74,21 @@ test "a part that isn't completed still leaves its trainee at the front" with sc
 test "a trainee who helps twice has both turns in her logbook, and one step passed for them"
     with scenarios, test_tabs {
   play(() => {
-    (team, _, _) = set_up_watchers()
-    (field, first_id) = (copy team.field, team.ann_helps_slowly())
-    both = [copy team.ann, copy team.bo]
+    team = set_up_watchers()
+    Team { pigging, ann, bo, .. } = team
+    first_id = team.ann_helps_slowly()
+    both = [copy ann, copy bo]
     wait(168h)
-    expect field.run_job("2027-03-08", both) == ["Bo completed to help"]
+    expect pigging.run_job("2027-03-08", both) == ["Bo completed to help"]
     wait(168h)
-    expect field.run_job("2027-03-15", both) == ["Ann completed to help", "Bo completed to lead"]
+    expect pigging.run_job("2027-03-15", both) == ["Ann completed to help", "Bo completed to lead"]
     wait(48h)
 
-    tab = team.ann.open_tab("/logbook")
+    tab = ann.open_tab("/logbook")
     expect tab.texts(css(".step p, .step small")) == [
+      "No. 1 in line, waiting 381 days",
+      "Not yet",
+      "Not yet",
       "Apr 1, 2026, entered by Sam",
       "Completed",
       "Mar 1, 2027, recorded by Sam",
@@ -92,9 +97,9 @@ test "a trainee who helps twice has both turns in her logbook, and one step pass
       "Completed",
       "No. 1 in line, waiting 2 days",
     ]
-    expect tab.texts(css(".stats dd")) == ["2 of 3", "0 of 1", "1"]
+    expect tab.texts(css(".stats dd")) == ["2 of 6", "0 of 2", "2"]
     expect tab.texts(css(".remark p")) == [slow]
-    expect field.crew(first_id) == ["Ann needs_another to help"]
+    expect pigging.crew(first_id) == ["Ann needs_another to help"]
   })
 }
 
@@ -103,16 +108,16 @@ test "a trainee who helps twice has both turns in her logbook, and one step pass
 test "a late job holds up the next crew if only another turn could put someone ahead"
     with scenarios {
   play(() => {
-    team = set_up_team()
-    (field, late_id) = (copy team.field, team.both_volunteer("2027-03-01"))
-    field.confirm(late_id)
+    Team { pigging, sam, ann, bo, ann_id, bo_id, .. } = set_up_team()
+    late_id = pigging.post_with_names("2027-03-01", [ann, bo])
+    pigging.confirm(late_id)
     wait(48h)
-    field.set_start(team.ann_id, "2027-03-03")
-    field.set_start(team.bo_id, "2027-03-02")
-    id = team.both_volunteer("2027-03-08")
-    expect field.confirm(id) fails e and e.message.starts_with("Ann may be next")
-    field.senior.send(field.recording(late_id, outcome: :needs_another, remark: slow))
-    expect field.crew(id) == ["Ann proposed to watch"]
+    pigging.set_start(ann_id, "2027-03-03")
+    pigging.set_start(bo_id, "2027-03-02")
+    id = pigging.post_with_names("2027-03-08", [ann, bo])
+    expect pigging.confirm(id) fails e and e.message.starts_with("Ann may be next")
+    sam.send(pigging.recording(late_id, outcome: :needs_another, remark: slow))
+    expect pigging.crew(id) == ["Ann proposed to watch"]
   })
 }
 
@@ -126,9 +131,9 @@ fn fill_in_help(tab: BrowserTab, on_day: Str, reason: Str) {
 test "turns are entered with either verdict, and their reasons outlast a strike"
     with scenarios, test_tabs {
   play(() => {
-    (team, _, _) = set_up_watchers()
-    (field, ann) = (copy team.field, copy team.ann_id)
-    tab = field.senior.open_tab("/trainees/{ann}")
+    team = set_up_watchers()
+    Team { pigging, sam, ann, bo, ann_id, .. } = team
+    tab = sam.open_tab("/trainees/{ann_id}")
     fill_in_help(tab, "2026-06-01", " ")
     for reason in ["x".repeat(1_001), Text(slow)] {
       tab.click("Enter the turn")
@@ -138,14 +143,14 @@ test "turns are entered with either verdict, and their reasons outlast a strike"
 
     tab.click("Enter the turn")
     expect tab.count(css("dialog")) == 0
-    expect field.senior.send(field.entering(ann, :lead, "2026-07-01")) fails e
+    expect sam.send(pigging.entering(ann_id, :lead, "2026-07-01")) fails e
       and e.message.contains("the step before")
-    expect field.senior.send(field.entering(ann, :help, "2026-05-31")) fails e
+    expect sam.send(pigging.entering(ann_id, :help, "2026-05-31")) fails e
       and e.message == "That's before their last turn, on Jun 1, 2026."
-    field.senior.send(field.entering(ann, :help, "2026-07-01"))
-    field.senior.send(field.entering(ann, :lead, "2026-08-01", ruling: :needs_another("Rushed")))
+    sam.send(pigging.entering(ann_id, :help, "2026-07-01"))
+    sam.send(pigging.entering(ann_id, :lead, "2026-08-01", ruling: :needs_another("Rushed")))
     expect team.line("lead") == "Ann, 2nd turn, 212 days"
-    expect mail_from(() => field.volunteer(team.ann, field.post("2027-03-08")))
+    expect mail_from(() => pigging.volunteer(ann, pigging.post("2027-03-08")))
       .has("ann: New job: Pigging, Mar 8, 2027")
 
     tab.reload()
@@ -155,7 +160,7 @@ test "turns are entered with either verdict, and their reasons outlast a strike"
     }
 
     expect team.line("help") == "Bo, 304 days, Ann, 2nd turn, 273 days"
-    anns = team.ann.open_tab("/logbook")
+    anns = ann.open_tab("/logbook")
     expect anns.texts(css(".remark p, .remark small")) == [
       slow,
       "Sam, about helping on Jun 1, 2026. Other trainees can't see this.",
@@ -164,30 +169,30 @@ test "turns are entered with either verdict, and their reasons outlast a strike"
     ]
     expect anns.texts(css(".history span"))[2]
       == "Sam entered a turn leading on Aug 1, 2026 (Pigging) as needing another."
-    expect team.bo.open_tab("/trainees/{ann}").count(css(".remark")) == 0
+    expect bo.open_tab("/trainees/{ann_id}").count(css(".remark")) == 0
   })
 }
 
 test "a reason stays with its own kind, even once that's removed" with scenarios, test_tabs {
   play(() => {
-    Team { field, ann, ann_id, bo, .. } = set_up_team()
-    _ = field.add_kind("Oiling")
-    field.senior.send(field.entering(ann_id, :watch, "2026-04-01", ruling: :needs_another(slow)))
-    field.senior.send(field.striking(ann_id, :watch))
+    Team { pigging, sam, ann, bo, ann_id, .. } = set_up_team()
+    sam.send(pigging.entering(ann_id, :watch, "2026-04-01", ruling: :needs_another(slow)))
+    sam.send(pigging.striking(ann_id, :watch))
     shown = css("article h2, .remark p")
-    expect ann.open_tab("/logbook").texts(shown) == ["Oiling", "Pigging", slow]
-    field.remove_kind()
-    expect ann.open_tab("/logbook").texts(shown) == ["Oiling", "Pigging (removed)", slow]
-    expect bo.open_tab("/trainees/{ann_id}").texts(shown) == ["Oiling"]
+    expect ann.open_tab("/logbook").texts(shown) == ["Hot oiling", "Pigging", slow]
+    pigging.remove_kind()
+    expect ann.open_tab("/logbook").texts(shown) == ["Hot oiling", "Pigging (removed)", slow]
+    expect bo.open_tab("/trainees/{ann_id}").texts(shown) == ["Hot oiling"]
   })
 }
 
 test "of two seniors who enter or strike the same turn, the second is refused"
     with scenarios, test_tabs {
   play(() => {
-    (team, _, _) = set_up_watchers()
-    (field, address) = (copy team.field, "/trainees/{team.ann_id}")
-    (sams, pats) = (field.senior.open_tab(address), signed_in("pat").open_tab(address))
+    team = set_up_watchers()
+    Team { pigging, sam, pat, ann_id, .. } = team
+    address = "/trainees/{ann_id}"
+    (sams, pats) = (sam.open_tab(address), pat.open_tab(address))
 
     // Pat's page hears of Sam's change by itself, or only when hers is refused.
     is_offline = each(false, true)
@@ -197,7 +202,7 @@ test "of two seniors who enter or strike the same turn, the second is refused"
     wait(5s)
     pats.set_network(:ok)
     pats.click("Enter the turn")
-    expect field.turns(team.ann_id).value.size == 2
+    expect pigging.turns(ann_id).value.size == 2
 
     wait(5s)
     pats.click("Enter the turn")
@@ -214,42 +219,41 @@ test "of two seniors who enter or strike the same turn, the second is refused"
     wait(5s)
     pats.set_network(:ok)
     pats.click("Strike it")
-    expect field.turns(team.ann_id).value.map(turn => turn.senior) == ["Sam", "Sam"]
+    expect pigging.turns(ann_id).value.map(turn => turn.senior) == ["Sam", "Sam"]
   })
 }
 
 test "a pass or a strike that's being confirmed isn't applied to some other turn"
     with scenarios, test_tabs {
   play(() => {
-    (team, _, _) = set_up_watchers()
-    (field, ann) = (copy team.field, copy team.ann_id)
-    field.senior.send(field.entering(ann, :help, "2026-06-01", ruling: :needs_another(slow)))
-    pats = signed_in("pat").open_tab("/trainees/{ann}")
+    Team { pigging, sam, pat, ann_id, .. } = set_up_watchers()
+    sam.send(pigging.entering(ann_id, :help, "2026-06-01", ruling: :needs_another(slow)))
+    pats = pat.open_tab("/trainees/{ann_id}")
     (verb, accept) = each(("Pass", "Pass them"), ("Strike", "Strike it"))
     pats.click("{verb} the turn helping Pigging")
 
     // A page that heard of the strike would drop its question, so Pat's doesn't.
     pats.set_network(:offline)
-    field.senior.send(field.striking(ann, :help))
-    field.senior.send(field.entering(ann, :help, "2026-07-01", ruling: :needs_another(slow)))
+    sam.send(pigging.striking(ann_id, :help))
+    sam.send(pigging.entering(ann_id, :help, "2026-07-01", ruling: :needs_another(slow)))
     pats.set_network(:ok)
-    turns = field.turns(ann).value
+    turns = pigging.turns(ann_id).value
     pats.click(accept)
-    expect field.turns(ann).value == turns
+    expect pigging.turns(ann_id).value == turns
   })
 }
 
 test "a senior passes a trainee after all and then thinks again, and her wait never moves"
     with scenarios, test_tabs {
   play(() => {
-    (team, _, _) = set_up_watchers()
-    (field, id, address) = (copy team.field, team.ann_helps_slowly(), "/trainees/{team.ann_id}")
+    team = set_up_watchers()
+    Team { pigging, admin, sam, pat, ann, bo, ann_id, .. } = team
+    (id, address) = (team.ann_helps_slowly(), "/trainees/{ann_id}")
     wait(168h)
-    pat = signed_in("pat")
     tab = pat.open_tab(address)
     tab.click("Pass the turn helping Pigging")
     tab.click("Pass them")
-    expect team.line("lead") == "Ann, 7 days" and field.crew(id) == ["Ann completed to help"]
+    expect team.line("lead") == "Ann, 7 days" and pigging.crew(id) == ["Ann completed to help"]
 
     tab.click("Ask for another turn helping Pigging")
     tab.click("Ask for it")
@@ -258,9 +262,9 @@ test "a senior passes a trainee after all and then thinks again, and her wait ne
     tab.click("Ask for it")
     expect tab.count(css("dialog")) == 0
     expect team.line("help") == "Bo, 311 days, Ann, 2nd turn, 7 days"
-    expect field.crew(id) == ["Ann needs_another to help"]
+    expect pigging.crew(id) == ["Ann needs_another to help"]
 
-    for reader in [copy team.ann, copy field.senior, copy pat, copy team.admin] {
+    for reader in [copy ann, copy sam, copy pat, copy admin] {
       expect reader.open_tab(address).texts(css(".remark p, .remark small")) == [
         slow,
         "Sam, about helping on Mar 1, 2027. Other trainees can't see this.",
@@ -269,7 +273,7 @@ test "a senior passes a trainee after all and then thinks again, and her wait ne
       ]
     }
 
-    bos = team.bo.open_tab(address)
+    bos = bo.open_tab(address)
     expect bos.texts(css(".place-help .turn > *"))
       == ["Mar 1, 2027, recorded by Sam", "Completed, needs another turn (verdict by Pat)"]
     for page in [copy address, "/jobs/{id}"] {
@@ -286,50 +290,49 @@ test "a senior passes a trainee after all and then thinks again, and her wait ne
 test "a trainee who is asked to watch again keeps her name down, in her new line"
     with scenarios, test_tabs {
   play(() => {
-    (team, cy, _) = set_up_watchers()
-    (field, id) = (copy team.field, team.field.post("2027-03-08"))
-    for trainee in [copy team.ann, copy cy] { field.volunteer(trainee, id) }
-    expect field.crew(id) == ["Cy proposed to watch", "Ann proposed to help"]
-    field.senior.send(field.judging(team.ann_id, :watch, :needs_another("Rusty")))
-    expect team.line("watch") == "Cy, 365 days, Ann, 2nd turn, 334 days"
-    expect field.crew(id) == ["Cy proposed to watch"]
-    field.decline(cy, id)
-    expect field.crew(id) == ["Ann proposed to watch"]
+    team = set_up_watchers()
+    Team { pigging, sam, ann, cy, ann_id, .. } = team
+    id = pigging.post("2027-03-08")
+    for trainee in [copy ann, copy cy] { pigging.volunteer(trainee, id) }
+    expect pigging.crew(id) == ["Cy proposed to watch", "Ann proposed to help"]
+    sam.send(pigging.judging(ann_id, :watch, :needs_another("Rusty")))
+    expect team.line("watch") == "Cy, 365 days, Di, 365 days, Ann, 2nd turn, 334 days"
+    expect pigging.crew(id) == ["Cy proposed to watch"]
+    pigging.decline(cy, id)
+    expect pigging.crew(id) == ["Ann proposed to watch"]
   })
 }
 
 test "a verdict is only changed by a senior, on the last turn of someone who holds no place"
     with scenarios {
   play(() => {
-    (team, _, cy_id) = set_up_watchers()
-    (field, ann) = (copy team.field, copy team.ann_id)
-    asking = field.judging(ann, :watch, :needs_another("Rusty"))
-    expect team.bo.send(asking) fails e and e.kind is :forbidden
-    expect field.senior.send(
-      field.judging(cy_id, :watch, each(:passed, :needs_another("Rusty")))
-    ) fails e and e.message == "That turn isn't on record."
-    expect field.senior.send(field.judging(ann, :watch, :passed)) fails e
+    Team { pigging, sam, ann, bo, ann_id, bo_id, cy_id, .. } = set_up_watchers()
+    asking = pigging.judging(ann_id, :watch, :needs_another("Rusty"))
+    expect bo.send(asking) fails e and e.kind is :forbidden
+    expect sam.send(pigging.judging(cy_id, :watch, each(:passed, :needs_another("Rusty")))) fails e
+      and e.message == "That turn isn't on record."
+    expect sam.send(pigging.judging(ann_id, :watch, :passed)) fails e
       and e.message == "That's already the verdict."
 
-    field.senior.send(field.entering(team.bo_id, :help, "2026-06-01"))
-    expect field.senior.send(field.judging(team.bo_id, :watch, :needs_another("Rusty"))) fails e
+    sam.send(pigging.entering(bo_id, :help, "2026-06-01"))
+    expect sam.send(pigging.judging(bo_id, :watch, :needs_another("Rusty"))) fails e
       and e.message == "Only their last turn's verdict can change."
 
-    field.confirm(team.both_volunteer("2027-03-08"))
-    expect field.senior.send(asking) fails e and e.message.contains("They have a place")
+    pigging.confirm(pigging.post_with_names("2027-03-08", [ann, bo]))
+    expect sam.send(asking) fails e and e.message.contains("They have a place")
   })
 }
 
 test "of a change of verdict and a confirmation or a strike at once, just one takes effect"
     with scenarios {
   play(() => {
-    team = set_up_team()
-    (field, id) = (copy team.field, team.both_volunteer("2027-03-08"))
-    field.senior.send(field.entering(team.ann_id, :watch, "2026-04-01"))
-    seniors = [copy field.senior, copy team.admin]
+    Team { pigging, admin, sam, ann, bo, ann_id, .. } = set_up_team()
+    id = pigging.post_with_names("2027-03-08", [ann, bo])
+    sam.send(pigging.entering(ann_id, :watch, "2026-04-01"))
+    seniors = [copy sam, copy admin]
     racing = [
-      field.judging(team.ann_id, :watch, :needs_another("Rusty")),
-      each(Server.crews.confirm(field.lineup(id)), field.striking(team.ann_id, :watch)),
+      pigging.judging(ann_id, :watch, :needs_another("Rusty")),
+      each(Server.crews.confirm(pigging.lineup(id)), pigging.striking(ann_id, :watch)),
     ]
 
     simulate(only: [], () => {
