@@ -61,9 +61,7 @@ test "a trainee can't tell that a senior remarked on another's turn" with scenar
   set_time_limit(5m)
   two_worlds.run(play, worlds => {
     (field, (ann, ann_id), (bo, _)) = (set_up(), invited("Ann"), invited("Bo"))
-    id = field.post("2027-03-01")
-    field.volunteer(ann, id)
-    field.confirm(id)
+    id = field.post_with_crew("2027-03-01", [ann])
     (with_remark, without) =
       (field.recording(id, remark: "Forgot the bleed valve"), field.recording(id))
     _ = worlds.secretly_either(

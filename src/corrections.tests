@@ -140,9 +140,7 @@ test "an old turn that's before its start still counts, and can be judged or str
 test "a job is still recorded if its day is before a trainee's start" with scenarios {
   play(() => {
     (field, (ann, ann_id)) = (set_up(), invited("Ann"))
-    id = field.post("2027-03-01")
-    field.volunteer(ann, id)
-    field.confirm(id)
+    id = field.post_with_crew("2027-03-01", [ann])
     wait(24h)
     field.set_start(ann_id, "2027-03-02")
     field.record(id)
@@ -190,13 +188,9 @@ test "a turn can't be struck from under a place, and only a senior corrects anyt
     with scenarios {
   play(() => {
     (field, (ann, ann_id)) = (set_up(), invited("Ann"))
-    first_id = field.post("2027-03-01")
-    field.volunteer(ann, first_id)
-    field.confirm(first_id)
+    first_id = field.post_with_crew("2027-03-01", [ann])
     field.record(first_id)
-    id = field.post("2027-03-09")
-    field.volunteer(ann, id)
-    field.confirm(id)
+    id = field.post_with_crew("2027-03-09", [ann])
     strike = field.striking(ann_id, :watch)
     expect field.senior.send(strike) fails e and e.message.contains("They have a place")
 
@@ -216,9 +210,7 @@ test "a recorded job shows a struck turn as not completed, and its history says 
     with scenarios {
   play(() => {
     (field, (bo, bo_id)) = (set_up(), invited("Bo"))
-    id = field.post("2027-03-01")
-    field.volunteer(bo, id)
-    field.confirm(id)
+    id = field.post_with_crew("2027-03-01", [bo])
     field.record(id)
     field.senior.send(field.striking(bo_id, :watch))
 

@@ -64,9 +64,7 @@ test "a senior doesn't release someone from a job that was moved while they were
     with scenarios, test_tabs {
   play(() => {
     (field, (ann, _)) = (set_up(), invited("Ann"))
-    id = field.post("2027-03-10")
-    field.volunteer(ann, id)
-    field.confirm(id)
+    id = field.post_with_crew("2027-03-10", [ann])
 
     // Ann has phoned Tom to say that she can't come on the 10th.
     office = invited("Tom", :senior).0.open_tab("/jobs/{id}")
@@ -86,8 +84,7 @@ test "a trainee can't confirm or release, and nor can a senior once the day has 
     with scenarios {
   play(() => {
     (field, (ann, ann_id)) = (set_up(), invited("Ann"))
-    id = field.post("2027-03-01")
-    field.volunteer(ann, id)
+    id = field.post_with_names("2027-03-01", [ann])
     (confirming, releasing) = (Server.crews.confirm(field.lineup(id)), field.releasing(id, ann_id))
     expect ann.send(confirming) fails e and e.kind is :forbidden
     expect ann.send(releasing) fails e and e.kind is :forbidden
@@ -102,12 +99,7 @@ test "two seniors confirm two pig runs at once, and nobody gets both" with scena
   play(() => {
     (field, (ann, _), (bo, _)) = (set_up(), invited("Ann"), invited("Bo"))
     seniors = [copy field.senior, invited("Tom", :senior).0]
-    ids = [field.post("2027-03-10"), field.post("2027-03-11")]
-    for id in ids {
-      field.volunteer(ann, id)
-      field.volunteer(bo, id)
-    }
-
+    ids = ["2027-03-10", "2027-03-11"].map(on_day => field.post_with_names(on_day, [ann, bo]))
     seen = ids.map(id => field.lineup(id))
     simulate(only: [], () => {
       replies = tasks.map_index(2, i => seniors[i].post_call(Server.crews.confirm(seen[i])))
@@ -122,14 +114,10 @@ test "two seniors confirm two pig runs at once, and nobody gets both" with scena
 test "a trainee who missed a job isn't passed over because nobody has closed it" with scenarios {
   play(() => {
     (field, (ann, _), (bo, _)) = (set_up(), invited("Ann"), invited("Bo"))
-    missed_id = field.post("2027-03-01")
-    field.volunteer(ann, missed_id)
-    field.confirm(missed_id)
+    missed_id = field.post_with_crew("2027-03-01", [ann])
     wait(72h)
 
-    id = field.post("2027-03-10")
-    field.volunteer(ann, id)
-    field.volunteer(bo, id)
+    id = field.post_with_names("2027-03-10", [ann, bo])
     expect field.confirm(id) fails e
       and e.message
         == "Ann may be next, depending on how the job of Mar 1, 2027 went. Record it, move it or call it off first."
@@ -144,9 +132,8 @@ test "a volunteer and the seniors are told when a later place keeps her from a s
     with scenarios, test_tabs {
   play(() => {
     Team { pigging, admin, ann, bo, .. } = set_up_team()
-    (far_id, id) = (pigging.post("2028-02-24"), pigging.post("2027-03-08"))
-    pigging.volunteer(ann, far_id)
-    pigging.confirm(far_id)
+    far_id = pigging.post_with_crew("2028-02-24", [ann])
+    id = pigging.post("2027-03-08")
     (address, notice) = (each("/", "/jobs/{id}"), css(".held-back"))
     (anns, office) = (ann.open_tab(address), admin.open_tab(address))
     expect anns.count(notice) == 0
@@ -185,10 +172,8 @@ test "nobody is told of a later place whose holder wouldn't be first anyway"
     with scenarios, test_tabs {
   play(() => {
     Team { pigging, sam, ann, bo, .. } = set_up_team()
-    (far_id, id) = (pigging.post("2028-02-24"), pigging.post("2027-03-08"))
-    pigging.volunteer(bo, far_id)
-    pigging.confirm(far_id)
-    for volunteer in [copy ann, copy bo] { pigging.volunteer(volunteer, id) }
+    _ = pigging.post_with_crew("2028-02-24", [bo])
+    id = pigging.post_with_names("2027-03-08", [ann, bo])
     expect pigging.crew(id) == ["Ann proposed to watch"]
     expect each(ann, bo, copy sam).open_tab("/jobs/{id}").count(css(".held-back")) == 0
   })
@@ -199,11 +184,8 @@ test "on a job's own day, a senior is told of a later place beside a crew to rec
   play(() => {
     Team { pigging, sam, ann, bo, bo_id, .. } = set_up_team()
     sam.send(pigging.entering(bo_id, :watch, "2026-04-01"))
-    (far_id, id) = (pigging.post("2027-03-02"), pigging.post("2027-03-01"))
-    pigging.volunteer(ann, far_id)
-    pigging.confirm(far_id)
-    for volunteer in [ann, bo] { pigging.volunteer(volunteer, id) }
-    pigging.confirm(id)
+    _ = pigging.post_with_crew("2027-03-02", [ann])
+    id = pigging.post_with_crew("2027-03-01", [ann, bo])
     office = sam.open_tab("/jobs/{id}")
     expect office.is_visible("Record the turns") and office.count(css(".held-back")) == 1
   })
@@ -213,13 +195,8 @@ test "a trainee who leaves gives up their place, and has the same wait if they c
     with scenarios {
   play(() => {
     (field, (ann, ann_id), (bo, _)) = (set_up(), invited("Ann"), invited("Bo"))
-    (id, later_id) = (field.post("2027-03-10"), field.post("2027-04-10"))
-    for job_id in [copy id, copy later_id] {
-      field.volunteer(ann, job_id)
-      field.volunteer(bo, job_id)
-    }
-
-    field.confirm(id)
+    id = field.post_with_crew("2027-03-10", [ann, bo])
+    later_id = field.post_with_names("2027-04-10", [ann, bo])
     field.senior.send(Server.people.set_disabled(ann_id, true))
     expect field.crew(id) == ["Bo proposed to watch"]
     expect field.crew(later_id) == ["Bo proposed to watch"]
@@ -234,10 +211,7 @@ test "a trainee who leaves gives up their place, and has the same wait if they c
 test "a leaver keeps their place on today's job, but not if it's put off" with scenarios {
   play(() => {
     (field, (ann, ann_id), (bo, _)) = (set_up(), invited("Ann"), invited("Bo"))
-    id = field.post("2027-03-01")
-    field.volunteer(ann, id)
-    field.volunteer(bo, id)
-    field.confirm(id)
+    id = field.post_with_crew("2027-03-01", [ann, bo])
     signed_in("admin")
       .send(each(Server.people.set_disabled(ann_id, true), Server.people.set_role(ann_id, :senior)))
     expect field.crew(id) == ["Ann confirmed to watch"]
@@ -250,10 +224,7 @@ test "a leaver keeps their place on today's job, but not if it's put off" with s
 test "a leaver doesn't keep their place on an old job that's moved to today" with scenarios {
   play(() => {
     (field, (ann, ann_id), (bo, _)) = (set_up(), invited("Ann"), invited("Bo"))
-    id = field.post("2027-03-01")
-    field.volunteer(ann, id)
-    field.volunteer(bo, id)
-    field.confirm(id)
+    id = field.post_with_crew("2027-03-01", [ann, bo])
     signed_in("admin")
       .send(each(Server.people.set_disabled(ann_id, true), Server.people.set_role(ann_id, :senior)))
 

@@ -94,9 +94,7 @@ test "every decision about a job holds only for the job as it was shown" with sc
     (cy, cy_id) = invited("Cy")
     field.set_start(cy_id, "2027-01-01")
     field.senior.send(field.entering(cy_id, :watch, "2027-01-01"))
-    id = field.post("2027-03-01")
-    field.volunteer(ann, id)
-    field.confirm(id)
+    id = field.post_with_crew("2027-03-01", [ann])
     field.volunteer(cy, id)
 
     (decider, decision) = each(

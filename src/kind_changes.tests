@@ -38,8 +38,7 @@ test "a job whose kind is changed keeps its names, and is proposed from the new 
     with scenarios, test_tabs {
   play(() => {
     Team { pigging, pat, ann, bo, cy, .. } = set_up_mixed()
-    id = pigging.post("2027-03-08")
-    for trainee in [ann, bo, cy] { pigging.volunteer(trainee, id) }
+    id = pigging.post_with_names("2027-03-08", [ann, bo, cy])
     expect pigging.crew(id) == ["Bo proposed to watch", "Ann proposed to help"]
     (history, all_lines) = (pigging.history(id), pat.send(Server.lines.all()).map(it => it.lines))
 
@@ -63,8 +62,7 @@ test "a job whose kind is changed keeps its names, and is proposed from the new 
 test "its turns are at the new kind, and its kind is fixed once it's closed" with scenarios {
   play(() => {
     Team { pigging, oiling, sam, ann, bo, cy, .. } = set_up_mixed()
-    id = pigging.post("2027-03-08")
-    for trainee in [ann, bo, cy] { pigging.volunteer(trainee, id) }
+    id = pigging.post_with_names("2027-03-08", [ann, bo, cy])
     oiling.adopt(id)
     oiling.confirm(id)
     wait(7 * 24h)
@@ -85,8 +83,7 @@ test "its turns are at the new kind, and its kind is fixed once it's closed" wit
 test "a volunteer who has finished the new kind stays down, but isn't proposed" with scenarios {
   play(() => {
     Team { pigging, oiling, di, .. } = set_up_mixed()
-    id = pigging.post("2027-03-08")
-    pigging.volunteer(di, id)
+    id = pigging.post_with_names("2027-03-08", [di])
     expect pigging.crew(id) == ["Di proposed to watch"]
     expect mail_from(() => oiling.adopt(id))
       == changed_to("Hot oiling, Mar 8", ["ann", "bo", "cy", "di"])
@@ -106,8 +103,7 @@ test "a volunteer who has finished the new kind can still take their name off"
     with scenarios, test_tabs {
   play(() => {
     Team { pigging, oiling, di, .. } = set_up_mixed()
-    id = pigging.post("2027-03-08")
-    pigging.volunteer(di, id)
+    id = pigging.post_with_names("2027-03-08", [di])
     oiling.adopt(id)
     truck = di.open_tab("/jobs/{id}")
     expect truck.is_visible("You've led this kind of job, so its places are for others now.")
@@ -151,8 +147,7 @@ test "whoever can't come still can't, unless the day moves too" with scenarios {
 test "a screen that still shows the old kind can't answer or confirm" with scenarios {
   play(() => {
     Team { pigging, oiling, sam, pat, ann, cy, .. } = set_up_mixed()
-    id = pigging.post("2027-03-08")
-    pigging.volunteer(cy, id)
+    id = pigging.post_with_names("2027-03-08", [cy])
     (posting, lineup) = (pigging.posting(id), pigging.lineup(id))
     _ = pat.send(pigging.changing(id, details => { details.kind_id = oiling.kind_id }))
     expect pigging.lineup(id).value.proposed == lineup.value.proposed
@@ -454,8 +449,7 @@ test "of a confirmation and a change of kind that arrive together, just one is a
     with scenarios {
   play(() => {
     Team { pigging, oiling, sam, pat, ann, .. } = set_up_mixed()
-    id = pigging.post("2027-03-08")
-    pigging.volunteer(ann, id)
+    id = pigging.post_with_names("2027-03-08", [ann])
     confirming = Server.crews.confirm(pigging.lineup(id))
     changing = pigging.changing(id, details => { details.kind_id = oiling.kind_id })
     simulate(only: [], () => {

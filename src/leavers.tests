@@ -14,8 +14,7 @@ test "everyone can follow links to a leaver's logbook, and see who took them out
     with scenarios, test_tabs {
   play(() => {
     Team { pigging, admin, sam, ann, bo, cy, bo_id, di_id, .. } = set_up_team()
-    id = pigging.post("2027-03-08")
-    for trainee in [bo, cy] { pigging.volunteer(trainee, id) }
+    id = pigging.post_with_names("2027-03-08", [bo, cy])
     truck = ann.open_tab("/jobs/{id}")
     expect truck.count(css(".leavers")) == 0
     sam.send(Server.people.set_disabled(bo_id, true))

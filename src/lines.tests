@@ -14,9 +14,7 @@ test "each kind of job has its own lines, with the longest wait first" with scen
     for _ in 0..3 { _ = field.run_job("2027-03-02", [copy di]) }
     wait(48h)
     _ = field.run_job("2027-03-04", [copy ann])
-    id = field.post("2027-03-20")
-    field.volunteer(cy, id)
-    field.confirm(id)
+    id = field.post_with_crew("2027-03-20", [cy])
     wait(24h)
 
     tab = ann.open_tab("/lines")

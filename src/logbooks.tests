@@ -12,9 +12,7 @@ test "a logbook has each turn, the wait for the next, and remarks for its owner 
     (field, (bo, _), (ann, ann_id)) = (set_up(), invited("Bo"), invited("Ann"))
     _ = field.add_kind("Tank cleanout")
     wait(24h)
-    id = field.post("2027-03-02")
-    field.volunteer(ann, id)
-    field.confirm(id)
+    id = field.post_with_crew("2027-03-02", [ann])
     field.senior.send(field.recording(id, remark: "Asked good questions."))
     wait(48h)
 

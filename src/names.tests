@@ -49,8 +49,7 @@ test "a newcomer may choose a name that's taken, but isn't let in under it" with
 
     rename(diaz, "Bo Diaz")
     admin.send(letting_in)
-    job_id = pigging.post("2027-03-10")
-    pigging.volunteer(diaz, job_id)
+    job_id = pigging.post_with_names("2027-03-10", [diaz])
     expect diaz.send(Server.board.one(job_id)).history[0].text == "Bo Diaz put their name down."
   })
 }
@@ -119,9 +118,7 @@ test "a name with \"formerly\" typed into it never reads as another's line" with
 test "a record names a trainee as they were, too" with scenarios {
   play(() => {
     Team { pigging, sam, ann, bo, .. } = set_up_team()
-    id = pigging.post("2027-03-01")
-    pigging.volunteer(ann, id)
-    pigging.confirm(id)
+    id = pigging.post_with_crew("2027-03-01", [ann])
     (outcome, words) =
       each((Outcome.completed, "watched"), (Outcome.not_completed, "didn't complete watching"))
 
@@ -364,9 +361,7 @@ fn Office.leave_lines(self, who: Int, account: Account) -> List<(Text, Text, Tex
     return [(@field.by(person).post("2027-03-10"), "", " posted the job.")]
   }
 
-  id = @field.post("2027-03-10")
-  @field.volunteer(person, id)
-  @field.confirm(id)
+  id = @field.post_with_crew("2027-03-10", [person])
   @field.senior.send(@field.releasing(id, account.id))
   [
     (copy id, "", " put their name down."),

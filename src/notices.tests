@@ -70,10 +70,8 @@ test "a job's news goes to just the people whom it concerns" with scenarios {
 test "the seniors hear of a free place if its poster can't fill it" with scenarios {
   play(() => {
     Team { pigging, admin, ann, sam_id, .. } = set_up_team()
-    (by_admin, id) = (pigging.by(admin), pigging.post("2027-03-08"))
+    (by_admin, id) = (pigging.by(admin), pigging.post_with_crew("2027-03-08", [ann]))
     free = "A place is free: Pigging, Mar 8, 2027"
-    by_admin.volunteer(ann, id)
-    by_admin.confirm(id)
     expect mail_from(() => by_admin.decline(ann, id)) == ["sam: {free}"]
 
     admin.send(
@@ -120,8 +118,7 @@ test "a place that's freed by its holder's leaving is mailed to its poster, with
 test "a leaver's place isn't mailed as free once it's been filled" with scenarios {
   play(() => {
     Team { pigging, admin, ann, bo, ann_id, .. } = set_up_team()
-    id = pigging.post_with_names("2027-03-08", [ann, bo])
-    pigging.confirm(id)
+    id = pigging.post_with_crew("2027-03-08", [ann, bo])
     sent = mail_after_outage(() => {
       admin.send(Server.people.set_disabled(ann_id, true))
       pigging.confirm(id)
@@ -148,9 +145,7 @@ test "whatever has become of the seniors, a free place is news to just those who
   set_time_limit(2m)
   play(() => {
     Team { pigging, admin, ann, sam_id, pat_id, ann_id, .. } = set_up_team()
-    (by_admin, id) = (pigging.by(admin), pigging.post("2027-03-08"))
-    by_admin.volunteer(ann, id)
-    by_admin.confirm(id)
+    (by_admin, id) = (pigging.by(admin), pigging.post_with_crew("2027-03-08", [ann]))
     for index, senior_id in [copy sam_id, copy pat_id, invited("Tom", :senior).1] {
       admin.send(Server.people.set_role(senior_id, fates[index].0))
       admin.send(Server.people.set_disabled(senior_id, fates[index].1))
@@ -184,8 +179,7 @@ test "a notice says when and where, and links to the job" with scenarios {
 test "a volunteer who has been made a newcomer again hears no more of the job" with scenarios {
   play(() => {
     (field, (ann, ann_id)) = (set_up(), invited("Ann"))
-    id = field.post("2027-03-10")
-    field.volunteer(ann, id)
+    id = field.post_with_names("2027-03-10", [ann])
     signed_in("admin").send(Server.people.set_role(ann_id, :newcomer))
     expect mail_from(() => field.senior.send(Server.jobs.call_off(field.posting(id)))) == []
   })
@@ -194,8 +188,7 @@ test "a volunteer who has been made a newcomer again hears no more of the job" w
 test "every kind of news is sent just if its reader could open the job by then" with scenarios {
   play(() => {
     (field, (ann, ann_id), admin) = (set_up(), invited("Ann"), signed_in("admin"))
-    id = field.post("2027-03-10")
-    field.volunteer(ann, id)
+    id = field.post_with_names("2027-03-10", [ann])
     news: News = each(
       :posted,
       :changed,
@@ -254,8 +247,7 @@ test "every kind of news is sent just if its reader could open the job by then" 
 test "a confirmation that was held up doesn't follow the news that the job is off" with scenarios {
   play(() => {
     (field, (ann, _)) = (set_up(), invited("Ann"))
-    id = field.post("2027-03-10")
-    field.volunteer(ann, id)
+    id = field.post_with_names("2027-03-10", [ann])
     sent = mail_from(() => {
       set_peer("smtp", :down)
       field.confirm(id)
@@ -290,9 +282,7 @@ test "mail that was held up says how the job stands now" (steps: [Step; 6]) with
     (field, (ann, ann_id)) = (set_up(), invited("Ann"))
     var id = ""
     sent = mail_after_outage(() => {
-      id = field.post("2027-03-10")
-      field.volunteer(ann, id)
-      field.confirm(id)
+      id = field.post_with_crew("2027-03-10", [ann])
       for index, step in steps {
         match step {
           :volunteer => _ = ann.post_call(Server.answers.volunteer(field.posting(id)))
@@ -334,8 +324,7 @@ test "a record mails a trainee only if it asks for another turn, and doesn't say
     with scenarios {
   play(() => {
     Team { pigging, sam, ann, bo, ann_id, .. } = set_up_watchers()
-    id = pigging.post_with_names("2027-03-01", [ann, bo])
-    pigging.confirm(id)
+    id = pigging.post_with_crew("2027-03-01", [ann, bo])
     outcome: Outcome = each(:completed, :needs_another, :not_completed)
     recording = pigging.recording(id, outcome: outcome, remark: "Slow on the bleed valve")
     if outcome is not :needs_another {
@@ -354,10 +343,8 @@ test "a record mails a trainee only if it asks for another turn, and doesn't say
 test "of a whole crew, just the one who needs another turn is mailed" with scenarios {
   play(() => {
     Team { pigging, sam, ann, bo, cy, bo_id, .. } = set_up_watchers()
-    id = pigging.post_with_names("2027-03-01", [ann, bo])
     sam.send(pigging.entering(bo_id, :help, "2026-06-01"))
-    pigging.volunteer(cy, id)
-    pigging.confirm(id)
+    id = pigging.post_with_crew("2027-03-01", [ann, bo, cy])
     (unpassed, name) = each((Place.watch, "cy"), (Place.help, "ann"), (Place.lead, "bo"))
     parts = Place.all.map(place => Part {
       outcome: if place == unpassed { :needs_another } else { :completed },

@@ -30,9 +30,7 @@ test "past jobs come newest first, and name only those who completed a turn"
     _ = field.run_job("2027-03-01", [copy ann])
     wait(24h)
     _ = field.run_job("2027-03-02", [copy ann, copy bo])
-    (off_id, _) = (field.post("2027-03-05"), field.post("2027-03-06"))
-    field.volunteer(ann, off_id)
-    field.confirm(off_id)
+    (off_id, _) = (field.post_with_crew("2027-03-05", [ann]), field.post("2027-03-06"))
     field.senior.send(Server.jobs.call_off(field.posting(off_id)))
 
     cells = ann.open_tab("/past").texts(css("td"))

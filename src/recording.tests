@@ -28,10 +28,7 @@ test "a senior records one part as completed and one as not, with a private rema
   play(() => {
     (field, (ann, _), (bo, _), _) = (set_up(), invited("Ann"), invited("Bo"), invited("Cy"))
     _ = field.run_job("2027-03-01", [copy ann])
-    id = field.post("2027-03-03")
-    field.volunteer(ann, id)
-    field.volunteer(bo, id)
-    field.confirm(id)
+    id = field.post_with_crew("2027-03-03", [ann, bo])
     early = field.senior.open_tab("/")
     expect early.is_visible("The crew is confirmed.") and not early.is_visible("Record the turns")
     early.close()
@@ -60,9 +57,7 @@ test "a senior records one part as completed and one as not, with a private rema
 test "a job isn't recorded by a trainee, before its day, or with no crew" with scenarios {
   play(() => {
     (field, (ann, _)) = (set_up(), invited("Ann"))
-    (id, empty_id) = (field.post("2027-03-02"), field.post("2027-03-01"))
-    field.volunteer(ann, id)
-    field.confirm(id)
+    (id, empty_id) = (field.post_with_crew("2027-03-02", [ann]), field.post("2027-03-01"))
     expect field.record(id) fails e and e.message == "A job can't be recorded before its day."
     expect field.record(empty_id) fails e and e.message.contains("No crew was confirmed")
     wait(24h)
@@ -74,9 +69,7 @@ test "a job isn't recorded by a trainee, before its day, or with no crew" with s
 test "a trainee who is made a senior can't record their own last turn" with scenarios {
   play(() => {
     (field, (ann, ann_id)) = (set_up(), invited("Ann"))
-    id = field.post("2027-03-01")
-    field.volunteer(ann, id)
-    field.confirm(id)
+    id = field.post_with_crew("2027-03-01", [ann])
     signed_in("admin").send(Server.people.set_role(ann_id, :senior))
     expect ann.send(field.recording(id)) fails e and e.message.contains("another senior")
     field.record(id)
@@ -86,9 +79,7 @@ test "a trainee who is made a senior can't record their own last turn" with scen
 test "of a record and a drop-out at the same moment, just one takes effect" with scenarios {
   play(() => {
     (field, (ann, _)) = (set_up(), invited("Ann"))
-    id = field.post("2027-03-01")
-    field.volunteer(ann, id)
-    field.confirm(id)
+    id = field.post_with_crew("2027-03-01", [ann])
     clients = [copy field.senior, ann]
     racing = [field.recording(id), Server.answers.decline(field.posting(id))]
     simulate(only: [], () => {
@@ -102,9 +93,7 @@ test "of a record and a drop-out at the same moment, just one takes effect" with
 test "a turn is recorded once, even if the server crashes or its disk fails" with scenarios {
   play(() => {
     (field, (ann, _)) = (set_up(), invited("Ann"))
-    id = field.post("2027-03-01")
-    field.volunteer(ann, id)
-    field.confirm(id)
+    id = field.post_with_crew("2027-03-01", [ann])
     (same_call, recording) =
       (field.senior.with_header("idempotency-key", "k1"), field.recording(id))
     _ = simulate(() => same_call.post_call(recording))
@@ -119,9 +108,7 @@ test "a late name doesn't keep today's job from being recorded" with scenarios, 
   play(() => {
     (field, (ann, _), (bo, _)) = (set_up(), invited("Ann"), invited("Bo"))
     _ = field.run_job("2027-03-01", [copy ann])
-    id = field.post("2027-03-01")
-    field.volunteer(ann, id)
-    field.confirm(id)
+    id = field.post_with_crew("2027-03-01", [ann])
     field.volunteer(bo, id)
 
     office = field.senior.open_tab("/")
@@ -140,9 +127,7 @@ test "a remark that was typed for Ann isn't filed under Bo, who has taken her pl
     (cy, cy_id) = invited("Cy")
     field.set_start(cy_id, "2027-01-01")
     field.senior.send(field.entering(cy_id, :watch, "2027-01-01"))
-    id = field.post("2027-03-01")
-    for trainee in [ann, copy bo, cy] { field.volunteer(trainee, id) }
-    field.confirm(id)
+    id = field.post_with_crew("2027-03-01", [ann, bo, cy])
 
     office = invited("Tom", :senior).0.open_tab("/jobs/{id}")
     office.click("Record the turns")

@@ -55,8 +55,7 @@ test "someone who watched in the afternoon isn't proposed to help that morning"
       "Your name is down, but you're passed over, since this job starts before another of this kind on which you have a turn.",
     ]
 
-    next_id = pigging.post("2027-03-02", at: "06:00")
-    pigging.volunteer(bo, next_id)
+    next_id = pigging.post_with_names("2027-03-02", [bo], at: "06:00")
     expect pigging.crew(next_id) == ["Bo proposed to help"]
   })
 }

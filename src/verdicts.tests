@@ -34,8 +34,7 @@ test "a part that needs another turn takes a reason, and sends its trainee to th
   play(() => {
     team = set_up_watchers()
     Team { pigging, sam, ann, bo, .. } = team
-    id = pigging.post_with_names("2027-03-01", [ann, bo])
-    pigging.confirm(id)
+    id = pigging.post_with_crew("2027-03-01", [ann, bo])
     office = sam.open_tab("/jobs/{id}")
     office.click("Record the turns")
     office.click("Completed, needs another turn: Ann")
@@ -64,8 +63,7 @@ test "a part that isn't completed still leaves its trainee at the front" with sc
   play(() => {
     team = set_up_watchers()
     Team { pigging, sam, ann, bo, .. } = team
-    id = pigging.post_with_names("2027-03-01", [ann, bo])
-    pigging.confirm(id)
+    id = pigging.post_with_crew("2027-03-01", [ann, bo])
     sam.send(pigging.recording(id, outcome: :not_completed, remark: slow))
     expect team.line("help") == "Ann, 334 days, Bo, 304 days"
   })
@@ -109,8 +107,7 @@ test "a late job holds up the next crew if only another turn could put someone a
     with scenarios {
   play(() => {
     Team { pigging, sam, ann, bo, ann_id, bo_id, .. } = set_up_team()
-    late_id = pigging.post_with_names("2027-03-01", [ann, bo])
-    pigging.confirm(late_id)
+    late_id = pigging.post_with_crew("2027-03-01", [ann, bo])
     wait(48h)
     pigging.set_start(ann_id, "2027-03-03")
     pigging.set_start(bo_id, "2027-03-02")
@@ -292,8 +289,7 @@ test "a trainee who is asked to watch again keeps her name down, in her new line
   play(() => {
     team = set_up_watchers()
     Team { pigging, sam, ann, cy, ann_id, .. } = team
-    id = pigging.post("2027-03-08")
-    for trainee in [copy ann, copy cy] { pigging.volunteer(trainee, id) }
+    id = pigging.post_with_names("2027-03-08", [ann, cy])
     expect pigging.crew(id) == ["Cy proposed to watch", "Ann proposed to help"]
     sam.send(pigging.judging(ann_id, :watch, :needs_another("Rusty")))
     expect team.line("watch") == "Cy, 365 days, Di, 365 days, Ann, 2nd turn, 334 days"
