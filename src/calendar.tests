@@ -1,7 +1,7 @@
-import server/scenarios { set_peer, wait }
+import server/scenarios { wait }
 import ./field { set_up }
+import ./mailbag { mail_after_outage }
 import ./main { play_with }
-import ./notices { mail_from }
 import ./people { invited }
 
 test "a job's day ends at midnight in the field, and not in UTC" with scenarios {
@@ -20,14 +20,7 @@ test "a new job's mail is dropped at midnight in the field, and not in UTC" with
   play_with(["TZ=CST6"], () => {
     (field, _) = (set_up(), invited("Ann"))
     (outage, mails) = each((20h, 1), (22h, 0))
-    sent = mail_from(() => {
-      set_peer("smtp", :down)
-      _ = field.post("2027-03-01")
-      wait(outage)
-      set_peer("smtp", :ok)
-      wait(30m)
-    })
-
+    sent = mail_after_outage(outage: outage, () => { _ = field.post("2027-03-01") }).subjects()
     expect sent.size == mails
   })
 }

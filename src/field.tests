@@ -10,7 +10,7 @@ import ./jobs { JobDetails, Posting }
 import ./kinds { KindDetails }
 import ./model/kind { KindName, Notes }
 import ./model/progress { day }
-import ./people { id_of, invited }
+import ./people { invited }
 import ./recording { Outcome, Part, Report }
 import ./answers
 import ./corrections { Ruling, StepId }
@@ -69,7 +69,23 @@ pub fn set_up_team() -> Team {
   for id in [ann_id, bo_id, cy_id, di_id] { pigging.set_start(id, "2026-03-01") }
   for place in Place.all { sam.send(oiling.entering(di_id, place, "2026-06-01")) }
   admin = signed_in("admin")
-  Team { pigging, oiling, admin, sam, pat, ann, bo, cy, di, sam_id, pat_id, ann_id, bo_id, cy_id, di_id }
+  Team {
+    pigging,
+    oiling,
+    admin,
+    sam,
+    pat,
+    ann,
+    bo,
+    cy,
+    di,
+    sam_id,
+    pat_id,
+    ann_id,
+    bo_id,
+    cy_id,
+    di_id,
+  }
 }
 
 // The team, once Ann and then Bo have been passed at watching Pigging.
@@ -126,13 +142,23 @@ pub fn Field.post(self, on_day: Str, at: Str = "07:30") -> Text {
   @senior.send(Server.jobs.post(@details_on(on_day, at: at)))
 }
 
-pub fn Field.post_with_names(self, on_day: Str, volunteers: [TestClient], at: Str = "07:30") -> Text {
+pub fn Field.post_with_names(
+  self,
+  on_day: Str,
+  volunteers: [TestClient],
+  at: Str = "07:30",
+) -> Text {
   id = @post(on_day, at: at)
   for trainee in volunteers { @volunteer(trainee, id) }
   id
 }
 
-pub fn Field.post_with_crew(self, on_day: Str, volunteers: [TestClient], at: Str = "07:30") -> Text {
+pub fn Field.post_with_crew(
+  self,
+  on_day: Str,
+  volunteers: [TestClient],
+  at: Str = "07:30",
+) -> Text {
   id = @post_with_names(on_day, volunteers, at: at)
   @confirm(id)
   id

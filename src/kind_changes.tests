@@ -1,14 +1,14 @@
 // Scenes in which a senior corrects the kind of a posted job.
-import calls { Seen }
+import calls
 import tasks
 import test_tabs { BrowserTab, css }
 import time { TimeOfDay }
-import server/scenarios { TestClient, checkpoint, last_as_reply, wait }
+import server/scenarios { TestClient, wait }
 import ./field { Team, set_up_team }
+import ./mailbag { mail_after_outage, mail_from }
 import ./main { play }
 import ./model/job { Site }
-import ./notices { mail_after_outage, mail_from }
-import ./people { id_of, invited }
+import ./people
 import ./board
 import ./jobs { JobDetails }
 import ./lines
@@ -45,7 +45,7 @@ test "a job whose kind is changed keeps its names, and is proposed from the new 
     office = open_form(pat, id)
     expect office.value("Kind of job") == pigging.kind_id
     office.type("Kind of job", "Hot oiling")
-    expect mail_from(() => office.click("Save"))
+    expect mail_from(() => office.click("Save")).subjects()
       == changed_to("Hot oiling, Mar 8", ["ann", "bo", "cy"])
 
     expect office.texts(css("h1")) == ["Hot oiling"] and not office.is_visible("Save")
@@ -85,7 +85,7 @@ test "a volunteer who has finished the new kind stays down, but isn't proposed" 
     Team { pigging, oiling, di, .. } = set_up_mixed()
     id = pigging.post_with_names("2027-03-08", [di])
     expect pigging.crew(id) == ["Di proposed to watch"]
-    expect mail_from(() => oiling.adopt(id))
+    expect mail_from(() => oiling.adopt(id)).subjects()
       == changed_to("Hot oiling, Mar 8", ["ann", "bo", "cy", "di"])
     expect pigging.crew(id) == []
     expect di.send(Server.board.one(id)).card.mine?.answer == :can_come
@@ -133,7 +133,7 @@ test "whoever can't come still can't, unless the day moves too" with scenarios {
 
     wanted = JobDetails { ..oiling.details_on(to_day), site: well }
     saving = pigging.changing(id, details => { details = wanted })
-    expect mail_from(() => { expect sam.send(saving) == wanted })
+    expect mail_from(() => { expect sam.send(saving) == wanted }).subjects()
       == changed_to("Hot oiling, Mar {wanted.day.day}", ["ann", "bo", "cy"])
     expect pigging.card(id).posting.details == wanted
     expect pigging.answers(id).has("Cy {answer} to watch")
@@ -192,7 +192,7 @@ test "a save whose kind has been removed is refused as a whole" with scenarios, 
     sent = mail_from(() => {
       office.click("Save")
       expect sam.send(unaware) fails e and e.message == "Choose a kind of job."
-    })
+    }).subjects()
 
     expect office.is_visible("Choose one of the options.")
     expect sent == [] and pigging.history(id) == ["Sam posted the job."]
@@ -212,7 +212,7 @@ test "a trainee can't change the kind, and a save with nothing changed does noth
 
       office.click("Save")
       pigging.adopt(id)
-    })
+    }).subjects()
 
     expect not office.is_visible("Save") and office.texts(css("h1")) == ["Pigging"]
     expect sent == [] and pigging.history(id) == ["Sam posted the job."]
@@ -256,14 +256,9 @@ test "the mail says that the kind was changed, and gives the job as it now is" w
     Team { pigging, oiling, pat, .. } = set_up_mixed()
     id = pigging.post("2027-03-08")
     wanted = JobDetails { ..oiling.details_on("2027-03-09"), site: "Miller 8" }
-    since = checkpoint()
-    _ = mail_from(() => {
-      _ = pat.send(oiling.changing(id, details => { details = wanted }))
-    })
-
-    lines = last_as_reply(since.outgoing_calls("MAIL cy@example.com")).body.lines()
+    lines = mail_from(() => oiling.by(pat).save(id, wanted)).text_to("cy")
     expect lines[0] == "Hot oiling at Miller 8, Mar 9, 2027, 7:30 AM."
-    expect lines[2].starts_with("Pat changed the kind of job.")
+    expect lines[1].starts_with("Pat changed the kind of job.")
     expect lines.has("https://app.example/jobs/{id}")
   })
 }
@@ -274,7 +269,8 @@ test "a volunteer who has left training isn't mailed" with scenarios {
     id = pigging.post("2027-03-08")
     oiling.volunteer(cy, id)
     admin.send(Server.people.set_role(cy_id, :senior))
-    expect mail_from(() => oiling.adopt(id)) == changed_to("Hot oiling, Mar 8", ["ann", "bo"])
+    expect mail_from(() => oiling.adopt(id)).subjects()
+      == changed_to("Hot oiling, Mar 8", ["ann", "bo"])
   })
 }
 
@@ -289,7 +285,7 @@ test "mail that was held up gives the present kind, and is dropped if the job is
       oiling.adopt(id)
       swabbing.remove_kind()
       if is_off { sam.send(Server.jobs.call_off(oiling.posting(id))) }
-    })
+    }).subjects()
 
     readers: List<Str> = if is_off { [] } else { ["ann", "ann", "bo", "bo", "cy", "cy", "di"] }
     expect sent == changed_to("Hot oiling, Mar 8", readers)
@@ -309,7 +305,7 @@ fn Team.refusal(self, job_id: Str) -> Text {
   var message = ""
   expect mail_from(() => {
     _ = @pat.send(saving) catch e { message = e.message }
-  }) == []
+  }).subjects() == []
 
   expect @pat.send(Server.board.one(job_id)) == before
   message
@@ -324,7 +320,7 @@ test "a crew that would be proposed at the new kind keeps its places there" with
     Team { pigging, oiling, cy, di, .. } = set_up_mixed()
     pigging_id = pigging.post("2027-03-08")
     id = pigging.post_with_crew("2027-03-01", [cy, di])
-    expect mail_from(() => oiling.adopt(id))
+    expect mail_from(() => oiling.adopt(id)).subjects()
       == changed_to("Hot oiling, Mar 1", ["ann", "bo", "cy", "di"])
     expect oiling.crew(id) == ["Cy confirmed to watch"]
 
@@ -405,7 +401,7 @@ test "a leaver on the crew stops the change, unless the same save moves the job"
     expect team.refusal(id) == would_not_propose("Cy to watch")
 
     saving = oiling.changing(id, details => { details = oiling.details_on("2027-03-09") })
-    expect mail_from(() => { _ = pat.send(saving) })
+    expect mail_from(() => { _ = pat.send(saving) }).subjects()
       == changed_to("Hot oiling, Mar 9", ["ann", "bo"])
         + ["sam: A place is free: Hot oiling, Mar 9, 2027"]
     expect oiling.crew(id) == []

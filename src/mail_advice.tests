@@ -1,38 +1,14 @@
 // What a mail tells its reader to do, which goes by how things stand as it's sent.
 import calls { Seen }
 import test_tabs
-import server/scenarios { TestClient, checkpoint, last_as_reply, set_peer, wait }
+import server/scenarios { TestClient, wait }
 import ./field { Team, set_up_team }
+import ./mailbag { mail_after_outage, mail_from }
 import ./main { play }
-import ./notices { mail_after_outage, mail_from }
 import ./jobs
 import ./people
 import ./account
 import ./crews
-
-// What one person is mailed as a result of `step`, as in ["New job: If you can come, …"]. That
-// leaves out the kind, day, time and well.
-fn mail_to(name: Str, step: fn()) -> List<Text> {
-  wait(20s)
-  since = checkpoint()
-  step()
-  wait(20s)
-  since.outgoing_calls("MAIL {name}@example.com").map(call => {
-    mail = last_as_reply([call])
-    "{mail.header("subject").cut(':').0}: {mail.body.lines()[2]}"
-  })
-}
-
-// The same, if the relay is down during `step`.
-fn held_up_mail_to(name: Str, step: fn()) -> List<Text> {
-  mail_to(name, () => {
-    set_peer("smtp", :down, optional: true)
-    step()
-    wait(5m)
-    set_peer("smtp", :ok)
-    wait(30m)
-  })
-}
 
 test "a release mail says if its reader is out of training, or the job is off" with scenarios {
   play(() => {
@@ -40,19 +16,19 @@ test "a release mail says if its reader is out of training, or the job is off" w
     id = pigging.post_with_crew("2027-03-08", [bo])
     match each("released", "made a senior", "called off") {
       "released" => {
-        expect mail_to("bo", () => sam.send(pigging.releasing(id, bo_id))) == [
+        expect mail_from(() => sam.send(pigging.releasing(id, bo_id))).advice_to("bo") == [
           "You're off the crew: Sam released you. You keep your place in line, and can put your name down again.",
         ]
       }
       "made a senior" => {
-        expect mail_to("bo", () => admin.send(Server.people.set_role(bo_id, :senior)))
+        expect mail_from(() => admin.send(Server.people.set_role(bo_id, :senior))).advice_to("bo")
           == ["You're off the crew: Admin released you. You're out of training."]
       }
       else => {
-        sent = held_up_mail_to("bo", () => {
+        sent = mail_after_outage(() => {
           sam.send(pigging.releasing(id, bo_id))
           sam.send(Server.jobs.call_off(pigging.posting(id)))
-        })
+        }).advice_to("bo")
 
         expect sent == [
           "You're off the crew: Sam released you. The job has been called off. You keep your place in line.",
@@ -66,7 +42,7 @@ test "a new job that was held up isn't mailed to someone who has finished its ne
     with scenarios {
   play(() => {
     Team { pigging, oiling, .. } = set_up_team()
-    sent = mail_after_outage(() => oiling.adopt(pigging.post("2027-03-10")))
+    sent = mail_after_outage(() => oiling.adopt(pigging.post("2027-03-10"))).subjects()
     expect sent.sorted() == ["ann", "bo", "cy"].flat_map(name => {
       ["Changed", "New job"].map(headline => "{name}: {headline}: Hot oiling, Mar 10, 2027")
     })
@@ -77,14 +53,7 @@ test "a new job that was held up is mailed until the end of its day, and not aft
   play(() => {
     Team { pigging, .. } = set_up_team()
     (on_day, readers) = each(("2027-03-01", 0), ("2027-03-02", 4))
-    sent = mail_from(() => {
-      set_peer("smtp", :down)
-      _ = pigging.post(on_day)
-      wait(16h)
-      set_peer("smtp", :ok)
-      wait(30m)
-    })
-
+    sent = mail_after_outage(outage: 16h, () => { _ = pigging.post(on_day) }).subjects()
     expect sent.size == readers
   })
 }
@@ -148,12 +117,12 @@ fn check_advice(cause: Cause, turnabouts: [Turnabout]) {
   (name, reader) = if cause.is_for_seniors() { ("sam", copy sam) } else { ("di", copy di) }
 
   var id = ""
-  sent = held_up_mail_to(name, () => {
+  sent = mail_after_outage(() => {
     id = team.cause(cause)
     for what in turnabouts {
       team.turn_about(what, id, reader) catch e { expect e.kind is :invalid | :forbidden }
     }
-  })
+  }).advice_to(name)
 
   (tab, card) = (reader.open_tab("/jobs/{id}"), pigging.card(id))
   (may_volunteer, may_decline) =
@@ -209,7 +178,7 @@ test "someone who has put their name down too often today isn't told to do it ag
     with scenarios {
   play(() => {
     Team { pigging, sam, bo, bo_id, .. } = set_up_team()
-    sent = held_up_mail_to("bo", () => {
+    sent = mail_after_outage(() => {
       id = pigging.post("2027-03-08")
       for _ in 0..20 {
         pigging.decline(bo, id)
@@ -218,7 +187,7 @@ test "someone who has put their name down too often today isn't told to do it ag
 
       pigging.confirm(id)
       sam.send(pigging.releasing(id, bo_id))
-    })
+    }).advice_to("bo")
 
     expect sent == ["You're off the crew: Sam released you. You keep your place in line."]
   })

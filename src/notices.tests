@@ -1,39 +1,17 @@
 import calls { Seen }
-import server/scenarios { Checkpoint, anonymous, checkpoint, last_as_reply, set_peer, wait }
+import server/scenarios { anonymous, checkpoint, set_peer, wait }
 import ./account { signed_in }
 import ./field { Team, set_up, set_up_team, set_up_watchers }
+import ./mailbag { Mailbag, mail_after_outage, mail_from }
 import ./main { data_before_verdicts, play, play_on }
 import ./roles { Role }
 import ./people { id_of, invited }
 import ./board
-import ./corrections { Ruling }
+import ./corrections
 import ./jobs
 import ./recording { Outcome, Part, Report }
 import ./answers
 import ./crews { Lineup }
-
-// Who is mailed as a result of `step`, as in ["ann: New job: Pigging, Mar 10, 2027"].
-pub fn mail_from(step: fn()) -> List<Text> {
-  wait(20s)
-  since = checkpoint()
-  step()
-  wait(20s)
-  ["admin", "ann", "bo", "cy", "di", "pat", "sam", "tom"].flat_map(name => {
-    sent = since.outgoing_calls("MAIL {name}@example.com")
-    sent.map(call => "{name}: {last_as_reply([call]).header("subject")}")
-  })
-}
-
-// Who is mailed in the end, if the relay is down during `step`.
-pub fn mail_after_outage(step: fn()) -> List<Text> {
-  mail_from(() => {
-    set_peer("smtp", :down, optional: true)
-    step()
-    wait(5m)
-    set_peer("smtp", :ok)
-    wait(30m)
-  })
-}
 
 test "a job's news goes to just the people whom it concerns" with scenarios {
   play(() => {
@@ -46,23 +24,24 @@ test "a job's news goes to just the people whom it concerns" with scenarios {
 
     field.senior.send(Server.people.set_disabled(invited("Di").1, true))
 
-    expect mail_from(() => { _ = field.post("2027-03-10") })
+    expect mail_from(() => { _ = field.post("2027-03-10") }).subjects()
       == ["ann: New job: Pigging, Mar 10, 2027", "bo: New job: Pigging, Mar 10, 2027"]
     id = field.senior.send(Server.board.open_jobs())[0].posting.id
-    expect mail_from(() => field.move(id, "2027-03-11"))
+    expect mail_from(() => field.move(id, "2027-03-11")).subjects()
       == ["ann: Changed: Pigging, Mar 11, 2027", "bo: Changed: Pigging, Mar 11, 2027"]
 
     field.volunteer(ann, id)
     field.volunteer(bo, id)
-    expect mail_from(() => field.confirm(id)) == ["ann: You're to watch: Pigging, Mar 11, 2027"]
-    expect mail_from(() => field.decline(ann, id))
+    expect mail_from(() => field.confirm(id)).subjects()
+      == ["ann: You're to watch: Pigging, Mar 11, 2027"]
+    expect mail_from(() => field.decline(ann, id)).subjects()
       == ["sam: A place is free: Pigging, Mar 11, 2027"]
     field.confirm(id)
-    expect mail_from(() => field.senior.send(field.releasing(id, bo_id)))
+    expect mail_from(() => field.senior.send(field.releasing(id, bo_id))).subjects()
       == ["bo: You're off the crew: Pigging, Mar 11, 2027"]
 
     field.volunteer(bo, id)
-    expect mail_from(() => field.senior.send(Server.jobs.call_off(field.posting(id))))
+    expect mail_from(() => field.senior.send(Server.jobs.call_off(field.posting(id)))).subjects()
       == ["bo: Called off: Pigging, Mar 11, 2027"]
   })
 }
@@ -72,19 +51,19 @@ test "the seniors hear of a free place if its poster can't fill it" with scenari
     Team { pigging, admin, ann, sam_id, .. } = set_up_team()
     (by_admin, id) = (pigging.by(admin), pigging.post_with_crew("2027-03-08", [ann]))
     free = "A place is free: Pigging, Mar 8, 2027"
-    expect mail_from(() => by_admin.decline(ann, id)) == ["sam: {free}"]
+    expect mail_from(() => by_admin.decline(ann, id)).subjects() == ["sam: {free}"]
 
     admin.send(
       each(Server.people.set_disabled(sam_id, true), Server.people.set_role(sam_id, :trainee))
     )
     by_admin.volunteer(ann, id)
     by_admin.confirm(id)
-    expect mail_from(() => by_admin.decline(ann, id)) == ["admin: {free}", "pat: {free}"]
+    expect mail_from(() => by_admin.decline(ann, id)).subjects() == ["admin: {free}", "pat: {free}"]
   })
 }
 
-fn free_place_mail(step: fn()) -> List<Text> {
-  mail_from(step).filter(mail => mail.contains("A place is free"))
+fn free_places(sent: Mailbag) -> List<Text> {
+  sent.subjects().filter(mail => mail.contains("A place is free"))
 }
 
 test "a place that's freed by its holder's leaving is mailed to its poster, with their name"
@@ -101,17 +80,14 @@ test "a place that's freed by its holder's leaving is mailed to its poster, with
       Server.people.set_role(ann_id, :newcomer),
     )
 
-    since = checkpoint()
-    var sent = free_place_mail(() => admin.send(leaving))
+    var sent = mail_from(() => admin.send(leaving))
     if is_today {
-      expect sent == [] and pigging.crew(id) == ["Ann confirmed to help"]
-      sent = free_place_mail(() => pigging.move(id, "2027-03-08"))
+      expect free_places(sent) == [] and pigging.crew(id) == ["Ann confirmed to help"]
+      sent = mail_from(() => pigging.move(id, "2027-03-08"))
     }
 
-    expect sent == ["sam: A place is free: Pigging, Mar 8, 2027"]
-    expect last_as_reply(since.outgoing_calls("MAIL sam@example.com")).body
-      .lines()
-      .has("Ann is off the crew, so the place to help needs filling.")
+    expect free_places(sent) == ["sam: A place is free: Pigging, Mar 8, 2027"]
+    expect sent.text_to("sam").has("Ann is off the crew, so the place to help needs filling.")
   })
 }
 
@@ -122,7 +98,7 @@ test "a leaver's place isn't mailed as free once it's been filled" with scenario
     sent = mail_after_outage(() => {
       admin.send(Server.people.set_disabled(ann_id, true))
       pigging.confirm(id)
-    })
+    }).subjects()
 
     expect sent == ["bo: You're to watch: Pigging, Mar 8, 2027"]
   })
@@ -155,7 +131,7 @@ test "whatever has become of the seniors, a free place is news to just those who
       admin.send(Server.people.set_disabled(ann_id, true))
     } else {
       by_admin.decline(ann, id)
-    })
+    }).subjects()
 
     able = ["admin", "ann", "bo", "pat", "sam", "tom"].filter(
       name => may_confirm(name, by_admin.lineup(id))
@@ -167,10 +143,9 @@ test "whatever has become of the seniors, a free place is news to just those who
 
 test "a notice says when and where, and links to the job" with scenarios {
   play(() => {
-    (field, _, since) = (set_up(), invited("Ann"), checkpoint())
-    id = field.post("2027-03-10")
-    wait(20s)
-    lines = last_as_reply(since.outgoing_calls("MAIL ann@example.com")).body.lines()
+    (field, _) = (set_up(), invited("Ann"))
+    var id = ""
+    lines = mail_from(() => { id = field.post("2027-03-10") }).text_to("ann")
     expect lines[0] == "Pigging at Miller 7, Mar 10, 2027, 7:30 AM."
     expect lines.has("https://app.example/jobs/{id}")
   })
@@ -181,7 +156,8 @@ test "a volunteer who has been made a newcomer again hears no more of the job" w
     (field, (ann, ann_id)) = (set_up(), invited("Ann"))
     id = field.post_with_names("2027-03-10", [ann])
     signed_in("admin").send(Server.people.set_role(ann_id, :newcomer))
-    expect mail_from(() => field.senior.send(Server.jobs.call_off(field.posting(id)))) == []
+    expect mail_from(() => field.senior.send(Server.jobs.call_off(field.posting(id)))).subjects()
+      == []
   })
 }
 
@@ -232,7 +208,7 @@ test "every kind of news is sent just if its reader could open the job by then" 
       }
 
       admin.send(change)
-    })
+    }).subjects()
 
     may_open = reader.post_call(Server.board.one(id)).status() == 200
     if news is :confirmed(_) and not may_open {
@@ -255,7 +231,7 @@ test "a confirmation that was held up doesn't follow the news that the job is of
       set_peer("smtp", :ok)
       field.senior.send(Server.jobs.call_off(field.posting(id)))
       wait(30m)
-    })
+    }).subjects()
 
     expect sent.last() == "ann: Called off: Pigging, Mar 10, 2027"
   })
@@ -293,7 +269,7 @@ test "mail that was held up says how the job stands now" (steps: [Step; 6]) with
           :call_off => return field.senior.send(Server.jobs.call_off(field.posting(id)))
         }
       }
-    })
+    }).subjects()
 
     page = field.senior.send(Server.board.one(id))
     card = page.card
@@ -311,15 +287,6 @@ test "mail that was held up says how the job stands now" (steps: [Step; 6]) with
   })
 }
 
-// The text of the one mail that `step` sends, which has this subject and goes to Ann.
-fn mail_to_ann(subject: Str, step: fn()) -> List<Text> {
-  since = checkpoint()
-  expect mail_from(step) == ["ann: {subject}"]
-  last_as_reply(since.outgoing_calls("MAIL ann@example.com")).body.lines().filter_map(line => {
-    if line.is_blank() { none } else { Text(line) }
-  })
-}
-
 test "a record mails a trainee only if it asks for another turn, and doesn't say why"
     with scenarios {
   play(() => {
@@ -328,11 +295,13 @@ test "a record mails a trainee only if it asks for another turn, and doesn't say
     outcome: Outcome = each(:completed, :needs_another, :not_completed)
     recording = pigging.recording(id, outcome: outcome, remark: "Slow on the bleed valve")
     if outcome is not :needs_another {
-      expect mail_from(() => sam.send(recording)) == []
+      expect mail_from(() => sam.send(recording)).subjects() == []
       return
     }
 
-    expect mail_to_ann("Another turn: Pigging", () => sam.send(recording)) == [
+    sent = mail_from(() => sam.send(recording))
+    expect sent.subjects() == ["ann: Another turn: Pigging"]
+    expect sent.text_to("ann") == [
       "Pigging: your next step is to help.",
       "Sam asked you for another turn helping. Your logbook says why.",
       "https://app.example/trainees/{ann_id}",
@@ -352,7 +321,7 @@ test "of a whole crew, just the one who needs another turn is mailed" with scena
     })
 
     report = Report { watch: parts[0], help: parts[1], lead: parts[2] }
-    expect mail_from(() => sam.send(Server.recording.record(pigging.lineup(id), report)))
+    expect mail_from(() => sam.send(Server.recording.record(pigging.lineup(id), report))).subjects()
       == ["{name}: Another turn: Pigging"]
   })
 }
@@ -360,30 +329,31 @@ test "of a whole crew, just the one who needs another turn is mailed" with scena
 test "a change of verdict is mailed either way, and an entry or a strike isn't" with scenarios {
   play(() => {
     Team { pigging, pat, ann_id, .. } = set_up_watchers()
-    (link, again) =
-      ("https://app.example/trainees/{ann_id}", Ruling.needs_another("Missed the lockout"))
-    expect mail_from(() => pat.send(pigging.entering(ann_id, :help, "2026-06-01", ruling: again)))
-      == []
-    expect mail_to_ann(
-      "You've passed: Pigging",
-      () => pat.send(pigging.judging(ann_id, :help, :passed)),
-    ) == ["Pigging: your next step is to lead.", "Pat passed you at helping.", link]
-
-    expect mail_from(() => pat.send(pigging.entering(ann_id, :lead, "2026-08-01"))) == []
-    expect mail_to_ann(
-      "Another turn: Pigging",
-      () => pat.send(pigging.judging(ann_id, :lead, again)),
+    (link, again) = (
+      "https://app.example/trainees/{ann_id}",
+      corrections.Ruling.needs_another("Missed the lockout"),
     )
-      == [
-        "Pigging: your next step is to lead.",
-        "Pat asked you for another turn leading. Your logbook says why.",
-        link,
-      ]
-    expect mail_to_ann(
-      "You've passed: Pigging",
-      () => pat.send(pigging.judging(ann_id, :lead, :passed)),
-    ) == ["Pigging: you've finished.", "Pat passed you at leading.", link]
-    expect mail_from(() => pat.send(pigging.striking(ann_id, :lead))) == []
+    entry = pigging.entering(ann_id, :help, "2026-06-01", ruling: again)
+    expect mail_from(() => pat.send(entry)).subjects() == []
+    passed = mail_from(() => pat.send(pigging.judging(ann_id, :help, :passed)))
+    expect passed.subjects() == ["ann: You've passed: Pigging"]
+    expect passed.text_to("ann")
+      == ["Pigging: your next step is to lead.", "Pat passed you at helping.", link]
+
+    expect mail_from(() => pat.send(pigging.entering(ann_id, :lead, "2026-08-01"))).subjects() == []
+    asked = mail_from(() => pat.send(pigging.judging(ann_id, :lead, again)))
+    expect asked.subjects() == ["ann: Another turn: Pigging"]
+    expect asked.text_to("ann") == [
+      "Pigging: your next step is to lead.",
+      "Pat asked you for another turn leading. Your logbook says why.",
+      link,
+    ]
+
+    finished = mail_from(() => pat.send(pigging.judging(ann_id, :lead, :passed)))
+    expect finished.subjects() == ["ann: You've passed: Pigging"]
+    expect finished.text_to("ann")
+      == ["Pigging: you've finished.", "Pat passed you at leading.", link]
+    expect mail_from(() => pat.send(pigging.striking(ann_id, :lead))).subjects() == []
   })
 }
 
@@ -410,7 +380,7 @@ test "a verdict's mail that was held up is dropped once the verdict no longer st
         }
         else => {}
       }
-    })
+    }).subjects()
 
     expect sent.join(", ") == mailed
   })
@@ -418,7 +388,7 @@ test "a verdict's mail that was held up is dropped once the verdict no longer st
 
 test "mail that the release before verdicts had yet to send is still sent" with scenarios {
   play_on(data_before_verdicts, () => {
-    expect mail_from(() => wait(30m))
+    expect mail_from(() => wait(30m)).subjects()
       == ["bo", "cy", "di"].map(name => "{name}: New job: Pigging, Mar 8, 2027")
   })
 }

@@ -4,9 +4,9 @@ import test_tabs { css }
 import server/scenarios { wait }
 import ./field { Field, Team, set_up_team }
 import ./jobs { JobDetails, Posting }
+import ./mailbag { mail_from }
 import ./main { data_before_start_times, play, play_on }
 import ./account { signed_in }
-import ./notices { mail_from }
 import ./recording { Outcome }
 import ./board
 import ./people
@@ -30,7 +30,7 @@ fn Field.refusal_of(self, job_id: Str, wanted: JobDetails) -> Text {
   var message = ""
   expect mail_from(() => {
     @save(job_id, wanted) catch e { message = e.message }
-  }) == []
+  }).subjects() == []
 
   expect @senior.send(Server.board.one(job_id)) == before
   message

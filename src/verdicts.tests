@@ -1,13 +1,13 @@
 // Scenes in which a senior asks for another turn, or passes someone after all.
-import calls { Seen }
+import calls
 import tasks
 import test_tabs { BrowserTab, css }
-import server/scenarios { TestClient, wait }
+import server/scenarios { wait }
 import ./account { signed_in }
 import ./field { Field, Team, set_up_team, set_up_watchers }
+import ./mailbag { mail_from }
 import ./main { data_before_verdicts, play, play_on }
-import ./notices { mail_from }
-import ./people { id_of, invited }
+import ./people { id_of }
 import ./crews
 import ./lines
 import ./overview
@@ -148,6 +148,7 @@ test "turns are entered with either verdict, and their reasons outlast a strike"
     sam.send(pigging.entering(ann_id, :lead, "2026-08-01", ruling: :needs_another("Rushed")))
     expect team.line("lead") == "Ann, 2nd turn, 212 days"
     expect mail_from(() => pigging.volunteer(ann, pigging.post("2027-03-08")))
+      .subjects()
       .has("ann: New job: Pigging, Mar 8, 2027")
 
     tab.reload()

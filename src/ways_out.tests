@@ -1,5 +1,5 @@
 // Does what a refusal advises, whatever its words are, and then sends the refused request again.
-import calls { ExportCall }
+import calls
 import server/scenarios { wait }
 import ./field { Team, set_up_team }
 import ./main { play }
