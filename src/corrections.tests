@@ -148,14 +148,16 @@ test "a job is still recorded if its day is before a trainee's start" with scena
   })
 }
 
+// A shorter set-up than the team's lets this try more orders.
 test "a start and a turn that are corrected at once don't cross" with scenarios {
   play(() => {
-    Team { pigging, admin, sam, bo_id, .. } = set_up_team()
+    (pigging, admin, (_, bo_id)) = (set_up(), signed_in("admin"), invited("Bo"))
+    pigging.set_start(bo_id, "2026-03-01")
     moving = Edit.of(day("2026-03-01"), day("2026-05-01"))
     entry = pigging.entering(bo_id, :watch, "2026-04-01")
     simulate(only: [], () => {
       replies = tasks.map_index(2, i => if i == 0 {
-        sam.post_call(entry)
+        pigging.senior.post_call(entry)
       } else {
         admin.post_call(Server.corrections.set_start(bo_id, moving))
       })

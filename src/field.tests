@@ -1,5 +1,6 @@
 // The people and jobs that scenes start from. A scene begins on Monday, March 1, 2027.
 import calls { Edit, ExportCall, Seen }
+import tasks
 import time { TimeOfDay }
 import server/scenarios { TestClient }
 import /share/places { Place }
@@ -8,6 +9,7 @@ import ./board { JobCard }
 import ./crews { Lineup }
 import ./jobs { JobDetails, Posting }
 import ./kinds { KindDetails }
+import ./mailbag { mail_from }
 import ./model/kind { KindName, Notes }
 import ./model/progress { day }
 import ./people { invited }
@@ -196,6 +198,18 @@ pub fn Field.save(self, job_id: Str, wanted: JobDetails) {
   _ = @senior.send(@changing(job_id, details => { details = wanted }))
 }
 
+// Returns why the save was refused, having seen that it changed nothing and mailed nobody.
+pub fn Field.refusal_of(self, job_id: Str, wanted: JobDetails) -> Text {
+  before = @senior.send(Server.board.one(job_id))
+  var message = ""
+  sent = mail_from(() => {
+    @save(job_id, wanted) catch e { message = e.message }
+  })
+
+  expect sent.subjects() == [] and @senior.send(Server.board.one(job_id)) == before
+  message
+}
+
 // Makes a job one of this field's kind.
 pub fn Field.adopt(self, job_id: Str) {
   _ = @senior.send(@changing(job_id, details => { details.kind_id = @kind_id }))
@@ -250,4 +264,25 @@ pub fn Field.run_job(self, today: Str, volunteers: [TestClient]) -> List<Text> {
   id = @post_with_crew(today, volunteers)
   @record(id)
   @crew(id)
+}
+
+// Sam confirms a job's crew just as Pat saves these details. Only one of them may be accepted, and
+// that decides which crew the job has.
+pub fn Team.race_confirming_and_saving(
+  self,
+  job_id: Str,
+  wanted: JobDetails,
+  if_confirmed: [Text],
+  if_saved: [Text],
+) {
+  confirming = Server.crews.confirm(@pigging.lineup(job_id))
+  saving = @pigging.changing(job_id, details => { details = wanted })
+  simulate(only: [], () => {
+    replies = tasks.map_index(2, i => {
+      if i == 0 { @sam.post_call(confirming).status() } else { @pat.post_call(saving).status() }
+    })
+
+    expect replies.count(status => status == 200) == 1 and replies.all(status => status < 500)
+    expect @pigging.crew(job_id) == if replies[0] == 200 { if_confirmed } else { if_saved }
+  })
 }

@@ -294,21 +294,11 @@ test "mail that was held up gives the present kind, and is dropped if the job is
 
 // ## A job that has a crew
 
-// Tries to make a job one of Hot oiling at another well, and returns why that was refused.
-fn Team.refusal(self, job_id: Str) -> Text {
-  before = @pat.send(Server.board.one(job_id))
-  saving = @oiling.changing(job_id, details => {
-    details.kind_id = @oiling.kind_id
-    details.site = "Miller 8"
-  })
-
-  var message = ""
-  expect mail_from(() => {
-    _ = @pat.send(saving) catch e { message = e.message }
-  }).subjects() == []
-
-  expect @pat.send(Server.board.one(job_id)) == before
-  message
+// Pat tries to make a job one of Hot oiling at another well.
+fn Team.refusal_of_oiling(self, job_id: Str) -> Text {
+  shown = @pigging.card(job_id).posting.details
+  wanted = JobDetails { ..shown, kind_id: @oiling.kind_id, site: "Miller 8" }
+  @oiling.by(@pat).refusal_of(job_id, wanted)
 }
 
 fn would_not_propose(parts: Str) -> Text {
@@ -340,7 +330,7 @@ test "a crew that's at other steps of the new kind has to be released first"
     team = set_up_mixed()
     Team { pigging, oiling, sam, pat, ann, bo, cy, ann_id, bo_id, .. } = team
     id = pigging.post_with_crew("2027-03-09", [ann, bo, cy])
-    expect team.refusal(id) == would_not_propose("Bo to watch or Ann to help")
+    expect team.refusal_of_oiling(id) == would_not_propose("Bo to watch or Ann to help")
     sam.send(pigging.releasing(id, bo_id))
 
     office = open_form(pat, id)
@@ -360,10 +350,10 @@ test "once a job's day has passed, the advice is to move it before releasing its
     team = set_up_mixed()
     Team { pigging, oiling, pat, ann, bo, ann_id, bo_id, .. } = team
     id = pigging.post_with_crew("2027-03-01", [ann, bo])
-    expect team.refusal(id) == would_not_propose("Bo to watch or Ann to help")
+    expect team.refusal_of_oiling(id) == would_not_propose("Bo to watch or Ann to help")
     wait(24h)
     refusal = "At Hot oiling, the app wouldn't propose Bo to watch or Ann to help. Move the job to today or later and then release them, or call it off."
-    expect team.refusal(id) == refusal
+    expect team.refusal_of_oiling(id) == refusal
 
     // A save is refused as a whole, so moving the job in the same one leaves it late.
     moving = oiling.changing(id, details => { details = oiling.details_on("2027-03-03") })
@@ -387,7 +377,7 @@ test "a place isn't carried past a longer wait, or by someone who has finished o
     id = pigging.post_with_crew("2027-03-09", [holder])
     if why == "wait" { pigging.volunteer(ann, id) }
     if why == "another" { _ = oiling.post_with_crew("2027-03-10", [cy]) }
-    expect team.refusal(id) == would_not_propose("{name} to watch")
+    expect team.refusal_of_oiling(id) == would_not_propose("{name} to watch")
   })
 }
 
@@ -398,7 +388,7 @@ test "a leaver on the crew stops the change, unless the same save moves the job"
     id = pigging.post_with_crew("2027-03-01", [cy])
     if each(false, true) { _ = oiling.post_with_crew("2027-03-01", [cy]) }
     admin.send(Server.people.set_disabled(cy_id, true))
-    expect team.refusal(id) == would_not_propose("Cy to watch")
+    expect team.refusal_of_oiling(id) == would_not_propose("Cy to watch")
 
     saving = oiling.changing(id, details => { details = oiling.details_on("2027-03-09") })
     expect mail_from(() => { _ = pat.send(saving) }).subjects()
@@ -415,7 +405,8 @@ test "a late job can't be made one at which someone helped before they had watch
     id = pigging.post_with_crew("2027-03-01", [ann])
     wait(48h)
     sam.send(oiling.entering(ann_id, :watch, "2027-03-02"))
-    expect team.refusal(id) == "Ann's logbook has a turn at Hot oiling after this job's day."
+    expect team.refusal_of_oiling(id)
+      == "Ann's logbook has a turn at Hot oiling after this job's day."
 
     sam.send(oiling.striking(ann_id, :watch))
     sam.send(oiling.entering(ann_id, :watch, "2027-03-01"))
@@ -433,7 +424,8 @@ test "a place isn't carried past someone whose last job hasn't been recorded" wi
     id = pigging.post_with_crew("2027-03-09", [cy])
     pigging.volunteer(ann, id)
     wait(24h)
-    expect team.refusal(id).starts_with("Ann may be next, depending on how the job of Mar 1")
+    expect team.refusal_of_oiling(id)
+      .starts_with("Ann may be next, depending on how the job of Mar 1")
 
     oiling.record(late_id)
     oiling.adopt(id)
@@ -444,18 +436,12 @@ test "a place isn't carried past someone whose last job hasn't been recorded" wi
 test "of a confirmation and a change of kind that arrive together, just one is accepted"
     with scenarios {
   play(() => {
-    Team { pigging, oiling, sam, pat, ann, .. } = set_up_mixed()
-    id = pigging.post_with_names("2027-03-08", [ann])
-    confirming = Server.crews.confirm(pigging.lineup(id))
-    changing = pigging.changing(id, details => { details.kind_id = oiling.kind_id })
-    simulate(only: [], () => {
-      replies = tasks.map_index(2, i => {
-        if i == 0 { sam.post_call(confirming).status() } else { pat.post_call(changing).status() }
-      })
-
-      expect replies.count(status => status == 200) == 1 and replies.all(status => status < 500)
-      expect pigging.crew(id)
-        == [if replies[0] == 200 { "Ann confirmed to help" } else { "Ann proposed to watch" }]
-    })
+    team = set_up_mixed()
+    team.race_confirming_and_saving(
+      team.pigging.post_with_names("2027-03-08", [team.ann]),
+      team.oiling.details_on("2027-03-08"),
+      if_confirmed: ["Ann confirmed to help"],
+      if_saved: ["Ann proposed to watch"],
+    )
   })
 }

@@ -7,7 +7,7 @@ import ./main { data_before_verdicts, play, play_on }
 import ./roles { Role }
 import ./people { id_of, invited }
 import ./board
-import ./corrections
+import ./corrections { Ruling }
 import ./jobs
 import ./recording { Outcome, Part, Report }
 import ./answers
@@ -329,10 +329,8 @@ test "of a whole crew, just the one who needs another turn is mailed" with scena
 test "a change of verdict is mailed either way, and an entry or a strike isn't" with scenarios {
   play(() => {
     Team { pigging, pat, ann_id, .. } = set_up_watchers()
-    (link, again) = (
-      "https://app.example/trainees/{ann_id}",
-      corrections.Ruling.needs_another("Missed the lockout"),
-    )
+    (link, again) =
+      ("https://app.example/trainees/{ann_id}", Ruling.needs_another("Missed the lockout"))
     entry = pigging.entering(ann_id, :help, "2026-06-01", ruling: again)
     expect mail_from(() => pat.send(entry)).subjects() == []
     passed = mail_from(() => pat.send(pigging.judging(ann_id, :help, :passed)))

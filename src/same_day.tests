@@ -4,13 +4,11 @@ import test_tabs { css }
 import server/scenarios { wait }
 import ./field { Field, Team, set_up_team }
 import ./jobs { JobDetails, Posting }
-import ./mailbag { mail_from }
 import ./main { data_before_start_times, play, play_on }
 import ./account { signed_in }
 import ./recording { Outcome }
 import ./board
 import ./people
-import ./crews
 
 const today = "2027-03-01"
 
@@ -22,18 +20,6 @@ fn Team.bo_watches_later(self, outcome: Outcome = :completed) -> Text {
   wait(9h)
   @pigging.senior.send(@pigging.recording(afternoon_id, outcome: outcome, remark: "Keen"))
   morning_id
-}
-
-// Returns why the save was refused, having seen that it changed nothing and mailed nobody.
-fn Field.refusal_of(self, job_id: Str, wanted: JobDetails) -> Text {
-  before = @senior.send(Server.board.one(job_id))
-  var message = ""
-  expect mail_from(() => {
-    @save(job_id, wanted) catch e { message = e.message }
-  }).subjects() == []
-
-  expect @senior.send(Server.board.one(job_id)) == before
-  message
 }
 
 const before_bos_turn = "This job would start before another at Pigging on which Bo has a turn."
@@ -207,19 +193,14 @@ test "a crew that was confirmed out of order before start times counted stays, a
 test "of a confirmation and an earlier start that arrive together, just one is accepted"
     with scenarios {
   play(() => {
-    Team { pigging, sam, pat, bo, .. } = set_up_team()
+    team = set_up_team()
+    Team { pigging, bo, .. } = team
     _ = pigging.run_job(today, [bo])
-    id = pigging.post(today, at: "15:00")
-    pigging.volunteer(bo, id)
-    confirming = Server.crews.confirm(pigging.lineup(id))
-    changing = pigging.changing(id, details => { details = pigging.details_on(today, at: "06:00") })
-    simulate(only: [], () => {
-      replies = tasks.map_index(2, i => {
-        if i == 0 { sam.post_call(confirming).status() } else { pat.post_call(changing).status() }
-      })
-
-      expect replies.count(status => status == 200) == 1 and replies.all(status => status < 500)
-      expect pigging.crew(id) == if replies[0] == 200 { ["Bo confirmed to help"] } else { [] }
-    })
+    team.race_confirming_and_saving(
+      pigging.post_with_names(today, [bo], at: "15:00"),
+      pigging.details_on(today, at: "06:00"),
+      if_confirmed: ["Bo confirmed to help"],
+      if_saved: [],
+    )
   })
 }

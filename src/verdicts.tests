@@ -4,10 +4,10 @@ import tasks
 import test_tabs { BrowserTab, css }
 import server/scenarios { wait }
 import ./account { signed_in }
-import ./field { Field, Team, set_up_team, set_up_watchers }
+import ./field { Field, Team, set_up, set_up_team, set_up_watchers }
 import ./mailbag { mail_from }
 import ./main { data_before_verdicts, play, play_on }
-import ./people { id_of }
+import ./people { id_of, invited }
 import ./crews
 import ./lines
 import ./overview
@@ -320,13 +320,15 @@ test "a verdict is only changed by a senior, on the last turn of someone who hol
   })
 }
 
+// A shorter set-up than the team's lets this try more orders.
 test "of a change of verdict and a confirmation or a strike at once, just one takes effect"
     with scenarios {
   play(() => {
-    Team { pigging, admin, sam, ann, bo, ann_id, .. } = set_up_team()
+    (pigging, (ann, ann_id), (bo, _)) = (set_up(), invited("Ann"), invited("Bo"))
+    pigging.set_start(ann_id, "2026-03-01")
     id = pigging.post_with_names("2027-03-08", [ann, bo])
-    sam.send(pigging.entering(ann_id, :watch, "2026-04-01"))
-    seniors = [copy sam, copy admin]
+    pigging.senior.send(pigging.entering(ann_id, :watch, "2026-04-01"))
+    seniors = [copy pigging.senior, signed_in("admin")]
     racing = [
       pigging.judging(ann_id, :watch, :needs_another("Rusty")),
       each(Server.crews.confirm(pigging.lineup(id)), pigging.striking(ann_id, :watch)),
