@@ -3,6 +3,7 @@ import test_tabs { css }
 import server/scenarios { wait }
 import ./field { Team, set_up_team }
 import ./account { signed_in }
+import ./mailbag { mail_from }
 import ./main { data_before_original_names, play, play_on }
 import ./people { id_of }
 import ./roles { Role }
@@ -80,6 +81,20 @@ test "a job shows its volunteers who have left for as long as it's open, even on
     for tab in [copy truck, copy office] { tab.click("Bo") }
     expect office.is_visible("Forgot the bleed valve")
     expect truck.texts(css("h1")) == ["Bo"] and not truck.received_text().contains("bleed valve")
+  })
+}
+
+test "a leaver's name stays down through a move that they aren't mailed about" with scenarios {
+  play(() => {
+    Team { pigging, sam, pat, ann, bo, ann_id, .. } = set_up_team()
+    id = pigging.post_with_names("2027-03-08", [ann, bo])
+    sam.send(Server.people.set_disabled(ann_id, true))
+    expect mail_from(() => pigging.by(pat).move(id, "2027-03-20")).subjects()
+      == ["bo", "cy", "di"].map(name => "{name}: Changed: Pigging, Mar 20, 2027")
+    expect pigging.crew(id) == ["Bo proposed to watch"]
+
+    expect mail_from(() => sam.send(Server.people.set_disabled(ann_id, false))).subjects() == []
+    expect pigging.crew(id) == ["Ann proposed to watch"]
   })
 }
 

@@ -107,6 +107,25 @@ test "nobody is told to wait for, or to make way for, someone who has a later tu
   })
 }
 
+test "someone who has both a later turn and another place is told only of the turn"
+    with scenarios, test_tabs {
+  play(() => {
+    Team { pigging, bo, .. } = set_up_team()
+    pigging.record(pigging.post_with_crew(today, [bo], at: "15:00"))
+    _ = pigging.post_with_crew("2027-03-08", [bo])
+    truck = bo.open_tab("/jobs/{pigging.post_with_names(today, [bo], at: "12:00")}")
+    (told, in_line) = (css(".action-bar p"), css(".place-help .line small"))
+    expect truck.texts(told) == [
+      "Your name is down, but you're passed over, since this job starts before another of this kind on which you have a turn.",
+    ]
+    expect truck.texts(in_line) == ["Name is down, but has a turn on a later job"]
+
+    truck.click("I can't come")
+    expect truck.texts(told) == ["You can't come to this one. You keep your place in line."]
+    expect truck.texts(in_line) == ["Has a turn on a later job"]
+  })
+}
+
 test "a job can't be changed to start before the one that made its crew ready" with scenarios {
   play(() => {
     Team { pigging, sam, bo, bo_id, .. } = set_up_team()

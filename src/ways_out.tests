@@ -1,4 +1,4 @@
-// Does what a refusal advises, whatever its words are, and then sends the refused request again.
+// What a refusal advises when a held place is in the way.
 import calls
 import server/scenarios { wait }
 import ./field { Team, set_up_team }
@@ -27,6 +27,7 @@ fn Team.ask(self, request: Request, job_id: Str) {
   }
 }
 
+// This does what's advised, whatever its words are, and then sends the refused request again.
 test "each way out that a refusal offers can be taken, on the job's day or after it"
     with scenarios {
   set_time_limit(2m)
@@ -56,5 +57,30 @@ test "each way out that a refusal offers can be taken, on the job's day or after
     }
 
     team.ask(request, id)
+  })
+}
+
+test "a correction's advice changes once the job is late, and that job can still be edited"
+    with scenarios {
+  play(() => {
+    Team { pigging, sam, pat, cy, cy_id, .. } = set_up_team()
+    (pats, id) = (pigging.by(pat), pigging.post_with_crew("2027-03-01", [cy]))
+    entry = pigging.entering(cy_id, :watch, "2027-02-01")
+    expect sam.send(entry) fails e
+      and e.message
+        == "They have a place on a job of this kind. Record that job, or release them, first."
+    wait(24h)
+    expect sam.send(entry) fails e
+      and e.message
+        == "They have a place on a job of this kind. Record that job, or move it and then release them, first."
+
+    for at in ["07:30", "06:00"] {
+      wanted = JobDetails { ..pigging.details_on("2027-03-01", at: at), notes: "Bring gloves" }
+      pats.save(id, wanted)
+      expect pigging.card(id).posting.details == wanted
+      expect pigging.card(id).stage is :overdue and pigging.crew(id) == ["Cy confirmed to watch"]
+    }
+
+    expect pats.refusal_of(id, pigging.details_on("2027-02-28")) == "That day has already passed."
   })
 }
