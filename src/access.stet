@@ -87,7 +87,7 @@ pub fn open_jobs(db: State, _viewer: Viewer) -> List<(Text, Job)> {
 }
 
 // The open job of this kind on which a trainee has a place, with its id.
-pub fn held_job(db: State, _viewer: Viewer, trainee_id: Str, kind_id: Str) -> (Text, Job)? {
+pub fn held_job(db: State, trainee_id: Str, kind_id: Str) -> (Text, Job)? {
   db.jobs.find(it => it.held, (trainee_id, kind_id))
 }
 
@@ -108,7 +108,7 @@ pub fn open_job(db: State, id: Str) -> Job {
 // A job whose names and crew can still change.
 pub fn upcoming_job(db: State, id: Str, today: Date) -> Job {
   saved = open_job(db, id)
-  if saved.plan.day < today { fail calls.invalid("That job's day has passed.") }
+  if saved.stage(today) is :overdue { fail calls.invalid("That job's day has passed.") }
   saved
 }
 

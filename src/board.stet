@@ -8,15 +8,12 @@ import ./calendar
 import ./crews { Lineup }
 import ./history { Entry }
 import ./jobs { Posting }
-import ./model/job { Job }
+import ./model/job { Job, Stage }
 import ./model/kind { KindName }
 import ./overview { Leaver }
 import ./roster { has_left }
 import ./slots { HeldBack, MyPart, Slot }
 import ./state { State }
-
-// An `overdue` job's day has passed, and no senior has closed it yet.
-pub type Stage = upcoming | overdue | recorded | called_off
 
 pub data JobCard {
   posting: Posting,
@@ -71,12 +68,7 @@ fn remarks(db: State, viewer: Viewer, job_id: Str, job: Job) -> List<ShownRemark
 }
 
 fn card(db: State, viewer: Viewer, id: Str, job: Job, today: Date) -> JobCard {
-  stage: Stage = match job.status {
-    :open => if job.plan.day < today { :overdue } else { :upcoming }
-    :recorded => :recorded
-    :called_off => :called_off
-  }
-
+  stage = job.stage(today)
   JobCard {
     posting: Posting(id, job),
     lineup: Lineup(db, id, job),

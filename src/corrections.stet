@@ -15,6 +15,7 @@ import ./model/trainee { Trainee }
 import ./notices
 import ./standings
 import ./state { State }
+import ./ways_out { way_out }
 
 // One step in one trainee's logbook.
 pub data StepId { trainee_id: Text, kind_id: Text, place: Place }
@@ -204,13 +205,9 @@ fn progress_to_correct(
   access.check_not_own_record(tx, step.trainee_id)
   _ = access.trainee(db, step.trainee_id)
   _ = access.kind(db, step.kind_id)
-  if standings.holds_place(db, step.trainee_id, step.kind_id) {
-    is_late = db.jobs.find(it => it.held, (step.trainee_id, step.kind_id)) is some((_, held))
-      and held.plan.day < calendar.today(zone, tx.now)
-    releasing = if is_late { "move it and then release them" } else { "release them" }
-    fail calls.invalid(
-      "They have a place on a job of this kind. Record that job, or {releasing}, first."
-    )
+  if access.held_job(db, step.trainee_id, step.kind_id) is some((_, held)) {
+    advice = way_out(:correcting_logbook, held, calendar.today(zone, tx.now))
+    fail calls.invalid("They have a place on a job of this kind. {advice}")
   }
 
   seen.check_unchanged(

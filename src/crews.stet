@@ -80,16 +80,6 @@ fn check_not_held_up(db: State, job: Job, proposed: [(Place, Text)], today: Date
   }
 }
 
-// What a senior can do when a job's crew is in the way of a change. Nobody can be released once its
-// day has passed, and a refused save doesn't move it, so this goes by the job as it's saved.
-pub fn way_out(saved: Job, today: Date) -> Text {
-  if saved.plan.day < today {
-    "Move the job to today or later and then release them, or call it off."
-  } else {
-    "Release them first, or call the job off."
-  }
-}
-
 // `job` has a new kind, day or time, which isn't saved yet.
 pub fn check_follows_their_jobs(db: State, job: Job, is_moved: Bool, advice: Str) {
   claim succeeds == every place: Place {

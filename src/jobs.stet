@@ -14,6 +14,7 @@ import ./roster
 import ./standings
 import ./state { State }
 import ./validity
+import ./ways_out { way_out }
 
 pub data JobDetails { kind_id: Text, day: Date, time: TimeOfDay, site: Site, notes: Notes = "" }
 
@@ -83,7 +84,7 @@ export mutation change(
     changed.declined = []  // Those who couldn't come on the old day are asked again.
   }
 
-  advice = crews.way_out(saved, today)
+  advice = way_out(:changing_job, saved, today)
   if is_new_kind { check_kind(db, changed.kind_id) }
   if is_new_kind or is_moved or plan.time != saved.plan.time {
     crews.check_follows_their_jobs(db, changed, is_moved, advice)

@@ -15,7 +15,7 @@ pub data HeldUp { trainee_id: Text, day: Date }
 // Finds one who could be ahead of somebody in `proposed`, once their late job is closed.
 pub fn held_up(db: State, job: Job, proposed: [(Place, Text)], today: Date) -> HeldUp? {
   for (late_id, late) in db.jobs.all_with_key(it => it.kind, job.kind_id).to_list() {
-    if late.status is not :open or late.plan.day >= today { continue }
+    if late.stage(today) is not :overdue { continue }
     for (place, trainee_id) in late.crew.members() {
       could_be_first = job.volunteers.has(trainee_id)
         and standings_once_closed(db, job, late_id, late, place, trainee_id)

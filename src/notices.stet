@@ -127,7 +127,7 @@ fn Notice.situation(self, db: State, reader: Member, local: ServerZone, now: Mom
   is_in_training = db.trainees.get(@person_id)?.is_active == true
   job_id = @job_id else return Situation { is_in_training }
   job = @job(db)
-  if job.status is not :open or job.plan.day < calendar.today(local, now) {
+  if job.stage(calendar.today(local, now)) is not :upcoming {
     return Situation { is_in_training, is_called_off: job.status is :called_off }
   }
 

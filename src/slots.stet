@@ -102,7 +102,7 @@ pub fn held_back(db: State, viewer: Viewer, job: Job) -> List<HeldBack> {
   contenders.filter_map(held => {
     (id, place) = (held.trainee_id, try held.next_place)
     if not viewer.is_senior and viewer.id != id { return none }
-    (later_id, later) = try access.held_job(db, viewer, id, job.kind_id)
+    (later_id, later) = try access.held_job(db, id, job.kind_id)
     if later.plan.day <= job.plan.day or job.crew.holder(place) is not none { return none }
 
     freed = Standing(

@@ -56,6 +56,17 @@ pub data Job {
   crew: Crew = Crew {},
 }
 
+// An open job is `upcoming` until its day ends, and then `overdue`, or late, until it's closed.
+pub type Stage = upcoming | overdue | recorded | called_off
+
+pub fn Job.stage(self, today: Date) -> Stage {
+  match @status {
+    :open => if @plan.day < today { :overdue } else { :upcoming }
+    :recorded => :recorded
+    :called_off => :called_off
+  }
+}
+
 // The job as if this trainee had never answered.
 pub fn Job.without(self, trainee_id: Str) -> Job {
   // The rule that a trainee only answers for themselves calls this too, and so relies on these.
