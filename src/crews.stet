@@ -1,18 +1,15 @@
 // A senior confirms the crew that the app proposes, or releases someone who can't come.
 import calls { Seen }
-import time { Date }
 import server/backend { ServerZone, Staff, Tx }
 import /share/places { Place }
 import ./access
-import ./account { name_of }
 import ./calendar
 import ./fairness
 import ./history
 import ./jobs { Posting }
 import ./late_jobs
-import ./model/job { Crew, Job }
+import ./model/job { Job }
 import ./notices
-import ./roster { has_left }
 import ./standings
 import ./state { State }
 import ./validity
@@ -56,7 +53,7 @@ export mutation confirm(
     fail calls.invalid("No volunteer is ready for an empty place.")
   }
 
-  check_not_held_up(db, saved, lineup.proposed, today)
+  late_jobs.check_not_held_up(db, saved, lineup.proposed, today)
 
   filled = Job { ..copy saved, crew: standings.proposed_crew(db, saved) }
   prove every trainee_id: Text {
@@ -70,77 +67,6 @@ export mutation confirm(
     history.add(edit db, edit tx, id, :confirmed(place, trainee_id))
     notices.tell(db, edit tx, trainee_id, id, :confirmed(place))
   }
-}
-
-fn check_not_held_up(db: State, job: Job, proposed: [(Place, Text)], today: Date) {
-  if late_jobs.held_up(db, job, proposed, today) is some(held) {
-    fail calls.invalid(
-      "{name_of(db, held.trainee_id)} may be next, depending on how the job of {calendar.written(held.day)} went. Record it, move it or call it off first."
-    )
-  }
-}
-
-// `job` has a new kind, day or time, which isn't saved yet.
-pub fn check_follows_their_jobs(db: State, job: Job, is_moved: Bool, advice: Str) {
-  claim succeeds == every place: Place {
-    if job.crew.holder(place) is some(id) and not (is_moved and has_left(db, id)) {
-      fairness.follows_their_jobs(db, job, id)
-    }
-  }
-
-  early = staying(db, job, is_moved).filter(((_, id)) => standings.has_later_turn(db, job, id))
-  if early.is_empty() { return }
-
-  who = early.map(((_, id)) => name_of(db, id)).join(" and ")
-  has = if early.size == 1 { "has a turn" } else { "have turns" }
-  fail calls.invalid(
-    "This job would start before another at {db.kind_of(job).name} on which {who} {has}. {advice}"
-  )
-}
-
-// A move is about to release the crew's leavers, so they don't stand in the way.
-fn staying(db: State, job: Job, is_moved: Bool) -> List<(Place, Text)> {
-  job.crew.members().filter(((_, id)) => not (is_moved and has_left(db, id)))
-}
-
-// `job` has its new kind, which isn't saved yet. Its crew were chosen from the old kind's lines, so
-// they can only stay if they could be confirmed in the same places from the new one's.
-pub fn check_fits_new_kind(db: State, job: Job, is_moved: Bool, today: Date, advice: Str) {
-  claim every place: Place {
-    if succeeds and job.crew.holder(place) is some(id) and not (is_moved and has_left(db, id)) {
-      fairness.is_first_in_line(db, job, place, id)
-    }
-  }
-
-  claim every place: Place {
-    if succeeds and job.crew.holder(place) is some(id) and not (is_moved and has_left(db, id)) {
-      standings.progress_of(db, id, job.kind_id).next_place() == place
-    }
-  }
-
-  claim every id: Text {
-    if succeeds and job.crew.place_of(id) is not none and not (is_moved and has_left(db, id)) {
-      standings.is_on_no_open_job(db, id, job.kind_id)
-    }
-  }
-
-  members = staying(db, job, is_moved)
-  kind = db.kind_of(job).name
-  afresh = standings.proposed_crew(db, Job { ..job, crew: Crew {} })
-  misfits = members.filter(((place, id)) => afresh.holder(place) != id)
-  if not misfits.is_empty() {
-    parts = misfits.map(((place, id)) => "{name_of(db, id)} to {place.name}").join(" or ")
-    fail calls.invalid("At {kind}, the app wouldn't propose {parts}. {advice}")
-  }
-
-  // Once the job's day has passed, a turn that was entered by hand may have come after it.
-  for (_, id) in members {
-    if standings.progress_of(db, id, job.kind_id).waiting_since(job.plan.day) > job.plan.day {
-      fail calls.invalid("{name_of(db, id)}'s logbook has a turn at {kind} after this job's day.")
-    }
-  }
-
-  check_not_held_up(db, job, members, today)
 }
 
 // For someone who has told the senior that they can't come. They may put their name down again.

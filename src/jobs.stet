@@ -2,19 +2,14 @@
 import calls { Edit, Seen }
 import time { Date, TimeOfDay }
 import server/backend { ServerZone, Staff, Tx }
-import /share/places { Place }
 import ./access
 import ./calendar
-import ./crews
 import ./history
+import ./job_changes { JobChange }
 import ./model/job { Job, Plan, Site }
 import ./model/kind { Notes }
 import ./notices
-import ./roster
-import ./standings
 import ./state { State }
-import ./validity
-import ./ways_out { way_out }
 
 pub data JobDetails { kind_id: Text, day: Date, time: TimeOfDay, site: Site, notes: Notes = "" }
 
@@ -76,69 +71,16 @@ export mutation change(
   wanted = details.over(JobDetails(saved))
   if wanted == JobDetails(saved) { return wanted }
 
-  (plan, today) = (wanted.plan(), calendar.today(zone, tx.now))
-  (is_moved, is_new_kind) = (plan.day != saved.plan.day, wanted.kind_id != saved.kind_id)
-  var changed = Job { ..saved, kind_id: wanted.kind_id, plan }
-  if is_moved {
-    check_day(plan.day, today)
-    changed.declined = []  // Those who couldn't come on the old day are asked again.
-  }
+  today = calendar.today(zone, tx.now)
+  job_change = JobChange(id, saved, wanted.kind_id, wanted.plan())
+  if job_change.is_new_day() { check_day(wanted.day, today) }
+  if job_change.is_new_kind() { check_kind(db, wanted.kind_id) }
+  job_change.check_crew(db, today)
 
-  advice = way_out(:changing_job, saved, today)
-  if is_new_kind { check_kind(db, changed.kind_id) }
-  if is_new_kind or is_moved or plan.time != saved.plan.time {
-    crews.check_follows_their_jobs(db, changed, is_moved, advice)
-  }
-
-  if is_new_kind {
-    crews.check_fits_new_kind(db, changed, is_moved, today, advice)
-    (from, to) = (db.kind_of(saved).name, db.kind_of(changed).name)
-    history.add(edit db, edit tx, id, :kind_changed(from, to))
-  }
-
-  if is_moved {
-    history.add(edit db, edit tx, id, :moved(saved.plan.day, plan.day))
-  } else if plan != saved.plan {
-    history.add(edit db, edit tx, id, :edited)
-  }
-
-  db.jobs.put(id, changed)
-  if is_moved { roster.release_leavers(edit db, edit tx, id, changed) }
-
-  // Only this job has changed. Its crew has lost at most its leavers, and the rest fit any new
-  // kind, so the rules hold and the rows are still valid.
-  prove db.jobs.differs_only_at((old db).jobs, id)
-  proof {
-    if (old db).jobs.row(id) is some(was) and db.jobs.row(id) is some(now) {
-      prove every place: Place {
-        if now.crew.holder(place) is some(holder) {
-          was.crew.holder(place) == holder and not (is_moved and roster.has_left(old db, holder))
-        }
-      }
-
-      prove every other in was.volunteers {
-        now.volunteers.has(other)
-          or (was.crew.place_of(other) is not none and now.crew.place_of(other) is none)
-      }
-
-      prove every place: Place {
-        if is_new_kind and now.crew.holder(place) is some(holder) {
-          standings.progress_of(db, holder, now.kind_id).next_place() == place
-        }
-      }
-
-      validity.filling_keeps_places_single(old db, db, id, was, now)
-      prove if validity.crew_has_volunteered(was) { validity.crew_has_volunteered(now) }
-    }
-  }
-
-  is_only_notes = plan == Plan { ..saved.plan, notes: plan.notes }
-  if is_new_kind {
-    notices.tell_learners(db, edit tx, id, changed, :kind_changed)
-  } else if not is_only_notes {
-    notices.tell_learners(db, edit tx, id, changed, :changed)
-  }
-
+  job_change.log(edit db, edit tx)
+  job_change.save(edit db, edit tx)
+  proof job_changes.keeps_rules(old db, db, job_change)
+  job_change.mail(db, edit tx)
   wanted
 }
 

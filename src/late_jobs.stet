@@ -1,30 +1,32 @@
 // A job whose day has passed holds its crew until a senior closes it, and they can no longer give
 // their places up. That delay mustn't cost any of them a place on the next job.
+import calls
 import time { Date }
 import /share/places { Place }
 import /share/verdicts { Verdict }
+import ./account { name_of }
+import ./calendar { written }
 import ./model/job { Job }
 import ./model/line { Standing }
 import ./model/progress { Turn }
 import ./standings
 import ./state { State }
 
-// A volunteer who is held by the late job of that day.
-pub data HeldUp { trainee_id: Text, day: Date }
-
-// Finds one who could be ahead of somebody in `proposed`, once their late job is closed.
-pub fn held_up(db: State, job: Job, proposed: [(Place, Text)], today: Date) -> HeldUp? {
+// Refuses if a volunteer could be ahead of somebody in `proposed`, once their late job is closed.
+pub fn check_not_held_up(db: State, job: Job, proposed: [(Place, Text)], today: Date) {
   for (late_id, late) in db.jobs.all_with_key(it => it.kind, job.kind_id).to_list() {
     if late.stage(today) is not :overdue { continue }
     for (place, trainee_id) in late.crew.members() {
       could_be_first = job.volunteers.has(trainee_id)
         and standings_once_closed(db, job, late_id, late, place, trainee_id)
           .any(standing => is_ahead_of_any(db, job, standing, proposed))
-      if could_be_first { return HeldUp { trainee_id, day: late.plan.day } }
+      if could_be_first {
+        fail calls.invalid(
+          "{name_of(db, trainee_id)} may be next, depending on how the job of {written(late.plan.day)} went. Record it, move it or call it off first."
+        )
+      }
     }
   }
-
-  none
 }
 
 // Where they'd stand if they missed their part, and if they completed it under each verdict. An

@@ -1,4 +1,5 @@
-// Keeps the table of trainees in step with the accounts.
+// Keeps the table of trainees in step with the accounts, and takes leavers off crews: off those on
+// later days as they leave, and off any other when its job is moved.
 import time { Date }
 import server/backend { ServerZone, Tx }
 import /share/places { Place }
@@ -44,7 +45,7 @@ fn free_places(edit db: State, edit tx: Tx, trainee_id: Str, today: Date) {
   }
 }
 
-// For a job that's been put off, since someone who left on its old day or later kept their place.
+// For a job that's been moved, since someone who left on its old day or later kept their place.
 pub fn release_leavers(edit db: State, edit tx: Tx, job_id: Str, job: Job) {
   proved require db.jobs.row(job_id) == job
   claim if succeeds { db.jobs.differs_only_at((old db).jobs, job_id) }

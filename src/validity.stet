@@ -57,7 +57,7 @@ pub fn has_own_number(db: State, id: Text) -> Bool {
 }
 
 // Nobody is on the crews of two open jobs of one kind. The index `held` checks this at each change.
-spec fn places_are_single(db: State) -> Bool {
+pub spec fn places_are_single(db: State) -> Bool {
   every id: Text {
     every other_id: Text { id == other_id or crews_are_apart(db, id, other_id) }
   }
