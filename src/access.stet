@@ -11,7 +11,7 @@ import ./model/kind { Kind }
 import ./model/line { Standing }
 import ./model/trainee { Trainee }
 import ./roles { Role }
-import ./standings { standing }
+import ./standings
 import ./state { Remark, State }
 
 // Someone who has been let in. Only this module can make one, so a query can't skip the check.
@@ -128,7 +128,7 @@ pub fn leaver_ids(db: State, _viewer: Viewer) -> List<Text> {
 
 // Where each of those in training stands at one kind of job.
 pub fn all_standings(db: State, looking: Viewer, kind_id: Str) -> List<Standing> {
-  trainee_ids(db, looking).filter_map(id => standing(db, id, kind_id))
+  trainee_ids(db, looking).filter_map(id => standings.at_kind(db, id, kind_id))
 }
 
 // A job's events or a trainee's, with their ids, newest first.

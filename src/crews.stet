@@ -57,8 +57,8 @@ export mutation confirm(
 
   filled = Job { ..copy saved, crew: standings.proposed_crew(db, saved) }
   prove every trainee_id: Text {
-    fairness.follows_their_jobs(db, filled, trainee_id)
-      == fairness.follows_their_jobs(db, saved, trainee_id)
+    fairness.has_no_later_turn(db, filled, trainee_id)
+      == fairness.has_no_later_turn(db, saved, trainee_id)
   }
 
   db.jobs.put(id, copy filled)

@@ -41,7 +41,7 @@ pub proof fn standing_agrees(db: State, job: Job, place: Place, id: Text) {
 }
 
 pub spec fn agrees(db: State, job: Job, place: Place, id: Text) -> Bool {
-  standing = standings.contender(db, job, id) else return candidate(db, job, place, id) is none
+  standing = standings.at_job(db, id, job) else return candidate(db, job, place, id) is none
   found = candidate(db, job, place, id)
     else return not (job.volunteers.has(id) and standing.is_eligible(place))
   standing.is_eligible(place)
@@ -54,7 +54,7 @@ data Candidate { trainee: Trainee, waiting_since: Date }
 
 // Whether each job of this kind on which they have a turn had started by the time that this one
 // does.
-pub fn follows_their_jobs(db: State, job: Job, id: Str) -> Bool {
+pub fn has_no_later_turn(db: State, job: Job, id: Str) -> Bool {
   turns = db.progress.get((id, job.kind_id))?.turns else []
   turns.all(turn => {
     job_id = turn.job_id else return true
@@ -68,7 +68,7 @@ pub fn follows_their_jobs(db: State, job: Job, id: Str) -> Bool {
 fn candidate(db: State, job: Job, place: Place, id: Str) -> Candidate? {
   trainee = try db.trainees.get(id)
   if not job.volunteers.has(id) or not trainee.is_active { return none }
-  if holds_place(db, id, job.kind_id) or not follows_their_jobs(db, job, id) { return none }
+  if holds_place(db, id, job.kind_id) or not has_no_later_turn(db, job, id) { return none }
 
   turns = db.progress.get((id, job.kind_id))?.turns else []
   passed = (is_passed(turns, :watch), is_passed(turns, :help), is_passed(turns, :lead))

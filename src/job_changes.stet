@@ -51,7 +51,7 @@ pub fn JobChange.check_crew(self, db: State, today: Date) {
 fn JobChange.check_no_later_turn(self, db: State, today: Date) {
   claim succeeds == every place: Place {
     if @wanted.crew.holder(place) is some(id) and @keeps(db, id) {
-      fairness.follows_their_jobs(db, @wanted, id)
+      fairness.has_no_later_turn(db, @wanted, id)
     }
   }
 

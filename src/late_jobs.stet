@@ -29,8 +29,8 @@ pub fn check_not_held_up(db: State, job: Job, proposed: [(Place, Text)], today: 
   }
 }
 
-// Where they'd stand if they missed their part, and if they completed it under each verdict. An
-// outcome is left out if they'd then have a turn on a job that starts after `job`.
+// Where they'd stand at `job` if they missed their part in the late one, and if they completed it
+// under each verdict.
 fn standings_once_closed(
   db: State,
   job: Job,
@@ -39,24 +39,17 @@ fn standings_once_closed(
   place: Place,
   trainee_id: Str,
 ) -> List<Standing> {
-  trainee = db.trainees.get(trainee_id) else panic("a crew's members have been trainees")
-  missed = standings.progress_of(db, trainee_id, late.kind_id)
-  completed = Verdict.all.map(
-    verdict => missed.with_turn(
-      Turn(place, late.plan.day, verdict, late.senior_id, job_id: late_id)
-    )
-  )
-  (completed + [some(missed)]).filter_map(outcome => {
-    progress = try outcome
-    if progress.turns.any(turn => standings.starts_before(db, job, turn)) { return none }
-    Standing(trainee_id, trainee, progress, holds_place: false)
+  turns = Verdict.all.map(verdict => {
+    some(Turn(place, late.plan.day, verdict, late.senior_id, job_id: late_id))
   })
+
+  (turns + [none]).filter_map(turn => standings.once_free(db, trainee_id, job, gaining: turn))
 }
 
 fn is_ahead_of_any(db: State, job: Job, standing: Standing, proposed: [(Place, Text)]) -> Bool {
   proposed.any(((place, id)) => {
     standing.is_eligible(place)
-      and standings.standing(db, id, job.kind_id) is some(other)
+      and standings.at_kind(db, id, job.kind_id) is some(other)
       and standing.rank() < other.rank()
   })
 }

@@ -48,6 +48,6 @@ pub fn waiting(db: State, kind_id: Str, standing: Standing, today: Date) -> Wait
     name: name_of(db, standing.trainee_id),
     days_waited: time.days_between(standing.since, today),
     turn_number: standings.progress_of(db, standing.trainee_id, kind_id).next_turn_number(),
-    has_place: not standing.is_free,
+    has_place: standing.holds_place,
   }
 }

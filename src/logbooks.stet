@@ -104,13 +104,13 @@ fn steps(db: State, trainee_id: Str, kind_id: Str, wait: Wait?) -> List<Step> {
 }
 
 fn wait_for(db: State, viewer: Viewer, trainee_id: Str, kind_id: Str, today: Date) -> Wait? {
-  standing = try standings.standing(db, trainee_id, kind_id)
+  standing = try standings.at_kind(db, trainee_id, kind_id)
   in_line = line.line_for(access.all_standings(db, viewer, kind_id), try standing.next_place)
   Wait {
     days: time.days_between(standing.since, today),
     position: in_line.find_where(it => it.trainee_id == trainee_id).map(index => index + 1),
     turn_number: standings.progress_of(db, trainee_id, kind_id).next_turn_number(),
-    has_place: standings.holds_place(db, trainee_id, kind_id),
+    has_place: standing.holds_place,
   }
 }
 

@@ -58,7 +58,7 @@ pub fn places_follow_steps(before: State, after: State) -> Bool {
 
 // Before start times counted, a crew could be confirmed out of order. It stays while its job's kind
 // and start do.
-pub fn places_follow_earlier_jobs(before: State, after: State) -> Bool {
+pub fn crews_have_no_later_turn(before: State, after: State) -> Bool {
   after.jobs.all_changes(before.jobs, (_, old_job, new_job) => {
     job = new_job else return true
     Place.all.all(place => {
@@ -66,7 +66,7 @@ pub fn places_follow_earlier_jobs(before: State, after: State) -> Bool {
       is_as_it_was = old_job is some(was)
         and was.crew.holder(place) == holder
         and (was.kind_id, was.plan.day, was.plan.time) == (job.kind_id, job.plan.day, job.plan.time)
-      is_as_it_was or fairness.follows_their_jobs(before, job, holder)
+      is_as_it_was or fairness.has_no_later_turn(before, job, holder)
     })
   })
 }

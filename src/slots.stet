@@ -6,7 +6,7 @@ import ./access { Viewer }
 import ./account { name_of }
 import ./lines { Waiting }
 import ./model/job { Job }
-import ./model/line { Standing }
+import ./model/line { Bar, Standing }
 import ./standings
 import ./state { State }
 
@@ -16,7 +16,8 @@ pub type SeatStatus = proposed | confirmed | completed | needs_another | not_com
 // `has_clash` says that they're also on the crew of another job that day.
 pub data Seat { trainee_id: Text, name: Text, status: SeatStatus, has_clash: Bool = false }
 
-pub data InLine { waiting: Waiting, answer: Answer, has_other_job: Bool, has_later_turn: Bool }
+// Nothing bars someone who is already on this job's crew.
+pub data InLine { waiting: Waiting, answer: Answer, bar: Bar? }
 
 // Once the job's day has passed, nobody is proposed and the line is empty.
 pub data Slot { key place: Place, seat: Seat?, line: List<InLine> }
@@ -24,8 +25,7 @@ pub data Slot { key place: Place, seat: Seat?, line: List<InLine> }
 // `behind` counts the eligible volunteers who have waited longer, which may be none.
 pub type Outlook =
   | finished
-  | has_later_turn
-  | has_other_job
+  | passed_over(Bar)
   | confirmed(Place)
   | taken(Place)
   | behind(Place, Int)
@@ -46,7 +46,7 @@ pub fn upcoming(db: State, viewer: Viewer, job_id: Str, job: Job, today: Date) -
     if id != job_id and other.plan.day == job.plan.day { other } else { none }
   })
 
-  everyone = access.all_standings(db, viewer, job.kind_id)
+  everyone = access.trainee_ids(db, viewer).filter_map(id => standings.at_job(db, id, job))
   proposed = standings.proposed_crew(db, job)
   Place.all.map(place => {
     status: SeatStatus = if job.crew.holder(place) is none { :proposed } else { :confirmed }
@@ -86,8 +86,7 @@ fn in_line(db: State, job: Job, standing: Standing, today: Date) -> InLine {
   InLine {
     waiting: lines.waiting(db, job.kind_id, standing, today),
     answer: answer_of(job, id),
-    has_other_job: not standing.is_free and job.crew.place_of(id) is none,
-    has_later_turn: job.crew.place_of(id) is none and standings.has_later_turn(db, job, id),
+    bar: if job.crew.place_of(id) is none { standing.bar() } else { none },
   }
 }
 
@@ -98,20 +97,15 @@ fn answer_of(job: Job, trainee_id: Str) -> Answer {
 
 // A senior is told of everyone who is held back, and a trainee only of themselves.
 pub fn held_back(db: State, viewer: Viewer, job: Job) -> List<HeldBack> {
-  contenders = standings.contenders(db, job)
-  contenders.filter_map(held => {
+  volunteers = standings.of_volunteers(db, job)
+  volunteers.filter_map(held => {
     (id, place) = (held.trainee_id, try held.next_place)
     if not viewer.is_senior and viewer.id != id { return none }
     (later_id, later) = try access.held_job(db, id, job.kind_id)
     if later.plan.day <= job.plan.day or job.crew.holder(place) is not none { return none }
 
-    freed = Standing(
-      id,
-      access.trainee(db, id),
-      standings.progress_of(db, id, job.kind_id),
-      holds_place: false,
-    )
-    if not freed.is_eligible(place) or count_ahead(contenders, freed, place) > 0 { return none }
+    freed = try standings.once_free(db, id, job)
+    if not freed.is_eligible(place) or count_ahead(volunteers, freed, place) > 0 { return none }
     HeldBack { trainee_id: id, name: name_of(db, id), place, later_id, later_day: later.plan.day }
   })
 }
@@ -119,20 +113,19 @@ pub fn held_back(db: State, viewer: Viewer, job: Job) -> List<HeldBack> {
 // Returns none for a senior.
 pub fn my_part(db: State, viewer: Viewer, job: Job) -> MyPart? {
   if viewer.is_senior { return none }
-  mine = try standings.standing(db, viewer.id, job.kind_id)
+  mine = try standings.at_job(db, viewer.id, job)
   MyPart { answer: answer_of(job, viewer.id), outlook: outlook(db, job, mine) }
 }
 
 fn outlook(db: State, job: Job, mine: Standing) -> Outlook {
   place = mine.next_place else return :finished
   if job.crew.holder(place) == mine.trainee_id { return :confirmed(place) }
-  if standings.has_later_turn(db, job, mine.trainee_id) { return :has_later_turn }
-  if not mine.is_free { return :has_other_job }
+  if mine.bar() is some(bar) { return :passed_over(bar) }
   if job.crew.holder(place) is not none { return :taken(place) }
 
-  :behind(place, count_ahead(standings.contenders(db, job), mine, place))
+  :behind(place, count_ahead(standings.of_volunteers(db, job), mine, place))
 }
 
-fn count_ahead(contenders: [Standing], of: Standing, place: Place) -> Int {
-  contenders.count(other => other.is_eligible(place) and other.rank() < of.rank())
+fn count_ahead(volunteers: [Standing], of: Standing, place: Place) -> Int {
+  volunteers.count(other => other.is_eligible(place) and other.rank() < of.rank())
 }

@@ -28,22 +28,42 @@ pub spec fn is_on_no_open_job(db: State, trainee_id: Text, kind_id: Text) -> Boo
   }
 }
 
-// Returns none for someone who has never been a trainee.
-pub fn standing(db: State, trainee_id: Str, kind_id: Str) -> Standing? {
+// Where they stand at a kind of job. Returns none for someone who has never been a trainee.
+pub fn at_kind(db: State, trainee_id: Str, kind_id: Str) -> Standing? {
   trainee = try db.trainees.get(trainee_id)
   progress = progress_of(db, trainee_id, kind_id)
   Standing(trainee_id, trainee, progress, holds_place(db, trainee_id, kind_id))
 }
 
-// Whether this job starts before another of its kind on which they have a turn.
-pub fn has_later_turn(db: State, job: Job, trainee_id: Str) -> Bool {
-  claim result != fairness.follows_their_jobs(db, job, trainee_id)
+// Where they stand at one job, for which a later turn bars them too.
+pub fn at_job(db: State, trainee_id: Str, job: Job) -> Standing? {
+  progress = progress_of(db, trainee_id, job.kind_id)
+  supposing(db, trainee_id, job, progress, holds_place(db, trainee_id, job.kind_id))
+}
 
-  progress_of(db, trainee_id, job.kind_id).turns.any(turn => starts_before(db, job, turn))
+// Where they'd stand at a job once the place that they hold on another came free, perhaps with a
+// turn from it. Returns none if their logbook couldn't take that turn.
+pub fn once_free(db: State, trainee_id: Str, job: Job, gaining: Turn? = none) -> Standing? {
+  so_far = progress_of(db, trainee_id, job.kind_id)
+  progress = if gaining is some(turn) { try so_far.with_turn(turn) } else { so_far }
+  supposing(db, trainee_id, job, progress, has_place: false)
+}
+
+fn supposing(db: State, id: Str, job: Job, progress: Progress, has_place: Bool) -> Standing? {
+  is_too_early = progress.turns.any(turn => is_later_turn(db, job, turn))
+  Standing(id, try db.trainees.get(id), progress, has_place, has_later_turn: is_too_early)
+}
+
+// Nobody has a place on a job that starts before another of its kind on which they have a turn.
+// Every name with `later_turn` in it is about that one rule.
+pub fn has_later_turn(db: State, job: Job, trainee_id: Str) -> Bool {
+  claim result != fairness.has_no_later_turn(db, job, trainee_id)
+
+  progress_of(db, trainee_id, job.kind_id).turns.any(turn => is_later_turn(db, job, turn))
 }
 
 // A turn has its job's day. One that was entered by hand has no job, and so no time.
-pub fn starts_before(db: State, job: Job, turn: Turn) -> Bool {
+fn is_later_turn(db: State, job: Job, turn: Turn) -> Bool {
   other_id = turn.job_id else return false
   job.plan.day < turn.day
     or (job.plan.day == turn.day
@@ -51,13 +71,8 @@ pub fn starts_before(db: State, job: Job, turn: Turn) -> Bool {
       and job.plan.time < other.plan.time)
 }
 
-// The job's volunteers, apart from any who have a turn on a later job.
-pub fn contenders(db: State, job: Job) -> List<Standing> {
-  job.volunteers.filter_map(id => contender(db, job, id))
-}
-
-pub fn contender(db: State, job: Job, trainee_id: Str) -> Standing? {
-  if has_later_turn(db, job, trainee_id) { none } else { standing(db, trainee_id, job.kind_id) }
+pub fn of_volunteers(db: State, job: Job) -> List<Standing> {
+  job.volunteers.filter_map(id => at_job(db, id, job))
 }
 
 // The job's crew, with each empty place given to the volunteer who is first in line for it.
@@ -79,7 +94,7 @@ pub fn proposed_crew(db: State, job: Job) -> Crew {
   claim every place: Place {
     if job.crew.holder(place) is none and result.holder(place) is some(id) {
       progress_of(db, id, job.kind_id).next_place() == place
-        and fairness.follows_their_jobs(db, job, id)
+        and fairness.has_no_later_turn(db, job, id)
     }
   }
 
@@ -101,8 +116,8 @@ fn next_for(db: State, job: Job, place: Place) -> Text? {
   }
 
   prove every id in job.volunteers {
-    if contender(db, job, id) is some(theirs) { contenders(db, job).has(theirs) }
+    if at_job(db, id, job) is some(theirs) { of_volunteers(db, job).has(theirs) }
   }
 
-  line.first_in_line(contenders(db, job), place)?.trainee_id
+  line.first_in_line(of_volunteers(db, job), place)?.trainee_id
 }

@@ -148,7 +148,7 @@ pub State is saved_state.Stored {
       tx.keeps_rule("nobody helps or leads until they're passed at the step before", in_order)
     proved require kept_order
 
-    in_time = rules.places_follow_earlier_jobs(before, after)
+    in_time = rules.crews_have_no_later_turn(before, after)
     kept_time = tx.keeps_rule(
       "nobody gets a place, or keeps it through a change, before a job on which they have a turn",
       in_time,

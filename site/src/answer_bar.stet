@@ -59,16 +59,18 @@ pub view AnswerBar(card: JobCard, mine: MyPart) {
 
 const too_early = "this job starts before another of this kind on which you have a turn"
 
+// Someone who has left training has no answer to give, so any other bar is another place.
 fn outlook_text(mine: MyPart) -> Text {
   match (mine.outlook, mine.answer) {
     (:finished, _) => "You've led this kind of job, so its places are for others now."
     (:confirmed(place), _) => "You're confirmed to {place.name}."
     (_, :cannot_come) => "You can't come to this one. You keep your place in line."
-    (:has_later_turn, :can_come) => "Your name is down, but you're passed over, since {too_early}."
-    (:has_later_turn, _) => "You'd be passed over, since {too_early}."
-    (:has_other_job, :can_come) =>
+    (:passed_over(:later_turn), :can_come) =>
+      "Your name is down, but you're passed over, since {too_early}."
+    (:passed_over(:later_turn), _) => "You'd be passed over, since {too_early}."
+    (:passed_over(_), :can_come) =>
       "Your name is down, in case your other job of this kind falls through or is recorded first."
-    (:has_other_job, _) => "You have a place on another job of this kind, so others come first."
+    (:passed_over(_), _) => "You have a place on another job of this kind, so others come first."
     (:taken(place), :can_come) =>
       "You're standing by, in case the place to {place.name} comes free."
     (:taken(place), _) => "The place to {place.name} is taken, but you can stand by for it."

@@ -61,7 +61,7 @@ fn unheard_ahead(slot: Slot) -> List<Text> {
   if seat.status is not :proposed { return [] }
   position = slot.line.find_where(it => it.waiting.trainee_id == seat.trainee_id) else return []
   slot.line[..position]
-    .filter(it => it.answer is :not_given and not it.has_other_job and not it.has_later_turn)
+    .filter(it => it.answer is :not_given and it.bar is none)
     .map(it => it.waiting.name)
 }
 

@@ -2,7 +2,8 @@
 import avatar { Avatar }
 import /share/places { Place }
 import /share/verdicts { Verdict }
-import ../../src/slots { InLine, Seat, SeatStatus, Slot }
+import ../../src/model/line { Bar }
+import ../../src/slots { Answer, Seat, SeatStatus, Slot }
 import ./place_parts { PlaceLabel, RepeatBadge, wait_text }
 
 // For a card in the list of jobs.
@@ -64,15 +65,11 @@ view LineView(slot: Slot) {
   } else {
     <ol class="line" aria-label="The line to {slot.place.name}">
       for entry in slot.line key entry.waiting.trainee_id {
-        <li
-          class.passed={
-            entry.answer is not :can_come or entry.has_other_job or entry.has_later_turn
-          }
-        >
+        <li class.passed={entry.answer is not :can_come or entry.bar is not none}>
           <div>
             <span>{entry.waiting.name}</span>
             <RepeatBadge turn_number={entry.waiting.turn_number}/>
-            <small>{answer_text(entry)}</small>
+            <small>{answer_text(entry.bar, entry.answer)}</small>
           </div>
           <span class="number">{wait_text(entry.waiting.days_waited)}</span>
         </li>
@@ -81,19 +78,12 @@ view LineView(slot: Slot) {
   }
 }
 
-fn answer_text(entry: InLine) -> Str {
-  if entry.has_later_turn {
-    return if entry.answer is :can_come {
-      "Name is down, but has a turn on a later job"
-    } else {
-      "Has a turn on a later job"
-    }
-  }
-
-  if entry.has_other_job { return "Has a place on another job" }
-  match entry.answer {
-    :can_come => "Can come"
-    :cannot_come => "Can't come"
-    :not_given => "Hasn't answered"
-  }
+// Someone who has left training is in no line, so any other bar is another place.
+table answer_text(bar: Bar?, answer: Answer) -> Str {
+  some(:later_turn) | :can_come    => "Name is down, but has a turn on a later job"
+  some(:later_turn) | _            => "Has a turn on a later job"
+  some(_)           | _            => "Has a place on another job"
+  none              | :can_come    => "Can come"
+  none              | :cannot_come => "Can't come"
+  none              | :not_given   => "Hasn't answered"
 }

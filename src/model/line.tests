@@ -24,17 +24,19 @@ test "a tie goes to whoever started first, and then to whoever was let in first"
   expect line_for([ann, bo, cy], :help).map(it => it.trainee_id) == ["cy", "bo", "ann"]
 }
 
-test "someone who has left, or already holds a place, is passed over" {
+test "someone who has left, holds a place or has a later turn is passed over" {
   early = Trainee { started: day("2020-01-01"), number: 0 }
   gone = Standing("gone", Trainee { ..early, is_active: false }, Progress {}, false)
   booked = Standing("booked", early, Progress {}, true)
-  expect first_id([gone, booked, standing("cy", "9999-12-31", 5)], :watch) == "cy"
+  ahead = Standing("ahead", early, Progress {}, each(false, true), has_later_turn: true)
+  expect first_id([gone, booked, ahead, standing("cy", "9999-12-31", 5)], :watch) == "cy"
+  expect (gone.bar(), booked.bar(), ahead.bar()) == (:left_training, :other_place, :later_turn)
 }
 
 test "the line that's shown begins with whoever would be chosen" (
   all: List<Standing>,
   place: Place,
 ) {
-  free = all.filter(it => it.is_free)
+  free = all.filter(it => it.bar() is none)
   expect line_for(free, place).first() == first_in_line(all, place)
 }
