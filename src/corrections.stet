@@ -9,10 +9,11 @@ import ./access
 import ./calendar { written }
 import ./history
 import ./logbooks { LoggedTurn }
+import ./mail/tell
 import ./model/event { Happening, TurnRef }
 import ./model/progress { Progress, Turn }
 import ./model/trainee { Trainee }
-import ./notices
+import ./notices { Judgment }
 import ./standings
 import ./state { State }
 import ./ways_out { way_out }
@@ -161,7 +162,8 @@ export mutation change_verdict(
   }
 
   if turn.job_id is some(job_id) { history.add(edit db, edit tx, job_id, changed) }
-  notices.tell_verdict(db, edit tx, step.trainee_id, step.kind_id, step.place, ruling.verdict())
+  judgment = Judgment { kind_id: step.kind_id, place: step.place, verdict: ruling.verdict() }
+  tell.judged_trainee(db, edit tx, step.trainee_id, judgment)
 }
 
 export mutation set_start(

@@ -8,8 +8,8 @@ import ./fairness
 import ./history
 import ./jobs { Posting }
 import ./late_jobs
+import ./mail/tell
 import ./model/job { Job }
-import ./notices
 import ./standings
 import ./state { State }
 import ./validity
@@ -65,7 +65,7 @@ export mutation confirm(
   proof validity.filling_keeps_places_single(old db, db, id, saved, filled)
   for (place, trainee_id) in lineup.proposed {
     history.add(edit db, edit tx, id, :confirmed(place, trainee_id))
-    notices.tell(db, edit tx, trainee_id, id, :confirmed(place))
+    tell.trainee(db, edit tx, trainee_id, id, :confirmed(place))
   }
 }
 
@@ -90,5 +90,5 @@ pub fn take_off_crew(edit db: State, edit tx: Tx, job_id: Str, trainee_id: Str) 
   place = saved.crew.place_of(trainee_id) else return
   db.jobs.put(job_id, saved.with_declined(trainee_id))
   history.add(edit db, edit tx, job_id, :released(place, trainee_id))
-  notices.tell(db, edit tx, trainee_id, job_id, :released)
+  tell.trainee(db, edit tx, trainee_id, job_id, :released)
 }

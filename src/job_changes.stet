@@ -8,8 +8,8 @@ import ./account { name_of }
 import ./fairness
 import ./history
 import ./late_jobs
+import ./mail/tell
 import ./model/job { Crew, Job, Plan }
-import ./notices
 import ./roster { has_left }
 import ./standings
 import ./state { State }
@@ -127,9 +127,9 @@ pub fn JobChange.save(self, edit db: State, edit tx: Tx) {
 // New notes alone aren't worth a mail.
 pub fn JobChange.mail(self, db: State, edit tx: Tx) {
   if @is_new_kind() {
-    notices.tell_learners(db, edit tx, @id, @wanted, :kind_changed)
+    tell.learners(db, edit tx, @id, @wanted, :kind_changed)
   } else if @is_new_start() or @wanted.plan.site != @saved.plan.site {
-    notices.tell_learners(db, edit tx, @id, @wanted, :changed)
+    tell.learners(db, edit tx, @id, @wanted, :changed)
   }
 }
 

@@ -6,9 +6,9 @@ import ./access
 import ./calendar
 import ./history
 import ./job_changes { JobChange }
+import ./mail/tell
 import ./model/job { Job, Plan, Site }
 import ./model/kind { Notes }
-import ./notices
 import ./state { State }
 
 pub data JobDetails { kind_id: Text, day: Date, time: TimeOfDay, site: Site, notes: Notes = "" }
@@ -45,7 +45,7 @@ export mutation post(
   job = Job { kind_id: details.kind_id, senior_id: staff.id, plan: details.plan() }
   db.jobs.insert(id, job)
   history.add(edit db, edit tx, id, :posted)
-  notices.tell_learners(db, edit tx, id, job, :posted)
+  tell.learners(db, edit tx, id, job, :posted)
   id
 }
 
@@ -90,7 +90,7 @@ export mutation call_off(_: Staff, edit db: State, edit tx: Tx, seen: Seen<Posti
   seen.check_unchanged(Posting(id, saved))
   db.jobs.put(id, Job { ..saved, status: :called_off })
   history.add(edit db, edit tx, id, :called_off)
-  for trainee_id in saved.volunteers { notices.tell(db, edit tx, trainee_id, id, :called_off) }
+  for trainee_id in saved.volunteers { tell.trainee(db, edit tx, trainee_id, id, :called_off) }
 }
 
 fn check_kind(db: State, kind_id: Str) {

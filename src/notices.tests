@@ -1,6 +1,7 @@
 import calls { Seen }
 import server/scenarios { anonymous, checkpoint, set_peer, wait }
 import ./account { signed_in }
+import ./calendar { written }
 import ./field { Team, set_up, set_up_team, set_up_watchers }
 import ./mailbag { Mailbag, mail_after_outage, mail_from }
 import ./main { data_before_verdicts, play, play_on }
@@ -426,4 +427,25 @@ test "a notice that was queued with its text already written keeps its news" {
 
   expect json.decode_saved<Notice>(saved)
     == Notice { person_id: "bo", job_id: "1", news, sender: "Someone" }
+}
+
+test "a notice is saved as it always was, whether it's about a job or a verdict" {
+  (topic, fields): (Topic, Str) = each(
+    (:job("1", :posted), `"job_id":"1","news":"posted"`),
+    (:job("1", :changed), `"job_id":"1","news":"changed"`),
+    (:job("1", :kind_changed), `"job_id":"1","news":"kind_changed"`),
+    (:job("1", :called_off), `"job_id":"1","news":"called_off"`),
+    (:job("1", :confirmed(:help)), `"job_id":"1","news":{"confirmed":"help"}`),
+    (:job("1", :released), `"job_id":"1","news":"released"`),
+    (:job("1", :place_given_up(:help)), `"job_id":"1","news":{"place_given_up":"help"}`),
+    (:job("1", :place_left(:lead, "Ann")), `"job_id":"1","news":{"place_left":["lead","Ann"]}`),
+    (
+      :verdict(Judgment { kind_id: "pig", place: :watch, verdict: :passed }),
+      `"news":{"judged":["pig","watch","passed"]}`,
+    ),
+  )
+
+  saved = `{"stet_version":2,"person_id":"bo",` + fields + `,"sender":"Sam"}`
+  expect json.encode(Notice("bo", topic, "Sam")) == saved
+  expect json.decode_saved<Notice>(saved).topic() == topic
 }

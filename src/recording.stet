@@ -10,11 +10,12 @@ import ./account { name_of }
 import ./calendar
 import ./crews { Lineup }
 import ./history
+import ./mail/tell
 import ./model/event { Happening }
 import ./model/job { Crew, Job }
 import ./model/kind { Notes }
 import ./model/progress { Turn }
-import ./notices
+import ./notices { Judgment }
 import ./standings
 import ./state { Remark, State }
 import ./validity
@@ -86,7 +87,8 @@ fn tell_unpassed(db: State, edit tx: Tx, job: Job, report: Report) {
     (Place.lead, report.lead),
   ] {
     if part.outcome == :needs_another and job.crew.holder(place) is some(trainee_id) {
-      notices.tell_verdict(db, edit tx, trainee_id, job.kind_id, place, :needs_another)
+      judgment = Judgment { kind_id: job.kind_id, place, verdict: :needs_another }
+      tell.judged_trainee(db, edit tx, trainee_id, judgment)
     }
   }
 }

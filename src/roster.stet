@@ -7,9 +7,9 @@ import ./account { name_of }
 import ./calendar
 import ./crews
 import ./history
+import ./mail/tell
 import ./model/job { Job }
 import ./model/trainee { Trainee }
-import ./notices
 import ./roles { Role }
 import ./rules
 import ./state { State }
@@ -82,7 +82,7 @@ pub fn has_left(db: State, id: Str) -> Bool { db.trainees.get(id)?.is_active == 
 // Whoever took them out of training may not know of the job, so its poster is told.
 fn tell_of_leaver(db: State, edit tx: Tx, job_id: Str, job: Job, trainee_id: Str) {
   place = job.crew.place_of(trainee_id) else return
-  notices.tell_seniors(db, edit tx, job_id, job, :place_left(place, name_of(db, trainee_id)))
+  tell.seniors(db, edit tx, job_id, job, :place_left(place, name_of(db, trainee_id)))
 }
 
 // The crew's leavers are off the job, and nobody else is.

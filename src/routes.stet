@@ -11,7 +11,7 @@ import ./jobs
 import ./kinds
 import ./lines
 import ./logbooks
-import ./notices
+import ./mail/sending
 import ./overview
 import ./people
 import ./recording
@@ -43,7 +43,7 @@ pub fn add(edit router: backend.Router) {
   backend.add_sign_out(edit router, database)
   router.background(() => account_mail.send_codes(database))
   router.background(() => account_mail.send_links(database))
-  router.background(() => notices.send_all())
+  router.background(() => sending.send_all())
 }
 
 // Says who sent each request.
