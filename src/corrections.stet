@@ -14,6 +14,7 @@ import ./model/event { Happening, TurnRef }
 import ./model/progress { Progress, Turn }
 import ./model/trainee { Trainee }
 import ./notices { Judgment }
+import ./remarks
 import ./standings
 import ./state { State }
 import ./ways_out { way_out }
@@ -81,18 +82,8 @@ export mutation enter_turn(
   )
 
   db.progress.put((step.trainee_id, step.kind_id), advanced)
-  entered = refer_to(db, step, day)
-  match ruling {
-    :passed =>
-      history.add(edit db, edit tx, step.trainee_id, :turn_entered(entered.kind, step.place, day))
-    :needs_another(reason) => history.add_with_reason(
-      edit db,
-      edit tx,
-      step.trainee_id,
-      :entered_needing_another(entered),
-      reason,
-    )
-  }
+  entered = event.entering(refer_to(db, step, day), ruling.verdict())
+  log_ruling(edit db, edit tx, step.trainee_id, entered, ruling)
 }
 
 // Takes back a turn that was recorded by mistake, which gives the trainee their old wait again.
@@ -155,12 +146,7 @@ export mutation change_verdict(
   judged = progress.with_verdict(ruling.verdict(), tx.user_id) else never
   db.progress.put((step.trainee_id, step.kind_id), judged)
   changed: Happening = :verdict_changed(refer_to(db, step, turn.day), ruling.verdict())
-  match ruling {
-    :passed => history.add(edit db, edit tx, step.trainee_id, changed)
-    :needs_another(reason) =>
-      history.add_with_reason(edit db, edit tx, step.trainee_id, changed, reason)
-  }
-
+  log_ruling(edit db, edit tx, step.trainee_id, changed, ruling)
   if turn.job_id is some(job_id) { history.add(edit db, edit tx, job_id, changed) }
   judgment = Judgment { kind_id: step.kind_id, place: step.place, verdict: ruling.verdict() }
   tell.judged_trainee(db, edit tx, step.trainee_id, judgment)
@@ -218,6 +204,12 @@ fn progress_to_correct(
   )
 
   standings.progress_of(db, step.trainee_id, step.kind_id)
+}
+
+// Everyone can read the line, and only the trainee and the seniors its reason.
+fn log_ruling(edit db: State, edit tx: Tx, trainee_id: Str, line: Happening, ruling: Ruling) {
+  line_id = history.add(edit db, edit tx, trainee_id, line)
+  if ruling is :needs_another(reason) { remarks.add(edit db, tx, trainee_id, line_id, reason) }
 }
 
 fn last_turn(progress: Progress, place: Place, if_not_last: Str) -> Turn {

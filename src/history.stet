@@ -1,32 +1,18 @@
 // Who did what, and when. Everyone can read it, so that nobody has to take a crew on trust.
 import server/backend { Tx }
-import server/private_rows { Private }
 import ./access { Viewer }
 import ./calendar { written }
 import ./model/event { Event, Happening, TurnRef }
-import ./model/kind { Notes }
 import ./names { in_history }
-import ./state { Remark, State }
+import ./state { State }
 
 pub data Entry { key id: Text, at: Moment, text: Text }
 
-// `subject_id` is a job's id or a trainee's.
-pub fn add(edit db: State, edit tx: Tx, subject_id: Str, what: Happening) {
-  db.history.insert((subject_id, tx.new_id()), Event { at: tx.now, by_id: tx.user_id, what })
-}
-
-// Everyone can read the line, and only the trainee and the seniors its reason.
-pub fn add_with_reason(
-  edit db: State,
-  edit tx: Tx,
-  trainee_id: Str,
-  what: Happening,
-  reason: Notes,
-) {
+// `subject_id` is a job's id or a trainee's. Returns the new line's id.
+pub fn add(edit db: State, edit tx: Tx, subject_id: Str, what: Happening) -> ignorable Text {
   id = tx.new_id()
-  db.history.insert((trainee_id, id), Event { at: tx.now, by_id: tx.user_id, what })
-  remark = Remark { text: reason, senior_id: tx.user_id }
-  db.remarks.insert((trainee_id, id), Private(trainee_id, remark))
+  db.history.insert((subject_id, id), Event { at: tx.now, by_id: tx.user_id, what })
+  id
 }
 
 // The newest comes first.

@@ -8,6 +8,7 @@ import ./account { name_of }
 import ./calendar
 import ./history { Entry }
 import ./model/line
+import ./remarks { LoggedRemark }
 import ./standings
 import ./state { State }
 
@@ -26,18 +27,12 @@ pub data Wait { days: Int, position: Int?, turn_number: Int, has_place: Bool }
 pub type StepState = passed | next(Wait) | later
 pub data Step { key place: Place, state: StepState }
 
-// A remark or a reason. `place` and `day` are those of the turn or the part that it's about.
-pub data LoggedRemark { key id: Text, place: Place, day: Date, senior: Text, text: Text }
-
-// A reason that wasn't given in a job's record. It outlasts its turn, and so even its kind of job.
-pub data LoggedReason { kind_id: Text, kind: Text, remark: LoggedRemark }
-
 pub data KindRecord {
   key kind_id: Text,
   kind: Text,
   steps: List<Step>,
   turns: List<LoggedTurn>,
-  remarks: List<LoggedRemark>,
+  remarks: List<LoggedRemark>,  // in the order of their turns' days
 }
 
 pub data Logbook {
@@ -47,7 +42,7 @@ pub data Logbook {
   started: Date,
   is_active: Bool,
   kinds: List<KindRecord>,
-  reasons: List<LoggedReason>,
+  remarks_at_removed_kinds: List<LoggedRemark>,
   history: List<Entry>,
 }
 
@@ -58,6 +53,7 @@ export query mine(user: User, db: State, now: Now, zone: ServerZone) -> Logbook 
 export query one(user: User, db: State, now: Now, zone: ServerZone, id: Text) -> Logbook {
   (viewer, today) = (access.viewer(user), calendar.today(zone, now))
   trainee = access.trainee(db, id)
+  all_remarks = remarks.about(db, viewer, id)
   Logbook {
     trainee_id: id,
     may_correct: viewer.may_correct(id),
@@ -69,9 +65,9 @@ export query one(user: User, db: State, now: Now, zone: ServerZone, id: Text) ->
       kind: kind.name,
       steps: steps(db, id, kind_id, wait_for(db, viewer, id, kind_id, today)),
       turns: turns(db, id, kind_id),
-      remarks: remarks(db, viewer, id, kind_id),
+      remarks: all_remarks.filter(it => it.kind_id == kind_id).sorted_by(it => it.day),
     }),
-    reasons: reasons(db, viewer, id),
+    remarks_at_removed_kinds: all_remarks.filter(it => not db.kinds.has(it.kind_id)),
     history: history.entries(db, viewer, id),
   }
 }
@@ -112,40 +108,4 @@ fn wait_for(db: State, viewer: Viewer, trainee_id: Str, kind_id: Str, today: Dat
     turn_number: standings.progress_of(db, trainee_id, kind_id).next_turn_number(),
     has_place: standing.holds_place,
   }
-}
-
-fn remarks(db: State, viewer: Viewer, trainee_id: Str, kind_id: Str) -> List<LoggedRemark> {
-  // The remarks are fetched by `map`, which the proof in privacy.stet can follow.
-  db.jobs
-    .all_with_key(it => it.kind, kind_id)
-    .to_list()
-    .map(((job_id, job)) => {
-      remark = try access.remark(db, viewer, trainee_id, job_id)
-      some(LoggedRemark {
-        id: job_id,
-        place: try job.crew.place_of(trainee_id),
-        day: job.plan.day,
-        senior: name_of(db, remark.senior_id),
-        text: remark.text,
-      })
-    })
-    .filter_map(remark => remark)
-}
-
-// The oldest comes first.
-fn reasons(db: State, viewer: Viewer, trainee_id: Str) -> List<LoggedReason> {
-  access.events(db, viewer, trainee_id)
-    .reversed()
-    .map(((id, event)) => {
-      turn = match event.what {
-        :entered_needing_another(about) | :verdict_changed(about, _) => about
-        else => return none
-      }
-
-      reason = try access.remark(db, viewer, trainee_id, id)
-      senior = name_of(db, reason.senior_id)
-      remark = LoggedRemark { id, place: turn.place, day: turn.day, senior, text: reason.text }
-      some(LoggedReason { kind_id: turn.kind_id, kind: turn.kind, remark })
-    })
-    .filter_map(reason => reason)
 }

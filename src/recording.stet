@@ -2,7 +2,6 @@
 import calls { Seen }
 import time { Date }
 import server/backend { ServerZone, Staff, Tx }
-import server/private_rows { Private }
 import /share/places { Place }
 import /share/verdicts { Verdict }
 import ./access
@@ -16,6 +15,7 @@ import ./model/job { Crew, Job }
 import ./model/kind { Notes }
 import ./model/progress { Turn }
 import ./notices { Judgment }
+import ./remarks
 import ./standings
 import ./state { Remark, State }
 import ./validity
@@ -148,10 +148,7 @@ fn record_part(edit db: State, edit tx: Tx, job_id: Str, job: Job, place: Place,
     db.progress.put((trainee_id, job.kind_id), advanced)
   }
 
-  if not part.remark.is_blank() {
-    remark = Remark { text: part.remark, senior_id: tx.user_id }
-    db.remarks.insert((trainee_id, job_id), Private(trainee_id, remark))
-  }
+  if not part.remark.is_blank() { remarks.add(edit db, tx, trainee_id, job_id, part.remark) }
 
   line: Happening = match outcome {
     :needs_another => :recorded_needing_another(place, trainee_id)

@@ -3,9 +3,8 @@ import avatar { Avatar }
 import icons { Icon }
 import locale
 import ../../src/corrections { StepId }
-import ../../src/logbooks {
-  KindRecord, Logbook, LoggedReason, LoggedRemark, LoggedTurn, Step, Wait,
-}
+import ../../src/logbooks { KindRecord, Logbook, LoggedTurn, Step, Wait }
+import ../../src/remarks { LoggedRemark }
 import ./correction_forms { EnterTurnButton, StartButton, StrikeTurnButton, VerdictButton }
 import ./history_list { HistoryList }
 import ./layout { Shell }
@@ -56,18 +55,12 @@ view LogbookView(book: Logbook) {
   </dl>
   if book.kinds.is_empty() { <p class="empty">"There are no kinds of job yet."</p> }
   for record in book.kinds {
-    <KindView
-      record={record}
-      reasons={book.reasons}
-      trainee_id={book.trainee_id}
-      may_correct={book.may_correct}
-    />
+    <KindView record={record} trainee_id={book.trainee_id} may_correct={book.may_correct}/>
   }
-  for reason in book.reasons key reason.remark.id {
-    if book.kinds.any(record => record.kind_id == reason.kind_id) { continue }
+  for remark in book.remarks_at_removed_kinds {
     <article class="stack">
-      <h2>"{reason.kind} (removed)"</h2>
-      <RemarkView remark={reason.remark}/>
+      <h2>"{remark.kind} (removed)"</h2>
+      <RemarkView remark={remark}/>
     </article>
   }
   if not book.history.is_empty() {
@@ -75,14 +68,7 @@ view LogbookView(book: Logbook) {
   }
 }
 
-view KindView(
-  record: KindRecord,
-  reasons: List<LoggedReason>,
-  trainee_id: Text,
-  may_correct: Bool,
-) {
-  live own_reasons = reasons.filter(it => it.kind_id == record.kind_id).map(it => it.remark)
-  live remarks = (record.remarks + @own_reasons).sorted_by(remark => remark.day)
+view KindView(record: KindRecord, trainee_id: Text, may_correct: Bool) {
   live has_place = record.steps.any(step => step.state is :next(wait) and wait.has_place)
 
   <article class="stack">
@@ -101,7 +87,7 @@ view KindView(
         </StepView>
       }
     </div>
-    for remark in @remarks { <RemarkView remark={remark}/> }
+    for remark in record.remarks { <RemarkView remark={remark}/> }
   </article>
 }
 

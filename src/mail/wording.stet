@@ -73,5 +73,8 @@ pub fn about_verdict(judgment: Judgment, sender: Str, situation: VerdictSituatio
     none => "you've finished"
   }
 
-  Letter { subject: "{headline}: {situation.kind}", text: "{situation.kind}: {outlook}.\n\n{story}" }
+  Letter {
+    subject: "{headline}: {situation.kind}",
+    text: "{situation.kind}: {outlook}.\n\n{story}",
+  }
 }

@@ -30,3 +30,9 @@ pub type Happening =
   | rejoined_lines
 
 pub data Event { at: Moment, by_id: Text, what: Happening }
+
+// The line for a turn that's entered by hand.
+pub table entering(turn: TurnRef, verdict: Verdict) -> Happening {
+  _ | :passed        => :turn_entered(turn.kind, turn.place, turn.day)
+  _ | :needs_another => :entered_needing_another(turn)
+}
