@@ -4,6 +4,7 @@ import tasks
 import time { TimeOfDay }
 import server/scenarios { TestClient }
 import /share/places { Place }
+import /share/verdicts { Outcome }
 import ./account { signed_in }
 import ./board { JobCard }
 import ./crews { Lineup }
@@ -13,7 +14,7 @@ import ./mailbag { mail_from }
 import ./model/kind { KindName, Notes }
 import ./model/progress { day }
 import ./people { invited }
-import ./recording { Outcome, Part, Report }
+import ./recording { Part, Report }
 import ./answers
 import ./corrections { Ruling, StepId }
 import ./logbooks { LoggedTurn }
@@ -234,7 +235,13 @@ pub fn Field.releasing(self, job_id: Str, trainee_id: Str) -> ExportCall<()> {
 pub fn Field.crew(self, job_id: Str) -> List<Text> {
   @card(job_id).slots.filter_map(slot => {
     seat = try slot.seat
-    "{seat.name} {seat.status.name} to {slot.place.name}"
+    status = match seat.status {
+      :proposed => "proposed"
+      :confirmed => "confirmed"
+      :recorded(outcome) => outcome.name
+    }
+
+    "{seat.name} {status} to {slot.place.name}"
   })
 }
 

@@ -2,6 +2,7 @@ import calls { Edit }
 import tasks
 import test_tabs { css }
 import server/scenarios { TestClient, anonymous, checkpoint, kill, start, wait }
+import /share/verdicts { Outcome }
 import ./account { UserName, joined_as, mailed_code, signed_in }
 import ./field { Field, Team, set_up, set_up_team }
 import ./main { data_before_original_names, play, play_on }
@@ -11,7 +12,7 @@ import ./lines
 import ./logbooks
 import ./reset
 import ./people { id_of, invited }
-import ./recording { Outcome, Part, Report }
+import ./recording { Part, Report }
 
 const taken = "That name is taken."
 

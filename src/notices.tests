@@ -1,5 +1,6 @@
 import calls { Seen }
 import server/scenarios { anonymous, checkpoint, set_peer, wait }
+import /share/verdicts { Outcome }
 import ./account { signed_in }
 import ./calendar { written }
 import ./field { Team, set_up, set_up_team, set_up_watchers }
@@ -10,7 +11,7 @@ import ./people { id_of, invited }
 import ./board
 import ./corrections { Ruling }
 import ./jobs
-import ./recording { Outcome, Part, Report }
+import ./recording { Part, Report }
 import ./answers
 import ./crews { Lineup }
 

@@ -85,7 +85,7 @@ fn past_job(db: State, id: Str, job: Job) -> PastJob {
 
 fn completed_by(db: State, id: Str, job: Job, place: Place) -> Text {
   trainee_id = job.crew.holder(place) else return ""
-  if slots.outcome(db, id, job, trainee_id) is :completed | :needs_another {
+  if job.status is :recorded and slots.outcome(db, id, job, trainee_id) is not :not_completed {
     name_of(db, trainee_id)
   } else {
     ""

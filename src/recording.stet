@@ -3,14 +3,14 @@ import calls { Seen }
 import time { Date }
 import server/backend { ServerZone, Staff, Tx }
 import /share/places { Place }
-import /share/verdicts { Verdict }
+import /share/verdicts { Outcome }
 import ./access
 import ./account { name_of }
 import ./calendar
 import ./crews { Lineup }
 import ./history
 import ./mail/tell
-import ./model/event { Happening }
+import ./model/event
 import ./model/job { Crew, Job }
 import ./model/kind { Notes }
 import ./model/progress { Turn }
@@ -19,15 +19,6 @@ import ./remarks
 import ./standings
 import ./state { Remark, State }
 import ./validity
-
-pub type Outcome = completed | needs_another | not_completed
-
-// Returns none if the part gives no turn.
-table Outcome.verdict(self) -> Verdict? {
-  :completed     => :passed
-  :needs_another => :needs_another
-  :not_completed => none
-}
 
 // Each place that's held needs an outcome. There's no default, so that none is recorded by mistake.
 // If it needs another turn, the remark is the reason.
@@ -139,7 +130,7 @@ fn record_part(edit db: State, edit tx: Tx, job_id: Str, job: Job, place: Place,
     fail calls.invalid("Say in the remark why {name_of(db, trainee_id)} needs another turn.")
   }
 
-  if outcome.verdict() is some(verdict) {
+  if outcome.verdict is some(verdict) {
     turn = Turn(place, job.plan.day, verdict, tx.user_id, job_id: job_id)
     advanced = standings.progress_of(db, trainee_id, job.kind_id).with_turn(turn)
       else fail calls.invalid(
@@ -150,10 +141,5 @@ fn record_part(edit db: State, edit tx: Tx, job_id: Str, job: Job, place: Place,
 
   if not part.remark.is_blank() { remarks.add(edit db, tx, trainee_id, job_id, part.remark) }
 
-  line: Happening = match outcome {
-    :needs_another => :recorded_needing_another(place, trainee_id)
-    else => :recorded(place, trainee_id, outcome is :completed)
-  }
-
-  history.add(edit db, edit tx, job_id, line)
+  history.add(edit db, edit tx, job_id, event.recording(place, trainee_id, outcome))
 }

@@ -2,11 +2,11 @@
 import tasks
 import test_tabs { css }
 import server/scenarios { wait }
+import /share/verdicts { Outcome }
 import ./field { Field, Team, set_up_team }
 import ./jobs { JobDetails, Posting }
 import ./main { data_before_start_times, play, play_on }
 import ./account { signed_in }
-import ./recording { Outcome }
 import ./board
 import ./people
 

@@ -2,6 +2,7 @@
 // leaves the person who is looking.
 import time { Date }
 import /share/places { Place }
+import /share/verdicts { Outcome }
 import ./access { Viewer }
 import ./account { name_of }
 import ./lines { Waiting }
@@ -11,7 +12,7 @@ import ./standings
 import ./state { State }
 
 pub type Answer = can_come | cannot_come | not_given
-pub type SeatStatus = proposed | confirmed | completed | needs_another | not_completed
+pub type SeatStatus = proposed | confirmed | recorded(Outcome)
 
 // `has_clash` says that they're also on the crew of another job that day.
 pub data Seat { trainee_id: Text, name: Text, status: SeatStatus, has_clash: Bool = false }
@@ -64,14 +65,17 @@ pub fn upcoming(db: State, viewer: Viewer, job_id: Str, job: Job, today: Date) -
 pub fn past(db: State, job_id: Str, job: Job) -> List<Slot> {
   Place.all.map(place => Slot {
     place,
-    seat: job.crew.holder(place).map(id => seat(db, id, outcome(db, job_id, job, id))),
+    seat: job.crew.holder(place).map(id => {
+      is_recorded = job.status is :recorded
+      seat(db, id, if is_recorded { :recorded(outcome(db, job_id, job, id)) } else { :confirmed })
+    }),
     line: [],
   })
 }
 
-// This goes by the trainee's logbook, so it follows a senior's correction there.
-pub fn outcome(db: State, job_id: Str, job: Job, trainee_id: Str) -> SeatStatus {
-  if job.status is not :recorded { return :confirmed }
+// How a part in a recorded job went. This goes by the trainee's logbook, so it follows a senior's
+// correction there.
+pub fn outcome(db: State, job_id: Str, job: Job, trainee_id: Str) -> Outcome {
   turns = standings.progress_of(db, trainee_id, job.kind_id).turns
   turn = turns.first_where(it => it.job_id == job_id) else return :not_completed
   if turn.verdict is :passed { :completed } else { :needs_another }

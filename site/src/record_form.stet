@@ -3,9 +3,9 @@ import calls
 import editing { Draft }
 import widgets/dialog
 import widgets/toasts
-import /share/verdicts { Verdict }
+import /share/verdicts { Outcome }
 import ../../src/board { JobCard }
-import ../../src/recording { Outcome, Part, Report }
+import ../../src/recording { Part, Report }
 import ../../src/slots { Slot }
 import ./place_parts { PlaceLabel }
 
@@ -75,15 +75,14 @@ view PartFields(slot: Slot, edit part: Draft<Part>) {
       <legend><span class="row"><PlaceLabel place={slot.place}/>{seat.name}</span></legend>
       <div class="row" style.gap="0.5rem 1.5rem">
         for outcome in Outcome.all {
-          words = outcome_text(outcome)
           <label>
             <input
               type="radio"
-              aria-label="{words}: {seat.name}"
+              aria-label="{outcome.title}: {seat.name}"
               value={outcome}
               checked={edit @part.outcome}
             />
-            {words}
+            {outcome.title}
           </label>
         }
       </div>
@@ -101,10 +100,4 @@ view PartFields(slot: Slot, edit part: Draft<Part>) {
       />
     </fieldset>
   }
-}
-
-table outcome_text(outcome: Outcome) -> Str {
-  :completed     => Verdict.passed.title
-  :needs_another => Verdict.needs_another.title
-  :not_completed => "Not completed"
 }

@@ -1,7 +1,6 @@
 // A job's three places, side by side.
 import avatar { Avatar }
 import /share/places { Place }
-import /share/verdicts { Verdict }
 import ../../src/model/line { Bar }
 import ../../src/slots { Answer, Seat, SeatStatus, Slot }
 import ./place_parts { PlaceLabel, RepeatBadge, wait_text }
@@ -35,7 +34,7 @@ pub view FullSlots(slots: List<Slot>, has_lines: Bool, buttons: view(Place, Seat
 
 view SeatView(seat: Seat?, children: view()) {
   if seat is some(taken) {
-    <div class="seat {taken.status.name}">
+    <div class="seat {status_class(taken.status)}">
       <Avatar name={taken.name}/>
       <div>
         <strong>{taken.name}</strong>
@@ -51,12 +50,16 @@ view SeatView(seat: Seat?, children: view()) {
   }
 }
 
+table status_class(status: SeatStatus) -> Literal {
+  :proposed => "proposed"
+  :confirmed => "confirmed"
+  :recorded(outcome) => outcome.name
+}
+
 table status_text(status: SeatStatus) -> Str {
-  :proposed      => "Proposed"
-  :confirmed     => "Confirmed"
-  :completed     => Verdict.passed.title
-  :needs_another => Verdict.needs_another.title
-  :not_completed => "Not completed"
+  :proposed          => "Proposed"
+  :confirmed         => "Confirmed"
+  :recorded(outcome) => outcome.title
 }
 
 view LineView(slot: Slot) {
