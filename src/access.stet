@@ -1,5 +1,6 @@
 // Who may see and do what. An export that's only for seniors takes `Staff`. Every other one gets
-// its rows from here, and doesn't test the user itself.
+// its rows from here, and none decides for itself what its user may see or do. `State.rules` and
+// privacy.stet test the user again, on purpose, since they judge this file.
 import calls
 import time { Date }
 import server/backend { Staff, Tx, User }
@@ -14,8 +15,9 @@ import ./roles { Role }
 import ./standings
 import ./state { Remark, State }
 
-// Someone who has been let in. Only this module can make one, so a query can't skip the check.
-pub check Viewer { pub readonly id: Text, pub readonly is_senior: Bool }
+// Someone who has been let in. Only this module can make one, so a query can't skip the check,
+// and only this module can tell whether they're a senior.
+pub check Viewer { pub readonly id: Text, is_senior: Bool }
 
 pub fn viewer(user: User) -> Viewer {
   claim succeeds == (user.role >= Role.trainee.rank())
@@ -47,17 +49,28 @@ pub fn may_fill_places(member: Member) -> Bool {
   member.role >= Role.senior.rank() and not member.disabled
 }
 
+pub fn Viewer.takes_turns(self) -> Bool { not @is_senior }
+
 pub fn check_is_trainee(user: User) {
-  if viewer(user).is_senior { fail calls.forbidden("Only trainees take turns.") }
+  if not viewer(user).takes_turns() { fail calls.forbidden("Only trainees take turns.") }
 }
 
 pub fn Viewer.may_correct(self, trainee_id: Str) -> Bool { @is_senior and @id != trainee_id }
+
+// A senior is told of everyone who is held back by a later place, and a trainee only of themselves.
+pub fn Viewer.may_see_held_back(self, trainee_id: Str) -> Bool { @is_senior or @id == trainee_id }
 
 // This matters for a senior who used to be a trainee.
 pub fn check_not_own_record(tx: Tx, trainee_id: Str) {
   if trainee_id == tx.user_id {
     fail calls.forbidden("That's your own record, so another senior has to do it.")
   }
+}
+
+// Whether People offers to change this account. The store enforces the same.
+pub fn may_change_account(staff: Staff, member: Member) -> Bool {
+  member.role < staff.role
+    or (member.role == staff.role and staff.role >= Role.admin.rank() and member.id != staff.id)
 }
 
 pub fn check_may_give(staff: Staff, role: Role) {

@@ -99,12 +99,11 @@ fn answer_of(job: Job, trainee_id: Str) -> Answer {
   if job.declined.has(trainee_id) { :cannot_come } else { :not_given }
 }
 
-// A senior is told of everyone who is held back, and a trainee only of themselves.
 pub fn held_back(db: State, viewer: Viewer, job: Job) -> List<HeldBack> {
   volunteers = standings.of_volunteers(db, job)
   volunteers.filter_map(held => {
     (id, place) = (held.trainee_id, try held.next_place)
-    if not viewer.is_senior and viewer.id != id { return none }
+    if not viewer.may_see_held_back(id) { return none }
     (later_id, later) = try access.held_job(db, id, job.kind_id)
     if later.plan.day <= job.plan.day or job.crew.holder(place) is not none { return none }
 
@@ -116,7 +115,7 @@ pub fn held_back(db: State, viewer: Viewer, job: Job) -> List<HeldBack> {
 
 // Returns none for a senior.
 pub fn my_part(db: State, viewer: Viewer, job: Job) -> MyPart? {
-  if viewer.is_senior { return none }
+  if not viewer.takes_turns() { return none }
   mine = try standings.at_job(db, viewer.id, job)
   MyPart { answer: answer_of(job, viewer.id), outlook: outlook(db, job, mine) }
 }
