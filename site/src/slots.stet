@@ -51,8 +51,8 @@ view SeatView(seat: Seat?, children: view()) {
 }
 
 table status_class(status: SeatStatus) -> Literal {
-  :proposed => "proposed"
-  :confirmed => "confirmed"
+  :proposed          => "proposed"
+  :confirmed         => "confirmed"
   :recorded(outcome) => outcome.name
 }
 
