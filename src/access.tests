@@ -171,9 +171,11 @@ fn use_rare_routes(senior: TestClient, trainee: TestClient, name: Str, trainee_i
   oiling.decline(trainee, id)
   oiling.volunteer(trainee, id)
   oiling.confirm(id)
-  senior.send(oiling.releasing(id, trainee_id))
-  oiling.volunteer(trainee, id)
-  oiling.confirm(id)
+
+  // A replayed release needs its confirmation to be replayed too, which a held place would block.
+  // So it has a kind on which none is left, and a day that the search's clock won't pass.
+  rods = field.add_kind("Rods for {name}")
+  senior.send(rods.releasing(rods.post_with_crew("2028-02-01", [trainee]), trainee_id))
 
   field.add_kind("Spare for {name}").remove_kind()
 
