@@ -31,7 +31,7 @@ pub Notices is queues.Queue {
   Value = Notice
 }
 
-pub fn add(db: State, edit tx: Tx, person_id: Str, topic: Topic) {
+pub fn add(db: State, edit tx: Tx, person_id: Str, take topic: Topic) {
   Notices {}.add(edit tx, person_id, Notice(person_id, topic, name_of(db, tx.user_id)))
 }
 
@@ -68,10 +68,10 @@ pub Notice is Json {
   }
 }
 
-fn Notice.new(person_id: Str, topic: Topic, sender: Str) -> Notice {
-  claim result.topic() == topic
+fn Notice.new(person_id: Str, take topic: Topic, take sender: Text) -> Notice {
+  claim result.topic() == old topic
 
-  (job_id, news): (Text?, News) = match topic {
+  (job_id, news): (Text?, News) = match take topic {
     :verdict(judgment) => (none, :judged(judgment.kind_id, judgment.place, judgment.verdict))
     :job(id, job_news) => (id, job_news.saved())
   }

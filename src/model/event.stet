@@ -7,7 +7,7 @@ import /share/verdicts { Outcome, Verdict }
 pub data TurnRef { trainee_id: Text, kind_id: Text, kind: Text, place: Place, day: Date }
 
 // `recorded` and `turn_entered` were saved before there were verdicts, and the history is never
-// rewritten. So each keeps its shape and means that a turn was passed, and has a later case beside
+// rewritten. So each keeps its shape, in which a turn is always passed, and has a later case beside
 // it for a turn that needs another. `recording` and `entering`, below, choose between them.
 pub type Happening =
   | posted
