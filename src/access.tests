@@ -1,4 +1,4 @@
-import calls { Edit }
+import calls { Edit, Seen }
 import server/access_test { Customer }
 import server/request_search
 import server/scenarios { TestClient, anonymous }
@@ -7,6 +7,7 @@ import /share/places { Place }
 import ./account { joined, joined_as, signed_in }
 import ./corrections { Ruling }
 import ./field { Field, Team, set_up, set_up_team }
+import ./kinds { KindDetails, ListedKind }
 import ./main { play }
 import ./model/progress { day }
 import ./people { id_of, invited }
@@ -177,7 +178,10 @@ fn use_rare_routes(senior: TestClient, trainee: TestClient, name: Str, trainee_i
   rods = field.add_kind("Rods for {name}")
   senior.send(rods.releasing(rods.post_with_crew("2028-02-01", [trainee]), trainee_id))
 
-  field.add_kind("Spare for {name}").remove_kind()
+  // `remove_kind` lists the kinds first, and with that the roles' test never reaches kinds/change.
+  spare = KindDetails { name: "Spare for {name}" }
+  spare_id = field.add_kind(spare.name).kind_id
+  senior.send(Server.kinds.remove(Seen.of(ListedKind { id: spare_id, details: spare })))
 
   senior.send(Server.people.invite("unsure-{name}", "unsure-{name}@example.com", :trainee))
   senior.send(Server.people.withdraw(id_of(senior, "unsure-{name}")))
